@@ -1,0 +1,11 @@
+// One frame, and how far its repair has come.
+import server/store
+
+// A repair goes from survey to work to reassembly, and finishing it leads back to survey.
+pub type Mode = survey | work | reassembly
+
+pub type Frame { pub readonly mode: Mode = :survey }
+
+pub Frame is store.Row, Equal
+
+pub fn Frame.new() -> Frame { Frame {} }

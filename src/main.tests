@@ -1,0 +1,72 @@
+// These tests run the real main on a simulated network, disk and clock.
+import server/scenarios { checkpoint, power_loss, send_sigterm, set_disk_fault, start, write_bytes }
+
+with scenarios
+
+const greeting = "OK timber frame dismantling guide; HELP lists the commands\n\n"
+
+fn with_server(scenario: fn()) {
+  scenarios.run(main, settings: ["--listen", "127.0.0.1:8090"], scenario)
+}
+
+// Sends a line on the named connection, which stays open. Returns the reply, without the greeting
+// or the empty line at its end.
+fn send(connection: Str, line: Str) -> Text {
+  received = write_bytes(connection, "{line}\n", 10s).bytes().utf8_lossy()
+  received.trim_prefix(greeting).trim_suffix("\n\n")
+}
+
+test "frames are shared, and survive a power failure" {
+  with_server(() => {
+    expect send("ann", "NEW gate") == "OK gate is open, in survey mode"
+    expect send("bo", "new gate") == "ERR exists: the name gate is in use"
+    power_loss()
+    start([])
+    expect send("cy", "FRAMES") == "OK 1 frame\n  gate survey"
+  })
+}
+
+test "a client that doesn't begin with a command is cut off, and its later lines aren't run" {
+  with_server(() => {
+    reply = write_bytes("stranger", "EHLO example\nNEW gate\n", 1s)
+    expect reply.bytes() == "{greeting}ERR unknown: that isn't a command; HELP lists them\n\n"
+    expect reply.is_closed()
+    expect send("ann", "FRAMES") == "OK 0 frames"
+  })
+}
+
+test "a carpenter's typing mistakes leave the connection open, and QUIT closes it" {
+  with_server(() => {
+    expect send("ann", "\r\nNEW") == "ERR usage: NEW frame"
+    expect send("ann", "HELP\r").starts_with("OK commands\n  FRAMES ")
+    expect send("ann", "FRAMSE").starts_with("ERR unknown")
+    expect send("ann", "NEW a\u{1b}b").starts_with("ERR bad")
+
+    reply = write_bytes("ann", "QUIT\nNEW gate\n", 1s)
+    expect reply.bytes() == "OK goodbye\n\n" and reply.is_closed()
+  })
+}
+
+test "a line that's too long ends the connection" {
+  with_server(() => {
+    expect send("ann", "NEW {"a".repeat(5_000)}") == "ERR long: a line can't be over 4096 bytes"
+  })
+}
+
+test "a change that can't be saved isn't confirmed or shown" {
+  with_server(() => {
+    set_disk_fault(:full)
+    expect send("ann", "NEW gate") == "ERR down: that wasn't saved; try again later"
+    expect send("bo", "FRAMES") == "OK 0 frames"
+  })
+}
+
+test "a shutdown doesn't wait for an idle client" {
+  with_server(() => {
+    expect send("ann", "FRAMES") == "OK 0 frames"
+    since = checkpoint()
+    send_sigterm()
+    expect since.exit_codes() == [0]
+    expect checkpoint().at - since.at < 1000
+  })
+}

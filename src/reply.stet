@@ -1,0 +1,28 @@
+// The form of every reply: a line that begins with OK or ERR, any details indented below it, and
+// then an empty line.
+import ./names { max_name_bytes }
+import ./refusal { Refusal }
+
+pub fn ok(summary: Str, details: [Text] = []) -> Text { framed("OK {summary}", details) }
+
+// `code` is one word that a program can rely on.
+pub fn error(code: Str, summary: Str, details: [Text] = []) -> Text {
+  framed("ERR {code}: {summary}", details)
+}
+
+fn framed(status: Str, details: [Text]) -> Text {
+  var text = "{status}\n"
+  for line in details { text.add("  {line}\n") }
+  text + "\n"
+}
+
+pub fn refused(refusal: Refusal) -> Text {
+  match refusal {
+    :not_a_command => error("unknown", "that isn't a command; HELP lists them")
+    :usage(form) => error("usage", form)
+    :bad_name => error("bad", "a name is one printable word of up to {max_name_bytes} bytes")
+    :no_such_frame(name) => error("missing", "there's no frame called {name}")
+    :name_in_use(name) => error("exists", "the name {name} is in use")
+    :full(things, limit) => error("full", "there's only room for {limit} {things}")
+  }
+}

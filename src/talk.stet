@@ -1,0 +1,88 @@
+// Handles one connection. A change gets its reply only once it's on disk.
+import error
+import net
+import server/listener
+import server/rules
+import ./protocol { Request }
+import ./refusal { Refusal }
+import ./reply
+import ./state { database, State }
+
+const max_line_bytes = 4_096
+
+pub const options: listener.Options = listener.Options {
+  idle_timeout: 4h,  // Lifting out one beam can take hours.
+  read_timeout: 5m,
+  shutdown_timeout: 4s,
+}
+
+pub fn handle_connection(edit connection: listener.Connection) {
+  connection.send(reply.ok("timber frame dismantling guide; HELP lists the commands"))
+  var has_sent_command = false
+  loop {
+    connection.mark_idle()
+    line = connection.read_line(max_line_bytes)
+    if line.trim().is_empty() { continue }
+
+    request = protocol.parse(line) catch refusal {
+      connection.send(reply.refused(refusal))
+
+      // A client that doesn't begin with a command may be speaking another protocol, so its later
+      // lines mustn't run. After that, it's a carpenter's typing mistake.
+      if refusal is :not_a_command and not has_sent_command { return }
+      continue
+    }
+
+    has_sent_command = true
+    answer = respond(request) catch e {
+      match e {
+        Refusal(refusal) => reply.refused(refusal)
+        error.Error(failure) => return connection.send(report_unsaved(failure))
+      }
+    }
+
+    connection.send(answer)
+    if request is :quit { return }
+  }
+}
+
+pub fn send_goodbye(socket: net.Conn, reason: listener.EndReason) {
+  goodbye = match reason {
+    :full => reply.error("busy", "the server has no room for another connection")
+    :too_long => reply.error("long", "a line can't be over {max_line_bytes} bytes")
+    :draining | :idle | :stopped(_) | :closed | :aborted => return
+  }
+
+  _ = Net.write(socket, goodbye)
+}
+
+fn report_unsaved(failure: error.Error) -> Text {
+  Log.line("can't save a change: {failure}")
+  if failure.had_no_effect() {
+    return reply.error("down", "that wasn't saved; try again later")
+  }
+
+  reply.error("unsure", "that may not have been saved; check before you go on")
+}
+
+fn respond(request: Request) -> Text {
+  match request {
+    :help =>
+      reply.ok("commands", protocol.manual.map(((form, purpose)) => "{form.pad_end(24)} {purpose}"))
+    :quit => reply.ok("goodbye")
+    :list_frames => {
+      lines = database.state().frames.all().map(row => "{row.key()} {row.value().mode.name}")
+      reply.ok(lines.size.with_noun("frame", "frames"), lines)
+    }
+    :new_frame(name) => save(state => {
+      state.add_frame(name)
+      reply.ok("{name} is open, in survey mode")
+    })
+  }
+}
+
+// Runs `change` on a draft of the State, which is discarded if it fails, and waits until the edits
+// are on disk. Returns the change's reply.
+fn save(change: pure fn(edit State) -> Text fails Refusal uses nothing) -> Text {
+  database.change(rules.no_caller(), (state, _) => change(edit state))
+}
