@@ -70,3 +70,17 @@ test "a shutdown doesn't wait for an idle client" {
     expect checkpoint().at - since.at < 1000
   })
 }
+
+test "each connection works on the frame that it opened" {
+  with_server(() => {
+    post = "TIMBER post head up mark south on ground"
+    expect send("ann", post) == "ERR closed: no frame is open; use OPEN or NEW"
+    expect send("ann", "OPEN gate") == "ERR missing: there's no frame called gate"
+    expect send("ann", "NEW gate").starts_with("OK")
+    expect send("bo", "NEW hall").starts_with("OK")
+    expect send("ann", post) == "OK recorded timber post"
+    expect send("bo", "PIECES") == "OK 0 pieces"
+    expect send("bo", "OPEN gate") == "OK gate is open, in survey mode"
+    expect send("bo", "PIECES") == "OK 1 piece\n  {post}"
+  })
+}

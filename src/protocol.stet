@@ -1,13 +1,32 @@
 // Parses a line into a request.
+import ./direction { are_square, Direction, Orientation }
 import ./names { Name }
 import ./refusal { Refusal }
+import ./survey { Kind, Piece }
 
-pub type Request = help | quit | list_frames | new_frame(Name)
+pub type Request =
+  | help
+  | quit
+  | list_frames
+  | new_frame(Name)
+  | open_frame(Name)
+  | query(Query)
+  | command(Command)
+
+// Reads the open frame.
+pub type Query = | pieces
+
+// Changes the open frame.
+pub type Command = | add(name: Name, piece: Piece)
 
 // How each command is written, and what it does.
 pub const manual: List<(Text, Text)> = [
   ("FRAMES", "list the frames"),
   ("NEW frame", "start the survey of a frame"),
+  ("OPEN frame", "go on with a frame"),
+  ("TIMBER name head DIR mark DIR on support...", "record a timber"),
+  ("PEG name head DIR mark DIR through piece...", "record a peg, which is drawn toward its head"),
+  ("PIECES", "list the timbers and pegs"),
   ("HELP", "show this list"),
   ("QUIT", "close the connection"),
 ]
@@ -19,7 +38,11 @@ pub fn parse(line: [u8]) -> Request {
     ("HELP", []) => :help
     ("QUIT", []) => :quit
     ("FRAMES", []) => :list_frames
-    ("NEW", [frame]) => :new_frame(name(frame))
+    ("NEW", [frame]) => :new_frame(parse_name(frame))
+    ("OPEN", [frame]) => :open_frame(parse_name(frame))
+    ("TIMBER" | "PEG", [name, ..]) =>
+      :command(:add(parse_name(name), parse_piece(verb, words[2..])))
+    ("PIECES", []) => :query(:pieces)
     else => fail misuse_of(verb)
   }
 }
@@ -32,4 +55,27 @@ fn misuse_of(verb: Str) -> Refusal {
   :not_a_command
 }
 
-fn name(word: Str) -> Name { Name.of(word) else fail Refusal.bad_name }
+// `words` is what follows the piece's name.
+fn parse_piece(verb: Str, words: [Str]) -> Piece {
+  ["head", head, "mark", mark, link, _, ..] = words else fail misuse_of(verb)
+  kind: Kind = match (verb, link) {
+    ("TIMBER", "on") => :timber
+    ("PEG", "through") => :peg
+    else => fail misuse_of(verb)
+  }
+
+  orientation = parse_orientation(head, mark)
+  Piece { kind, orientation, supports: words[5..].map(word => parse_name(word)) }
+}
+
+fn parse_orientation(head_word: Str, mark_word: Str) -> Orientation {
+  (head, mark) = (parse_direction(head_word), parse_direction(mark_word))
+  if not are_square(head, mark) { fail Refusal.bad_orientation }
+  Orientation { head, mark }
+}
+
+fn parse_direction(word: Str) -> Direction {
+  Direction.from_name(word) else fail Refusal.bad_direction
+}
+
+fn parse_name(word: Str) -> Name { Name.of(word) else fail Refusal.bad_name }

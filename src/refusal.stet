@@ -5,6 +5,11 @@ pub type Refusal =
   | not_a_command
   | usage(form: Text)
   | bad_name
+  | bad_direction
+  | bad_orientation
+  | named_twice(Name)
+  | no_open_frame
   | no_such_frame(Name)
+  | no_such_piece(Name)
   | name_in_use(Name)
   | full(things: Text, limit: Int)

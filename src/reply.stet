@@ -21,6 +21,11 @@ pub fn refused(refusal: Refusal) -> Text {
     :not_a_command => error("unknown", "that isn't a command; HELP lists them")
     :usage(form) => error("usage", form)
     :bad_name => error("bad", "a name is one printable word of up to {max_name_bytes} bytes")
+    :bad_direction => error("bad", "the directions are up, down, north, south, east and west")
+    :bad_orientation => error("bad", "the mark has to face at right angles to the head")
+    :named_twice(name) => error("bad", "{name} is named twice")
+    :no_open_frame => error("closed", "no frame is open; use OPEN or NEW")
+    :no_such_piece(name) => error("missing", "there's no piece called {name}")
     :no_such_frame(name) => error("missing", "there's no frame called {name}")
     :name_in_use(name) => error("exists", "the name {name} is in use")
     :full(things, limit) => error("full", "there's only room for {limit} {things}")

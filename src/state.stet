@@ -22,3 +22,12 @@ pub fn State.add_frame(edit self, name: Name) {
   if @frames.size() >= max_frames { fail Refusal.full("frames", max_frames) }
   @frames.insert(name, Frame())
 }
+
+pub fn State.frame(self, name: Name) -> Frame {
+  @frames.get(name) else fail Refusal.no_such_frame(name)
+}
+
+pub fn State.frame_to_edit(edit self, name: Name) -> edit Frame fails Refusal {
+  edit frame = @frames.get_to_edit(name) else fail Refusal.no_such_frame(name)
+  frame
+}

@@ -1,12 +1,11 @@
-// Handles one connection. A change gets its reply only once it's on disk.
+// Handles one connection: it reads each line, and sends the reply.
 import error
 import net
 import server/listener
-import server/rules
-import ./protocol { Request }
+import ./protocol
 import ./refusal { Refusal }
 import ./reply
-import ./state { database, State }
+import ./session { Session }
 
 const max_line_bytes = 4_096
 
@@ -18,7 +17,7 @@ pub const options: listener.Options = listener.Options {
 
 pub fn handle_connection(edit connection: listener.Connection) {
   connection.send(reply.ok("timber frame dismantling guide; HELP lists the commands"))
-  var has_sent_command = false
+  var session = Session(), has_sent_command = false
   loop {
     connection.mark_idle()
     line = connection.read_line(max_line_bytes)
@@ -34,7 +33,7 @@ pub fn handle_connection(edit connection: listener.Connection) {
     }
 
     has_sent_command = true
-    answer = respond(request) catch e {
+    answer = session.respond(request) catch e {
       match e {
         Refusal(refusal) => reply.refused(refusal)
         error.Error(failure) => return connection.send(report_unsaved(failure))
@@ -63,26 +62,4 @@ fn report_unsaved(failure: error.Error) -> Text {
   }
 
   reply.error("unsure", "that may not have been saved; check before you go on")
-}
-
-fn respond(request: Request) -> Text {
-  match request {
-    :help =>
-      reply.ok("commands", protocol.manual.map(((form, purpose)) => "{form.pad_end(24)} {purpose}"))
-    :quit => reply.ok("goodbye")
-    :list_frames => {
-      lines = database.state().frames.all().map(row => "{row.key()} {row.value().mode.name}")
-      reply.ok(lines.size.with_noun("frame", "frames"), lines)
-    }
-    :new_frame(name) => save(state => {
-      state.add_frame(name)
-      reply.ok("{name} is open, in survey mode")
-    })
-  }
-}
-
-// Runs `change` on a draft of the State, which is discarded if it fails, and waits until the edits
-// are on disk. Returns the change's reply.
-fn save(change: pure fn(edit State) -> Text fails Refusal uses nothing) -> Text {
-  database.change(rules.no_caller(), (state, _) => change(edit state))
 }
