@@ -13,6 +13,8 @@ pub table opposite(direction: Direction) -> Direction {
 
 claim every way: Direction { opposite(way) != way and opposite(opposite(way)) == way }
 
+pub fn either(directions: [Direction]) -> Text { directions.map(way => way.name).join(" or ") }
+
 // Where a piece's head (one chosen end) points, and where its marked side faces. Together they pick
 // out one of the 24 ways that it could lie.
 pub data Orientation { head: Direction, mark: Direction } where are_square(head, mark)

@@ -32,3 +32,23 @@ pub fn frame_after(lines: [Str]) -> Frame {
   send_all(edit frame, lines)
   frame
 }
+
+// A tie beam is pegged into one post and dropped into the other. A cap lies over it and rests on
+// both posts, and a strut stands loose on the beam.
+pub fn gate() -> Frame {
+  frame_after([
+    "TIMBER west head up mark south on ground",
+    "TIMBER east head up mark south on ground",
+    "TIMBER beam head east mark up on west east",
+    "TIMBER cap head east mark up on west east",
+    "TIMBER strut head up mark south on beam",
+    "PEG pin head south mark up through west beam",
+    "JOINT west ground up",
+    "JOINT east ground up",
+    "JOINT beam west up east",
+    "JOINT beam east up",
+    "JOINT cap west up",
+    "JOINT cap east up",
+    "JOINT cap beam except down",
+  ])
+}

@@ -2,7 +2,7 @@
 import ./direction { are_square, Direction, Orientation }
 import ./names { Name }
 import ./refusal { Refusal }
-import ./survey { Kind, Piece }
+import ./survey { Joint, Kind, Piece }
 
 pub type Request =
   | help
@@ -14,10 +14,15 @@ pub type Request =
   | command(Command)
 
 // Reads the open frame.
-pub type Query = | pieces
+pub type Query = pieces | show(Name)
 
 // Changes the open frame.
-pub type Command = | add(name: Name, piece: Piece)
+pub type Command =
+  | add(name: Name, piece: Piece)
+  | amend(name: Name, piece: Piece)
+  | erase(Name)
+  | join(Joint)
+  | unjoin(Name, Name)
 
 // How each command is written, and what it does.
 pub const manual: List<(Text, Text)> = [
@@ -26,7 +31,12 @@ pub const manual: List<(Text, Text)> = [
   ("OPEN frame", "go on with a frame"),
   ("TIMBER name head DIR mark DIR on support...", "record a timber"),
   ("PEG name head DIR mark DIR through piece...", "record a peg, which is drawn toward its head"),
+  ("JOINT piece other [except] DIR...", "record the ways that piece can slide free of other"),
+  ("AMEND TIMBER|PEG name ...", "correct a piece's record"),
+  ("UNJOINT piece other", "forget a joint"),
+  ("ERASE piece", "forget a piece and its joints"),
   ("PIECES", "list the timbers and pegs"),
+  ("SHOW piece", "show a piece, its joints and what depends on it"),
   ("HELP", "show this list"),
   ("QUIT", "close the connection"),
 ]
@@ -42,7 +52,13 @@ pub fn parse(line: [u8]) -> Request {
     ("OPEN", [frame]) => :open_frame(parse_name(frame))
     ("TIMBER" | "PEG", [name, ..]) =>
       :command(:add(parse_name(name), parse_piece(verb, words[2..])))
+    ("AMEND", [kind, name, ..]) if kind.upper_ascii() is "TIMBER" | "PEG" =>
+      :command(:amend(parse_name(name), parse_piece(kind.upper_ascii(), words[3..])))
+    ("ERASE", [piece]) => :command(:erase(parse_name(piece)))
+    ("JOINT", [first, second, _, ..]) => :command(:join(parse_joint(first, second, words[3..])))
+    ("UNJOINT", [a, b]) => :command(:unjoin(parse_name(a), parse_name(b)))
     ("PIECES", []) => :query(:pieces)
+    ("SHOW", [piece]) => :query(:show(parse_name(piece)))
     else => fail misuse_of(verb)
   }
 }
@@ -66,6 +82,14 @@ fn parse_piece(verb: Str, words: [Str]) -> Piece {
 
   orientation = parse_orientation(head, mark)
   Piece { kind, orientation, supports: words[5..].map(word => parse_name(word)) }
+}
+
+fn parse_joint(first: Str, second: Str, directions: [Str]) -> Joint {
+  is_except = directions is ["except", _, ..]
+  named = directions[if is_except { 1 } else { 0 }..].map(word => parse_direction(word))
+  slides = Direction.all.filter(direction => named.has(direction) != is_except)
+  if slides.is_empty() { fail misuse_of("JOINT") }
+  Joint { first: parse_name(first), second: parse_name(second), slides }
 }
 
 fn parse_orientation(head_word: Str, mark_word: Str) -> Orientation {

@@ -1,4 +1,5 @@
 // Answers the commands that only read a frame.
+import ./direction { Direction }
 import ./frame { Frame }
 import ./names { Name }
 import ./protocol { Query }
@@ -12,7 +13,26 @@ pub fn run(frame: Frame, query: Query) -> Text {
       lines = frame.survey.pieces.map((name, piece) => describe_piece(name, piece))
       reply.ok(lines.size.with_noun("piece", "pieces"), lines)
     }
+    :show(name) => show(frame, name)
   }
+}
+
+fn show(frame: Frame, name: Name) -> Text {
+  var lines: List<Text> = [describe_piece(name, frame.survey.piece(name))]
+  for joint in frame.survey.joints {
+    partner = joint.partner_of(name) else continue
+    slides = Direction.all.filter(way => joint.lets_slide(name, way))
+    lines.push("JOINT {name} {partner} {slides.map(way => way.name).join(" ")}")
+  }
+
+  for other in frame.survey.dependents(name) {
+    lines.push(match frame.survey.piece(other).kind {
+      :timber => "carries {other}"
+      :peg => "pegged by {other}"
+    })
+  }
+
+  reply.ok("{name} is in place", lines)
 }
 
 // This is the command that records the piece.

@@ -11,5 +11,7 @@ pub type Refusal =
   | no_open_frame
   | no_such_frame(Name)
   | no_such_piece(Name)
+  | no_such_joint(Name, Name)
   | name_in_use(Name)
+  | needed_by(Name)
   | full(things: Text, limit: Int)

@@ -27,6 +27,8 @@ pub fn refused(refusal: Refusal) -> Text {
     :no_open_frame => error("closed", "no frame is open; use OPEN or NEW")
     :no_such_piece(name) => error("missing", "there's no piece called {name}")
     :no_such_frame(name) => error("missing", "there's no frame called {name}")
+    :no_such_joint(a, b) => error("missing", "there's no joint between {a} and {b}")
+    :needed_by(name) => error("needed", "{name} depends on it; AMEND or ERASE that first")
     :name_in_use(name) => error("exists", "the name {name} is in use")
     :full(things, limit) => error("full", "there's only room for {limit} {things}")
   }

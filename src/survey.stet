@@ -1,13 +1,15 @@
 // What a carpenter records about a frame while it's whole.
 import server/store
-import ./direction { Orientation }
+import ./direction { Direction, opposite, Orientation }
 import ./names { Name }
 import ./refusal { Refusal }
 
 pub const max_pieces = 2_000
+pub const max_joints = 10_000
 pub const max_supports = 16
 
-// The foundation. It can be a support, but it isn't a piece, so it never comes out.
+// The foundation. It can be a support or one side of a joint, but it isn't a piece, so it never
+// comes out.
 pub const ground: Name = "ground"
 
 pub type Kind = timber | peg
@@ -17,7 +19,27 @@ pub type Kind = timber | peg
 pub data Piece { kind: Kind, orientation: Orientation, supports: List<Name> }
   where not supports.is_empty()
 
-pub type Survey { pub readonly pieces: Map<Name, Piece> = Map() }
+// `first` can slide free of `second` in any of `slides`, so `second` can in their opposites.
+pub data Joint { first: Name, second: Name, slides: List<Direction> }
+
+// The piece on the other side, or none if the joint isn't one of this piece's.
+pub fn Joint.partner_of(self, name: Name) -> read Name? {
+  if name == @first { @second } else if name == @second { @first } else { none }
+}
+
+// `name` is one of the joint's two pieces.
+pub fn Joint.lets_slide(self, name: Name, direction: Direction) -> Bool {
+  @slides.has(if name == @first { direction } else { opposite(direction) })
+}
+
+fn Joint.joins(self, a: Name, b: Name) -> Bool {
+  (@first == a and @second == b) or (@first == b and @second == a)
+}
+
+pub type Survey {
+  pub readonly pieces: Map<Name, Piece> = Map(),
+  pub readonly joints: List<Joint> = [],
+}
   claim not @pieces.has(ground)
 
   // Nothing rests on itself, or on a piece that isn't recorded.
@@ -25,6 +47,13 @@ pub type Survey { pub readonly pieces: Map<Name, Piece> = Map() }
     every support in piece.supports {
       support != name and (support == ground or @pieces.has(support))
     }
+  }
+
+  // A joint is between two different things that are recorded.
+  claim every joint in @joints {
+    joint.first != joint.second
+      and (joint.first == ground or @pieces.has(joint.first))
+      and (joint.second == ground or @pieces.has(joint.second))
   }
 
 pub Survey is store.Row, Equal
@@ -35,11 +64,22 @@ pub fn Survey.piece(self, name: Name) -> read Piece {
   @pieces.get(name) else fail Refusal.no_such_piece(name)
 }
 
+// The pieces that rest on this one, or are pegs through it.
+pub fn Survey.dependents(self, name: Name) -> List<Name> {
+  @pieces.filter_map((other, piece) => if piece.supports.has(name) { other } else { none })
+}
+
 fn Survey.check_known(self, name: Name) {
   if name != ground and not @pieces.has(name) { fail Refusal.no_such_piece(name) }
 }
 
 fn Survey.check_supports(self, name: Name, supports: [Name]) {
+  claim if succeeds {
+    every support in supports {
+      support != name and (support == ground or @pieces.has(support))
+    }
+  }
+
   if supports.size > max_supports { fail Refusal.full("supports of one piece", max_supports) }
   if supports.has(name) { fail Refusal.named_twice(name) }
   for at, support in supports {
@@ -53,4 +93,41 @@ pub fn Survey.add(edit self, name: Name, piece: Piece) {
   if @pieces.size >= max_pieces { fail Refusal.full("pieces in a frame", max_pieces) }
   @check_supports(name, piece.supports)
   @pieces[name] = piece
+}
+
+// Replaces a piece's record, and keeps its joints.
+pub fn Survey.amend(edit self, name: Name, piece: Piece) {
+  _ = @piece(name)
+  @check_supports(name, piece.supports)
+  @pieces[name] = piece
+}
+
+// Forgets a piece and its joints.
+pub fn Survey.erase(edit self, name: Name) {
+  _ = @piece(name)
+  for other, piece in @pieces {
+    if piece.supports.has(name) { fail Refusal.needed_by(other) }
+  }
+
+  @joints.retain(joint => joint.partner_of(name) is none)
+  @pieces.retain((other, _) => other != name)
+}
+
+// Two pieces have one joint at most, so this replaces any that they had.
+pub fn Survey.join(edit self, joint: Joint) {
+  @check_known(joint.first)
+  @check_known(joint.second)
+  if joint.first == joint.second { fail Refusal.named_twice(joint.first) }
+  if @joints.find_where(other => other.joins(joint.first, joint.second)) is some(at) {
+    @joints[at] = joint
+    return
+  }
+
+  if @joints.size >= max_joints { fail Refusal.full("joints in a frame", max_joints) }
+  @joints.push(joint)
+}
+
+pub fn Survey.unjoin(edit self, a: Name, b: Name) {
+  at = @joints.find_where(joint => joint.joins(a, b)) else fail Refusal.no_such_joint(a, b)
+  _ = @joints.remove(at)
 }

@@ -1,4 +1,4 @@
-import ./helpers { frame_after, send }
+import ./helpers { frame_after, gate, send, send_all }
 
 const post = "TIMBER post head up mark south on ground"
 
@@ -45,4 +45,58 @@ test "there's room for 2,000 pieces, with 16 supports each" {
   expect send(edit frame, "{beam} {posts[..17].join(" ")}").starts_with("ERR full")
   expect send(edit frame, "{beam} {posts[..16].join(" ")}").starts_with("OK")
   expect send(edit frame, post) == "ERR full: there's only room for 2000 pieces in a frame"
+}
+
+test "each piece sees a joint from its own side" {
+  var frame = gate()
+  expect send(edit frame, "SHOW beam") == """
+    OK beam is in place
+      TIMBER beam head east mark up on west east
+      JOINT beam west up east
+      JOINT beam east up
+      JOINT beam cap down north south east west
+      carries strut
+      pegged by pin
+    """
+  expect send(edit frame, "SHOW west").contains("JOINT west beam down west\n")
+}
+
+test "a joint is replaced or forgotten, whichever piece is named first" {
+  var frame = gate()
+  expect send(edit frame, "JOINT west beam south north south")
+    == "OK west slides free of beam going north or south"
+  expect frame.survey.joints.size == 7
+  expect send(edit frame, "SHOW beam").contains("JOINT beam west north south\n")
+  expect send(edit frame, "UNJOINT beam west") == "OK beam and west have no joint now"
+  expect not send(edit frame, "SHOW beam").contains("JOINT beam west")
+}
+
+test "an amended piece keeps its joints, and an erased one loses them" {
+  var frame = gate()
+  send_all(edit frame, ["AMEND TIMBER cap head west mark up on east"])
+  expect send(edit frame, "SHOW cap").contains("head west mark up on east\n  JOINT cap west up")
+  send_all(edit frame, ["ERASE cap"])
+  expect frame.survey.pieces.keys() == ["west", "east", "beam", "strut", "pin"]
+  expect frame.survey.joints.size == 4
+}
+
+test "a joint or a correction that makes no sense is refused, and changes nothing" {
+  var frame = gate()
+  for (line, code) in [
+    ("JOINT beam beam up", "bad"),
+    ("JOINT beam roof up", "missing"),
+    ("JOINT roof beam up", "missing"),
+    ("JOINT beam cap", "usage"),
+    ("JOINT beam cap except", "bad"),
+    ("JOINT beam cap except up down north south east west", "usage"),
+    ("UNJOINT beam strut", "missing"),
+    ("AMEND TIMBER ground head east mark up on west", "missing"),
+    ("AMEND TIMBER beam head east mark up on beam", "bad"),
+    ("AMEND JOINT beam cap up", "usage"),
+    ("ERASE beam", "needed"),
+    ("ERASE ground", "missing"),
+  ] {
+    expect send(edit frame, line).starts_with("ERR {code}:")
+    expect frame == gate()
+  }
 }
