@@ -1,6 +1,6 @@
 // Carries out the commands that change a frame.
 import ./direction
-import ./frame { Frame }
+import ./frame { Frame, Removal }
 import ./protocol { Command }
 import ./reply
 
@@ -26,6 +26,26 @@ pub fn run(edit frame: Frame, command: Command) -> Text {
     :unjoin(a, b) => {
       frame.edit_survey(survey => survey.unjoin(a, b))
       reply.ok("{a} and {b} have no joint now")
+    }
+    :work => {
+      frame.begin_work()
+      reply.ok("work mode")
+    }
+    :remove(name, way, place) => {
+      frame.remove(name, Removal { direction: way, place })
+      reply.ok("{name} is out, at {place}")
+    }
+    :store(name, place) => {
+      frame.move_in_storage(name, place)
+      reply.ok("{name} is at {place}")
+    }
+    :prop(prop) => {
+      frame.set_prop(prop)
+      reply.ok("{prop.under} is propped for {prop.instead_of}")
+    }
+    :unprop(prop) => {
+      frame.strike_prop(prop)
+      reply.ok("{prop.under} is no longer propped for {prop.instead_of}")
     }
   }
 }

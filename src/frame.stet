@@ -1,15 +1,175 @@
-// One frame, and how far its repair has come.
+// One frame, and how far its repair has come. Other modules can't write its fields, so every step
+// goes through the checks here, whether it's real, rehearsed or planned.
 import server/store
-import ./refusal { Refusal }
+import ./direction { Direction, opposite }
+import ./names { Name, Place }
+import ./refusal { Obstacle, Refusal }
 import ./survey { Survey }
 
 // A repair goes from survey to work to reassembly, and finishing it leads back to survey.
 pub type Mode = survey | work | reassembly
 
-pub type Frame { pub readonly survey: Survey = Survey(), pub readonly mode: Mode = :survey }
+// Which way a piece came out, and where it's kept.
+pub data Removal { direction: Direction, place: Place }
+
+// A prop carries a timber in place of one of its supports. It stays until it's struck, even if the
+// timber comes out, since the timber may need it on the way back.
+pub data Prop { under: Name, instead_of: Name }
+
+pub type Frame {
+  pub readonly survey: Survey = Survey(),
+  pub readonly mode: Mode = :survey,
+  pub readonly out: Map<Name, Removal> = Map(),  // In the order that they came out.
+  pub readonly props: Set<Prop> = Set(),
+}
+  // **Support.** Each support of a piece that's in place is in place too, or has a prop instead.
+  claim every name, piece in @survey.pieces {
+    every support in piece.supports {
+      @out.has(name)
+        or not @out.has(support)
+        or @props.has(Prop { under: name, instead_of: support })
+    }
+  }
+
+  // Only recorded pieces come out, and only timbers are propped.
+  claim every name, _ in @out { @survey.pieces.has(name) }
+  claim every prop in @props { @survey.pieces.get(prop.under)?.kind == :timber }
+
+  // **Completeness.** Unless a repair is under way, the frame is whole and stands without props.
+  claim if @mode is :survey { @out.is_empty() and @props.is_empty() }
+
+  // The survey is fixed while a repair is under way.
+  claim every method { old @mode is :survey or identical(@survey, old @survey) }
 
 pub Frame is store.Row, Equal
 
 pub fn Frame.new() -> Frame { Frame {} }
 
-pub fn Frame.edit_survey(edit self, change: fn(edit Survey) fails Refusal) { change(edit @survey) }
+// ## Modes
+
+fn Frame.check_mode(self, needed: Mode) {
+  if @mode != needed { fail Refusal.wrong_mode(@mode, needed) }
+}
+
+pub fn Frame.edit_survey(edit self, change: fn(edit Survey) fails Refusal) {
+  @check_mode(:survey)
+  change(edit @survey)
+}
+
+pub fn Frame.begin_work(edit self) { @mode = :work }
+
+// ## What stands in a move's way
+
+// What keeps a piece from sliding out in this direction, or in from it.
+pub fn Frame.joint_obstacles(self, name: Name, direction: Direction) -> List<Obstacle> {
+  claim result.is_empty() == joints_allow(self, name, direction)
+
+  @survey.joints.filter_map(joint => {
+    partner = try joint.partner_of(name)
+    if @out.has(partner) or joint.lets_slide(name, direction) { return none }
+    Obstacle.joint(partner, Direction.all.filter(way => joint.lets_slide(name, way)))
+  })
+}
+
+// The pegs that lock a piece, and the timbers that would fall without it.
+pub fn Frame.dependent_obstacles(self, name: Name) -> List<Obstacle> {
+  claim result.is_empty() == is_relieved(self, name)
+
+  var found = List<Obstacle>()
+  for other, piece in @survey.pieces {
+    if not piece.supports.has(name) or @out.has(other) { continue }
+    if piece.kind is :peg {
+      found.push(:pegged_by(other))
+    } else if not @props.has(Prop { under: other, instead_of: name }) {
+      found.push(:carries(other))
+    }
+  }
+
+  found
+}
+
+pub fn Frame.slide_obstacles(self, name: Name, direction: Direction) -> List<Obstacle> {
+  piece = @survey.piece(name)
+  var found = @joint_obstacles(name, direction)
+  if piece.kind is :peg and direction != piece.orientation.head {
+    found.push(:draws_only(piece.orientation.head))
+  }
+
+  found
+}
+
+// ## Dismantling
+
+pub fn Frame.remove(edit self, name: Name, removal: Removal) {
+  // **Removal.** A piece comes out exactly when nothing holds it or depends on it.
+  claim succeeds
+    == (old @mode is :work
+      and not (old @out).has(name)
+      and can_slide(old self, name, removal.direction)
+      and is_relieved(old self, name))
+  claim if succeeds { @out.get(name) == removal }
+  claim every other: Name { other == name or @out.get(other) == (old @out).get(other) }
+  claim if fails { identical(self, old self) }
+
+  @check_mode(:work)
+  if @out.has(name) { fail Refusal.already_out(name) }
+  obstacles = @slide_obstacles(name, removal.direction) + @dependent_obstacles(name)
+  if not obstacles.is_empty() { fail Refusal.blocked(name, obstacles) }
+  @out[name] = removal
+}
+
+pub fn Frame.move_in_storage(edit self, name: Name, place: Place) {
+  _ = @survey.piece(name)
+  edit removal = @out.get(name) else fail Refusal.in_place(name)
+  removal.place = place
+}
+
+// ## Props
+
+pub fn Frame.set_prop(edit self, prop: Prop) {
+  if @mode is :survey { fail Refusal.wrong_mode(@mode, :work) }
+  piece = @survey.piece(prop.under)
+  if piece.kind is not :timber or not piece.supports.has(prop.instead_of) {
+    fail Refusal.does_not_rest_on(prop.under, prop.instead_of)
+  }
+
+  if not @props.add(prop) { fail Refusal.already_propped(prop.under, prop.instead_of) }
+}
+
+// Whether the prop's timber would fall without it.
+pub fn Frame.relies_on(self, prop: Prop) -> Bool {
+  @out.has(prop.instead_of) and not @out.has(prop.under)
+}
+
+pub fn Frame.strike_prop(edit self, prop: Prop) {
+  if not @props.has(prop) { fail Refusal.no_such_prop(prop.under, prop.instead_of) }
+  if @relies_on(prop) { fail Refusal.prop_in_use(prop.under) }
+  @props.swap_remove(prop)
+}
+
+// ## The rules, as the claims state them
+
+// Every joint whose other piece is still there allows the direction.
+spec fn joints_allow(frame: Frame, name: Name, direction: Direction) -> Bool {
+  every joint in frame.survey.joints {
+    (joint.first != name or frame.out.has(joint.second) or joint.slides.has(direction))
+      and (joint.second != name
+        or frame.out.has(joint.first)
+        or joint.slides.has(opposite(direction)))
+  }
+}
+
+spec fn can_slide(frame: Frame, name: Name, direction: Direction) -> Bool {
+  frame.survey.pieces.get(name) is some(piece)
+    and (piece.kind is :timber or direction == piece.orientation.head)
+    and joints_allow(frame, name, direction)
+}
+
+// No peg goes through the piece, and every timber that rests on it has a prop instead.
+spec fn is_relieved(frame: Frame, name: Name) -> Bool {
+  every other, piece in frame.survey.pieces {
+    not piece.supports.has(name)
+      or frame.out.has(other)
+      or (piece.kind is :timber and frame.props.has(Prop { under: other, instead_of: name }))
+  }
+}

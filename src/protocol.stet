@@ -1,6 +1,7 @@
 // Parses a line into a request.
 import ./direction { are_square, Direction, Orientation }
-import ./names { Name }
+import ./frame { Prop }
+import ./names { Name, Place }
 import ./refusal { Refusal }
 import ./survey { Joint, Kind, Piece }
 
@@ -14,7 +15,7 @@ pub type Request =
   | command(Command)
 
 // Reads the open frame.
-pub type Query = pieces | show(Name)
+pub type Query = pieces | show(Name) | status
 
 // Changes the open frame.
 pub type Command =
@@ -23,6 +24,11 @@ pub type Command =
   | erase(Name)
   | join(Joint)
   | unjoin(Name, Name)
+  | work
+  | remove(name: Name, direction: Direction, place: Place)
+  | store(name: Name, place: Place)
+  | prop(Prop)
+  | unprop(Prop)
 
 // How each command is written, and what it does.
 pub const manual: List<(Text, Text)> = [
@@ -37,6 +43,12 @@ pub const manual: List<(Text, Text)> = [
   ("ERASE piece", "forget a piece and its joints"),
   ("PIECES", "list the timbers and pegs"),
   ("SHOW piece", "show a piece, its joints and what depends on it"),
+  ("STATUS", "show the mode, where each piece is stored, and the props"),
+  ("WORK", "start dismantling"),
+  ("REMOVE piece DIR to place...", "slide a piece out, and record where it's stored"),
+  ("STORE piece at place...", "record that a stored piece has moved"),
+  ("PROP timber for support", "set a prop under a timber, in place of one support"),
+  ("UNPROP timber for support", "strike that prop"),
   ("HELP", "show this list"),
   ("QUIT", "close the connection"),
 ]
@@ -59,6 +71,13 @@ pub fn parse(line: [u8]) -> Request {
     ("UNJOINT", [a, b]) => :command(:unjoin(parse_name(a), parse_name(b)))
     ("PIECES", []) => :query(:pieces)
     ("SHOW", [piece]) => :query(:show(parse_name(piece)))
+    ("STATUS", []) => :query(:status)
+    ("WORK", []) => :command(:work)
+    ("REMOVE", [piece, direction, "to", _, ..]) =>
+      :command(:remove(parse_name(piece), parse_direction(direction), parse_place(words[4..])))
+    ("STORE", [piece, "at", _, ..]) => :command(:store(parse_name(piece), parse_place(words[3..])))
+    ("PROP", [timber, "for", support]) => :command(:prop(parse_prop(timber, support)))
+    ("UNPROP", [timber, "for", support]) => :command(:unprop(parse_prop(timber, support)))
     else => fail misuse_of(verb)
   }
 }
@@ -103,3 +122,9 @@ fn parse_direction(word: Str) -> Direction {
 }
 
 fn parse_name(word: Str) -> Name { Name.of(word) else fail Refusal.bad_name }
+
+fn parse_place(words: [Str]) -> Place { Place.of(words.join(" ")) else fail Refusal.bad_place }
+
+fn parse_prop(timber: Str, support: Str) -> Prop {
+  Prop { under: parse_name(timber), instead_of: parse_name(support) }
+}

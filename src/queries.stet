@@ -14,7 +14,21 @@ pub fn run(frame: Frame, query: Query) -> Text {
       reply.ok(lines.size.with_noun("piece", "pieces"), lines)
     }
     :show(name) => show(frame, name)
+    :status => status(frame)
   }
+}
+
+fn status(frame: Frame) -> Text {
+  stored = frame.out.map((name, _) => whereabouts(frame, name))
+  props = frame.props.map(prop => "{prop.under} is propped for {prop.instead_of}")
+  counts =
+    "{stored.size} of {frame.survey.pieces.size} out, {props.size.with_noun("prop", "props")}"
+  reply.ok("{frame.mode.name} mode, {counts}", stored + props)
+}
+
+fn whereabouts(frame: Frame, name: Name) -> Text {
+  removal = frame.out.get(name) else return "{name} is in place"
+  "{name} is out, at {removal.place}"
 }
 
 fn show(frame: Frame, name: Name) -> Text {
@@ -32,7 +46,7 @@ fn show(frame: Frame, name: Name) -> Text {
     })
   }
 
-  reply.ok("{name} is in place", lines)
+  reply.ok(whereabouts(frame, name), lines)
 }
 
 // This is the command that records the piece.

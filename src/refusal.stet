@@ -1,10 +1,13 @@
 // Why a request was refused. A refused request changes nothing.
+import ./direction { Direction }
+import ./frame { Mode }
 import ./names { Name }
 
 pub type Refusal =
   | not_a_command
   | usage(form: Text)
   | bad_name
+  | bad_place
   | bad_direction
   | bad_orientation
   | named_twice(Name)
@@ -12,6 +15,21 @@ pub type Refusal =
   | no_such_frame(Name)
   | no_such_piece(Name)
   | no_such_joint(Name, Name)
+  | no_such_prop(under: Name, instead_of: Name)
   | name_in_use(Name)
   | needed_by(Name)
   | full(things: Text, limit: Int)
+  | wrong_mode(current: Mode, needed: Mode)
+  | already_out(Name)
+  | in_place(Name)
+  | does_not_rest_on(timber: Name, support: Name)
+  | already_propped(under: Name, instead_of: Name)
+  | prop_in_use(under: Name)
+  | blocked(piece: Name, obstacles: List<Obstacle>)
+
+// One reason why a piece can't move.
+pub type Obstacle =
+  | joint(partner: Name, slides: List<Direction>)
+  | draws_only(Direction)
+  | pegged_by(Name)
+  | carries(Name)

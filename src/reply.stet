@@ -1,7 +1,8 @@
 // The form of every reply: a line that begins with OK or ERR, any details indented below it, and
 // then an empty line.
-import ./names { max_name_bytes }
-import ./refusal { Refusal }
+import ./direction
+import ./names { max_name_bytes, max_place_bytes, Name }
+import ./refusal { Obstacle, Refusal }
 
 pub fn ok(summary: Str, details: [Text] = []) -> Text { framed("OK {summary}", details) }
 
@@ -21,6 +22,7 @@ pub fn refused(refusal: Refusal) -> Text {
     :not_a_command => error("unknown", "that isn't a command; HELP lists them")
     :usage(form) => error("usage", form)
     :bad_name => error("bad", "a name is one printable word of up to {max_name_bytes} bytes")
+    :bad_place => error("bad", "a place is printable text of up to {max_place_bytes} bytes")
     :bad_direction => error("bad", "the directions are up, down, north, south, east and west")
     :bad_orientation => error("bad", "the mark has to face at right angles to the head")
     :named_twice(name) => error("bad", "{name} is named twice")
@@ -29,7 +31,29 @@ pub fn refused(refusal: Refusal) -> Text {
     :no_such_frame(name) => error("missing", "there's no frame called {name}")
     :no_such_joint(a, b) => error("missing", "there's no joint between {a} and {b}")
     :needed_by(name) => error("needed", "{name} depends on it; AMEND or ERASE that first")
+    :no_such_prop(under, support) => error("missing", "{under} has no prop for {support}")
     :name_in_use(name) => error("exists", "the name {name} is in use")
     :full(things, limit) => error("full", "there's only room for {limit} {things}")
+    :wrong_mode(current, needed) =>
+      error("mode", "that needs {needed.name} mode, and the frame is in {current.name} mode")
+    :already_out(name) => error("out", "{name} is already out")
+    :in_place(name) => error("in", "{name} is in place")
+    :does_not_rest_on(timber, support) =>
+      error("bad", "{timber} isn't a timber that rests on {support}")
+    :already_propped(under, support) => error("exists", "{under} already has a prop for {support}")
+    :prop_in_use(under) => error("needed", "{under} would fall without that prop")
+    :blocked(name, obstacles) =>
+      error("blocked", "{name} can't move", obstacles.map(obstacle => explain(name, obstacle)))
+  }
+}
+
+// Says why the named piece can't move.
+pub fn explain(name: Name, obstacle: Obstacle) -> Text {
+  match obstacle {
+    :joint(partner, slides) =>
+      "its joint with {partner} only lets it out going {direction.either(slides)}"
+    :draws_only(head) => "it's a peg, and only comes out going {head.name}"
+    :pegged_by(peg) => "peg {peg} locks it"
+    :carries(timber) => "{timber} rests on it; remove that, or PROP {timber} for {name}"
   }
 }
