@@ -1,11 +1,15 @@
 // Carries out the commands that change a frame.
 import ./direction
 import ./frame { Frame, Removal }
+import ./names { Place }
 import ./protocol { Command }
-import ./reply
+import ./refusal { Refusal }
+import ./reply { Reply }
 
-// Returns the reply.
-pub fn run(edit frame: Frame, command: Command) -> Text {
+const rehearsal_place: Place = "the rehearsal yard"
+
+// Only in a rehearsal can a piece come out with no place to go.
+pub fn run(edit frame: Frame, command: Command, is_rehearsal: Bool = false) -> Reply {
   match command {
     :add(name, piece) => {
       frame.edit_survey(survey => survey.add(name, piece))
@@ -31,7 +35,9 @@ pub fn run(edit frame: Frame, command: Command) -> Text {
       frame.begin_work()
       reply.ok("work mode")
     }
-    :remove(name, way, place) => {
+    :remove(name, way, given_place) => {
+      if given_place is none and not is_rehearsal { fail Refusal.place_needed }
+      place = given_place else rehearsal_place
       frame.remove(name, Removal { direction: way, place })
       reply.ok("{name} is out, at {place}")
     }

@@ -109,3 +109,24 @@ test "work that makes no sense is refused" {
     ("ERASE cap", "mode"),
   ])
 }
+
+test "WHY explains every direction" {
+  var frame = gate_after(["WORK", "REMOVE cap up to yard"])
+  expect send(edit frame, "WHY beam") == """
+    OK beam can't move
+      any way: strut rests on it; remove that, or PROP strut for beam
+      any way: peg pin locks it
+      up: its joints allow it
+      down: its joint with west only lets it out going up or east
+      down: its joint with east only lets it out going up
+      north: its joint with west only lets it out going up or east
+      north: its joint with east only lets it out going up
+      south: its joint with west only lets it out going up or east
+      south: its joint with east only lets it out going up
+      east: its joint with east only lets it out going up
+      west: its joint with west only lets it out going up or east
+      west: its joint with east only lets it out going up
+    """
+  expect send(edit frame, "WHY pin").starts_with("OK pin can come out going south\n")
+  expect send(edit frame, "WHY roof").starts_with("ERR missing")
+}

@@ -3,15 +3,15 @@ import ./commands
 import ./frame { Frame }
 import ./protocol
 import ./queries
-import ./reply
+import ./reply { Reply }
 
 // Returns the reply, without the empty line at its end.
 pub fn send(edit frame: Frame, line: Str) -> Text {
   answer = respond(edit frame, line) catch refusal { reply.refused(refusal) }
-  answer.trim_suffix("\n\n")
+  answer.encode().trim_suffix("\n\n")
 }
 
-fn respond(edit frame: Frame, line: Str) -> Text {
+fn respond(edit frame: Frame, line: Str) -> Reply {
   match protocol.parse(line) {
     :query(query) => queries.run(frame, query)
     :command(command) => commands.run(edit frame, command)
@@ -35,20 +35,20 @@ pub fn frame_after(lines: [Str]) -> Frame {
 
 // A tie beam is pegged into one post and dropped into the other. A cap lies over it and rests on
 // both posts, and a strut stands loose on the beam.
-pub fn gate() -> Frame {
-  frame_after([
-    "TIMBER west head up mark south on ground",
-    "TIMBER east head up mark south on ground",
-    "TIMBER beam head east mark up on west east",
-    "TIMBER cap head east mark up on west east",
-    "TIMBER strut head up mark south on beam",
-    "PEG pin head south mark up through west beam",
-    "JOINT west ground up",
-    "JOINT east ground up",
-    "JOINT beam west up east",
-    "JOINT beam east up",
-    "JOINT cap west up",
-    "JOINT cap east up",
-    "JOINT cap beam except down",
-  ])
-}
+pub const gate_survey: List<Text> = [
+  "TIMBER west head up mark south on ground",
+  "TIMBER east head up mark south on ground",
+  "TIMBER beam head east mark up on west east",
+  "TIMBER cap head east mark up on west east",
+  "TIMBER strut head up mark south on beam",
+  "PEG pin head south mark up through west beam",
+  "JOINT west ground up",
+  "JOINT east ground up",
+  "JOINT beam west up east",
+  "JOINT beam east up",
+  "JOINT cap west up",
+  "JOINT cap east up",
+  "JOINT cap beam except down",
+]
+
+pub fn gate() -> Frame { frame_after(gate_survey.map(line => line[..])) }

@@ -1,5 +1,6 @@
 // These tests run the real main on a simulated network, disk and clock.
 import server/scenarios { checkpoint, power_loss, send_sigterm, set_disk_fault, start, write_bytes }
+import ./helpers { gate_survey }
 
 with scenarios
 
@@ -14,6 +15,15 @@ fn with_server(scenario: fn()) {
 fn send(connection: Str, line: Str) -> Text {
   received = write_bytes(connection, "{line}\n", 10s).bytes().utf8_lossy()
   received.trim_prefix(greeting).trim_suffix("\n\n")
+}
+
+fn send_all(connection: Str, lines: [Str]) {
+  for line in lines { expect send(connection, line).starts_with("OK") }
+}
+
+fn survey_gate(connection: Str) {
+  send_all(connection, ["NEW gate"])
+  for line in gate_survey { send_all(connection, [line]) }
 }
 
 test "frames are shared, and survive a power failure" {
@@ -82,5 +92,36 @@ test "each connection works on the frame that it opened" {
     expect send("bo", "PIECES") == "OK 0 pieces"
     expect send("bo", "OPEN gate") == "OK gate is open, in survey mode"
     expect send("bo", "PIECES") == "OK 1 piece\n  {post}"
+  })
+}
+
+test "a rehearsal follows the real rules, and nobody else sees it" {
+  with_server(() => {
+    survey_gate("ann")
+    expect send("ann", "END") == "ERR mode: there's no rehearsal to end"
+    expect send("ann", "REHEARSE") == "OK (rehearsal) no step is real until END"
+    expect send("ann", "REMOVE cap north").starts_with("ERR blocked: cap can't move\n  its joint")
+    expect send("ann", "REMOVE cap up") == "OK (rehearsal) cap is out, at the rehearsal yard"
+    expect send("ann", "STATUS").starts_with("OK (rehearsal) work mode, 1 of 6 out")
+    for line in ["REHEARSE", "OPEN gate", "NEW hall"] {
+      expect send("ann", line) == "ERR mode: END the rehearsal first"
+    }
+
+    send_all("bo", ["OPEN gate"])
+    expect send("bo", "STATUS") == "OK survey mode, 0 of 6 out, 0 props"
+    send_all("ann", ["END"])
+    expect send("ann", "STATUS") == "OK survey mode, 0 of 6 out, 0 props"
+  })
+}
+
+test "a rehearsal starts from the work so far, and doesn't undo what others do meanwhile" {
+  with_server(() => {
+    survey_gate("ann")
+    send_all("ann", ["WORK", "REMOVE cap up to yard", "REHEARSE"])
+    send_all("bo", ["OPEN gate", "REMOVE pin south to tray"])
+    expect send("ann", "STATUS")
+      == "OK (rehearsal) work mode, 1 of 6 out, 0 props\n  cap is out, at yard"
+    send_all("ann", ["END"])
+    expect send("ann", "STATUS").starts_with("OK work mode, 2 of 6 out")
   })
 }

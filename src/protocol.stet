@@ -11,11 +11,13 @@ pub type Request =
   | list_frames
   | new_frame(Name)
   | open_frame(Name)
+  | rehearse
+  | end_rehearsal
   | query(Query)
   | command(Command)
 
 // Reads the open frame.
-pub type Query = pieces | show(Name) | status
+pub type Query = pieces | show(Name) | status | why(Name)
 
 // Changes the open frame.
 pub type Command =
@@ -25,7 +27,7 @@ pub type Command =
   | join(Joint)
   | unjoin(Name, Name)
   | work
-  | remove(name: Name, direction: Direction, place: Place)
+  | remove(name: Name, direction: Direction, place: Place?)
   | store(name: Name, place: Place)
   | prop(Prop)
   | unprop(Prop)
@@ -44,6 +46,9 @@ pub const manual: List<(Text, Text)> = [
   ("PIECES", "list the timbers and pegs"),
   ("SHOW piece", "show a piece, its joints and what depends on it"),
   ("STATUS", "show the mode, where each piece is stored, and the props"),
+  ("WHY piece", "explain what blocks a piece in each direction"),
+  ("REHEARSE", "try steps on a copy of the frame that only you see"),
+  ("END", "throw that copy away"),
   ("WORK", "start dismantling"),
   ("REMOVE piece DIR to place...", "slide a piece out, and record where it's stored"),
   ("STORE piece at place...", "record that a stored piece has moved"),
@@ -72,7 +77,12 @@ pub fn parse(line: [u8]) -> Request {
     ("PIECES", []) => :query(:pieces)
     ("SHOW", [piece]) => :query(:show(parse_name(piece)))
     ("STATUS", []) => :query(:status)
+    ("WHY", [piece]) => :query(:why(parse_name(piece)))
+    ("REHEARSE", []) => :rehearse
+    ("END", []) => :end_rehearsal
     ("WORK", []) => :command(:work)
+    ("REMOVE", [piece, direction]) =>
+      :command(:remove(parse_name(piece), parse_direction(direction), none))
     ("REMOVE", [piece, direction, "to", _, ..]) =>
       :command(:remove(parse_name(piece), parse_direction(direction), parse_place(words[4..])))
     ("STORE", [piece, "at", _, ..]) => :command(:store(parse_name(piece), parse_place(words[3..])))

@@ -3,11 +3,11 @@ import ./direction { Direction }
 import ./frame { Frame }
 import ./names { Name }
 import ./protocol { Query }
-import ./reply
+import ./refusal { Obstacle, Refusal }
+import ./reply { Reply }
 import ./survey { Piece }
 
-// Returns the reply.
-pub fn run(frame: Frame, query: Query) -> Text {
+pub fn run(frame: Frame, query: Query) -> Reply {
   match query {
     :pieces => {
       lines = frame.survey.pieces.map((name, piece) => describe_piece(name, piece))
@@ -15,10 +15,11 @@ pub fn run(frame: Frame, query: Query) -> Text {
     }
     :show(name) => show(frame, name)
     :status => status(frame)
+    :why(name) => why(frame, name)
   }
 }
 
-fn status(frame: Frame) -> Text {
+fn status(frame: Frame) -> Reply {
   stored = frame.out.map((name, _) => whereabouts(frame, name))
   props = frame.props.map(prop => "{prop.under} is propped for {prop.instead_of}")
   counts =
@@ -31,7 +32,7 @@ fn whereabouts(frame: Frame, name: Name) -> Text {
   "{name} is out, at {removal.place}"
 }
 
-fn show(frame: Frame, name: Name) -> Text {
+fn show(frame: Frame, name: Name) -> Reply {
   var lines: List<Text> = [describe_piece(name, frame.survey.piece(name))]
   for joint in frame.survey.joints {
     partner = joint.partner_of(name) else continue
@@ -47,6 +48,32 @@ fn show(frame: Frame, name: Name) -> Text {
   }
 
   reply.ok(whereabouts(frame, name), lines)
+}
+
+// Explains every way of moving a piece.
+fn why(frame: Frame, name: Name) -> Reply {
+  if frame.out.has(name) { fail Refusal.already_out(name) }
+  every_way = frame.dependent_obstacles(name)
+  var lines = explain_each("any way", name, every_way), free_ways = List<Direction>()
+  for way in Direction.all {
+    obstacles = frame.slide_obstacles(name, way)
+    if obstacles.is_empty() {
+      free_ways.push(way)
+      lines.push("{way.name}: its joints allow it")
+    }
+
+    lines.append(explain_each(way.name, name, obstacles))
+  }
+
+  if free_ways.is_empty() or not every_way.is_empty() {
+    return reply.ok("{name} can't move", lines)
+  }
+
+  reply.ok("{name} can come out going {direction.either(free_ways)}", lines)
+}
+
+fn explain_each(label: Str, name: Name, obstacles: [Obstacle]) -> List<Text> {
+  obstacles.map(obstacle => "{label}: {reply.explain(name, obstacle)}")
 }
 
 // This is the command that records the piece.

@@ -20,6 +20,9 @@ pub type Refusal =
   | needed_by(Name)
   | full(things: Text, limit: Int)
   | wrong_mode(current: Mode, needed: Mode)
+  | place_needed
+  | rehearsing
+  | not_rehearsing
   | already_out(Name)
   | in_place(Name)
   | does_not_rest_on(timber: Name, support: Name)

@@ -4,20 +4,24 @@ import ./direction
 import ./names { max_name_bytes, max_place_bytes, Name }
 import ./refusal { Obstacle, Refusal }
 
-pub fn ok(summary: Str, details: [Text] = []) -> Text { framed("OK {summary}", details) }
+pub data Reply { status: Text, summary: Text, details: List<Text> }
 
-// `code` is one word that a program can rely on.
-pub fn error(code: Str, summary: Str, details: [Text] = []) -> Text {
-  framed("ERR {code}: {summary}", details)
-}
-
-fn framed(status: Str, details: [Text]) -> Text {
-  var text = "{status}\n"
-  for line in details { text.add("  {line}\n") }
+pub fn Reply.encode(self) -> Text {
+  var text = "{@status} {@summary}\n"
+  for line in @details { text.add("  {line}\n") }
   text + "\n"
 }
 
-pub fn refused(refusal: Refusal) -> Text {
+pub fn ok(summary: Str, take details: List<Text> = []) -> Reply {
+  Reply { status: "OK", summary, details }
+}
+
+// `code` is one word that a program can rely on.
+pub fn error(code: Str, summary: Str, take details: List<Text> = []) -> Reply {
+  Reply { status: "ERR {code}:", summary, details }
+}
+
+pub fn refused(refusal: Refusal) -> Reply {
   match refusal {
     :not_a_command => error("unknown", "that isn't a command; HELP lists them")
     :usage(form) => error("usage", form)
@@ -36,6 +40,9 @@ pub fn refused(refusal: Refusal) -> Text {
     :full(things, limit) => error("full", "there's only room for {limit} {things}")
     :wrong_mode(current, needed) =>
       error("mode", "that needs {needed.name} mode, and the frame is in {current.name} mode")
+    :place_needed => error("usage", "say where it's stored: REMOVE piece DIR to place...")
+    :rehearsing => error("mode", "END the rehearsal first")
+    :not_rehearsing => error("mode", "there's no rehearsal to end")
     :already_out(name) => error("out", "{name} is already out")
     :in_place(name) => error("in", "{name} is in place")
     :does_not_rest_on(timber, support) =>

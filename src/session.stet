@@ -1,50 +1,89 @@
 // What one connection remembers, and where each of its requests goes. A change gets its reply only
 // once it's on disk.
 import server/rules
+import server/saved_state
 import ./commands
+import ./frame { Frame }
 import ./names { Name }
 import ./protocol { Request }
 import ./queries
 import ./refusal { Refusal }
-import ./reply
+import ./reply { Reply }
 import ./state { database, State }
 
-pub type Session { frame_name: Name? = none }
+pub type Session {
+  frame_name: Name? = none,
+  rehearsal: Frame? = none,  // A private copy, which takes the open frame's commands until END.
+}
 
 pub fn Session.new() -> Session { Session {} }
 
-// Returns the reply.
-pub fn Session.respond(edit self, request: Request) -> Text {
+pub fn Session.respond(edit self, request: Request) -> Reply {
+  // **Rehearsal.** Nothing that's sent during a rehearsal is saved, and only END ends it.
+  claim if old @rehearsal is not none { saved_state.Database.change never called }
+  claim if old @rehearsal is not none { (@rehearsal is none) == (request is :end_rehearsal) }
+
   match request {
     :help => help()
     :quit => reply.ok("goodbye")
     :list_frames => list_frames()
     :new_frame(name) => {
+      @check_not_rehearsing()
       save(state => state.add_frame(name))
       @open(name)
     }
-    :open_frame(name) => @open(name)
-    :query(query) => queries.run(database.state().frame(@open_name()), query)
+    :open_frame(name) => {
+      @check_not_rehearsing()
+      @open(name)
+    }
+    :rehearse => @begin_rehearsal()
+    :end_rehearsal => {
+      if @rehearsal.take() is none { fail Refusal.not_rehearsing }
+      reply.ok("the rehearsal is over, and steps are real again")
+    }
+    :query(query) => {
+      if @rehearsal is some(frame) { return rehearsed(queries.run(frame, query)) }
+      queries.run(database.state().frame(@open_name()), query)
+    }
     :command(command) => {
+      if edit @rehearsal is some(frame) {
+        return rehearsed(commands.run(edit frame, command, is_rehearsal: true))
+      }
+
       name = @open_name()
       save(state => commands.run(edit state.frame_to_edit(name), command))
     }
   }
 }
 
-fn Session.open(edit self, name: Name) -> Text {
+fn Session.open(edit self, name: Name) -> Reply {
   mode = database.state().frame(name).mode
   @frame_name = name
   reply.ok("{name} is open, in {mode.name} mode")
 }
 
+fn Session.begin_rehearsal(edit self) -> Reply {
+  @check_not_rehearsing()
+  var frame = database.state().frame(@open_name())
+  if frame.mode is :survey { frame.begin_work() }
+  @rehearsal = frame
+  rehearsed(reply.ok("no step is real until END"))
+}
+
+fn Session.check_not_rehearsing(self) {
+  if @rehearsal is not none { fail Refusal.rehearsing }
+}
+
+// Marks a reply, so that nobody takes a rehearsed step for a real one.
+fn rehearsed(take answer: Reply) -> Reply { Reply { ..answer, status: "OK (rehearsal)" } }
+
 fn Session.open_name(self) -> Name { @frame_name else fail Refusal.no_open_frame }
 
-fn help() -> Text {
+fn help() -> Reply {
   reply.ok("commands", protocol.manual.map(((form, purpose)) => "{form.pad_end(44)} {purpose}"))
 }
 
-fn list_frames() -> Text {
+fn list_frames() -> Reply {
   lines = database.state().frames.all().map(row => "{row.key()} {row.value().mode.name}")
   reply.ok(lines.size.with_noun("frame", "frames"), lines)
 }

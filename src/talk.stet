@@ -4,7 +4,7 @@ import net
 import server/listener
 import ./protocol
 import ./refusal { Refusal }
-import ./reply
+import ./reply { Reply }
 import ./session { Session }
 
 const max_line_bytes = 4_096
@@ -16,7 +16,7 @@ pub const options: listener.Options = listener.Options {
 }
 
 pub fn handle_connection(edit connection: listener.Connection) {
-  connection.send(reply.ok("timber frame dismantling guide; HELP lists the commands"))
+  connection.send(reply.ok("timber frame dismantling guide; HELP lists the commands").encode())
   var session = Session(), has_sent_command = false
   loop {
     connection.mark_idle()
@@ -24,7 +24,7 @@ pub fn handle_connection(edit connection: listener.Connection) {
     if line.trim().is_empty() { continue }
 
     request = protocol.parse(line) catch refusal {
-      connection.send(reply.refused(refusal))
+      connection.send(reply.refused(refusal).encode())
 
       // A client that doesn't begin with a command may be speaking another protocol, so its later
       // lines mustn't run. After that, it's a carpenter's typing mistake.
@@ -36,11 +36,11 @@ pub fn handle_connection(edit connection: listener.Connection) {
     answer = session.respond(request) catch e {
       match e {
         Refusal(refusal) => reply.refused(refusal)
-        error.Error(failure) => return connection.send(report_unsaved(failure))
+        error.Error(failure) => return connection.send(report_unsaved(failure).encode())
       }
     }
 
-    connection.send(answer)
+    connection.send(answer.encode())
     if request is :quit { return }
   }
 }
@@ -52,10 +52,10 @@ pub fn send_goodbye(socket: net.Conn, reason: listener.EndReason) {
     :draining | :idle | :stopped(_) | :closed | :aborted => return
   }
 
-  _ = Net.write(socket, goodbye)
+  _ = Net.write(socket, goodbye.encode())
 }
 
-fn report_unsaved(failure: error.Error) -> Text {
+fn report_unsaved(failure: error.Error) -> Reply {
   Log.line("can't save a change: {failure}")
   if failure.had_no_effect() {
     return reply.error("down", "that wasn't saved; try again later")
