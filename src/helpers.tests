@@ -52,3 +52,14 @@ pub const gate_survey: List<Text> = [
 ]
 
 pub fn gate() -> Frame { frame_after(gate_survey.map(line => line[..])) }
+
+// Timbers that stand on the ground, and whatever `lines` add to them.
+pub fn loose_timbers(names: [Str], lines: [Str]) -> Frame {
+  var frame = Frame()
+  for name in names {
+    send_all(edit frame, ["TIMBER {name} head up mark south on ground"])
+  }
+
+  send_all(edit frame, lines)
+  frame
+}

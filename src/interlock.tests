@@ -1,0 +1,57 @@
+import ./helpers { gate, loose_timbers }
+import ./frame { Frame }
+
+fn needed(frame: Frame, target: Str, gone: [Name] = []) -> List<Name>? {
+  interlock = Interlock(frame.survey, Set.of(gone))
+  (try interlock.needed_for(interlock.id(target))).list().map(id => interlock.names[id])
+}
+
+test "a beam needs its peg and its cap out, unless they're gone already" {
+  expect needed(gate(), "beam") == ["beam", "cap", "pin"]
+  expect needed(gate(), "beam", gone: ["pin"]) == ["beam", "cap"]
+  expect needed(gate(), "strut") == ["strut"]
+}
+
+test "two pegs are drawn sooner than one timber is disturbed" {
+  frame = loose_timbers(
+    ["beam", "wall", "block"],
+    [
+      "PEG p head up mark south through wall",
+      "PEG q head up mark south through wall",
+      "JOINT beam ground east west",
+      "JOINT beam block except east",
+      "JOINT beam p except west",
+      "JOINT beam q except west",
+    ],
+  )
+  expect needed(frame, "beam") == ["beam", "p", "q"]
+}
+
+test "a removal is dropped when the others have made it needless" {
+  // Alone, `left` is quickest freed by taking out `spare`. But `a` and `b` go anyway for `right`.
+  frame = loose_timbers(
+    ["beam", "left", "right", "spare", "a", "b"],
+    [
+      "JOINT beam ground up",
+      "JOINT beam left except up",
+      "JOINT beam right except up",
+      "JOINT left ground east west",
+      "JOINT left spare except east",
+      "JOINT left a except west",
+      "JOINT left b except west",
+      "JOINT right ground north",
+      "JOINT right a except north",
+      "JOINT right b except north",
+    ],
+  )
+  expect needed(frame, "beam") == ["beam", "left", "right", "a", "b"]
+}
+
+test "timbers that hold each other can never come out" {
+  frame = loose_timbers(["a", "b"], ["JOINT a ground up", "JOINT b ground up", "JOINT a b north"])
+  expect needed(frame, "a") is none
+
+  interlock = Interlock(frame.survey, Set())
+  lasting = interlock.lasting_blockers(interlock.id("a"))
+  expect lasting[0] == (:up, ["b"]) and lasting[2] == (:north, ["ground"])
+}
