@@ -31,6 +31,10 @@ pub fn run(edit frame: Frame, command: Command, is_rehearsal: Bool = false) -> R
       frame.edit_survey(survey => survey.unjoin(a, b))
       reply.ok("{a} and {b} have no joint now")
     }
+    :damaged(name) => {
+      frame.name_damaged(name)
+      reply.ok("{name} is the damaged piece")
+    }
     :work => {
       frame.begin_work()
       reply.ok("work mode")

@@ -19,6 +19,7 @@ pub data Prop { under: Name, instead_of: Name }
 pub type Frame {
   pub readonly survey: Survey = Survey(),
   pub readonly mode: Mode = :survey,
+  pub readonly damaged: Name? = none,
   pub readonly out: Map<Name, Removal> = Map(),  // In the order that they came out.
   pub readonly props: Set<Prop> = Set(),
 }
@@ -54,6 +55,12 @@ fn Frame.check_mode(self, needed: Mode) {
 pub fn Frame.edit_survey(edit self, change: fn(edit Survey) fails Refusal) {
   @check_mode(:survey)
   change(edit @survey)
+  if @damaged is some(name) and not @survey.pieces.has(name) { @damaged = none }
+}
+
+pub fn Frame.name_damaged(edit self, name: Name) {
+  _ = @survey.piece(name)
+  @damaged = name
 }
 
 pub fn Frame.begin_work(edit self) { @mode = :work }

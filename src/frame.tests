@@ -1,10 +1,4 @@
-import ./helpers { frame_after, gate, send, send_all }
-
-fn gate_after(lines: [Str]) -> Frame {
-  var frame = gate()
-  send_all(edit frame, lines)
-  frame
-}
+import ./helpers { frame_after, gate, gate_after, send, send_all }
 
 // Each line has to be refused with its code, and change nothing.
 fn expect_refusals(before: Frame, cases: [(Str, Str)]) {

@@ -53,6 +53,12 @@ pub const gate_survey: List<Text> = [
 
 pub fn gate() -> Frame { frame_after(gate_survey.map(line => line[..])) }
 
+pub fn gate_after(lines: [Str]) -> Frame {
+  var frame = gate()
+  send_all(edit frame, lines)
+  frame
+}
+
 // Timbers that stand on the ground, and whatever `lines` add to them.
 pub fn loose_timbers(names: [Str], lines: [Str]) -> Frame {
   var frame = Frame()

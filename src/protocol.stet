@@ -17,7 +17,7 @@ pub type Request =
   | command(Command)
 
 // Reads the open frame.
-pub type Query = pieces | show(Name) | status | why(Name)
+pub type Query = pieces | show(Name) | status | why(Name) | plan
 
 // Changes the open frame.
 pub type Command =
@@ -26,6 +26,7 @@ pub type Command =
   | erase(Name)
   | join(Joint)
   | unjoin(Name, Name)
+  | damaged(Name)
   | work
   | remove(name: Name, direction: Direction, place: Place?)
   | store(name: Name, place: Place)
@@ -46,6 +47,8 @@ pub const manual: List<(Text, Text)> = [
   ("PIECES", "list the timbers and pegs"),
   ("SHOW piece", "show a piece, its joints and what depends on it"),
   ("STATUS", "show the mode, where each piece is stored, and the props"),
+  ("DAMAGED piece", "name the piece that has to come out"),
+  ("PLAN", "propose the removals and props that reach it"),
   ("WHY piece", "explain what blocks a piece in each direction"),
   ("REHEARSE", "try steps on a copy of the frame that only you see"),
   ("END", "throw that copy away"),
@@ -77,6 +80,8 @@ pub fn parse(line: [u8]) -> Request {
     ("PIECES", []) => :query(:pieces)
     ("SHOW", [piece]) => :query(:show(parse_name(piece)))
     ("STATUS", []) => :query(:status)
+    ("DAMAGED", [piece]) => :command(:damaged(parse_name(piece)))
+    ("PLAN", []) => :query(:plan)
     ("WHY", [piece]) => :query(:why(parse_name(piece)))
     ("REHEARSE", []) => :rehearse
     ("END", []) => :end_rehearsal

@@ -2,6 +2,7 @@
 import ./direction { Direction }
 import ./frame { Frame }
 import ./names { Name }
+import ./planner
 import ./protocol { Query }
 import ./refusal { Obstacle, Refusal }
 import ./reply { Reply }
@@ -16,15 +17,21 @@ pub fn run(frame: Frame, query: Query) -> Reply {
     :show(name) => show(frame, name)
     :status => status(frame)
     :why(name) => why(frame, name)
+    :plan => plan(frame)
   }
 }
 
 fn status(frame: Frame) -> Reply {
-  stored = frame.out.map((name, _) => whereabouts(frame, name))
-  props = frame.props.map(prop => "{prop.under} is propped for {prop.instead_of}")
-  counts =
-    "{stored.size} of {frame.survey.pieces.size} out, {props.size.with_noun("prop", "props")}"
-  reply.ok("{frame.mode.name} mode, {counts}", stored + props)
+  var lines = List<Text>()
+  if frame.damaged is some(name) { lines.push("{name} is the damaged piece") }
+  for name, _ in frame.out { lines.push(whereabouts(frame, name)) }
+  for prop in frame.props { lines.push("{prop.under} is propped for {prop.instead_of}") }
+
+  props = frame.props.size.with_noun("prop", "props")
+  reply.ok(
+    "{frame.mode.name} mode, {frame.out.size} of {frame.survey.pieces.size} out, {props}",
+    lines,
+  )
 }
 
 fn whereabouts(frame: Frame, name: Name) -> Text {
@@ -48,6 +55,17 @@ fn show(frame: Frame, name: Name) -> Reply {
   }
 
   reply.ok(whereabouts(frame, name), lines)
+}
+
+fn plan(frame: Frame) -> Reply {
+  steps = planner.dismantling(frame)
+  prop_count = steps.count(step => step is :prop(_))
+  peg_count =
+    steps.count(step => step is :remove(name, _) and frame.survey.pieces[name].kind is :peg)
+  timbers = (steps.size - prop_count - peg_count).with_noun("timber", "timbers")
+  pegs = peg_count.with_noun("peg", "pegs")
+  props = prop_count.with_noun("prop", "props")
+  reply.ok("remove {timbers} and {pegs}, and set {props}", steps.map(step => step.command()))
 }
 
 // Explains every way of moving a piece.

@@ -28,6 +28,9 @@ pub type Refusal =
   | does_not_rest_on(timber: Name, support: Name)
   | already_propped(under: Name, instead_of: Name)
   | prop_in_use(under: Name)
+  | nothing_damaged
+  | locked_in(piece: Name, blockers: List<(Direction, List<Name>)>)
+  | busy
   | blocked(piece: Name, obstacles: List<Obstacle>)
 
 // One reason why a piece can't move.

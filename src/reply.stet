@@ -49,6 +49,12 @@ pub fn refused(refusal: Refusal) -> Reply {
       error("bad", "{timber} isn't a timber that rests on {support}")
     :already_propped(under, support) => error("exists", "{under} already has a prop for {support}")
     :prop_in_use(under) => error("needed", "{under} would fall without that prop")
+    :nothing_damaged => error("missing", "no piece has been named as DAMAGED")
+    :locked_in(name, blockers) => {
+      lines = blockers.map(((way, names)) => "{way.name}: {names.join(" ")}")
+      error("locked", "no order of removals frees {name}; these can never come out", lines)
+    }
+    :busy => error("busy", "the server couldn't work that out just now; try again")
     :blocked(name, obstacles) =>
       error("blocked", "{name} can't move", obstacles.map(obstacle => explain(name, obstacle)))
   }

@@ -1,11 +1,12 @@
 // What one connection remembers, and where each of its requests goes. A change gets its reply only
 // once it's on disk.
+import cores
 import server/rules
 import server/saved_state
 import ./commands
 import ./frame { Frame }
 import ./names { Name }
-import ./protocol { Request }
+import ./protocol { Query, Request }
 import ./queries
 import ./refusal { Refusal }
 import ./reply { Reply }
@@ -42,8 +43,8 @@ pub fn Session.respond(edit self, request: Request) -> Reply {
       reply.ok("the rehearsal is over, and steps are real again")
     }
     :query(query) => {
-      if @rehearsal is some(frame) { return rehearsed(queries.run(frame, query)) }
-      queries.run(database.state().frame(@open_name()), query)
+      if @rehearsal is some(frame) { return rehearsed(answer_query(frame, query)) }
+      answer_query(database.state().frame(@open_name()), query)
     }
     :command(command) => {
       if edit @rehearsal is some(frame) {
@@ -86,6 +87,11 @@ fn help() -> Reply {
 fn list_frames() -> Reply {
   lines = database.state().frames.all().map(row => "{row.key()} {row.value().mode.name}")
   reply.ok(lines.size.with_noun("frame", "frames"), lines)
+}
+
+// Planning a large frame takes a while, so it's done on a thread that holds up no other client.
+fn answer_query(frame: Frame, query: Query) -> Reply {
+  cores.compute(() => queries.run(frame, query)) else fail Refusal.busy
 }
 
 // Runs `change` on a draft of the State, which is discarded if it fails, and waits until the edits

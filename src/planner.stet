@@ -1,0 +1,88 @@
+// Proposes steps. Each one is tried on a copy of the frame, by the rules that real steps follow, so
+// a mistake here can't reach a carpenter as advice.
+import ./direction { Direction }
+import ./frame { Frame, Prop, Removal }
+import ./interlock { Id, Interlock }
+import ./names { Name }
+import ./refusal { Refusal }
+
+pub type Step = prop(Prop) | remove(name: Name, direction: Direction)
+
+// Where a piece has a choice, lifting it is safest and dropping it is the last resort.
+const preferred_directions: List<Direction> = [:up, :north, :south, :east, :west, :down]
+
+// The steps that take the damaged piece out, from the frame as it stands.
+pub fn dismantling(frame: Frame) -> List<Step> {
+  damaged = frame.damaged else fail Refusal.nothing_damaged
+  if frame.out.has(damaged) { fail Refusal.already_out(damaged) }
+  interlock = Interlock(frame.survey, gone: Set.of(frame.out.keys()))
+  target = interlock.id(damaged)
+  needed = interlock.needed_for(target)
+    else fail Refusal.locked_in(damaged, interlock.lasting_blockers(target))
+
+  var trial = Trial { frame }
+  trial.frame.begin_work()
+  for (name, direction) in removal_order(frame, interlock, needed.list()) {
+    for obstacle in trial.frame.dependent_obstacles(name) {
+      if obstacle is :carries(timber) { trial.add(:prop(Prop { under: timber, instead_of: name })) }
+    }
+
+    trial.add(:remove(name, direction))
+  }
+
+  trial.steps
+}
+
+// Orders pieces that are known to be able to come out together. At each turn it takes the free
+// piece that leaves the fewest of the others needing a new prop, and the earliest of those.
+fn removal_order(frame: Frame, interlock: Interlock, pieces: [Id]) -> List<(Name, Direction)> {
+  var loads = List.filled(interlock.names.size, 0)
+  for piece in pieces {
+    for support in unpropped_supports(frame, interlock, piece) { loads[support] += 1 }
+  }
+
+  var sweep = interlock.sweep(), left = copy pieces, order = List<(Name, Direction)>()
+  while not left.is_empty() {
+    free = left.filter(id => Direction.all.any(way => sweep.is_open(id, way)))
+    piece: Id = free.min_by(id => loads[id]) else panic("the pieces can come out together")
+    direction = preferred_directions.first_where(way => sweep.is_open(piece, way))
+      else panic("the piece is free")
+    order.push((interlock.names[piece], direction))
+
+    left.retain(id => id != piece)
+    sweep.take_out(interlock, piece, _ => {})
+    for support in unpropped_supports(frame, interlock, piece) { loads[support] -= 1 }
+  }
+
+  order
+}
+
+fn unpropped_supports(frame: Frame, interlock: Interlock, piece: Id) -> List<Id> {
+  under = interlock.names[piece]
+  frame.survey.pieces[under].supports
+    .filter(support => not frame.props.has(Prop { under, instead_of: support }))
+    .map(support => interlock.id(support))
+}
+
+// The steps so far, and the frame as they'd leave it.
+type Trial { frame: Frame, steps: List<Step> = [] }
+
+fn Trial.add(edit self, take step: Step) {
+  apply(edit @frame, step) catch _ { panic("the rules refused a planned step") }
+  @steps.push(step)
+}
+
+fn apply(edit frame: Frame, step: Step) {
+  match step {
+    :prop(prop) => frame.set_prop(prop)
+    :remove(name, direction) => frame.remove(name, Removal { direction, place: "planned" })
+  }
+}
+
+// The command that takes the step. A real REMOVE also has to say where the piece goes.
+pub fn Step.command(self) -> Text {
+  match self {
+    :prop(prop) => "PROP {prop.under} for {prop.instead_of}"
+    :remove(name, direction) => "REMOVE {name} {direction.name}"
+  }
+}

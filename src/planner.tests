@@ -1,0 +1,74 @@
+import ./helpers { gate, gate_after, loose_timbers, send, send_all }
+
+test "a plan lists the removals and props, and carries on from the work so far" {
+  var frame = gate()
+  expect send(edit frame, "PLAN") == "ERR missing: no piece has been named as DAMAGED"
+  expect send(edit frame, "DAMAGED roof").starts_with("ERR missing")
+  expect send(edit frame, "DAMAGED beam") == "OK beam is the damaged piece"
+  expect send(edit frame, "PLAN") == """
+    OK remove 2 timbers and 1 peg, and set 1 prop
+      REMOVE cap up
+      REMOVE pin south
+      PROP strut for beam
+      REMOVE beam up
+    """
+
+  send_all(edit frame, ["WORK", "REMOVE strut up to yard", "REMOVE pin south to tray"])
+  expect send(edit frame, "PLAN")
+    == "OK remove 2 timbers and 0 pegs, and set 0 props\n  REMOVE cap up\n  REMOVE beam up"
+  send_all(edit frame, ["REMOVE cap up to yard", "REMOVE beam up to shop"])
+  expect send(edit frame, "PLAN") == "ERR out: beam is already out"
+}
+
+test "a prop that's already set isn't proposed again" {
+  var frame = gate_after(["DAMAGED beam", "WORK", "PROP strut for beam"])
+  expect not send(edit frame, "PLAN").contains("PROP")
+}
+
+test "a load that has to come out anyway goes before its support, to save a prop" {
+  var frame = loose_timbers(
+    ["beam", "lower"],
+    [
+      "TIMBER upper head east mark up on lower",
+      "JOINT beam ground up",
+      "JOINT beam lower except up",
+      "JOINT beam upper except up",
+      "DAMAGED beam",
+    ],
+  )
+  expect send(edit frame, "PLAN")
+    .ends_with("  REMOVE upper up\n  REMOVE lower up\n  REMOVE beam up")
+}
+
+test "timbers that rest on each other are parted with a prop" {
+  var frame = loose_timbers(
+    ["a", "b"],
+    [
+      "AMEND TIMBER a head east mark up on ground b",
+      "AMEND TIMBER b head east mark up on ground a",
+      "DAMAGED a",
+    ],
+  )
+  expect send(edit frame, "PLAN").ends_with("\n  PROP b for a\n  REMOVE a up")
+}
+
+test "a piece that's locked in is told what holds it" {
+  var frame = loose_timbers(
+    ["a", "b"],
+    ["JOINT a ground up east", "JOINT b ground up", "JOINT a b north", "DAMAGED a"],
+  )
+  expect send(edit frame, "PLAN") == """
+    ERR locked: no order of removals frees a; these can never come out
+      up: b
+      down: b ground
+      north: ground
+      south: b ground
+      east: b
+      west: b ground
+    """
+}
+
+test "erasing the damaged piece leaves none named" {
+  var frame = gate_after(["DAMAGED cap", "ERASE cap"])
+  expect send(edit frame, "PLAN") == "ERR missing: no piece has been named as DAMAGED"
+}
