@@ -2,6 +2,7 @@
 import ./direction
 import ./frame { Frame, Removal }
 import ./names { Place }
+import ./planner
 import ./protocol { Command }
 import ./refusal { Refusal }
 import ./reply { Reply }
@@ -56,6 +57,21 @@ pub fn run(edit frame: Frame, command: Command, is_rehearsal: Bool = false) -> R
     :unprop(prop) => {
       frame.strike_prop(prop)
       reply.ok("{prop.under} is no longer propped for {prop.instead_of}")
+    }
+    :reassemble => {
+      frame.begin_reassembly()
+      reply.ok("reassembly mode")
+    }
+    :put_back(name, way, orientation) => {
+      frame.check_return(name, way, orientation)
+      shut_out = planner.shut_out_by(frame, name)
+      if not shut_out.is_empty() { fail Refusal.blocked(name, shut_out) }
+      frame.put_back(name, way, orientation)
+      reply.ok("{name} is back, with {frame.out.size} still out")
+    }
+    :finish => {
+      frame.finish()
+      reply.ok("the repair is finished, and the frame is whole")
     }
   }
 }

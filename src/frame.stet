@@ -1,7 +1,7 @@
 // One frame, and how far its repair has come. Other modules can't write its fields, so every step
 // goes through the checks here, whether it's real, rehearsed or planned.
 import server/store
-import ./direction { Direction, opposite }
+import ./direction { Direction, opposite, Orientation }
 import ./names { Name, Place }
 import ./refusal { Obstacle, Refusal }
 import ./survey { Survey }
@@ -42,6 +42,14 @@ pub type Frame {
   // The survey is fixed while a repair is under way.
   claim every method { old @mode is :survey or identical(@survey, old @survey) }
 
+  // Only `remove` takes a piece out, and only `put_back` returns one.
+  claim every method except [remove] {
+    every name, _ in @out { (old @out).has(name) }
+  }
+  claim every method except [put_back] {
+    every name, _ in old @out { @out.has(name) }
+  }
+
 pub Frame is store.Row, Equal
 
 pub fn Frame.new() -> Frame { Frame {} }
@@ -64,6 +72,24 @@ pub fn Frame.name_damaged(edit self, name: Name) {
 }
 
 pub fn Frame.begin_work(edit self) { @mode = :work }
+
+pub fn Frame.begin_reassembly(edit self) {
+  if @mode is :survey { fail Refusal.wrong_mode(@mode, :work) }
+  @mode = :reassembly
+}
+
+pub fn Frame.finish(edit self) {
+  claim succeeds == (old @mode is :reassembly and (old @out).is_empty() and (old @props).is_empty())
+  claim if succeeds { @mode is :survey } else { identical(self, old self) }
+
+  @check_mode(:reassembly)
+  if not @out.is_empty() or not @props.is_empty() {
+    fail Refusal.unfinished(@out.keys(), @props.keys())
+  }
+
+  @mode = :survey
+  @damaged = none
+}
 
 // ## What stands in a move's way
 
@@ -105,6 +131,23 @@ pub fn Frame.slide_obstacles(self, name: Name, direction: Direction) -> List<Obs
   found
 }
 
+// The supports that a piece would be without if it went back now.
+pub fn Frame.support_obstacles(self, name: Name) -> List<Obstacle> {
+  piece = @survey.piece(name)
+  piece.supports.filter_map(support => {
+    if not @out.has(support) or @props.has(Prop { under: name, instead_of: support }) {
+      return none
+    }
+
+    if piece.kind is :peg { Obstacle.goes_through(support) } else { Obstacle.rests_on(support) }
+  })
+}
+
+// A piece can slide in along any path that it could slide out by.
+pub fn Frame.entry_obstacles(self, name: Name, direction: Direction) -> List<Obstacle> {
+  @slide_obstacles(name, opposite(direction)).map(obstacle => obstacle.reversed())
+}
+
 // ## Dismantling
 
 pub fn Frame.remove(edit self, name: Name, removal: Removal) {
@@ -129,6 +172,35 @@ pub fn Frame.move_in_storage(edit self, name: Name, place: Place) {
   _ = @survey.piece(name)
   edit removal = @out.get(name) else fail Refusal.in_place(name)
   removal.place = place
+}
+
+// ## Reassembly
+
+pub fn Frame.check_return(self, name: Name, direction: Direction, orientation: Orientation) {
+  @check_mode(:reassembly)
+  surveyed = @survey.piece(name).orientation
+  if not @out.has(name) { fail Refusal.in_place(name) }
+  if orientation != surveyed { fail Refusal.wrong_way_round(name, surveyed) }
+  obstacles = @entry_obstacles(name, direction) + @support_obstacles(name)
+  if not obstacles.is_empty() { fail Refusal.blocked(name, obstacles) }
+}
+
+// `direction` is the way that the piece travels as it goes in. This doesn't look ahead, so first
+// ask `planner.shut_out_by` whether the other pieces could still follow.
+pub fn Frame.put_back(edit self, name: Name, direction: Direction, orientation: Orientation) {
+  // **Return.** A piece goes back exactly when it lies as surveyed, can slide in and is supported.
+  claim succeeds
+    == (old @mode is :reassembly
+      and (old @out).has(name)
+      and (old @survey).pieces.get(name)?.orientation == orientation
+      and can_slide(old self, name, opposite(direction))
+      and is_supported(old self, name))
+  claim if succeeds { not @out.has(name) }
+  claim every other: Name { other == name or @out.get(other) == (old @out).get(other) }
+  claim if fails { identical(self, old self) }
+
+  @check_return(name, direction, orientation)
+  @out.retain((other, _) => other != name)
 }
 
 // ## Props
@@ -178,5 +250,11 @@ spec fn is_relieved(frame: Frame, name: Name) -> Bool {
     not piece.supports.has(name)
       or frame.out.has(other)
       or (piece.kind is :timber and frame.props.has(Prop { under: other, instead_of: name }))
+  }
+}
+
+spec fn is_supported(frame: Frame, name: Name) -> Bool {
+  frame.survey.pieces.get(name) is some(piece) and every support in piece.supports {
+    not frame.out.has(support) or frame.props.has(Prop { under: name, instead_of: support })
   }
 }

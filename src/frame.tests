@@ -1,4 +1,5 @@
-import ./helpers { frame_after, gate, gate_after, send, send_all }
+import ./direction
+import ./helpers { frame_after, gate, gate_after, opened_gate, send, send_all }
 
 // Each line has to be refused with its code, and change nothing.
 fn expect_refusals(before: Frame, cases: [(Str, Str)]) {
@@ -13,12 +14,12 @@ test "a blocked removal lists everything in its way" {
   var frame = gate_after(["WORK"])
   expect send(edit frame, "REMOVE beam east to yard") == """
     ERR blocked: beam can't move
-      its joint with east only lets it out going up
+      its joint with east only lets it go up
       strut rests on it; remove that, or PROP strut for beam
       peg pin locks it
     """
   expect send(edit frame, "REMOVE pin north to tray")
-    == "ERR blocked: pin can't move\n  it's a peg, and only comes out going south"
+    == "ERR blocked: pin can't move\n  it's a peg, and only goes south"
 }
 
 test "a beam comes out once its peg and cap are gone and its load is propped" {
@@ -111,16 +112,94 @@ test "WHY explains every direction" {
       any way: strut rests on it; remove that, or PROP strut for beam
       any way: peg pin locks it
       up: its joints allow it
-      down: its joint with west only lets it out going up or east
-      down: its joint with east only lets it out going up
-      north: its joint with west only lets it out going up or east
-      north: its joint with east only lets it out going up
-      south: its joint with west only lets it out going up or east
-      south: its joint with east only lets it out going up
-      east: its joint with east only lets it out going up
-      west: its joint with west only lets it out going up or east
-      west: its joint with east only lets it out going up
+      down: its joint with west only lets it go up or east
+      down: its joint with east only lets it go up
+      north: its joint with west only lets it go up or east
+      north: its joint with east only lets it go up
+      south: its joint with west only lets it go up or east
+      south: its joint with east only lets it go up
+      east: its joint with east only lets it go up
+      west: its joint with west only lets it go up or east
+      west: its joint with east only lets it go up
     """
   expect send(edit frame, "WHY pin").starts_with("OK pin can come out going south\n")
   expect send(edit frame, "WHY roof").starts_with("ERR missing")
+}
+
+test "reassembly finishes only when every piece is back and every prop is struck" {
+  var frame = opened_gate()
+  expect send(edit frame, "FINISH") == """
+    ERR unfinished: the frame isn't whole yet
+      pin is still out
+      cap is still out
+      beam is still out
+      strut is still propped for beam
+    """
+  for line in [
+    "RETURN beam down head east mark up",
+    "RETURN pin north head south mark up",
+    "RETURN cap down head east mark up",
+    "UNPROP strut for beam",
+  ] {
+    expect_refusals(frame, [("FINISH", "unfinished")])
+    send_all(edit frame, [line])
+  }
+
+  expect send(edit frame, "FINISH") == "OK the repair is finished, and the frame is whole"
+  expect frame == gate()
+}
+
+test "a piece goes back in only one of the 24 orientations" {
+  (head, mark) = (each(Direction.all), each(Direction.all))
+  var frame = opened_gate()
+  answer = send(edit frame, "RETURN beam down head {head.name} mark {mark.name}")
+  if head is :east and mark is :up {
+    expect answer == "OK beam is back, with 2 still out"
+  } else if direction.are_square(head, mark) {
+    expect answer == "ERR turned: beam goes back head east mark up"
+  } else {
+    expect answer.starts_with("ERR bad")
+  }
+}
+
+test "a piece goes back only along its joints, and a peg only into its timbers" {
+  var frame = opened_gate()
+  expect send(edit frame, "RETURN beam west head east mark up")
+    == "ERR blocked: beam can't move\n  its joint with east only lets it go down"
+  expect send(edit frame, "RETURN pin south head south mark up") == """
+    ERR blocked: pin can't move
+      it's a peg, and only goes north
+      it goes through beam, which is still out
+    """
+  expect send(edit frame, "WHY beam").starts_with("OK beam can return going down\n")
+}
+
+test "a piece can't go back if that would shut another out" {
+  var frame = opened_gate()
+  expect send(edit frame, "RETURN cap down head east mark up")
+    == "ERR blocked: cap can't move\n  beam couldn't get back in after it"
+  expect frame == opened_gate()
+  expect send(edit frame, "WHY cap").starts_with("OK cap can't move\n  any way: beam couldn't")
+}
+
+test "a timber goes back before its support only onto a prop" {
+  var frame = opened_gate()
+  send_all(edit frame, ["WORK", "REMOVE strut up to yard", "UNPROP strut for beam", "REASSEMBLE"])
+  line = "RETURN strut down head up mark south"
+  expect send(edit frame, line).ends_with("it rests on beam; return that, or PROP strut for beam")
+  send_all(edit frame, ["PROP strut for beam", line])
+}
+
+test "each mode takes only its own steps" {
+  expect_refusals(gate(), [("REASSEMBLE", "mode"), ("FINISH", "mode")])
+  expect_refusals(gate_after(["WORK"]), [("FINISH", "mode")])
+  expect_refusals(gate_after(["WORK", "REMOVE cap up to yard"]), [
+    ("RETURN cap down head east mark up", "mode"),
+  ])
+  expect_refusals(opened_gate(), [
+    ("REMOVE strut up to yard", "mode"),
+    ("RETURN strut down head up mark south", "in"),
+    ("RETURN roof down head up mark south", "missing"),
+    ("ERASE pin", "mode"),
+  ])
 }

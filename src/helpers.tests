@@ -59,6 +59,19 @@ pub fn gate_after(lines: [Str]) -> Frame {
   frame
 }
 
+// The gate with its beam out, ready to be put together again.
+pub fn opened_gate() -> Frame {
+  gate_after([
+    "DAMAGED beam",
+    "WORK",
+    "REMOVE pin south to tray",
+    "REMOVE cap up to yard",
+    "PROP strut for beam",
+    "REMOVE beam up to shop",
+    "REASSEMBLE",
+  ])
+}
+
 // Timbers that stand on the ground, and whatever `lines` add to them.
 pub fn loose_timbers(names: [Str], lines: [Str]) -> Frame {
   var frame = Frame()

@@ -1,10 +1,11 @@
 // Proposes steps. Each one is tried on a copy of the frame, by the rules that real steps follow, so
 // a mistake here can't reach a carpenter as advice.
+import bitset { BitSet }
 import ./direction { Direction }
 import ./frame { Frame, Prop, Removal }
 import ./interlock { Id, Interlock }
 import ./names { Name }
-import ./refusal { Refusal }
+import ./refusal { Obstacle, Refusal }
 
 pub type Step = prop(Prop) | remove(name: Name, direction: Direction)
 
@@ -31,6 +32,15 @@ pub fn dismantling(frame: Frame) -> List<Step> {
   }
 
   trial.steps
+}
+
+// The pieces that could never go back if this one did. Pieces can go back exactly if they could
+// come out of the whole frame, since that's the same moves in reverse.
+pub fn shut_out_by(frame: Frame, name: Name) -> List<Obstacle> {
+  interlock = Interlock(frame.survey, gone: Set())
+  others = frame.out.keys().filter(other => other != name).map(other => interlock.id(other))
+  returnable = interlock.removable(BitSet.of(others))
+  others.filter(id => not returnable.has(id)).map(id => Obstacle.shuts_out(interlock.names[id]))
 }
 
 // Orders pieces that are known to be able to come out together. At each turn it takes the free

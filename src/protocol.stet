@@ -32,6 +32,9 @@ pub type Command =
   | store(name: Name, place: Place)
   | prop(Prop)
   | unprop(Prop)
+  | reassemble
+  | put_back(name: Name, direction: Direction, orientation: Orientation)
+  | finish
 
 // How each command is written, and what it does.
 pub const manual: List<(Text, Text)> = [
@@ -52,11 +55,14 @@ pub const manual: List<(Text, Text)> = [
   ("WHY piece", "explain what blocks a piece in each direction"),
   ("REHEARSE", "try steps on a copy of the frame that only you see"),
   ("END", "throw that copy away"),
-  ("WORK", "start dismantling"),
+  ("WORK", "start dismantling, or go back to it"),
   ("REMOVE piece DIR to place...", "slide a piece out, and record where it's stored"),
   ("STORE piece at place...", "record that a stored piece has moved"),
   ("PROP timber for support", "set a prop under a timber, in place of one support"),
   ("UNPROP timber for support", "strike that prop"),
+  ("REASSEMBLE", "start putting the pieces back"),
+  ("RETURN piece DIR head DIR mark DIR", "slide a piece in, lying as it was surveyed"),
+  ("FINISH", "end the repair, once every piece is back and every prop is struck"),
   ("HELP", "show this list"),
   ("QUIT", "close the connection"),
 ]
@@ -93,6 +99,11 @@ pub fn parse(line: [u8]) -> Request {
     ("STORE", [piece, "at", _, ..]) => :command(:store(parse_name(piece), parse_place(words[3..])))
     ("PROP", [timber, "for", support]) => :command(:prop(parse_prop(timber, support)))
     ("UNPROP", [timber, "for", support]) => :command(:unprop(parse_prop(timber, support)))
+    ("REASSEMBLE", []) => :command(:reassemble)
+    ("RETURN", [piece, direction, "head", head, "mark", mark]) => :command(
+      :put_back(parse_name(piece), parse_direction(direction), parse_orientation(head, mark))
+    )
+    ("FINISH", []) => :command(:finish)
     else => fail misuse_of(verb)
   }
 }

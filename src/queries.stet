@@ -68,13 +68,23 @@ fn plan(frame: Frame) -> Reply {
   reply.ok("remove {timbers} and {pegs}, and set {props}", steps.map(step => step.command()))
 }
 
-// Explains every way of moving a piece.
+// Explains every way of taking a piece out, or of putting it back if it's out.
 fn why(frame: Frame, name: Name) -> Reply {
-  if frame.out.has(name) { fail Refusal.already_out(name) }
-  every_way = frame.dependent_obstacles(name)
+  is_out = frame.out.has(name)
+  every_way = if is_out {
+    frame.support_obstacles(name) + planner.shut_out_by(frame, name)
+  } else {
+    frame.dependent_obstacles(name)
+  }
+
   var lines = explain_each("any way", name, every_way), free_ways = List<Direction>()
   for way in Direction.all {
-    obstacles = frame.slide_obstacles(name, way)
+    obstacles = if is_out {
+      frame.entry_obstacles(name, way)
+    } else {
+      frame.slide_obstacles(name, way)
+    }
+
     if obstacles.is_empty() {
       free_ways.push(way)
       lines.push("{way.name}: its joints allow it")
@@ -87,7 +97,8 @@ fn why(frame: Frame, name: Name) -> Reply {
     return reply.ok("{name} can't move", lines)
   }
 
-  reply.ok("{name} can come out going {direction.either(free_ways)}", lines)
+  move = if is_out { "return" } else { "come out" }
+  reply.ok("{name} can {move} going {direction.either(free_ways)}", lines)
 }
 
 fn explain_each(label: Str, name: Name, obstacles: [Obstacle]) -> List<Text> {

@@ -1,6 +1,6 @@
 // Why a request was refused. A refused request changes nothing.
-import ./direction { Direction }
-import ./frame { Mode }
+import ./direction { Direction, opposite, Orientation }
+import ./frame { Mode, Prop }
 import ./names { Name }
 
 pub type Refusal =
@@ -30,6 +30,8 @@ pub type Refusal =
   | prop_in_use(under: Name)
   | nothing_damaged
   | locked_in(piece: Name, blockers: List<(Direction, List<Name>)>)
+  | wrong_way_round(piece: Name, surveyed: Orientation)
+  | unfinished(out: List<Name>, props: List<Prop>)
   | busy
   | blocked(piece: Name, obstacles: List<Obstacle>)
 
@@ -39,3 +41,15 @@ pub type Obstacle =
   | draws_only(Direction)
   | pegged_by(Name)
   | carries(Name)
+  | rests_on(Name)
+  | goes_through(Name)
+  | shuts_out(Name)
+
+// The same obstacle, as it's met by a piece that's going in.
+pub fn Obstacle.reversed(self) -> Obstacle {
+  match self {
+    :joint(partner, slides) => :joint(partner, slides.map(way => opposite(way)))
+    :draws_only(way) => :draws_only(opposite(way))
+    :pegged_by(_) | :carries(_) | :rests_on(_) | :goes_through(_) | :shuts_out(_) => self
+  }
+}

@@ -54,6 +54,12 @@ pub fn refused(refusal: Refusal) -> Reply {
       lines = blockers.map(((way, names)) => "{way.name}: {names.join(" ")}")
       error("locked", "no order of removals frees {name}; these can never come out", lines)
     }
+    :wrong_way_round(name, surveyed) => error("turned", "{name} goes back {surveyed.describe()}")
+    :unfinished(out, props) => {
+      missing = out.map(name => "{name} is still out")
+      standing = props.map(prop => "{prop.under} is still propped for {prop.instead_of}")
+      error("unfinished", "the frame isn't whole yet", missing + standing)
+    }
     :busy => error("busy", "the server couldn't work that out just now; try again")
     :blocked(name, obstacles) =>
       error("blocked", "{name} can't move", obstacles.map(obstacle => explain(name, obstacle)))
@@ -63,10 +69,12 @@ pub fn refused(refusal: Refusal) -> Reply {
 // Says why the named piece can't move.
 pub fn explain(name: Name, obstacle: Obstacle) -> Text {
   match obstacle {
-    :joint(partner, slides) =>
-      "its joint with {partner} only lets it out going {direction.either(slides)}"
-    :draws_only(head) => "it's a peg, and only comes out going {head.name}"
+    :joint(partner, slides) => "its joint with {partner} only lets it go {direction.either(slides)}"
+    :draws_only(head) => "it's a peg, and only goes {head.name}"
     :pegged_by(peg) => "peg {peg} locks it"
     :carries(timber) => "{timber} rests on it; remove that, or PROP {timber} for {name}"
+    :rests_on(support) => "it rests on {support}; return that, or PROP {name} for {support}"
+    :goes_through(piece) => "it goes through {piece}, which is still out"
+    :shuts_out(piece) => "{piece} couldn't get back in after it"
   }
 }
