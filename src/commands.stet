@@ -50,6 +50,11 @@ pub fn run(edit frame: Frame, command: Command, is_rehearsal: Bool = false) -> R
       frame.move_in_storage(name, place)
       reply.ok("{name} is at {place}")
     }
+    :replace(name, replacement) => {
+      frame.set_replacement(name, replacement)
+      new = replacement else return reply.ok("the original {name} will go back")
+      reply.ok("{new.label} will go back instead of {name}")
+    }
     :prop(prop) => {
       frame.set_prop(prop)
       reply.ok("{prop.under} is propped for {prop.instead_of}")
@@ -66,8 +71,14 @@ pub fn run(edit frame: Frame, command: Command, is_rehearsal: Bool = false) -> R
       frame.check_return(name, way, orientation)
       shut_out = planner.shut_out_by(frame, name)
       if not shut_out.is_empty() { fail Refusal.blocked(name, shut_out) }
+      outcome: Text = if frame.out[name].replacement is some(new) {
+        "{new.label} is fitted as {name}"
+      } else {
+        "{name} is back"
+      }
+
       frame.put_back(name, way, orientation)
-      reply.ok("{name} is back, with {frame.out.size} still out")
+      reply.ok("{outcome}, with {frame.out.size} still out")
     }
     :finish => {
       frame.finish()

@@ -6,11 +6,19 @@ import ./names { Name, Place }
 import ./refusal { Obstacle, Refusal }
 import ./survey { Survey }
 
+const max_repairs = 5_000
+
 // A repair goes from survey to work to reassembly, and finishing it leads back to survey.
 pub type Mode = survey | work | reassembly
 
-// Which way a piece came out, and where it's kept.
-pub data Removal { direction: Direction, place: Place }
+// New wood that's cut to the same survey as the piece that it stands in for.
+pub data Replacement { label: Name, place: Place }
+
+// Which way a piece came out, where it's kept, and what will go back instead of it, if anything.
+pub data Removal { direction: Direction, place: Place, replacement: Replacement? = none }
+
+// A replacement that was fitted. The old wood is part of the building's history, so it's tracked.
+pub data Repair { piece: Name, label: Name, old_piece_at: Place }
 
 // A prop carries a timber in place of one of its supports. It stays until it's struck, even if the
 // timber comes out, since the timber may need it on the way back.
@@ -22,6 +30,7 @@ pub type Frame {
   pub readonly damaged: Name? = none,
   pub readonly out: Map<Name, Removal> = Map(),  // In the order that they came out.
   pub readonly props: Set<Prop> = Set(),
+  pub readonly repairs: List<Repair> = [],
 }
   // **Support.** Each support of a piece that's in place is in place too, or has a prop instead.
   claim every name, piece in @survey.pieces {
@@ -174,6 +183,19 @@ pub fn Frame.move_in_storage(edit self, name: Name, place: Place) {
   removal.place = place
 }
 
+// With none, it's the original that will go back.
+pub fn Frame.set_replacement(edit self, name: Name, replacement: Replacement?) {
+  _ = @survey.piece(name)
+  repair_count = @repairs.size
+    + @out.count((other, removal) => other != name and removal.replacement is not none)
+  edit removal = @out.get(name) else fail Refusal.in_place(name)
+  if replacement is not none and repair_count >= max_repairs {
+    fail Refusal.full("replacements in a frame", max_repairs)
+  }
+
+  removal.replacement = replacement
+}
+
 // ## Reassembly
 
 pub fn Frame.check_return(self, name: Name, direction: Direction, orientation: Orientation) {
@@ -199,7 +221,22 @@ pub fn Frame.put_back(edit self, name: Name, direction: Direction, orientation: 
   claim every other: Name { other == name or @out.get(other) == (old @out).get(other) }
   claim if fails { identical(self, old self) }
 
+  // Fitting a replacement goes on record, with where the old piece is.
+  claim if succeeds and (old @out).get(name) is some(removal) {
+    if removal.replacement is some(new) {
+      @repairs
+        == old @repairs + [Repair { piece: name, label: new.label, old_piece_at: removal.place }]
+    } else {
+      @repairs == old @repairs
+    }
+  }
+
   @check_return(name, direction, orientation)
+  removal = @out[name]
+  if removal.replacement is some(new) {
+    @repairs.push(Repair { piece: name, label: new.label, old_piece_at: removal.place })
+  }
+
   @out.retain((other, _) => other != name)
 }
 

@@ -203,3 +203,50 @@ test "each mode takes only its own steps" {
     ("ERASE pin", "mode"),
   ])
 }
+
+test "a replacement goes back by the same rules, and the old piece stays on record" {
+  var frame = opened_gate()
+  expect send(edit frame, "REPLACE beam with beam-2027 at bench 2")
+    == "OK beam-2027 will go back instead of beam"
+  expect send(edit frame, "SHOW beam")
+    .starts_with("OK beam is out, at shop; its replacement beam-2027 is at bench 2\n")
+  expect_refusals(frame, [("RETURN beam down head west mark up", "turned")])
+
+  send_all(edit frame, [
+    "STORE beam at loft",
+    "RETURN beam down head east mark up",
+    "RETURN pin north head south mark up",
+    "UNPROP strut for beam",
+    "REPLACE cap with cap-2027 at bench 1",
+  ])
+
+  // Recording a replacement isn't fitting it.
+  expect_refusals(frame, [("FINISH", "unfinished")])
+  expect send(edit frame, "RETURN cap down head east mark up")
+    == "OK cap-2027 is fitted as cap, with 0 still out"
+  send_all(edit frame, ["FINISH"])
+  expect send(edit frame, "REPAIRS") == """
+    OK 2 repairs
+      beam-2027 was fitted as beam; the old piece is at loft
+      cap-2027 was fitted as cap; the old piece is at yard
+    """
+}
+
+test "only a piece that's out can be replaced, and KEEP takes that back" {
+  var frame = opened_gate()
+  expect_refusals(frame, [
+    ("REPLACE strut with new at bench", "in"),
+    ("REPLACE roof with new at bench", "missing"),
+    ("REPLACE beam with new", "usage"),
+  ])
+  send_all(edit frame, ["REPLACE beam with new at bench", "KEEP beam"])
+  expect frame == opened_gate()
+}
+
+test "there's room for 5,000 replacements, counting those that aren't fitted yet" {
+  var frame = opened_gate()
+  frame.repairs = List.filled(4_999, Repair { piece: "cap", label: "new", old_piece_at: "loft" })
+  send_all(edit frame, ["REPLACE beam with a at bench", "REPLACE beam with b at bench"])
+  expect_refusals(frame, [("REPLACE cap with c at bench", "full")])
+  send_all(edit frame, ["KEEP beam", "REPLACE cap with c at bench"])
+}

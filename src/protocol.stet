@@ -1,6 +1,6 @@
 // Parses a line into a request.
 import ./direction { are_square, Direction, Orientation }
-import ./frame { Prop }
+import ./frame { Prop, Replacement }
 import ./names { Name, Place }
 import ./refusal { Refusal }
 import ./survey { Joint, Kind, Piece }
@@ -17,7 +17,7 @@ pub type Request =
   | command(Command)
 
 // Reads the open frame.
-pub type Query = pieces | show(Name) | status | why(Name) | plan
+pub type Query = pieces | show(Name) | status | why(Name) | plan | repairs
 
 // Changes the open frame.
 pub type Command =
@@ -30,6 +30,7 @@ pub type Command =
   | work
   | remove(name: Name, direction: Direction, place: Place?)
   | store(name: Name, place: Place)
+  | replace(name: Name, replacement: Replacement?)
   | prop(Prop)
   | unprop(Prop)
   | reassemble
@@ -60,9 +61,12 @@ pub const manual: List<(Text, Text)> = [
   ("STORE piece at place...", "record that a stored piece has moved"),
   ("PROP timber for support", "set a prop under a timber, in place of one support"),
   ("UNPROP timber for support", "strike that prop"),
+  ("REPLACE piece with label at place...", "record the new wood that will go back instead"),
+  ("KEEP piece", "drop that replacement, so that the original goes back"),
   ("REASSEMBLE", "start putting the pieces back"),
   ("RETURN piece DIR head DIR mark DIR", "slide a piece in, lying as it was surveyed"),
   ("FINISH", "end the repair, once every piece is back and every prop is struck"),
+  ("REPAIRS", "list the fitted replacements, and where the old pieces are"),
   ("HELP", "show this list"),
   ("QUIT", "close the connection"),
 ]
@@ -99,6 +103,12 @@ pub fn parse(line: [u8]) -> Request {
     ("STORE", [piece, "at", _, ..]) => :command(:store(parse_name(piece), parse_place(words[3..])))
     ("PROP", [timber, "for", support]) => :command(:prop(parse_prop(timber, support)))
     ("UNPROP", [timber, "for", support]) => :command(:unprop(parse_prop(timber, support)))
+    ("REPLACE", [piece, "with", label, "at", _, ..]) => {
+      replacement = Replacement { label: parse_name(label), place: parse_place(words[5..]) }
+      :command(:replace(parse_name(piece), replacement))
+    }
+    ("KEEP", [piece]) => :command(:replace(parse_name(piece), none))
+    ("REPAIRS", []) => :query(:repairs)
     ("REASSEMBLE", []) => :command(:reassemble)
     ("RETURN", [piece, direction, "head", head, "mark", mark]) => :command(
       :put_back(parse_name(piece), parse_direction(direction), parse_orientation(head, mark))

@@ -18,6 +18,12 @@ pub fn run(frame: Frame, query: Query) -> Reply {
     :status => status(frame)
     :why(name) => why(frame, name)
     :plan => plan(frame)
+    :repairs => {
+      lines = frame.repairs.map(
+        it => "{it.label} was fitted as {it.piece}; the old piece is at {it.old_piece_at}"
+      )
+      reply.ok(lines.size.with_noun("repair", "repairs"), lines)
+    }
   }
 }
 
@@ -36,7 +42,8 @@ fn status(frame: Frame) -> Reply {
 
 fn whereabouts(frame: Frame, name: Name) -> Text {
   removal = frame.out.get(name) else return "{name} is in place"
-  "{name} is out, at {removal.place}"
+  new = removal.replacement else return "{name} is out, at {removal.place}"
+  "{name} is out, at {removal.place}; its replacement {new.label} is at {new.place}"
 }
 
 fn show(frame: Frame, name: Name) -> Reply {
