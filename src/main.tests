@@ -47,7 +47,7 @@ test "a client that doesn't begin with a command is cut off, and its later lines
 
 test "a carpenter's typing mistakes leave the connection open, and QUIT closes it" {
   with_server(() => {
-    expect send("ann", "\r\nNEW") == "ERR usage: NEW frame"
+    expect send("ann", "\r\n  # a comment\nNEW") == "ERR usage: NEW frame"
     expect send("ann", "HELP\r").starts_with("OK commands\n  FRAMES ")
     expect send("ann", "FRAMSE").starts_with("ERR unknown")
     expect send("ann", "NEW a\u{1b}b").starts_with("ERR bad")

@@ -1,13 +1,18 @@
 // Proposes steps. Each one is tried on a copy of the frame, by the rules that real steps follow, so
 // a mistake here can't reach a carpenter as advice.
 import bitset { BitSet }
-import ./direction { Direction }
+import ./direction { Direction, opposite, Orientation }
 import ./frame { Frame, Prop, Removal }
 import ./interlock { Id, Interlock }
 import ./names { Name }
 import ./refusal { Obstacle, Refusal }
 
-pub type Step = prop(Prop) | remove(name: Name, direction: Direction)
+pub type Step =
+  | prop(Prop)
+  | unprop(Prop)
+  | remove(name: Name, direction: Direction)
+  | put_back(name: Name, direction: Direction, orientation: Orientation)
+  | finish
 
 // Where a piece has a choice, lifting it is safest and dropping it is the last resort.
 const preferred_directions: List<Direction> = [:up, :north, :south, :east, :west, :down]
@@ -34,6 +39,34 @@ pub fn dismantling(frame: Frame) -> List<Step> {
   trial.steps
 }
 
+// The steps that make the frame whole again, from the frame as it stands.
+pub fn reassembly(frame: Frame) -> List<Step> {
+  var trial = Trial { frame }
+  trial.frame.begin_reassembly()
+  for prop in frame.props {
+    if not frame.out.has(prop.instead_of) { trial.add(:unprop(prop)) }
+  }
+
+  interlock = Interlock(frame.survey, gone: Set())
+  pieces = frame.out.keys().map(name => interlock.id(name))
+  for (name, direction) in removal_order(frame, interlock, pieces).reversed() {
+    for obstacle in trial.frame.support_obstacles(name) {
+      if obstacle is :rests_on(support) {
+        trial.add(:prop(Prop { under: name, instead_of: support }))
+      }
+    }
+
+    trial.add(:put_back(name, opposite(direction), frame.survey.pieces[name].orientation))
+    for under in frame.survey.dependents(name) {
+      prop = Prop { under, instead_of: name }
+      if trial.frame.props.has(prop) { trial.add(:unprop(prop)) }
+    }
+  }
+
+  trial.add(:finish)
+  trial.steps
+}
+
 // The pieces that could never go back if this one did. Pieces can go back exactly if they could
 // come out of the whole frame, since that's the same moves in reverse.
 pub fn shut_out_by(frame: Frame, name: Name) -> List<Obstacle> {
@@ -55,9 +88,10 @@ fn removal_order(frame: Frame, interlock: Interlock, pieces: [Id]) -> List<(Name
   while not left.is_empty() {
     free = left.filter(id => Direction.all.any(way => sweep.is_open(id, way)))
     piece: Id = free.min_by(id => loads[id]) else panic("the pieces can come out together")
-    direction = preferred_directions.first_where(way => sweep.is_open(piece, way))
+    name = interlock.names[piece]
+    direction = directions_to_try(frame, name).first_where(way => sweep.is_open(piece, way))
       else panic("the piece is free")
-    order.push((interlock.names[piece], direction))
+    order.push((name, direction))
 
     left.retain(id => id != piece)
     sweep.take_out(interlock, piece, _ => {})
@@ -65,6 +99,12 @@ fn removal_order(frame: Frame, interlock: Interlock, pieces: [Id]) -> List<(Name
   }
 
   order
+}
+
+// A piece that's out goes back the way that it came, if that's open.
+fn directions_to_try(frame: Frame, name: Name) -> List<Direction> {
+  removal = frame.out.get(name) else return preferred_directions
+  [removal.direction] + preferred_directions
 }
 
 fn unpropped_supports(frame: Frame, interlock: Interlock, piece: Id) -> List<Id> {
@@ -85,7 +125,10 @@ fn Trial.add(edit self, take step: Step) {
 fn apply(edit frame: Frame, step: Step) {
   match step {
     :prop(prop) => frame.set_prop(prop)
+    :unprop(prop) => frame.strike_prop(prop)
     :remove(name, direction) => frame.remove(name, Removal { direction, place: "planned" })
+    :put_back(name, direction, orientation) => frame.put_back(name, direction, orientation)
+    :finish => frame.finish()
   }
 }
 
@@ -93,6 +136,10 @@ fn apply(edit frame: Frame, step: Step) {
 pub fn Step.command(self) -> Text {
   match self {
     :prop(prop) => "PROP {prop.under} for {prop.instead_of}"
+    :unprop(prop) => "UNPROP {prop.under} for {prop.instead_of}"
     :remove(name, direction) => "REMOVE {name} {direction.name}"
+    :put_back(name, direction, orientation) =>
+      "RETURN {name} {direction.name} {orientation.describe()}"
+    :finish => "FINISH"
   }
 }

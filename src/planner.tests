@@ -1,4 +1,4 @@
-import ./helpers { gate, gate_after, loose_timbers, send, send_all }
+import ./helpers { gate, gate_after, loose_timbers, opened_gate, send, send_all }
 
 test "a plan lists the removals and props, and carries on from the work so far" {
   var frame = gate()
@@ -71,4 +71,60 @@ test "a piece that's locked in is told what holds it" {
 test "erasing the damaged piece leaves none named" {
   var frame = gate_after(["DAMAGED cap", "ERASE cap"])
   expect send(edit frame, "PLAN") == "ERR missing: no piece has been named as DAMAGED"
+}
+
+test "the guide says what to fetch, how it goes in and when to strike each prop" {
+  var frame = opened_gate()
+  send_all(edit frame, ["REPLACE beam with beam-2027 at bench 2"])
+  expect send(edit frame, "GUIDE") == """
+    OK return 3 pieces
+      # fetch beam-2027 from bench 2
+      RETURN beam down head east mark up
+      UNPROP strut for beam
+      # fetch cap from yard
+      RETURN cap down head east mark up
+      # fetch pin from tray
+      RETURN pin north head south mark up
+      FINISH
+    """
+
+  var whole = gate()
+  expect send(edit whole, "GUIDE").starts_with("ERR mode")
+}
+
+test "the guide retraces each piece's path, and strikes props that were never needed" {
+  var frame = gate_after(["WORK", "PROP cap for east", "REMOVE strut west to yard"])
+  expect send(edit frame, "GUIDE") == """
+    OK return 1 piece
+      UNPROP cap for east
+      # fetch strut from yard
+      RETURN strut east head up mark south
+      FINISH
+    """
+}
+
+test "the guide sets a prop again if it was struck and is needed on the way back" {
+  var frame = loose_timbers(
+    ["post"],
+    [
+      "TIMBER rail head east mark up on post",
+      "JOINT rail ground up",
+      "JOINT rail post north",
+      "WORK",
+      "PROP rail for post",
+      "REMOVE post south to yard",
+      "REMOVE rail up to yard",
+      "UNPROP rail for post",
+    ],
+  )
+  expect send(edit frame, "GUIDE") == """
+    OK return 2 pieces
+      PROP rail for post
+      # fetch rail from yard
+      RETURN rail down head east mark up
+      # fetch post from yard
+      RETURN post north head up mark south
+      UNPROP rail for post
+      FINISH
+    """
 }

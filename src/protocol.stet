@@ -17,7 +17,7 @@ pub type Request =
   | command(Command)
 
 // Reads the open frame.
-pub type Query = pieces | show(Name) | status | why(Name) | plan | repairs
+pub type Query = pieces | show(Name) | status | why(Name) | plan | guide | repairs
 
 // Changes the open frame.
 pub type Command =
@@ -64,12 +64,16 @@ pub const manual: List<(Text, Text)> = [
   ("REPLACE piece with label at place...", "record the new wood that will go back instead"),
   ("KEEP piece", "drop that replacement, so that the original goes back"),
   ("REASSEMBLE", "start putting the pieces back"),
+  ("GUIDE", "propose the steps that make the frame whole"),
   ("RETURN piece DIR head DIR mark DIR", "slide a piece in, lying as it was surveyed"),
   ("FINISH", "end the repair, once every piece is back and every prop is struck"),
   ("REPAIRS", "list the fitted replacements, and where the old pieces are"),
   ("HELP", "show this list"),
   ("QUIT", "close the connection"),
 ]
+
+// Empty lines and comments get no reply, so a survey or a guide can be sent just as it's written.
+pub fn is_ignored(line: [u8]) -> Bool { line.trim().is_empty() or line.trim().starts_with("#") }
 
 pub fn parse(line: [u8]) -> Request {
   words = (line.utf8() else fail Refusal.not_a_command).words().list()
@@ -108,6 +112,7 @@ pub fn parse(line: [u8]) -> Request {
       :command(:replace(parse_name(piece), replacement))
     }
     ("KEEP", [piece]) => :command(:replace(parse_name(piece), none))
+    ("GUIDE", []) => :query(:guide)
     ("REPAIRS", []) => :query(:repairs)
     ("REASSEMBLE", []) => :command(:reassemble)
     ("RETURN", [piece, direction, "head", head, "mark", mark]) => :command(

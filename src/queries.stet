@@ -18,6 +18,7 @@ pub fn run(frame: Frame, query: Query) -> Reply {
     :status => status(frame)
     :why(name) => why(frame, name)
     :plan => plan(frame)
+    :guide => guide(frame)
     :repairs => {
       lines = frame.repairs.map(
         it => "{it.label} was fitted as {it.piece}; the old piece is at {it.old_piece_at}"
@@ -73,6 +74,23 @@ fn plan(frame: Frame) -> Reply {
   pegs = peg_count.with_noun("peg", "pegs")
   props = prop_count.with_noun("prop", "props")
   reply.ok("remove {timbers} and {pegs}, and set {props}", steps.map(step => step.command()))
+}
+
+fn guide(frame: Frame) -> Reply {
+  var lines = List<Text>()
+  for step in planner.reassembly(frame) {
+    if step is :put_back(name, _, _) {
+      removal = frame.out[name]
+      lines.push(match removal.replacement {
+        some(new) => "# fetch {new.label} from {new.place}"
+        none => "# fetch {name} from {removal.place}"
+      })
+    }
+
+    lines.push(step.command())
+  }
+
+  reply.ok("return {frame.out.size.with_noun("piece", "pieces")}", lines)
 }
 
 // Explains every way of taking a piece out, or of putting it back if it's out.

@@ -21,7 +21,7 @@ pub fn handle_connection(edit connection: listener.Connection) {
   loop {
     connection.mark_idle()
     line = connection.read_line(max_line_bytes)
-    if line.trim().is_empty() { continue }
+    if protocol.is_ignored(line) { continue }
 
     request = protocol.parse(line) catch refusal {
       connection.send(reply.refused(refusal).encode())
