@@ -103,7 +103,7 @@ test "a rehearsal follows the real rules, and nobody else sees it" {
     expect send("ann", "REMOVE cap north").starts_with("ERR blocked: cap can't move\n  its joint")
     expect send("ann", "REMOVE cap up") == "OK (rehearsal) cap is out, at the rehearsal yard"
     expect send("ann", "STATUS").starts_with("OK (rehearsal) work mode, 1 of 6 out")
-    for line in ["REHEARSE", "OPEN gate", "NEW hall"] {
+    for line in ["REHEARSE", "OPEN gate", "NEW hall", "DELETE gate"] {
       expect send("ann", line) == "ERR mode: END the rehearsal first"
     }
 
@@ -123,5 +123,17 @@ test "a rehearsal starts from the work so far, and doesn't undo what others do m
       == "OK (rehearsal) work mode, 1 of 6 out, 0 props\n  cap is out, at yard"
     send_all("ann", ["END"])
     expect send("ann", "STATUS").starts_with("OK work mode, 2 of 6 out")
+  })
+}
+
+test "a frame can be deleted, but not while it's under repair" {
+  with_server(() => {
+    send_all("ann", ["NEW gate", "WORK"])
+    send_all("bo", ["OPEN gate"])
+    expect send("ann", "DELETE gate").starts_with("ERR mode")
+    send_all("ann", ["REASSEMBLE", "FINISH", "DELETE gate"])
+    expect send("ann", "STATUS").starts_with("ERR closed")
+    expect send("bo", "WORK") == "ERR missing: there's no frame called gate"
+    expect send("bo", "FRAMES") == "OK 0 frames"
   })
 }

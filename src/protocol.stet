@@ -11,6 +11,7 @@ pub type Request =
   | list_frames
   | new_frame(Name)
   | open_frame(Name)
+  | delete_frame(Name)
   | rehearse
   | end_rehearsal
   | query(Query)
@@ -42,6 +43,7 @@ pub const manual: List<(Text, Text)> = [
   ("FRAMES", "list the frames"),
   ("NEW frame", "start the survey of a frame"),
   ("OPEN frame", "go on with a frame"),
+  ("DELETE frame", "forget a frame that isn't under repair"),
   ("TIMBER name head DIR mark DIR on support...", "record a timber"),
   ("PEG name head DIR mark DIR through piece...", "record a peg, which is drawn toward its head"),
   ("JOINT piece other [except] DIR...", "record the ways that piece can slide free of other"),
@@ -84,6 +86,7 @@ pub fn parse(line: [u8]) -> Request {
     ("FRAMES", []) => :list_frames
     ("NEW", [frame]) => :new_frame(parse_name(frame))
     ("OPEN", [frame]) => :open_frame(parse_name(frame))
+    ("DELETE", [frame]) => :delete_frame(parse_name(frame))
     ("TIMBER" | "PEG", [name, ..]) =>
       :command(:add(parse_name(name), parse_piece(verb, words[2..])))
     ("AMEND", [kind, name, ..]) if kind.upper_ascii() is "TIMBER" | "PEG" =>

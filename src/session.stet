@@ -37,6 +37,12 @@ pub fn Session.respond(edit self, request: Request) -> Reply {
       @check_not_rehearsing()
       @open(name)
     }
+    :delete_frame(name) => {
+      @check_not_rehearsing()
+      save(state => state.delete_frame(name))
+      if @frame_name == name { @frame_name = none }
+      reply.ok("deleted {name}")
+    }
     :rehearse => @begin_rehearsal()
     :end_rehearsal => {
       if @rehearsal.take() is none { fail Refusal.not_rehearsing }
