@@ -1,0 +1,194 @@
+// Compares the console with a slow model on small random frames. The model is written from the
+// rules in NOTES.md, talks only in lines of text, and searches by trying every order.
+import random
+import ./helpers { send, send_all }
+
+const piece_count = 6
+const earth = piece_count
+
+// Opposites are side by side, so `way ^ 1` is the opposite of `way`.
+const ways: List<Text> = ["up", "down", "north", "south", "east", "west"]
+
+fn label(piece: Int) -> Text {
+  if piece == earth { "ground" } else { "p{piece}" }
+}
+
+type Model {
+  peg_heads: Map<Int, Int> = Map(),
+  bearings: Set<(Int, Int)> = Set(),        // A piece and one of its supports.
+  forbidden: Set<(Int, Int, Int)> = Set(),  // A piece, a way, and what stops it going that way.
+  orientations: List<Text> = [],
+  out: Set<Int> = Set(),
+  props: Set<(Int, Int)> = Set(),
+}
+
+fn random_frame(edit rng: random.Rng) -> (Frame, Model) {
+  var frame = Frame(), model = Model {}
+  for piece in 0..piece_count {
+    head = rng.below(6)
+    orientation = "head {ways[head]} mark {ways[(head + 2) % 6]}"
+    model.orientations.push(orientation)
+    send_all(edit frame, ["TIMBER {label(piece)} {orientation} on ground"])
+    if rng.below(5) == 0 { model.peg_heads[piece] = head }
+  }
+
+  for piece in 0..piece_count {
+    var supports = List<Int>()
+    for other in 0..piece_count {
+      if other != piece and rng.below(4) == 0 { supports.push(other) }
+    }
+
+    if supports.is_empty() { supports.push(earth) }
+    for support in supports { model.bearings.add((piece, support)) }
+    (kind, link) = if model.peg_heads.has(piece) { ("PEG", "through") } else { ("TIMBER", "on") }
+    names = supports.map(support => label(support)).join(" ")
+    send_all(edit frame, ["AMEND {kind} {label(piece)} {model.orientations[piece]} {link} {names}"])
+
+    for other in piece + 1..=earth {
+      if rng.below(5) < 3 {
+        add_joint(edit frame, edit model, piece, other, 1 + rng.below(63))
+      }
+    }
+  }
+
+  (frame, model)
+}
+
+fn add_joint(edit frame: Frame, edit model: Model, piece: Int, other: Int, way_bits: Int) {
+  var line = "JOINT {label(piece)} {label(other)}"
+  for way in 0..6 {
+    if ((way_bits >> way) & 1) == 1 {
+      line.add(" {ways[way]}")
+    } else {
+      model.forbidden.add((piece, way, other))
+      model.forbidden.add((other, way ^ 1, piece))
+    }
+  }
+
+  send_all(edit frame, [line])
+}
+
+fn Model.slides(self, out: Set<Int>, piece: Int, way: Int) -> Bool {
+  if @peg_heads.get(piece) is some(head) and way != head { return false }
+  for other in 0..=earth {
+    if out.has(other) { continue }
+    if @forbidden.has((piece, way, other)) { return false }
+    if @peg_heads.has(other) and @bearings.has((other, piece)) { return false }
+  }
+
+  true
+}
+
+fn Model.stands(self) -> Bool {
+  @bearings.all(it => @out.has(it.0) or not @out.has(it.1) or @props.has(it))
+}
+
+// Whether some order of removals, of pieces in `allowed`, leads to a set that `is_goal` accepts.
+fn Model.can_reach(self, start: Set<Int>, allowed: [Int], is_goal: fn(Set<Int>) -> Bool) -> Bool {
+  var to_visit: List<Set<Int>> = [start]
+  var seen = Set<List<Int>>()
+  while to_visit.pop() is some(out) {
+    if not seen.add(out.keys().sorted()) { continue }
+    if is_goal(out) { return true }
+    for piece in allowed {
+      if not out.has(piece) and [0, 1, 2, 3, 4, 5].any(way => @slides(out, piece, way)) {
+        to_visit.push((copy out).union(Set.of([piece])))
+      }
+    }
+  }
+
+  false
+}
+
+fn Model.can_be_rebuilt(self) -> Bool { @can_reach(Set(), @out.keys(), out => out == @out) }
+
+// Takes a random step in both, which have to agree on whether it's allowed.
+fn try_step(edit frame: Frame, edit model: Model, edit rng: random.Rng) {
+  (piece, way) = (rng.below(piece_count), rng.below(6))
+  bearing = model.bearings.key_at(rng.below(model.bearings.size))
+  prop = "{label(bearing.0)} for {label(bearing.1)}"
+  var after = copy model
+  (mode, line, is_possible) = match rng.below(10) {
+    0..=4 => (
+      "WORK",
+      "REMOVE {label(piece)} {ways[way]} to yard",
+      after.out.add(piece) and model.slides(model.out, piece, way),
+    )
+    5 | 6 => (
+      "REASSEMBLE",
+      "RETURN {label(piece)} {ways[way ^ 1]} {model.orientations[piece]}",
+      after.out.swap_remove(piece) and model.slides(model.out, piece, way),
+    )
+    7 | 8 =>
+      ("WORK", "PROP {prop}", after.props.add(bearing) and not model.peg_heads.has(bearing.0))
+    else => ("WORK", "UNPROP {prop}", after.props.swap_remove(bearing))
+  }
+
+  send_all(edit frame, [mode])
+  is_allowed = is_possible and after.stands() and after.can_be_rebuilt()
+  expect send(edit frame, line).starts_with("OK") == is_allowed
+  if is_allowed { model = after }
+}
+
+fn steps_in(answer: Str) -> List<Text> {
+  answer.lines()[1..].map(line => Text(line.trim())).filter(line => not line.starts_with("#"))
+}
+
+// Returns whether there was a plan.
+fn check_plan(take frame: Frame, model: Model, target: Int) -> Bool {
+  send_all(edit frame, ["WORK", "DAMAGED {label(target)}"])
+  answer = send(edit frame, "PLAN")
+  everything = List.filled_by(piece_count, piece => piece)
+  if not model.can_reach(model.out, everything, out => out.has(target)) {
+    expect answer.starts_with("ERR locked")
+    return false
+  }
+
+  expect answer.starts_with("OK")
+  steps = steps_in(answer)
+  for step in steps {
+    send_all(edit frame, [if step.starts_with("REMOVE") { "{step} to yard" } else { step }])
+  }
+
+  expect steps.last() is some(last) and last.starts_with("REMOVE {label(target)} ")
+  removed = everything.filter(piece => answer.contains("REMOVE {label(piece)} "))
+  for spared in removed {
+    expect not model.can_reach(
+      model.out,
+      removed.filter(it => it != spared),
+      out => out.has(target),
+    )
+  }
+
+  check_guide(frame)
+  true
+}
+
+fn check_guide(take frame: Frame) {
+  send_all(edit frame, ["REASSEMBLE"])
+  for step in steps_in(send(edit frame, "GUIDE")) { send_all(edit frame, [step]) }
+  expect send(edit frame, "STATUS") == "OK survey mode, 0 of 6 out, 0 props"
+}
+
+test "steps, plans and guides agree with the model" {
+  set_time_limit(120s)
+  var plan_count = 0, locked_count = 0, removal_count = 0
+  for seed in 0..300 {
+    var rng = random.new(u64(seed))
+    var (frame, model) = random_frame(edit rng)
+    send_all(edit frame, ["WORK"])
+    for _ in 0..5 {
+      target = rng.below(piece_count)
+      if not model.out.has(target) {
+        if check_plan(frame, model, target) { plan_count += 1 } else { locked_count += 1 }
+      }
+
+      for _ in 0..40 { try_step(edit frame, edit model, edit rng) }
+      check_guide(frame)
+      removal_count += model.out.size
+    }
+  }
+
+  // The random frames have to be neither all loose nor all locked.
+  expect plan_count > 300 and locked_count > 100 and removal_count > 1_000
+}

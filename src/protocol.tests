@@ -1,0 +1,13 @@
+test "no line can make the parser panic" (line: List<u8>, at: Size, words: List<Text>) {
+  _ = parse(line) catch _ { Request.help }
+
+  verb = manual[at % manual.size].0.cut(' ').0
+  _ = parse("{verb} {words.join(" ")}") catch _ { Request.help }
+}
+
+test "a command that's misused shows its form" {
+  (form, _) = manual[each(0..manual.size)]
+  expect parse(
+    "{form.cut(' ').0.lower_ascii()} a b except up down north south east west"
+  ) fails Refusal.usage(form)
+}
