@@ -1,4 +1,5 @@
 // These tests run the real main on a simulated network, disk and clock.
+import tasks
 import server/scenarios { checkpoint, power_loss, send_sigterm, set_disk_fault, start, write_bytes }
 import ./helpers { gate_survey }
 
@@ -135,5 +136,77 @@ test "a frame can be deleted, but not while it's under repair" {
     expect send("ann", "STATUS").starts_with("ERR closed")
     expect send("bo", "WORK") == "ERR missing: there's no frame called gate"
     expect send("bo", "FRAMES") == "OK 0 frames"
+  })
+}
+
+test "when two carpenters remove the same piece at once, only one place is recorded" {
+  with_server(() => {
+    survey_gate("ann")
+    send_all("bo", ["OPEN gate", "WORK"])
+    replies =
+      simulate(only: [], () => tasks.map(["ann", "bo"], who => send(who, "REMOVE cap up to {who}")))
+    winner = if replies[0].starts_with("OK") { "ann" } else { "bo" }
+    expect replies.sorted() == ["ERR out: cap is already out", "OK cap is out, at {winner}"]
+    expect send("ann", "STATUS").ends_with("cap is out, at {winner}")
+  })
+}
+
+// Ann and Bo each send a line at once. Either is allowed alone, and exactly one must be accepted.
+fn expect_one_winner(ann_line: Str, bo_line: Str) {
+  (ann, bo) =
+    simulate(only: [], () => tasks.all(() => send("ann", ann_line), () => send("bo", bo_line)))
+  expect [ann, bo].map(reply => reply.first_bytes(3)).sorted() == ["ERR", "OK "]
+}
+
+test "a prop can't be struck while someone else removes the support that it stands in for" {
+  with_server(() => {
+    survey_gate("ann")
+    send_all("bo", ["OPEN gate", "WORK", "REMOVE cap up to yard", "REMOVE pin south to tray"])
+    send_all("bo", ["PROP strut for beam"])
+    expect_one_winner("REMOVE beam up to shop", "UNPROP strut for beam")
+  })
+}
+
+test "a frame can't be deleted while someone else starts work on it" {
+  with_server(() => {
+    send_all("ann", ["NEW gate"])
+    expect_one_winner("WORK", "DELETE gate")
+  })
+}
+
+// This runs many times, with a crash, a power loss or a disk fault at each write in turn.
+test "whatever fails, a removal is recorded whole or not at all, and a confirmed one is kept" {
+  with_server(() => {
+    send_all("ann", ["NEW gate", "TIMBER post head up mark south on ground", "WORK"])
+    reply = simulate(() => send("ann", "REMOVE post up to yard"))
+
+    send_all("bo", ["OPEN gate"])
+    status = send("bo", "STATUS")
+    was_saved = status == "OK work mode, 1 of 1 out, 0 props\n  post is out, at yard"
+    was_dropped = status == "OK work mode, 0 of 1 out, 0 props"
+    expect (was_saved and not reply.starts_with("ERR down"))
+      or (was_dropped and not reply.starts_with("OK"))
+  })
+}
+
+test "a repair carries on where it was after a power failure" {
+  with_server(() => {
+    survey_gate("ann")
+    send_all("ann", [
+      "DAMAGED beam",
+      "WORK",
+      "REMOVE pin south to tray",
+      "REMOVE cap up to yard",
+      "PROP strut for beam",
+      "REMOVE beam up to shop",
+      "REPLACE beam with new at bench",
+    ])
+    questions = ["STATUS", "GUIDE", "PIECES", "SHOW beam"]
+    answers = questions.map(line => send("ann", line))
+
+    power_loss()
+    start([])
+    expect send("bo", "OPEN gate") == "OK gate is open, in work mode"
+    expect questions.map(line => send("bo", line)) == answers
   })
 }
