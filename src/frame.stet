@@ -1,6 +1,5 @@
 // One frame, and how far its repair has come. Other modules can't write its fields, so every step
 // goes through the checks here, whether it's real, rehearsed or planned.
-import server/store
 import ./direction { Direction, opposite, Orientation }
 import ./names { Name, Place }
 import ./refusal { Obstacle, Refusal }
@@ -59,9 +58,35 @@ pub type Frame {
     every name, _ in old @out { @out.has(name) }
   }
 
-pub Frame is store.Row, Equal
+pub Frame is Equal
 
 pub fn Frame.new() -> Frame { Frame {} }
+
+// Rebuilds a saved frame. Returns none if it breaks the rules above.
+pub fn Frame.restore(
+  take survey: Survey,
+  mode: Mode,
+  take damaged: Name?,
+  take out: Map<Name, Removal>,
+  take props: Set<Prop>,
+  take repairs: List<Repair>,
+) -> Frame? {
+  stands = survey.pieces.all((name, piece) => {
+    out.has(name)
+      or piece.supports.all(
+        support => not out.has(support) or props.has(Prop { under: name, instead_of: support })
+      )
+  })
+
+  if not stands
+      or not out.all((name, _) => survey.pieces.has(name))
+      or not props.all(prop => survey.pieces.get(prop.under)?.kind == :timber)
+      or (mode is :survey and not (out.is_empty() and props.is_empty())) {
+    return none
+  }
+
+  Frame { survey, mode, damaged, out, props, repairs }
+}
 
 // ## Modes
 

@@ -58,13 +58,13 @@ pub fn Session.respond(edit self, request: Request) -> Reply {
       }
 
       name = @open_name()
-      save(state => commands.run(edit state.frame_to_edit(name), command))
+      save(state => state.edit_frame(name, frame => commands.run(edit frame, command)))
     }
   }
 }
 
 fn Session.open(edit self, name: Name) -> Reply {
-  mode = database.state().frame(name).mode
+  mode = database.state().mode_of(name)
   @frame_name = name
   reply.ok("{name} is open, in {mode.name} mode")
 }

@@ -1,5 +1,4 @@
 // What a carpenter records about a frame while it's whole.
-import server/store
 import ./direction { Direction, opposite, Orientation }
 import ./names { Name }
 import ./refusal { Refusal }
@@ -56,9 +55,25 @@ pub type Survey {
       and (joint.second == ground or @pieces.has(joint.second))
   }
 
-pub Survey is store.Row, Equal
+pub Survey is Equal
 
 pub fn Survey.new() -> Survey { Survey {} }
+
+// Rebuilds a saved survey. Returns none if it breaks the rules above.
+pub fn Survey.restore(take pieces: Map<Name, Piece>, take joints: List<Joint>) -> Survey? {
+  has_supports = pieces.all((name, piece) => {
+    piece.supports.all(support => support != name and is_known(pieces, support))
+  })
+
+  has_joint_ends = joints.all(joint => {
+    joint.first != joint.second and is_known(pieces, joint.first) and is_known(pieces, joint.second)
+  })
+
+  if pieces.has(ground) or not has_supports or not has_joint_ends { return none }
+  Survey { pieces, joints }
+}
+
+fn is_known(pieces: Map<Name, Piece>, name: Name) -> Bool { name == ground or pieces.has(name) }
 
 pub fn Survey.piece(self, name: Name) -> read Piece {
   @pieces.get(name) else fail Refusal.no_such_piece(name)
@@ -70,7 +85,7 @@ pub fn Survey.dependents(self, name: Name) -> List<Name> {
 }
 
 fn Survey.check_known(self, name: Name) {
-  if name != ground and not @pieces.has(name) { fail Refusal.no_such_piece(name) }
+  if not is_known(@pieces, name) { fail Refusal.no_such_piece(name) }
 }
 
 fn Survey.check_supports(self, name: Name, supports: [Name]) {
