@@ -25,7 +25,7 @@ pub type Interlock {
   blocked_ways: List<List<Way>>,  // The same links, from each blocker.
 }
 
-// The pieces that are `gone` block nothing.
+// The pieces that are `gone` block nothing, and mustn't be asked about.
 pub fn Interlock.new(survey: Survey, gone: Set<Name>) -> Interlock {
   names = survey.pieces.keys() + [ground]
   var interlock = Interlock {
@@ -37,13 +37,9 @@ pub fn Interlock.new(survey: Survey, gone: Set<Name>) -> Interlock {
   }
 
   for joint in survey.joints {
-    for (name, partner) in [
-      (joint.first[..], joint.second[..]),
-      (joint.second[..], joint.first[..]),
-    ] {
-      if gone.has(partner) { continue }
-      interlock.block(name, partner, direction => not joint.lets_slide(name, direction))
-    }
+    if gone.has(joint.first) or gone.has(joint.second) { continue }
+    interlock.block(joint.first, joint.second, way => not joint.lets_slide(joint.first, way))
+    interlock.block(joint.second, joint.first, way => not joint.lets_slide(joint.second, way))
   }
 
   for name, piece in survey.pieces {
@@ -58,7 +54,7 @@ pub fn Interlock.new(survey: Survey, gone: Set<Name>) -> Interlock {
   interlock
 }
 
-fn Interlock.block(edit self, name: Str, blocker_name: Str, is_blocked: fn(Direction) -> Bool) {
+fn Interlock.block(edit self, name: Name, blocker_name: Name, is_blocked: fn(Direction) -> Bool) {
   if name == ground { return }
   (piece, blocker) = (@id(name), @id(blocker_name))
   for direction in Direction.all {
@@ -68,7 +64,7 @@ fn Interlock.block(edit self, name: Str, blocker_name: Str, is_blocked: fn(Direc
   }
 }
 
-pub fn Interlock.id(self, name: Str) -> Id {
+pub fn Interlock.id(self, name: Name) -> Id {
   @ids.get(name) else panic("the name is in the survey")
 }
 

@@ -1,7 +1,7 @@
 import ./helpers { gate, loose_timbers }
 import ./frame { Frame }
 
-fn needed(frame: Frame, target: Str, gone: [Name] = []) -> List<Name>? {
+fn needed(frame: Frame, target: Name, gone: [Name] = []) -> List<Name>? {
   interlock = Interlock(frame.survey, Set.of(gone))
   (try interlock.needed_for(interlock.id(target))).list().map(id => interlock.names[id])
 }

@@ -13,6 +13,7 @@ pub const options: listener.Options = listener.Options {
   idle_timeout: 4h,  // Lifting out one beam can take hours.
   read_timeout: 5m,
   shutdown_timeout: 4s,
+  memory_per_connection: 32 << 20,  // A rehearsal of the largest frame, and a reply about it.
 }
 
 pub fn handle_connection(edit connection: listener.Connection) {

@@ -1,0 +1,117 @@
+#!/usr/bin/env python3
+"""Repairs a frame of 2,000 pieces on the built server, with other clients connected meanwhile.
+
+With --full, the frame is at every limit of the survey: 64-byte names, 16 supports for each piece
+and 10,000 joints. That takes a few minutes, so slow/largest.sh runs it.
+"""
+import os
+import socket
+import subprocess
+import sys
+import threading
+import time
+
+IS_FULL = "--full" in sys.argv
+PIECES = 2000
+NAME_SIZE, SUPPORTS, JOINTS = (64, 16, 10_000) if IS_FULL else (4, 2, PIECES)
+PORT = int(os.environ["PORT"])
+
+
+class Client:
+    def __init__(self):
+        self.socket = socket.create_connection(("127.0.0.1", PORT), timeout=120)
+        self.replies = self.socket.makefile(encoding="utf-8")
+        self.read_ok("the greeting")
+
+    def read_ok(self, request):
+        lines = []
+        while line := self.replies.readline().strip():
+            lines.append(line)
+        assert lines and lines[0].startswith("OK"), (request, lines[:3])
+        return lines
+
+    def ask(self, line):
+        self.socket.sendall(f"{line}\n".encode())
+        return self.read_ok(line)
+
+    def send_all(self, lines):
+        """Sends the lines without waiting for replies, as a pasted file would."""
+        text = "".join(f"{line}\n" for line in lines).encode()
+        writer = threading.Thread(target=self.socket.sendall, args=(text,), daemon=True)
+        writer.start()
+        for line in lines:
+            if not line.startswith("#"):
+                self.read_ok(line)
+        writer.join()
+
+
+def name(number):
+    return str(number).zfill(NAME_SIZE)
+
+
+def survey_of_a_stack():
+    """Each timber only lifts off those below it, so all must come out to reach the lowest."""
+    lines = []
+    for number in range(PIECES):
+        below = [name(other) for other in range(max(0, number - SUPPORTS), number)]
+        lines.append(f"TIMBER {name(number)} head east mark up on {' '.join(below) or 'ground'}")
+
+    joints = [f"JOINT {name(0)} ground up"]
+    for gap in range(1, 7):
+        joints += [f"JOINT {name(n)} {name(n - gap)} up" for n in range(gap, PIECES)]
+    return lines + joints[:JOINTS]
+
+
+def timed(what, action):
+    start = time.monotonic()
+    result = action()
+    print(f"{what}: {time.monotonic() - start:.2f} s", flush=True)
+    return result
+
+
+def start_server():
+    command = [os.environ["PROGRAM"], "--listen", f"127.0.0.1:{PORT}", "--data", "data"]
+    server = subprocess.Popen(command, stdout=subprocess.PIPE)
+    assert server.stdout.readline().startswith(b"listening on")
+    return server
+
+
+def dismantle():
+    carpenter, onlookers = Client(), [Client() for _ in range(20)]
+    carpenter.ask("NEW pagoda")
+    timed("survey", lambda: carpenter.send_all(survey_of_a_stack()))
+    carpenter.ask(f"DAMAGED {name(0)}")
+    plan = timed("plan", lambda: carpenter.ask("PLAN"))[1:]
+    assert plan == [f"REMOVE {name(number)} up" for number in reversed(range(PIECES))]
+
+    carpenter.ask("REHEARSE")
+    timed("rehearsed removals", lambda: carpenter.send_all(plan))
+    guide = carpenter.ask("GUIDE")[1:]
+    timed("rehearsed returns", lambda: carpenter.send_all(["REASSEMBLE"] + guide))
+    for onlooker in onlookers:
+        assert onlooker.ask("OPEN pagoda") == ["OK pagoda is open, in survey mode"]
+
+    carpenter.send_all(["END", "WORK"])
+    timed("work", lambda: carpenter.send_all([f"{step} to {'x' * 200}" for step in plan]))
+
+
+def reassemble():
+    carpenter = Client()
+    carpenter.send_all(["OPEN pagoda", "REASSEMBLE"])
+    assert carpenter.ask("STATUS")[0] == "OK reassembly mode, 2000 of 2000 out, 0 props"
+    guide = timed("guide", lambda: carpenter.ask("GUIDE"))[1:]
+    timed("reassembly", lambda: carpenter.send_all(guide))
+    assert carpenter.ask("STATUS") == ["OK survey mode, 0 of 2000 out, 0 props"]
+
+
+server = start_server()
+try:
+    dismantle()
+    server.kill()
+    server.wait()
+    server = start_server()
+    reassemble()
+    server.terminate()
+    assert server.wait(timeout=30) == 0
+finally:
+    server.kill()
