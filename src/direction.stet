@@ -11,6 +11,7 @@ pub table opposite(direction: Direction) -> Direction {
   :west  => :east
 }
 
+claim opposite(:up) == :down and opposite(:north) == :south and opposite(:east) == :west
 claim every way: Direction { opposite(way) != way and opposite(opposite(way)) == way }
 
 pub fn either(directions: [Direction]) -> Text { directions.map(way => way.name).join(" or ") }

@@ -1,6 +1,8 @@
 // These tests run the real main on a simulated network, disk and clock.
 import tasks
-import server/scenarios { checkpoint, power_loss, send_sigterm, set_disk_fault, start, write_bytes }
+import server/scenarios {
+  checkpoint, close, power_loss, send_sigterm, set_disk_fault, start, write_bytes,
+}
 import ./helpers { gate_survey }
 
 with scenarios
@@ -61,6 +63,14 @@ test "a carpenter's typing mistakes leave the connection open, and QUIT closes i
 test "a line that's too long ends the connection" {
   with_server(() => {
     expect send("ann", "NEW {"a".repeat(5_000)}") == "ERR long: a line can't be over 4096 bytes"
+  })
+}
+
+test "a line that's cut off by a dropped connection isn't run" {
+  with_server(() => {
+    _ = write_bytes("ann", "NEW ga", 1s)
+    close("ann")
+    expect send("bo", "FRAMES") == "OK 0 frames"
   })
 }
 
