@@ -21,3 +21,36 @@ SPEC.md is silent on these. Each has the answer that the program gives today.
 5. A piece that's out always has a recorded place, and a confirmed step is never lost.
 6. A rehearsal never changes the real frame.
 7. Every step of a proposed plan is accepted, and a frame that's apart can always be put back.
+
+## Other rules
+- A command's first word may be in either case. Every other word is matched byte for byte.
+- Empty lines, and lines that begin with `#`, get no reply.
+- The connection is closed if its first line isn't a command, since the client may be speaking
+  another protocol. Later typing mistakes only get `ERR`. It's also closed after a line of over
+  4,096 bytes, a change that couldn't be saved, or four hours of silence. A line that's cut off
+  before its newline isn't run.
+- A name is one printable word of up to 64 bytes, in any script, and a place has up to 200 bytes.
+- There's room for 1,000 frames. Each can have 2,000 pieces, 10,000 joints and 5,000 replacements,
+  and a piece can have 16 supports.
+- A support has to be recorded before what rests on it. With `AMEND`, timbers can rest on each other
+  or hang on a peg.
+- Two pieces have one joint at most, so a second `JOINT` replaces the first.
+- A piece can't be erased while another rests on it or is a peg through it.
+- A frame can be deleted only in survey mode. Its list of repairs goes with it.
+- A connection remembers its frame by name, so it follows a new frame that takes a deleted one's
+  name.
+- One piece at a time is `DAMAGED`. It can be changed in any mode, and `FINISH` clears it. It needn't
+  be replaced, and any other piece may come out too.
+- A plan tries to disturb few timbers, then few pegs, and then orders them to need few props. It
+  lifts a piece if it can, and lowers it only if no other way is open.
+- A rehearsal copies the frame as it stands, and puts the copy in work mode if it was in survey
+  mode. It doesn't see what others do afterward, and it's lost if the connection closes. `NEW`,
+  `OPEN` and `DELETE` are refused until it ends.
+- `WORK` and `REASSEMBLE` switch back and forth freely, which is how a mistaken step is undone.
+- A prop stays until it's struck, even if its timber comes out. It can be set for a timber that's
+  out, ready for its return. `FINISH` needs every prop struck.
+- Pieces may go back in any order, and by any open direction, that doesn't shut another piece out.
+  The guide retraces the dismantling where it can.
+- A replacement takes over the name, joints, supports and orientation of its piece. It can be
+  recorded only while that's out, and a second `REPLACE` overwrites the first. `STORE` moves the
+  original. Once the replacement is fitted, the old piece's place is history and can't be changed.
