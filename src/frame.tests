@@ -232,6 +232,36 @@ test "a replacement goes back by the same rules, and the old piece stays on reco
     """
 }
 
+test "a second repair keeps the record of the first" {
+  var frame = gate()
+  for year in [2027, 2127] {
+    send_all(edit frame, [
+      "WORK",
+      "REMOVE cap up to loft {year}",
+      "REPLACE cap with cap-{year} at bench",
+      "REASSEMBLE",
+      "RETURN cap down head east mark up",
+      "FINISH",
+    ])
+  }
+
+  expect send(edit frame, "REPAIRS") == """
+    OK 2 repairs
+      cap-2027 was fitted as cap; the old piece is at loft 2027
+      cap-2127 was fitted as cap; the old piece is at loft 2127
+    """
+}
+
+test "going back to work and on to reassembly again keeps a recorded replacement" {
+  var frame = opened_gate()
+  send_all(edit frame, ["REPLACE beam with new at bench"])
+  before = copy frame
+  send_all(edit frame, ["WORK", "REASSEMBLE"])
+  expect frame == before
+  expect send(edit frame, "RETURN beam down head east mark up")
+    == "OK new is fitted as beam, with 2 still out"
+}
+
 test "only a piece that's out can be replaced, and KEEP takes that back" {
   var frame = opened_gate()
   expect_refusals(frame, [

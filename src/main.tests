@@ -137,6 +137,35 @@ test "a rehearsal starts from the work so far, and doesn't undo what others do m
   })
 }
 
+test "a real removal has to say where the piece goes, before a rehearsal and after it" {
+  with_server(() => {
+    refusal = "ERR usage: say where it's stored: REMOVE piece DIR to place..."
+    survey_gate("ann")
+    send_all("ann", ["WORK"])
+    expect send("ann", "REMOVE cap up") == refusal
+    send_all("ann", ["REHEARSE", "REMOVE cap up", "END"])
+    expect send("ann", "REMOVE cap up") == refusal
+    expect send("ann", "STATUS") == "OK work mode, 0 of 6 out, 0 props"
+  })
+}
+
+test "a rehearsal that's begun during reassembly is of the frame as it stands" {
+  with_server(() => {
+    survey_gate("ann")
+    send_all("ann", ["DAMAGED cap", "WORK", "REMOVE cap up to yard", "PROP strut for beam"])
+    send_all("ann", ["REPLACE cap with new at bench", "REASSEMBLE"])
+    real_status = send("ann", "STATUS")
+
+    send_all("ann", ["REHEARSE"])
+    expect send("ann", "STATUS") == "OK (rehearsal) {real_status.trim_prefix("OK ")}"
+    expect send("ann", "RETURN cap down head east mark up")
+      == "OK (rehearsal) new is fitted as cap, with 0 still out"
+    send_all("ann", ["UNPROP strut for beam", "FINISH", "END"])
+    expect send("ann", "STATUS") == real_status
+    expect send("ann", "REPAIRS") == "OK 0 repairs"
+  })
+}
+
 test "a frame can be deleted, but not while it's under repair" {
   with_server(() => {
     send_all("ann", ["NEW gate", "WORK"])

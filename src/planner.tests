@@ -20,6 +20,18 @@ test "a plan lists the removals and props, and carries on from the work so far" 
   expect send(edit frame, "PLAN") == "ERR out: beam is already out"
 }
 
+test "a plan lifts a piece if it can, and lowers it only if no other way is open" {
+  sideways = each("north", "south", "east", "west")
+  for (open, chosen) in [
+    ("down {sideways} up", "up"),
+    ("down {sideways}", "{sideways}"),
+    ("down", "down"),
+  ] {
+    var frame = loose_timbers(["sill"], ["JOINT sill ground {open}", "DAMAGED sill"])
+    expect send(edit frame, "PLAN").ends_with("\n  REMOVE sill {chosen}")
+  }
+}
+
 test "a prop that's already set isn't proposed again" {
   var frame = gate_after(["DAMAGED beam", "WORK", "PROP strut for beam"])
   expect not send(edit frame, "PLAN").contains("PROP")
