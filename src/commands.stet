@@ -1,16 +1,40 @@
 // Carries out the commands that change a frame.
 import ./direction
-import ./frame { Frame, Removal }
-import ./names { Place }
+import ./frame { Frame, Mode, Prop, Removal, Repair }
+import ./names { Name, Place }
 import ./planner
 import ./protocol { Command }
 import ./refusal { Refusal }
 import ./reply { Reply }
+import ./survey { Joint, Piece }
 
 const rehearsal_place: Place = "the rehearsal yard"
 
 // Only in a rehearsal can a piece come out with no place to go.
 pub fn run(edit frame: Frame, command: Command, is_rehearsal: Bool = false) -> Reply {
+  // **Effects.** An accepted command changes just what it names, and a refused one changes nothing.
+  claim if succeeds { has_taken_effect(old frame, command, frame) }
+  claim if fails { identical(frame, old frame) }
+
+  // **Storage.** No real piece comes out unless the carpenter has said where it goes.
+  claim every name, removal in frame.out {
+    is_rehearsal
+      or (old frame).out.has(name)
+      or command == :remove(name, removal.direction, removal.place)
+  }
+
+  // **History.** The record of a fitted replacement is never changed or lost.
+  claim (old frame).repairs.is_prefix_of(frame.repairs)
+
+  // Once a piece has a replacement, only KEEP can send the original back. Otherwise a replacement
+  // is still waiting, or has just been fitted.
+  claim every name, removal in (old frame).out {
+    if removal.replacement is not none and command != :replace(name, none) {
+      frame.out.get(name)?.replacement is not none
+        or frame.repairs.get((old frame).repairs.size)?.piece == name
+    }
+  }
+
   match command {
     :add(name, piece) => {
       frame.edit_survey(survey => survey.add(name, piece))
@@ -85,4 +109,95 @@ pub fn run(edit frame: Frame, command: Command, is_rehearsal: Bool = false) -> R
       reply.ok("the repair is finished, and the frame is whole")
     }
   }
+}
+
+// ## What each command does, as the claims state it
+// Each part of a frame has a function here, whose `else` says that other commands leave it alone.
+
+pub spec fn has_taken_effect(before: Frame, command: Command, after: Frame) -> Bool {
+  after.mode == mode_after(before, command)
+    and after.damaged == damaged_after(before, command)
+    and after.repairs == repairs_after(before, command)
+    and every name: Name {
+      after.survey.pieces.get(name) == piece_after(before, command, name)
+    }
+    and every name: Name { after.out.get(name) == removal_after(before, command, name) }
+    and every prop: Prop {
+      after.props.has(prop) == has_prop_after(before, command, prop)
+    }
+    and are_joints_after(before.survey.joints, command, after.survey.joints)
+}
+
+spec fn mode_after(frame: Frame, command: Command) -> Mode {
+  match command {
+    :work => :work
+    :reassemble => :reassembly
+    :finish => :survey
+    else => frame.mode
+  }
+}
+
+spec fn damaged_after(frame: Frame, command: Command) -> Name? {
+  match command {
+    :damaged(name) => name
+    :erase(name) if frame.damaged == name => none
+    :finish => none
+    else => frame.damaged
+  }
+}
+
+spec fn repairs_after(frame: Frame, command: Command) -> [Repair] {
+  if command is :put_back(name, _, _)
+      and frame.out.get(name) is some(removal)
+      and removal.replacement is some(new) {
+    frame.repairs + [Repair { piece: name, label: new.label, old_piece_at: removal.place }]
+  } else {
+    frame.repairs
+  }
+}
+
+spec fn piece_after(frame: Frame, command: Command, name: Name) -> Piece? {
+  match command {
+    :add(named, piece) | :amend(named, piece) if named == name => piece
+    :erase(named) if named == name => none
+    else => frame.survey.pieces.get(name)
+  }
+}
+
+spec fn removal_after(frame: Frame, command: Command, name: Name) -> Removal? {
+  was = frame.out.get(name)
+  match command {
+    :remove(named, way, place) if named == name => Removal {
+      direction: way,
+      place: place else rehearsal_place,
+      replacement: none,
+    }
+    :store(named, place) if named == name => Removal { ..(try was), place }
+    :replace(named, replacement) if named == name => Removal { ..(try was), replacement }
+    :put_back(named, _, _) if named == name => none
+    else => was
+  }
+}
+
+spec fn has_prop_after(frame: Frame, command: Command, prop: Prop) -> Bool {
+  match command {
+    :prop(named) if named == prop => true
+    :unprop(named) if named == prop => false
+    else => frame.props.has(prop)
+  }
+}
+
+spec fn are_joints_after(before: [Joint], command: Command, after: [Joint]) -> Bool {
+  match command {
+    :join(joint) => after == before + [joint] or any at, was in before {
+      is_between(was, joint.first, joint.second) and after == before.with_item_at(at, joint)
+    }
+    :unjoin(a, b) => any at, was in before { is_between(was, a, b) and after == before.without(at) }
+    :erase(name) => after == before.filter(joint => joint.first != name and joint.second != name)
+    else => after == before
+  }
+}
+
+spec fn is_between(joint: Joint, a: Name, b: Name) -> Bool {
+  (joint.first, joint.second) == (a, b) or (joint.first, joint.second) == (b, a)
 }

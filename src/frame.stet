@@ -40,7 +40,8 @@ pub type Frame {
     }
   }
 
-  // Only recorded pieces come out, and only timbers are propped.
+  // Only recorded pieces are damaged or come out, and only timbers are propped.
+  claim if @damaged is some(name) { @survey.pieces.has(name) }
   claim every name, _ in @out { @survey.pieces.has(name) }
   claim every prop in @props { @survey.pieces.get(prop.under)?.kind == :timber }
 
@@ -79,6 +80,7 @@ pub fn Frame.restore(
   })
 
   if not stands
+      or (damaged is some(name) and not survey.pieces.has(name))
       or not out.all((name, _) => survey.pieces.has(name))
       or not props.all(prop => survey.pieces.get(prop.under)?.kind == :timber)
       or (mode is :survey and not (out.is_empty() and props.is_empty())) {

@@ -34,8 +34,9 @@ test "a frame reads back as it was saved, and deleting it leaves no rows" {
   expect state.frames.size() + state.pieces.size() + state.joints.size() == 0
 }
 
-test "a saved frame that has lost a prop isn't accepted" {
+test "a saved frame that has lost a prop or its damaged piece isn't accepted" {
   frame = opened_gate()
   expect Frame.restore(frame.survey, :work, none, frame.out, frame.props, []) is not none
   expect Frame.restore(frame.survey, :work, none, frame.out, Set(), []) is none
+  expect Frame.restore(frame.survey, :work, "roof", frame.out, frame.props, []) is none
 }
