@@ -23,6 +23,18 @@ pub fn Session.respond(edit self, request: Request) -> Reply {
   // **Rehearsal.** Nothing that's sent during a rehearsal is saved, and only END ends it.
   claim if old @rehearsal is not none { saved_state.Database.change never called }
   claim if old @rehearsal is not none { (@rehearsal is none) == (request is :end_rehearsal) }
+  claim never uses saved_state.Store except [save, saved_state.Database.state]
+
+  // A command is run as it was sent, and as a rehearsed one only during a rehearsal.
+  claim before commands.run(_, command, is_rehearsal) {
+    request == :command(command) and is_rehearsal == (old @rehearsal is not none)
+  }
+
+  // A real command is made on the frame that's open, and is confirmed only once it's saved.
+  claim before State.edit_frame(_, name, _) { old @frame_name == name }
+  claim if succeeds and request is :command(_) and old @rehearsal is none {
+    saved_state.Database.change returned _
+  }
 
   match request {
     :help => help()
@@ -70,6 +82,19 @@ fn Session.open(edit self, name: Name) -> Reply {
 }
 
 fn Session.begin_rehearsal(edit self) -> Reply {
+  // The copy is of the open frame as it stands, but in work mode if that's in survey mode.
+  claim if succeeds {
+    @rehearsal is some(rehearsed)
+      and any State.frame(_, name) returned real {
+        name == @frame_name
+          and if real.mode is :survey {
+            commands.has_taken_effect(real, :work, rehearsed)
+          } else {
+            identical(rehearsed, real)
+          }
+      }
+  }
+
   @check_not_rehearsing()
   var frame = database.state().frame(@open_name())
   if frame.mode is :survey { frame.begin_work() }
