@@ -31,7 +31,7 @@ pub fn Session.respond(edit self, request: Request) -> Reply {
   }
 
   // A real command is made on the frame that's open, and is confirmed only once it's saved.
-  claim before State.edit_frame(_, name, _) { old @frame_name == name }
+  claim before State.carry_out(_, name, _) { old @frame_name == name }
   claim if succeeds and request is :command(_) and old @rehearsal is none {
     saved_state.Database.change returned _
   }
@@ -70,7 +70,7 @@ pub fn Session.respond(edit self, request: Request) -> Reply {
       }
 
       name = @open_name()
-      save(state => state.edit_frame(name, frame => commands.run(edit frame, command)))
+      save(state => state.carry_out(name, command))
     }
   }
 }

@@ -2,10 +2,13 @@
 // what differs, all in one change.
 import server/saved_state
 import server/store
+import ./commands
 import ./frame { Frame, Mode, Prop, Removal, Repair }
 import ./names { Name }
 import ./pages { Pages }
+import ./protocol { Command }
 import ./refusal { Refusal }
+import ./reply { Reply }
 import ./survey { Joint, Piece, Survey }
 
 const max_frames = 1_000
@@ -42,12 +45,22 @@ pub fn State.mode_of(self, name: Name) -> Mode {
 }
 
 pub fn State.add_frame(edit self, name: Name) {
+  claim if succeeds {
+    (old self).frames.row(name) is none and @holds(name, Frame())
+  }
+
+  claim @differs_only_for(old self, name)
+
   if @frames.has(name) { fail Refusal.name_in_use(name) }
   if @frames.size() >= max_frames { fail Refusal.full("frames", max_frames) }
   @save(name, Frame())
 }
 
 pub fn State.delete_frame(edit self, name: Name) {
+  claim succeeds == ((old self).frames.row(name)?.mode == :survey)
+  claim if succeeds { @frames.row(name) is none }
+  claim @differs_only_for(old self, name)
+
   mode = @mode_of(name)
   if mode is not :survey { fail Refusal.wrong_mode(mode, :survey) }
   @save(name, Frame())  // An empty frame has no pages.
@@ -56,31 +69,49 @@ pub fn State.delete_frame(edit self, name: Name) {
 
 pub fn State.frame(self, name: Name) -> Frame {
   heading = @frames.get(name) else fail Refusal.no_such_frame(name)
-  survey = Survey.restore(Map.of_pairs(pages.load(@pieces, name)), pages.load(@joints, name))
-    else panic("a saved survey keeps its rules")
-  Frame.restore(
-    survey,
-    heading.mode,
-    heading.damaged,
-    Map.of_pairs(pages.load(@out, name)),
-    Set.of(pages.load(@props, name)),
-    pages.load(@repairs, name),
-  ) else panic("a saved frame keeps its rules")
+  @load(name, heading) else panic("a saved frame keeps its rules")
 }
 
-// Changes a frame, and returns what `change` does. If that fails, nothing changes.
-pub fn State.edit_frame<R: Owned>(
-  edit self,
-  name: Name,
-  change: fn(edit Frame) -> R fails Refusal,
-) -> R {
+// Returns none if the rows break a frame's rules.
+fn State.load(self, name: Name, heading: Heading) -> Frame? {
+  // **Loading.** A frame that was saved is never refused, and comes back just as it was.
+  claim every saved: Frame {
+    if @frames.row(name) == heading and @holds(name, saved) { identical(result, some(saved)) }
+  }
+
+  Frame.restore(
+    try Survey.restore(map_of(pages.load(@pieces, name)), pages.load(@joints, name)),
+    heading.mode,
+    heading.damaged,
+    map_of(pages.load(@out, name)),
+    set_of(pages.load(@props, name)),
+    pages.load(@repairs, name),
+  )
+}
+
+// Runs a real command on a saved frame.
+pub fn State.carry_out(edit self, name: Name, command: Command) -> Reply {
+  // **Saving.** What's saved is just the command's effect, and no other frame is touched.
+  claim every before: Frame {
+    if succeeds and (old self).holds(name, before) {
+      any after: Frame {
+        @holds(name, after) and commands.has_taken_effect(before, command, after)
+      }
+    }
+  }
+
+  claim @differs_only_for(old self, name)
+
   var frame = @frame(name)
-  outcome = change(edit frame)
+  answer = commands.run(edit frame, command)
   @save(name, frame)
-  outcome
+  answer
 }
 
 fn State.save(edit self, name: Name, frame: Frame) {
+  claim @holds(name, frame)
+  claim @differs_only_for(old self, name)
+
   @frames.put(name, Heading { mode: frame.mode, damaged: frame.damaged })
   pages.save(edit @pieces, name, (copy frame.survey.pieces).into_list())
   pages.save(edit @joints, name, frame.survey.joints)
@@ -88,3 +119,74 @@ fn State.save(edit self, name: Name, frame: Frame) {
   pages.save(edit @props, name, frame.props.keys())
   pages.save(edit @repairs, name, frame.repairs)
 }
+
+// This is `Map.of_pairs`, written out so that the proof can follow the order of the entries.
+fn map_of<V: Copy + Owned>(take pairs: List<(Name, V)>) -> Map<Name, V> {
+  claim every saved: Map<Name, V> {
+    if identical(old pairs, pairs_in(saved)) { identical(result, saved) }
+  }
+
+  proof maps_go_by_entries()
+  var map = Map<Name, V>()
+  map.reserve(pairs.size)
+  for at, (key, value) in take pairs {
+    invariant every saved: Map<Name, V> {
+      if identical(old pairs, pairs_in(saved)) {
+        identical(map.entry_list(), saved.entry_list()[..at])
+      }
+    }
+
+    map[key] = value
+  }
+
+  map
+}
+
+fn set_of(props: [Prop]) -> Set<Prop> {
+  claim every saved: Set<Prop> {
+    if props == members_of(saved) { identical(result, saved) }
+  }
+
+  proof maps_go_by_entries()
+  Set.of(props)
+}
+
+// ## What's saved, as the claims state it
+
+// Whether this is the frame that's saved under the name.
+pub spec fn State.holds(self, name: Name, frame: Frame) -> Bool {
+  @frames.row(name) == Heading { mode: frame.mode, damaged: frame.damaged }
+    and pages.holds(@pieces, name, pairs_in(frame.survey.pieces))
+    and pages.holds(@joints, name, frame.survey.joints)
+    and pages.holds(@out, name, pairs_in(frame.out))
+    and pages.holds(@props, name, members_of(frame.props))
+    and pages.holds(@repairs, name, frame.repairs)
+}
+
+// Whether the rows of every other frame are as they were.
+pub spec fn State.differs_only_for(self, was: State, name: Name) -> Bool {
+  every other: Name { other == name or @frames.row(other) == was.frames.row(other) }
+    and pages.differs_only_for(@pieces, was.pieces, name)
+    and pages.differs_only_for(@joints, was.joints, name)
+    and pages.differs_only_for(@out, was.out, name)
+    and pages.differs_only_for(@props, was.props, name)
+    and pages.differs_only_for(@repairs, was.repairs, name)
+}
+
+// So a change to one frame leaves every other to load as it did.
+pub proof fn other_frames_are_kept(
+  before: State,
+  after: State,
+  changed: Name,
+  other: Name,
+  frame: Frame,
+) {
+  require after.differs_only_for(before, changed), other != changed
+  claim after.holds(other, frame) == before.holds(other, frame)
+}
+
+spec fn pairs_in<V: Copy + Owned>(map: Map<Name, V>) -> List<(Name, V)> {
+  map.entry_list().map(it => (it.key, it.value))
+}
+
+spec fn members_of(props: Set<Prop>) -> List<Prop> { props.items().map(it => it.key) }

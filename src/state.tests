@@ -10,7 +10,7 @@ test "the store refuses to lose a frame that's under repair" {
   is_under_repair = each(false, true)
   var before = State {}
   before.add_frame("gate")
-  if is_under_repair { before.edit_frame("gate", frame => frame.begin_work()) }
+  if is_under_repair { _ = before.carry_out("gate", :work) }
 
   var after = copy before, tx = saved_state.fake_tx("", Moment.epoch())
   after.frames.remove("gate")
