@@ -4,9 +4,10 @@
 // taking any free one of them at each step finds such an order, and nothing here backtracks.
 // Support plays no part, since a prop can always stand in for it.
 import bitset { BitSet }
+import ./blocking { Block, has_block, joint_makes, peg_makes }
 import ./direction { Direction }
 import ./names { Name }
-import ./survey { ground, Survey }
+import ./survey { ground, Piece, Survey }
 
 // A piece's position in the survey. The ground comes after the last piece.
 pub type Id = Size
@@ -24,9 +25,24 @@ pub type Interlock {
   blockers: List<List<Id>>,       // For each way, what has to be gone first.
   blocked_ways: List<List<Way>>,  // The same links, from each blocker.
 }
+  // The names and ids agree.
+  claim every id, name in @names { @ids.get(name) == id }
+  claim every name, id in @ids { @names.get(id) == name }
+  claim @names.last() == ground
+
+  // Each link is listed as often from one end as from the other.
+  claim @blockers.size == (@names.size - 1) * 6 and @blocked_ways.size == @names.size
+  claim every ids in @blockers {
+    every id in ids { id < @names.size }
+  }
+  claim every way, ids in @blockers {
+    every id, ways in @blocked_ways { ids.count_of(id) == ways.count_of(way) }
+  }
 
 // The pieces that are `gone` block nothing, and mustn't be asked about.
 pub fn Interlock.new(survey: Survey, gone: Set<Name>) -> Interlock {
+  claim if gone.is_empty() { result.describes(survey) }
+
   names = survey.pieces.keys() + [ground]
   var interlock = Interlock {
     names,
@@ -36,32 +52,122 @@ pub fn Interlock.new(survey: Survey, gone: Set<Name>) -> Interlock {
     blocked_ways: List.filled(names.size, List<Way>()),
   }
 
-  for joint in survey.joints {
+  spec empty = interlock
+  for at, joint in survey.joints {
+    invariant interlock.names == empty.names
+    invariant if gone.is_empty() {
+      every block: Block {
+        interlock.has(block)
+          == (block.piece != ground
+            and any done in survey.joints[..at] { joint_makes(done, block) })
+      }
+    }
+
     if gone.has(joint.first) or gone.has(joint.second) { continue }
     interlock.block(joint.first, joint.second, way => not joint.lets_slide(joint.first, way))
     interlock.block(joint.second, joint.first, way => not joint.lets_slide(joint.second, way))
   }
 
+  spec joined = interlock
   for name, piece in survey.pieces {
-    if piece.kind is not :peg or gone.has(name) { continue }
-    interlock.pegs.add(interlock.id(name))
-    for held in piece.supports { interlock.block(held, name, _ => true) }
+    invariant interlock.names == empty.names
+    invariant if gone.is_empty() {
+      every block: Block {
+        interlock.has(block)
+          == (joined.has(block)
+            or (block.piece != ground
+              and not _rest.has(block.blocker)
+              and survey.pieces.get(block.blocker) is some(peg)
+              and peg_makes(peg, block)))
+      }
+    }
 
-    // A way that waits for its own piece never opens.
-    interlock.block(name, name, direction => direction != piece.orientation.head)
+    if piece.kind is not :peg or gone.has(name) { continue }
+    interlock.add_peg(name, piece)
   }
 
   interlock
 }
 
+fn Interlock.add_peg(edit self, name: Name, peg: Piece) {
+  require peg.kind is :peg
+  claim @names == old @names
+  claim every block: Block {
+    @has(block)
+      == ((old self).has(block)
+        or (block.piece != ground and block.blocker == name and peg_makes(peg, block)))
+  }
+
+  @pegs.add(@id(name))
+  for at, held in peg.supports {
+    invariant @names == old @names
+    invariant every block: Block {
+      @has(block)
+        == ((old self).has(block)
+          or (block.piece != ground
+            and block.blocker == name
+            and peg.supports[..at].has(block.piece)))
+    }
+
+    @block(held, name, _ => true)
+  }
+
+  // A way that waits for its own piece never opens.
+  @block(name, name, direction => direction != peg.orientation.head)
+}
+
 fn Interlock.block(edit self, name: Name, blocker_name: Name, is_blocked: fn(Direction) -> Bool) {
+  claim @names == old @names
+  claim every block: Block {
+    @has(block)
+      == ((old self).has(block)
+        or (name != ground
+          and block.blocker == blocker_name
+          and block.piece == name
+          and is_blocked(block.direction)))
+  }
+
   if name == ground { return }
   (piece, blocker) = (@id(name), @id(blocker_name))
-  for direction in Direction.all {
-    if not is_blocked(direction) { continue }
-    @blockers[way_of(piece, direction)].push(blocker)
-    @blocked_ways[blocker].push(way_of(piece, direction))
+  for at, direction in Direction.all {
+    invariant @names == old @names and identical(@ids, old @ids)
+    invariant every block: Block {
+      @has(block)
+        == ((old self).has(block)
+          or (block.blocker == blocker_name
+            and block.piece == name
+            and Int(block.direction) < at
+            and is_blocked(block.direction)))
+    }
+
+    if is_blocked(direction) { @link(way_of(piece, direction), blocker) }
   }
+}
+
+fn Interlock.link(edit self, way: Way, blocker: Id) {
+  claim @names == old @names and identical(@ids, old @ids)
+  claim way < @blockers.size
+    and @blockers == (old @blockers).with_item_at(way, old @blockers[way] + [blocker])
+
+  @blockers[way].push(blocker)
+  @blocked_ways[blocker].push(way)
+}
+
+spec fn Interlock.has(self, block: Block) -> Bool {
+  @ids.get(block.piece) is some(piece)
+    and @ids.get(block.blocker) is some(blocker)
+    and @blockers.get(piece * 6 + Int(block.direction)) is some(ids)
+    and ids.has(blocker)
+}
+
+// Whether this has the survey's pieces, and a link just where one of them blocks another.
+pub spec fn Interlock.describes(self, survey: Survey) -> Bool {
+  every name: Name {
+    @ids.has(name) == (name == ground or survey.pieces.has(name))
+  }
+    and every block: Block {
+      @has(block) == (block.piece != ground and has_block(survey, block))
+    }
 }
 
 pub fn Interlock.id(self, name: Name) -> Id {
