@@ -27,3 +27,40 @@ pub spec fn peg_makes(blocker: Piece, block: Block) -> Bool {
     and (blocker.supports.has(block.piece)
       or (block.piece == block.blocker and block.direction != blocker.orientation.head))
 }
+
+// Whether the piece can slide out in this direction, once just the pieces in `gone` are out.
+pub spec fn is_free(survey: Survey, gone: [Name], piece: Name, direction: Direction) -> Bool {
+  survey.pieces.has(piece) and not gone.has(piece) and every blocker: Name {
+    gone.has(blocker) or not has_block(survey, Block { piece, direction, blocker })
+  }
+}
+
+// Whether the pieces can come out of the whole frame one by one, in this order. They can then go
+// back in the opposite order, since that's the same moves in reverse.
+pub spec fn is_dismantling(survey: Survey, order: [Name]) -> Bool {
+  every at, piece in order {
+    any direction: Direction { is_free(survey, order[..at], piece, direction) }
+  }
+}
+
+pub spec data Order { names: List<Name> }
+
+// Whether just these pieces can come out of the whole frame, in some order.
+pub spec fn can_come_apart(survey: Survey, pieces: [Name]) -> Bool {
+  any order: Order { is_order_for(survey, order, pieces) }
+}
+
+pub spec fn is_order_for(survey: Survey, order: Order, pieces: [Name]) -> Bool {
+  is_dismantling(survey, order.names)
+    and every name: Name { order.names.has(name) == pieces.has(name) }
+}
+
+pub proof fn one_more(survey: Survey, order: [Name], piece: Name, direction: Direction) {
+  require is_dismantling(survey, order), is_free(survey, order, piece, direction)
+  claim is_dismantling(survey, order + [piece])
+}
+
+pub proof fn one_fewer(survey: Survey, order: [Name]) {
+  require is_dismantling(survey, order), order.size > 0
+  claim is_dismantling(survey, order[..order.size - 1])
+}

@@ -3,8 +3,13 @@
 // Taking a piece out never blocks another. So if a set of pieces can come out in some order, then
 // taking any free one of them at each step finds such an order, and nothing here backtracks.
 // Support plays no part, since a prop can always stand in for it.
+part proofs/interlock
+
 import bitset { BitSet }
-import ./blocking { Block, has_block, joint_makes, peg_makes }
+import ./blocking {
+  Block, can_come_apart, has_block, is_dismantling, is_free, is_order_for, joint_makes, Order,
+  peg_makes,
+}
 import ./direction { Direction }
 import ./names { Name }
 import ./survey { ground, Piece, Survey }
@@ -153,13 +158,6 @@ fn Interlock.link(edit self, way: Way, blocker: Id) {
   @blocked_ways[blocker].push(way)
 }
 
-spec fn Interlock.has(self, block: Block) -> Bool {
-  @ids.get(block.piece) is some(piece)
-    and @ids.get(block.blocker) is some(blocker)
-    and @blockers.get(piece * 6 + Int(block.direction)) is some(ids)
-    and ids.has(blocker)
-}
-
 // Whether this has the survey's pieces, and a link just where one of them blocks another.
 pub spec fn Interlock.describes(self, survey: Survey) -> Bool {
   every name: Name {
@@ -176,44 +174,167 @@ pub fn Interlock.id(self, name: Name) -> Id {
 
 // ## Taking pieces out, in thought
 
-// How many blockers each way has left.
-pub type Sweep { waiting: List<Int> }
+pub type Sweep {
+  waiting: List<Int>,  // How many blockers each way has left.
+  opened: List<Way>,  // The ways that have none left, until a search takes them off.
+  pub readonly gone: ProofOnly<List<Name>> = proof_only([]),  // In the order that they came out.
+}
 
-pub fn Interlock.sweep(self) -> Sweep { Sweep { waiting: @blockers.map(ids => Int(ids.size)) } }
+// Whether the counts are right for the pieces that are gone.
+pub spec fn Sweep.follows(self, interlock: Interlock) -> Bool {
+  @waiting.size == interlock.blockers.size and every way, ids in interlock.blockers {
+    @waiting[way] == count_left(ids, interlock.names, @gone)
+  }
+}
+
+pub fn Interlock.sweep(self) -> Sweep {
+  claim result.follows(self) and result.gone.is_empty()
+  claim every way: Way { result.opened.has(way) == (result.waiting.get(way) == 0) }
+
+  waiting = @blockers.map(ids => Int(ids.size))
+  Sweep { opened: open_ways(waiting), waiting }
+}
 
 pub fn Sweep.is_open(self, piece: Id, direction: Direction) -> Bool {
   @waiting[way_of(piece, direction)] == 0
 }
 
-fn Sweep.open_ways(self) -> List<Way> {
+fn open_ways(waiting: [Int]) -> List<Way> {
+  claim every way: Way { result.has(way) == (waiting.get(way) == 0) }
+
   var ways = List<Way>()
-  for way, count in @waiting {
+  for way, count in waiting {
+    invariant every other: Way { ways.has(other) == (other < way and waiting.get(other) == 0) }
+
     if count == 0 { ways.push(way) }
   }
 
   ways
 }
 
-// Calls `on_open` with each way that this opens.
-pub fn Sweep.take_out(edit self, interlock: Interlock, piece: Id, on_open: fn(Size)) {
-  for way in interlock.blocked_ways[piece] {
-    @waiting[way] -= 1
-    if @waiting[way] == 0 { on_open(way) }
+pub fn Sweep.take_out(edit self, interlock: Interlock, piece: Id) {
+  claim piece < interlock.names.size and @gone == old @gone + [interlock.names[piece]]
+  claim if (old self).follows(interlock) and not (old @gone).has(interlock.names[piece]) {
+    @follows(interlock) and every way: Way {
+      @opened.has(way)
+          == ((old @opened).has(way) or (@waiting.get(way) == 0 and (old @waiting).get(way) != 0))
+        and if (old @waiting).get(way) == 0 { @waiting.get(way) == 0 }
+    }
   }
+
+  ways = interlock.blocked_ways[piece]
+  spec is_sound = @follows(interlock) and not @gone.has(interlock.names[piece])
+  prove every ids in interlock.blockers {
+    if is_sound {
+      count_left(ids, interlock.names, @gone + [interlock.names[piece]])
+        == count_left(ids, interlock.names, @gone) - ids.count_of(piece)
+    }
+  } by {
+    one_less_left(ids, interlock, @gone, piece)
+  }
+
+  prove if is_sound {
+    every way, count in @waiting { count >= ways.count_of(way) }
+  }
+
+  for at, way in ways {
+    invariant @waiting.size == old @waiting.size and @gone == old @gone
+    invariant every other, count in @waiting {
+      count == (old @waiting)[other] - ways[..at].count_of(other)
+    }
+
+    invariant if is_sound {
+      every other: Way {
+        @opened.has(other)
+          == ((old @opened).has(other)
+            or (@waiting.get(other) == 0 and (old @waiting).get(other) != 0))
+      }
+    }
+
+    prove ways[..at].count_of(way) < ways.count_of(way)
+    @waiting[way] -= 1
+    if @waiting[way] == 0 { @opened.push(way) }
+  }
+
+  @gone = proof_only(@gone + [interlock.names[piece]])
 }
 
 // The pieces that can come out if only those in `allowed` may be moved.
 pub fn Interlock.removable(self, allowed: BitSet) -> BitSet {
-  var sweep = @sweep(), removed = BitSet()
-  var open = sweep.open_ways()
-  while open.pop() is some(way) {
-    piece = piece_of(way)
-    if allowed.has(piece) and removed.add(piece) {
-      sweep.take_out(self, piece, opened => open.push(opened))
+  claim every id: Id { allowed.has(id) or not result.has(id) }
+
+  // They do come out, in some order, and no other piece that's allowed is free once they have.
+  claim every survey: Survey {
+    if @describes(survey) {
+      any order: Order {
+        is_dismantling(survey, order.names)
+          and every id, name in @names { order.names.has(name) == result.has(id) }
+      }
     }
   }
 
+  claim @leaves_none_free(allowed, result)
+
+  var sweep = @sweep(), removed = BitSet()
+  while sweep.opened.pop() is some(way) {
+    invariant sweep.follows(self)
+    invariant every id: Id { allowed.has(id) or not removed.has(id) }
+    invariant every id, name in @names { sweep.gone.has(name) == removed.has(id) }
+    invariant every survey: Survey {
+      if @describes(survey) { is_dismantling(survey, sweep.gone) }
+    }
+
+    invariant every other in sweep.opened { sweep.waiting.get(other) == 0 }
+    invariant every other, count in sweep.waiting {
+      count != 0 or sweep.opened.has(other) or removed.has(other / 6) or not allowed.has(other / 6)
+    }
+
+    piece = piece_of(way)
+    if allowed.has(piece) and removed.add(piece) {
+      spec direction = Direction.all[way % 6]
+      prove piece * 6 + Int(direction) == way
+      prove every survey: Survey {
+        if @describes(survey) { is_dismantling(survey, sweep.gone + [@names[piece]]) }
+      } by {
+        open_is_free(sweep, self, survey, piece, direction)
+        blocking.one_more(survey, sweep.gone, @names[piece], direction)
+      }
+
+      sweep.take_out(self, piece)
+    }
+  }
+
+  spec order = Order { names: sweep.gone }
+  prove every id, name in @names { order.names.has(name) == removed.has(id) }
   removed
+}
+
+// Those of the pieces that can't come out of the whole frame, if no others may be moved.
+pub fn stuck_among(survey: Survey, pieces: [Name]) -> List<Name> {
+  claim result.is_empty() == can_come_apart(survey, pieces)
+
+  interlock = Interlock(survey, gone: Set())
+  ids = pieces.map(name => interlock.id(name))
+  allowed = BitSet.of(ids)
+  removable = interlock.removable(allowed)
+  prove every id, name in interlock.names { allowed.has(id) == pieces.has(name) }
+  prove every order: Order {
+    if is_order_for(survey, order, pieces) {
+      every id in ids { removable.has(id) }
+    }
+  } by {
+    takes_all_of(interlock, survey, allowed, removable, order.names)
+  }
+
+  prove every order: Order {
+    if is_dismantling(survey, order.names)
+        and (every id, name in interlock.names { order.names.has(name) == removable.has(id) })
+        and (every id in ids { removable.has(id) }) {
+      is_order_for(survey, order, pieces)
+    }
+  }
+
+  ids.filter(id => not removable.has(id)).map(id => interlock.names[id])
 }
 
 // ## Reaching one piece
@@ -245,17 +366,16 @@ pub fn Interlock.needed_for(self, target: Id) -> BitSet? {
 // union of its blockers' routes. It spares timbers before pegs.
 fn Interlock.short_route(self, target: Id) -> BitSet? {
   var sweep = @sweep(), settled = Map<Id, BitSet>(), routes = Heap<Route>()
-  for way in sweep.open_ways() { routes.push(@route(way, settled), is_better) }
+  loop {
+    while sweep.opened.pop() is some(way) { routes.push(@route(way, settled), is_better) }
 
-  while routes.pop(is_better) is some(route) {
+    route = try routes.pop(is_better)
     piece = piece_of(route.way)
     if piece == target { return route.pieces }
     if settled.has(piece) { continue }
     settled[piece] = route.pieces
-    sweep.take_out(self, piece, way => routes.push(@route(way, settled), is_better))
+    sweep.take_out(self, piece)
   }
-
-  none
 }
 
 fn Interlock.route(self, way: Way, settled: Map<Id, BitSet>) -> Route {

@@ -1,9 +1,8 @@
 // Proposes steps. Each one is tried on a copy of the frame, by the rules that real steps follow, so
 // a mistake here can't reach a carpenter as advice.
-import bitset { BitSet }
 import ./direction { Direction, opposite, Orientation }
 import ./frame { Frame, Prop, Removal }
-import ./interlock { Id, Interlock }
+import ./interlock { Id, Interlock, stuck_among }
 import ./names { Name }
 import ./refusal { Obstacle, Refusal }
 
@@ -70,10 +69,8 @@ pub fn reassembly(frame: Frame) -> List<Step> {
 // The pieces that could never go back if this one did. Pieces can go back exactly if they could
 // come out of the whole frame, since that's the same moves in reverse.
 pub fn shut_out_by(frame: Frame, name: Name) -> List<Obstacle> {
-  interlock = Interlock(frame.survey, gone: Set())
-  others = frame.out.keys().filter(other => other != name).map(other => interlock.id(other))
-  returnable = interlock.removable(BitSet.of(others))
-  others.filter(id => not returnable.has(id)).map(id => Obstacle.shuts_out(interlock.names[id]))
+  others = frame.out.keys().filter(other => other != name)
+  stuck_among(frame.survey, others).map(other => Obstacle.shuts_out(other))
 }
 
 // Orders pieces that are known to be able to come out together. At each turn it takes the free
@@ -94,7 +91,7 @@ fn removal_order(frame: Frame, interlock: Interlock, pieces: [Id]) -> List<(Name
     order.push((name, direction))
 
     left.retain(id => id != piece)
-    sweep.take_out(interlock, piece, _ => {})
+    sweep.take_out(interlock, piece)
     for support in unpropped_supports(frame, interlock, piece) { loads[support] -= 1 }
   }
 

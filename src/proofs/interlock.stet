@@ -1,0 +1,85 @@
+// Terms and lemmas for the proof that an interlock's search is exact.
+part of interlock
+
+// Whether the block is among the links.
+spec fn Interlock.has(self, block: Block) -> Bool {
+  @ids.get(block.piece) is some(piece)
+    and @ids.get(block.blocker) is some(blocker)
+    and @blockers.get(piece * 6 + Int(block.direction)) is some(ids)
+    and ids.has(blocker)
+}
+
+// How many of these blockers are still in place.
+spec fn count_left(ids: [Id], names: [Name], gone: [Name]) -> Int {
+  ids.count(id => not (names.get(id) is some(name) and gone.has(name)))
+}
+
+proof fn one_less_left(ids: [Id], interlock: Interlock, gone: [Name], piece: Id) {
+  require piece < interlock.names.size, not gone.has(interlock.names[piece])
+  claim count_left(ids, interlock.names, gone + [interlock.names[piece]])
+    == count_left(ids, interlock.names, gone) - ids.count_of(piece)
+
+  if ids.size > 0 { one_less_left(ids[..ids.size - 1], interlock, gone, piece) }
+}
+
+// A count of 0 means just what the survey means by free.
+pub proof fn open_is_free(
+  sweep: Sweep,
+  interlock: Interlock,
+  survey: Survey,
+  piece: Id,
+  direction: Direction,
+) {
+  require sweep.follows(interlock), interlock.describes(survey)
+  require piece < interlock.names.size - 1, not sweep.gone.has(interlock.names[piece])
+  claim sweep.is_open(piece, direction)
+    == is_free(survey, sweep.gone, interlock.names[piece], direction)
+
+  spec name = interlock.names[piece]
+  spec ids = interlock.blockers[piece * 6 + Int(direction)]
+  prove name != ground
+  prove (count_left(ids, interlock.names, sweep.gone) == 0)
+    == every id in ids { sweep.gone.has(interlock.names[id]) }
+  prove every id in ids {
+    interlock.has(Block { piece: name, direction, blocker: interlock.names[id] })
+  }
+}
+
+// Whether each allowed piece that's left has a blocker left in every direction.
+spec fn Interlock.leaves_none_free(self, allowed: BitSet, removed: BitSet) -> Bool {
+  every way, ids in @blockers {
+    removed.has(way / 6) or not allowed.has(way / 6) or any id in ids { not removed.has(id) }
+  }
+}
+
+// Taking any free piece at each turn gets as far as any order could.
+proof fn takes_all_of(
+  interlock: Interlock,
+  survey: Survey,
+  allowed: BitSet,
+  removed: BitSet,
+  order: [Name],
+) {
+  require interlock.describes(survey), interlock.leaves_none_free(allowed, removed)
+  require is_dismantling(survey, order)
+  require every id, name in interlock.names { allowed.has(id) or not order.has(name) }
+  claim every id, name in interlock.names { removed.has(id) or not order.has(name) }
+
+  if order.last() is some(last) {
+    earlier = order[..order.size - 1]
+    blocking.one_fewer(survey, order)
+    takes_all_of(interlock, survey, allowed, removed, earlier)
+    prove survey.pieces.has(last)
+    piece = interlock.ids[last]
+    prove every direction: Direction {
+      if is_free(survey, earlier, last, direction) { removed.has(piece) }
+    } by {
+      ids = interlock.blockers[piece * 6 + Int(direction)]
+      prove every id in ids {
+        interlock.has(Block { piece: last, direction, blocker: interlock.names[id] })
+      }
+
+      prove every id in ids { removed.has(id) }
+    }
+  }
+}
