@@ -64,3 +64,18 @@ pub proof fn one_fewer(survey: Survey, order: [Name]) {
   require is_dismantling(survey, order), order.size > 0
   claim is_dismantling(survey, order[..order.size - 1])
 }
+
+pub proof fn nothing_to_take_out() {
+  claim every survey: Survey {
+    every pieces: List<Name> {
+      if pieces.is_empty() { can_come_apart(survey, pieces) }
+    }
+  }
+
+  prove every survey: Survey { is_order_for(survey, Order { names: [] }, []) }
+}
+
+pub proof fn same_pieces(survey: Survey, a: [Name], b: [Name]) {
+  require every name: Name { a.has(name) == b.has(name) }
+  claim can_come_apart(survey, a) == can_come_apart(survey, b)
+}

@@ -1,8 +1,7 @@
 // Carries out the commands that change a frame.
 import ./direction
-import ./frame { Frame, Mode, Prop, Removal, Repair }
+import ./frame { can_be_put_back, Frame, Mode, Prop, Removal, Repair }
 import ./names { Name, Place }
-import ./planner
 import ./protocol { Command }
 import ./refusal { Refusal }
 import ./reply { Reply }
@@ -34,6 +33,9 @@ pub fn run(edit frame: Frame, command: Command, is_rehearsal: Bool = false) -> R
         or frame.repairs.get((old frame).repairs.size)?.piece == name
     }
   }
+
+  // **A way back.** No command leaves a frame that can't be put back.
+  claim not can_be_put_back(old frame) or can_be_put_back(frame)
 
   match command {
     :add(name, piece) => {
@@ -92,10 +94,7 @@ pub fn run(edit frame: Frame, command: Command, is_rehearsal: Bool = false) -> R
       reply.ok("reassembly mode")
     }
     :put_back(name, way, orientation) => {
-      frame.check_return(name, way, orientation)
-      shut_out = planner.shut_out_by(frame, name)
-      if not shut_out.is_empty() { fail Refusal.blocked(name, shut_out) }
-      outcome: Text = if frame.out[name].replacement is some(new) {
+      outcome: Text = if frame.out.get(name)?.replacement is some(new) {
         "{new.label} is fitted as {name}"
       } else {
         "{name} is back"

@@ -1,6 +1,10 @@
 // One frame, and how far its repair has come. Other modules can't write its fields, so every step
 // goes through the checks here, whether it's real, rehearsed or planned.
+part proofs/frame
+
+import ./blocking { Block, can_come_apart, has_block, is_free, is_order_for, Order }
 import ./direction { Direction, opposite, Orientation }
+import ./interlock
 import ./names { Name, Place }
 import ./refusal { Obstacle, Refusal }
 import ./survey { Survey }
@@ -51,17 +55,26 @@ pub type Frame {
   // The survey is fixed while a repair is under way.
   claim every method { old @mode is :survey or identical(@survey, old @survey) }
 
-  // Only `remove` takes a piece out, and only `put_back` returns one.
+  // Only `remove` takes a piece out, and only a return puts one back.
   claim every method except [remove] {
     every name, _ in @out { (old @out).has(name) }
   }
-  claim every method except [put_back] {
+  claim every method except [put_back, put_back_in_turn] {
     every name, _ in old @out { @out.has(name) }
   }
 
+  // **A way back.** No step leaves a frame that can't be put back. That's claimed of each step, and
+  // not of each value, so that loading a frame doesn't take a search.
+  claim every method { not can_be_put_back(old self) or can_be_put_back(self) }
+
 pub Frame is Equal
 
-pub fn Frame.new() -> Frame { Frame {} }
+pub fn Frame.new() -> Frame {
+  claim can_be_put_back(result)
+
+  proof whole_frame_is_back(Frame {})
+  Frame {}
+}
 
 // Rebuilds a saved frame. Returns none if it breaks the rules above.
 pub fn Frame.restore(
@@ -98,6 +111,7 @@ fn Frame.check_mode(self, needed: Mode) {
 
 pub fn Frame.edit_survey(edit self, change: fn(edit Survey) fails Refusal) {
   @check_mode(:survey)
+  proof blocking.nothing_to_take_out()
   change(edit @survey)
   if @damaged is some(name) and not @survey.pieces.has(name) { @damaged = none }
 }
@@ -184,6 +198,14 @@ pub fn Frame.entry_obstacles(self, name: Name, direction: Direction) -> List<Obs
   @slide_obstacles(name, opposite(direction)).map(obstacle => obstacle.reversed())
 }
 
+// The pieces that could never go back if this one did.
+pub fn Frame.shut_out_by(self, name: Name) -> List<Obstacle> {
+  claim result.is_empty() == leaves_a_way_back(self, name)
+
+  others = @out.keys().filter(other => other != name)
+  interlock.stuck_among(@survey, others).map(other => Obstacle.shuts_out(other))
+}
+
 // ## Dismantling
 
 pub fn Frame.remove(edit self, name: Name, removal: Removal) {
@@ -202,6 +224,7 @@ pub fn Frame.remove(edit self, name: Name, removal: Removal) {
   obstacles = @slide_obstacles(name, removal.direction) + @dependent_obstacles(name)
   if not obstacles.is_empty() { fail Refusal.blocked(name, obstacles) }
   @out[name] = removal
+  proof removal_keeps_a_way_back(old self, name, removal.direction, self)
 }
 
 pub fn Frame.move_in_storage(edit self, name: Name, place: Place) {
@@ -225,7 +248,7 @@ pub fn Frame.set_replacement(edit self, name: Name, replacement: Replacement?) {
 
 // ## Reassembly
 
-pub fn Frame.check_return(self, name: Name, direction: Direction, orientation: Orientation) {
+fn Frame.check_return(self, name: Name, direction: Direction, orientation: Orientation) {
   @check_mode(:reassembly)
   surveyed = @survey.piece(name).orientation
   if not @out.has(name) { fail Refusal.in_place(name) }
@@ -234,16 +257,27 @@ pub fn Frame.check_return(self, name: Name, direction: Direction, orientation: O
   if not obstacles.is_empty() { fail Refusal.blocked(name, obstacles) }
 }
 
-// `direction` is the way that the piece travels as it goes in. This doesn't look ahead, so first
-// ask `planner.shut_out_by` whether the other pieces could still follow.
+// `direction` is the way that the piece travels as it goes in.
 pub fn Frame.put_back(edit self, name: Name, direction: Direction, orientation: Orientation) {
-  // **Return.** A piece goes back exactly when it lies as surveyed, can slide in and is supported.
+  // **Return.** A piece goes back exactly when it fits, and all the others could still follow it.
   claim succeeds
-    == (old @mode is :reassembly
-      and (old @out).has(name)
-      and (old @survey).pieces.get(name)?.orientation == orientation
-      and can_slide(old self, name, opposite(direction))
-      and is_supported(old self, name))
+    == (fits(old self, name, direction, orientation) and leaves_a_way_back(old self, name))
+
+  @check_return(name, direction, orientation)
+  shut_out = @shut_out_by(name)
+  if not shut_out.is_empty() { fail Refusal.blocked(name, shut_out) }
+  @put_back_in_turn(name, direction, orientation)
+}
+
+// The same without the search, for a caller that already has an order for all the pieces.
+pub fn Frame.put_back_in_turn(
+  edit self,
+  name: Name,
+  direction: Direction,
+  orientation: Orientation,
+) {
+  proved require leaves_a_way_back(self, name)
+  claim succeeds == fits(old self, name, direction, orientation)
   claim if succeeds { not @out.has(name) }
   claim every other: Name { other == name or @out.get(other) == (old @out).get(other) }
   claim if fails { identical(self, old self) }
@@ -265,6 +299,11 @@ pub fn Frame.put_back(edit self, name: Name, direction: Direction, orientation: 
   }
 
   @out.retain((other, _) => other != name)
+  proof blocking.same_pieces(
+    @survey,
+    names_out(old self).filter(other => other != name),
+    names_out(self),
+  )
 }
 
 // ## Props
@@ -321,4 +360,44 @@ spec fn is_supported(frame: Frame, name: Name) -> Bool {
   frame.survey.pieces.get(name) is some(piece) and every support in piece.supports {
     not frame.out.has(support) or frame.props.has(Prop { under: name, instead_of: support })
   }
+}
+
+// The piece is out and lies as it was surveyed, and it can slide in and would be supported.
+pub spec fn fits(frame: Frame, name: Name, direction: Direction, orientation: Orientation) -> Bool {
+  frame.mode is :reassembly
+    and frame.out.has(name)
+    and frame.survey.pieces.get(name)?.orientation == orientation
+    and can_slide(frame, name, opposite(direction))
+    and is_supported(frame, name)
+}
+
+// There's an order in which all the pieces that are out can slide back in.
+pub spec fn can_be_put_back(frame: Frame) -> Bool { can_come_apart(frame.survey, names_out(frame)) }
+
+// There would still be one, with this piece back.
+pub spec fn leaves_a_way_back(frame: Frame, name: Name) -> Bool {
+  can_come_apart(frame.survey, names_out(frame).filter(other => other != name))
+}
+
+pub spec fn names_out(frame: Frame) -> List<Name> { frame.out.entry_list().map(it => it.key) }
+
+// **No dead end.** While anything is out, `put_back` accepts some piece. If that's a timber, it may
+// first need props, which `set_prop` always accepts.
+pub proof fn some_piece_can_return(frame: Frame) {
+  require can_be_put_back(frame), not frame.out.is_empty()
+  claim any name, _ in frame.out { can_go_next(frame, name) }
+
+  prove every order: Order {
+    if is_order_for(frame.survey, order, names_out(frame)) {
+      order.names.last() is some(name) and frame.out.has(name) and can_go_next(frame, name)
+    }
+  } by {
+    last_out_can_return(frame, order)
+  }
+}
+
+spec fn can_go_next(frame: Frame, name: Name) -> Bool {
+  (any direction: Direction { can_slide(frame, name, direction) })
+    and (frame.survey.pieces.get(name)?.kind == :timber or is_supported(frame, name))
+    and leaves_a_way_back(frame, name)
 }

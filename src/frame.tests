@@ -182,6 +182,15 @@ test "a piece can't go back if that would shut another out" {
   expect send(edit frame, "WHY cap").starts_with("OK cap can't move\n  any way: beam couldn't")
 }
 
+test "the frame itself refuses a return that would shut another piece out" {
+  var frame = opened_gate()
+  expect frame.put_back("cap", :down, Orientation { head: :east, mark: :up }) fails Refusal.blocked(
+    "cap",
+    [:shuts_out("beam")],
+  )
+  expect frame == opened_gate()
+}
+
 test "a timber goes back before its support only onto a prop" {
   var frame = opened_gate()
   send_all(edit frame, ["WORK", "REMOVE strut up to yard", "UNPROP strut for beam", "REASSEMBLE"])

@@ -1,10 +1,11 @@
 // Proposes steps. Each one is tried on a copy of the frame, by the rules that real steps follow, so
 // a mistake here can't reach a carpenter as advice.
+import ./blocking { is_dismantling }
 import ./direction { Direction, opposite, Orientation }
-import ./frame { Frame, Prop, Removal }
-import ./interlock { Id, Interlock, stuck_among }
+import ./frame { Frame, leaves_a_way_back, order_leaves_a_way_back, Prop, Removal }
+import ./interlock { Id, Interlock, open_is_free }
 import ./names { Name }
-import ./refusal { Obstacle, Refusal }
+import ./refusal { Refusal }
 
 pub type Step =
   | prop(Prop)
@@ -40,42 +41,76 @@ pub fn dismantling(frame: Frame) -> List<Step> {
 
 // The steps that make the frame whole again, from the frame as it stands.
 pub fn reassembly(frame: Frame) -> List<Step> {
+  claim if frame.mode is :survey { fails } else { succeeds and result.last() == :finish }
+
   var trial = Trial { frame }
   trial.frame.begin_reassembly()
   for prop in frame.props {
+    invariant trial.has_same_pieces_out(frame)
+
     if not frame.out.has(prop.instead_of) { trial.add(:unprop(prop)) }
   }
 
   interlock = Interlock(frame.survey, gone: Set())
   pieces = frame.out.keys().map(name => interlock.id(name))
-  for (name, direction) in removal_order(frame, interlock, pieces).reversed() {
-    for obstacle in trial.frame.support_obstacles(name) {
-      if obstacle is :rests_on(support) {
-        trial.add(:prop(Prop { under: name, instead_of: support }))
-      }
+  order = removal_order(frame, interlock, pieces)
+  spec names = order.map(move => move.0)
+  prove every name, _ in frame.out { pieces.has(interlock.id(name)) }
+  prove every name: Name { frame.out.has(name) == names.has(name) }
+  for at, (name, direction) in reverse order {
+    invariant identical(trial.frame.survey, frame.survey)
+    invariant is_dismantling(frame.survey, names[..at])
+    invariant every other: Name { trial.frame.out.has(other) == names[..at].has(other) }
+
+    proof blocking.one_fewer(frame.survey, names[..at + 1])
+    prove names[at] == name and not names[..at].has(name)
+    prove every other: Name {
+      names[..at].has(other) == (other != name and trial.frame.out.has(other))
     }
 
-    trial.add(:put_back(name, opposite(direction), frame.survey.pieces[name].orientation))
-    for under in frame.survey.dependents(name) {
-      prop = Prop { under, instead_of: name }
-      if trial.frame.props.has(prop) { trial.add(:unprop(prop)) }
-    }
+    proof order_leaves_a_way_back(trial.frame, name, names[..at])
+    trial.put_back(name, opposite(direction))
   }
 
   trial.add(:finish)
   trial.steps
 }
 
-// The pieces that could never go back if this one did. Pieces can go back exactly if they could
-// come out of the whole frame, since that's the same moves in reverse.
-pub fn shut_out_by(frame: Frame, name: Name) -> List<Obstacle> {
-  others = frame.out.keys().filter(other => other != name)
-  stuck_among(frame.survey, others).map(other => Obstacle.shuts_out(other))
+// Sets the props that the piece needs, returns it, and strikes the props that stood in for it.
+fn Trial.put_back(edit self, name: Name, direction: Direction) {
+  proved require leaves_a_way_back(@frame, name)
+  claim identical(@frame.survey, old @frame.survey)
+  claim every other: Name {
+    @frame.out.has(other) == (other != name and (old @frame).out.has(other))
+  }
+
+  for obstacle in @frame.support_obstacles(name) {
+    invariant @has_same_pieces_out(old @frame)
+
+    if obstacle is :rests_on(support) { @add(:prop(Prop { under: name, instead_of: support })) }
+  }
+
+  @add(:put_back(name, direction, @frame.survey.pieces[name].orientation))
+  spec returned = @frame
+  for under in @frame.survey.dependents(name) {
+    invariant @has_same_pieces_out(returned)
+
+    prop = Prop { under, instead_of: name }
+    if @frame.props.has(prop) { @add(:unprop(prop)) }
+  }
 }
 
 // Orders pieces that are known to be able to come out together. At each turn it takes the free
 // piece that leaves the fewest of the others needing a new prop, and the earliest of those.
 fn removal_order(frame: Frame, interlock: Interlock, pieces: [Id]) -> List<(Name, Direction)> {
+  claim if interlock.describes(frame.survey) {
+    is_dismantling(frame.survey, result.map(move => move.0))
+  }
+
+  claim every name: Name {
+    result.map(move => move.0).has(name) == any id in pieces { interlock.names.get(id) == name }
+  }
+
   var loads = List.filled(interlock.names.size, 0)
   for piece in pieces {
     for support in unpropped_supports(frame, interlock, piece) { loads[support] += 1 }
@@ -83,11 +118,27 @@ fn removal_order(frame: Frame, interlock: Interlock, pieces: [Id]) -> List<(Name
 
   var sweep = interlock.sweep(), left = copy pieces, order = List<(Name, Direction)>()
   while not left.is_empty() {
+    invariant sweep.follows(interlock) and sweep.gone == order.map(move => move.0)
+    invariant every id in left { pieces.has(id) }
+    invariant every id, name in interlock.names {
+      sweep.gone.has(name) == (pieces.has(id) and not left.has(id))
+    }
+
+    invariant every name in sweep.gone { interlock.names.has(name) }
+    invariant if interlock.describes(frame.survey) { is_dismantling(frame.survey, sweep.gone) }
+
     free = left.filter(id => Direction.all.any(way => sweep.is_open(id, way)))
     piece: Id = free.min_by(id => loads[id]) else panic("the pieces can come out together")
     name = interlock.names[piece]
     direction = directions_to_try(frame, name).first_where(way => sweep.is_open(piece, way))
       else panic("the piece is free")
+    prove if interlock.describes(frame.survey) {
+      is_dismantling(frame.survey, sweep.gone + [name])
+    } by {
+      open_is_free(sweep, interlock, frame.survey, piece, direction)
+      blocking.one_more(frame.survey, sweep.gone, name, direction)
+    }
+
     order.push((name, direction))
 
     left.retain(id => id != piece)
@@ -115,16 +166,30 @@ fn unpropped_supports(frame: Frame, interlock: Interlock, piece: Id) -> List<Id>
 type Trial { frame: Frame, steps: List<Step> = [] }
 
 fn Trial.add(edit self, take step: Step) {
+  proved require if step is :put_back(name, _, _) { leaves_a_way_back(@frame, name) }
+  claim if old step is :prop(_) | :unprop(_) { @has_same_pieces_out(old @frame) }
+  claim if old step is :put_back(name, _, _) {
+    identical(@frame.survey, old @frame.survey) and every other: Name {
+      @frame.out.has(other) == (other != name and (old @frame).out.has(other))
+    }
+  }
+
   apply(edit @frame, step) catch _ { panic("the rules refused a planned step") }
   @steps.push(step)
 }
 
+spec fn Trial.has_same_pieces_out(self, frame: Frame) -> Bool {
+  identical(@frame.survey, frame.survey) and identical(@frame.out, frame.out)
+}
+
 fn apply(edit frame: Frame, step: Step) {
+  proved require if step is :put_back(name, _, _) { leaves_a_way_back(frame, name) }
+
   match step {
     :prop(prop) => frame.set_prop(prop)
     :unprop(prop) => frame.strike_prop(prop)
     :remove(name, direction) => frame.remove(name, Removal { direction, place: "planned" })
-    :put_back(name, direction, orientation) => frame.put_back(name, direction, orientation)
+    :put_back(name, direction, orientation) => frame.put_back_in_turn(name, direction, orientation)
     :finish => frame.finish()
   }
 }

@@ -97,7 +97,7 @@ fn guide(frame: Frame) -> Reply {
 fn why(frame: Frame, name: Name) -> Reply {
   is_out = frame.out.has(name)
   every_way = if is_out {
-    frame.support_obstacles(name) + planner.shut_out_by(frame, name)
+    frame.support_obstacles(name) + frame.shut_out_by(name)
   } else {
     frame.dependent_obstacles(name)
   }

@@ -3,7 +3,7 @@
 import server/saved_state
 import server/store
 import ./commands
-import ./frame { Frame, Mode, Prop, Removal, Repair }
+import ./frame { can_be_put_back, Frame, Mode, Prop, Removal, Repair }
 import ./names { Name }
 import ./pages { Pages }
 import ./protocol { Command }
@@ -91,11 +91,14 @@ fn State.load(self, name: Name, heading: Heading) -> Frame? {
 
 // Runs a real command on a saved frame.
 pub fn State.carry_out(edit self, name: Name, command: Command) -> Reply {
-  // **Saving.** What's saved is just the command's effect, and no other frame is touched.
+  // **Saving.** What's saved is just the command's effect, which leaves a way back if there was
+  // one. No other frame is touched.
   claim every before: Frame {
     if succeeds and (old self).holds(name, before) {
       any after: Frame {
-        @holds(name, after) and commands.has_taken_effect(before, command, after)
+        @holds(name, after)
+          and commands.has_taken_effect(before, command, after)
+          and (not can_be_put_back(before) or can_be_put_back(after))
       }
     }
   }

@@ -1,0 +1,84 @@
+// Lemmas for the proof that a frame can always be put back.
+part of frame
+
+proof fn whole_frame_is_back(frame: Frame) {
+  require frame.out.is_empty()
+  claim can_be_put_back(frame)
+
+  blocking.nothing_to_take_out()
+}
+
+// The piece goes on the end of whatever order the others had.
+proof fn removal_keeps_a_way_back(before: Frame, name: Name, direction: Direction, after: Frame) {
+  require not before.out.has(name), can_slide(before, name, direction), is_relieved(before, name)
+  require identical(after.survey, before.survey)
+  require every other: Name {
+    after.out.has(other) == (other == name or before.out.has(other))
+  }
+
+  claim not can_be_put_back(before) or can_be_put_back(after)
+
+  prove every order: Order {
+    if is_order_for(before.survey, order, names_out(before)) { can_be_put_back(after) }
+  } by {
+    prove every other: Name { order.names.has(other) == before.out.has(other) }
+    prove is_free(before.survey, order.names, name, direction)
+    blocking.one_more(before.survey, order.names, name, direction)
+    prove is_order_for(after.survey, Order { names: order.names + [name] }, names_out(after))
+  }
+}
+
+pub proof fn order_leaves_a_way_back(frame: Frame, name: Name, others: [Name]) {
+  require blocking.is_dismantling(frame.survey, others)
+  require every other: Name {
+    others.has(other) == (other != name and frame.out.has(other))
+  }
+
+  claim leaves_a_way_back(frame, name)
+
+  prove is_order_for(
+    frame.survey,
+    Order { names: others },
+    names_out(frame).filter(other => other != name),
+  )
+}
+
+proof fn last_out_can_return(frame: Frame, order: Order) {
+  require is_order_for(frame.survey, order, names_out(frame)), not frame.out.is_empty()
+  claim order.names.last() is some(name) and frame.out.has(name) and can_go_next(frame, name)
+
+  prove every other: Name { order.names.has(other) == frame.out.has(other) }
+  prove order.names.has(names_out(frame)[0])
+
+  name = order.names[order.names.size - 1]
+  earlier = order.names[..order.names.size - 1]
+  blocking.one_fewer(frame.survey, order.names)
+  prove every other: Name {
+    earlier.has(other) == (other != name and frame.out.has(other))
+  }
+
+  order_leaves_a_way_back(frame, name, earlier)
+  piece = frame.survey.pieces[name]
+  prove every direction: Direction {
+    if is_free(frame.survey, earlier, name, direction) { can_slide(frame, name, direction) }
+  } by {
+    prove not has_block(frame.survey, Block { piece: name, direction, blocker: name })
+    prove every joint in frame.survey.joints {
+      (earlier.has(joint.first)
+          or not has_block(frame.survey, Block { piece: name, direction, blocker: joint.first }))
+        and (earlier.has(joint.second)
+          or not has_block(frame.survey, Block { piece: name, direction, blocker: joint.second }))
+    }
+  }
+
+  // A peg comes out before whatever it goes through, so if it's last, those are all in place.
+  prove every at, other in earlier {
+    if piece.kind is :peg { not piece.supports.has(other) }
+  } by {
+    prove every direction: Direction {
+      if is_free(frame.survey, order.names[..at], other, direction) {
+        not has_block(frame.survey, Block { piece: other, direction, blocker: name })
+      }
+    }
+  }
+}
