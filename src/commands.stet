@@ -1,6 +1,8 @@
 // Carries out the commands that change a frame.
 import ./direction
-import ./frame { can_be_put_back, Frame, Mode, Prop, Removal, Repair }
+import ./frame {
+  can_be_put_back, can_come_out, fits, Frame, leaves_a_way_back, Mode, Prop, Removal, Repair,
+}
 import ./names { Name, Place }
 import ./protocol { Command }
 import ./refusal { Refusal }
@@ -14,6 +16,9 @@ pub fn run(edit frame: Frame, command: Command, is_rehearsal: Bool = false) -> R
   // **Effects.** An accepted command changes just what it names, and a refused one changes nothing.
   claim if succeeds { has_taken_effect(old frame, command, frame) }
   claim if fails { identical(frame, old frame) }
+
+  // **Acceptance.** A step of a repair is accepted exactly when the rules allow it.
+  claim if is_allowed(old frame, command, is_rehearsal) is some(allowed) { succeeds == allowed }
 
   // **Storage.** No real piece comes out unless the carpenter has said where it goes.
   claim every name, removal in frame.out {
@@ -107,6 +112,37 @@ pub fn run(edit frame: Frame, command: Command, is_rehearsal: Bool = false) -> R
       frame.finish()
       reply.ok("the repair is finished, and the frame is whole")
     }
+  }
+}
+
+// ## When a command is accepted, as the claims state it
+
+// This is none where the answer is only tested: for a change to the survey in survey mode, and for
+// a replacement, which there may be no room for.
+spec fn is_allowed(frame: Frame, command: Command, is_rehearsal: Bool) -> Bool? {
+  match command {
+    :add(_, _) | :amend(_, _) | :erase(_) | :join(_) | :unjoin(_, _) => if frame.mode is :survey {
+      none
+    } else {
+      false
+    }
+    :damaged(name) => frame.survey.pieces.has(name)
+    :work => true
+    :remove(name, way, place) =>
+      (place is not none or is_rehearsal) and can_come_out(frame, name, way)
+    :store(name, _) | :replace(name, none) => frame.out.has(name)
+    :replace(name, some(_)) => if frame.out.has(name) { none } else { false }
+    :prop(prop) => frame.mode is not :survey
+      and not frame.props.has(prop)
+      and frame.survey.pieces.get(prop.under) is some(piece)
+      and piece.kind is :timber
+      and piece.supports.has(prop.instead_of)
+    :unprop(prop) =>
+      frame.props.has(prop) and (frame.out.has(prop.under) or not frame.out.has(prop.instead_of))
+    :reassemble => frame.mode is not :survey
+    :put_back(name, way, orientation) =>
+      fits(frame, name, way, orientation) and leaves_a_way_back(frame, name)
+    :finish => frame.mode is :reassembly and frame.out.is_empty() and frame.props.is_empty()
   }
 }
 

@@ -210,11 +210,7 @@ pub fn Frame.shut_out_by(self, name: Name) -> List<Obstacle> {
 
 pub fn Frame.remove(edit self, name: Name, removal: Removal) {
   // **Removal.** A piece comes out exactly when nothing holds it or depends on it.
-  claim succeeds
-    == (old @mode is :work
-      and not (old @out).has(name)
-      and can_slide(old self, name, removal.direction)
-      and is_relieved(old self, name))
+  claim succeeds == can_come_out(old self, name, removal.direction)
   claim if succeeds { @out.get(name) == removal }
   claim every other: Name { other == name or @out.get(other) == (old @out).get(other) }
   claim if fails { identical(self, old self) }
@@ -360,6 +356,13 @@ spec fn is_supported(frame: Frame, name: Name) -> Bool {
   frame.survey.pieces.get(name) is some(piece) and every support in piece.supports {
     not frame.out.has(support) or frame.props.has(Prop { under: name, instead_of: support })
   }
+}
+
+pub spec fn can_come_out(frame: Frame, name: Name, direction: Direction) -> Bool {
+  frame.mode is :work
+    and not frame.out.has(name)
+    and can_slide(frame, name, direction)
+    and is_relieved(frame, name)
 }
 
 // The piece is out and lies as it was surveyed, and it can slide in and would be supported.
