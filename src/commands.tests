@@ -146,8 +146,18 @@ fn check_plan(take frame: Frame, model: Model, target: Int) -> Bool {
 
   expect answer.starts_with("OK")
   steps = steps_in(answer)
+  var gone = copy model.out
   for step in steps {
-    send_all(edit frame, [if step.starts_with("REMOVE") { "{step} to yard" } else { step }])
+    ["REMOVE", name, way] = step.words().list() else {
+      send_all(edit frame, [step])
+      continue
+    }
+
+    piece = everything.first_where(it => label(it) == name) else panic("{name} is a piece")
+    open = [0, 1, 2, 3, 4, 5].filter(it => model.slides(gone, piece, it)).map(it => ways[it])
+    expect (way == "up") == open.has("up") and (way == "down") == (open == ["down"])
+    send_all(edit frame, ["{step} to yard"])
+    gone.add(piece)
   }
 
   expect steps.last() is some(last) and last.starts_with("REMOVE {label(target)} ")

@@ -3,7 +3,7 @@
 import ./blocking { is_dismantling }
 import ./direction { Direction, opposite, Orientation }
 import ./frame { Frame, leaves_a_way_back, order_leaves_a_way_back, Prop, Removal }
-import ./interlock { Id, Interlock, open_is_free }
+import ./interlock { Id, Interlock, open_is_free, Sweep }
 import ./names { Name }
 import ./refusal { Refusal }
 
@@ -130,8 +130,7 @@ fn removal_order(frame: Frame, interlock: Interlock, pieces: [Id]) -> List<(Name
     free = left.filter(id => Direction.all.any(way => sweep.is_open(id, way)))
     piece: Id = free.min_by(id => loads[id]) else panic("the pieces can come out together")
     name = interlock.names[piece]
-    direction = directions_to_try(frame, name).first_where(way => sweep.is_open(piece, way))
-      else panic("the piece is free")
+    direction = choose_direction(sweep, piece, frame.out.get(name)?.direction)
     prove if interlock.describes(frame.survey) {
       is_dismantling(frame.survey, sweep.gone + [name])
     } by {
@@ -149,10 +148,22 @@ fn removal_order(frame: Frame, interlock: Interlock, pieces: [Id]) -> List<(Name
   order
 }
 
-// A piece that's out goes back the way that it came, if that's open.
-fn directions_to_try(frame: Frame, name: Name) -> List<Direction> {
-  removal = frame.out.get(name) else return preferred_directions
-  [removal.direction] + preferred_directions
+// `taken` is the way that the piece came out, if it's out.
+fn choose_direction(sweep: Sweep, piece: Id, taken: Direction?) -> Direction {
+  claim sweep.is_open(piece, result)
+
+  // A piece retraces its path if it can. Otherwise it's lifted if it can be, and is lowered only if
+  // no other way is open.
+  claim if taken is some(way) and sweep.is_open(piece, way) {
+    result == way
+  } else {
+    (result is :up) == sweep.is_open(piece, :up) and every way: Direction {
+      result is not :down or way is :down or not sweep.is_open(piece, way)
+    }
+  }
+
+  if taken is some(way) and sweep.is_open(piece, way) { return way }
+  preferred_directions.first_where(way => sweep.is_open(piece, way)) else panic("the piece is free")
 }
 
 fn unpropped_supports(frame: Frame, interlock: Interlock, piece: Id) -> List<Id> {
