@@ -1,7 +1,10 @@
 // The stored data. A step loads its whole frame, changes it by the frame's own rules, and saves
 // what differs, all in one change.
+part proofs/state
+
 import server/saved_state
 import server/store
+import ./blocking
 import ./commands
 import ./frame { can_be_put_back, Frame, Mode, Prop, Removal, Repair }
 import ./names { Name }
@@ -37,6 +40,11 @@ pub State is saved_state.Stored {
       (_, was, now) => now is not none or was?.mode == :survey,
     )
     tx.guard_rule("a frame that's under repair is never deleted", only_whole_frames_go)
+
+    // This never runs. Each change in the program has to prove it.
+    if not tx.skips_proof {
+      proved require not before.is_sound() or after.is_sound()
+    }
   }
 }
 
@@ -50,6 +58,7 @@ pub fn State.add_frame(edit self, name: Name) {
   }
 
   claim @differs_only_for(old self, name)
+  claim not (old self).is_sound() or @is_sound() by { stays_sound(old self, self, name) }
 
   if @frames.has(name) { fail Refusal.name_in_use(name) }
   if @frames.size() >= max_frames { fail Refusal.full("frames", max_frames) }
@@ -60,6 +69,7 @@ pub fn State.delete_frame(edit self, name: Name) {
   claim succeeds == ((old self).frames.row(name)?.mode == :survey)
   claim if succeeds { @frames.row(name) is none }
   claim @differs_only_for(old self, name)
+  claim not (old self).is_sound() or @is_sound() by { stays_sound(old self, self, name) }
 
   mode = @mode_of(name)
   if mode is not :survey { fail Refusal.wrong_mode(mode, :survey) }
@@ -76,7 +86,9 @@ pub fn State.frame(self, name: Name) -> Frame {
 fn State.load(self, name: Name, heading: Heading) -> Frame? {
   // **Loading.** A frame that was saved is never refused, and comes back just as it was.
   claim every saved: Frame {
-    if @frames.row(name) == heading and @holds(name, saved) { identical(result, some(saved)) }
+    if @frames.row(name) == heading and @holds(name, saved) {
+      result is some(frame) and is_same(frame, saved)
+    }
   }
 
   Frame.restore(
@@ -104,9 +116,20 @@ pub fn State.carry_out(edit self, name: Name, command: Command) -> Reply {
   }
 
   claim @differs_only_for(old self, name)
+  claim not (old self).is_sound() or @is_sound() by { stays_sound(old self, self, name) }
 
   var frame = @frame(name)
+  spec loaded = frame
   answer = commands.run(edit frame, command)
+  prove every before: Frame {
+    if is_same(loaded, before) {
+      commands.has_taken_effect(before, command, frame)
+        and can_be_put_back(before) == can_be_put_back(loaded)
+    }
+  } by {
+    same_way_back(loaded, before)
+  }
+
   @save(name, frame)
   answer
 }
@@ -126,10 +149,9 @@ fn State.save(edit self, name: Name, frame: Frame) {
 // This is `Map.of_pairs`, written out so that the proof can follow the order of the entries.
 fn map_of<V: Copy + Owned>(take pairs: List<(Name, V)>) -> Map<Name, V> {
   claim every saved: Map<Name, V> {
-    if identical(old pairs, pairs_in(saved)) { identical(result, saved) }
+    if identical(old pairs, pairs_in(saved)) { identical(result.entry_list(), saved.entry_list()) }
   }
 
-  proof maps_go_by_entries()
   var map = Map<Name, V>()
   map.reserve(pairs.size)
   for at, (key, value) in take pairs {
@@ -147,10 +169,9 @@ fn map_of<V: Copy + Owned>(take pairs: List<(Name, V)>) -> Map<Name, V> {
 
 fn set_of(props: [Prop]) -> Set<Prop> {
   claim every saved: Set<Prop> {
-    if props == members_of(saved) { identical(result, saved) }
+    if props == members_of(saved) { identical(result.items(), saved.items()) }
   }
 
-  proof maps_go_by_entries()
   Set.of(props)
 }
 
@@ -166,6 +187,18 @@ pub spec fn State.holds(self, name: Name, frame: Frame) -> Bool {
     and pages.holds(@repairs, name, frame.repairs)
 }
 
+// **Every saved frame** loads, and can be put back. A new server starts out that way, and
+// `State.rules` has each change prove that it stays so.
+spec fn State.is_sound(self) -> Bool {
+  every name: Name { @has_sound_frame(name) }
+}
+
+spec fn State.has_sound_frame(self, name: Name) -> Bool {
+  @frames.row(name) is none or any frame: Frame { @holds(name, frame) and can_be_put_back(frame) }
+}
+
+pub proof fn new_state_is_sound() { claim State {}.is_sound() }
+
 // Whether the rows of every other frame are as they were.
 pub spec fn State.differs_only_for(self, was: State, name: Name) -> Bool {
   every other: Name { other == name or @frames.row(other) == was.frames.row(other) }
@@ -176,20 +209,16 @@ pub spec fn State.differs_only_for(self, was: State, name: Name) -> Bool {
     and pages.differs_only_for(@repairs, was.repairs, name)
 }
 
-// So a change to one frame leaves every other to load as it did.
-pub proof fn other_frames_are_kept(
-  before: State,
-  after: State,
-  changed: Name,
-  other: Name,
-  frame: Frame,
-) {
-  require after.differs_only_for(before, changed), other != changed
-  claim after.holds(other, frame) == before.holds(other, frame)
-}
-
 spec fn pairs_in<V: Copy + Owned>(map: Map<Name, V>) -> List<(Name, V)> {
   map.entry_list().map(it => (it.key, it.value))
 }
 
 spec fn members_of(props: Set<Prop>) -> List<Prop> { props.items().map(it => it.key) }
+
+// Whether they have the same contents, in the same order.
+spec fn is_same(a: Frame, b: Frame) -> Bool {
+  (a.mode, a.damaged, a.repairs, a.survey.joints) == (b.mode, b.damaged, b.repairs, b.survey.joints)
+    and identical(a.survey.pieces.entry_list(), b.survey.pieces.entry_list())
+    and identical(a.out.entry_list(), b.out.entry_list())
+    and identical(a.props.items(), b.props.items())
+}
