@@ -2,7 +2,7 @@
 import random
 import tasks
 import server/scenarios {
-  checkpoint, close, kill, power_loss, send_sigterm, set_disk_fault, start, write_bytes,
+  checkpoint, close, kill, power_loss, send_sigterm, set_disk_fault, start, wait, write_bytes,
 }
 import ./helpers { gate_survey }
 
@@ -80,6 +80,26 @@ test "a change that can't be saved isn't confirmed or shown" {
     set_disk_fault(:full)
     expect send("ann", "NEW gate") == "ERR down: that wasn't saved; try again later"
     expect send("bo", "FRAMES") == "OK 0 frames"
+  })
+}
+
+test "a change that may have been saved isn't called lost, and the lines after it aren't run" {
+  with_server(() => {
+    set_disk_fault(:error)
+    reply = write_bytes("ann", "NEW gate\nFRAMES\n", 10s)
+    expect reply.bytes()
+      == "{greeting}ERR unsure: that may not have been saved; check before you go on\n\n"
+    expect reply.is_closed()
+  })
+}
+
+test "a rehearsal outlasts a long silence, but not one of four hours" {
+  with_server(() => {
+    send_all("ann", ["NEW gate", "REHEARSE"])
+    wait(3h + 55m)
+    expect send("ann", "STATUS") == "OK (rehearsal) work mode, 0 of 0 out, 0 props"
+    wait(4h + 5m)
+    expect write_bytes("ann", "", 1s).is_closed()
   })
 }
 
@@ -176,6 +196,19 @@ test "a frame can be deleted, but not while it's under repair" {
     expect send("ann", "STATUS").starts_with("ERR closed")
     expect send("bo", "WORK") == "ERR missing: there's no frame called gate"
     expect send("bo", "FRAMES") == "OK 0 frames"
+  })
+}
+
+test "a request about another frame leaves the open one alone" {
+  with_server(() => {
+    send_all("ann", ["NEW shed", "NEW hall", "WORK", "NEW gate"])
+    for line in ["OPEN barn", "NEW hall", "DELETE hall"] {
+      expect send("ann", line).starts_with("ERR")
+    }
+
+    expect send("ann", "DELETE shed") == "OK deleted shed"
+    send_all("ann", ["WORK", "REASSEMBLE"])
+    expect send("ann", "FRAMES") == "OK 2 frames\n  gate reassembly\n  hall work"
   })
 }
 

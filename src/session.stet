@@ -36,6 +36,14 @@ pub fn Session.respond(edit self, request: Request) -> Reply {
     saved_state.Database.change returned _
   }
 
+  // A frame is deleted only by name, and the open one changes only on a request that's accepted.
+  claim before State.delete_frame(_, name) { request == :delete_frame(name) }
+  claim @frame_name == match request {
+    :new_frame(name) | :open_frame(name) if succeeds => name
+    :delete_frame(name) if succeeds and old @frame_name == name => none
+    else => old @frame_name
+  }
+
   match request {
     :help => help()
     :quit => reply.ok("goodbye")
