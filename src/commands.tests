@@ -130,14 +130,33 @@ fn try_step(edit frame: Frame, edit model: Model, edit rng: random.Rng) {
   if is_allowed { model = after }
 }
 
+// WHY has to name just the ways that a piece can really go, out or back in.
+fn check_why(take frame: Frame, model: Model, piece: Int) {
+  var after = copy model
+  is_out = after.out.swap_remove(piece)
+  if not is_out { after.out.add(piece) }
+  open = [0, 1, 2, 3, 4, 5]
+    .filter(way => model.slides(model.out, piece, if is_out { way ^ 1 } else { way }))
+    .map(way => ways[way])
+  verdict: Text = if open.is_empty() or not after.stands() or not after.can_be_rebuilt() {
+    "can't move"
+  } else {
+    "can {if is_out { "return" } else { "come out" }} going {open.join(" or ")}"
+  }
+
+  expect send(edit frame, "WHY {label(piece)}").starts_with("OK {label(piece)} {verdict}\n")
+}
+
 fn steps_in(answer: Str) -> List<Text> {
   answer.lines()[1..].map(line => Text(line.trim())).filter(line => not line.starts_with("#"))
 }
 
 // Returns whether there was a plan.
 fn check_plan(take frame: Frame, model: Model, target: Int) -> Bool {
-  send_all(edit frame, ["WORK", "DAMAGED {label(target)}"])
+  send_all(edit frame, ["REASSEMBLE", "DAMAGED {label(target)}"])
   answer = send(edit frame, "PLAN")
+  send_all(edit frame, ["WORK"])
+  expect send(edit frame, "PLAN") == answer
   everything = List.filled_by(piece_count, piece => piece)
   if not model.can_reach(model.out, everything, out => out.has(target)) {
     expect answer.starts_with("ERR locked")
@@ -180,7 +199,7 @@ fn check_guide(take frame: Frame) {
   expect send(edit frame, "STATUS") == "OK survey mode, 0 of 6 out, 0 props"
 }
 
-test "steps, plans and guides agree with the model" {
+test "steps, explanations, plans and guides agree with the model" {
   set_time_limit(120s)
   var plan_count = 0, locked_count = 0, removal_count = 0
   for seed in 0..300 {
@@ -194,6 +213,7 @@ test "steps, plans and guides agree with the model" {
       }
 
       for _ in 0..40 { try_step(edit frame, edit model, edit rng) }
+      for piece in 0..piece_count { check_why(frame, model, piece) }
       check_guide(frame)
       removal_count += model.out.size
     }

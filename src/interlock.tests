@@ -27,6 +27,47 @@ test "two pegs are drawn sooner than one timber is disturbed" {
   expect needed(frame, "beam") == ["beam", "p", "q"]
 }
 
+test "between two routes that disturb as many timbers, the one with fewer pegs is taken" {
+  frame = loose_timbers(
+    ["beam", "wall"],
+    [
+      "PEG p head up mark south through wall",
+      "PEG q head up mark south through wall",
+      "PEG r head up mark south through wall",
+      "JOINT beam ground east west",
+      "JOINT beam p except east",
+      "JOINT beam q except east",
+      "JOINT beam r except west",
+    ],
+  )
+  expect needed(frame, "beam") == ["beam", "r"]
+}
+
+test "when either a timber or a peg could be left in, it's the timber" {
+  // `left` is quickest freed by drawing `p`, and `right` by lifting `block`. Either of those also
+  // frees the other, with the help of what has to come out for the beam anyway.
+  frame = loose_timbers(
+    ["beam", "left", "right", "block", "a", "b", "wall"],
+    [
+      "PEG p head up mark south through wall",
+      "JOINT beam ground up",
+      "JOINT beam left except up",
+      "JOINT beam right except up",
+      "JOINT beam a except up",
+      "JOINT beam b except up",
+      "JOINT left ground east west",
+      "JOINT left p except east",
+      "JOINT left block except west",
+      "JOINT right ground east west",
+      "JOINT right block except east",
+      "JOINT right p except west",
+      "JOINT right a except west",
+      "JOINT right b except west",
+    ],
+  )
+  expect needed(frame, "beam") == ["beam", "left", "right", "a", "b", "p"]
+}
+
 test "a removal is dropped when the others have made it needless" {
   // Alone, `left` is quickest freed by taking out `spare`. But `a` and `b` go anyway for `right`.
   frame = loose_timbers(

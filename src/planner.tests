@@ -52,6 +52,41 @@ test "a load that has to come out anyway goes before its support, to save a prop
     .ends_with("  REMOVE upper up\n  REMOVE lower up\n  REMOVE beam up")
 }
 
+test "a stack that has to come out goes from the top down, and needs no prop" {
+  var frame = loose_timbers(
+    ["beam", "low"],
+    [
+      "TIMBER middle head east mark up on low",
+      "TIMBER top head east mark up on middle",
+      "JOINT beam ground up",
+      "JOINT beam low except up",
+      "JOINT beam middle except up",
+      "JOINT beam top except up",
+      "DAMAGED beam",
+    ],
+  )
+  expect send(edit frame, "PLAN")
+    .ends_with("0 props\n  REMOVE top up\n  REMOVE middle up\n  REMOVE low up\n  REMOVE beam up")
+}
+
+test "of two timbers that rest on each other, the one whose load is propped already goes first" {
+  var frame = loose_timbers(
+    ["beam", "a", "b"],
+    [
+      "AMEND TIMBER a head east mark up on ground b",
+      "AMEND TIMBER b head east mark up on ground a",
+      "JOINT beam ground up",
+      "JOINT beam a except up",
+      "JOINT beam b except up",
+      "DAMAGED beam",
+      "WORK",
+      "PROP a for b",
+    ],
+  )
+  expect send(edit frame, "PLAN")
+    .ends_with("0 props\n  REMOVE b up\n  REMOVE a up\n  REMOVE beam up")
+}
+
 test "timbers that rest on each other are parted with a prop" {
   var frame = loose_timbers(
     ["a", "b"],
@@ -78,6 +113,14 @@ test "a piece that's locked in is told what holds it" {
       east: b
       west: b ground
     """
+}
+
+test "a peg that's locked in is told only what holds it toward its head" {
+  var frame = loose_timbers(
+    ["post"],
+    ["PEG pin head down mark south through post", "JOINT pin ground except down", "DAMAGED pin"],
+  )
+  expect send(edit frame, "PLAN").ends_with("these can never come out\n  down: ground")
 }
 
 test "erasing the damaged piece leaves none named" {

@@ -47,6 +47,17 @@ test "there's room for 2,000 pieces, with 16 supports each" {
   expect send(edit frame, post) == "ERR full: there's only room for 2000 pieces in a frame"
 }
 
+test "there's room for 10,000 joints, and a full survey's joints can still be corrected" {
+  var survey = gate().survey
+  survey.joints = List.filled(9_999, Joint { first: "west", second: ground, slides: [:up] })
+  survey.join(Joint { first: "cap", second: "beam", slides: [:up] })
+  survey.join(Joint { first: "beam", second: "cap", slides: [:east] })
+  expect survey.join(Joint { first: "cap", second: "west", slides: [:up] }) fails Refusal.full(
+    "joints in a frame",
+    10_000,
+  )
+}
+
 test "each piece sees a joint from its own side" {
   var frame = gate()
   expect send(edit frame, "SHOW beam") == """
@@ -73,7 +84,7 @@ test "a joint is replaced or forgotten, whichever piece is named first" {
 
 test "an amended piece keeps its joints, and an erased one loses them" {
   var frame = gate()
-  send_all(edit frame, ["AMEND TIMBER cap head west mark up on east"])
+  send_all(edit frame, ["amend timber cap head west mark up on east"])
   expect send(edit frame, "SHOW cap").contains("head west mark up on east\n  JOINT cap west up")
   send_all(edit frame, ["ERASE cap"])
   expect frame.survey.pieces.keys() == ["west", "east", "beam", "strut", "pin"]
