@@ -104,6 +104,15 @@ fn Survey.check_supports(self, name: Name, supports: [Name]) {
 }
 
 pub fn Survey.add(edit self, name: Name, piece: Piece) {
+  claim @joints == old @joints
+  claim if succeeds {
+    every other: Name {
+      @pieces.get(other) == if other == name { some(piece) } else { (old @pieces).get(other) }
+    }
+  }
+
+  claim if fails { identical(self, old self) }
+
   if name == ground or @pieces.has(name) { fail Refusal.name_in_use(name) }
   if @pieces.size >= max_pieces { fail Refusal.full("pieces in a frame", max_pieces) }
   @check_supports(name, piece.supports)
@@ -112,6 +121,15 @@ pub fn Survey.add(edit self, name: Name, piece: Piece) {
 
 // Replaces a piece's record, and keeps its joints.
 pub fn Survey.amend(edit self, name: Name, piece: Piece) {
+  claim @joints == old @joints
+  claim if succeeds {
+    every other: Name {
+      @pieces.get(other) == if other == name { some(piece) } else { (old @pieces).get(other) }
+    }
+  }
+
+  claim if fails { identical(self, old self) }
+
   _ = @piece(name)
   @check_supports(name, piece.supports)
   @pieces[name] = piece
@@ -119,6 +137,18 @@ pub fn Survey.amend(edit self, name: Name, piece: Piece) {
 
 // Forgets a piece and its joints.
 pub fn Survey.erase(edit self, name: Name) {
+  claim if succeeds {
+    @joints == (old @joints).filter(joint => joint.first != name and joint.second != name)
+  }
+
+  claim if succeeds {
+    every other: Name {
+      @pieces.get(other) == if other == name { none } else { (old @pieces).get(other) }
+    }
+  }
+
+  claim if fails { identical(self, old self) }
+
   _ = @piece(name)
   for other, piece in @pieces {
     if piece.supports.has(name) { fail Refusal.needed_by(other) }
@@ -130,6 +160,8 @@ pub fn Survey.erase(edit self, name: Name) {
 
 // Two pieces have one joint at most, so this replaces any that they had.
 pub fn Survey.join(edit self, joint: Joint) {
+  claim if fails { identical(self, old self) }
+
   @check_known(joint.first)
   @check_known(joint.second)
   if joint.first == joint.second { fail Refusal.named_twice(joint.first) }
@@ -143,6 +175,8 @@ pub fn Survey.join(edit self, joint: Joint) {
 }
 
 pub fn Survey.unjoin(edit self, a: Name, b: Name) {
+  claim if fails { identical(self, old self) }
+
   at = @joints.find_where(joint => joint.joins(a, b)) else fail Refusal.no_such_joint(a, b)
   _ = @joints.remove(at)
 }
