@@ -105,7 +105,6 @@ fn Interlock.add_peg(edit self, name: Name, peg: Piece) {
 
   @pegs.add(@id(name))
   for at, held in peg.supports {
-    invariant @names == old @names
     invariant every block: Block {
       @has(block)
         == ((old self).has(block)
@@ -135,7 +134,6 @@ fn Interlock.block(edit self, name: Name, blocker_name: Name, is_blocked: fn(Dir
   if name == ground { return }
   (piece, blocker) = (@id(name), @id(blocker_name))
   for at, direction in Direction.all {
-    invariant @names == old @names and identical(@ids, old @ids)
     invariant every block: Block {
       @has(block)
         == ((old self).has(block)
@@ -204,8 +202,6 @@ fn open_ways(waiting: [Int]) -> List<Way> {
 
   var ways = List<Way>()
   for way, count in waiting {
-    invariant every other: Way { ways.has(other) == (other < way and waiting.get(other) == 0) }
-
     if count == 0 { ways.push(way) }
   }
 
@@ -223,35 +219,21 @@ pub fn Sweep.take_out(edit self, interlock: Interlock, piece: Id) {
   }
 
   ways = interlock.blocked_ways[piece]
+
+  // Each count falls by as many links as it had to this piece.
   spec is_sound = @follows(interlock) and not @gone.has(interlock.names[piece])
   prove every ids in interlock.blockers {
     if is_sound {
       count_left(ids, interlock.names, @gone + [interlock.names[piece]])
         == count_left(ids, interlock.names, @gone) - ids.count_of(piece)
     }
-  } by {
-    one_less_left(ids, interlock, @gone, piece)
-  }
-
-  prove if is_sound {
-    every way, count in @waiting { count >= ways.count_of(way) }
   }
 
   for at, way in ways {
-    invariant @waiting.size == old @waiting.size and @gone == old @gone
     invariant every other, count in @waiting {
       count == (old @waiting)[other] - ways[..at].count_of(other)
     }
 
-    invariant if is_sound {
-      every other: Way {
-        @opened.has(other)
-          == ((old @opened).has(other)
-            or (@waiting.get(other) == 0 and (old @waiting).get(other) != 0))
-      }
-    }
-
-    prove ways[..at].count_of(way) < ways.count_of(way)
     @waiting[way] -= 1
     if @waiting[way] == 0 { @opened.push(way) }
   }

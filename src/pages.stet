@@ -17,7 +17,6 @@ pub fn load<T: Copy + Owned>(pages: Pages<T>, frame: Name) -> List<T> {
 
   var items = List<T>(), number = 0
   while pages.get((frame, number)) is some(page) {
-    invariant number >= 0
     invariant every saved: List<T> {
       if holds(pages, frame, saved) {
         number <= page_count(saved.size)

@@ -55,18 +55,12 @@ pub fn reassembly(frame: Frame) -> List<Step> {
   pieces = frame.out.keys().map(name => interlock.id(name))
   order = removal_order(frame, interlock, pieces)
   spec names = order.map(move => move.0)
-  prove every name, _ in frame.out { pieces.has(interlock.id(name)) }
   prove every name: Name { frame.out.has(name) == names.has(name) }
   for at, (name, direction) in reverse order {
-    invariant identical(trial.frame.survey, frame.survey)
-    invariant is_dismantling(frame.survey, names[..at])
+    // The pieces that are still out are the start of the order, so they can always follow.
     invariant every other: Name { trial.frame.out.has(other) == names[..at].has(other) }
 
-    proof blocking.one_fewer(frame.survey, names[..at + 1])
     prove names[at] == name and not names[..at].has(name)
-    prove every other: Name {
-      names[..at].has(other) == (other != name and trial.frame.out.has(other))
-    }
 
     proof order_leaves_a_way_back(trial.frame, name, names[..at])
     trial.put_back(name, opposite(direction))
@@ -91,10 +85,7 @@ fn Trial.put_back(edit self, name: Name, direction: Direction) {
   }
 
   @add(:put_back(name, direction, @frame.survey.pieces[name].orientation))
-  spec returned = @frame
   for under in @frame.survey.dependents(name) {
-    invariant @has_same_pieces_out(returned)
-
     prop = Prop { under, instead_of: name }
     if @frame.props.has(prop) { @add(:unprop(prop)) }
   }

@@ -22,7 +22,6 @@ proof fn removal_keeps_a_way_back(before: Frame, name: Name, direction: Directio
     if is_order_for(before.survey, order, names_out(before)) { can_be_put_back(after) }
   } by {
     prove every other: Name { order.names.has(other) == before.out.has(other) }
-    prove is_free(before.survey, order.names, name, direction)
     blocking.one_more(before.survey, order.names, name, direction)
     prove is_order_for(after.survey, Order { names: order.names + [name] }, names_out(after))
   }
@@ -46,9 +45,6 @@ pub proof fn order_leaves_a_way_back(frame: Frame, name: Name, others: [Name]) {
 proof fn last_out_can_return(frame: Frame, order: Order) {
   require is_order_for(frame.survey, order, names_out(frame)), not frame.out.is_empty()
   claim order.names.last() is some(name) and frame.out.has(name) and can_go_next(frame, name)
-
-  prove every other: Name { order.names.has(other) == frame.out.has(other) }
-  prove order.names.has(names_out(frame)[0])
 
   name = order.names[order.names.size - 1]
   earlier = order.names[..order.names.size - 1]

@@ -14,14 +14,6 @@ spec fn count_left(ids: [Id], names: [Name], gone: [Name]) -> Int {
   ids.count(id => not (names.get(id) is some(name) and gone.has(name)))
 }
 
-proof fn one_less_left(ids: [Id], interlock: Interlock, gone: [Name], piece: Id) {
-  require piece < interlock.names.size, not gone.has(interlock.names[piece])
-  claim count_left(ids, interlock.names, gone + [interlock.names[piece]])
-    == count_left(ids, interlock.names, gone) - ids.count_of(piece)
-
-  if ids.size > 0 { one_less_left(ids[..ids.size - 1], interlock, gone, piece) }
-}
-
 // A count of 0 means just what the survey means by free.
 pub proof fn open_is_free(
   sweep: Sweep,
@@ -35,14 +27,9 @@ pub proof fn open_is_free(
   claim sweep.is_open(piece, direction)
     == is_free(survey, sweep.gone, interlock.names[piece], direction)
 
-  spec name = interlock.names[piece]
   spec ids = interlock.blockers[piece * 6 + Int(direction)]
-  prove name != ground
   prove (count_left(ids, interlock.names, sweep.gone) == 0)
     == every id in ids { sweep.gone.has(interlock.names[id]) }
-  prove every id in ids {
-    interlock.has(Block { piece: name, direction, blocker: interlock.names[id] })
-  }
 }
 
 // Whether each allowed piece that's left has a blocker left in every direction.
@@ -67,9 +54,7 @@ proof fn takes_all_of(
 
   if order.last() is some(last) {
     earlier = order[..order.size - 1]
-    blocking.one_fewer(survey, order)
     takes_all_of(interlock, survey, allowed, removed, earlier)
-    prove survey.pieces.has(last)
     piece = interlock.ids[last]
     prove every direction: Direction {
       if is_free(survey, earlier, last, direction) { removed.has(piece) }
@@ -78,8 +63,6 @@ proof fn takes_all_of(
       prove every id in ids {
         interlock.has(Block { piece: last, direction, blocker: interlock.names[id] })
       }
-
-      prove every id in ids { removed.has(id) }
     }
   }
 }

@@ -22,8 +22,6 @@ proof fn stays_sound(before: State, after: State, changed: Name) {
   } by {
     prove every frame: Frame {
       if other != changed { after.holds(other, frame) == before.holds(other, frame) }
-    } by {
-      other_frames_are_kept(before, after, changed, other, frame)
     }
   }
 }
