@@ -33,7 +33,7 @@ pub fn Session.respond(edit self, request: Request) -> Reply {
   // A real command is made on the frame that's open, and is confirmed only once it's saved.
   claim before State.carry_out(_, name, _) { old @frame_name == name }
   claim if succeeds and request is :command(_) and old @rehearsal is none {
-    saved_state.Database.change returned _
+    State.carry_out returned _ and saved_state.Database.change returned _
   }
 
   // A frame is deleted only by name, and the open one changes only on a request that's accepted.
