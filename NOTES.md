@@ -21,6 +21,7 @@ SPEC.md is silent on these. Each has the answer that the program gives today.
 5. A piece that's out always has a recorded place, and a confirmed step is never lost.
 6. A rehearsal never changes the real frame.
 7. Every step of a proposed plan is accepted, and a frame that's apart can always be put back.
+8. A command changes only what it names, and a refused one changes nothing.
 
 ## Other rules
 - A command's first word may be in either case. Every other word is matched byte for byte.
@@ -43,6 +44,8 @@ SPEC.md is silent on these. Each has the answer that the program gives today.
   be replaced, and any other piece may come out too.
 - A plan tries to disturb few timbers, then few pegs, and then orders them to need few props. It
   lifts a piece if it can, and lowers it only if no other way is open.
+- `PLAN` answers in any mode, and `GUIDE` in either mode of a repair. Neither lists the `WORK` or
+  `REASSEMBLE` that its steps need first, and a plan's `REMOVE` still needs a place.
 - A rehearsal copies the frame as it stands, and puts the copy in work mode if it was in survey
   mode. It doesn't see what others do afterward, and it's lost if the connection closes. `NEW`,
   `OPEN` and `DELETE` are refused until it ends.

@@ -120,21 +120,54 @@ no reply, check `STATUS` before you send a step again.
   direction, no peg locks it, and whatever rests on it is out or propped. A peg must also go toward
   its head.
 - A piece that's in place always has each of its supports, or a prop in that support's place.
-- A piece goes back only in its surveyed orientation, in a direction that its joints allow. If it
-  has a replacement, that goes on record with where the old piece is.
+- In reassembly mode, a piece that's out goes back exactly when it lies as surveyed, its joints
+  allow the direction, it would be supported, and all the other pieces could still follow it. A peg
+  must also go in away from its head. If the piece has a replacement, that goes on record with where
+  the old piece is.
+- A frame that's apart can always be put back. No step takes away the last order in which its pieces
+  could return, and while there's such an order, some piece can go back next. It may first need
+  props, which aren't refused.
 - Reassembly finishes exactly when nothing is out and no prop stands. Only a return takes a piece
   off the list of those that are out, and the survey can't change during a repair.
-- Nothing that's sent during a rehearsal is saved (src/session.stet).
 
-**Checked at run time:** each step of a `PLAN` or a `GUIDE` is tried by those rules before it's
-shown. A frame is checked for its supports whenever it's loaded, and the store refuses to delete one
-that's under repair.
+**Proved,** of each command once it's been read (src/commands.stet and src/session.stet):
+- An accepted command changes just what it names, and a refused one changes nothing. So a recorded
+  replacement stays until it's fitted or overwritten, or `KEEP` drops it. The record of a fitted one
+  lasts as long as its frame.
+- A real piece comes out only with a place, and the place that's recorded is the one that was given.
+- The steps of a repair are accepted exactly when the rules allow them. Which changes to the survey
+  are accepted, and the limit on replacements, are only tested.
+- A real command is run on the frame that the connection has open, and gets `OK` only after the
+  store has reported it saved. `DELETE` removes only the frame that it names.
+- A rehearsal starts as a copy of the frame as it stands, in work mode if that was in survey mode.
+  Nothing that's sent during it is saved.
+
+**Proved,** of saving (src/state.stet and src/pages.stet):
+- A frame loads just as it was saved, with its lists in the same order. A step saves just its
+  command's effect, and touches no other frame.
+- After any change, every saved frame still loads and can be put back, if that was so before. It is
+  so on a new server, but nothing searches a frame that an older version saved.
+
+**Proved,** of advice (src/planner.stet):
+- No return in a `GUIDE` shuts another piece out.
+- Of the directions that the search finds open, a plan lifts a piece if it can, and lowers it only
+  if there's no other. That a plan's search finds all the open ones is only tested.
+
+**Where the proofs stop.** They begin after a line is parsed, and end before its reply is worded.
+They take the store's word for its rows and its disk. Most say nothing of a call that panics, which
+ends that connection.
+
+**Checked at run time:** each step of a `PLAN` or a `GUIDE` is tried by the frame's rules before
+it's shown. A frame is checked for its supports whenever it's loaded, and the store refuses to
+delete one that's under repair.
 
 **Only tested:**
 - Against a slow model, on small random frames: a plan is found whenever one exists, it has no
-  needless removal, the guide always finishes, and a return is refused just when it breaks a rule
-  or would shut another piece out.
-- Reading commands, wording replies, and saving and loading frames.
+  needless removal, a guide is always found and finishes, and `WHY` names just the ways that a piece
+  can go.
+- That a plan spares timbers, then pegs, then props.
+- Reading commands and wording replies. `STATUS` and `REPAIRS` are compared with a plain ledger,
+  through random repairs, rehearsals and restarts.
 - Confirmed steps survive crashes and disk faults, and carpenters can work at the same time.
 - The example above, and a repair of 2,000 pieces, on the built server (test/ and slow/).
 
@@ -146,3 +179,4 @@ The advice is only as good as the survey. The program knows nothing of weights o
 - **survey** and **frame** hold the rules, using **direction**, **names** and **refusal**.
 - **interlock** searches for what must come out, and **planner** turns that into steps.
 - **state** and **pages** store the frames.
+- **blocking** defines, for the claims, when pieces can come apart. src/proofs/ has the lemmas.
