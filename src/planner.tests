@@ -183,3 +183,28 @@ test "the guide sets a prop again if it was struck and is needed on the way back
       FINISH
     """
 }
+
+test "the guide retraces the dismantling after an idle prop has been struck" {
+  var frame = loose_timbers(
+    ["post"],
+    [
+      "TIMBER rail head east mark up on post",
+      "JOINT rail post up east",
+      "WORK",
+      "PROP rail for post",
+      "REMOVE post west to yard",
+      "REMOVE rail north to yard",
+      "UNPROP rail for post",
+    ],
+  )
+  expect send(edit frame, "GUIDE") == """
+    OK return 2 pieces
+      PROP rail for post
+      # fetch rail from yard
+      RETURN rail south head east mark up
+      # fetch post from yard
+      RETURN post east head up mark south
+      UNPROP rail for post
+      FINISH
+    """
+}
