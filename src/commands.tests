@@ -13,6 +13,14 @@ fn label(piece: Int) -> Text {
   if piece == earth { "ground" } else { "p{piece}" }
 }
 
+fn piece_named(name: Str) -> Int {
+  name.trim_prefix("p").to_int() else panic("{name} is a piece")
+}
+
+fn way_named(name: Str) -> Int {
+  ways.find_where(way => way == name) else panic("{name} is a way")
+}
+
 type Model {
   peg_heads: Map<Int, Int> = Map(),
   bearings: Set<(Int, Int)> = Set(),        // A piece and one of its supports.
@@ -20,6 +28,7 @@ type Model {
   orientations: List<Text> = [],
   out: Set<Int> = Set(),
   props: Set<(Int, Int)> = Set(),
+  paths: List<(Int, Int)> = [],  // Each piece that's out and the way that it went, oldest first.
 }
 
 fn random_frame(edit rng: random.Rng) -> (Frame, Model) {
@@ -102,6 +111,28 @@ fn Model.can_reach(self, start: Set<Int>, allowed: [Int], is_goal: fn(Set<Int>) 
 
 fn Model.can_be_rebuilt(self) -> Bool { @can_reach(Set(), @out.keys(), out => out == @out) }
 
+// Whether the pieces could come out of the whole frame by just these paths, in this order.
+fn Model.allows_in_order(self, paths: [(Int, Int)]) -> Bool {
+  var out = Set<Int>()
+  for (piece, way) in paths {
+    if not @slides(out, piece, way) { return false }
+    out.add(piece)
+  }
+
+  true
+}
+
+// Whether they could in any order, once those in `out` have.
+fn Model.allows_in_some_order(self, out: Set<Int>, paths: [(Int, Int)]) -> Bool {
+  paths.is_empty() or paths.any(((piece, way)) => {
+    @slides(out, piece, way)
+      and @allows_in_some_order(
+        (copy out).union(Set.of([piece])),
+        paths.filter(it => it.0 != piece),
+      )
+  })
+}
+
 // Takes a random step in both, which have to agree on whether it's allowed.
 fn try_step(edit frame: Frame, edit model: Model, edit rng: random.Rng) {
   (piece, way) = (rng.below(piece_count), rng.below(6))
@@ -127,7 +158,10 @@ fn try_step(edit frame: Frame, edit model: Model, edit rng: random.Rng) {
   send_all(edit frame, [mode])
   is_allowed = is_possible and after.stands() and after.can_be_rebuilt()
   expect send(edit frame, line).starts_with("OK") == is_allowed
-  if is_allowed { model = after }
+  if not is_allowed { return }
+  if after.out.size > model.out.size { after.paths.push((piece, way)) }
+  after.paths.retain(it => after.out.has(it.0))
+  model = after
 }
 
 // WHY has to name just the ways that a piece can really go, out or back in.
@@ -165,18 +199,19 @@ fn check_plan(take frame: Frame, model: Model, target: Int) -> Bool {
 
   expect answer.starts_with("OK")
   steps = steps_in(answer)
-  var gone = copy model.out
+  var after = copy model
   for step in steps {
     ["REMOVE", name, way] = step.words().list() else {
       send_all(edit frame, [step])
       continue
     }
 
-    piece = everything.first_where(it => label(it) == name) else panic("{name} is a piece")
-    open = [0, 1, 2, 3, 4, 5].filter(it => model.slides(gone, piece, it)).map(it => ways[it])
+    piece = piece_named(name)
+    open = [0, 1, 2, 3, 4, 5].filter(it => model.slides(after.out, piece, it)).map(it => ways[it])
     expect (way == "up") == open.has("up") and (way == "down") == (open == ["down"])
     send_all(edit frame, ["{step} to yard"])
-    gone.add(piece)
+    after.out.add(piece)
+    after.paths.push((piece, way_named(way)))
   }
 
   expect steps.last() is some(last) and last.starts_with("REMOVE {label(target)} ")
@@ -189,14 +224,27 @@ fn check_plan(take frame: Frame, model: Model, target: Int) -> Bool {
     )
   }
 
-  check_guide(frame)
+  check_guide(frame, after)
   true
 }
 
-fn check_guide(take frame: Frame) {
+fn check_guide(take frame: Frame, model: Model) {
   send_all(edit frame, ["REASSEMBLE"])
-  for step in steps_in(send(edit frame, "GUIDE")) { send_all(edit frame, [step]) }
+  var undone = List<(Int, Int)>()  // The dismantling that the guide is the reverse of.
+  for step in steps_in(send(edit frame, "GUIDE")) {
+    send_all(edit frame, [step])
+    if step.words().list() is ["RETURN", name, way, ..] {
+      undone.insert(0, (piece_named(name), way_named(way) ^ 1))
+    }
+  }
+
   expect send(edit frame, "STATUS") == "OK survey mode, 0 of 6 out, 0 props"
+
+  // It changes the order, or sends a piece by a path that nobody has tried, only if it has to.
+  if model.allows_in_order(model.paths) { expect undone == model.paths }
+  if model.allows_in_some_order(Set(), model.paths) {
+    expect undone.sorted() == model.paths.sorted()
+  }
 }
 
 test "steps, explanations, plans and guides agree with the model" {
@@ -214,7 +262,7 @@ test "steps, explanations, plans and guides agree with the model" {
 
       for _ in 0..40 { try_step(edit frame, edit model, edit rng) }
       for piece in 0..piece_count { check_why(frame, model, piece) }
-      check_guide(frame)
+      check_guide(frame, model)
       removal_count += model.out.size
     }
   }
