@@ -53,7 +53,8 @@ SPEC.md is silent on these. Each has the answer that the program gives today.
 - A prop stays until it's struck, even if its timber comes out. It can be set for a timber that's
   out, ready for its return. `FINISH` needs every prop struck.
 - Pieces may go back in any order, and by any open direction, that doesn't shut another piece out.
-  The guide retraces the dismantling where it can.
+  The guide retraces the dismantling where it can, in order and in direction, even if that means
+  setting a struck prop again.
 - A replacement takes over the name, joints, supports and orientation of its piece. It can be
   recorded only while that's out, and a second `REPLACE` overwrites the first. `STORE` moves the
   original. Once the replacement is fitted, the old piece's place is history and can't be changed.

@@ -92,7 +92,7 @@ fn Trial.put_back(edit self, name: Name, direction: Direction) {
 }
 
 // Orders pieces that are known to be able to come out together. At each turn it takes the free
-// piece that leaves the fewest of the others needing a new prop, and the earliest of those.
+// piece of least `cost`, and the earliest of those.
 fn removal_order(frame: Frame, interlock: Interlock, pieces: [Id]) -> List<(Name, Direction)> {
   claim if interlock.describes(frame.survey) {
     is_dismantling(frame.survey, result.map(move => move.0))
@@ -119,7 +119,9 @@ fn removal_order(frame: Frame, interlock: Interlock, pieces: [Id]) -> List<(Name
     invariant if interlock.describes(frame.survey) { is_dismantling(frame.survey, sweep.gone) }
 
     free = left.filter(id => Direction.all.any(way => sweep.is_open(id, way)))
-    piece: Id = free.min_by(id => loads[id]) else panic("the pieces can come out together")
+    piece: Id = free.min_by(
+      id => cost(sweep, id, frame.out.get(interlock.names[id])?.direction, loads[id])
+    ) else panic("the pieces can come out together")
     name = interlock.names[piece]
     direction = choose_direction(sweep, piece, frame.out.get(name)?.direction)
     prove if interlock.describes(frame.survey) {
@@ -137,6 +139,14 @@ fn removal_order(frame: Frame, interlock: Interlock, pieces: [Id]) -> List<(Name
   }
 
   order
+}
+
+// `taken` is the way that the piece came out, if it's out. That path is known to be clear, so
+// keeping to it comes before saving props. A piece that's in place costs its `load`, which is how
+// many of the others would need a new prop if it went first.
+fn cost(sweep: Sweep, piece: Id, taken: Direction?, load: Int) -> Int {
+  way = taken else return load
+  if sweep.is_open(piece, way) { 0 } else { 1 }
 }
 
 // `taken` is the way that the piece came out, if it's out.
