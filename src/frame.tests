@@ -289,3 +289,14 @@ test "there's room for 5,000 replacements, counting those that aren't fitted yet
   expect_refusals(frame, [("REPLACE cap with c at bench", "full")])
   send_all(edit frame, ["KEEP beam", "REPLACE cap with c at bench"])
 }
+
+test "KEEP doesn't promise the original once a replacement has been fitted and taken out again" {
+  var frame = opened_gate()
+  send_all(edit frame, [
+    "REPLACE beam with new at bench",
+    "RETURN beam down head east mark up",
+    "WORK",
+    "REMOVE beam up to trestles",
+  ])
+  expect send(edit frame, "KEEP beam") == "OK beam will go back from trestles, with no replacement"
+}
