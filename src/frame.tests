@@ -1,5 +1,5 @@
 import ./direction
-import ./helpers { frame_after, gate, gate_after, opened_gate, send, send_all }
+import ./helpers { frame_after, gate, gate_after, loose_timbers, opened_gate, send, send_all }
 
 // Each line has to be refused with its code, and change nothing.
 fn expect_refusals(before: Frame, cases: [(Str, Str)]) {
@@ -299,4 +299,32 @@ test "KEEP doesn't promise the original once a replacement has been fitted and t
     "REMOVE beam up to trestles",
   ])
   expect send(edit frame, "KEEP beam") == "OK beam will go back from trestles, with no replacement"
+}
+
+type Choice = replace | keep | store | refit
+
+// Each label and place is used once, so either one picks out a single piece of wood.
+test "whatever is said to go back is the wood that the guide fetches" (choices: List<Choice>) {
+  var frame = loose_timbers(["sill"], ["WORK", "REMOVE sill up to yard"])
+  for turn, choice in choices {
+    answer = match choice {
+      :replace => send(edit frame, "REPLACE sill with <new-{turn}> at <bench-{turn}>")
+      :keep => send(edit frame, "KEEP sill")
+      :store => {
+        send_all(edit frame, ["STORE sill at <loft-{turn}>"])
+        continue
+      }
+      :refit => {
+        send_all(edit frame, ["REASSEMBLE", "RETURN sill down head up mark south"])
+        send_all(edit frame, ["WORK", "REMOVE sill up to <trestles-{turn}>"])
+        continue
+      }
+    }
+
+    guide = send(edit frame, "GUIDE")
+    ["#", "fetch", label, "from", place] = guide.lines()[1].words().list() else panic("{guide}")
+
+    // Every piece of wood that has been fitted is called the sill, so that name isn't enough.
+    expect answer.starts_with("OK") and answer.contains(if label == "sill" { place } else { label })
+  }
 }
