@@ -57,4 +57,5 @@ SPEC.md is silent on these. Each has the answer that the program gives today.
   setting a struck prop again.
 - A replacement takes over the name, joints, supports and orientation of its piece. It can be
   recorded only while that's out, and a second `REPLACE` overwrites the first. `STORE` moves the
-  original. Once the replacement is fitted, the old piece's place is history and can't be changed.
+  wood that came out. Once the replacement is fitted, the old piece's place is history and can't be
+  changed, and the name means the new wood, even if that comes out again.

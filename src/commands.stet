@@ -30,7 +30,7 @@ pub fn run(edit frame: Frame, command: Command, is_rehearsal: Bool = false) -> R
   // **History.** The record of a fitted replacement is never changed or lost.
   claim (old frame).repairs.is_prefix_of(frame.repairs)
 
-  // Once a piece has a replacement, only KEEP can send the original back. Otherwise a replacement
+  // Once a piece has a replacement, only KEEP can send the old wood back. Otherwise a replacement
   // is still waiting, or has just been fitted.
   claim every name, removal in (old frame).out {
     if removal.replacement is not none and command != :replace(name, none) {
@@ -83,8 +83,11 @@ pub fn run(edit frame: Frame, command: Command, is_rehearsal: Bool = false) -> R
     }
     :replace(name, replacement) => {
       frame.set_replacement(name, replacement)
-      new = replacement else return reply.ok("the original {name} will go back")
-      reply.ok("{new.label} will go back instead of {name}")
+      match replacement {
+        some(new) => reply.ok("{new.label} will go back instead of {name}")
+        // What came out may itself be a replacement, so this says where it is.
+        none => reply.ok("{name} will go back from {frame.out[name].place}, with no replacement")
+      }
     }
     :prop(prop) => {
       frame.set_prop(prop)

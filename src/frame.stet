@@ -229,7 +229,7 @@ pub fn Frame.move_in_storage(edit self, name: Name, place: Place) {
   removal.place = place
 }
 
-// With none, it's the original that will go back.
+// With none, it's the wood that came out that will go back.
 pub fn Frame.set_replacement(edit self, name: Name, replacement: Replacement?) {
   _ = @survey.piece(name)
   repair_count = @repairs.size

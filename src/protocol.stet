@@ -64,7 +64,7 @@ pub const manual: List<(Text, Text)> = [
   ("PROP timber for support", "set a prop under a timber, in place of one support"),
   ("UNPROP timber for support", "strike that prop"),
   ("REPLACE piece with label at place...", "record the new wood that will go back instead"),
-  ("KEEP piece", "drop that replacement, so that the original goes back"),
+  ("KEEP piece", "drop that replacement, so that the piece that came out goes back"),
   ("REASSEMBLE", "start putting the pieces back"),
   ("GUIDE", "propose the steps that make the frame whole"),
   ("RETURN piece DIR head DIR mark DIR", "slide a piece in, lying as it was surveyed"),
