@@ -25,6 +25,22 @@ pub fn Session.respond(edit self, request: Request) -> Reply {
   claim if old @rehearsal is not none { (@rehearsal is none) == (request is :end_rehearsal) }
   claim never uses saved_state.Store except [save, saved_state.Database.state]
 
+  // Only REHEARSE begins one, and it always has if it's accepted.
+  claim if old @rehearsal is none {
+    (@rehearsal is not none) == (succeeds and request is :rehearse)
+  }
+
+  claim if succeeds and request is :rehearse { Session.begin_rehearsal returned _ }
+
+  // After that, only an accepted command changes the copy, and just as it would the real frame.
+  claim if old @rehearsal is some(before) and @rehearsal is some(after) {
+    if succeeds and request is :command(command) {
+      commands.has_taken_effect(before, command, after)
+    } else {
+      identical(after, before)
+    }
+  }
+
   // A command is run as it was sent, and as a rehearsed one only during a rehearsal.
   claim before commands.run(_, command, is_rehearsal) {
     request == :command(command) and is_rehearsal == (old @rehearsal is not none)
@@ -36,8 +52,18 @@ pub fn Session.respond(edit self, request: Request) -> Reply {
     State.carry_out returned _ and saved_state.Database.change returned _
   }
 
-  // A frame is deleted only by name, and the open one changes only on a request that's accepted.
+  // A frame is added or deleted only by name, and that too is confirmed only once it's saved.
+  claim before State.add_frame(_, name) { request == :new_frame(name) }
   claim before State.delete_frame(_, name) { request == :delete_frame(name) }
+  claim if succeeds and request is :new_frame(_) {
+    State.add_frame returned _ and saved_state.Database.change returned _
+  }
+
+  claim if succeeds and request is :delete_frame(_) {
+    State.delete_frame returned _ and saved_state.Database.change returned _
+  }
+
+  // The open frame changes only on a request that's accepted.
   claim @frame_name == match request {
     :new_frame(name) | :open_frame(name) if succeeds => name
     :delete_frame(name) if succeeds and old @frame_name == name => none
