@@ -105,8 +105,10 @@ OK the repair is finished, and the frame is whole
   one is the way that the piece travels.
 - `head` is where one chosen end of a piece points, and `mark` is where its marked side faces.
 - `JOINT a b up` says that a slides free of b only going up, and so b of a only going down. Use one
-  for anything that's in a piece's way, since resting on something doesn't by itself block a
-  direction.
+  for anything that's in a piece's way, even the ground, since resting on something doesn't by
+  itself block a direction.
+- A second `JOINT` between two pieces replaces the first. If they meet in two places, give just the
+  directions that both allow.
 - A peg locks the pieces that it goes through, and is drawn toward its head.
 - `ground` can be a support or one side of a joint.
 
@@ -135,12 +137,13 @@ no reply, check `STATUS` before you send a step again.
   replacement stays until it's fitted or overwritten, or `KEEP` drops it. The record of a fitted one
   lasts as long as its frame.
 - A real piece comes out only with a place, and the place that's recorded is the one that was given.
-- The steps of a repair are accepted exactly when the rules allow them. Which changes to the survey
-  are accepted, and the limit on replacements, are only tested.
-- A real command is run on the frame that the connection has open, and gets `OK` only after the
-  store has reported it saved. `DELETE` removes only the frame that it names.
-- A rehearsal starts as a copy of the frame as it stands, in work mode if that was in survey mode.
-  Nothing that's sent during it is saved.
+- A frame accepts the steps of a repair exactly when the rules allow them. That every step reaches
+  its frame, which changes to the survey are accepted, and the limit on replacements, are only
+  tested.
+- A real command is run on the frame that the connection has open, and `NEW` and `DELETE` on the one
+  that they name. Each gets `OK` only after the store has reported it saved.
+- A rehearsal lasts from an accepted `REHEARSE` until `END`, and nothing that's sent during it is
+  saved. It starts as a copy of the frame as it stands, in work mode if that was in survey mode.
 
 **Proved,** of saving (src/state.stet and src/pages.stet):
 - A frame loads just as it was saved, with its lists in the same order. A step saves just its
@@ -151,7 +154,9 @@ no reply, check `STATUS` before you send a step again.
 **Proved,** of advice (src/planner.stet):
 - No return in a `GUIDE` shuts another piece out.
 - Of the directions that the search finds open, a plan lifts a piece if it can, and lowers it only
-  if there's no other. That a plan's search finds all the open ones is only tested.
+  if there's no other.
+- Both are about how a step is chosen. That the reply lists just the chosen steps, and that a plan's
+  search finds every open direction, are only tested.
 
 **Where the proofs stop.** They begin after a line is parsed, and end before its reply is worded.
 They take the store's word for its rows and its disk. Most say nothing of a call that panics, which
@@ -163,9 +168,9 @@ delete one that's under repair.
 
 **Only tested:**
 - Against a slow model, on small random frames: a plan is found whenever one exists, it has no
-  needless removal, a guide is always found and finishes, and `WHY` names just the ways that a piece
-  can go.
-- That a plan spares timbers, then pegs, then props.
+  needless removal, a guide is always found and finishes, it retraces the dismantling if the rules
+  allow that, and `WHY` names just the ways that a piece can go.
+- That a plan tries to spare timbers, then pegs, then props. It doesn't always find the fewest.
 - Reading commands and wording replies. `STATUS` and `REPAIRS` are compared with a plain ledger,
   through random repairs, rehearsals and restarts.
 - Confirmed steps survive crashes and disk faults, and carpenters can work at the same time.
