@@ -2,6 +2,23 @@
 
 ## Open questions
 SPEC.md is silent on these. Each has the answer that the program gives today.
+- **Can two pieces have two joints?** No. A second `JOINT` replaces the first with no warning, so a
+  piece can then come out in a direction that the first forbade. It could be refused instead, or
+  keep just the directions that both allow.
+- **Does a support stand in a piece's way?** Only if a joint says so. A plan can lower a post that's
+  `on ground` into the ground, or lift a beam through the strut that's propped on it.
+- **Should a pasted file stop at its first error?** It doesn't. After a refused `NEW` or `OPEN`, the
+  rest goes to the frame that was open before. A last line with no newline is dropped with no reply.
+- **Can fitting a replacement be undone?** No. The new wood can come out again, but `REPAIRS` still
+  lists it as fitted, and the old piece can return only as another replacement.
+- **Must a replacement's label be unique?** No. It can be another replacement's or a piece's name,
+  so a repair can finish with one timber recorded in two places.
+- **Should `DELETE` keep a frame's repairs?** It doesn't, so it loses where the old pieces are.
+  Anyone who had the frame open then works on the next one of that name, with no warning.
+- **Should `PLAN` and `GUIDE` list the `WORK` or `REASSEMBLE` that they need first?** They don't. In
+  the wrong mode their moves are refused, though in a repair their steps with props may be accepted.
+- **Should a guide retrace the dismantling, or save props?** It retraces, since those paths are
+  known to be clear.
 - **May the survey be corrected while the frame is apart?** No. It's fixed from `WORK` until
   `FINISH`, so that "original" keeps its meaning. A joint that's found during the work can only be
   recorded afterward.
@@ -9,7 +26,7 @@ SPEC.md is silent on these. Each has the answer that the program gives today.
   one timber.
 - **Can a prop always be set?** Yes, under any timber, and it never stands in a piece's way.
 - **Must a plan be the shortest?** No. It has no removal that could be left out, but a different
-  route may be shorter.
+  route may be shorter, and a different order may need fewer props.
 - **Who may change a frame?** Anyone who can reach the port. There's no sign-in.
 
 ## Rules that must always hold
@@ -20,7 +37,8 @@ SPEC.md is silent on these. Each has the answer that the program gives today.
 4. A piece goes back only the way round that it was surveyed.
 5. A piece that's out always has a recorded place, and a confirmed step is never lost.
 6. A rehearsal never changes the real frame.
-7. Every step of a proposed plan is accepted, and a frame that's apart can always be put back.
+7. Every step of a plan is accepted in work mode, and every step of a guide in reassembly mode. A
+   frame that's apart can always be put back.
 8. A command changes only what it names, and a refused one changes nothing.
 
 ## Other rules
@@ -28,24 +46,21 @@ SPEC.md is silent on these. Each has the answer that the program gives today.
 - Empty lines, and lines that begin with `#`, get no reply.
 - The connection is closed if its first line isn't a command, since the client may be speaking
   another protocol. Later typing mistakes only get `ERR`. It's also closed after a line of over
-  4,096 bytes, a change that couldn't be saved, or four hours of silence. A line that's cut off
-  before its newline isn't run.
+  4,096 bytes, a change that couldn't be saved, four hours of silence, or five minutes of it in the
+  middle of a line. A line that's cut off before its newline isn't run.
 - A name is one printable word of up to 64 bytes, in any script, and a place has up to 200 bytes.
 - There's room for 1,000 frames. Each can have 2,000 pieces, 10,000 joints and 5,000 replacements,
   and a piece can have 16 supports.
 - A support has to be recorded before what rests on it. With `AMEND`, timbers can rest on each other
   or hang on a peg.
-- Two pieces have one joint at most, so a second `JOINT` replaces the first.
 - A piece can't be erased while another rests on it or is a peg through it.
-- A frame can be deleted only in survey mode. Its list of repairs goes with it.
-- A connection remembers its frame by name, so it follows a new frame that takes a deleted one's
-  name.
+- A frame can be deleted only in survey mode.
 - One piece at a time is `DAMAGED`. It can be changed in any mode, and `FINISH` clears it. It needn't
   be replaced, and any other piece may come out too.
 - A plan tries to disturb few timbers, then few pegs, and then orders them to need few props. It
   lifts a piece if it can, and lowers it only if no other way is open.
-- `PLAN` answers in any mode, and `GUIDE` in either mode of a repair. Neither lists the `WORK` or
-  `REASSEMBLE` that its steps need first, and a plan's `REMOVE` still needs a place.
+- `PLAN` answers in any mode, and `GUIDE` in either mode of a repair. A plan's `REMOVE` still needs
+  a place.
 - A rehearsal copies the frame as it stands, and puts the copy in work mode if it was in survey
   mode. It doesn't see what others do afterward, and it's lost if the connection closes. `NEW`,
   `OPEN` and `DELETE` are refused until it ends.
