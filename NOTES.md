@@ -7,27 +7,12 @@ SPEC.md is silent on these. Each has the answer that the program gives today.
   keep just the directions that both allow.
 - **Does a support stand in a piece's way?** Only if a joint says so. A plan can lower a post that's
   `on ground` into the ground, or lift a beam through the strut that's propped on it.
-- **Should a pasted file stop at its first error?** It doesn't. After a refused `NEW` or `OPEN`, the
-  rest goes to the frame that was open before. A last line with no newline is dropped with no reply.
-- **Can fitting a replacement be undone?** No. The new wood can come out again, but `REPAIRS` still
-  lists it as fitted, and the old piece can return only as another replacement.
+- **Where does a pasted file go after a refused `NEW` or `OPEN`?** To the frame that was open
+  before. A last line with no newline is dropped with no reply.
 - **Must a replacement's label be unique?** No. It can be another replacement's or a piece's name,
   so a repair can finish with one timber recorded in two places.
-- **Should `DELETE` keep a frame's repairs?** It doesn't, so it loses where the old pieces are.
-  Anyone who had the frame open then works on the next one of that name, with no warning.
 - **Should `PLAN` and `GUIDE` list the `WORK` or `REASSEMBLE` that they need first?** They don't. In
   the wrong mode their moves are refused, though in a repair their steps with props may be accepted.
-- **Should a guide retrace the dismantling, or save props?** It retraces, since those paths are
-  known to be clear.
-- **May the survey be corrected while the frame is apart?** No. It's fixed from `WORK` until
-  `FINISH`, so that "original" keeps its meaning. A joint that's found during the work can only be
-  recorded afterward.
-- **Does a timber need all of its supports, or any one?** All. A prop stands in for one support of
-  one timber.
-- **Can a prop always be set?** Yes, under any timber, and it never stands in a piece's way.
-- **Must a plan be the shortest?** No. It has no removal that could be left out, but a different
-  route may be shorter, and a different order may need fewer props.
-- **Who may change a frame?** Anyone who can reach the port. There's no sign-in.
 
 ## Rules that must always hold
 1. A piece comes out only in a direction that all its remaining joints allow, and never while a peg
@@ -44,6 +29,7 @@ SPEC.md is silent on these. Each has the answer that the program gives today.
 ## Other rules
 - A command's first word may be in either case. Every other word is matched byte for byte.
 - Empty lines, and lines that begin with `#`, get no reply.
+- A pasted file goes on after an error.
 - The connection is closed if its first line isn't a command, since the client may be speaking
   another protocol. Later typing mistakes only get `ERR`. It's also closed after a line of over
   4,096 bytes, a change that couldn't be saved, four hours of silence, or five minutes of it in the
@@ -53,12 +39,18 @@ SPEC.md is silent on these. Each has the answer that the program gives today.
   and a piece can have 16 supports.
 - A support has to be recorded before what rests on it. With `AMEND`, timbers can rest on each other
   or hang on a peg.
+- A timber needs all of its supports. A prop stands in for one support of one timber. It can be set
+  under any timber, and never stands in a piece's way.
+- The survey is fixed from `WORK` until `FINISH`, so a joint that's found during the work can only
+  be recorded afterward.
 - A piece can't be erased while another rests on it or is a peg through it.
-- A frame can be deleted only in survey mode.
+- A frame can be deleted only in survey mode. Connections follow a frame's name, so anyone else who
+  had it open then works on the next frame of that name.
 - One piece at a time is `DAMAGED`. It can be changed in any mode, and `FINISH` clears it. It needn't
   be replaced, and any other piece may come out too.
 - A plan tries to disturb few timbers, then few pegs, and then orders them to need few props. It
-  lifts a piece if it can, and lowers it only if no other way is open.
+  lifts a piece if it can, and lowers it only if no other way is open. It has no removal that could
+  be left out, but it needn't be the shortest, or have the fewest props.
 - `PLAN` answers in any mode, and `GUIDE` in either mode of a repair. A plan's `REMOVE` still needs
   a place.
 - A rehearsal copies the frame as it stands, and puts the copy in work mode if it was in survey
@@ -74,3 +66,5 @@ SPEC.md is silent on these. Each has the answer that the program gives today.
   recorded only while that's out, and a second `REPLACE` overwrites the first. `STORE` moves the
   wood that came out. Once the replacement is fitted, the old piece's place is history and can't be
   changed, and the name means the new wood, even if that comes out again.
+- A fitting can't be undone. The new wood can come out again, but `REPAIRS` still lists it as
+  fitted, and the old piece can return only as another replacement.

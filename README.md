@@ -111,6 +111,8 @@ OK the repair is finished, and the frame is whole
   directions that both allow.
 - A peg locks the pieces that it goes through, and is drawn toward its head.
 - `ground` can be a support or one side of a joint.
+- **`DELETE` also forgets a frame's repairs,** and so where its old pieces are kept. Copy down
+  `REPAIRS` first.
 
 A reply is a line that begins with `OK` or `ERR code:`, any details indented below it, and an empty
 line. The server sends one as a greeting. A refused command changes nothing. After `ERR unsure` or
