@@ -82,3 +82,10 @@ pub fn loose_timbers(names: [Str], lines: [Str]) -> Frame {
   send_all(edit frame, lines)
   frame
 }
+
+// A beam on a post, and whatever `lines` add to them.
+pub fn pair_after(lines: [Str]) -> Frame {
+  var frame = loose_timbers(["post"], ["TIMBER beam head east mark up on post"])
+  send_all(edit frame, lines)
+  frame
+}

@@ -1,4 +1,4 @@
-import ./helpers { frame_after, gate, send, send_all }
+import ./helpers { frame_after, gate, pair_after, send, send_all }
 
 const post = "TIMBER post head up mark south on ground"
 
@@ -80,6 +80,23 @@ test "a joint is replaced or forgotten, whichever piece is named first" {
   expect send(edit frame, "SHOW beam").contains("JOINT beam west north south\n")
   expect send(edit frame, "UNJOINT beam west") == "OK beam and west have no joint now"
   expect not send(edit frame, "SHOW beam").contains("JOINT beam west")
+}
+
+test "a further joint leaves just the directions that both allow, and is refused if none is left" {
+  var frame = pair_after(["JOINT beam post up east"])
+  expect send(edit frame, "JOINT post beam west north") == "OK post slides free of beam going west"
+  expect send(edit frame, "JOINT beam post north")
+    == "ERR exists: beam slides free of post only going east; UNJOINT beam post to start again"
+  expect send(edit frame, "SHOW beam").ends_with(" on post\n  JOINT beam post east")
+
+  var worked = copy frame
+  send_all(edit worked, ["WORK"])
+  for way in ["south", "up"] {
+    expect send(edit worked, "REMOVE beam {way} to yard").starts_with("ERR blocked:")
+  }
+
+  send_all(edit worked, ["REMOVE beam east to yard"])
+  send_all(edit frame, ["UNJOINT beam post", "JOINT beam post north"])
 }
 
 test "an amended piece keeps its joints, and an erased one loses them" {
