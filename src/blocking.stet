@@ -8,8 +8,12 @@ import ./survey { Joint, Piece, Survey }
 pub data Block { piece: Name, direction: Direction, blocker: Name }
 
 pub spec fn has_block(survey: Survey, block: Block) -> Bool {
-  (any joint in survey.joints { joint_makes(joint, block) })
+  joints_make(survey.joints, block)
     or (survey.pieces.get(block.blocker) is some(blocker) and peg_makes(blocker, block))
+}
+
+pub spec fn joints_make(joints: [Joint], block: Block) -> Bool {
+  any joint in joints { joint_makes(joint, block) }
 }
 
 pub spec fn joint_makes(joint: Joint, block: Block) -> Bool {

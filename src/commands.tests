@@ -57,6 +57,12 @@ fn random_frame(edit rng: random.Rng) -> (Frame, Model) {
       if rng.below(5) < 3 {
         add_joint(edit frame, edit model, piece, other, 1 + rng.below(63))
       }
+
+      // Two pieces may meet in a second place, and either may be named first.
+      if rng.below(8) == 0 {
+        (first, second) = if rng.below(2) == 0 { (piece, other) } else { (other, piece) }
+        add_joint(edit frame, edit model, first, second, 1 + rng.below(63))
+      }
     }
   }
 
@@ -64,17 +70,22 @@ fn random_frame(edit rng: random.Rng) -> (Frame, Model) {
 }
 
 fn add_joint(edit frame: Frame, edit model: Model, piece: Int, other: Int, way_bits: Int) {
-  var line = "JOINT {label(piece)} {label(other)}"
-  for way in 0..6 {
-    if ((way_bits >> way) & 1) == 1 {
-      line.add(" {ways[way]}")
-    } else {
-      model.forbidden.add((piece, way, other))
-      model.forbidden.add((other, way ^ 1, piece))
-    }
+  named = [0, 1, 2, 3, 4, 5].filter(way => ((way_bits >> way) & 1) == 1)
+  open = named.filter(way => not model.forbidden.has((piece, way, other)))
+  line = "JOINT {label(piece)} {label(other)} {named.map(way => ways[way]).join(" ")}"
+  answer = send(edit frame, line)
+  if open.is_empty() {
+    expect answer.starts_with("ERR exists:")
+    return
   }
 
-  send_all(edit frame, [line])
+  going = open.map(way => ways[way]).join(" or ")
+  expect answer == "OK {label(piece)} slides free of {label(other)} going {going}"
+  for way in 0..6 {
+    if named.has(way) { continue }
+    model.forbidden.add((piece, way, other))
+    model.forbidden.add((other, way ^ 1, piece))
+  }
 }
 
 fn Model.slides(self, out: Set<Int>, piece: Int, way: Int) -> Bool {

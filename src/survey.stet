@@ -1,4 +1,5 @@
 // What a carpenter records about a frame while it's whole.
+import ./blocking { Block, joints_make }
 import ./direction { Direction, opposite, Orientation }
 import ./names { Name }
 import ./refusal { Refusal }
@@ -53,6 +54,13 @@ pub type Survey {
     joint.first != joint.second
       and (joint.first == ground or @pieces.has(joint.first))
       and (joint.second == ground or @pieces.has(joint.second))
+  }
+
+  // A direction that a joint has closed stays closed, until that joint or its piece is forgotten.
+  claim every method except [unjoin, erase] {
+    every block: Block {
+      if joints_make(old @joints, block) { joints_make(@joints, block) }
+    }
   }
 
 pub Survey is Equal
