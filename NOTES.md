@@ -2,9 +2,6 @@
 
 ## Open questions
 SPEC.md is silent on these. Each has the answer that the program gives today.
-- **Can two pieces have two joints?** No. A second `JOINT` replaces the first with no warning, so a
-  piece can then come out in a direction that the first forbade. It could be refused instead, or
-  keep just the directions that both allow.
 - **Does a support stand in a piece's way?** Only if a joint says so. A plan can lower a post that's
   `on ground` into the ground, or lift a beam through the strut that's propped on it.
 - **Where does a pasted file go after a refused `NEW` or `OPEN`?** To the frame that was open
@@ -25,6 +22,7 @@ SPEC.md is silent on these. Each has the answer that the program gives today.
 7. Every step of a plan is accepted in work mode, and every step of a guide in reassembly mode. A
    frame that's apart can always be put back.
 8. A command changes only what it names, and a refused one changes nothing.
+9. A further joint between two pieces never opens a direction that their recorded joint had closed.
 
 ## Other rules
 - A command's first word may be in either case. Every other word is matched byte for byte.

@@ -107,8 +107,8 @@ OK the repair is finished, and the frame is whole
 - `JOINT a b up` says that a slides free of b only going up, and so b of a only going down. Use one
   for anything that's in a piece's way, even the ground, since resting on something doesn't by
   itself block a direction.
-- A second `JOINT` between two pieces replaces the first. If they meet in two places, give just the
-  directions that both allow.
+- A further `JOINT` between two things leaves just the directions that both allow, and they still
+  count as one joint. It's refused if none would be left. To widen a joint, `UNJOINT` it first.
 - A peg locks the pieces that it goes through, and is drawn toward its head.
 - `ground` can be a support or one side of a joint.
 - **`DELETE` also forgets a frame's repairs,** and so where its old pieces are kept. Copy down
@@ -133,6 +133,7 @@ no reply, check `STATUS` before you send a step again.
   props, which aren't refused.
 - Reassembly finishes exactly when nothing is out and no prop stands. Only a return takes a piece
   off the list of those that are out, and the survey can't change during a repair.
+- A direction that a joint has closed stays closed until `UNJOINT` or `ERASE`.
 
 **Proved,** of each command once it's been read (src/commands.stet and src/session.stet):
 - An accepted command changes just what it names, and a refused one changes nothing. So a recorded

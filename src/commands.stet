@@ -1,5 +1,5 @@
 // Carries out the commands that change a frame.
-import ./direction
+import ./direction { Direction }
 import ./frame {
   can_be_put_back, can_come_out, fits, Frame, leaves_a_way_back, Mode, Prop, Removal, Repair,
 }
@@ -7,7 +7,7 @@ import ./names { Name, Place }
 import ./protocol { Command }
 import ./refusal { Refusal }
 import ./reply { Reply }
-import ./survey { Joint, Piece }
+import ./survey { has_joined, is_between, Joint, Piece }
 
 const rehearsal_place: Place = "the rehearsal yard"
 
@@ -56,8 +56,9 @@ pub fn run(edit frame: Frame, command: Command, is_rehearsal: Bool = false) -> R
       reply.ok("erased {name}")
     }
     :join(joint) => {
-      frame.edit_survey(survey => survey.join(joint))
-      reply.ok("{joint.first} slides free of {joint.second} going {direction.either(joint.slides)}")
+      var slides = List<Direction>()
+      frame.edit_survey(survey => { slides = survey.join(joint) })
+      reply.ok("{joint.first} slides free of {joint.second} going {direction.either(slides)}")
     }
     :unjoin(a, b) => {
       frame.edit_survey(survey => survey.unjoin(a, b))
@@ -227,15 +228,9 @@ spec fn has_prop_after(frame: Frame, command: Command, prop: Prop) -> Bool {
 
 spec fn are_joints_after(before: [Joint], command: Command, after: [Joint]) -> Bool {
   match command {
-    :join(joint) => after == before + [joint] or any at, was in before {
-      is_between(was, joint.first, joint.second) and after == before.with_item_at(at, joint)
-    }
+    :join(joint) => has_joined(before, joint, after)
     :unjoin(a, b) => any at, was in before { is_between(was, a, b) and after == before.without(at) }
     :erase(name) => after == before.filter(joint => joint.first != name and joint.second != name)
     else => after == before
   }
-}
-
-spec fn is_between(joint: Joint, a: Name, b: Name) -> Bool {
-  (joint.first, joint.second) == (a, b) or (joint.first, joint.second) == (b, a)
 }

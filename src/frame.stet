@@ -150,7 +150,7 @@ pub fn Frame.joint_obstacles(self, name: Name, direction: Direction) -> List<Obs
   @survey.joints.filter_map(joint => {
     partner = try joint.partner_of(name)
     if @out.has(partner) or joint.lets_slide(name, direction) { return none }
-    Obstacle.joint(partner, Direction.all.filter(way => joint.lets_slide(name, way)))
+    Obstacle.joint(partner, joint.ways_for(name))
   })
 }
 

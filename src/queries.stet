@@ -51,8 +51,7 @@ fn show(frame: Frame, name: Name) -> Reply {
   var lines: List<Text> = [describe_piece(name, frame.survey.piece(name))]
   for joint in frame.survey.joints {
     partner = joint.partner_of(name) else continue
-    slides = Direction.all.filter(way => joint.lets_slide(name, way))
-    lines.push("JOINT {name} {partner} {slides.map(way => way.name).join(" ")}")
+    lines.push("JOINT {name} {partner} {joint.ways_for(name).map(way => way.name).join(" ")}")
   }
 
   for other in frame.survey.dependents(name) {

@@ -37,6 +37,10 @@ pub fn refused(refusal: Refusal) -> Reply {
     :needed_by(name) => error("needed", "{name} depends on it; AMEND or ERASE that first")
     :no_such_prop(under, support) => error("missing", "{under} has no prop for {support}")
     :name_in_use(name) => error("exists", "the name {name} is in use")
+    :no_common_way(a, b, recorded) => error(
+      "exists",
+      "{a} slides free of {b} only going {direction.either(recorded)}; UNJOINT {a} {b} to start again",
+    )
     :full(things, limit) => error("full", "there's only room for {limit} {things}")
     :wrong_mode(current, needed) =>
       error("mode", "that needs {needed.name} mode, and the frame is in {current.name} mode")

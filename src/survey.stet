@@ -32,6 +32,11 @@ pub fn Joint.lets_slide(self, name: Name, direction: Direction) -> Bool {
   @slides.has(if name == @first { direction } else { opposite(direction) })
 }
 
+// The ways that one of the joint's two pieces can slide free of the other.
+pub fn Joint.ways_for(self, name: Name) -> List<Direction> {
+  Direction.all.filter(way => @lets_slide(name, way))
+}
+
 fn Joint.joins(self, a: Name, b: Name) -> Bool {
   (@first == a and @second == b) or (@first == b and @second == a)
 }
@@ -166,20 +171,30 @@ pub fn Survey.erase(edit self, name: Name) {
   @pieces.retain((other, _) => other != name)
 }
 
-// Two pieces have one joint at most, so this replaces any that they had.
-pub fn Survey.join(edit self, joint: Joint) {
+// Two pieces have one joint at most, so a further one narrows it to the directions that both allow.
+// Returns the ways that its first piece can now slide.
+pub fn Survey.join(edit self, joint: Joint) -> List<Direction> {
+  claim identical(@pieces, old @pieces)
+  claim if succeeds { has_joined(old @joints, joint, @joints) }
   claim if fails { identical(self, old self) }
 
   @check_known(joint.first)
   @check_known(joint.second)
   if joint.first == joint.second { fail Refusal.named_twice(joint.first) }
   if @joints.find_where(other => other.joins(joint.first, joint.second)) is some(at) {
-    @joints[at] = joint
-    return
+    recorded = @joints[at].ways_for(joint.first)
+    slides = joint.slides.filter(way => recorded.has(way))
+    if slides.is_empty() {
+      fail Refusal.no_common_way(joint.first, joint.second, recorded)
+    }
+
+    @joints[at] = Joint { ..joint, slides }
+    return slides
   }
 
   if @joints.size >= max_joints { fail Refusal.full("joints in a frame", max_joints) }
   @joints.push(joint)
+  joint.slides
 }
 
 pub fn Survey.unjoin(edit self, a: Name, b: Name) {
@@ -187,4 +202,34 @@ pub fn Survey.unjoin(edit self, a: Name, b: Name) {
 
   at = @joints.find_where(joint => joint.joins(a, b)) else fail Refusal.no_such_joint(a, b)
   _ = @joints.remove(at)
+}
+
+// ## What a JOINT does, as the claims state it
+
+pub spec fn has_joined(before: [Joint], joint: Joint, after: [Joint]) -> Bool {
+  if before.any(was => is_between(was, joint.first, joint.second)) {
+    any at, was in before {
+      after.get(at) is some(now)
+        and is_narrowed(was, joint, now)
+        and after == before.with_item_at(at, now)
+    }
+  } else {
+    after == before + [joint]
+  }
+}
+
+// Whether all three are between the same pieces, and `now` allows just what both the others do.
+spec fn is_narrowed(was: Joint, further: Joint, now: Joint) -> Bool {
+  is_between(was, further.first, further.second)
+    and (now.first, now.second) == (further.first, further.second)
+    and not now.slides.is_empty()
+    and every way: Direction {
+      now.slides.has(way)
+        == (further.slides.has(way)
+          and was.slides.has(if was.first == further.first { way } else { opposite(way) }))
+    }
+}
+
+pub spec fn is_between(joint: Joint, a: Name, b: Name) -> Bool {
+  (joint.first, joint.second) == (a, b) or (joint.first, joint.second) == (b, a)
 }

@@ -47,11 +47,11 @@ test "there's room for 2,000 pieces, with 16 supports each" {
   expect send(edit frame, post) == "ERR full: there's only room for 2000 pieces in a frame"
 }
 
-test "there's room for 10,000 joints, and a full survey's joints can still be corrected" {
+test "there's room for 10,000 joints, and a full survey's joints can still be narrowed" {
   var survey = gate().survey
   survey.joints = List.filled(9_999, Joint { first: "west", second: ground, slides: [:up] })
-  survey.join(Joint { first: "cap", second: "beam", slides: [:up] })
-  survey.join(Joint { first: "beam", second: "cap", slides: [:east] })
+  _ = survey.join(Joint { first: "cap", second: "beam", slides: [:up, :west] })
+  expect survey.join(Joint { first: "beam", second: "cap", slides: [:east] }) == [:east]
   expect survey.join(Joint { first: "cap", second: "west", slides: [:up] }) fails Refusal.full(
     "joints in a frame",
     10_000,
@@ -72,12 +72,12 @@ test "each piece sees a joint from its own side" {
   expect send(edit frame, "SHOW west").contains("JOINT west beam down west\n")
 }
 
-test "a joint is replaced or forgotten, whichever piece is named first" {
+test "a joint is narrowed or forgotten, whichever piece is named first" {
   var frame = gate()
-  expect send(edit frame, "JOINT west beam south north south")
-    == "OK west slides free of beam going north or south"
+  expect send(edit frame, "JOINT west beam west down south west")
+    == "OK west slides free of beam going down or west"
   expect frame.survey.joints.size == 7
-  expect send(edit frame, "SHOW beam").contains("JOINT beam west north south\n")
+  expect send(edit frame, "SHOW beam").contains("JOINT beam west up east\n")
   expect send(edit frame, "UNJOINT beam west") == "OK beam and west have no joint now"
   expect not send(edit frame, "SHOW beam").contains("JOINT beam west")
 }
@@ -114,6 +114,7 @@ test "a joint or a correction that makes no sense is refused, and changes nothin
     ("JOINT beam beam up", "bad"),
     ("JOINT beam roof up", "missing"),
     ("JOINT roof beam up", "missing"),
+    ("JOINT east beam up", "exists"),
     ("JOINT beam cap", "usage"),
     ("JOINT beam cap except", "bad"),
     ("JOINT beam cap except up down north south east west", "usage"),
