@@ -127,6 +127,18 @@ test "each connection works on the frame that it opened" {
   })
 }
 
+test "a survey that's pasted after a refused NEW or OPEN doesn't land in the frame that was open" {
+  (line, code) =
+    each(("NEW main hall", "usage"), ("NEW gate", "exists"), ("OPEN nowhere", "missing"))
+  with_server(() => {
+    send_all("ann", ["NEW gate"])
+    expect send("ann", line).starts_with("ERR {code}:")
+    expect send("ann", "TIMBER sill head east mark up on ground").starts_with("ERR closed:")
+    send_all("ann", ["OPEN gate"])
+    expect send("ann", "PIECES") == "OK 0 pieces"
+  })
+}
+
 test "a rehearsal follows the real rules, and nobody else sees it" {
   with_server(() => {
     survey_gate("ann")
