@@ -139,6 +139,25 @@ test "a survey that's pasted after a refused NEW or OPEN doesn't land in the fra
   })
 }
 
+// A line that can't be parsed never reaches the session's claims.
+test "however a NEW or OPEN is malformed, it closes the frame, unless that's being rehearsed" {
+  is_rehearsing = each(false, true)
+  endings: List<List<u8>> = [[], [0x20, 0x96, 0xe5], [0x20, 0x1b]]
+    + [" a b", "\ta\tb\r", "\u{3000}門", " {"a".repeat(65)}"].map(text => copy text.bytes)
+  with_server(() => {
+    send_all("ann", ["NEW gate"])
+    for verb in ["NEW", "OPEN", "new", " \tOpen"] {
+      for ending in endings {
+        send_all("ann", ["OPEN gate"])
+        if is_rehearsing { send_all("ann", ["REHEARSE"]) }
+        expect write_bytes("ann", concat([verb, ending, "\n"]), 10s).bytes().starts_with("ERR")
+        if is_rehearsing { send_all("ann", ["STATUS", "END"]) }
+        expect send("ann", "PIECES").starts_with(if is_rehearsing { "OK" } else { "ERR closed:" })
+      }
+    }
+  })
+}
+
 test "a rehearsal follows the real rules, and nobody else sees it" {
   with_server(() => {
     survey_gate("ann")
