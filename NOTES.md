@@ -4,8 +4,7 @@
 SPEC.md is silent on these. Each has the answer that the program gives today.
 - **Does a support stand in a piece's way?** Only if a joint says so. A plan can lower a post that's
   `on ground` into the ground, or lift a beam through the strut that's propped on it.
-- **Where does a pasted file go after a refused `NEW` or `OPEN`?** To the frame that was open
-  before. A last line with no newline is dropped with no reply.
+- **Should a last line with no newline get a reply?** It's dropped with none.
 - **Must a replacement's label be unique?** No. It can be another replacement's or a piece's name,
   so a repair can finish with one timber recorded in two places.
 - **Should `PLAN` and `GUIDE` list the `WORK` or `REASSEMBLE` that they need first?** They don't. In
@@ -21,13 +20,14 @@ SPEC.md is silent on these. Each has the answer that the program gives today.
 6. A rehearsal never changes the real frame.
 7. Every step of a plan is accepted in work mode, and every step of a guide in reassembly mode. A
    frame that's apart can always be put back.
-8. A command changes only what it names, and a refused one changes nothing.
+8. A command changes only what it names, and a refused one changes no frame.
 9. A further joint between two pieces never opens a direction that their recorded joint had closed.
 
 ## Other rules
 - A command's first word may be in either case. Every other word is matched byte for byte.
 - Empty lines, and lines that begin with `#`, get no reply.
-- A pasted file goes on after an error.
+- A pasted file goes on after an error. A line counts as a malformed `NEW` or `OPEN` if that's its
+  first word, even if the rest isn't UTF-8 or a wide space follows it.
 - The connection is closed if its first line isn't a command, since the client may be speaking
   another protocol. Later typing mistakes only get `ERR`. It's also closed after a line of over
   4,096 bytes, a change that couldn't be saved, four hours of silence, or five minutes of it in the

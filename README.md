@@ -115,8 +115,11 @@ OK the repair is finished, and the frame is whole
   `REPAIRS` first.
 
 A reply is a line that begins with `OK` or `ERR code:`, any details indented below it, and an empty
-line. The server sends one as a greeting. A refused command changes nothing. After `ERR unsure` or
+line. The server sends one as a greeting. A refused command changes no frame. After `ERR unsure` or
 no reply, check `STATUS` before you send a step again.
+
+Outside a rehearsal, a refused `NEW` or `OPEN` leaves the connection with no frame open, so the rest
+of a pasted survey can't land in the wrong one.
 
 ## How sure it is
 **Proved,** of the frame's rules in src/frame.stet, which real, rehearsed and planned steps all use:
@@ -136,7 +139,7 @@ no reply, check `STATUS` before you send a step again.
 - A direction that a joint has closed stays closed until `UNJOINT` or `ERASE`.
 
 **Proved,** of each command once it's been read (src/commands.stet and src/session.stet):
-- An accepted command changes just what it names, and a refused one changes nothing. So a recorded
+- An accepted command changes just what it names, and a refused one changes no frame. So a recorded
   replacement stays until it's fitted or overwritten, or `KEEP` drops it. The record of a fitted one
   lasts as long as its frame.
 - A real piece comes out only with a place, and the place that's recorded is the one that was given.
@@ -145,6 +148,8 @@ no reply, check `STATUS` before you send a step again.
   tested.
 - A real command is run on the frame that the connection has open, and `NEW` and `DELETE` on the one
   that they name. Each gets `OK` only after the store has reported it saved.
+- Outside a rehearsal, `NEW` and `OPEN` leave open the frame that they name, or none if they're
+  refused. That a malformed one does so too is only tested.
 - A rehearsal lasts from an accepted `REHEARSE` until `END`, and nothing that's sent during it is
   saved. It starts as a copy of the frame as it stands, in work mode if that was in survey mode.
 

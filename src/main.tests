@@ -230,10 +230,10 @@ test "a frame can be deleted, but not while it's under repair" {
   })
 }
 
-test "a request about another frame leaves the open one alone" {
+test "a DELETE of another frame leaves the open one alone" {
   with_server(() => {
     send_all("ann", ["NEW shed", "NEW hall", "WORK", "NEW gate"])
-    for line in ["OPEN barn", "NEW hall", "DELETE hall"] {
+    for line in ["DELETE barn", "DELETE hall", "DELETE main hall"] {
       expect send("ann", line).starts_with("ERR")
     }
 

@@ -11,3 +11,5 @@ test "a command that's misused shows its form" {
     "{form.cut(' ').0.lower_ascii()} a b except up down north south east west"
   ) fails Refusal.usage(form)
 }
+
+expect not is_new_or_open(each("", "NEWEL post", "NE W", "SHOW new", "DELETE a b"))

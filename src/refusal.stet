@@ -1,4 +1,4 @@
-// Why a request was refused. A refused request changes nothing.
+// Why a request was refused. A refused request changes no frame.
 import ./direction { Direction, opposite, Orientation }
 import ./frame { Mode, Prop }
 import ./names { Name }

@@ -77,11 +77,13 @@ pub fn Session.respond(edit self, request: Request) -> Reply {
     :list_frames => list_frames()
     :new_frame(name) => {
       @check_not_rehearsing()
+      @leave_frame()
       save(state => state.add_frame(name))
       @open(name)
     }
     :open_frame(name) => {
       @check_not_rehearsing()
+      @leave_frame()
       @open(name)
     }
     :delete_frame(name) => {
@@ -108,6 +110,12 @@ pub fn Session.respond(edit self, request: Request) -> Reply {
       save(state => state.carry_out(name, command))
     }
   }
+}
+
+// Any NEW or OPEN does this, so that if it's refused, the lines that were pasted after it can't
+// land in the frame that was open before. A rehearsal keeps its frame.
+pub fn Session.leave_frame(edit self) {
+  if @rehearsal is none { @frame_name = none }
 }
 
 fn Session.open(edit self, name: Name) -> Reply {
