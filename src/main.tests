@@ -75,6 +75,22 @@ test "a line that's cut off by a dropped connection isn't run" {
   })
 }
 
+test "a command that's left without its newline gets ERR cut, whenever the server gives up on it" {
+  (line, is_command) =
+    each(("NEW ga", true), ("QUIT\r", true), (" # NEW ga", false), (" \r", false))
+  is_shutdown = each(false, true)
+  with_server(() => {
+    _ = write_bytes("ann", "FRAMES\n{line}", 1s)
+    if is_shutdown { send_sigterm() } else { wait(6m) }
+    reply = write_bytes("ann", "", 1s)
+    expect if is_command { reply.bytes().starts_with("ERR cut:") } else { reply.bytes().is_empty() }
+    expect reply.is_closed()
+
+    if is_shutdown { start([]) }
+    expect send("bo", "FRAMES") == "OK 0 frames"
+  })
+}
+
 test "a change that can't be saved isn't confirmed or shown" {
   with_server(() => {
     set_disk_fault(:full)
