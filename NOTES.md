@@ -4,7 +4,6 @@
 SPEC.md is silent on these. Each has the answer that the program gives today.
 - **Does a support stand in a piece's way?** Only if a joint says so. A plan can lower a post that's
   `on ground` into the ground, or lift a beam through the strut that's propped on it.
-- **Should a last line with no newline get a reply?** It's dropped with none.
 - **Must a replacement's label be unique?** No. It can be another replacement's or a piece's name,
   so a repair can finish with one timber recorded in two places.
 - **Should `PLAN` and `GUIDE` list the `WORK` or `REASSEMBLE` that they need first?** They don't. In
@@ -31,7 +30,8 @@ SPEC.md is silent on these. Each has the answer that the program gives today.
 - The connection is closed if its first line isn't a command, since the client may be speaking
   another protocol. Later typing mistakes only get `ERR`. It's also closed after a line of over
   4,096 bytes, a change that couldn't be saved, four hours of silence, or five minutes of it in the
-  middle of a line. A line that's cut off before its newline isn't run.
+  middle of a line. A command that's left without its newline by that silence, or by a shutdown,
+  gets `ERR cut` too.
 - A name is one printable word of up to 64 bytes, in any script, and a place has up to 200 bytes.
 - There's room for 1,000 frames. Each can have 2,000 pieces, 10,000 joints and 5,000 replacements,
   and a piece can have 16 supports.

@@ -119,7 +119,8 @@ line. The server sends one as a greeting. A refused command changes no frame. Af
 no reply, check `STATUS` before you send a step again.
 
 Outside a rehearsal, a refused `NEW` or `OPEN` leaves the connection with no frame open, so the rest
-of a pasted survey can't land in the wrong one.
+of a pasted survey can't land in the wrong one. A last line with no newline isn't run, and gets
+`ERR cut` as the connection closes, unless it's blank or a comment.
 
 ## How sure it is
 **Proved,** of the frame's rules in src/frame.stet, which real, rehearsed and planned steps all use:

@@ -21,7 +21,15 @@ pub fn handle_connection(edit connection: listener.Connection) {
   var session = Session(), has_sent_command = false
   loop {
     connection.mark_idle()
-    line = connection.read_line(max_line_bytes)
+    line = connection.read_line(max_line_bytes) catch reason {
+      if reason is :closed | :idle | :draining and is_cut_command(connection.buffered()) {
+        connection.send(reply.error("cut", "the last line had no newline, and wasn't run").encode())
+        connection.mark_idle()
+      }
+
+      fail reason
+    }
+
     if protocol.is_ignored(line) { continue }
 
     request = protocol.parse(line) catch refusal {
@@ -46,6 +54,9 @@ pub fn handle_connection(edit connection: listener.Connection) {
     if request is :quit { return }
   }
 }
+
+// Whole lines are left unread only if the listener has turned away another protocol.
+fn is_cut_command(unread: [u8]) -> Bool { not unread.has('\n') and not protocol.is_ignored(unread) }
 
 pub fn send_goodbye(socket: net.Conn, reason: listener.EndReason) {
   goodbye = match reason {
