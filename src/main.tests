@@ -331,6 +331,27 @@ test "a repair carries on where it was after a power failure" {
   })
 }
 
+test "one new timber can't be fitted in two places, even after a restart" {
+  with_server(() => {
+    send_all("ann", ["NEW gate", "TIMBER left {lie} on ground", "TIMBER right {lie} on ground"])
+    send_all("ann", ["WORK", "REMOVE left up to yard", "REMOVE right up to yard"])
+    send_all("ann", ["REPLACE left with n1 at bench", "REPLACE left with n1 at bench"])
+    for label in ["n1", "left", "ground"] {
+      expect send("ann", "REPLACE right with {label} at bench").starts_with("ERR exists:")
+    }
+
+    send_all("ann", ["KEEP left", "REPLACE right with n1 at bench"])
+    send_all("ann", ["REASSEMBLE", "RETURN right down {lie}"])
+    expect send("ann", "REPLACE left with n1 at bench").starts_with("ERR exists:")
+
+    kill()
+    start([])
+    send_all("bo", ["OPEN gate"])
+    expect send("bo", "REPLACE left with n1 at bench").starts_with("ERR exists:")
+    send_all("bo", ["REPLACE left with left at bench"])
+  })
+}
+
 // ## The records, against a plain ledger
 // The frames here are loose timbers, so nothing blocks a step. src/commands.tests models what does.
 
