@@ -63,6 +63,20 @@ pub type Frame {
     every name, _ in old @out { @out.has(name) }
   }
 
+  // **One place.** No step gives a piece a label that's waiting or was fitted for another, unless
+  // it's that piece's own name.
+  claim every method {
+    every piece: Name {
+      every label: Name {
+        if has_label(self, piece, label)
+            and not has_label(old self, piece, label)
+            and label != piece {
+          every other: Name { other == piece or not has_label(self, other, label) }
+        }
+      }
+    }
+  }
+
   // **A way back.** No step leaves a frame that can't be put back. That's claimed of each step, and
   // not of each value, so that loading a frame doesn't take a search.
   claim every method { not can_be_put_back(old self) or can_be_put_back(self) }
@@ -372,6 +386,12 @@ pub spec fn fits(frame: Frame, name: Name, direction: Direction, orientation: Or
     and frame.survey.pieces.get(name)?.orientation == orientation
     and can_slide(frame, name, opposite(direction))
     and is_supported(frame, name)
+}
+
+// Whether wood of that label is waiting to be fitted as the piece, or ever was fitted.
+spec fn has_label(frame: Frame, piece: Name, label: Name) -> Bool {
+  frame.out.get(piece)?.replacement?.label == label
+    or any repair in frame.repairs { repair.piece == piece and repair.label == label }
 }
 
 // There's an order in which all the pieces that are out can slide back in.

@@ -368,6 +368,7 @@ type Ledger {
   damaged: Text? = none,
   out: List<Entry> = [],
   repairs: List<Text> = [],
+  fitted: List<(Text, Text)> = [],  // Each piece and the label that was fitted as it.
 }
 
 fn Ledger.status(self) -> Text {
@@ -387,6 +388,12 @@ fn Ledger.history(self) -> Text {
   @repairs.size.with_noun("repair", "repairs") + @repairs.map(line => "\n  {line}").join("")
 }
 
+fn Ledger.allows_label(self, piece: Str, label: Str) -> Bool {
+  waiting = @out.filter_map(entry => (copy entry.piece, (try entry.new_wood).0))
+  owners = (waiting + @fitted).filter(it => it.1 == label).map(it => it.0)
+  label != "ground" and (owners + timbers.filter(it => it == label)).all(owner => owner == piece)
+}
+
 // Returns whether the line should be accepted.
 fn Ledger.record(edit self, line: Str, is_rehearsal: Bool) -> Bool {
   words = line.words().list()
@@ -402,13 +409,14 @@ fn Ledger.record(edit self, line: Str, is_rehearsal: Bool) -> Bool {
     (["REMOVE", piece, _], none) if @mode == "work" and is_rehearsal =>
       @out.push(Entry { piece, place: "the rehearsal yard" })
     (["STORE", _, "at", place], some(index)) => @out[index].place = place
-    (["REPLACE", _, "with", label, "at", place], some(index)) =>
+    (["REPLACE", piece, "with", label, "at", place], some(index)) if @allows_label(piece, label) =>
       @out[index].new_wood = (Text(label), Text(place))
     (["KEEP", _], some(index)) => @out[index].new_wood = none
     (["RETURN", piece, ..], some(index)) if @mode == "reassembly" => {
       entry = @out.remove(index)
       if entry.new_wood is some((label, _)) {
         @repairs.push("{label} was fitted as {piece}; the old piece is at {entry.place}")
+        @fitted.push((piece, label))
       }
     }
     else => return false
@@ -417,7 +425,7 @@ fn Ledger.record(edit self, line: Str, is_rehearsal: Bool) -> Bool {
   true
 }
 
-// Places and labels have the turn's number, so that one can't be taken for another.
+// Places have the turn's number, so that one can't be taken for another. Some labels recur.
 fn random_command(edit rng: random.Rng, turn: Int) -> Text {
   piece = timbers[rng.below(timbers.size)]
   match rng.below(16) {
@@ -428,7 +436,10 @@ fn random_command(edit rng: random.Rng, turn: Int) -> Text {
     7 | 8 => "REMOVE {piece} up to rack-{turn}"
     9 => "REMOVE {piece} up"
     10 => "STORE {piece} at loft-{turn}"
-    11 | 12 => "REPLACE {piece} with new-{turn} at bench-{turn}"
+    11 | 12 => {
+      labels = timbers + ["ground", "oak", "oak", "elm", "elm", "new-{turn}"]
+      "REPLACE {piece} with {labels[rng.below(labels.size)]} at bench-{turn}"
+    }
     13 => "KEEP {piece}"
     else => "RETURN {piece} down {lie}"
   }
