@@ -4,8 +4,9 @@
 SPEC.md is silent on these. Each has the answer that the program gives today.
 - **Does a support stand in a piece's way?** Only if a joint says so. A plan can lower a post that's
   `on ground` into the ground, or lift a beam through the strut that's propped on it.
-- **Must a replacement's label be unique?** No. It can be another replacement's or a piece's name,
-  so a repair can finish with one timber recorded in two places.
+- **Which wins, if a label is a piece's own and also another's?** Its own, so `REPLACE` accepts it.
+  That can happen with labels that an older version saved, or if a later piece is given a label as
+  its name, which `TIMBER` and `PEG` don't refuse.
 - **Should `PLAN` and `GUIDE` list the `WORK` or `REASSEMBLE` that they need first?** They don't. In
   the wrong mode their moves are refused, though in a repair their steps with props may be accepted.
 
@@ -21,6 +22,7 @@ SPEC.md is silent on these. Each has the answer that the program gives today.
    frame that's apart can always be put back.
 8. A command changes only what it names, and a refused one changes no frame.
 9. A further joint between two pieces never opens a direction that their recorded joint had closed.
+10. No step gives a piece a label that's waiting or was fitted for another, except its own name.
 
 ## Other rules
 - A command's first word may be in either case. Every other word is matched byte for byte.

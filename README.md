@@ -111,6 +111,8 @@ OK the repair is finished, and the frame is whole
   count as one joint. It's refused if none would be left. To widen a joint, `UNJOINT` it first.
 - A peg locks the pieces that it goes through, and is drawn toward its head.
 - `ground` can be a support or one side of a joint.
+- A replacement's label can't be `ground`, another piece's name, or a label that's waiting or was
+  ever fitted for another piece of the frame. A piece may use its own name and its own labels.
 - **`DELETE` also forgets a frame's repairs,** and so where its old pieces are kept. Copy down
   `REPAIRS` first.
 
@@ -138,6 +140,7 @@ of a pasted survey can't land in the wrong one. A last line with no newline isn'
 - Reassembly finishes exactly when nothing is out and no prop stands. Only a return takes a piece
   off the list of those that are out, and the survey can't change during a repair.
 - A direction that a joint has closed stays closed until `UNJOINT` or `ERASE`.
+- No step gives a piece a label that's waiting or was fitted for another, except its own name.
 
 **Proved,** of each command once it's been read (src/commands.stet and src/session.stet):
 - An accepted command changes just what it names, and a refused one changes no frame. So a recorded
@@ -145,8 +148,8 @@ of a pasted survey can't land in the wrong one. A last line with no newline isn'
   lasts as long as its frame.
 - A real piece comes out only with a place, and the place that's recorded is the one that was given.
 - A frame accepts the steps of a repair exactly when the rules allow them. That every step reaches
-  its frame, which changes to the survey are accepted, and the limit on replacements, are only
-  tested.
+  its frame, which changes to the survey are accepted, and that a replacement with a free label is
+  accepted up to the limit, are only tested.
 - A real command is run on the frame that the connection has open, and `NEW` and `DELETE` on the one
   that they name. Each gets `OK` only after the store has reported it saved.
 - Outside a rehearsal, `NEW` and `OPEN` leave open the frame that they name, or none if they're

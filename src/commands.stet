@@ -1,7 +1,8 @@
 // Carries out the commands that change a frame.
 import ./direction { Direction }
 import ./frame {
-  can_be_put_back, can_come_out, fits, Frame, leaves_a_way_back, Mode, Prop, Removal, Repair,
+  can_be_put_back, can_come_out, fits, Frame, leaves_a_way_back, may_use_label, Mode, Prop, Removal,
+  Repair,
 }
 import ./names { Name, Place }
 import ./protocol { Command }
@@ -75,7 +76,7 @@ pub fn run(edit frame: Frame, command: Command, is_rehearsal: Bool = false) -> R
     :remove(name, way, given_place) => {
       if given_place is none and not is_rehearsal { fail Refusal.place_needed }
       place = given_place else rehearsal_place
-      frame.remove(name, Removal { direction: way, place })
+      frame.remove(name, way, place)
       reply.ok("{name} is out, at {place}")
     }
     :store(name, place) => {
@@ -135,7 +136,11 @@ spec fn is_allowed(frame: Frame, command: Command, is_rehearsal: Bool) -> Bool? 
     :remove(name, way, place) =>
       (place is not none or is_rehearsal) and can_come_out(frame, name, way)
     :store(name, _) | :replace(name, none) => frame.out.has(name)
-    :replace(name, some(_)) => if frame.out.has(name) { none } else { false }
+    :replace(name, some(new)) => if frame.out.has(name) and may_use_label(frame, name, new.label) {
+      none
+    } else {
+      false
+    }
     :prop(prop) => frame.mode is not :survey
       and not frame.props.has(prop)
       and frame.survey.pieces.get(prop.under) is some(piece)

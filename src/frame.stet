@@ -7,7 +7,7 @@ import ./direction { Direction, opposite, Orientation }
 import ./interlock
 import ./names { Name, Place }
 import ./refusal { Obstacle, Refusal }
-import ./survey { Survey }
+import ./survey { ground, Survey }
 
 const max_repairs = 5_000
 
@@ -222,19 +222,19 @@ pub fn Frame.shut_out_by(self, name: Name) -> List<Obstacle> {
 
 // ## Dismantling
 
-pub fn Frame.remove(edit self, name: Name, removal: Removal) {
+pub fn Frame.remove(edit self, name: Name, direction: Direction, place: Place) {
   // **Removal.** A piece comes out exactly when nothing holds it or depends on it.
-  claim succeeds == can_come_out(old self, name, removal.direction)
-  claim if succeeds { @out.get(name) == removal }
+  claim succeeds == can_come_out(old self, name, direction)
+  claim if succeeds { @out.get(name) == Removal { direction, place } }
   claim every other: Name { other == name or @out.get(other) == (old @out).get(other) }
   claim if fails { identical(self, old self) }
 
   @check_mode(:work)
   if @out.has(name) { fail Refusal.already_out(name) }
-  obstacles = @slide_obstacles(name, removal.direction) + @dependent_obstacles(name)
+  obstacles = @slide_obstacles(name, direction) + @dependent_obstacles(name)
   if not obstacles.is_empty() { fail Refusal.blocked(name, obstacles) }
-  @out[name] = removal
-  proof removal_keeps_a_way_back(old self, name, removal.direction, self)
+  @out[name] = Removal { direction, place }
+  proof removal_keeps_a_way_back(old self, name, direction, self)
 }
 
 pub fn Frame.move_in_storage(edit self, name: Name, place: Place) {
@@ -246,14 +246,34 @@ pub fn Frame.move_in_storage(edit self, name: Name, place: Place) {
 // With none, it's the wood that came out that will go back.
 pub fn Frame.set_replacement(edit self, name: Name, replacement: Replacement?) {
   _ = @survey.piece(name)
-  repair_count = @repairs.size
-    + @out.count((other, removal) => other != name and removal.replacement is not none)
-  edit removal = @out.get(name) else fail Refusal.in_place(name)
-  if replacement is not none and repair_count >= max_repairs {
-    fail Refusal.full("replacements in a frame", max_repairs)
+  if not @out.has(name) { fail Refusal.in_place(name) }
+  if replacement is some(new) {
+    @check_label(name, new.label)
+    waiting = @out.count((other, removal) => other != name and removal.replacement is not none)
+    if @repairs.size + waiting >= max_repairs {
+      fail Refusal.full("replacements in a frame", max_repairs)
+    }
   }
 
-  removal.replacement = replacement
+  @out[name].replacement = replacement
+}
+
+// A label has to pick out the wood of one piece. A piece may always use its own name and its own
+// labels, even if an older version let another piece have them too.
+fn Frame.check_label(self, name: Name, label: Name) {
+  claim succeeds == may_use_label(self, name, label)
+
+  if label == ground { fail Refusal.name_in_use(label) }
+  if label == name or @out.get(name)?.replacement?.label == label { return }
+  if @repairs.any(it => it.piece == name and it.label == label) { return }
+  if @survey.pieces.has(label) { fail Refusal.name_in_use(label) }
+  for other, removal in @out {
+    if removal.replacement?.label == label { fail Refusal.label_in_use(label, other) }
+  }
+
+  for repair in @repairs {
+    if repair.label == label { fail Refusal.label_in_use(label, repair.piece) }
+  }
 }
 
 // ## Reassembly
@@ -392,6 +412,14 @@ pub spec fn fits(frame: Frame, name: Name, direction: Direction, orientation: Or
 spec fn has_label(frame: Frame, piece: Name, label: Name) -> Bool {
   frame.out.get(piece)?.replacement?.label == label
     or any repair in frame.repairs { repair.piece == piece and repair.label == label }
+}
+
+pub spec fn may_use_label(frame: Frame, piece: Name, label: Name) -> Bool {
+  label != ground
+    and (label == piece
+      or has_label(frame, piece, label)
+      or (not frame.survey.pieces.has(label)
+        and every other: Name { not has_label(frame, other, label) }))
 }
 
 // There's an order in which all the pieces that are out can slide back in.

@@ -282,6 +282,27 @@ test "only a piece that's out can be replaced, and KEEP takes that back" {
   expect frame == opened_gate()
 }
 
+test "a label that an older version let two pieces share stays valid for those two" {
+  var frame = opened_gate()
+  frame.repairs = [Repair { piece: "strut", label: "beam", old_piece_at: "loft" }]
+  for name in ["beam", "cap"] {
+    frame.out[name].replacement = Replacement { label: "oak", place: "bench" }
+  }
+
+  expect send(edit frame, "REPLACE pin with oak at bench")
+    == "ERR exists: oak is on record as a replacement for cap"
+  send_all(edit frame, [
+    "REPLACE cap with oak at trestles",
+    "RETURN beam down head east mark up",
+    "RETURN cap down head east mark up",
+    "WORK",
+    "REMOVE cap up to yard",
+    "REMOVE beam up to shop",
+    "REPLACE beam with oak at bench",
+    "REPLACE beam with beam at bench",
+  ])
+}
+
 test "there's room for 5,000 replacements, counting those that aren't fitted yet" {
   var frame = opened_gate()
   frame.repairs = List.filled(4_999, Repair { piece: "cap", label: "new", old_piece_at: "loft" })

@@ -428,7 +428,7 @@ fn Ledger.record(edit self, line: Str, is_rehearsal: Bool) -> Bool {
 // Places have the turn's number, so that one can't be taken for another. Some labels recur.
 fn random_command(edit rng: random.Rng, turn: Int) -> Text {
   piece = timbers[rng.below(timbers.size)]
-  match rng.below(16) {
+  match rng.below(18) {
     0 | 1 => "WORK"
     2 | 3 => "REASSEMBLE"
     4 | 5 => "FINISH"
@@ -436,11 +436,11 @@ fn random_command(edit rng: random.Rng, turn: Int) -> Text {
     7 | 8 => "REMOVE {piece} up to rack-{turn}"
     9 => "REMOVE {piece} up"
     10 => "STORE {piece} at loft-{turn}"
-    11 | 12 => {
+    11..=14 => {
       labels = timbers + ["ground", "oak", "oak", "elm", "elm", "new-{turn}"]
       "REPLACE {piece} with {labels[rng.below(labels.size)]} at bench-{turn}"
     }
-    13 => "KEEP {piece}"
+    15 => "KEEP {piece}"
     else => "RETURN {piece} down {lie}"
   }
 }

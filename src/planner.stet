@@ -2,7 +2,7 @@
 // a mistake here can't reach a carpenter as advice.
 import ./blocking { is_dismantling }
 import ./direction { Direction, opposite, Orientation }
-import ./frame { Frame, leaves_a_way_back, order_leaves_a_way_back, Prop, Removal }
+import ./frame { Frame, leaves_a_way_back, order_leaves_a_way_back, Prop }
 import ./interlock { Id, Interlock, open_is_free, Sweep }
 import ./names { Name }
 import ./refusal { Refusal }
@@ -200,7 +200,7 @@ fn apply(edit frame: Frame, step: Step) {
   match step {
     :prop(prop) => frame.set_prop(prop)
     :unprop(prop) => frame.strike_prop(prop)
-    :remove(name, direction) => frame.remove(name, Removal { direction, place: "planned" })
+    :remove(name, direction) => frame.remove(name, direction, "planned")
     :put_back(name, direction, orientation) => frame.put_back_in_turn(name, direction, orientation)
     :finish => frame.finish()
   }

@@ -17,6 +17,7 @@ pub type Refusal =
   | no_such_joint(Name, Name)
   | no_such_prop(under: Name, instead_of: Name)
   | name_in_use(Name)
+  | label_in_use(label: Name, piece: Name)
   | no_common_way(first: Name, second: Name, recorded: List<Direction>)
   | needed_by(Name)
   | full(things: Text, limit: Int)

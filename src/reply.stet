@@ -37,6 +37,8 @@ pub fn refused(refusal: Refusal) -> Reply {
     :needed_by(name) => error("needed", "{name} depends on it; AMEND or ERASE that first")
     :no_such_prop(under, support) => error("missing", "{under} has no prop for {support}")
     :name_in_use(name) => error("exists", "the name {name} is in use")
+    :label_in_use(label, piece) =>
+      error("exists", "{label} is on record as a replacement for {piece}")
     :no_common_way(a, b, recorded) => error(
       "exists",
       "{a} slides free of {b} only going {direction.either(recorded)}; UNJOINT {a} {b} to start again",
