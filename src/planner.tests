@@ -20,6 +20,18 @@ test "a plan lists the removals and props, and carries on from the work so far" 
   expect send(edit frame, "PLAN") == "ERR out: beam is already out"
 }
 
+test "a plan or a guide begins by changing the mode, if it has to" {
+  var frame = gate_after(["DAMAGED strut"])
+  summary = "OK remove 1 timber and 0 pegs, and set 0 props"
+  expect send(edit frame, "PLAN") == "{summary}\n  WORK\n  REMOVE strut up"
+  send_all(edit frame, ["WORK"])
+  expect send(edit frame, "PLAN") == "{summary}\n  REMOVE strut up"
+  expect send(edit frame, "GUIDE") == "OK return 0 pieces\n  REASSEMBLE\n  FINISH"
+  send_all(edit frame, ["REASSEMBLE"])
+  expect send(edit frame, "PLAN") == "{summary}\n  WORK\n  REMOVE strut up"
+  expect send(edit frame, "GUIDE") == "OK return 0 pieces\n  FINISH"
+}
+
 test "a plan lifts a piece if it can, and lowers it only if no other way is open" {
   sideways = each("north", "south", "east", "west")
   for (open, chosen) in [
