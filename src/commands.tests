@@ -166,7 +166,7 @@ fn try_step(edit frame: Frame, edit model: Model, edit rng: random.Rng) {
     else => ("WORK", "UNPROP {prop}", after.props.swap_remove(bearing))
   }
 
-  send_all(edit frame, [mode])
+  send_all(edit frame, ["WORK", mode])
   is_allowed = is_possible and after.stands() and after.can_be_rebuilt()
   expect send(edit frame, line).starts_with("OK") == is_allowed
   if not is_allowed { return }
@@ -196,12 +196,10 @@ fn steps_in(answer: Str) -> List<Text> {
   answer.lines()[1..].map(line => Text(line.trim())).filter(line => not line.starts_with("#"))
 }
 
-// Returns whether there was a plan.
+// Follows the plan from whatever mode the frame is in. Returns whether there was one.
 fn check_plan(take frame: Frame, model: Model, target: Int) -> Bool {
-  send_all(edit frame, ["REASSEMBLE", "DAMAGED {label(target)}"])
+  send_all(edit frame, ["DAMAGED {label(target)}"])
   answer = send(edit frame, "PLAN")
-  send_all(edit frame, ["WORK"])
-  expect send(edit frame, "PLAN") == answer
   everything = List.filled_by(piece_count, piece => piece)
   if not model.can_reach(model.out, everything, out => out.has(target)) {
     expect answer.starts_with("ERR locked")
@@ -210,6 +208,12 @@ fn check_plan(take frame: Frame, model: Model, target: Int) -> Bool {
 
   expect answer.starts_with("OK")
   steps = steps_in(answer)
+  expect (steps[0] == "WORK") == (frame.mode is not :work)
+
+  var working = copy frame
+  send_all(edit working, ["WORK"])
+  expect send(edit working, "PLAN") == answer.replace("\n  WORK", "")
+
   var after = copy model
   for step in steps {
     ["REMOVE", name, way] = step.words().list() else {
@@ -240,9 +244,11 @@ fn check_plan(take frame: Frame, model: Model, target: Int) -> Bool {
 }
 
 fn check_guide(take frame: Frame, model: Model) {
-  send_all(edit frame, ["REASSEMBLE"])
+  steps = steps_in(send(edit frame, "GUIDE"))
+  expect (steps[0] == "REASSEMBLE") == (frame.mode is not :reassembly)
+
   var undone = List<(Int, Int)>()  // The dismantling that the guide is the reverse of.
-  for step in steps_in(send(edit frame, "GUIDE")) {
+  for step in steps {
     send_all(edit frame, [step])
     if step.words().list() is ["RETURN", name, way, ..] {
       undone.insert(0, (piece_named(name), way_named(way) ^ 1))
@@ -264,7 +270,6 @@ test "steps, explanations, plans and guides agree with the model" {
   for seed in 0..300 {
     var rng = random.new(u64(seed))
     var (frame, model) = random_frame(edit rng)
-    send_all(edit frame, ["WORK"])
     for _ in 0..5 {
       target = rng.below(piece_count)
       if not model.out.has(target) {
