@@ -7,8 +7,6 @@ SPEC.md is silent on these. Each has the answer that the program gives today.
 - **Which wins, if a label is a piece's own and also another's?** Its own, so `REPLACE` accepts it.
   That can happen with labels that an older version saved, or if a later piece is given a label as
   its name, which `TIMBER` and `PEG` don't refuse.
-- **Should `PLAN` and `GUIDE` list the `WORK` or `REASSEMBLE` that they need first?** They don't. In
-  the wrong mode their moves are refused, though in a repair their steps with props may be accepted.
 
 ## Rules that must always hold
 1. A piece comes out only in a direction that all its remaining joints allow, and never while a peg
@@ -18,8 +16,8 @@ SPEC.md is silent on these. Each has the answer that the program gives today.
 4. A piece goes back only the way round that it was surveyed.
 5. A piece that's out always has a recorded place, and a confirmed step is never lost.
 6. A rehearsal never changes the real frame.
-7. Every step of a plan is accepted in work mode, and every step of a guide in reassembly mode. A
-   frame that's apart can always be put back.
+7. Every step of a plan or a guide is accepted, from its first line. A frame that's apart can always
+   be put back.
 8. A command changes only what it names, and a refused one changes no frame.
 9. A further joint between two pieces never opens a direction that their recorded joint had closed.
 10. No step gives a piece a label that's waiting or was fitted for another, except its own name.

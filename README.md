@@ -33,6 +33,7 @@ First survey the frame, and name the damaged piece.
 > DAMAGED tie
 > PLAN
 OK remove 2 timbers and 1 peg, and set 1 prop
+  WORK
   REMOVE end-cap up
   REMOVE pin south
   PROP strut for tie
@@ -60,9 +61,9 @@ Do the work, saying where each piece goes.
 ```
 Put it back.
 ```text
-> REASSEMBLE
 > GUIDE
 OK return 3 pieces
+  REASSEMBLE
   # fetch tie-2027 from bench 2
   RETURN tie west head east mark up
   UNPROP strut for tie
@@ -71,6 +72,7 @@ OK return 3 pieces
   # fetch end-cap from rack 1
   RETURN end-cap down head up mark east
   FINISH
+> REASSEMBLE
 > RETURN end-cap down head up mark east
 ERR blocked: end-cap can't move
   tie couldn't get back in after it
@@ -109,6 +111,7 @@ OK the repair is finished, and the frame is whole
   itself block a direction.
 - A further `JOINT` between two things leaves just the directions that both allow, and they still
   count as one joint. It's refused if none would be left. To widen a joint, `UNJOINT` it first.
+- `PLAN` begins with `WORK`, and `GUIDE` with `REASSEMBLE`, unless the frame is in that mode already.
 - A peg locks the pieces that it goes through, and is drawn toward its head.
 - `ground` can be a support or one side of a joint.
 - A replacement's label can't be `ground`, another piece's name, or a label that's waiting or was

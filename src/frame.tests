@@ -343,7 +343,7 @@ test "whatever is said to go back is the wood that the guide fetches" (choices: 
     }
 
     guide = send(edit frame, "GUIDE")
-    ["#", "fetch", label, "from", place] = guide.lines()[1].words().list() else panic("{guide}")
+    ["#", "fetch", label, "from", place] = guide.lines()[2].words().list() else panic("{guide}")
 
     // Every piece of wood that has been fitted is called the sill, so that name isn't enough.
     expect answer.starts_with("OK") and answer.contains(if label == "sill" { place } else { label })

@@ -234,6 +234,16 @@ test "a rehearsal that's begun during reassembly is of the frame as it stands" {
   })
 }
 
+test "a rehearsal's plan and guide go by its own copy's mode" {
+  with_server(() => {
+    send_all("ann", ["NEW gate", "TIMBER post {lie} on ground", "DAMAGED post", "REHEARSE"])
+    expect send("ann", "PLAN").ends_with("0 props\n  REMOVE post up")
+    send_all("ann", ["REASSEMBLE"])
+    expect send("ann", "GUIDE").ends_with("0 pieces\n  FINISH")
+    expect send("ann", "PLAN").ends_with("0 props\n  WORK\n  REMOVE post up")
+  })
+}
+
 test "a frame can be deleted, but not while it's under repair" {
   with_server(() => {
     send_all("ann", ["NEW gate", "WORK"])

@@ -8,6 +8,8 @@ import ./names { Name }
 import ./refusal { Refusal }
 
 pub type Step =
+  | work
+  | reassemble
   | prop(Prop)
   | unprop(Prop)
   | remove(name: Name, direction: Direction)
@@ -27,7 +29,7 @@ pub fn dismantling(frame: Frame) -> List<Step> {
     else fail Refusal.locked_in(damaged, interlock.lasting_blockers(target))
 
   var trial = Trial { frame }
-  trial.frame.begin_work()
+  if frame.mode is not :work { trial.add(:work) }
   for (name, direction) in removal_order(frame, interlock, needed.list()) {
     for obstacle in trial.frame.dependent_obstacles(name) {
       if obstacle is :carries(timber) { trial.add(:prop(Prop { under: timber, instead_of: name })) }
@@ -43,8 +45,9 @@ pub fn dismantling(frame: Frame) -> List<Step> {
 pub fn reassembly(frame: Frame) -> List<Step> {
   claim if frame.mode is :survey { fails } else { succeeds and result.last() == :finish }
 
+  if frame.mode is :survey { fail Refusal.wrong_mode(frame.mode, :work) }
   var trial = Trial { frame }
-  trial.frame.begin_reassembly()
+  if frame.mode is not :reassembly { trial.add(:reassemble) }
   for prop in frame.props {
     invariant trial.has_same_pieces_out(frame)
 
@@ -179,7 +182,7 @@ type Trial { frame: Frame, steps: List<Step> = [] }
 
 fn Trial.add(edit self, take step: Step) {
   proved require if step is :put_back(name, _, _) { leaves_a_way_back(@frame, name) }
-  claim if old step is :prop(_) | :unprop(_) { @has_same_pieces_out(old @frame) }
+  claim if old step is :reassemble | :prop(_) | :unprop(_) { @has_same_pieces_out(old @frame) }
   claim if old step is :put_back(name, _, _) {
     identical(@frame.survey, old @frame.survey) and every other: Name {
       @frame.out.has(other) == (other != name and (old @frame).out.has(other))
@@ -198,6 +201,8 @@ fn apply(edit frame: Frame, step: Step) {
   proved require if step is :put_back(name, _, _) { leaves_a_way_back(frame, name) }
 
   match step {
+    :work => frame.begin_work()
+    :reassemble => frame.begin_reassembly()
     :prop(prop) => frame.set_prop(prop)
     :unprop(prop) => frame.strike_prop(prop)
     :remove(name, direction) => frame.remove(name, direction, "planned")
@@ -209,6 +214,8 @@ fn apply(edit frame: Frame, step: Step) {
 // The command that takes the step. A real REMOVE also has to say where the piece goes.
 pub fn Step.command(self) -> Text {
   match self {
+    :work => "WORK"
+    :reassemble => "REASSEMBLE"
     :prop(prop) => "PROP {prop.under} for {prop.instead_of}"
     :unprop(prop) => "UNPROP {prop.under} for {prop.instead_of}"
     :remove(name, direction) => "REMOVE {name} {direction.name}"

@@ -7,6 +7,7 @@ test "a plan lists the removals and props, and carries on from the work so far" 
   expect send(edit frame, "DAMAGED beam") == "OK beam is the damaged piece"
   expect send(edit frame, "PLAN") == """
     OK remove 2 timbers and 1 peg, and set 1 prop
+      WORK
       REMOVE cap up
       REMOVE pin south
       PROP strut for beam
@@ -77,8 +78,9 @@ test "a stack that has to come out goes from the top down, and needs no prop" {
       "DAMAGED beam",
     ],
   )
-  expect send(edit frame, "PLAN")
-    .ends_with("0 props\n  REMOVE top up\n  REMOVE middle up\n  REMOVE low up\n  REMOVE beam up")
+  expect send(edit frame, "PLAN").ends_with(
+    "0 props\n  WORK\n  REMOVE top up\n  REMOVE middle up\n  REMOVE low up\n  REMOVE beam up"
+  )
 }
 
 test "of two timbers that rest on each other, the one whose load is propped already goes first" {
@@ -163,6 +165,7 @@ test "the guide retraces each piece's path, and strikes props that were never ne
   var frame = gate_after(["WORK", "PROP cap for east", "REMOVE strut west to yard"])
   expect send(edit frame, "GUIDE") == """
     OK return 1 piece
+      REASSEMBLE
       UNPROP cap for east
       # fetch strut from yard
       RETURN strut east head up mark south
@@ -186,6 +189,7 @@ test "the guide sets a prop again if it was struck and is needed on the way back
   )
   expect send(edit frame, "GUIDE") == """
     OK return 2 pieces
+      REASSEMBLE
       PROP rail for post
       # fetch rail from yard
       RETURN rail down head east mark up
@@ -211,6 +215,7 @@ test "the guide retraces the dismantling after an idle prop has been struck" {
   )
   expect send(edit frame, "GUIDE") == """
     OK return 2 pieces
+      REASSEMBLE
       PROP rail for post
       # fetch rail from yard
       RETURN rail south head east mark up

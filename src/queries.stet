@@ -67,9 +67,10 @@ fn show(frame: Frame, name: Name) -> Reply {
 fn plan(frame: Frame) -> Reply {
   steps = planner.dismantling(frame)
   prop_count = steps.count(step => step is :prop(_))
+  removal_count = steps.count(step => step is :remove(_, _))
   peg_count =
     steps.count(step => step is :remove(name, _) and frame.survey.pieces[name].kind is :peg)
-  timbers = (steps.size - prop_count - peg_count).with_noun("timber", "timbers")
+  timbers = (removal_count - peg_count).with_noun("timber", "timbers")
   pegs = peg_count.with_noun("peg", "pegs")
   props = prop_count.with_noun("prop", "props")
   reply.ok("remove {timbers} and {pegs}, and set {props}", steps.map(step => step.command()))

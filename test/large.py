@@ -81,13 +81,14 @@ def dismantle():
     carpenter.ask("NEW pagoda")
     timed("survey", lambda: carpenter.send_all(survey_of_a_stack()))
     carpenter.ask(f"DAMAGED {name(0)}")
-    plan = timed("plan", lambda: carpenter.ask("PLAN"))[1:]
+    _, first_step, *plan = timed("plan", lambda: carpenter.ask("PLAN"))
+    assert first_step == "WORK"
     assert plan == [f"REMOVE {name(number)} up" for number in reversed(range(PIECES))]
 
     carpenter.ask("REHEARSE")
     timed("rehearsed removals", lambda: carpenter.send_all(plan))
     guide = carpenter.ask("GUIDE")[1:]
-    timed("rehearsed returns", lambda: carpenter.send_all(["REASSEMBLE"] + guide))
+    timed("rehearsed returns", lambda: carpenter.send_all(guide))
     for onlooker in onlookers:
         assert onlooker.ask("OPEN pagoda") == ["OK pagoda is open, in survey mode"]
 
