@@ -1,6 +1,7 @@
 // Compares the console with a slow model on small random frames. The model is written from the
 // rules in NOTES.md, talks only in lines of text, and searches by trying every order.
 import random
+import ./frame { Prop, Removal }
 import ./helpers { send, send_all }
 
 const piece_count = 6
@@ -14,6 +15,7 @@ fn label(piece: Int) -> Text {
 }
 
 fn piece_named(name: Str) -> Int {
+  if name == "ground" { return earth }
   name.trim_prefix("p").to_int() else panic("{name} is a piece")
 }
 
@@ -144,35 +146,57 @@ fn Model.allows_in_some_order(self, out: Set<Int>, paths: [(Int, Int)]) -> Bool 
   })
 }
 
-// Takes a random step in both, which have to agree on whether it's allowed.
-fn try_step(edit frame: Frame, edit model: Model, edit rng: random.Rng) {
+fn Model.random_step(self, edit rng: random.Rng) -> Text {
   (piece, way) = (rng.below(piece_count), rng.below(6))
-  bearing = model.bearings.key_at(rng.below(model.bearings.size))
+  bearing = @bearings.key_at(rng.below(@bearings.size))
   prop = "{label(bearing.0)} for {label(bearing.1)}"
-  var after = copy model
-  (mode, line, is_possible) = match rng.below(10) {
-    0..=4 => (
-      "WORK",
-      "REMOVE {label(piece)} {ways[way]} to yard",
-      after.out.add(piece) and model.slides(model.out, piece, way),
-    )
-    5 | 6 => (
-      "REASSEMBLE",
-      "RETURN {label(piece)} {ways[way ^ 1]} {model.orientations[piece]}",
-      after.out.swap_remove(piece) and model.slides(model.out, piece, way),
-    )
-    7 | 8 =>
-      ("WORK", "PROP {prop}", after.props.add(bearing) and not model.peg_heads.has(bearing.0))
-    else => ("WORK", "UNPROP {prop}", after.props.swap_remove(bearing))
+  match rng.below(10) {
+    0..=4 => "REMOVE {label(piece)} {ways[way]} to yard"
+    5 | 6 => "RETURN {label(piece)} {ways[way ^ 1]} {@orientations[piece]}"
+    7 | 8 => "PROP {prop}"
+    else => "UNPROP {prop}"
+  }
+}
+
+// Returns none if the step isn't allowed.
+fn Model.after(self, step: Str) -> Model? {
+  [verb, name, word, ..] = step.words().list() else panic("{step} is a step")
+  piece = piece_named(name)
+  var after = copy self
+  is_possible = match verb {
+    "REMOVE" => {
+      after.paths.push((piece, way_named(word)))
+      after.out.add(piece) and @slides(@out, piece, way_named(word))
+    }
+    "RETURN" => {
+      after.paths.retain(it => it.0 != piece)
+      after.out.swap_remove(piece) and @slides(@out, piece, way_named(word) ^ 1)
+    }
+    "PROP" => after.props.add(prop_in(step)) and not @peg_heads.has(piece)
+    else => after.props.swap_remove(prop_in(step))
   }
 
-  send_all(edit frame, ["WORK", mode])
-  is_allowed = is_possible and after.stands() and after.can_be_rebuilt()
-  expect send(edit frame, line).starts_with("OK") == is_allowed
-  if not is_allowed { return }
-  if after.out.size > model.out.size { after.paths.push((piece, way)) }
-  after.paths.retain(it => after.out.has(it.0))
-  model = after
+  if is_possible and after.stands() and after.can_be_rebuilt() { after } else { none }
+}
+
+fn prop_in(step: Str) -> (Int, Int) {
+  words = step.words().list()
+  (piece_named(words[1]), piece_named(words[3]))
+}
+
+// Sends the step in the mode that it needs.
+fn is_accepted(edit frame: Frame, step: Str) -> Bool {
+  send_all(edit frame, ["WORK"])
+  if step.starts_with("RETURN") { send_all(edit frame, ["REASSEMBLE"]) }
+  send(edit frame, step).starts_with("OK")
+}
+
+// Takes a random step in both, which have to agree on whether it's allowed.
+fn try_step(edit frame: Frame, edit model: Model, edit rng: random.Rng) {
+  step = model.random_step(edit rng)
+  after = model.after(step)
+  expect is_accepted(edit frame, step) == (after is not none)
+  if after is some(next) { model = next }
 }
 
 // WHY has to name just the ways that a piece can really go, out or back in.
@@ -285,4 +309,32 @@ test "steps, explanations, plans and guides agree with the model" {
 
   // The random frames have to be neither all loose nor all locked.
   expect plan_count > 300 and locked_count > 100 and removal_count > 1_000
+}
+
+// ## Repairs that an older version left under way
+
+// A frame in the middle of a repair that only the model has taken the steps of.
+fn older_repair(edit rng: random.Rng) -> (Frame, Model) {
+  var (whole, model) = random_frame(edit rng)
+  for _ in 0..150 {
+    if model.after(model.random_step(edit rng)) is some(next) { model = next }
+  }
+
+  var out = Map<Name, Removal>()
+  for (piece, way) in model.paths {
+    out[label(piece)] = Removal { direction: Direction.all[way], place: "yard" }
+  }
+
+  props = Set.of(model.props.map(it => Prop { under: label(it.0), instead_of: label(it.1) }))
+  frame = Frame.restore(whole.survey, :work, none, out, props, []) else panic("it stands")
+  (frame, model)
+}
+
+test "a repair that an older version left under way can be finished" {
+  set_time_limit(120s)
+  for seed in 0..300 {
+    var rng = random.new(u64(seed))
+    (frame, model) = older_repair(edit rng)
+    check_guide(frame, model)
+  }
 }
