@@ -1,4 +1,4 @@
-import ./helpers { gate, gate_after, loose_timbers, opened_gate, send, send_all }
+import ./helpers { gate, gate_after, loose_timbers, opened_gate, pair_after, send, send_all }
 
 test "a plan lists the removals and props, and carries on from the work so far" {
   var frame = gate()
@@ -43,6 +43,49 @@ test "a plan lifts a piece if it can, and lowers it only if no other way is open
     var frame = loose_timbers(["sill"], ["JOINT sill ground {open}", "DAMAGED sill"])
     expect send(edit frame, "PLAN").ends_with("\n  REMOVE sill {chosen}")
   }
+}
+
+test "a plan lowers a post into the ground only if a joint allows that" {
+  var frame = pair_after(["JOINT beam post up", "DAMAGED post"])
+  expect send(edit frame, "PLAN") == """
+    OK remove 2 timbers and 0 pegs, and set 0 props
+      WORK
+      REMOVE beam up
+      REMOVE post up
+    """
+
+  send_all(edit frame, ["JOINT post ground down"])
+  expect send(edit frame, "PLAN")
+    .ends_with("1 prop\n  WORK\n  PROP beam for post\n  REMOVE post down")
+}
+
+test "a beam goes neither through the strut that's propped on it, nor through its post" {
+  var frame = pair_after(["TIMBER strut head up mark south on beam", "DAMAGED beam"])
+  expect send(edit frame, "PLAN")
+    .ends_with("1 prop\n  WORK\n  PROP strut for beam\n  REMOVE beam north")
+  expect not send(edit frame, "SHOW beam").contains("JOINT")
+
+  send_all(edit frame, ["WORK", "PROP strut for beam"])
+  expect send(edit frame, "REMOVE beam up to yard")
+    == "ERR blocked: beam can't move\n  it would pass through strut, which rests on it"
+  expect send(edit frame, "REMOVE beam down to yard")
+    == "ERR blocked: beam can't move\n  it would pass through post, which it rests on"
+  expect send(edit frame, "PLAN").ends_with("0 props\n  REMOVE beam north")
+
+  send_all(edit frame, ["REMOVE beam north to yard"])
+  guide = """
+    OK return 1 piece
+      REASSEMBLE
+      # fetch beam from yard
+      RETURN beam south head east mark up
+      UNPROP strut for beam
+      FINISH
+    """
+  expect send(edit frame, "GUIDE") == guide
+  send_all(edit frame, ["REASSEMBLE"])
+  expect send(edit frame, "GUIDE") == guide.replace("  REASSEMBLE\n", "")
+  expect send(edit frame, "RETURN beam down head east mark up")
+    == "ERR blocked: beam can't move\n  it would pass through strut, which rests on it"
 }
 
 test "a prop that's already set isn't proposed again" {

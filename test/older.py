@@ -42,5 +42,9 @@ try:
     assert guide[-1] == "FINISH", guide
     for step in guide:
         ask(step)
+
+    ask("DAMAGED post")
+    plan = ask("PLAN")
+    assert plan == ["WORK", "REMOVE beam up", "REMOVE post up"], plan
 finally:
     server.kill()
