@@ -2,7 +2,7 @@
 // for claims, and none of it runs.
 import ./direction { Direction, opposite }
 import ./names { Name }
-import ./survey { Joint, Piece, Survey }
+import ./survey { is_between, Joint, Piece, Survey }
 
 // `piece` can't go in `direction` while `blocker` is in place.
 pub data Block { piece: Name, direction: Direction, blocker: Name }
@@ -30,6 +30,20 @@ pub spec fn peg_makes(blocker: Piece, block: Block) -> Bool {
   blocker.kind is :peg
     and (blocker.supports.has(block.piece)
       or (block.piece == block.blocker and block.direction != blocker.orientation.head))
+}
+
+// Whether the piece would go down through what it rests on, or up through what it carries.
+pub spec fn resting_makes(survey: Survey, block: Block) -> Bool {
+  (block.direction is :down and rests_loose(survey, block.piece, block.blocker))
+    or (block.direction is :up and rests_loose(survey, block.blocker, block.piece))
+}
+
+// A joint between the two takes the place of this altogether.
+pub spec fn rests_loose(survey: Survey, timber: Name, support: Name) -> Bool {
+  survey.pieces.get(timber) is some(piece)
+    and piece.kind is :timber
+    and piece.supports.has(support)
+    and not any joint in survey.joints { is_between(joint, timber, support) }
 }
 
 // Whether the piece can slide out in this direction, once just the pieces in `gone` are out.

@@ -25,8 +25,10 @@ fn way_named(name: Str) -> Int {
 
 type Model {
   peg_heads: Map<Int, Int> = Map(),
-  bearings: Set<(Int, Int)> = Set(),        // A piece and one of its supports.
+  bearings: Set<(Int, Int)> = Set(),  // A piece and one of its supports.
   forbidden: Set<(Int, Int, Int)> = Set(),  // A piece, a way, and what stops it going that way.
+  jointed: Set<(Int, Int)> = Set(),  // Each pair that has a JOINT, both ways round.
+  excused: Set<Int> = Set(),  // The pieces that may go through what they rest on or carry.
   orientations: List<Text> = [],
   out: Set<Int> = Set(),
   props: Set<(Int, Int)> = Set(),
@@ -83,6 +85,7 @@ fn add_joint(edit frame: Frame, edit model: Model, piece: Int, other: Int, way_b
 
   going = open.map(way => ways[way]).join(" or ")
   expect answer == "OK {label(piece)} slides free of {label(other)} going {going}"
+  model.jointed.extend([(piece, other), (other, piece)])
   for way in 0..6 {
     if named.has(way) { continue }
     model.forbidden.add((piece, way, other))
@@ -90,7 +93,18 @@ fn add_joint(edit frame: Frame, edit model: Model, piece: Int, other: Int, way_b
   }
 }
 
+// Whether the piece would go through what it rests on or carries.
+fn Model.collides(self, out: Set<Int>, piece: Int, way: Int) -> Bool {
+  @bearings.any(((upper, lower)) => {
+    not @peg_heads.has(upper)
+      and not @jointed.has((upper, lower))
+      and ((piece == upper and ways[way] == "down" and not out.has(lower))
+        or (piece == lower and ways[way] == "up" and not out.has(upper)))
+  })
+}
+
 fn Model.slides(self, out: Set<Int>, piece: Int, way: Int) -> Bool {
+  if not @excused.has(piece) and @collides(out, piece, way) { return false }
   if @peg_heads.get(piece) is some(head) and way != head { return false }
   for other in 0..=earth {
     if out.has(other) { continue }
@@ -313,9 +327,10 @@ test "steps, explanations, plans and guides agree with the model" {
 
 // ## Repairs that an older version left under way
 
-// A frame in the middle of a repair that only the model has taken the steps of.
+// That version let any piece go through what it rests on or carries.
 fn older_repair(edit rng: random.Rng) -> (Frame, Model) {
   var (whole, model) = random_frame(edit rng)
+  model.excused = Set.of(List.filled_by(piece_count, piece => piece))
   for _ in 0..150 {
     if model.after(model.random_step(edit rng)) is some(next) { model = next }
   }

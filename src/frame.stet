@@ -2,7 +2,7 @@
 // goes through the checks here, whether it's real, rehearsed or planned.
 part proofs/frame
 
-import ./blocking { Block, can_come_apart, has_block, is_free, is_order_for, Order }
+import ./blocking { Block, can_come_apart, has_block, is_free, is_order_for, Order, resting_makes }
 import ./direction { Direction, opposite, Orientation }
 import ./interlock
 import ./names { Name, Place }
@@ -61,6 +61,13 @@ pub type Frame {
   }
   claim every method except [put_back, put_back_in_turn] {
     every name, _ in old @out { @out.has(name) }
+  }
+
+  // **Resting.** No piece comes out through what it rests on or carries.
+  claim every method {
+    every name, removal in @out {
+      (old @out).has(name) or is_clear(old self, name, removal.direction)
+    }
   }
 
   // **One place.** No step gives a piece a label that's waiting or was fitted for another, unless
@@ -368,6 +375,14 @@ spec fn joints_allow(frame: Frame, name: Name, direction: Direction) -> Bool {
       and (joint.second != name
         or frame.out.has(joint.first)
         or joint.slides.has(opposite(direction)))
+  }
+}
+
+// Nothing that the piece rests on or carries is still there, and in the way.
+spec fn is_clear(frame: Frame, name: Name, direction: Direction) -> Bool {
+  every blocker: Name {
+    frame.out.has(blocker)
+      or not resting_makes(frame.survey, Block { piece: name, direction, blocker })
   }
 }
 
