@@ -1,9 +1,11 @@
 # Notes
 
 ## Open questions
-SPEC.md is silent on these. Each has the answer that the program gives today.
-- **Does a support stand in a piece's way?** Only if a joint says so. A plan can lower a post that's
-  `on ground` into the ground, or lift a beam through the strut that's propped on it.
+SPEC.md and the tickets are silent on these. Each has the answer that the program gives today.
+- **When does an older repair "need" a closed way?** When its pieces can't all go back without one,
+  and without taking more apart. The rule for that is the last one below.
+- **Does a peg stand in the way of a timber that hangs on it?** Yes, like any support, even if it
+  also goes through that timber. So if its head is up, it can't be drawn until a `JOINT` allows that.
 - **Which wins, if a label is a piece's own and also another's?** Its own, so `REPLACE` accepts it.
   That can happen with labels that an older version saved, or if a later piece is given a label as
   its name, which `TIMBER` and `PEG` don't refuse.
@@ -17,10 +19,12 @@ SPEC.md is silent on these. Each has the answer that the program gives today.
 5. A piece that's out always has a recorded place, and a confirmed step is never lost.
 6. A rehearsal never changes the real frame.
 7. Every step of a plan or a guide is accepted, from its first line. A frame that's apart can always
-   be put back.
+   be put back, whichever version saved it.
 8. A command changes only what it names, and a refused one changes no frame.
 9. A further joint between two pieces never opens a direction that their recorded joint had closed.
 10. No step gives a piece a label that's waiting or was fitted for another, except its own name.
+11. No new step drives a timber through what it rests on or carries, unless a recorded joint allows
+    it or an older repair needs it to finish.
 
 ## Other rules
 - A command's first word may be in either case. Every other word is matched byte for byte.
@@ -66,3 +70,7 @@ SPEC.md is silent on these. Each has the answer that the program gives today.
   changed, and the name means the new wood, even if that comes out again.
 - A fitting can't be undone. The new wood can come out again, but `REPAIRS` still lists it as
   fitted, and the old piece can return only as another replacement.
+- In a repair that an older version left under way, a piece may go back through what it rests on or
+  carries only if it has no clear way in. It then retraces its path, unless a joint has closed that.
+  The pieces that will have to are chosen so that none could be spared, and a return is refused if
+  it would add another.

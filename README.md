@@ -107,8 +107,13 @@ OK the repair is finished, and the frame is whole
   one is the way that the piece travels.
 - `head` is where one chosen end of a piece points, and `mark` is where its marked side faces.
 - `JOINT a b up` says that a slides free of b only going up, and so b of a only going down. Use one
-  for anything that's in a piece's way, even the ground, since resting on something doesn't by
-  itself block a direction.
+  for anything that's in a piece's way.
+- A timber and its support act as if they had `JOINT timber support except down`, so the timber
+  can't go down nor the support up while the other is in place, even with a prop. A recorded `JOINT`
+  between them takes the place of that, as `JOINT post ground down` does for a post over a pit. It
+  doesn't apply to what a peg goes through.
+- If an older version let a piece out by a way that's now closed, it goes back by an open one. It
+  may use a closed one only if it has no other.
 - A further `JOINT` between two things leaves just the directions that both allow, and they still
   count as one joint. It's refused if none would be left. To widen a joint, `UNJOINT` it first.
 - `PLAN` begins with `WORK`, and `GUIDE` with `REASSEMBLE`, unless the frame is in that mode already.
@@ -198,5 +203,6 @@ The advice is only as good as the survey. The program knows nothing of weights o
 - **protocol** parses a line, **commands** and **queries** carry it out, and **reply** words it.
 - **survey** and **frame** hold the rules, using **direction**, **names** and **refusal**.
 - **interlock** searches for what must come out, and **planner** turns that into steps.
+- **excuses** picks the pieces of an older repair that have to go back by a closed way.
 - **state** and **pages** store the frames.
 - **blocking** defines, for the claims, when pieces can come apart. src/proofs/ has the lemmas.

@@ -7,9 +7,20 @@ import ./survey { is_between, Joint, Piece, Survey }
 // `piece` can't go in `direction` while `blocker` is in place.
 pub data Block { piece: Name, direction: Direction, blocker: Name }
 
-pub spec fn has_block(survey: Survey, block: Block) -> Bool {
-  joints_make(survey.joints, block)
-    or (survey.pieces.get(block.blocker) is some(blocker) and peg_makes(blocker, block))
+// A survey, and the pieces that may go through what they rest on or carry (see excuses.stet).
+pub spec data Rules { survey: Survey, excused: List<Name> }
+
+pub spec fn none_excused(survey: Survey) -> Rules { Rules { survey, excused: [] } }
+
+// These were the rules of older versions.
+pub spec fn all_excused(survey: Survey) -> Rules {
+  Rules { survey, excused: survey.pieces.entry_list().map(it => it.key) }
+}
+
+pub spec fn has_block(rules: Rules, block: Block) -> Bool {
+  joints_make(rules.survey.joints, block)
+    or (rules.survey.pieces.get(block.blocker) is some(blocker) and peg_makes(blocker, block))
+    or (resting_makes(rules.survey, block) and not rules.excused.has(block.piece))
 }
 
 pub spec fn joints_make(joints: [Joint], block: Block) -> Bool {
@@ -47,53 +58,64 @@ pub spec fn rests_loose(survey: Survey, timber: Name, support: Name) -> Bool {
 }
 
 // Whether the piece can slide out in this direction, once just the pieces in `gone` are out.
-pub spec fn is_free(survey: Survey, gone: [Name], piece: Name, direction: Direction) -> Bool {
-  survey.pieces.has(piece) and not gone.has(piece) and every blocker: Name {
-    gone.has(blocker) or not has_block(survey, Block { piece, direction, blocker })
+pub spec fn is_free(rules: Rules, gone: [Name], piece: Name, direction: Direction) -> Bool {
+  rules.survey.pieces.has(piece) and not gone.has(piece) and every blocker: Name {
+    gone.has(blocker) or not has_block(rules, Block { piece, direction, blocker })
   }
 }
 
 // Whether the pieces can come out of the whole frame one by one, in this order. They can then go
 // back in the opposite order, since that's the same moves in reverse.
-pub spec fn is_dismantling(survey: Survey, order: [Name]) -> Bool {
+pub spec fn is_dismantling(rules: Rules, order: [Name]) -> Bool {
   every at, piece in order {
-    any direction: Direction { is_free(survey, order[..at], piece, direction) }
+    any direction: Direction { is_free(rules, order[..at], piece, direction) }
   }
 }
 
 pub spec data Order { names: List<Name> }
 
 // Whether just these pieces can come out of the whole frame, in some order.
-pub spec fn can_come_apart(survey: Survey, pieces: [Name]) -> Bool {
-  any order: Order { is_order_for(survey, order, pieces) }
+pub spec fn can_come_apart(rules: Rules, pieces: [Name]) -> Bool {
+  any order: Order { is_order_for(rules, order, pieces) }
 }
 
-pub spec fn is_order_for(survey: Survey, order: Order, pieces: [Name]) -> Bool {
-  is_dismantling(survey, order.names)
+pub spec fn is_order_for(rules: Rules, order: Order, pieces: [Name]) -> Bool {
+  is_dismantling(rules, order.names)
     and every name: Name { order.names.has(name) == pieces.has(name) }
 }
 
-pub proof fn one_more(survey: Survey, order: [Name], piece: Name, direction: Direction) {
-  require is_dismantling(survey, order), is_free(survey, order, piece, direction)
-  claim is_dismantling(survey, order + [piece])
+pub proof fn one_more(rules: Rules, order: [Name], piece: Name, direction: Direction) {
+  require is_dismantling(rules, order), is_free(rules, order, piece, direction)
+  claim is_dismantling(rules, order + [piece])
 }
 
-pub proof fn one_fewer(survey: Survey, order: [Name]) {
-  require is_dismantling(survey, order), order.size > 0
-  claim is_dismantling(survey, order[..order.size - 1])
+pub proof fn one_fewer(rules: Rules, order: [Name]) {
+  require is_dismantling(rules, order), order.size > 0
+  claim is_dismantling(rules, order[..order.size - 1])
 }
 
 pub proof fn nothing_to_take_out() {
-  claim every survey: Survey {
+  claim every rules: Rules {
     every pieces: List<Name> {
-      if pieces.is_empty() { can_come_apart(survey, pieces) }
+      if pieces.is_empty() { can_come_apart(rules, pieces) }
     }
   }
 
-  prove every survey: Survey { is_order_for(survey, Order { names: [] }, []) }
+  prove every rules: Rules { is_order_for(rules, Order { names: [] }, []) }
 }
 
-pub proof fn same_pieces(survey: Survey, a: [Name], b: [Name]) {
+pub proof fn same_pieces(rules: Rules, a: [Name], b: [Name]) {
   require every name: Name { a.has(name) == b.has(name) }
-  claim can_come_apart(survey, a) == can_come_apart(survey, b)
+  claim can_come_apart(rules, a) == can_come_apart(rules, b)
+}
+
+// An excuse never closes a way.
+pub proof fn more_excuses(fewer: Rules, more: Rules, pieces: [Name]) {
+  require identical(fewer.survey, more.survey)
+  require every name in fewer.excused { more.excused.has(name) or not more.survey.pieces.has(name) }
+  claim if can_come_apart(fewer, pieces) { can_come_apart(more, pieces) }
+
+  prove every order: Order {
+    if is_order_for(fewer, order, pieces) { is_order_for(more, order, pieces) }
+  }
 }

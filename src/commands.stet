@@ -19,7 +19,9 @@ pub fn run(edit frame: Frame, command: Command, is_rehearsal: Bool = false) -> R
   claim if fails { identical(frame, old frame) }
 
   // **Acceptance.** A step of a repair is accepted exactly when the rules allow it.
-  claim if is_allowed(old frame, command, is_rehearsal) is some(allowed) { succeeds == allowed }
+  claim if is_allowed(old frame, (old frame).excused(), command, is_rehearsal) is some(allowed) {
+    succeeds == allowed
+  }
 
   // **Storage.** No real piece comes out unless the carpenter has said where it goes.
   claim every name, removal in frame.out {
@@ -124,7 +126,7 @@ pub fn run(edit frame: Frame, command: Command, is_rehearsal: Bool = false) -> R
 
 // This is none where the answer is only tested: for a change to the survey in survey mode, and for
 // a replacement, which there may be no room for.
-spec fn is_allowed(frame: Frame, command: Command, is_rehearsal: Bool) -> Bool? {
+spec fn is_allowed(frame: Frame, excused: [Name], command: Command, is_rehearsal: Bool) -> Bool? {
   match command {
     :add(_, _) | :amend(_, _) | :erase(_) | :join(_) | :unjoin(_, _) => if frame.mode is :survey {
       none
@@ -150,7 +152,7 @@ spec fn is_allowed(frame: Frame, command: Command, is_rehearsal: Bool) -> Bool? 
       frame.props.has(prop) and (frame.out.has(prop.under) or not frame.out.has(prop.instead_of))
     :reassemble => frame.mode is not :survey
     :put_back(name, way, orientation) =>
-      fits(frame, name, way, orientation) and leaves_a_way_back(frame, name)
+      fits(frame, name, way, orientation) and leaves_a_way_back(frame, excused, name)
     :finish => frame.mode is :reassembly and frame.out.is_empty() and frame.props.is_empty()
   }
 }

@@ -138,6 +138,13 @@ fn Model.can_reach(self, start: Set<Int>, allowed: [Int], is_goal: fn(Set<Int>) 
 
 fn Model.can_be_rebuilt(self) -> Bool { @can_reach(Set(), @out.keys(), out => out == @out) }
 
+// Whether the frame can be rebuilt with these pieces excused, but not if any one of them weren't.
+fn Model.needs_just(self, excused: Set<Int>) -> Bool {
+  Model { ..self, excused }.can_be_rebuilt() and excused.all(piece => {
+    not Model { ..self, excused: excused.filter(it => it != piece) }.can_be_rebuilt()
+  })
+}
+
 // Whether the pieces could come out of the whole frame by just these paths, in this order.
 fn Model.allows_in_order(self, paths: [(Int, Int)]) -> Bool {
   var out = Set<Int>()
@@ -281,7 +288,7 @@ fn check_plan(take frame: Frame, model: Model, target: Int) -> Bool {
   true
 }
 
-fn check_guide(take frame: Frame, model: Model) {
+fn check_guide(take frame: Frame, take model: Model) {
   steps = steps_in(send(edit frame, "GUIDE"))
   expect (steps[0] == "REASSEMBLE") == (frame.mode is not :reassembly)
 
@@ -294,6 +301,16 @@ fn check_guide(take frame: Frame, model: Model) {
   }
 
   expect send(edit frame, "STATUS") == "OK survey mode, 0 of 6 out, 0 props"
+
+  // It sends a piece through what it rests on or carries only if it can't do without that.
+  var out = Set<Int>(), forced = Set<Int>()
+  for (piece, way) in undone {
+    if model.collides(out, piece, way) { forced.add(piece) }
+    out.add(piece)
+  }
+
+  expect model.excused.has_all(forced) and model.needs_just(forced)
+  model.excused = forced
 
   // It changes the order, or sends a piece by a path that nobody has tried, only if it has to.
   if model.allows_in_order(model.paths) { expect undone == model.paths }

@@ -2,8 +2,12 @@
 // goes through the checks here, whether it's real, rehearsed or planned.
 part proofs/frame
 
-import ./blocking { Block, can_come_apart, has_block, is_free, is_order_for, Order, resting_makes }
+import ./blocking {
+  all_excused, Block, can_come_apart, has_block, is_free, is_order_for, none_excused, Order,
+  resting_makes, Rules,
+}
 import ./direction { Direction, opposite, Orientation }
+import ./excuses
 import ./interlock
 import ./names { Name, Place }
 import ./refusal { Obstacle, Refusal }
@@ -88,10 +92,16 @@ pub type Frame {
   // not of each value, so that loading a frame doesn't take a search.
   claim every method { not can_be_put_back(old self) or can_be_put_back(self) }
 
+  // Nor does a step leave one that needs an excuse, if it didn't before. A guide claims that of its
+  // own returns.
+  claim every method except [put_back_in_turn] {
+    not has_clear_way_back(old self) or has_clear_way_back(self)
+  }
+
 pub Frame is Equal
 
 pub fn Frame.new() -> Frame {
-  claim can_be_put_back(result)
+  claim can_be_put_back(result) and has_clear_way_back(result)
 
   proof whole_frame_is_back(Frame {})
   Frame {}
@@ -192,7 +202,30 @@ pub fn Frame.dependent_obstacles(self, name: Name) -> List<Obstacle> {
   found
 }
 
-pub fn Frame.slide_obstacles(self, name: Name, direction: Direction) -> List<Obstacle> {
+// What the piece rests on or carries, and would go through.
+fn Frame.resting_obstacles(self, name: Name, direction: Direction) -> List<Obstacle> {
+  claim if succeeds { result.is_empty() == is_clear(self, name, direction) }
+
+  piece = @survey.piece(name)
+  var others: List<Name> = match direction {
+    :down if piece.kind is :timber => copy piece.supports
+    :up => @survey.dependents(name).filter(other => @survey.pieces[other].kind is :timber)
+    else => []
+  }
+
+  others.retain(other => not @out.has(other))
+  if others.is_empty() { return [] }
+  partners = Set.of(@survey.joints.filter_map(joint => copy try joint.partner_of(name)))
+  others.retain(other => not partners.has(other))
+  others.map(other => if direction is :down {
+    Obstacle.below(other)
+  } else {
+    Obstacle.above(other)
+  })
+}
+
+// What the piece's joints forbid, and its head if it's a peg.
+fn Frame.fit_obstacles(self, name: Name, direction: Direction) -> List<Obstacle> {
   piece = @survey.piece(name)
   var found = @joint_obstacles(name, direction)
   if piece.kind is :peg and direction != piece.orientation.head {
@@ -200,6 +233,10 @@ pub fn Frame.slide_obstacles(self, name: Name, direction: Direction) -> List<Obs
   }
 
   found
+}
+
+pub fn Frame.slide_obstacles(self, name: Name, direction: Direction) -> List<Obstacle> {
+  @fit_obstacles(name, direction) + @resting_obstacles(name, direction)
 }
 
 // The supports that a piece would be without if it went back now.
@@ -216,15 +253,31 @@ pub fn Frame.support_obstacles(self, name: Name) -> List<Obstacle> {
 
 // A piece can slide in along any path that it could slide out by.
 pub fn Frame.entry_obstacles(self, name: Name, direction: Direction) -> List<Obstacle> {
-  @slide_obstacles(name, opposite(direction)).map(obstacle => obstacle.reversed())
+  path = opposite(direction)
+  var found = @slide_obstacles(name, path)
+  if not found.is_empty() and @is_forced_along(name, path) { found = @fit_obstacles(name, path) }
+  found.map(obstacle => obstacle.reversed())
 }
 
-// The pieces that could never go back if this one did.
+// An older version may have left a piece with no clear path. It then goes back by the one that it
+// came out by, or if a joint has closed that since, by another.
+fn Frame.is_forced_along(self, name: Name, path: Direction) -> Bool {
+  removal = @out.get(name) else return false
+  Direction.all.all(way => not @slide_obstacles(name, way).is_empty())
+    and (path == removal.direction or not @fit_obstacles(name, removal.direction).is_empty())
+}
+
+// The pieces that will have to go back through what they rest on or carry.
+pub fn Frame.excused(self) -> List<Name> { excuses.needed(@survey, @out.keys()) }
+
+// The pieces that could never go back if this one did, or would newly need an excuse.
 pub fn Frame.shut_out_by(self, name: Name) -> List<Obstacle> {
-  claim result.is_empty() == leaves_a_way_back(self, name)
+  claim result.is_empty() == leaves_a_way_back(self, @excused(), name)
 
   others = @out.keys().filter(other => other != name)
-  interlock.stuck_among(@survey, others).map(other => Obstacle.shuts_out(other))
+  var stuck = interlock.stuck_among(@survey, others, excused: [])
+  if not stuck.is_empty() { stuck = interlock.stuck_among(@survey, others, @excused()) }
+  stuck.map(other => Obstacle.shuts_out(other))
 }
 
 // ## Dismantling
@@ -241,7 +294,8 @@ pub fn Frame.remove(edit self, name: Name, direction: Direction, place: Place) {
   obstacles = @slide_obstacles(name, direction) + @dependent_obstacles(name)
   if not obstacles.is_empty() { fail Refusal.blocked(name, obstacles) }
   @out[name] = Removal { direction, place }
-  proof removal_keeps_a_way_back(old self, name, direction, self)
+  proof removal_keeps_a_way_back(all_excused(@survey), old self, name, direction, self)
+  proof removal_keeps_a_way_back(none_excused(@survey), old self, name, direction, self)
 }
 
 pub fn Frame.move_in_storage(edit self, name: Name, place: Place) {
@@ -298,7 +352,8 @@ fn Frame.check_return(self, name: Name, direction: Direction, orientation: Orien
 pub fn Frame.put_back(edit self, name: Name, direction: Direction, orientation: Orientation) {
   // **Return.** A piece goes back exactly when it fits, and all the others could still follow it.
   claim succeeds
-    == (fits(old self, name, direction, orientation) and leaves_a_way_back(old self, name))
+    == (fits(old self, name, direction, orientation)
+      and leaves_a_way_back(old self, (old self).excused(), name))
 
   @check_return(name, direction, orientation)
   shut_out = @shut_out_by(name)
@@ -313,9 +368,14 @@ pub fn Frame.put_back_in_turn(
   direction: Direction,
   orientation: Orientation,
 ) {
-  proved require leaves_a_way_back(self, name)
+  proved require not can_be_put_back(self)
+    or can_come_apart(all_excused(@survey), others_out(self, name))
   claim succeeds == fits(old self, name, direction, orientation)
   claim if succeeds { not @out.has(name) }
+  claim if succeeds and has_clear_way_back(old self) {
+    is_clear(old self, name, opposite(direction))
+  }
+
   claim every other: Name { other == name or @out.get(other) == (old @out).get(other) }
   claim if fails { identical(self, old self) }
 
@@ -336,11 +396,7 @@ pub fn Frame.put_back_in_turn(
   }
 
   @out.retain((other, _) => other != name)
-  proof blocking.same_pieces(
-    @survey,
-    names_out(old self).filter(other => other != name),
-    names_out(self),
-  )
+  proof blocking.same_pieces(all_excused(@survey), others_out(old self, name), names_out(self))
 }
 
 // ## Props
@@ -392,6 +448,22 @@ spec fn can_slide(frame: Frame, name: Name, direction: Direction) -> Bool {
     and joints_allow(frame, name, direction)
 }
 
+// The path has to be clear, unless none is. Then it's the piece's own, if its joints still allow
+// that.
+spec fn can_enter_along(frame: Frame, name: Name, path: Direction) -> Bool {
+  can_slide(frame, name, path)
+    and (is_clear(frame, name, path)
+      or (is_cornered(frame, name)
+        and frame.out.get(name) is some(removal)
+        and (path == removal.direction or not can_slide(frame, name, removal.direction))))
+}
+
+spec fn is_cornered(frame: Frame, name: Name) -> Bool {
+  every way: Direction {
+    not (can_slide(frame, name, way) and is_clear(frame, name, way))
+  }
+}
+
 // No peg goes through the piece, and every timber that rests on it has a prop instead.
 spec fn is_relieved(frame: Frame, name: Name) -> Bool {
   every other, piece in frame.survey.pieces {
@@ -411,6 +483,7 @@ pub spec fn can_come_out(frame: Frame, name: Name, direction: Direction) -> Bool
   frame.mode is :work
     and not frame.out.has(name)
     and can_slide(frame, name, direction)
+    and is_clear(frame, name, direction)
     and is_relieved(frame, name)
 }
 
@@ -419,7 +492,7 @@ pub spec fn fits(frame: Frame, name: Name, direction: Direction, orientation: Or
   frame.mode is :reassembly
     and frame.out.has(name)
     and frame.survey.pieces.get(name)?.orientation == orientation
-    and can_slide(frame, name, opposite(direction))
+    and can_enter_along(frame, name, opposite(direction))
     and is_supported(frame, name)
 }
 
@@ -437,12 +510,23 @@ pub spec fn may_use_label(frame: Frame, piece: Name, label: Name) -> Bool {
         and every other: Name { not has_label(frame, other, label) }))
 }
 
-// There's an order in which all the pieces that are out can slide back in.
-pub spec fn can_be_put_back(frame: Frame) -> Bool { can_come_apart(frame.survey, names_out(frame)) }
+// There's an order in which all the pieces that are out can slide back in, if need be with excuses.
+pub spec fn can_be_put_back(frame: Frame) -> Bool {
+  can_come_apart(all_excused(frame.survey), names_out(frame))
+}
 
-// There would still be one, with this piece back.
-pub spec fn leaves_a_way_back(frame: Frame, name: Name) -> Bool {
-  can_come_apart(frame.survey, names_out(frame).filter(other => other != name))
+// There's one in which none goes through what it rests on or carries.
+pub spec fn has_clear_way_back(frame: Frame) -> Bool {
+  can_come_apart(none_excused(frame.survey), names_out(frame))
+}
+
+// There would still be one with this piece back, that needs no more than these excuses.
+pub spec fn leaves_a_way_back(frame: Frame, excused: [Name], name: Name) -> Bool {
+  can_come_apart(Rules { survey: frame.survey, excused }, others_out(frame, name))
+}
+
+pub spec fn others_out(frame: Frame, name: Name) -> List<Name> {
+  names_out(frame).filter(other => other != name)
 }
 
 pub spec fn names_out(frame: Frame) -> List<Name> { frame.out.entry_list().map(it => it.key) }
@@ -451,19 +535,22 @@ pub spec fn names_out(frame: Frame) -> List<Name> { frame.out.entry_list().map(i
 // first need props, which `set_prop` always accepts.
 pub proof fn some_piece_can_return(frame: Frame) {
   require can_be_put_back(frame), not frame.out.is_empty()
-  claim any name, _ in frame.out { can_go_next(frame, name) }
+  claim any name, _ in frame.out { can_go_next(frame, frame.excused(), name) }
 
+  rules = Rules { survey: frame.survey, excused: frame.excused() }
   prove every order: Order {
-    if is_order_for(frame.survey, order, names_out(frame)) {
-      order.names.last() is some(name) and frame.out.has(name) and can_go_next(frame, name)
+    if is_order_for(rules, order, names_out(frame)) {
+      order.names.last() is some(name)
+        and frame.out.has(name)
+        and can_go_next(frame, rules.excused, name)
     }
   } by {
-    last_out_can_return(frame, order)
+    last_out_can_return(frame, rules.excused, order)
   }
 }
 
-spec fn can_go_next(frame: Frame, name: Name) -> Bool {
-  (any direction: Direction { can_slide(frame, name, direction) })
+spec fn can_go_next(frame: Frame, excused: [Name], name: Name) -> Bool {
+  (any path: Direction { can_enter_along(frame, name, path) })
     and (frame.survey.pieces.get(name)?.kind == :timber or is_supported(frame, name))
-    and leaves_a_way_back(frame, name)
+    and leaves_a_way_back(frame, excused, name)
 }

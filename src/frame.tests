@@ -48,6 +48,7 @@ test "joints that each slide, but in no common direction, hold a timber until on
     "TIMBER rail head east mark up on ground",
     "JOINT rail a up north",
     "JOINT b rail north west",
+    "JOINT a ground down",
     "WORK",
   ])
   for way in Direction.all {

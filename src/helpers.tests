@@ -34,7 +34,7 @@ pub fn frame_after(lines: [Str]) -> Frame {
 }
 
 // A tie beam is pegged into one post and dropped into the other. A cap lies over it and rests on
-// both posts, and a strut stands loose on the beam.
+// both posts, and a strut leans on the beam's side, where it's in nobody's way.
 pub const gate_survey: List<Text> = [
   "TIMBER west head up mark south on ground",
   "TIMBER east head up mark south on ground",
@@ -49,6 +49,7 @@ pub const gate_survey: List<Text> = [
   "JOINT cap west up",
   "JOINT cap east up",
   "JOINT cap beam except down",
+  "JOINT strut beam up down north south east west",
 ]
 
 pub fn gate() -> Frame { frame_after(gate_survey.map(line => line[..])) }

@@ -2,13 +2,13 @@
 //
 // Taking a piece out never blocks another. So if a set of pieces can come out in some order, then
 // taking any free one of them at each step finds such an order, and nothing here backtracks.
-// Support plays no part, since a prop can always stand in for it.
+// A support counts only as something in the way, since a prop can always take its load.
 part proofs/interlock
 
 import bitset { BitSet }
 import ./blocking {
   Block, can_come_apart, has_block, is_dismantling, is_free, is_order_for, joint_makes, Order,
-  peg_makes,
+  peg_makes, Rules,
 }
 import ./direction { Direction }
 import ./names { Name }
@@ -44,9 +44,10 @@ pub type Interlock {
     every id, ways in @blocked_ways { ids.count_of(id) == ways.count_of(way) }
   }
 
-// The pieces that are `gone` block nothing, and mustn't be asked about.
-pub fn Interlock.new(survey: Survey, gone: Set<Name>) -> Interlock {
-  claim if gone.is_empty() { result.describes(survey) }
+// The pieces that are `gone` block nothing, and mustn't be asked about. Those that are `excused`
+// may go through what they rest on or carry.
+pub fn Interlock.new(survey: Survey, gone: Set<Name>, excused: [Name] = []) -> Interlock {
+  claim if gone.is_empty() { result.describes(Rules { survey, excused }) }
 
   names = survey.pieces.keys() + [ground]
   var interlock = Interlock {
@@ -89,6 +90,13 @@ pub fn Interlock.new(survey: Survey, gone: Set<Name>) -> Interlock {
 
     if piece.kind is not :peg or gone.has(name) { continue }
     interlock.add_peg(name, piece)
+  }
+
+  let_through = Set.of(excused)
+  for (timber, support) in survey.loose_rests() {
+    if gone.has(timber) or gone.has(support) { continue }
+    if not let_through.has(timber) { interlock.block(timber, support, way => way is :down) }
+    if not let_through.has(support) { interlock.block(support, timber, way => way is :up) }
   }
 
   interlock
@@ -157,12 +165,12 @@ fn Interlock.link(edit self, way: Way, blocker: Id) {
 }
 
 // Whether this has the survey's pieces, and a link just where one of them blocks another.
-pub spec fn Interlock.describes(self, survey: Survey) -> Bool {
+pub spec fn Interlock.describes(self, rules: Rules) -> Bool {
   every name: Name {
-    @ids.has(name) == (name == ground or survey.pieces.has(name))
+    @ids.has(name) == (name == ground or rules.survey.pieces.has(name))
   }
     and every block: Block {
-      @has(block) == (block.piece != ground and has_block(survey, block))
+      @has(block) == (block.piece != ground and has_block(rules, block))
     }
 }
 
@@ -195,6 +203,15 @@ pub fn Interlock.sweep(self) -> Sweep {
 
 pub fn Sweep.is_open(self, piece: Id, direction: Direction) -> Bool {
   @waiting[way_of(piece, direction)] == 0
+}
+
+pub fn Sweep.has_open_way(self, piece: Id) -> Bool {
+  Direction.all.any(direction => @is_open(piece, direction))
+}
+
+// The pieces that have had a way open since this was last called.
+pub fn Sweep.take_opened(edit self) -> List<Id> {
+  replace(edit @opened, []).map(way => piece_of(way))
 }
 
 fn open_ways(waiting: [Int]) -> List<Way> {
@@ -246,10 +263,10 @@ pub fn Interlock.removable(self, allowed: BitSet) -> BitSet {
   claim every id: Id { allowed.has(id) or not result.has(id) }
 
   // They do come out, in some order, and no other piece that's allowed is free once they have.
-  claim every survey: Survey {
-    if @describes(survey) {
+  claim every rules: Rules {
+    if @describes(rules) {
       any order: Order {
-        is_dismantling(survey, order.names)
+        is_dismantling(rules, order.names)
           and every id, name in @names { order.names.has(name) == result.has(id) }
       }
     }
@@ -262,8 +279,8 @@ pub fn Interlock.removable(self, allowed: BitSet) -> BitSet {
     invariant sweep.follows(self)
     invariant every id: Id { allowed.has(id) or not removed.has(id) }
     invariant every id, name in @names { sweep.gone.has(name) == removed.has(id) }
-    invariant every survey: Survey {
-      if @describes(survey) { is_dismantling(survey, sweep.gone) }
+    invariant every rules: Rules {
+      if @describes(rules) { is_dismantling(rules, sweep.gone) }
     }
 
     invariant every other in sweep.opened { sweep.waiting.get(other) == 0 }
@@ -275,11 +292,11 @@ pub fn Interlock.removable(self, allowed: BitSet) -> BitSet {
     if allowed.has(piece) and removed.add(piece) {
       spec direction = Direction.all[way % 6]
       prove piece * 6 + Int(direction) == way
-      prove every survey: Survey {
-        if @describes(survey) { is_dismantling(survey, sweep.gone + [@names[piece]]) }
+      prove every rules: Rules {
+        if @describes(rules) { is_dismantling(rules, sweep.gone + [@names[piece]]) }
       } by {
-        open_is_free(sweep, self, survey, piece, direction)
-        blocking.one_more(survey, sweep.gone, @names[piece], direction)
+        open_is_free(sweep, self, rules, piece, direction)
+        blocking.one_more(rules, sweep.gone, @names[piece], direction)
       }
 
       sweep.take_out(self, piece)
@@ -292,27 +309,28 @@ pub fn Interlock.removable(self, allowed: BitSet) -> BitSet {
 }
 
 // Those of the pieces that can't come out of the whole frame, if no others may be moved.
-pub fn stuck_among(survey: Survey, pieces: [Name]) -> List<Name> {
-  claim result.is_empty() == can_come_apart(survey, pieces)
+pub fn stuck_among(survey: Survey, pieces: [Name], excused: [Name]) -> List<Name> {
+  claim result.is_empty() == can_come_apart(Rules { survey, excused }, pieces)
 
-  interlock = Interlock(survey, gone: Set())
+  interlock = Interlock(survey, gone: Set(), excused)
+  spec rules = Rules { survey, excused }
   ids = pieces.map(name => interlock.id(name))
   allowed = BitSet.of(ids)
   removable = interlock.removable(allowed)
   prove every id, name in interlock.names { allowed.has(id) == pieces.has(name) }
   prove every order: Order {
-    if is_order_for(survey, order, pieces) {
+    if is_order_for(rules, order, pieces) {
       every id in ids { removable.has(id) }
     }
   } by {
-    takes_all_of(interlock, survey, allowed, removable, order.names)
+    takes_all_of(interlock, rules, allowed, removable, order.names)
   }
 
   prove every order: Order {
-    if is_dismantling(survey, order.names)
+    if is_dismantling(rules, order.names)
         and (every id, name in interlock.names { order.names.has(name) == removable.has(id) })
         and (every id in ids { removable.has(id) }) {
-      is_order_for(survey, order, pieces)
+      is_order_for(rules, order, pieces)
     }
   }
 

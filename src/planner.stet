@@ -1,8 +1,8 @@
 // Proposes steps. Each one is tried on a copy of the frame, by the rules that real steps follow, so
 // a mistake here can't reach a carpenter as advice.
-import ./blocking { is_dismantling }
+import ./blocking { all_excused, can_come_apart, is_dismantling, Rules }
 import ./direction { Direction, opposite, Orientation }
-import ./frame { Frame, leaves_a_way_back, order_leaves_a_way_back, Prop }
+import ./frame { Frame, leaves_a_way_back, order_leaves_a_way_back, others_out, Prop }
 import ./interlock { Id, Interlock, open_is_free, Sweep }
 import ./names { Name }
 import ./refusal { Refusal }
@@ -46,7 +46,8 @@ pub fn reassembly(frame: Frame) -> List<Step> {
   claim if frame.mode is :survey { fails } else { succeeds and result.last() == :finish }
 
   if frame.mode is :survey { fail Refusal.wrong_mode(frame.mode, :work) }
-  var trial = Trial { frame }
+  excused = frame.excused()
+  var trial = Trial { frame, excused: proof_only(excused) }
   if frame.mode is not :reassembly { trial.add(:reassemble) }
   for prop in frame.props {
     invariant trial.has_same_pieces_out(frame)
@@ -54,7 +55,7 @@ pub fn reassembly(frame: Frame) -> List<Step> {
     if not frame.out.has(prop.instead_of) { trial.add(:unprop(prop)) }
   }
 
-  interlock = Interlock(frame.survey, gone: Set())
+  interlock = Interlock(frame.survey, gone: Set(), excused)
   pieces = frame.out.keys().map(name => interlock.id(name))
   order = removal_order(frame, interlock, pieces)
   spec names = order.map(move => move.0)
@@ -65,7 +66,7 @@ pub fn reassembly(frame: Frame) -> List<Step> {
 
     prove names[at] == name and not names[..at].has(name)
 
-    proof order_leaves_a_way_back(trial.frame, name, names[..at])
+    proof order_leaves_a_way_back(trial.frame, excused, name, names[..at])
     trial.put_back(name, opposite(direction))
   }
 
@@ -75,7 +76,7 @@ pub fn reassembly(frame: Frame) -> List<Step> {
 
 // Sets the props that the piece needs, returns it, and strikes the props that stood in for it.
 fn Trial.put_back(edit self, name: Name, direction: Direction) {
-  proved require leaves_a_way_back(@frame, name)
+  proved require leaves_a_way_back(@frame, @excused, name)
   claim identical(@frame.survey, old @frame.survey)
   claim every other: Name {
     @frame.out.has(other) == (other != name and (old @frame).out.has(other))
@@ -97,8 +98,8 @@ fn Trial.put_back(edit self, name: Name, direction: Direction) {
 // Orders pieces that are known to be able to come out together. At each turn it takes the free
 // piece of least `cost`, and the earliest of those.
 fn removal_order(frame: Frame, interlock: Interlock, pieces: [Id]) -> List<(Name, Direction)> {
-  claim if interlock.describes(frame.survey) {
-    is_dismantling(frame.survey, result.map(move => move.0))
+  claim every rules: Rules {
+    if interlock.describes(rules) { is_dismantling(rules, result.map(move => move.0)) }
   }
 
   claim every name: Name {
@@ -119,19 +120,21 @@ fn removal_order(frame: Frame, interlock: Interlock, pieces: [Id]) -> List<(Name
     }
 
     invariant every name in sweep.gone { interlock.names.has(name) }
-    invariant if interlock.describes(frame.survey) { is_dismantling(frame.survey, sweep.gone) }
+    invariant every rules: Rules {
+      if interlock.describes(rules) { is_dismantling(rules, sweep.gone) }
+    }
 
-    free = left.filter(id => Direction.all.any(way => sweep.is_open(id, way)))
+    free = left.filter(id => sweep.has_open_way(id))
     piece: Id = free.min_by(
       id => cost(sweep, id, frame.out.get(interlock.names[id])?.direction, loads[id])
     ) else panic("the pieces can come out together")
     name = interlock.names[piece]
     direction = choose_direction(sweep, piece, frame.out.get(name)?.direction)
-    prove if interlock.describes(frame.survey) {
-      is_dismantling(frame.survey, sweep.gone + [name])
+    prove every rules: Rules {
+      if interlock.describes(rules) { is_dismantling(rules, sweep.gone + [name]) }
     } by {
-      open_is_free(sweep, interlock, frame.survey, piece, direction)
-      blocking.one_more(frame.survey, sweep.gone, name, direction)
+      open_is_free(sweep, interlock, rules, piece, direction)
+      blocking.one_more(rules, sweep.gone, name, direction)
     }
 
     order.push((name, direction))
@@ -178,10 +181,10 @@ fn unpropped_supports(frame: Frame, interlock: Interlock, piece: Id) -> List<Id>
 }
 
 // The steps so far, and the frame as they'd leave it.
-type Trial { frame: Frame, steps: List<Step> = [] }
+type Trial { frame: Frame, excused: ProofOnly<List<Name>> = proof_only([]), steps: List<Step> = [] }
 
 fn Trial.add(edit self, take step: Step) {
-  proved require if step is :put_back(name, _, _) { leaves_a_way_back(@frame, name) }
+  proved require if step is :put_back(name, _, _) { leaves_a_way_back(@frame, @excused, name) }
   claim if old step is :reassemble | :prop(_) | :unprop(_) { @has_same_pieces_out(old @frame) }
   claim if old step is :put_back(name, _, _) {
     identical(@frame.survey, old @frame.survey) and every other: Name {
@@ -198,7 +201,9 @@ spec fn Trial.has_same_pieces_out(self, frame: Frame) -> Bool {
 }
 
 fn apply(edit frame: Frame, step: Step) {
-  proved require if step is :put_back(name, _, _) { leaves_a_way_back(frame, name) }
+  proved require if step is :put_back(name, _, _) {
+    can_come_apart(all_excused(frame.survey), others_out(frame, name))
+  }
 
   match step {
     :work => frame.begin_work()

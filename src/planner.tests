@@ -141,7 +141,7 @@ test "of two timbers that rest on each other, the one whose load is propped alre
     ],
   )
   expect send(edit frame, "PLAN")
-    .ends_with("0 props\n  REMOVE b up\n  REMOVE a up\n  REMOVE beam up")
+    .ends_with("0 props\n  REMOVE b north\n  REMOVE a up\n  REMOVE beam up")
 }
 
 test "timbers that rest on each other are parted with a prop" {
@@ -153,7 +153,7 @@ test "timbers that rest on each other are parted with a prop" {
       "DAMAGED a",
     ],
   )
-  expect send(edit frame, "PLAN").ends_with("\n  PROP b for a\n  REMOVE a up")
+  expect send(edit frame, "PLAN").ends_with("\n  PROP b for a\n  REMOVE a north")
 }
 
 test "a piece that's locked in is told what holds it" {

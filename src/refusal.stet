@@ -41,6 +41,8 @@ pub type Refusal =
 pub type Obstacle =
   | joint(partner: Name, slides: List<Direction>)
   | draws_only(Direction)
+  | above(Name)
+  | below(Name)
   | pegged_by(Name)
   | carries(Name)
   | rests_on(Name)
@@ -52,6 +54,7 @@ pub fn Obstacle.reversed(self) -> Obstacle {
   match self {
     :joint(partner, slides) => :joint(partner, slides.map(way => opposite(way)))
     :draws_only(way) => :draws_only(opposite(way))
+    :above(_) | :below(_) => self
     :pegged_by(_) | :carries(_) | :rests_on(_) | :goes_through(_) | :shuts_out(_) => self
   }
 }

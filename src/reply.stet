@@ -77,6 +77,8 @@ pub fn explain(name: Name, obstacle: Obstacle) -> Text {
   match obstacle {
     :joint(partner, slides) => "its joint with {partner} only lets it go {direction.either(slides)}"
     :draws_only(head) => "it's a peg, and only goes {head.name}"
+    :above(timber) => "it would pass through {timber}, which rests on it"
+    :below(support) => "it would pass through {support}, which it rests on"
     :pegged_by(peg) => "peg {peg} locks it"
     :carries(timber) => "{timber} rests on it; remove that, or PROP {timber} for {name}"
     :rests_on(support) => "it rests on {support}; return that, or PROP {name} for {support}"

@@ -1,5 +1,5 @@
 // What a carpenter records about a frame while it's whole.
-import ./blocking { Block, joints_make }
+import ./blocking { Block, joints_make, rests_loose }
 import ./direction { Direction, opposite, Orientation }
 import ./names { Name }
 import ./refusal { Refusal }
@@ -95,6 +95,33 @@ pub fn Survey.piece(self, name: Name) -> read Piece {
 // The pieces that rest on this one, or are pegs through it.
 pub fn Survey.dependents(self, name: Name) -> List<Name> {
   @pieces.filter_map((other, piece) => if piece.supports.has(name) { other } else { none })
+}
+
+// Each timber and a support of it that it has no joint with.
+pub fn Survey.loose_rests(self) -> List<(Name, Name)> {
+  claim every timber: Name {
+    every support: Name {
+      result.has((timber, support)) == rests_loose(self, timber, support)
+    }
+  }
+
+  var partners = Map<Name, Set<Name>>()
+  for joint in @joints {
+    partners.get_or_insert(joint.first, Set()).add(joint.second)
+    partners.get_or_insert(joint.second, Set()).add(joint.first)
+  }
+
+  var rests = List<(Name, Name)>()
+  for name, piece in @pieces {
+    if piece.kind is not :timber { continue }
+    for support in piece.supports {
+      if not (partners.get(name) is some(joined) and joined.has(support)) {
+        rests.push((name, support))
+      }
+    }
+  }
+
+  rests
 }
 
 fn Survey.check_known(self, name: Name) {

@@ -66,6 +66,7 @@ test "each piece sees a joint from its own side" {
       JOINT beam west up east
       JOINT beam east up
       JOINT beam cap down north south east west
+      JOINT beam strut up down north south east west
       carries strut
       pegged by pin
     """
@@ -76,7 +77,7 @@ test "a joint is narrowed or forgotten, whichever piece is named first" {
   var frame = gate()
   expect send(edit frame, "JOINT west beam west down south west")
     == "OK west slides free of beam going down or west"
-  expect frame.survey.joints.size == 7
+  expect frame.survey.joints.size == 8
   expect send(edit frame, "SHOW beam").contains("JOINT beam west up east\n")
   expect send(edit frame, "UNJOINT beam west") == "OK beam and west have no joint now"
   expect not send(edit frame, "SHOW beam").contains("JOINT beam west")
@@ -105,7 +106,7 @@ test "an amended piece keeps its joints, and an erased one loses them" {
   expect send(edit frame, "SHOW cap").contains("head west mark up on east\n  JOINT cap west up")
   send_all(edit frame, ["ERASE cap"])
   expect frame.survey.pieces.keys() == ["west", "east", "beam", "strut", "pin"]
-  expect frame.survey.joints.size == 4
+  expect frame.survey.joints.size == 5
 }
 
 test "a joint or a correction that makes no sense is refused, and changes nothing" {
@@ -118,7 +119,7 @@ test "a joint or a correction that makes no sense is refused, and changes nothin
     ("JOINT beam cap", "usage"),
     ("JOINT beam cap except", "bad"),
     ("JOINT beam cap except up down north south east west", "usage"),
-    ("UNJOINT beam strut", "missing"),
+    ("UNJOINT cap strut", "missing"),
     ("AMEND TIMBER ground head east mark up on west", "missing"),
     ("AMEND TIMBER beam head east mark up on beam", "bad"),
     ("AMEND JOINT beam cap up", "usage"),

@@ -18,14 +18,14 @@ spec fn count_left(ids: [Id], names: [Name], gone: [Name]) -> Int {
 pub proof fn open_is_free(
   sweep: Sweep,
   interlock: Interlock,
-  survey: Survey,
+  rules: Rules,
   piece: Id,
   direction: Direction,
 ) {
-  require sweep.follows(interlock), interlock.describes(survey)
+  require sweep.follows(interlock), interlock.describes(rules)
   require piece < interlock.names.size - 1, not sweep.gone.has(interlock.names[piece])
   claim sweep.is_open(piece, direction)
-    == is_free(survey, sweep.gone, interlock.names[piece], direction)
+    == is_free(rules, sweep.gone, interlock.names[piece], direction)
 
   spec ids = interlock.blockers[piece * 6 + Int(direction)]
   prove (count_left(ids, interlock.names, sweep.gone) == 0)
@@ -42,22 +42,22 @@ spec fn Interlock.leaves_none_free(self, allowed: BitSet, removed: BitSet) -> Bo
 // Taking any free piece at each turn gets as far as any order could.
 proof fn takes_all_of(
   interlock: Interlock,
-  survey: Survey,
+  rules: Rules,
   allowed: BitSet,
   removed: BitSet,
   order: [Name],
 ) {
-  require interlock.describes(survey), interlock.leaves_none_free(allowed, removed)
-  require is_dismantling(survey, order)
+  require interlock.describes(rules), interlock.leaves_none_free(allowed, removed)
+  require is_dismantling(rules, order)
   require every id, name in interlock.names { allowed.has(id) or not order.has(name) }
   claim every id, name in interlock.names { removed.has(id) or not order.has(name) }
 
   if order.last() is some(last) {
     earlier = order[..order.size - 1]
-    takes_all_of(interlock, survey, allowed, removed, earlier)
+    takes_all_of(interlock, rules, allowed, removed, earlier)
     piece = interlock.ids[last]
     prove every direction: Direction {
-      if is_free(survey, earlier, last, direction) { removed.has(piece) }
+      if is_free(rules, earlier, last, direction) { removed.has(piece) }
     } by {
       ids = interlock.blockers[piece * 6 + Int(direction)]
       prove every id in ids {

@@ -30,11 +30,12 @@ proof fn same_way_back(a: Frame, b: Frame) {
   require is_same(a, b)
   claim can_be_put_back(a) == can_be_put_back(b)
 
+  (first, second) = (blocking.all_excused(a.survey), blocking.all_excused(b.survey))
   prove every block: blocking.Block {
-    blocking.has_block(a.survey, block) == blocking.has_block(b.survey, block)
+    blocking.has_block(first, block) == blocking.has_block(second, block)
   }
 
   prove every order: blocking.Order {
-    blocking.is_dismantling(a.survey, order.names) == blocking.is_dismantling(b.survey, order.names)
+    blocking.is_dismantling(first, order.names) == blocking.is_dismantling(second, order.names)
   }
 }

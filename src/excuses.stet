@@ -1,0 +1,67 @@
+// An older version let a piece come out through what it rests on or carries, so a repair that it
+// left under way may have no clear way back. This picks the pieces that are excused from that rule.
+// Nothing is saved about them, and a repair that this version began never has any.
+import bitset { BitSet }
+import ./blocking { all_excused, can_come_apart, none_excused, Rules }
+import ./interlock { Id, Interlock, stuck_among }
+import ./names { Name }
+import ./survey { Survey }
+
+// Enough excuses for the pieces that are out to go back. `out` has them in the order that they
+// left.
+pub fn needed(survey: Survey, out: [Name]) -> List<Name> {
+  claim if can_come_apart(none_excused(survey), out) { result.is_empty() }
+  claim if can_come_apart(all_excused(survey), out) {
+    can_come_apart(Rules { survey, excused: result }, out)
+  }
+
+  if stuck_among(survey, out, excused: []).is_empty() { return [] }
+
+  // The search isn't proved, so its answer is checked.
+  excused = fewest(survey, out)
+  if stuck_among(survey, out, excused).is_empty() { excused } else { survey.pieces.keys() }
+}
+
+// No piece could be left out of the result. Of all such sets, it's the one that keeps to the pieces
+// that left earliest. So a return that it allows changes it by just that piece, and a guide that's
+// made from it holds to the end.
+fn fewest(survey: Survey, out: [Name]) -> List<Name> {
+  strict = Interlock(survey, gone: Set())
+  lax = Interlock(survey, gone: Set(), excused: out)
+  pieces = out.map(name => strict.id(name))
+  var excused = cornered(strict, pieces)
+  while last_excuse(strict, lax, pieces, excused) is some(piece) { excused.add(piece) }
+  excused.list().map(id => strict.names[id])
+}
+
+// The pieces that have no clear way even with all the others out. Each would be found in the end,
+// but at the cost of a search.
+fn cornered(strict: Interlock, pieces: [Id]) -> BitSet {
+  var sweep = strict.sweep()
+  for piece in pieces { sweep.take_out(strict, piece) }
+  BitSet.of(pieces.filter(piece => not sweep.has_open_way(piece)))
+}
+
+// Excuses more of the pieces, in order, until they can all come out. Returns the last that it had
+// to, which can't be done without.
+fn last_excuse(strict: Interlock, lax: Interlock, pieces: [Id], given: BitSet) -> Id? {
+  var strict_sweep = strict.sweep(), lax_sweep = lax.sweep(), left = BitSet.of(pieces)
+  var excused = copy given, ready = List<Id>(), last: Id? = none
+  for candidate in pieces {
+    loop {
+      ready.append(strict_sweep.take_opened())
+      ready.append(lax_sweep.take_opened().filter(id => excused.has(id)))
+      piece = ready.pop() else break
+      if not left.remove(piece) { continue }
+      strict_sweep.take_out(strict, piece)
+      lax_sweep.take_out(lax, piece)
+    }
+
+    if left.is_empty() { break }
+    if not excused.add(candidate) { continue }
+    if lax_sweep.has_open_way(candidate) { ready.push(candidate) }
+    last = candidate
+  }
+
+  last
+}
