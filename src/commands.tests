@@ -35,7 +35,8 @@ type Model {
   paths: List<(Int, Int)> = [],  // Each piece that's out and the way that it went, oldest first.
 }
 
-fn random_frame(edit rng: random.Rng) -> (Frame, Model) {
+// In a frame that `is_upright`, many joints only slide up and down.
+fn random_frame(edit rng: random.Rng, is_upright: Bool = false) -> (Frame, Model) {
   var frame = Frame(), model = Model {}
   for piece in 0..piece_count {
     head = rng.below(6)
@@ -58,6 +59,14 @@ fn random_frame(edit rng: random.Rng) -> (Frame, Model) {
     send_all(edit frame, ["AMEND {kind} {label(piece)} {model.orientations[piece]} {link} {names}"])
 
     for other in piece + 1..=earth {
+      if is_upright {
+        if not model.bearings.has((piece, other)) and rng.below(3) == 0 {
+          add_joint(edit frame, edit model, piece, other, 1 + rng.below(7))
+        }
+
+        continue
+      }
+
       if rng.below(5) < 3 {
         add_joint(edit frame, edit model, piece, other, 1 + rng.below(63))
       }
@@ -346,7 +355,7 @@ test "steps, explanations, plans and guides agree with the model" {
 
 // That version let any piece go through what it rests on or carries.
 fn older_repair(edit rng: random.Rng) -> (Frame, Model) {
-  var (whole, model) = random_frame(edit rng)
+  var (whole, model) = random_frame(edit rng, is_upright: rng.below(4) != 0)
   model.excused = Set.of(List.filled_by(piece_count, piece => piece))
   for _ in 0..150 {
     if model.after(model.random_step(edit rng)) is some(next) { model = next }
@@ -362,11 +371,64 @@ fn older_repair(edit rng: random.Rng) -> (Frame, Model) {
   (frame, model)
 }
 
-test "a repair that an older version left under way can be finished" {
-  set_time_limit(120s)
-  for seed in 0..300 {
-    var rng = random.new(u64(seed))
-    (frame, model) = older_repair(edit rng)
-    check_guide(frame, model)
+// Each set of excuses that lets the frame be rebuilt, and has none to spare.
+fn Model.least_excuses(self) -> List<Set<Int>> {
+  var sets: List<Set<Int>> = [Set()]
+  for piece in @out {
+    sets.append(sets.map(set => (copy set).union(Set.of([piece]))))
   }
+
+  sets.filter(set => @needs_just(set))
+}
+
+// Returns whether the step was accepted, and went through what its piece rests on or carries.
+fn try_older_step(edit frame: Frame, edit model: Model, edit rng: random.Rng) -> Bool {
+  step = model.random_step(edit rng)
+  strict = Model { ..model, excused: Set() }
+  ["RETURN", name, word, ..] = step.words().list() else {
+    goes_through = step.words().list() is ["REMOVE", name, word, ..]
+      and model.collides(model.out, piece_named(name), way_named(word))
+    after = if goes_through { none } else { model.after(step) }
+    expect is_accepted(edit frame, step) == (after is not none)
+    if after is some(next) { model = next }
+    return false
+  }
+
+  if not is_accepted(edit frame, step) {
+    expect strict.after(step) is none
+    return false
+  }
+
+  before = replace(edit model, model.after(step) else panic("the older rules allow {step}"))
+  expect before.least_excuses().any(excused => Model { ..model, excused }.can_be_rebuilt())
+
+  (piece, path) = (piece_named(name), way_named(word) ^ 1)
+  if not before.collides(before.out, piece, path) { return false }
+  for way in 0..6 {
+    expect not strict.slides(before.out, piece, way)
+    if before.paths.has((piece, way)) and before.slides(before.out, piece, way) {
+      expect way == path
+    }
+  }
+
+  true
+}
+
+test "an older repair can always be finished, and uses a closed way only if it has to" {
+  set_time_limit(120s)
+  var forced_count = 0, choice_count = 0
+  for seed in 0..1_000 {
+    var rng = random.new(u64(seed))
+    var (frame, model) = older_repair(edit rng)
+    if model.least_excuses().size > 1 { choice_count += 1 }
+    for _ in 0..3 {
+      check_guide(frame, model)
+      for _ in 0..30 {
+        if try_older_step(edit frame, edit model, edit rng) { forced_count += 1 }
+      }
+    }
+  }
+
+  // Enough of the repairs have to need an excuse, and some to have a choice of whose.
+  expect forced_count > 30 and choice_count > 10
 }
