@@ -135,13 +135,16 @@ of a pasted survey can't land in the wrong one. A last line with no newline isn'
 ## How sure it is
 **Proved,** of the frame's rules in src/frame.stet, which real, rehearsed and planned steps all use:
 - In work mode, a piece that's in place comes out exactly when all its remaining joints allow the
-  direction, no peg locks it, and whatever rests on it is out or propped. A peg must also go toward
-  its head.
+  direction, it wouldn't go through what it rests on or carries, no peg locks it, and whatever rests
+  on it is out or propped. A peg must also go toward its head.
 - A piece that's in place always has each of its supports, or a prop in that support's place.
 - In reassembly mode, a piece that's out goes back exactly when it lies as surveyed, its joints
-  allow the direction, it would be supported, and all the other pieces could still follow it. A peg
-  must also go in away from its head. If the piece has a replacement, that goes on record with where
-  the old piece is.
+  allow the direction, it wouldn't go through what it rests on or carries, it would be supported,
+  and all the other pieces could still follow it. A peg must also go in away from its head. If the
+  piece has a replacement, that goes on record with where the old piece is.
+- The one exception is a repair that an older version left with no clear way back, which no step
+  here can do. Then a piece that has no clear way in may use a closed one, and some of those that
+  follow it may be excused too. That none of those excuses could be spared is only tested.
 - A frame that's apart can always be put back. No step takes away the last order in which its pieces
   could return, and while there's such an order, some piece can go back next. It may first need
   props, which aren't refused.
@@ -172,7 +175,8 @@ of a pasted survey can't land in the wrong one. A last line with no newline isn'
   so on a new server, but nothing searches a frame that an older version saved.
 
 **Proved,** of advice (src/planner.stet):
-- No return in a `GUIDE` shuts another piece out.
+- No return in a `GUIDE` shuts another piece out. In an older repair, that's given the excuses that
+  the guide began with, and that each of its returns is then accepted is only tested.
 - Of the directions that the search finds open, a plan lifts a piece if it can, and lowers it only
   if there's no other.
 - Both are about how a step is chosen. That the reply lists just the chosen steps, and that a plan's
@@ -190,7 +194,10 @@ delete one that's under repair.
 - Against a slow model, on small random frames: a plan is found whenever one exists, it has no
   needless removal, a guide is always found and finishes, it retraces the dismantling if the rules
   allow that, and `WHY` names just the ways that a piece can go.
+- Against that model, older repairs can be finished, and use a closed way only if they have to. One
+  is opened from the older version's own files.
 - That a plan tries to spare timbers, then pegs, then props. It doesn't always find the fewest.
+- That a plan or a guide begins with the mode that it needs, and that a cut line gets `ERR cut`.
 - Reading commands and wording replies. `STATUS` and `REPAIRS` are compared with a plain ledger,
   through random repairs, rehearsals and restarts.
 - Confirmed steps survive crashes and disk faults, and carpenters can work at the same time.

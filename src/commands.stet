@@ -1,8 +1,8 @@
 // Carries out the commands that change a frame.
 import ./direction { Direction }
 import ./frame {
-  can_be_put_back, can_come_out, fits, Frame, leaves_a_way_back, may_use_label, Mode, Prop, Removal,
-  Repair,
+  can_be_put_back, can_come_out, fits, Frame, has_clear_way_back, leaves_a_way_back, may_use_label,
+  Mode, Prop, Removal, Repair,
 }
 import ./names { Name, Place }
 import ./protocol { Command }
@@ -19,8 +19,11 @@ pub fn run(edit frame: Frame, command: Command, is_rehearsal: Bool = false) -> R
   claim if fails { identical(frame, old frame) }
 
   // **Acceptance.** A step of a repair is accepted exactly when the rules allow it.
-  claim if is_allowed(old frame, (old frame).excused(), command, is_rehearsal) is some(allowed) {
-    succeeds == allowed
+  claim if is_allowed(old frame, command, is_rehearsal) is some(allowed) { succeeds == allowed }
+
+  claim if command is :put_back(name, way, orientation)
+      and fits(old frame, name, way, orientation) {
+    succeeds == leaves_a_way_back(old frame, (old frame).excused(), name)
   }
 
   // **Storage.** No real piece comes out unless the carpenter has said where it goes.
@@ -125,8 +128,9 @@ pub fn run(edit frame: Frame, command: Command, is_rehearsal: Bool = false) -> R
 // ## When a command is accepted, as the claims state it
 
 // This is none where the answer is only tested: for a change to the survey in survey mode, and for
-// a replacement, which there may be no room for.
-spec fn is_allowed(frame: Frame, excused: [Name], command: Command, is_rehearsal: Bool) -> Bool? {
+// a replacement, which there may be no room for. It's none too for a return that fits in an older
+// repair, which `run` has a claim of its own about.
+spec fn is_allowed(frame: Frame, command: Command, is_rehearsal: Bool) -> Bool? {
   match command {
     :add(_, _) | :amend(_, _) | :erase(_) | :join(_) | :unjoin(_, _) => if frame.mode is :survey {
       none
@@ -151,8 +155,9 @@ spec fn is_allowed(frame: Frame, excused: [Name], command: Command, is_rehearsal
     :unprop(prop) =>
       frame.props.has(prop) and (frame.out.has(prop.under) or not frame.out.has(prop.instead_of))
     :reassemble => frame.mode is not :survey
-    :put_back(name, way, orientation) =>
-      fits(frame, name, way, orientation) and leaves_a_way_back(frame, excused, name)
+    :put_back(name, way, orientation) if not fits(frame, name, way, orientation) => false
+    :put_back(name, _, _) if has_clear_way_back(frame) => leaves_a_way_back(frame, [], name)
+    :put_back(_, _, _) => none
     :finish => frame.mode is :reassembly and frame.out.is_empty() and frame.props.is_empty()
   }
 }

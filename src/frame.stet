@@ -92,8 +92,8 @@ pub type Frame {
   // not of each value, so that loading a frame doesn't take a search.
   claim every method { not can_be_put_back(old self) or can_be_put_back(self) }
 
-  // Nor does a step leave one that needs an excuse, if it didn't before. A guide claims that of its
-  // own returns.
+  // Nor does a step leave one that needs an excuse, if it didn't before. A guide's returns are held
+  // to that by `Trial.add`.
   claim every method except [put_back_in_turn] {
     not has_clear_way_back(old self) or has_clear_way_back(self)
   }
@@ -204,19 +204,23 @@ pub fn Frame.dependent_obstacles(self, name: Name) -> List<Obstacle> {
 
 // What the piece rests on or carries, and would go through.
 fn Frame.resting_obstacles(self, name: Name, direction: Direction) -> List<Obstacle> {
+  claim succeeds == @survey.pieces.has(name)
   claim if succeeds { result.is_empty() == is_clear(self, name, direction) }
 
   piece = @survey.piece(name)
-  var others: List<Name> = match direction {
-    :down if piece.kind is :timber => copy piece.supports
+  touching: List<Name> = match direction {
+    :down if piece.kind is :timber => piece.supports
     :up => @survey.dependents(name).filter(other => @survey.pieces[other].kind is :timber)
     else => []
   }
 
-  others.retain(other => not @out.has(other))
-  if others.is_empty() { return [] }
-  partners = Set.of(@survey.joints.filter_map(joint => copy try joint.partner_of(name)))
-  others.retain(other => not partners.has(other))
+  others = @survey.unjoined(name, touching.filter(other => not @out.has(other)))
+  prove every blocker: Name {
+    others.has(blocker)
+      == (not @out.has(blocker)
+        and resting_makes(@survey, Block { piece: name, direction, blocker }))
+  }
+
   others.map(other => if direction is :down {
     Obstacle.below(other)
   } else {
@@ -226,6 +230,9 @@ fn Frame.resting_obstacles(self, name: Name, direction: Direction) -> List<Obsta
 
 // What the piece's joints forbid, and its head if it's a peg.
 fn Frame.fit_obstacles(self, name: Name, direction: Direction) -> List<Obstacle> {
+  claim succeeds == @survey.pieces.has(name)
+  claim if succeeds { result.is_empty() == can_slide(self, name, direction) }
+
   piece = @survey.piece(name)
   var found = @joint_obstacles(name, direction)
   if piece.kind is :peg and direction != piece.orientation.head {
@@ -253,6 +260,11 @@ pub fn Frame.support_obstacles(self, name: Name) -> List<Obstacle> {
 
 // A piece can slide in along any path that it could slide out by.
 pub fn Frame.entry_obstacles(self, name: Name, direction: Direction) -> List<Obstacle> {
+  claim succeeds == @survey.pieces.has(name)
+  claim if succeeds {
+    result.is_empty() == can_enter_along(self, name, opposite(direction))
+  }
+
   path = opposite(direction)
   var found = @slide_obstacles(name, path)
   if not found.is_empty() and @is_forced_along(name, path) { found = @fit_obstacles(name, path) }
@@ -263,16 +275,46 @@ pub fn Frame.entry_obstacles(self, name: Name, direction: Direction) -> List<Obs
 // came out by, or if a joint has closed that since, by another.
 fn Frame.is_forced_along(self, name: Name, path: Direction) -> Bool {
   removal = @out.get(name) else return false
-  Direction.all.all(way => not @slide_obstacles(name, way).is_empty())
+  not @has_clear_path(name)
     and (path == removal.direction or not @fit_obstacles(name, removal.direction).is_empty())
 }
 
+fn Frame.has_clear_path(self, name: Name) -> Bool {
+  claim succeeds == @survey.pieces.has(name)
+  claim if succeeds { result == not is_cornered(self, name) }
+
+  for at, way in Direction.all {
+    invariant at == 0 or @survey.pieces.has(name)
+    invariant every done: Direction {
+      Int(done) >= at or not (can_slide(self, name, done) and is_clear(self, name, done))
+    }
+
+    if @slide_obstacles(name, way).is_empty() { return true }
+  }
+
+  false
+}
+
 // The pieces that will have to go back through what they rest on or carry.
-pub fn Frame.excused(self) -> List<Name> { excuses.needed(@survey, @out.keys()) }
+pub fn Frame.excused(self) -> List<Name> {
+  claim if has_clear_way_back(self) { result.is_empty() }
+  claim if can_be_put_back(self) {
+    can_come_apart(Rules { survey: @survey, excused: result }, names_out(self))
+  }
+
+  excuses.needed(@survey, @out.keys())
+}
 
 // The pieces that could never go back if this one did, or would newly need an excuse.
 pub fn Frame.shut_out_by(self, name: Name) -> List<Obstacle> {
-  claim result.is_empty() == leaves_a_way_back(self, @excused(), name)
+  claim result.is_empty() == leaves_a_way_back(self, @excused(), name) by {
+    excuses_keep_a_way_back(self, @excused(), name)
+  }
+
+  claim if has_clear_way_back(self) { result.is_empty() == leaves_a_way_back(self, [], name) }
+  claim if result.is_empty() { can_come_apart(all_excused(@survey), others_out(self, name)) } by {
+    excuses_keep_a_way_back(self, @excused(), name)
+  }
 
   others = @out.keys().filter(other => other != name)
   var stuck = interlock.stuck_among(@survey, others, excused: [])
@@ -351,6 +393,12 @@ fn Frame.check_return(self, name: Name, direction: Direction, orientation: Orien
 // `direction` is the way that the piece travels as it goes in.
 pub fn Frame.put_back(edit self, name: Name, direction: Direction, orientation: Orientation) {
   // **Return.** A piece goes back exactly when it fits, and all the others could still follow it.
+  claim if has_clear_way_back(old self) {
+    succeeds
+      == (fits(old self, name, direction, orientation) and leaves_a_way_back(old self, [], name))
+  }
+
+  // In an older repair, they may still use the excuses that they had.
   claim succeeds
     == (fits(old self, name, direction, orientation)
       and leaves_a_way_back(old self, (old self).excused(), name))
@@ -359,6 +407,7 @@ pub fn Frame.put_back(edit self, name: Name, direction: Direction, orientation: 
   shut_out = @shut_out_by(name)
   if not shut_out.is_empty() { fail Refusal.blocked(name, shut_out) }
   @put_back_in_turn(name, direction, orientation)
+  proof blocking.same_pieces(none_excused(@survey), others_out(old self, name), names_out(self))
 }
 
 // The same without the search, for a caller that already has an order for all the pieces.
@@ -390,6 +439,7 @@ pub fn Frame.put_back_in_turn(
   }
 
   @check_return(name, direction, orientation)
+  proof has_a_clear_path(self, name)
   removal = @out[name]
   if removal.replacement is some(new) {
     @repairs.push(Repair { piece: name, label: new.label, old_piece_at: removal.place })
@@ -533,19 +583,19 @@ pub spec fn names_out(frame: Frame) -> List<Name> { frame.out.entry_list().map(i
 
 // **No dead end.** While anything is out, `put_back` accepts some piece. If that's a timber, it may
 // first need props, which `set_prop` always accepts.
-pub proof fn some_piece_can_return(frame: Frame) {
-  require can_be_put_back(frame), not frame.out.is_empty()
-  claim any name, _ in frame.out { can_go_next(frame, frame.excused(), name) }
+// `excused` is what `Frame.excused` returns, which is claimed to be enough.
+pub proof fn some_piece_can_return(frame: Frame, excused: [Name]) {
+  require can_come_apart(Rules { survey: frame.survey, excused }, names_out(frame))
+  require not frame.out.is_empty()
+  claim any name, _ in frame.out { can_go_next(frame, excused, name) }
 
-  rules = Rules { survey: frame.survey, excused: frame.excused() }
+  rules = Rules { survey: frame.survey, excused }
   prove every order: Order {
     if is_order_for(rules, order, names_out(frame)) {
-      order.names.last() is some(name)
-        and frame.out.has(name)
-        and can_go_next(frame, rules.excused, name)
+      order.names.last() is some(name) and frame.out.has(name) and can_go_next(frame, excused, name)
     }
   } by {
-    last_out_can_return(frame, rules.excused, order)
+    last_out_can_return(frame, excused, order)
   }
 }
 

@@ -93,7 +93,21 @@ pub fn Interlock.new(survey: Survey, gone: Set<Name>, excused: [Name] = []) -> I
   }
 
   let_through = Set.of(excused)
-  for (timber, support) in survey.loose_rests() {
+  rests = survey.loose_rests()
+  spec pegged = interlock
+  for at, (timber, support) in rests {
+    invariant interlock.names == empty.names
+    invariant if gone.is_empty() {
+      every block: Block {
+        interlock.has(block)
+          == (pegged.has(block)
+            or (block.piece != ground
+              and not let_through.has(block.piece)
+              and ((block.direction is :down and rests[..at].has((block.piece, block.blocker)))
+                or (block.direction is :up and rests[..at].has((block.blocker, block.piece))))))
+      }
+    }
+
     if gone.has(timber) or gone.has(support) { continue }
     if not let_through.has(timber) { interlock.block(timber, support, way => way is :down) }
     if not let_through.has(support) { interlock.block(support, timber, way => way is :up) }

@@ -2,7 +2,9 @@
 // a mistake here can't reach a carpenter as advice.
 import ./blocking { all_excused, can_come_apart, is_dismantling, Rules }
 import ./direction { Direction, opposite, Orientation }
-import ./frame { Frame, leaves_a_way_back, order_leaves_a_way_back, others_out, Prop }
+import ./frame {
+  excuses_keep_a_way_back, Frame, leaves_a_way_back, order_leaves_a_way_back, others_out, Prop,
+}
 import ./interlock { Id, Interlock, open_is_free, Sweep }
 import ./names { Name }
 import ./refusal { Refusal }
@@ -77,7 +79,7 @@ pub fn reassembly(frame: Frame) -> List<Step> {
 // Sets the props that the piece needs, returns it, and strikes the props that stood in for it.
 fn Trial.put_back(edit self, name: Name, direction: Direction) {
   proved require leaves_a_way_back(@frame, @excused, name)
-  claim identical(@frame.survey, old @frame.survey)
+  claim identical(@frame.survey, old @frame.survey) and @excused == old @excused
   claim every other: Name {
     @frame.out.has(other) == (other != name and (old @frame).out.has(other))
   }
@@ -180,16 +182,24 @@ fn unpropped_supports(frame: Frame, interlock: Interlock, piece: Id) -> List<Id>
     .map(support => interlock.id(support))
 }
 
-// The steps so far, and the frame as they'd leave it.
+// The steps so far, and the frame as they'd leave it. No return may add to the pieces that are
+// `excused`.
 type Trial { frame: Frame, excused: ProofOnly<List<Name>> = proof_only([]), steps: List<Step> = [] }
 
 fn Trial.add(edit self, take step: Step) {
   proved require if step is :put_back(name, _, _) { leaves_a_way_back(@frame, @excused, name) }
+  claim @excused == old @excused
   claim if old step is :reassemble | :prop(_) | :unprop(_) { @has_same_pieces_out(old @frame) }
   claim if old step is :put_back(name, _, _) {
     identical(@frame.survey, old @frame.survey) and every other: Name {
       @frame.out.has(other) == (other != name and (old @frame).out.has(other))
     }
+  }
+
+  prove if step is :put_back(name, _, _) {
+    can_come_apart(all_excused(@frame.survey), others_out(@frame, name))
+  } by {
+    if step is :put_back(name, _, _) { excuses_keep_a_way_back(@frame, @excused, name) }
   }
 
   apply(edit @frame, step) catch _ { panic("the rules refused a planned step") }

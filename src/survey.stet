@@ -94,6 +94,10 @@ pub fn Survey.piece(self, name: Name) -> read Piece {
 
 // The pieces that rest on this one, or are pegs through it.
 pub fn Survey.dependents(self, name: Name) -> List<Name> {
+  claim every other: Name {
+    result.has(other) == (@pieces.get(other) is some(piece) and piece.supports.has(name))
+  }
+
   @pieces.filter_map((other, piece) => if piece.supports.has(name) { other } else { none })
 }
 
@@ -105,23 +109,67 @@ pub fn Survey.loose_rests(self) -> List<(Name, Name)> {
     }
   }
 
-  var partners = Map<Name, Set<Name>>()
-  for joint in @joints {
-    partners.get_or_insert(joint.first, Set()).add(joint.second)
-    partners.get_or_insert(joint.second, Set()).add(joint.first)
-  }
-
+  joined = @joined_pairs()
   var rests = List<(Name, Name)>()
   for name, piece in @pieces {
-    if piece.kind is not :timber { continue }
-    for support in piece.supports {
-      if not (partners.get(name) is some(joined) and joined.has(support)) {
-        rests.push((name, support))
+    invariant every timber: Name {
+      every support: Name {
+        rests.has((timber, support))
+          == (not _rest.has(timber) and rests_loose(self, timber, support))
       }
     }
+
+    if piece.kind is not :timber { continue }
+    rests.append(
+      piece.supports.map(support => (name, support)).filter(pair => not joined.has(pair))
+    )
   }
 
   rests
+}
+
+// The two sides of each joint, both ways round.
+fn Survey.joined_pairs(self) -> Set<(Name, Name)> {
+  claim every a: Name {
+    every b: Name {
+      result.has((a, b)) == any joint in @joints { is_between(joint, a, b) }
+    }
+  }
+
+  var pairs = Set<(Name, Name)>()
+  for at, joint in @joints {
+    invariant every a: Name {
+      every b: Name {
+        pairs.has((a, b)) == any done in @joints[..at] { is_between(done, a, b) }
+      }
+    }
+
+    pairs.add((joint.first, joint.second))
+    pairs.add((joint.second, joint.first))
+  }
+
+  pairs
+}
+
+// Those of `others` that have no joint with the piece.
+pub fn Survey.unjoined(self, name: Name, others: [Name]) -> List<Name> {
+  claim every other: Name {
+    result.has(other)
+      == (others.has(other) and not any joint in @joints { is_between(joint, name, other) })
+  }
+
+  var left = copy others
+  for at, joint in @joints {
+    invariant every other: Name {
+      left.has(other)
+        == (others.has(other) and not any done in @joints[..at] { is_between(done, name, other) })
+    }
+
+    if left.is_empty() { break }
+    if joint.partner_of(name) is some(partner) { left.retain(other => other != partner) }
+  }
+
+  left
 }
 
 fn Survey.check_known(self, name: Name) {

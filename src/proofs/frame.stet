@@ -48,6 +48,52 @@ pub proof fn order_leaves_a_way_back(frame: Frame, excused: [Name], name: Name, 
   )
 }
 
+pub proof fn excuses_keep_a_way_back(frame: Frame, excused: [Name], name: Name) {
+  claim if leaves_a_way_back(frame, [], name) { leaves_a_way_back(frame, excused, name) }
+  claim if leaves_a_way_back(frame, excused, name) {
+    can_come_apart(all_excused(frame.survey), others_out(frame, name))
+  }
+
+  rules = Rules { survey: frame.survey, excused }
+  blocking.more_excuses(none_excused(frame.survey), rules, others_out(frame, name))
+  blocking.more_excuses(rules, all_excused(frame.survey), others_out(frame, name))
+}
+
+// A path that was free with only some of the pieces out is still free with all of them out.
+proof fn free_is_open(frame: Frame, rules: Rules, gone: [Name], name: Name, direction: Direction) {
+  require identical(rules.survey, frame.survey), is_free(rules, gone, name, direction)
+  require every other in gone { frame.out.has(other) }
+  claim can_slide(frame, name, direction)
+  claim rules.excused.has(name) or is_clear(frame, name, direction)
+
+  prove not has_block(rules, Block { piece: name, direction, blocker: name })
+  prove every joint in frame.survey.joints {
+    (gone.has(joint.first)
+        or not has_block(rules, Block { piece: name, direction, blocker: joint.first }))
+      and (gone.has(joint.second)
+        or not has_block(rules, Block { piece: name, direction, blocker: joint.second }))
+  }
+}
+
+proof fn has_a_clear_path(frame: Frame, name: Name) {
+  require frame.out.has(name)
+  claim if has_clear_way_back(frame) { not is_cornered(frame, name) }
+
+  rules = none_excused(frame.survey)
+  prove every order: Order {
+    if is_order_for(rules, order, names_out(frame)) { not is_cornered(frame, name) }
+  } by {
+    prove order.names.has(name)
+    at = order.names.find(name) else 0
+    prove every other in order.names[..at] { frame.out.has(other) }
+    prove every direction: Direction {
+      if is_free(rules, order.names[..at], name, direction) { not is_cornered(frame, name) }
+    } by {
+      free_is_open(frame, rules, order.names[..at], name, direction)
+    }
+  }
+}
+
 proof fn last_out_can_return(frame: Frame, excused: [Name], order: Order) {
   require is_order_for(Rules { survey: frame.survey, excused }, order, names_out(frame)),
     not frame.out.is_empty()
@@ -68,13 +114,7 @@ proof fn last_out_can_return(frame: Frame, excused: [Name], order: Order) {
   prove every direction: Direction {
     if is_free(rules, earlier, name, direction) { can_slide(frame, name, direction) }
   } by {
-    prove not has_block(rules, Block { piece: name, direction, blocker: name })
-    prove every joint in frame.survey.joints {
-      (earlier.has(joint.first)
-          or not has_block(rules, Block { piece: name, direction, blocker: joint.first }))
-        and (earlier.has(joint.second)
-          or not has_block(rules, Block { piece: name, direction, blocker: joint.second }))
-    }
+    free_is_open(frame, rules, earlier, name, direction)
   }
 
   // A peg comes out before whatever it goes through, so if it's last, those are all in place.
