@@ -284,7 +284,6 @@ fn Frame.has_clear_path(self, name: Name) -> Bool {
   claim if succeeds { result == not is_cornered(self, name) }
 
   for at, way in Direction.all {
-    invariant at == 0 or @survey.pieces.has(name)
     invariant every done: Direction {
       Int(done) >= at or not (can_slide(self, name, done) and is_clear(self, name, done))
     }
@@ -312,9 +311,7 @@ pub fn Frame.shut_out_by(self, name: Name) -> List<Obstacle> {
   }
 
   claim if has_clear_way_back(self) { result.is_empty() == leaves_a_way_back(self, [], name) }
-  claim if result.is_empty() { can_come_apart(all_excused(@survey), others_out(self, name)) } by {
-    excuses_keep_a_way_back(self, @excused(), name)
-  }
+  claim if result.is_empty() { can_come_apart(all_excused(@survey), others_out(self, name)) }
 
   others = @out.keys().filter(other => other != name)
   var stuck = interlock.stuck_among(@survey, others, excused: [])

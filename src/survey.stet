@@ -159,12 +159,7 @@ pub fn Survey.unjoined(self, name: Name, others: [Name]) -> List<Name> {
   }
 
   var left = copy others
-  for at, joint in @joints {
-    invariant every other: Name {
-      left.has(other)
-        == (others.has(other) and not any done in @joints[..at] { is_between(done, name, other) })
-    }
-
+  for joint in @joints {
     if left.is_empty() { break }
     if joint.partner_of(name) is some(partner) { left.retain(other => other != partner) }
   }

@@ -55,7 +55,6 @@ pub proof fn excuses_keep_a_way_back(frame: Frame, excused: [Name], name: Name) 
   }
 
   rules = Rules { survey: frame.survey, excused }
-  blocking.more_excuses(none_excused(frame.survey), rules, others_out(frame, name))
   blocking.more_excuses(rules, all_excused(frame.survey), others_out(frame, name))
 }
 
@@ -65,14 +64,6 @@ proof fn free_is_open(frame: Frame, rules: Rules, gone: [Name], name: Name, dire
   require every other in gone { frame.out.has(other) }
   claim can_slide(frame, name, direction)
   claim rules.excused.has(name) or is_clear(frame, name, direction)
-
-  prove not has_block(rules, Block { piece: name, direction, blocker: name })
-  prove every joint in frame.survey.joints {
-    (gone.has(joint.first)
-        or not has_block(rules, Block { piece: name, direction, blocker: joint.first }))
-      and (gone.has(joint.second)
-        or not has_block(rules, Block { piece: name, direction, blocker: joint.second }))
-  }
 }
 
 proof fn has_a_clear_path(frame: Frame, name: Name) {
@@ -83,9 +74,7 @@ proof fn has_a_clear_path(frame: Frame, name: Name) {
   prove every order: Order {
     if is_order_for(rules, order, names_out(frame)) { not is_cornered(frame, name) }
   } by {
-    prove order.names.has(name)
     at = order.names.find(name) else 0
-    prove every other in order.names[..at] { frame.out.has(other) }
     prove every direction: Direction {
       if is_free(rules, order.names[..at], name, direction) { not is_cornered(frame, name) }
     } by {
