@@ -5,7 +5,7 @@ SPEC.md and the tickets are silent on these. Each has the answer that the progra
 - **When does an older repair "need" a closed way?** When its pieces can't all go back without one,
   and without taking more apart. The rule for that is the last one below.
 - **Does a peg stand in the way of a timber that hangs on it?** Yes, like any support, even if it
-  also goes through that timber. So if its head is up, it can't be drawn until a `JOINT` allows that.
+  also goes through that timber. So if its head is up, it can't be drawn without a `JOINT`.
 - **Which wins, if a label is a piece's own and also another's?** Its own, so `REPLACE` accepts it.
   That can happen with labels that an older version saved, or if a later piece is given a label as
   its name, which `TIMBER` and `PEG` don't refuse.
@@ -48,8 +48,8 @@ SPEC.md and the tickets are silent on these. Each has the answer that the progra
 - A piece can't be erased while another rests on it or is a peg through it.
 - A frame can be deleted only in survey mode. Connections follow a frame's name, so anyone else who
   had it open then works on the next frame of that name.
-- One piece at a time is `DAMAGED`. It can be changed in any mode, and `FINISH` clears it. It needn't
-  be replaced, and any other piece may come out too.
+- One piece at a time is `DAMAGED`. It can be changed in any mode, and `FINISH` clears it. It
+  needn't be replaced, and any other piece may come out too.
 - A plan tries to disturb few timbers, then few pegs, and then orders them to need few props. It
   lifts a piece if it can, and lowers it only if no other way is open. It has no removal that could
   be left out, but it needn't be the shortest, or have the fewest props.

@@ -116,7 +116,8 @@ OK the repair is finished, and the frame is whole
   may use a closed one only if it has no other.
 - A further `JOINT` between two things leaves just the directions that both allow, and they still
   count as one joint. It's refused if none would be left. To widen a joint, `UNJOINT` it first.
-- `PLAN` begins with `WORK`, and `GUIDE` with `REASSEMBLE`, unless the frame is in that mode already.
+- `PLAN` begins with `WORK`, and `GUIDE` with `REASSEMBLE`, unless the frame is in that mode
+  already.
 - A peg locks the pieces that it goes through, and is drawn toward its head.
 - `ground` can be a support or one side of a joint.
 - A replacement's label can't be `ground`, another piece's name, or a label that's waiting or was
@@ -142,9 +143,10 @@ of a pasted survey can't land in the wrong one. A last line with no newline isn'
   allow the direction, it wouldn't go through what it rests on or carries, it would be supported,
   and all the other pieces could still follow it. A peg must also go in away from its head. If the
   piece has a replacement, that goes on record with where the old piece is.
-- The one exception is a repair that an older version left with no clear way back, which no step
-  here can do. Then a piece that has no clear way in may use a closed one, and some of those that
-  follow it may be excused too. That none of those excuses could be spared is only tested.
+- The one exception is a repair that an older version left with no clear way back. No step leaves
+  one like that any more. In it, a piece that has no clear way in may use a closed one, and some of
+  those that follow it may be excused too. That none of those excuses could be spared is only
+  tested.
 - A frame that's apart can always be put back. No step takes away the last order in which its pieces
   could return, and while there's such an order, some piece can go back next. It may first need
   props, which aren't refused.
@@ -188,7 +190,8 @@ ends that connection.
 
 **Checked at run time:** each step of a `PLAN` or a `GUIDE` is tried by the frame's rules before
 it's shown. A frame is checked for its supports whenever it's loaded, and the store refuses to
-delete one that's under repair.
+delete one that's under repair. The excuses that are picked for an older repair are checked to be
+enough, and if they weren't, every piece would get one.
 
 **Only tested:**
 - Against a slow model, on small random frames: a plan is found whenever one exists, it has no

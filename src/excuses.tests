@@ -53,7 +53,7 @@ test "a piece whose own path has been shut since can still go back" {
   expect return_post(edit frame, "post", "up").starts_with("OK")
 }
 
-test "of two pieces that can't both go in clear, the one that came out through the ground does so again" {
+test "of two pieces that can't both go in clear, the one that was sunk is excused" {
   var frame = older_repair(loose_timbers(["a", "b"], ["JOINT a b down", "JOINT b ground north"]), [
     ("a", :down),
     ("b", :north),

@@ -39,10 +39,10 @@ pub fn refused(refusal: Refusal) -> Reply {
     :name_in_use(name) => error("exists", "the name {name} is in use")
     :label_in_use(label, piece) =>
       error("exists", "{label} is on record as a replacement for {piece}")
-    :no_common_way(a, b, recorded) => error(
-      "exists",
-      "{a} slides free of {b} only going {direction.either(recorded)}; UNJOINT {a} {b} to start again",
-    )
+    :no_common_way(a, b, recorded) => {
+      ways = direction.either(recorded)
+      error("exists", "{a} slides free of {b} only going {ways}; UNJOINT {a} {b} to start again")
+    }
     :full(things, limit) => error("full", "there's only room for {limit} {things}")
     :wrong_mode(current, needed) =>
       error("mode", "that needs {needed.name} mode, and the frame is in {current.name} mode")
