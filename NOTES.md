@@ -2,29 +2,31 @@
 
 ## Open questions
 SPEC.md and the tickets are silent on these. Each has the answer that the program gives today.
-- **When does an older repair "need" a closed way?** When its pieces can't all go back without one,
-  and without taking more apart. The rule for that is the last one below.
-- **Does a peg stand in the way of a timber that hangs on it?** Yes, like any support, even if it
-  also goes through that timber. So if its head is up, it can't be drawn without a `JOINT`.
-- **Which wins, if a label is a piece's own and also another's?** Its own, so `REPLACE` accepts it.
-  That can happen with labels that an older version saved, or if a later piece is given a label as
-  its name, which `TIMBER` and `PEG` don't refuse.
+- **Is `PLAN jack` a command?** No, it gets `ERR usage`, since only a command's first word may be in
+  either case. `plan JACK` is accepted.
+- **Which error wins, where two fit?** `JACK` of a piece that's out gets `ERR out`, even while a
+  further `JACK` is forbidden. `RETURN`, `STORE`, `REPLACE` and `KEEP` of a raised piece get
+  `ERR in`. `PROP` and `UNPROP` of a raised piece get `ERR raised`, whatever support they name.
 
 ## Rules that must always hold
 1. A piece comes out only in a direction that all its remaining joints allow, and never while a peg
-   holds it.
-2. No accepted step leaves a piece without a declared support, or a prop in that support's place.
-3. Reassembly can't finish until every piece, or its recorded replacement, is back.
+   holds it. For this rule and rule 11, raised pieces count as gone.
+2. No accepted step leaves a piece without a declared support, or a prop or a jack in its place.
+3. Reassembly can't finish until every piece, or its recorded replacement, is back, and nothing is
+   raised.
 4. A piece goes back only the way round that it was surveyed.
 5. A piece that's out always has a recorded place, and a confirmed step is never lost.
 6. A rehearsal never changes the real frame.
-7. Every step of a plan or a guide is accepted, from its first line. A frame that's apart can always
-   be put back, whichever version saved it.
-8. A command changes only what it names, and a refused one changes no frame.
+7. Every step of a plan or a guide is accepted, from its first line. A frame that's apart or raised
+   can always be made whole, whichever version saved it.
+8. A command changes only what it names, and what rises or is lowered with that. A refused one
+   changes no frame.
 9. A further joint between two pieces never opens a direction that their recorded joint had closed.
 10. No step gives a piece a label that's waiting or was fitted for another, except its own name.
 11. No new step drives a timber through what it rests on or carries, unless a recorded joint allows
     it or an older repair needs it to finish.
+12. Jacking never tears a joint or a peg: whatever would keep a raised piece from going up is raised
+    with it.
 
 ## Other rules
 - A command's first word may be in either case. Every other word is matched byte for byte.
@@ -41,8 +43,11 @@ SPEC.md and the tickets are silent on these. Each has the answer that the progra
   and a piece can have 16 supports.
 - A support has to be recorded before what rests on it. With `AMEND`, timbers can rest on each other
   or hang on a peg.
+- A peg stands in the way of a timber that hangs on it, like any support, even if it also goes
+  through that timber. So if its head is up, it can't be drawn without a `JOINT`.
 - A timber needs all of its supports. A prop stands in for one support of one timber. It can be set
-  under any timber, and never stands in a piece's way.
+  under any timber that isn't raised, and never stands in a piece's way. One that was set before its
+  timber was raised stays until after `LOWER`, and the timber has a jack as well.
 - The survey is fixed from `WORK` until `FINISH`, so a joint that's found during the work can only
   be recorded afterward.
 - A piece can't be erased while another rests on it or is a peg through it.
@@ -53,8 +58,10 @@ SPEC.md and the tickets are silent on these. Each has the answer that the progra
 - A plan tries to disturb few timbers, then few pegs, and then orders them to need few props. It
   lifts a piece if it can, and lowers it only if no other way is open. It has no removal that could
   be left out, but it needn't be the shortest, or have the fewest props.
-- `PLAN` answers in any mode, and `GUIDE` in either mode of a repair. A plan's `REMOVE` still needs
-  a place.
+- `PLAN JACK` spares timbers and then pegs in the same way, and raises no more than it has to for
+  the removals that it chose. If it's locked, it lists the same pieces as `PLAN`.
+- Both kinds of plan answer in any mode, and `GUIDE` in either mode of a repair. A plan's `REMOVE`
+  still needs a place.
 - A rehearsal copies the frame as it stands, and puts the copy in work mode if it was in survey
   mode. It doesn't see what others do afterward, and it's lost if the connection closes. `NEW`,
   `OPEN` and `DELETE` are refused until it ends.
@@ -70,6 +77,11 @@ SPEC.md and the tickets are silent on these. Each has the answer that the progra
   changed, and the name means the new wood, even if that comes out again.
 - A fitting can't be undone. The new wood can come out again, but `REPAIRS` still lists it as
   fitted, and the old piece can return only as another replacement.
+- `REPLACE` accepts a label that's the piece's own, even if it's also another's. That can happen
+  with labels that an older version saved, or if a later piece is given a label as its name, which
+  `TIMBER` and `PEG` don't refuse.
+- An older repair "needs" a closed way when its pieces can't all go back without one, and without
+  taking more apart.
 - In a repair that an older version left under way, a piece may go back through what it rests on or
   carries only if it has no clear way in. It then retraces its path, unless a joint has closed that.
   The pieces that will have to are chosen so that none could be spared, and a return is refused if
