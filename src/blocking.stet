@@ -7,20 +7,24 @@ import ./survey { is_between, Joint, Piece, Survey }
 // `piece` can't go in `direction` while `blocker` is in place.
 pub data Block { piece: Name, direction: Direction, blocker: Name }
 
-// A survey, and the pieces that may go through what they rest on or carry (see excuses.stet).
-pub spec data Rules { survey: Survey, excused: List<Name> }
+// A survey, the pieces that are gone from the start and so block nothing, and those that may go
+// through what they rest on or carry (see excuses.stet).
+pub spec data Rules { survey: Survey, gone: List<Name>, excused: List<Name> }
 
-pub spec fn none_excused(survey: Survey) -> Rules { Rules { survey, excused: [] } }
+pub spec fn none_excused(survey: Survey, gone: [Name]) -> Rules {
+  Rules { survey, gone, excused: [] }
+}
 
 // These were the rules of older versions.
-pub spec fn all_excused(survey: Survey) -> Rules {
-  Rules { survey, excused: survey.pieces.entry_list().map(it => it.key) }
+pub spec fn all_excused(survey: Survey, gone: [Name]) -> Rules {
+  Rules { survey, gone, excused: survey.pieces.entry_list().map(it => it.key) }
 }
 
 pub spec fn has_block(rules: Rules, block: Block) -> Bool {
-  joints_make(rules.survey.joints, block)
-    or (rules.survey.pieces.get(block.blocker) is some(blocker) and peg_makes(blocker, block))
-    or (resting_makes(rules.survey, block) and not rules.excused.has(block.piece))
+  not rules.gone.has(block.blocker)
+    and (joints_make(rules.survey.joints, block)
+      or (rules.survey.pieces.get(block.blocker) is some(blocker) and peg_makes(blocker, block))
+      or (resting_makes(rules.survey, block) and not rules.excused.has(block.piece)))
 }
 
 pub spec fn joints_make(joints: [Joint], block: Block) -> Bool {
@@ -57,15 +61,15 @@ pub spec fn rests_loose(survey: Survey, timber: Name, support: Name) -> Bool {
     and not any joint in survey.joints { is_between(joint, timber, support) }
 }
 
-// Whether the piece can slide out in this direction, once just the pieces in `gone` are out.
+// Whether the piece can slide out in this direction, once those in `gone` have come out too.
 pub spec fn is_free(rules: Rules, gone: [Name], piece: Name, direction: Direction) -> Bool {
   rules.survey.pieces.has(piece) and not gone.has(piece) and every blocker: Name {
     gone.has(blocker) or not has_block(rules, Block { piece, direction, blocker })
   }
 }
 
-// Whether the pieces can come out of the whole frame one by one, in this order. They can then go
-// back in the opposite order, since that's the same moves in reverse.
+// Whether the pieces can come out one by one, in this order. They can then go back in the opposite
+// order, since that's the same moves in reverse.
 pub spec fn is_dismantling(rules: Rules, order: [Name]) -> Bool {
   every at, piece in order {
     any direction: Direction { is_free(rules, order[..at], piece, direction) }
@@ -74,7 +78,7 @@ pub spec fn is_dismantling(rules: Rules, order: [Name]) -> Bool {
 
 pub spec data Order { names: List<Name> }
 
-// Whether just these pieces can come out of the whole frame, in some order.
+// Whether just these pieces can come out, in some order.
 pub spec fn can_come_apart(rules: Rules, pieces: [Name]) -> Bool {
   any order: Order { is_order_for(rules, order, pieces) }
 }
@@ -111,7 +115,7 @@ pub proof fn same_pieces(rules: Rules, a: [Name], b: [Name]) {
 
 // An excuse never closes a way.
 pub proof fn more_excuses(fewer: Rules, more: Rules, pieces: [Name]) {
-  require identical(fewer.survey, more.survey)
+  require identical(fewer.survey, more.survey), fewer.gone == more.gone
   require every name in fewer.excused { more.excused.has(name) or not more.survey.pieces.has(name) }
   claim if can_come_apart(fewer, pieces) { can_come_apart(more, pieces) }
 

@@ -8,26 +8,26 @@ import ./names { Name }
 import ./survey { Survey }
 
 // Enough excuses for the pieces that are out to go back. `out` has them in the order that they
-// left.
-pub fn needed(survey: Survey, out: [Name]) -> List<Name> {
-  claim if can_come_apart(none_excused(survey), out) { result.is_empty() }
-  claim if can_come_apart(all_excused(survey), out) {
-    can_come_apart(Rules { survey, excused: result }, out)
+// left, and those that are `gone` stay out of their way.
+pub fn needed(survey: Survey, gone: [Name], out: [Name]) -> List<Name> {
+  claim if can_come_apart(none_excused(survey, gone), out) { result.is_empty() }
+  claim if can_come_apart(all_excused(survey, gone), out) {
+    can_come_apart(Rules { survey, gone, excused: result }, out)
   }
 
-  if stuck_among(survey, out, excused: []).is_empty() { return [] }
+  if stuck_among(survey, gone, out, excused: []).is_empty() { return [] }
 
   // The search isn't proved, so its answer is checked.
-  excused = fewest(survey, out)
-  if stuck_among(survey, out, excused).is_empty() { excused } else { survey.pieces.keys() }
+  excused = fewest(survey, gone, out)
+  if stuck_among(survey, gone, out, excused).is_empty() { excused } else { survey.pieces.keys() }
 }
 
 // No piece could be left out of the result. Of all such sets, it's the one that keeps to the pieces
 // that left earliest. So a return that it allows changes it by just that piece, and a guide that's
 // made from it holds to the end.
-fn fewest(survey: Survey, out: [Name]) -> List<Name> {
-  strict = Interlock(survey, gone: Set())
-  lax = Interlock(survey, gone: Set(), excused: out)
+fn fewest(survey: Survey, gone: [Name], out: [Name]) -> List<Name> {
+  strict = Interlock(survey, gone)
+  lax = Interlock(survey, gone, excused: out)
   pieces = out.map(name => strict.id(name))
   var excused = cornered(strict, pieces)
   while last_excuse(strict, lax, pieces, excused) is some(piece) { excused.add(piece) }

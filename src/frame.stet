@@ -298,10 +298,10 @@ fn Frame.has_clear_path(self, name: Name) -> Bool {
 pub fn Frame.excused(self) -> List<Name> {
   claim if has_clear_way_back(self) { result.is_empty() }
   claim if can_be_put_back(self) {
-    can_come_apart(Rules { survey: @survey, excused: result }, names_out(self))
+    can_come_apart(Rules { survey: @survey, gone: [], excused: result }, names_out(self))
   }
 
-  excuses.needed(@survey, @out.keys())
+  excuses.needed(@survey, [], @out.keys())
 }
 
 // The pieces that could never go back if this one did, or would newly need an excuse.
@@ -311,11 +311,16 @@ pub fn Frame.shut_out_by(self, name: Name) -> List<Obstacle> {
   }
 
   claim if has_clear_way_back(self) { result.is_empty() == leaves_a_way_back(self, [], name) }
-  claim if result.is_empty() { can_come_apart(all_excused(@survey), others_out(self, name)) }
+  claim if result.is_empty() {
+    can_come_apart(all_excused(@survey, []), others_out(self, name))
+  }
 
   others = @out.keys().filter(other => other != name)
-  var stuck = interlock.stuck_among(@survey, others, excused: [])
-  if not stuck.is_empty() { stuck = interlock.stuck_among(@survey, others, @excused()) }
+  var stuck = interlock.stuck_among(@survey, [], others, excused: [])
+  if not stuck.is_empty() {
+    stuck = interlock.stuck_among(@survey, [], others, @excused())
+  }
+
   stuck.map(other => Obstacle.shuts_out(other))
 }
 
@@ -333,8 +338,8 @@ pub fn Frame.remove(edit self, name: Name, direction: Direction, place: Place) {
   obstacles = @slide_obstacles(name, direction) + @dependent_obstacles(name)
   if not obstacles.is_empty() { fail Refusal.blocked(name, obstacles) }
   @out[name] = Removal { direction, place }
-  proof removal_keeps_a_way_back(all_excused(@survey), old self, name, direction, self)
-  proof removal_keeps_a_way_back(none_excused(@survey), old self, name, direction, self)
+  proof removal_keeps_a_way_back(all_excused(@survey, []), old self, name, direction, self)
+  proof removal_keeps_a_way_back(none_excused(@survey, []), old self, name, direction, self)
 }
 
 pub fn Frame.move_in_storage(edit self, name: Name, place: Place) {
@@ -404,7 +409,7 @@ pub fn Frame.put_back(edit self, name: Name, direction: Direction, orientation: 
   shut_out = @shut_out_by(name)
   if not shut_out.is_empty() { fail Refusal.blocked(name, shut_out) }
   @put_back_in_turn(name, direction, orientation)
-  proof blocking.same_pieces(none_excused(@survey), others_out(old self, name), names_out(self))
+  proof blocking.same_pieces(none_excused(@survey, []), others_out(old self, name), names_out(self))
 }
 
 // The same without the search, for a caller that already has an order for all the pieces.
@@ -415,7 +420,7 @@ pub fn Frame.put_back_in_turn(
   orientation: Orientation,
 ) {
   proved require not can_be_put_back(self)
-    or can_come_apart(all_excused(@survey), others_out(self, name))
+    or can_come_apart(all_excused(@survey, []), others_out(self, name))
   claim succeeds == fits(old self, name, direction, orientation)
   claim if succeeds { not @out.has(name) }
   claim if succeeds and has_clear_way_back(old self) {
@@ -443,7 +448,7 @@ pub fn Frame.put_back_in_turn(
   }
 
   @out.retain((other, _) => other != name)
-  proof blocking.same_pieces(all_excused(@survey), others_out(old self, name), names_out(self))
+  proof blocking.same_pieces(all_excused(@survey, []), others_out(old self, name), names_out(self))
 }
 
 // ## Props
@@ -559,17 +564,17 @@ pub spec fn may_use_label(frame: Frame, piece: Name, label: Name) -> Bool {
 
 // There's an order in which all the pieces that are out can slide back in, if need be with excuses.
 pub spec fn can_be_put_back(frame: Frame) -> Bool {
-  can_come_apart(all_excused(frame.survey), names_out(frame))
+  can_come_apart(all_excused(frame.survey, []), names_out(frame))
 }
 
 // There's one in which none goes through what it rests on or carries.
 pub spec fn has_clear_way_back(frame: Frame) -> Bool {
-  can_come_apart(none_excused(frame.survey), names_out(frame))
+  can_come_apart(none_excused(frame.survey, []), names_out(frame))
 }
 
 // There would still be one with this piece back, that needs no more than these excuses.
 pub spec fn leaves_a_way_back(frame: Frame, excused: [Name], name: Name) -> Bool {
-  can_come_apart(Rules { survey: frame.survey, excused }, others_out(frame, name))
+  can_come_apart(Rules { survey: frame.survey, gone: [], excused }, others_out(frame, name))
 }
 
 pub spec fn others_out(frame: Frame, name: Name) -> List<Name> {
@@ -582,11 +587,11 @@ pub spec fn names_out(frame: Frame) -> List<Name> { frame.out.entry_list().map(i
 // first need props, which `set_prop` always accepts.
 // `excused` is what `Frame.excused` returns, which is claimed to be enough.
 pub proof fn some_piece_can_return(frame: Frame, excused: [Name]) {
-  require can_come_apart(Rules { survey: frame.survey, excused }, names_out(frame))
+  require can_come_apart(Rules { survey: frame.survey, gone: [], excused }, names_out(frame))
   require not frame.out.is_empty()
   claim any name, _ in frame.out { can_go_next(frame, excused, name) }
 
-  rules = Rules { survey: frame.survey, excused }
+  rules = Rules { survey: frame.survey, gone: [], excused }
   prove every order: Order {
     if is_order_for(rules, order, names_out(frame)) {
       order.names.last() is some(name) and frame.out.has(name) and can_go_next(frame, excused, name)

@@ -46,8 +46,8 @@ pub type Interlock {
 
 // The pieces that are `gone` block nothing, and mustn't be asked about. Those that are `excused`
 // may go through what they rest on or carry.
-pub fn Interlock.new(survey: Survey, gone: Set<Name>, excused: [Name] = []) -> Interlock {
-  claim if gone.is_empty() { result.describes(Rules { survey, excused }) }
+pub fn Interlock.new(survey: Survey, gone: [Name], excused: [Name] = []) -> Interlock {
+  claim result.describes(Rules { survey, gone, excused })
 
   names = survey.pieces.keys() + [ground]
   var interlock = Interlock {
@@ -58,37 +58,40 @@ pub fn Interlock.new(survey: Survey, gone: Set<Name>, excused: [Name] = []) -> I
     blocked_ways: List.filled(names.size, List<Way>()),
   }
 
+  absent = Set.of(gone)
   spec empty = interlock
   for at, joint in survey.joints {
     invariant interlock.names == empty.names
-    invariant if gone.is_empty() {
-      every block: Block {
-        interlock.has(block)
-          == (block.piece != ground
-            and any done in survey.joints[..at] { joint_makes(done, block) })
-      }
+    invariant every block: Block {
+      interlock.has(block)
+        == (block.piece != ground
+          and not absent.has(block.blocker)
+          and any done in survey.joints[..at] { joint_makes(done, block) })
     }
 
-    if gone.has(joint.first) or gone.has(joint.second) { continue }
-    interlock.block(joint.first, joint.second, way => not joint.lets_slide(joint.first, way))
-    interlock.block(joint.second, joint.first, way => not joint.lets_slide(joint.second, way))
+    if not absent.has(joint.second) {
+      interlock.block(joint.first, joint.second, way => not joint.lets_slide(joint.first, way))
+    }
+
+    if not absent.has(joint.first) {
+      interlock.block(joint.second, joint.first, way => not joint.lets_slide(joint.second, way))
+    }
   }
 
   spec joined = interlock
   for name, piece in survey.pieces {
     invariant interlock.names == empty.names
-    invariant if gone.is_empty() {
-      every block: Block {
-        interlock.has(block)
-          == (joined.has(block)
-            or (block.piece != ground
-              and not _rest.has(block.blocker)
-              and survey.pieces.get(block.blocker) is some(peg)
-              and peg_makes(peg, block)))
-      }
+    invariant every block: Block {
+      interlock.has(block)
+        == (joined.has(block)
+          or (block.piece != ground
+            and not absent.has(block.blocker)
+            and not _rest.has(block.blocker)
+            and survey.pieces.get(block.blocker) is some(peg)
+            and peg_makes(peg, block)))
     }
 
-    if piece.kind is not :peg or gone.has(name) { continue }
+    if piece.kind is not :peg or absent.has(name) { continue }
     interlock.add_peg(name, piece)
   }
 
@@ -97,20 +100,23 @@ pub fn Interlock.new(survey: Survey, gone: Set<Name>, excused: [Name] = []) -> I
   spec pegged = interlock
   for at, (timber, support) in rests {
     invariant interlock.names == empty.names
-    invariant if gone.is_empty() {
-      every block: Block {
-        interlock.has(block)
-          == (pegged.has(block)
-            or (block.piece != ground
-              and not let_through.has(block.piece)
-              and ((block.direction is :down and rests[..at].has((block.piece, block.blocker)))
-                or (block.direction is :up and rests[..at].has((block.blocker, block.piece))))))
-      }
+    invariant every block: Block {
+      interlock.has(block)
+        == (pegged.has(block)
+          or (block.piece != ground
+            and not absent.has(block.blocker)
+            and not let_through.has(block.piece)
+            and ((block.direction is :down and rests[..at].has((block.piece, block.blocker)))
+              or (block.direction is :up and rests[..at].has((block.blocker, block.piece))))))
     }
 
-    if gone.has(timber) or gone.has(support) { continue }
-    if not let_through.has(timber) { interlock.block(timber, support, way => way is :down) }
-    if not let_through.has(support) { interlock.block(support, timber, way => way is :up) }
+    if not absent.has(support) and not let_through.has(timber) {
+      interlock.block(timber, support, way => way is :down)
+    }
+
+    if not absent.has(timber) and not let_through.has(support) {
+      interlock.block(support, timber, way => way is :up)
+    }
   }
 
   interlock
@@ -322,12 +328,12 @@ pub fn Interlock.removable(self, allowed: BitSet) -> BitSet {
   removed
 }
 
-// Those of the pieces that can't come out of the whole frame, if no others may be moved.
-pub fn stuck_among(survey: Survey, pieces: [Name], excused: [Name]) -> List<Name> {
-  claim result.is_empty() == can_come_apart(Rules { survey, excused }, pieces)
+// Those of the pieces that can't come out, if no others may be moved but those that are `gone`.
+pub fn stuck_among(survey: Survey, gone: [Name], pieces: [Name], excused: [Name]) -> List<Name> {
+  claim result.is_empty() == can_come_apart(Rules { survey, gone, excused }, pieces)
 
-  interlock = Interlock(survey, gone: Set(), excused)
-  spec rules = Rules { survey, excused }
+  interlock = Interlock(survey, gone, excused)
+  spec rules = Rules { survey, gone, excused }
   ids = pieces.map(name => interlock.id(name))
   allowed = BitSet.of(ids)
   removable = interlock.removable(allowed)

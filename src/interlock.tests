@@ -2,7 +2,7 @@ import ./helpers { gate, loose_timbers }
 import ./frame { Frame }
 
 fn needed(frame: Frame, target: Name, gone: [Name] = []) -> List<Name>? {
-  interlock = Interlock(frame.survey, Set.of(gone))
+  interlock = Interlock(frame.survey, gone)
   (try interlock.needed_for(interlock.id(target))).list().map(id => interlock.names[id])
 }
 
@@ -10,6 +10,12 @@ test "a beam needs its peg and its cap out, unless they're gone already" {
   expect needed(gate(), "beam") == ["beam", "cap", "pin"]
   expect needed(gate(), "beam", gone: ["pin"]) == ["beam", "cap"]
   expect needed(gate(), "strut") == ["strut"]
+}
+
+test "a piece is stuck only behind those that are neither gone nor coming out with it" {
+  survey = gate().survey
+  expect stuck_among(survey, gone: [], pieces: ["beam", "pin"], excused: []) == ["beam"]
+  expect stuck_among(survey, gone: ["cap"], pieces: ["beam", "pin"], excused: []).is_empty()
 }
 
 test "two pegs are drawn sooner than one timber is disturbed" {
@@ -92,7 +98,7 @@ test "timbers that hold each other can never come out" {
   frame = loose_timbers(["a", "b"], ["JOINT a ground up", "JOINT b ground up", "JOINT a b north"])
   expect needed(frame, "a") is none
 
-  interlock = Interlock(frame.survey, Set())
+  interlock = Interlock(frame.survey, [])
   lasting = interlock.lasting_blockers(interlock.id("a"))
   expect lasting[0] == (:up, ["b"]) and lasting[2] == (:north, ["ground"])
 }

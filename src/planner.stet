@@ -25,7 +25,7 @@ const preferred_directions: List<Direction> = [:up, :north, :south, :east, :west
 pub fn dismantling(frame: Frame) -> List<Step> {
   damaged = frame.damaged else fail Refusal.nothing_damaged
   if frame.out.has(damaged) { fail Refusal.already_out(damaged) }
-  interlock = Interlock(frame.survey, gone: Set.of(frame.out.keys()))
+  interlock = Interlock(frame.survey, gone: frame.out.keys())
   target = interlock.id(damaged)
   needed = interlock.needed_for(target)
     else fail Refusal.locked_in(damaged, interlock.lasting_blockers(target))
@@ -57,7 +57,7 @@ pub fn reassembly(frame: Frame) -> List<Step> {
     if not frame.out.has(prop.instead_of) { trial.add(:unprop(prop)) }
   }
 
-  interlock = Interlock(frame.survey, gone: Set(), excused)
+  interlock = Interlock(frame.survey, gone: [], excused)
   pieces = frame.out.keys().map(name => interlock.id(name))
   order = removal_order(frame, interlock, pieces)
   spec names = order.map(move => move.0)
@@ -197,7 +197,7 @@ fn Trial.add(edit self, take step: Step) {
   }
 
   prove if step is :put_back(name, _, _) {
-    can_come_apart(all_excused(@frame.survey), others_out(@frame, name))
+    can_come_apart(all_excused(@frame.survey, []), others_out(@frame, name))
   } by {
     if step is :put_back(name, _, _) { excuses_keep_a_way_back(@frame, @excused, name) }
   }
@@ -212,7 +212,7 @@ spec fn Trial.has_same_pieces_out(self, frame: Frame) -> Bool {
 
 fn apply(edit frame: Frame, step: Step) {
   proved require if step is :put_back(name, _, _) {
-    can_come_apart(all_excused(frame.survey), others_out(frame, name))
+    can_come_apart(all_excused(frame.survey, []), others_out(frame, name))
   }
 
   match step {

@@ -34,7 +34,7 @@ proof fn removal_keeps_a_way_back(
 }
 
 pub proof fn order_leaves_a_way_back(frame: Frame, excused: [Name], name: Name, others: [Name]) {
-  require blocking.is_dismantling(Rules { survey: frame.survey, excused }, others)
+  require blocking.is_dismantling(Rules { survey: frame.survey, gone: [], excused }, others)
   require every other: Name {
     others.has(other) == (other != name and frame.out.has(other))
   }
@@ -42,7 +42,7 @@ pub proof fn order_leaves_a_way_back(frame: Frame, excused: [Name], name: Name, 
   claim leaves_a_way_back(frame, excused, name)
 
   prove is_order_for(
-    Rules { survey: frame.survey, excused },
+    Rules { survey: frame.survey, gone: [], excused },
     Order { names: others },
     others_out(frame, name),
   )
@@ -51,17 +51,18 @@ pub proof fn order_leaves_a_way_back(frame: Frame, excused: [Name], name: Name, 
 pub proof fn excuses_keep_a_way_back(frame: Frame, excused: [Name], name: Name) {
   claim if leaves_a_way_back(frame, [], name) { leaves_a_way_back(frame, excused, name) }
   claim if leaves_a_way_back(frame, excused, name) {
-    can_come_apart(all_excused(frame.survey), others_out(frame, name))
+    can_come_apart(all_excused(frame.survey, []), others_out(frame, name))
   }
 
-  rules = Rules { survey: frame.survey, excused }
-  blocking.more_excuses(rules, all_excused(frame.survey), others_out(frame, name))
+  rules = Rules { survey: frame.survey, gone: [], excused }
+  blocking.more_excuses(rules, all_excused(frame.survey, []), others_out(frame, name))
 }
 
 // A path that was free with only some of the pieces out is still free with all of them out.
 proof fn free_is_open(frame: Frame, rules: Rules, gone: [Name], name: Name, direction: Direction) {
   require identical(rules.survey, frame.survey), is_free(rules, gone, name, direction)
-  require every other in gone { frame.out.has(other) }
+  require every other in rules.gone + gone { frame.out.has(other) }
+  require not rules.gone.has(name)
   claim can_slide(frame, name, direction)
   claim rules.excused.has(name) or is_clear(frame, name, direction)
 }
@@ -70,7 +71,7 @@ proof fn has_a_clear_path(frame: Frame, name: Name) {
   require frame.out.has(name)
   claim if has_clear_way_back(frame) { not is_cornered(frame, name) }
 
-  rules = none_excused(frame.survey)
+  rules = none_excused(frame.survey, [])
   prove every order: Order {
     if is_order_for(rules, order, names_out(frame)) { not is_cornered(frame, name) }
   } by {
@@ -84,13 +85,13 @@ proof fn has_a_clear_path(frame: Frame, name: Name) {
 }
 
 proof fn last_out_can_return(frame: Frame, excused: [Name], order: Order) {
-  require is_order_for(Rules { survey: frame.survey, excused }, order, names_out(frame)),
+  require is_order_for(Rules { survey: frame.survey, gone: [], excused }, order, names_out(frame)),
     not frame.out.is_empty()
   claim order.names.last() is some(name)
     and frame.out.has(name)
     and can_go_next(frame, excused, name)
 
-  rules = Rules { survey: frame.survey, excused }
+  rules = Rules { survey: frame.survey, gone: [], excused }
   name = order.names[order.names.size - 1]
   earlier = order.names[..order.names.size - 1]
   blocking.one_fewer(rules, order.names)

@@ -30,7 +30,7 @@ proof fn same_way_back(a: Frame, b: Frame) {
   require is_same(a, b)
   claim can_be_put_back(a) == can_be_put_back(b)
 
-  (first, second) = (blocking.all_excused(a.survey), blocking.all_excused(b.survey))
+  (first, second) = (blocking.all_excused(a.survey, []), blocking.all_excused(b.survey, []))
   prove every block: blocking.Block {
     blocking.has_block(first, block) == blocking.has_block(second, block)
   }
