@@ -9,6 +9,7 @@ import ./blocking {
 import ./direction { Direction, opposite, Orientation }
 import ./excuses
 import ./interlock
+import ./lifting { lifts }
 import ./names { Name, Place }
 import ./refusal { Obstacle, Refusal }
 import ./survey { ground, Survey }
@@ -451,6 +452,30 @@ pub fn Frame.put_back_in_turn(
   proof blocking.same_pieces(all_excused(@survey, []), others_out(old self, name), names_out(self))
 }
 
+// ## Jacking
+
+// The piece, and all that would go up with it. It's refused if that would take in the ground.
+pub fn Frame.rising_with(self, name: Name) -> Set<Name> {
+  claim if succeeds { result.has(name) and is_self_contained(self, result) }
+  claim if succeeds {
+    every other: Name { result.has(other) == must_rise(self, name, other) }
+  }
+
+  claim if name != ground { fails == must_rise(self, name, ground) }
+
+  lifted_by = lifting.lifted_by_each(@survey)
+  var rising = Set.of([name]), to_visit: List<Name> = [name]
+  while to_visit.pop() is some(piece) {
+    lifted = lifted_by.get(piece) else continue
+    if lifted.has(ground) { fail Refusal.blocked(name, [:grounded(piece)]) }
+    for other in lifted {
+      if not @out.has(other) and rising.add(other) { to_visit.push(other) }
+    }
+  }
+
+  rising
+}
+
 // ## Props
 
 pub fn Frame.set_prop(edit self, prop: Prop) {
@@ -546,6 +571,22 @@ pub spec fn fits(frame: Frame, name: Name, direction: Direction, orientation: Or
     and frame.survey.pieces.get(name)?.orientation == orientation
     and can_enter_along(frame, name, opposite(direction))
     and is_supported(frame, name)
+}
+
+// Whatever one of these pieces lifts is among them, or is out.
+spec fn is_self_contained(frame: Frame, group: Set<Name>) -> Bool {
+  every name in group {
+    every other: Name {
+      not lifts(frame.survey, name, other) or group.has(other) or frame.out.has(other)
+    }
+  }
+}
+
+// Whether there's no raising the one piece without the other.
+pub spec fn must_rise(frame: Frame, jacked: Name, other: Name) -> Bool {
+  every group: Set<Name> {
+    not (group.has(jacked) and is_self_contained(frame, group)) or group.has(other)
+  }
 }
 
 // Whether wood of that label is waiting to be fitted as the piece, or ever was fitted.

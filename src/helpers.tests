@@ -90,3 +90,22 @@ pub fn pair_after(lines: [Str]) -> Frame {
   send_all(edit frame, lines)
   frame
 }
+
+// A beam on two posts is pegged to the left one, which is damaged. A strut stands on the beam.
+pub const porch_survey: List<Text> = [
+  "TIMBER left head up mark south on ground",
+  "TIMBER right head up mark south on ground",
+  "TIMBER beam head east mark up on left right",
+  "TIMBER strut head up mark south on beam",
+  "PEG pin head south mark up through beam left",
+  "JOINT left ground up",
+  "JOINT right ground up",
+  "JOINT beam left up",
+  "JOINT beam right up",
+  "JOINT strut beam up",
+  "DAMAGED left",
+]
+
+pub fn porch_after(lines: [Str]) -> Frame {
+  frame_after(porch_survey.map(line => line[..]) + lines)
+}

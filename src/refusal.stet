@@ -48,13 +48,14 @@ pub type Obstacle =
   | rests_on(Name)
   | goes_through(Name)
   | shuts_out(Name)
+  | grounded(Name)
 
 // The same obstacle, as it's met by a piece that's going in.
 pub fn Obstacle.reversed(self) -> Obstacle {
   match self {
     :joint(partner, slides) => :joint(partner, slides.map(way => opposite(way)))
     :draws_only(way) => :draws_only(opposite(way))
-    :above(_) | :below(_) => self
+    :above(_) | :below(_) | :grounded(_) => self
     :pegged_by(_) | :carries(_) | :rests_on(_) | :goes_through(_) | :shuts_out(_) => self
   }
 }

@@ -84,5 +84,6 @@ pub fn explain(name: Name, obstacle: Obstacle) -> Text {
     :rests_on(support) => "it rests on {support}; return that, or PROP {name} for {support}"
     :goes_through(piece) => "it goes through {piece}, which is still out"
     :shuts_out(piece) => "{piece} couldn't get back in after it"
+    :grounded(piece) => "{piece} would have to rise, and the ground holds it"
   }
 }

@@ -1,0 +1,80 @@
+// What goes up with a piece that's jacked.
+import ./blocking { Block, joint_makes, joints_make }
+import ./names { Name }
+import ./survey { Survey }
+
+// Whether `other`, if it's in place, has to go up when `rising` does. It may be the ground.
+pub spec fn lifts(survey: Survey, rising: Name, other: Name) -> Bool {
+  bears(survey, rising, other)
+    or (survey.pieces.get(rising)?.kind == :peg and bears(survey, other, rising))
+    or joints_make(survey.joints, Block { piece: rising, direction: :up, blocker: other })
+}
+
+// Whether `other` rests on the support, or is a peg through it.
+spec fn bears(survey: Survey, support: Name, other: Name) -> Bool {
+  survey.pieces.get(other) is some(piece) and piece.supports.has(support)
+}
+
+// Each thing that might rise, with one that it would lift.
+pub fn links(survey: Survey) -> List<(Name, Name)> {
+  claim every rising: Name {
+    every other: Name { result.has((rising, other)) == lifts(survey, rising, other) }
+  }
+
+  var found = List<(Name, Name)>()
+  for at, joint in survey.joints {
+    invariant every rising: Name {
+      every other: Name {
+        found.has((rising, other)) == any done in survey.joints[..at] {
+          joint_makes(done, Block { piece: rising, direction: :up, blocker: other })
+        }
+      }
+    }
+
+    if not joint.lets_slide(joint.first, :up) { found.push((joint.first, joint.second)) }
+    if not joint.lets_slide(joint.second, :up) { found.push((joint.second, joint.first)) }
+  }
+
+  spec jointed = found
+  for name, piece in survey.pieces {
+    invariant every rising: Name {
+      every other: Name {
+        found.has((rising, other))
+          == (jointed.has((rising, other))
+            or (not _rest.has(other) and bears(survey, rising, other))
+            or (not _rest.has(rising)
+              and survey.pieces.get(rising)?.kind == :peg
+              and bears(survey, other, rising)))
+      }
+    }
+
+    found.append(piece.supports.map(support => (support, name)))
+    if piece.kind is :peg { found.append(piece.supports.map(support => (name, support))) }
+  }
+
+  found
+}
+
+// The same links, by the thing that rises.
+pub fn lifted_by_each(survey: Survey) -> Map<Name, List<Name>> {
+  claim every rising: Name {
+    every other: Name {
+      (result.get(rising) is some(lifted) and lifted.has(other)) == lifts(survey, rising, other)
+    }
+  }
+
+  pairs = links(survey)
+  var index = Map<Name, List<Name>>()
+  for at, (piece, load) in pairs {
+    invariant every rising: Name {
+      every other: Name {
+        (index.get(rising) is some(lifted) and lifted.has(other))
+          == pairs[..at].has((rising, other))
+      }
+    }
+
+    index.get_or_insert(piece, []).push(load)
+  }
+
+  index
+}
