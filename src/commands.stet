@@ -1,8 +1,8 @@
 // Carries out the commands that change a frame.
 import ./direction { Direction }
 import ./frame {
-  can_be_put_back, can_come_out, fits, Frame, has_clear_way_back, leaves_a_way_back, may_use_label,
-  Mode, Prop, Removal, Repair,
+  can_be_put_back, can_come_out, can_finish, fits, Frame, has_clear_way_back, leaves_a_way_back,
+  may_use_label, Mode, Prop, Removal, Repair,
 }
 import ./names { Name, Place }
 import ./protocol { Command }
@@ -148,17 +148,19 @@ spec fn is_allowed(frame: Frame, command: Command, is_rehearsal: Bool) -> Bool? 
       false
     }
     :prop(prop) => frame.mode is not :survey
+      and not frame.raised.has(prop.under)
       and not frame.props.has(prop)
       and frame.survey.pieces.get(prop.under) is some(piece)
       and piece.kind is :timber
       and piece.supports.has(prop.instead_of)
-    :unprop(prop) =>
-      frame.props.has(prop) and (frame.out.has(prop.under) or not frame.out.has(prop.instead_of))
+    :unprop(prop) => frame.props.has(prop)
+      and not frame.raised.has(prop.under)
+      and (frame.out.has(prop.under) or not frame.out.has(prop.instead_of))
     :reassemble => frame.mode is not :survey
     :put_back(name, way, orientation) if not fits(frame, name, way, orientation) => false
     :put_back(name, _, _) if has_clear_way_back(frame) => leaves_a_way_back(frame, [], name)
     :put_back(_, _, _) => none
-    :finish => frame.mode is :reassembly and frame.out.is_empty() and frame.props.is_empty()
+    :finish => can_finish(frame)
   }
 }
 

@@ -9,7 +9,7 @@ import ./blocking {
 import ./direction { Direction, opposite, Orientation }
 import ./excuses
 import ./interlock
-import ./lifting { lifts }
+import ./lifting { lifts, lifts_no_more }
 import ./names { Name, Place }
 import ./refusal { Obstacle, Refusal }
 import ./survey { ground, Survey }
@@ -32,6 +32,9 @@ pub data Repair { piece: Name, label: Name, old_piece_at: Place }
 // timber comes out, since the timber may need it on the way back.
 pub data Prop { under: Name, instead_of: Name }
 
+// A jack carries a raised timber in place of a support that isn't raised. It stands until LOWER.
+pub data Jack { under: Name, instead_of: Name }
+
 pub type Frame {
   pub readonly survey: Survey = Survey(),
   pub readonly mode: Mode = :survey,
@@ -39,23 +42,32 @@ pub type Frame {
   pub readonly out: Map<Name, Removal> = Map(),  // In the order that they came out.
   pub readonly props: Set<Prop> = Set(),
   pub readonly repairs: List<Repair> = [],
+  pub readonly raised: Set<Name> = Set(),
+  pub readonly out_before_jack: Set<Name> = Set(),  // These can't go back until after LOWER.
 }
   // **Support.** Each support of a piece that's in place is in place too, or has a prop instead.
+  // A jack is enough only for a support that has to be back before the work is lowered.
   claim every name, piece in @survey.pieces {
     every support in piece.supports {
       @out.has(name)
         or not @out.has(support)
         or @props.has(Prop { under: name, instead_of: support })
+        or (@raised.has(name) and not @out_before_jack.has(support))
     }
   }
+
+  // **Jacking.** Whatever a raised piece lifts is raised too, unless it was out by then.
+  claim lifts_no_more(@survey, @raised, @out_before_jack)
+  claim every name in @raised { @survey.pieces.has(name) and not @out.has(name) }
+  claim every name in @out_before_jack { @out.has(name) and not @raised.is_empty() }
 
   // Only recorded pieces are damaged or come out, and only timbers are propped.
   claim if @damaged is some(name) { @survey.pieces.has(name) }
   claim every name, _ in @out { @survey.pieces.has(name) }
   claim every prop in @props { @survey.pieces.get(prop.under)?.kind == :timber }
 
-  // **Completeness.** Unless a repair is under way, the frame is whole and stands without props.
-  claim if @mode is :survey { @out.is_empty() and @props.is_empty() }
+  // **Completeness.** Unless a repair is under way, the frame is whole and stands by itself.
+  claim if @mode is :survey { @out.is_empty() and @props.is_empty() and @raised.is_empty() }
 
   // The survey is fixed while a repair is under way.
   claim every method { old @mode is :survey or identical(@survey, old @survey) }
@@ -116,23 +128,29 @@ pub fn Frame.restore(
   take out: Map<Name, Removal>,
   take props: Set<Prop>,
   take repairs: List<Repair>,
+  take raised: Set<Name> = Set(),
+  take out_before_jack: Set<Name> = Set(),
 ) -> Frame? {
   stands = survey.pieces.all((name, piece) => {
-    out.has(name)
-      or piece.supports.all(
-        support => not out.has(support) or props.has(Prop { under: name, instead_of: support })
-      )
+    out.has(name) or piece.supports.all(support => {
+      not out.has(support)
+        or props.has(Prop { under: name, instead_of: support })
+        or (raised.has(name) and not out_before_jack.has(support))
+    })
   })
 
   if not stands
       or (damaged is some(name) and not survey.pieces.has(name))
       or not out.all((name, _) => survey.pieces.has(name))
       or not props.all(prop => survey.pieces.get(prop.under)?.kind == :timber)
-      or (mode is :survey and not (out.is_empty() and props.is_empty())) {
+      or not lifting.is_complete(survey, raised, out_before_jack)
+      or not raised.all(name => survey.pieces.has(name) and not out.has(name))
+      or not out_before_jack.all(name => out.has(name) and not raised.is_empty())
+      or (mode is :survey and not (out.is_empty() and props.is_empty() and raised.is_empty())) {
     return none
   }
 
-  Frame { survey, mode, damaged, out, props, repairs }
+  Frame { survey, mode, damaged, out, props, repairs, raised, out_before_jack }
 }
 
 // ## Modes
@@ -161,12 +179,12 @@ pub fn Frame.begin_reassembly(edit self) {
 }
 
 pub fn Frame.finish(edit self) {
-  claim succeeds == (old @mode is :reassembly and (old @out).is_empty() and (old @props).is_empty())
+  claim succeeds == can_finish(old self)
   claim if succeeds { @mode is :survey } else { identical(self, old self) }
 
   @check_mode(:reassembly)
-  if not @out.is_empty() or not @props.is_empty() {
-    fail Refusal.unfinished(@out.keys(), @props.keys())
+  if not @out.is_empty() or not @raised.is_empty() or not @props.is_empty() {
+    fail Refusal.unfinished(@out.keys(), @raised_in_order(), @props.keys())
   }
 
   @mode = :survey
@@ -175,13 +193,35 @@ pub fn Frame.finish(edit self) {
 
 // ## What stands in a move's way
 
+fn Frame.is_gone(self, name: Name) -> Bool { @out.has(name) or @raised.has(name) }
+
+// The pieces that are out of the way until LOWER.
+pub fn Frame.set_aside(self) -> List<Name> {
+  claim result == names_aside(self)
+
+  @raised.keys() + @out_before_jack.keys()
+}
+
+// The pieces that are out and needn't wait for LOWER, in the order that they came out.
+pub fn Frame.due_back(self) -> List<Name> {
+  claim result == names_due(self)
+
+  @out.keys().filter(name => not @out_before_jack.has(name))
+}
+
+// Refuses a piece that can't move at all until LOWER.
+pub fn Frame.check_not_set_aside(self, name: Name) {
+  if @raised.has(name) { fail Refusal.raised(name) }
+  if @out_before_jack.has(name) { fail Refusal.out_before_jack(name) }
+}
+
 // What keeps a piece from sliding out in this direction, or in from it.
 pub fn Frame.joint_obstacles(self, name: Name, direction: Direction) -> List<Obstacle> {
   claim result.is_empty() == joints_allow(self, name, direction)
 
   @survey.joints.filter_map(joint => {
     partner = try joint.partner_of(name)
-    if @out.has(partner) or joint.lets_slide(name, direction) { return none }
+    if @is_gone(partner) or joint.lets_slide(name, direction) { return none }
     Obstacle.joint(partner, joint.ways_for(name))
   })
 }
@@ -192,7 +232,7 @@ pub fn Frame.dependent_obstacles(self, name: Name) -> List<Obstacle> {
 
   var found = List<Obstacle>()
   for other, piece in @survey.pieces {
-    if not piece.supports.has(name) or @out.has(other) { continue }
+    if not piece.supports.has(name) or @is_gone(other) { continue }
     if piece.kind is :peg {
       found.push(:pegged_by(other))
     } else if not @props.has(Prop { under: other, instead_of: name }) {
@@ -215,10 +255,10 @@ fn Frame.resting_obstacles(self, name: Name, direction: Direction) -> List<Obsta
     else => []
   }
 
-  others = @survey.unjoined(name, touching.filter(other => not @out.has(other)))
+  others = @survey.unjoined(name, touching.filter(other => not @is_gone(other)))
   prove every blocker: Name {
     others.has(blocker)
-      == (not @out.has(blocker)
+      == (not is_away(self, blocker)
         and resting_makes(@survey, Block { piece: name, direction, blocker }))
   }
 
@@ -298,11 +338,9 @@ fn Frame.has_clear_path(self, name: Name) -> Bool {
 // The pieces that will have to go back through what they rest on or carry.
 pub fn Frame.excused(self) -> List<Name> {
   claim if has_clear_way_back(self) { result.is_empty() }
-  claim if can_be_put_back(self) {
-    can_come_apart(Rules { survey: @survey, gone: [], excused: result }, names_out(self))
-  }
+  claim if can_be_put_back(self) { can_come_apart(rules_for(self, result), names_due(self)) }
 
-  excuses.needed(@survey, [], @out.keys())
+  excuses.needed(@survey, @set_aside(), @due_back())
 }
 
 // The pieces that could never go back if this one did, or would newly need an excuse.
@@ -313,13 +351,13 @@ pub fn Frame.shut_out_by(self, name: Name) -> List<Obstacle> {
 
   claim if has_clear_way_back(self) { result.is_empty() == leaves_a_way_back(self, [], name) }
   claim if result.is_empty() {
-    can_come_apart(all_excused(@survey, []), others_out(self, name))
+    can_come_apart(all_excused(@survey, names_aside(self)), others_due(self, name))
   }
 
-  others = @out.keys().filter(other => other != name)
-  var stuck = interlock.stuck_among(@survey, [], others, excused: [])
+  (gone, others) = (@set_aside(), @due_back().filter(other => other != name))
+  var stuck = interlock.stuck_among(@survey, gone, others, excused: [])
   if not stuck.is_empty() {
-    stuck = interlock.stuck_among(@survey, [], others, @excused())
+    stuck = interlock.stuck_among(@survey, gone, others, @excused())
   }
 
   stuck.map(other => Obstacle.shuts_out(other))
@@ -336,11 +374,24 @@ pub fn Frame.remove(edit self, name: Name, direction: Direction, place: Place) {
 
   @check_mode(:work)
   if @out.has(name) { fail Refusal.already_out(name) }
+  @check_not_set_aside(name)
   obstacles = @slide_obstacles(name, direction) + @dependent_obstacles(name)
   if not obstacles.is_empty() { fail Refusal.blocked(name, obstacles) }
   @out[name] = Removal { direction, place }
-  proof removal_keeps_a_way_back(all_excused(@survey, []), old self, name, direction, self)
-  proof removal_keeps_a_way_back(none_excused(@survey, []), old self, name, direction, self)
+  proof removal_keeps_a_way_back(
+    all_excused(@survey, names_aside(self)),
+    old self,
+    name,
+    direction,
+    self,
+  )
+  proof removal_keeps_a_way_back(
+    none_excused(@survey, names_aside(self)),
+    old self,
+    name,
+    direction,
+    self,
+  )
 }
 
 pub fn Frame.move_in_storage(edit self, name: Name, place: Place) {
@@ -388,6 +439,7 @@ fn Frame.check_return(self, name: Name, direction: Direction, orientation: Orien
   @check_mode(:reassembly)
   surveyed = @survey.piece(name).orientation
   if not @out.has(name) { fail Refusal.in_place(name) }
+  @check_not_set_aside(name)
   if orientation != surveyed { fail Refusal.wrong_way_round(name, surveyed) }
   obstacles = @entry_obstacles(name, direction) + @support_obstacles(name)
   if not obstacles.is_empty() { fail Refusal.blocked(name, obstacles) }
@@ -410,7 +462,11 @@ pub fn Frame.put_back(edit self, name: Name, direction: Direction, orientation: 
   shut_out = @shut_out_by(name)
   if not shut_out.is_empty() { fail Refusal.blocked(name, shut_out) }
   @put_back_in_turn(name, direction, orientation)
-  proof blocking.same_pieces(none_excused(@survey, []), others_out(old self, name), names_out(self))
+  proof blocking.same_pieces(
+    none_excused(@survey, names_aside(self)),
+    others_due(old self, name),
+    names_due(self),
+  )
 }
 
 // The same without the search, for a caller that already has an order for all the pieces.
@@ -421,7 +477,7 @@ pub fn Frame.put_back_in_turn(
   orientation: Orientation,
 ) {
   proved require not can_be_put_back(self)
-    or can_come_apart(all_excused(@survey, []), others_out(self, name))
+    or can_come_apart(all_excused(@survey, names_aside(self)), others_due(self, name))
   claim succeeds == fits(old self, name, direction, orientation)
   claim if succeeds { not @out.has(name) }
   claim if succeeds and has_clear_way_back(old self) {
@@ -449,10 +505,68 @@ pub fn Frame.put_back_in_turn(
   }
 
   @out.retain((other, _) => other != name)
-  proof blocking.same_pieces(all_excused(@survey, []), others_out(old self, name), names_out(self))
+  proof blocking.same_pieces(
+    all_excused(@survey, names_aside(self)),
+    others_due(old self, name),
+    names_due(self),
+  )
 }
 
 // ## Jacking
+
+pub fn Frame.jack(edit self, name: Name) {
+  // **Raising.** Just what has to rise does, and it's refused if that takes in the ground.
+  claim succeeds == can_jack(old self, name)
+  claim if succeeds {
+    every other: Name {
+      @raised.has(other) == ((old @raised).has(other) or must_rise(old self, name, other))
+        and @out_before_jack.has(other) == @out.has(other)
+    }
+  }
+
+  claim if fails { identical(self, old self) }
+
+  @check_mode(:work)
+  _ = @survey.piece(name)
+  if @out.has(name) { fail Refusal.already_out(name) }
+  @check_not_set_aside(name)
+  due = @due_back()
+  if not @raised.is_empty() and not due.is_empty() { fail Refusal.too_late_to_jack(due) }
+  rising = @rising_with(name)
+  @raised.add_all(rising)
+  @out_before_jack.extend(due)
+}
+
+pub fn Frame.lower(edit self) {
+  claim succeeds == can_lower(old self)
+  claim if succeeds { @raised.is_empty() } else { identical(self, old self) }
+
+  @check_mode(:reassembly)
+  if @raised.is_empty() { fail Refusal.nothing_raised }
+  due = @due_back()
+  if not due.is_empty() { fail Refusal.too_soon_to_lower(due) }
+  @raised.clear()
+  @out_before_jack.clear()
+}
+
+// As they were surveyed.
+pub fn Frame.raised_in_order(self) -> List<Name> {
+  @survey.pieces.filter_map((name, _) => if @raised.has(name) { name } else { none })
+}
+
+// They're in the order that the timbers and their supports were surveyed.
+pub fn Frame.jacks(self) -> List<Jack> {
+  claim every jack: Jack { result.has(jack) == has_jack(self, jack) }
+
+  var jacks = List<Jack>()
+  for under, piece in @survey.pieces {
+    if piece.kind is not :timber or not @raised.has(under) { continue }
+    left_behind = piece.supports.filter(support => not @raised.has(support))
+    jacks.append(left_behind.map(instead_of => Jack { under, instead_of }))
+  }
+
+  jacks
+}
 
 // The piece, and all that would go up with it. It's refused if that would take in the ground.
 pub fn Frame.rising_with(self, name: Name) -> Set<Name> {
@@ -481,6 +595,7 @@ pub fn Frame.rising_with(self, name: Name) -> Set<Name> {
 pub fn Frame.set_prop(edit self, prop: Prop) {
   if @mode is :survey { fail Refusal.wrong_mode(@mode, :work) }
   piece = @survey.piece(prop.under)
+  if @raised.has(prop.under) { fail Refusal.raised(prop.under) }
   if piece.kind is not :timber or not piece.supports.has(prop.instead_of) {
     fail Refusal.does_not_rest_on(prop.under, prop.instead_of)
   }
@@ -494,6 +609,7 @@ pub fn Frame.relies_on(self, prop: Prop) -> Bool {
 }
 
 pub fn Frame.strike_prop(edit self, prop: Prop) {
+  if @raised.has(prop.under) { fail Refusal.raised(prop.under) }
   if not @props.has(prop) { fail Refusal.no_such_prop(prop.under, prop.instead_of) }
   if @relies_on(prop) { fail Refusal.prop_in_use(prop.under) }
   @props.swap_remove(prop)
@@ -501,12 +617,15 @@ pub fn Frame.strike_prop(edit self, prop: Prop) {
 
 // ## The rules, as the claims state them
 
+// For moving any other piece, one that's raised counts as gone.
+spec fn is_away(frame: Frame, name: Name) -> Bool { frame.out.has(name) or frame.raised.has(name) }
+
 // Every joint whose other piece is still there allows the direction.
 spec fn joints_allow(frame: Frame, name: Name, direction: Direction) -> Bool {
   every joint in frame.survey.joints {
-    (joint.first != name or frame.out.has(joint.second) or joint.slides.has(direction))
+    (joint.first != name or is_away(frame, joint.second) or joint.slides.has(direction))
       and (joint.second != name
-        or frame.out.has(joint.first)
+        or is_away(frame, joint.first)
         or joint.slides.has(opposite(direction)))
   }
 }
@@ -514,7 +633,7 @@ spec fn joints_allow(frame: Frame, name: Name, direction: Direction) -> Bool {
 // Nothing that the piece rests on or carries is still there, and in the way.
 spec fn is_clear(frame: Frame, name: Name, direction: Direction) -> Bool {
   every blocker: Name {
-    frame.out.has(blocker)
+    is_away(frame, blocker)
       or not resting_makes(frame.survey, Block { piece: name, direction, blocker })
   }
 }
@@ -545,7 +664,7 @@ spec fn is_cornered(frame: Frame, name: Name) -> Bool {
 spec fn is_relieved(frame: Frame, name: Name) -> Bool {
   every other, piece in frame.survey.pieces {
     not piece.supports.has(name)
-      or frame.out.has(other)
+      or is_away(frame, other)
       or (piece.kind is :timber and frame.props.has(Prop { under: other, instead_of: name }))
   }
 }
@@ -558,7 +677,7 @@ spec fn is_supported(frame: Frame, name: Name) -> Bool {
 
 pub spec fn can_come_out(frame: Frame, name: Name, direction: Direction) -> Bool {
   frame.mode is :work
-    and not frame.out.has(name)
+    and not is_away(frame, name)
     and can_slide(frame, name, direction)
     and is_clear(frame, name, direction)
     and is_relieved(frame, name)
@@ -568,9 +687,42 @@ pub spec fn can_come_out(frame: Frame, name: Name, direction: Direction) -> Bool
 pub spec fn fits(frame: Frame, name: Name, direction: Direction, orientation: Orientation) -> Bool {
   frame.mode is :reassembly
     and frame.out.has(name)
+    and not frame.out_before_jack.has(name)
     and frame.survey.pieces.get(name)?.orientation == orientation
     and can_enter_along(frame, name, opposite(direction))
     and is_supported(frame, name)
+}
+
+pub spec fn can_finish(frame: Frame) -> Bool {
+  frame.mode is :reassembly
+    and frame.out.is_empty()
+    and frame.raised.is_empty()
+    and frame.props.is_empty()
+}
+
+pub spec fn can_jack(frame: Frame, name: Name) -> Bool {
+  frame.mode is :work
+    and frame.survey.pieces.has(name)
+    and not is_away(frame, name)
+    and (frame.raised.is_empty() or is_none_due(frame))
+    and not must_rise(frame, name, ground)
+}
+
+pub spec fn can_lower(frame: Frame) -> Bool {
+  frame.mode is :reassembly and not frame.raised.is_empty() and is_none_due(frame)
+}
+
+// Whatever came out since the first JACK is back.
+spec fn is_none_due(frame: Frame) -> Bool {
+  every name, _ in frame.out { frame.out_before_jack.has(name) }
+}
+
+spec fn has_jack(frame: Frame, jack: Jack) -> Bool {
+  frame.survey.pieces.get(jack.under) is some(piece)
+    and piece.kind is :timber
+    and piece.supports.has(jack.instead_of)
+    and frame.raised.has(jack.under)
+    and not frame.raised.has(jack.instead_of)
 }
 
 // Whatever one of these pieces lifts is among them, or is out.
@@ -604,37 +756,53 @@ pub spec fn may_use_label(frame: Frame, piece: Name, label: Name) -> Bool {
 }
 
 // There's an order in which all the pieces that are out can slide back in, if need be with excuses.
+// Those that are due go back under any raised work, and the rest once that's been lowered.
 pub spec fn can_be_put_back(frame: Frame) -> Bool {
-  can_come_apart(all_excused(frame.survey, []), names_out(frame))
+  can_come_apart(all_excused(frame.survey, names_aside(frame)), names_due(frame))
+    and can_come_apart(all_excused(frame.survey, []), names_in(frame.out_before_jack))
 }
 
 // There's one in which none goes through what it rests on or carries.
 pub spec fn has_clear_way_back(frame: Frame) -> Bool {
-  can_come_apart(none_excused(frame.survey, []), names_out(frame))
+  can_come_apart(none_excused(frame.survey, names_aside(frame)), names_due(frame))
+    and can_come_apart(none_excused(frame.survey, []), names_in(frame.out_before_jack))
 }
 
 // There would still be one with this piece back, that needs no more than these excuses.
 pub spec fn leaves_a_way_back(frame: Frame, excused: [Name], name: Name) -> Bool {
-  can_come_apart(Rules { survey: frame.survey, gone: [], excused }, others_out(frame, name))
+  can_come_apart(rules_for(frame, excused), others_due(frame, name))
 }
 
-pub spec fn others_out(frame: Frame, name: Name) -> List<Name> {
-  names_out(frame).filter(other => other != name)
+pub spec fn others_due(frame: Frame, name: Name) -> List<Name> {
+  names_due(frame).filter(other => other != name)
 }
 
-pub spec fn names_out(frame: Frame) -> List<Name> { frame.out.entry_list().map(it => it.key) }
+pub spec fn names_due(frame: Frame) -> List<Name> {
+  frame.out.entry_list().map(it => it.key).filter(name => not frame.out_before_jack.has(name))
+}
 
-// **No dead end.** While anything is out, `put_back` accepts some piece. If that's a timber, it may
-// first need props, which `set_prop` always accepts.
+pub spec fn names_aside(frame: Frame) -> List<Name> {
+  names_in(frame.raised) + names_in(frame.out_before_jack)
+}
+
+pub spec fn names_in(set: Set<Name>) -> List<Name> { set.items().map(it => it.key) }
+
+// What the pieces that are due back have to get past.
+pub spec fn rules_for(frame: Frame, excused: [Name]) -> Rules {
+  Rules { survey: frame.survey, gone: names_aside(frame), excused }
+}
+
+// **No dead end.** While anything is due back, `put_back` accepts some piece. If that's a timber,
+// it may first need props, which `set_prop` always accepts. Once nothing is, `lower` is accepted.
 // `excused` is what `Frame.excused` returns, which is claimed to be enough.
 pub proof fn some_piece_can_return(frame: Frame, excused: [Name]) {
-  require can_come_apart(Rules { survey: frame.survey, gone: [], excused }, names_out(frame))
-  require not frame.out.is_empty()
+  require can_come_apart(rules_for(frame, excused), names_due(frame))
+  require not is_none_due(frame)
   claim any name, _ in frame.out { can_go_next(frame, excused, name) }
 
-  rules = Rules { survey: frame.survey, gone: [], excused }
+  rules = rules_for(frame, excused)
   prove every order: Order {
-    if is_order_for(rules, order, names_out(frame)) {
+    if is_order_for(rules, order, names_due(frame)) {
       order.names.last() is some(name) and frame.out.has(name) and can_go_next(frame, excused, name)
     }
   } by {
@@ -643,7 +811,26 @@ pub proof fn some_piece_can_return(frame: Frame, excused: [Name]) {
 }
 
 spec fn can_go_next(frame: Frame, excused: [Name], name: Name) -> Bool {
-  (any path: Direction { can_enter_along(frame, name, path) })
+  not frame.out_before_jack.has(name)
+    and (any path: Direction { can_enter_along(frame, name, path) })
     and (frame.survey.pieces.get(name)?.kind == :timber or is_supported(frame, name))
     and leaves_a_way_back(frame, excused, name)
+}
+
+// **Nothing is torn.** Nothing that's left below would have kept a raised piece from going up.
+pub proof fn nothing_holds_raised_work_down(frame: Frame, piece: Name, blocker: Name) {
+  require frame.raised.has(piece), not is_away(frame, blocker)
+  claim not has_block(none_excused(frame.survey, []), Block { piece, direction: :up, blocker })
+}
+
+// **Nothing hangs in the air.** A support is in place and as high as its piece, or a prop stands in
+// for it, or a jack does if the piece is raised.
+pub proof fn every_piece_is_carried(frame: Frame, under: Name, instead_of: Name) {
+  require frame.survey.pieces.get(under) is some(piece) and piece.supports.has(instead_of)
+  require not frame.out.has(under)
+  claim if frame.raised.has(under) {
+    frame.raised.has(instead_of) or has_jack(frame, Jack { under, instead_of })
+  } else {
+    not is_away(frame, instead_of) or frame.props.has(Prop { under, instead_of })
+  }
 }

@@ -1,5 +1,8 @@
 import ./direction
-import ./helpers { frame_after, gate, gate_after, loose_timbers, opened_gate, send, send_all }
+import ./helpers {
+  frame_after, gate, gate_after, loose_timbers, opened_gate, porch_after, raised_porch, send,
+  send_all,
+}
 
 // Each line has to be refused with its code, and change nothing.
 fn expect_refusals(before: Frame, cases: [(Str, Str)]) {
@@ -349,4 +352,47 @@ test "whatever is said to go back is the wood that the guide fetches" (choices: 
     // Every piece of wood that has been fitted is called the sill, so that name isn't enough.
     expect answer.starts_with("OK") and answer.contains(if label == "sill" { place } else { label })
   }
+}
+
+// ## Raised work
+
+test "raised pieces block nothing and need no prop, but can't be worked on" {
+  var frame = raised_porch([])
+  expect_refusals(frame, [
+    ("REMOVE strut up to yard", "raised"),
+    ("PROP beam for left", "raised"),
+    ("UNPROP beam for left", "raised"),
+  ])
+  expect send(edit frame, "REMOVE left north to yard")
+    == "ERR blocked: left can't move\n  its joint with ground only lets it go up"
+  send_all(edit frame, ["REMOVE left up to yard", "REASSEMBLE"])
+  expect_refusals(frame, [("RETURN pin north head south mark up", "raised")])
+  send_all(edit frame, ["RETURN left down head up mark south"])
+}
+
+test "under raised work too, a piece can't go back if that would shut another out" {
+  var frame = porch_after(["JOINT right left except down", "WORK", "REMOVE pin south to tray"])
+  frame.jack("beam")
+  send_all(edit frame, ["REMOVE right up to yard", "REMOVE left up to yard", "REASSEMBLE"])
+  expect send(edit frame, "RETURN right down head up mark south")
+    == "ERR blocked: right can't move\n  left couldn't get back in after it"
+  send_all(edit frame, [
+    "RETURN left down head up mark south",
+    "RETURN right down head up mark south",
+  ])
+}
+
+test "raised work comes down once what came out under it is back, and before the repair ends" {
+  var frame = raised_porch(["REMOVE left up to yard", "REASSEMBLE"])
+  expect frame.lower() fails Refusal.too_soon_to_lower(["left"])
+  send_all(edit frame, ["RETURN left down head up mark south"])
+  expect send(edit frame, "FINISH") == """
+    ERR unfinished: the frame isn't whole yet
+      pin is still out
+      beam is still raised
+      strut is still raised
+    """
+
+  frame.lower()
+  expect frame == porch_after(["WORK", "REMOVE pin south to tray", "REASSEMBLE"])
 }

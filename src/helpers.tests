@@ -106,6 +106,14 @@ pub const porch_survey: List<Text> = [
   "DAMAGED left",
 ]
 
+// The porch with its pin drawn and its beam raised, and then whatever `lines` do to it.
+pub fn raised_porch(lines: [Str]) -> Frame {
+  var frame = porch_after(["WORK", "REMOVE pin south to tray"])
+  frame.jack("beam")
+  send_all(edit frame, lines)
+  frame
+}
+
 pub fn porch_after(lines: [Str]) -> Frame {
   frame_after(porch_survey.map(line => line[..]) + lines)
 }

@@ -55,6 +55,23 @@ pub fn links(survey: Survey) -> List<(Name, Name)> {
   found
 }
 
+// Whatever one of the `raised` pieces lifts is raised too, or is among those that are `out`.
+pub spec fn lifts_no_more(survey: Survey, raised: Set<Name>, out: Set<Name>) -> Bool {
+  every name in raised {
+    every other: Name {
+      not lifts(survey, name, other) or raised.has(other) or out.has(other)
+    }
+  }
+}
+
+pub fn is_complete(survey: Survey, raised: Set<Name>, out: Set<Name>) -> Bool {
+  claim result == lifts_no_more(survey, raised, out)
+
+  raised.is_empty()
+    or links(survey)
+      .all(((name, other)) => not raised.has(name) or raised.has(other) or out.has(other))
+}
+
 // The same links, by the thing that rises.
 pub fn lifted_by_each(survey: Survey) -> Map<Name, List<Name>> {
   claim every rising: Name {

@@ -3,7 +3,8 @@
 import ./blocking { all_excused, can_come_apart, is_dismantling, Rules }
 import ./direction { Direction, opposite, Orientation }
 import ./frame {
-  excuses_keep_a_way_back, Frame, leaves_a_way_back, order_leaves_a_way_back, others_out, Prop,
+  excuses_keep_a_way_back, Frame, leaves_a_way_back, names_aside, order_leaves_a_way_back,
+  others_due, Prop,
 }
 import ./interlock { Id, Interlock, open_is_free, Sweep }
 import ./names { Name }
@@ -197,7 +198,7 @@ fn Trial.add(edit self, take step: Step) {
   }
 
   prove if step is :put_back(name, _, _) {
-    can_come_apart(all_excused(@frame.survey, []), others_out(@frame, name))
+    can_come_apart(all_excused(@frame.survey, names_aside(@frame)), others_due(@frame, name))
   } by {
     if step is :put_back(name, _, _) { excuses_keep_a_way_back(@frame, @excused, name) }
   }
@@ -212,7 +213,7 @@ spec fn Trial.has_same_pieces_out(self, frame: Frame) -> Bool {
 
 fn apply(edit frame: Frame, step: Step) {
   proved require if step is :put_back(name, _, _) {
-    can_come_apart(all_excused(frame.survey, []), others_out(frame, name))
+    can_come_apart(all_excused(frame.survey, names_aside(frame)), others_due(frame, name))
   }
 
   match step {

@@ -33,7 +33,12 @@ pub type Refusal =
   | nothing_damaged
   | locked_in(piece: Name, blockers: List<(Direction, List<Name>)>)
   | wrong_way_round(piece: Name, surveyed: Orientation)
-  | unfinished(out: List<Name>, props: List<Prop>)
+  | unfinished(out: List<Name>, raised: List<Name>, props: List<Prop>)
+  | raised(Name)
+  | out_before_jack(Name)
+  | too_late_to_jack(out: List<Name>)
+  | too_soon_to_lower(out: List<Name>)
+  | nothing_raised
   | busy
   | blocked(piece: Name, obstacles: List<Obstacle>)
 

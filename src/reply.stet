@@ -61,16 +61,26 @@ pub fn refused(refusal: Refusal) -> Reply {
       error("locked", "no order of removals frees {name}; these can never come out", lines)
     }
     :wrong_way_round(name, surveyed) => error("turned", "{name} goes back {surveyed.describe()}")
-    :unfinished(out, props) => {
-      missing = out.map(name => "{name} is still out")
+    :unfinished(out, raised, props) => {
+      lifted = raised.map(name => "{name} is still raised")
       standing = props.map(prop => "{prop.under} is still propped for {prop.instead_of}")
-      error("unfinished", "the frame isn't whole yet", missing + standing)
+      error("unfinished", "the frame isn't whole yet", still_out(out) + lifted + standing)
     }
+    :raised(name) => error("raised", "{name} is raised")
+    :out_before_jack(name) =>
+      error("raised", "{name} came out before the work was raised; LOWER that first")
+    :too_late_to_jack(out) =>
+      error("raised", "no more can be raised until these are back", still_out(out))
+    :too_soon_to_lower(out) =>
+      error("blocked", "the raised work can't come down until these are back", still_out(out))
+    :nothing_raised => error("missing", "nothing is raised")
     :busy => error("busy", "the server couldn't work that out just now; try again")
     :blocked(name, obstacles) =>
       error("blocked", "{name} can't move", obstacles.map(obstacle => explain(name, obstacle)))
   }
 }
+
+fn still_out(names: [Name]) -> List<Text> { names.map(name => "{name} is still out") }
 
 // Says why the named piece can't move.
 pub fn explain(name: Name, obstacle: Obstacle) -> Text {

@@ -22,40 +22,40 @@ proof fn removal_keeps_a_way_back(
     after.out.has(other) == (other == name or before.out.has(other))
   }
 
-  claim not can_come_apart(rules, names_out(before)) or can_come_apart(rules, names_out(after))
+  claim not can_come_apart(rules, names_due(before)) or can_come_apart(rules, names_due(after))
 
   prove every order: Order {
-    if is_order_for(rules, order, names_out(before)) { can_come_apart(rules, names_out(after)) }
+    if is_order_for(rules, order, names_due(before)) { can_come_apart(rules, names_due(after)) }
   } by {
     prove every other: Name { order.names.has(other) == before.out.has(other) }
     blocking.one_more(rules, order.names, name, direction)
-    prove is_order_for(rules, Order { names: order.names + [name] }, names_out(after))
+    prove is_order_for(rules, Order { names: order.names + [name] }, names_due(after))
   }
 }
 
 pub proof fn order_leaves_a_way_back(frame: Frame, excused: [Name], name: Name, others: [Name]) {
-  require blocking.is_dismantling(Rules { survey: frame.survey, gone: [], excused }, others)
+  require blocking.is_dismantling(rules_for(frame, excused), others)
   require every other: Name {
     others.has(other) == (other != name and frame.out.has(other))
   }
 
   claim leaves_a_way_back(frame, excused, name)
 
-  prove is_order_for(
-    Rules { survey: frame.survey, gone: [], excused },
-    Order { names: others },
-    others_out(frame, name),
-  )
+  prove is_order_for(rules_for(frame, excused), Order { names: others }, others_due(frame, name))
 }
 
 pub proof fn excuses_keep_a_way_back(frame: Frame, excused: [Name], name: Name) {
   claim if leaves_a_way_back(frame, [], name) { leaves_a_way_back(frame, excused, name) }
   claim if leaves_a_way_back(frame, excused, name) {
-    can_come_apart(all_excused(frame.survey, []), others_out(frame, name))
+    can_come_apart(all_excused(frame.survey, names_aside(frame)), others_due(frame, name))
   }
 
-  rules = Rules { survey: frame.survey, gone: [], excused }
-  blocking.more_excuses(rules, all_excused(frame.survey, []), others_out(frame, name))
+  rules = rules_for(frame, excused)
+  blocking.more_excuses(
+    rules,
+    all_excused(frame.survey, names_aside(frame)),
+    others_due(frame, name),
+  )
 }
 
 // A path that was free with only some of the pieces out is still free with all of them out.
@@ -71,9 +71,9 @@ proof fn has_a_clear_path(frame: Frame, name: Name) {
   require frame.out.has(name)
   claim if has_clear_way_back(frame) { not is_cornered(frame, name) }
 
-  rules = none_excused(frame.survey, [])
+  rules = none_excused(frame.survey, names_aside(frame))
   prove every order: Order {
-    if is_order_for(rules, order, names_out(frame)) { not is_cornered(frame, name) }
+    if is_order_for(rules, order, names_due(frame)) { not is_cornered(frame, name) }
   } by {
     at = order.names.find(name) else 0
     prove every direction: Direction {
@@ -85,13 +85,12 @@ proof fn has_a_clear_path(frame: Frame, name: Name) {
 }
 
 proof fn last_out_can_return(frame: Frame, excused: [Name], order: Order) {
-  require is_order_for(Rules { survey: frame.survey, gone: [], excused }, order, names_out(frame)),
-    not frame.out.is_empty()
+  require is_order_for(rules_for(frame, excused), order, names_due(frame)), not frame.out.is_empty()
   claim order.names.last() is some(name)
     and frame.out.has(name)
     and can_go_next(frame, excused, name)
 
-  rules = Rules { survey: frame.survey, gone: [], excused }
+  rules = rules_for(frame, excused)
   name = order.names[order.names.size - 1]
   earlier = order.names[..order.names.size - 1]
   blocking.one_fewer(rules, order.names)
