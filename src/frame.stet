@@ -620,6 +620,11 @@ pub fn Frame.strike_prop(edit self, prop: Prop) {
 // For moving any other piece, one that's raised counts as gone.
 spec fn is_away(frame: Frame, name: Name) -> Bool { frame.out.has(name) or frame.raised.has(name) }
 
+// The piece is out, and needn't wait for LOWER.
+pub spec fn is_due(frame: Frame, name: Name) -> Bool {
+  frame.out.has(name) and not frame.out_before_jack.has(name)
+}
+
 // Every joint whose other piece is still there allows the direction.
 spec fn joints_allow(frame: Frame, name: Name, direction: Direction) -> Bool {
   every joint in frame.survey.joints {
@@ -686,8 +691,7 @@ pub spec fn can_come_out(frame: Frame, name: Name, direction: Direction) -> Bool
 // The piece is out and lies as it was surveyed, and it can slide in and would be supported.
 pub spec fn fits(frame: Frame, name: Name, direction: Direction, orientation: Orientation) -> Bool {
   frame.mode is :reassembly
-    and frame.out.has(name)
-    and not frame.out_before_jack.has(name)
+    and is_due(frame, name)
     and frame.survey.pieces.get(name)?.orientation == orientation
     and can_enter_along(frame, name, opposite(direction))
     and is_supported(frame, name)
@@ -811,7 +815,7 @@ pub proof fn some_piece_can_return(frame: Frame, excused: [Name]) {
 }
 
 spec fn can_go_next(frame: Frame, excused: [Name], name: Name) -> Bool {
-  not frame.out_before_jack.has(name)
+  is_due(frame, name)
     and (any path: Direction { can_enter_along(frame, name, path) })
     and (frame.survey.pieces.get(name)?.kind == :timber or is_supported(frame, name))
     and leaves_a_way_back(frame, excused, name)

@@ -396,3 +396,21 @@ test "raised work comes down once what came out under it is back, and before the
   frame.lower()
   expect frame == porch_after(["WORK", "REMOVE pin south to tray", "REASSEMBLE"])
 }
+
+test "STATUS, SHOW and WHY tell of raised work" {
+  var frame = raised_porch([])
+  expect send(edit frame, "STATUS") == """
+    OK work mode, 1 of 5 out, 0 props
+      left is the damaged piece
+      pin is out, at tray
+      beam is raised
+      strut is raised
+      beam is jacked for left
+      beam is jacked for right
+    """
+  expect send(edit frame, "SHOW beam").starts_with("OK beam is raised\n")
+  expect send(edit frame, "WHY beam") == "OK beam can't move\n  any way: beam is raised"
+  expect send(edit frame, "WHY pin")
+    == "OK pin can't move\n  any way: pin came out before the work was raised; LOWER that first"
+  expect send(edit frame, "WHY left").starts_with("OK left can come out going up\n")
+}

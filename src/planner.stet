@@ -3,7 +3,7 @@
 import ./blocking { all_excused, can_come_apart, is_dismantling, Rules }
 import ./direction { Direction, opposite, Orientation }
 import ./frame {
-  excuses_keep_a_way_back, Frame, leaves_a_way_back, names_aside, order_leaves_a_way_back,
+  excuses_keep_a_way_back, Frame, is_due, leaves_a_way_back, names_aside, order_leaves_a_way_back,
   others_due, Prop,
 }
 import ./interlock { Id, Interlock, open_is_free, Sweep }
@@ -17,6 +17,7 @@ pub type Step =
   | unprop(Prop)
   | remove(name: Name, direction: Direction)
   | put_back(name: Name, direction: Direction, orientation: Orientation)
+  | lower
   | finish
 
 // Where a piece has a choice, lifting it is safest and dropping it is the last resort.
@@ -26,7 +27,8 @@ const preferred_directions: List<Direction> = [:up, :north, :south, :east, :west
 pub fn dismantling(frame: Frame) -> List<Step> {
   damaged = frame.damaged else fail Refusal.nothing_damaged
   if frame.out.has(damaged) { fail Refusal.already_out(damaged) }
-  interlock = Interlock(frame.survey, gone: frame.out.keys())
+  frame.check_not_set_aside(damaged)
+  interlock = Interlock(frame.survey, gone: frame.out.keys() + frame.raised.keys())
   target = interlock.id(damaged)
   needed = interlock.needed_for(target)
     else fail Refusal.locked_in(damaged, interlock.lasting_blockers(target))
@@ -49,38 +51,53 @@ pub fn reassembly(frame: Frame) -> List<Step> {
   claim if frame.mode is :survey { fails } else { succeeds and result.last() == :finish }
 
   if frame.mode is :survey { fail Refusal.wrong_mode(frame.mode, :work) }
-  excused = frame.excused()
-  var trial = Trial { frame, excused: proof_only(excused) }
+  var trial = Trial { frame }
   if frame.mode is not :reassembly { trial.add(:reassemble) }
-  for prop in frame.props {
-    invariant trial.has_same_pieces_out(frame)
-
-    if not frame.out.has(prop.instead_of) { trial.add(:unprop(prop)) }
-  }
-
-  interlock = Interlock(frame.survey, gone: [], excused)
-  pieces = frame.out.keys().map(name => interlock.id(name))
-  order = removal_order(frame, interlock, pieces)
-  spec names = order.map(move => move.0)
-  prove every name: Name { frame.out.has(name) == names.has(name) }
-  for at, (name, direction) in reverse order {
-    // The pieces that are still out are the start of the order, so they can always follow.
-    invariant every other: Name { trial.frame.out.has(other) == names[..at].has(other) }
-
-    prove names[at] == name and not names[..at].has(name)
-
-    proof order_leaves_a_way_back(trial.frame, excused, name, names[..at])
-    trial.put_back(name, opposite(direction))
+  trial.put_back_all_due()
+  if not frame.raised.is_empty() {
+    trial.add(:lower)
+    trial.put_back_all_due()
   }
 
   trial.add(:finish)
   trial.steps
 }
 
-// Sets the props that the piece needs, returns it, and strikes the props that stood in for it.
+// Does all that can be done without lowering anything.
+fn Trial.put_back_all_due(edit self) {
+  frame = copy @frame
+  excused = frame.excused()
+  @excused = proof_only(excused)
+  for prop in frame.props {
+    invariant @has_same_pieces_out(frame) and @excused == excused
+
+    if not frame.out.has(prop.instead_of) and not frame.raised.has(prop.under) {
+      @add(:unprop(prop))
+    }
+  }
+
+  interlock = Interlock(frame.survey, gone: frame.set_aside(), excused)
+  pieces = frame.due_back().map(name => interlock.id(name))
+  order = removal_order(frame, interlock, pieces)
+  spec names = order.map(move => move.0)
+  prove every name: Name { is_due(frame, name) == names.has(name) }
+  for at, (name, direction) in reverse order {
+    // The pieces that are still due are the start of the order, so they can always follow.
+    invariant every other: Name { is_due(@frame, other) == names[..at].has(other) }
+    invariant has_same_setting(@frame, frame) and @excused == excused
+
+    prove names[at] == name and not names[..at].has(name)
+
+    proof order_leaves_a_way_back(@frame, excused, name, names[..at])
+    @put_back(name, opposite(direction))
+  }
+}
+
+// Sets the props that the piece needs, returns it, and strikes the props that stood in for it,
+// except under raised work.
 fn Trial.put_back(edit self, name: Name, direction: Direction) {
   proved require leaves_a_way_back(@frame, @excused, name)
-  claim identical(@frame.survey, old @frame.survey) and @excused == old @excused
+  claim has_same_setting(@frame, old @frame) and @excused == old @excused
   claim every other: Name {
     @frame.out.has(other) == (other != name and (old @frame).out.has(other))
   }
@@ -94,7 +111,7 @@ fn Trial.put_back(edit self, name: Name, direction: Direction) {
   @add(:put_back(name, direction, @frame.survey.pieces[name].orientation))
   for under in @frame.survey.dependents(name) {
     prop = Prop { under, instead_of: name }
-    if @frame.props.has(prop) { @add(:unprop(prop)) }
+    if @frame.props.has(prop) and not @frame.raised.has(under) { @add(:unprop(prop)) }
   }
 }
 
@@ -192,7 +209,7 @@ fn Trial.add(edit self, take step: Step) {
   claim @excused == old @excused
   claim if old step is :reassemble | :prop(_) | :unprop(_) { @has_same_pieces_out(old @frame) }
   claim if old step is :put_back(name, _, _) {
-    identical(@frame.survey, old @frame.survey) and every other: Name {
+    has_same_setting(@frame, old @frame) and every other: Name {
       @frame.out.has(other) == (other != name and (old @frame).out.has(other))
     }
   }
@@ -208,7 +225,13 @@ fn Trial.add(edit self, take step: Step) {
 }
 
 spec fn Trial.has_same_pieces_out(self, frame: Frame) -> Bool {
-  identical(@frame.survey, frame.survey) and identical(@frame.out, frame.out)
+  has_same_setting(@frame, frame) and identical(@frame.out, frame.out)
+}
+
+spec fn has_same_setting(a: Frame, b: Frame) -> Bool {
+  identical(a.survey, b.survey)
+    and identical(a.raised, b.raised)
+    and identical(a.out_before_jack, b.out_before_jack)
 }
 
 fn apply(edit frame: Frame, step: Step) {
@@ -223,6 +246,7 @@ fn apply(edit frame: Frame, step: Step) {
     :unprop(prop) => frame.strike_prop(prop)
     :remove(name, direction) => frame.remove(name, direction, "planned")
     :put_back(name, direction, orientation) => frame.put_back_in_turn(name, direction, orientation)
+    :lower => frame.lower()
     :finish => frame.finish()
   }
 }
@@ -237,6 +261,7 @@ pub fn Step.command(self) -> Text {
     :remove(name, direction) => "REMOVE {name} {direction.name}"
     :put_back(name, direction, orientation) =>
       "RETURN {name} {direction.name} {orientation.describe()}"
+    :lower => "LOWER"
     :finish => "FINISH"
   }
 }

@@ -1,4 +1,7 @@
-import ./helpers { gate, gate_after, loose_timbers, opened_gate, pair_after, send, send_all }
+import ./helpers {
+  gate, gate_after, loose_timbers, opened_gate, pair_after, porch_after, raised_porch, send,
+  send_all,
+}
 
 test "a plan lists the removals and props, and carries on from the work so far" {
   var frame = gate()
@@ -267,4 +270,35 @@ test "the guide retraces the dismantling after an idle prop has been struck" {
       UNPROP rail for post
       FINISH
     """
+}
+
+// ## Raised work
+
+test "a plan goes on from raised work, unless the damaged piece is part of that" {
+  var frame = raised_porch([])
+  expect send(edit frame, "PLAN")
+    == "OK remove 1 timber and 0 pegs, and set 0 props\n  REMOVE left up"
+  send_all(edit frame, ["DAMAGED strut"])
+  expect send(edit frame, "PLAN") == "ERR raised: strut is raised"
+}
+
+test "the guide lowers the work between what came out after the jack and what came out before" {
+  var frame = raised_porch(["REMOVE left up to yard", "REPLACE left with new-left at bench"])
+  expect send(edit frame, "GUIDE") == """
+    OK return 2 pieces
+      REASSEMBLE
+      # fetch new-left from bench
+      RETURN left down head up mark south
+      LOWER
+      # fetch pin from tray
+      RETURN pin north head south mark up
+      FINISH
+    """
+}
+
+test "the guide strikes the props under raised work only once that's down" {
+  var frame = porch_after(["WORK", "REMOVE pin south to tray", "PROP beam for left"])
+  frame.jack("beam")
+  send_all(edit frame, ["REMOVE left up to yard"])
+  expect send(edit frame, "GUIDE").contains("mark south\n  LOWER\n  UNPROP beam for left\n")
 }

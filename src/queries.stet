@@ -33,6 +33,8 @@ fn status(frame: Frame) -> Reply {
   if frame.damaged is some(name) { lines.push("{name} is the damaged piece") }
   for name, _ in frame.out { lines.push(whereabouts(frame, name)) }
   for prop in frame.props { lines.push("{prop.under} is propped for {prop.instead_of}") }
+  for name in frame.raised_in_order() { lines.push(whereabouts(frame, name)) }
+  for jack in frame.jacks() { lines.push("{jack.under} is jacked for {jack.instead_of}") }
 
   props = frame.props.size.with_noun("prop", "props")
   reply.ok(
@@ -42,6 +44,7 @@ fn status(frame: Frame) -> Reply {
 }
 
 fn whereabouts(frame: Frame, name: Name) -> Text {
+  if frame.raised.has(name) { return "{name} is raised" }
   removal = frame.out.get(name) else return "{name} is in place"
   new = removal.replacement else return "{name} is out, at {removal.place}"
   "{name} is out, at {removal.place}; its replacement {new.label} is at {new.place}"
@@ -95,6 +98,10 @@ fn guide(frame: Frame) -> Reply {
 
 // Explains every way of taking a piece out, or of putting it back if it's out.
 fn why(frame: Frame, name: Name) -> Reply {
+  frame.check_not_set_aside(name) catch refusal {
+    return reply.ok("{name} can't move", ["any way: {reply.refused(refusal).summary}"])
+  }
+
   is_out = frame.out.has(name)
   every_way = if is_out {
     frame.support_obstacles(name) + frame.shut_out_by(name)

@@ -36,7 +36,7 @@ proof fn removal_keeps_a_way_back(
 pub proof fn order_leaves_a_way_back(frame: Frame, excused: [Name], name: Name, others: [Name]) {
   require blocking.is_dismantling(rules_for(frame, excused), others)
   require every other: Name {
-    others.has(other) == (other != name and frame.out.has(other))
+    others.has(other) == (other != name and is_due(frame, other))
   }
 
   claim leaves_a_way_back(frame, excused, name)
