@@ -26,6 +26,8 @@ pub type State {
   out: Pages<(Name, Removal)> = store.Table(),
   props: Pages<Prop> = store.Table(),
   repairs: Pages<Repair> = store.Table(),
+  raised: Pages<Name> = store.Table(),
+  out_before_jack: Pages<Name> = store.Table(),
 }
 
 pub State is store.Tables
@@ -98,6 +100,8 @@ fn State.load(self, name: Name, heading: Heading) -> Frame? {
     map_of(pages.load(@out, name)),
     set_of(pages.load(@props, name)),
     pages.load(@repairs, name),
+    set_of(pages.load(@raised, name)),
+    set_of(pages.load(@out_before_jack, name)),
   )
 }
 
@@ -144,6 +148,8 @@ fn State.save(edit self, name: Name, frame: Frame) {
   pages.save(edit @out, name, (copy frame.out).into_list())
   pages.save(edit @props, name, frame.props.keys())
   pages.save(edit @repairs, name, frame.repairs)
+  pages.save(edit @raised, name, frame.raised.keys())
+  pages.save(edit @out_before_jack, name, frame.out_before_jack.keys())
 }
 
 // This is `Map.of_pairs`, written out so that the proof can follow the order of the entries.
@@ -167,12 +173,12 @@ fn map_of<V: Copy + Owned>(take pairs: List<(Name, V)>) -> Map<Name, V> {
   map
 }
 
-fn set_of(props: [Prop]) -> Set<Prop> {
-  claim every saved: Set<Prop> {
-    if props == members_of(saved) { identical(result.items(), saved.items()) }
+fn set_of<K: Key + Copy + Owned>(members: [K]) -> Set<K> {
+  claim every saved: Set<K> {
+    if members == members_of(saved) { identical(result.items(), saved.items()) }
   }
 
-  Set.of(props)
+  Set.of(members)
 }
 
 // ## What's saved, as the claims state it
@@ -185,6 +191,8 @@ pub spec fn State.holds(self, name: Name, frame: Frame) -> Bool {
     and pages.holds(@out, name, pairs_in(frame.out))
     and pages.holds(@props, name, members_of(frame.props))
     and pages.holds(@repairs, name, frame.repairs)
+    and pages.holds(@raised, name, members_of(frame.raised))
+    and pages.holds(@out_before_jack, name, members_of(frame.out_before_jack))
 }
 
 // **Every saved frame** loads, and can be put back. A new server starts out that way, and
@@ -207,13 +215,15 @@ pub spec fn State.differs_only_for(self, was: State, name: Name) -> Bool {
     and pages.differs_only_for(@out, was.out, name)
     and pages.differs_only_for(@props, was.props, name)
     and pages.differs_only_for(@repairs, was.repairs, name)
+    and pages.differs_only_for(@raised, was.raised, name)
+    and pages.differs_only_for(@out_before_jack, was.out_before_jack, name)
 }
 
 spec fn pairs_in<V: Copy + Owned>(map: Map<Name, V>) -> List<(Name, V)> {
   map.entry_list().map(it => (it.key, it.value))
 }
 
-spec fn members_of(props: Set<Prop>) -> List<Prop> { props.items().map(it => it.key) }
+spec fn members_of<K: Key + Copy + Owned>(set: Set<K>) -> List<K> { set.items().map(it => it.key) }
 
 // Whether they have the same contents, in the same order.
 spec fn is_same(a: Frame, b: Frame) -> Bool {
@@ -221,4 +231,6 @@ spec fn is_same(a: Frame, b: Frame) -> Bool {
     and identical(a.survey.pieces.entry_list(), b.survey.pieces.entry_list())
     and identical(a.out.entry_list(), b.out.entry_list())
     and identical(a.props.items(), b.props.items())
+    and identical(a.raised.items(), b.raised.items())
+    and identical(a.out_before_jack.items(), b.out_before_jack.items())
 }

@@ -1,4 +1,4 @@
-import ./helpers { gate, opened_gate, send_all }
+import ./helpers { gate, opened_gate, raised_porch, send_all }
 
 test "there's room for 1,000 frames" {
   var state = State {}
@@ -39,4 +39,15 @@ test "a saved frame that has lost a prop or its damaged piece isn't accepted" {
   expect Frame.restore(frame.survey, :work, none, frame.out, frame.props, []) is not none
   expect Frame.restore(frame.survey, :work, none, frame.out, Set(), []) is none
   expect Frame.restore(frame.survey, :work, "roof", frame.out, frame.props, []) is none
+}
+
+test "raised work reads back as it was saved, but not if it has left a piece behind" {
+  var state = State {}
+  frame = raised_porch(["REMOVE left up to yard"])
+  state.save("porch", frame)
+  expect state.frame("porch") == frame
+
+  torn = frame.raised.filter(name => name != "strut")
+  expect Frame.restore(frame.survey, :work, none, frame.out, Set(), [], torn, frame.out_before_jack)
+    is none
 }
