@@ -1,8 +1,8 @@
 // Carries out the commands that change a frame.
 import ./direction { Direction }
 import ./frame {
-  can_be_put_back, can_come_out, can_finish, fits, Frame, has_clear_way_back, leaves_a_way_back,
-  may_use_label, Mode, Prop, Removal, Repair,
+  can_be_put_back, can_come_out, can_finish, can_jack, can_lower, fits, Frame, has_clear_way_back,
+  leaves_a_way_back, may_use_label, Mode, must_rise, Prop, Removal, Repair,
 }
 import ./names { Name, Place }
 import ./protocol { Command }
@@ -104,6 +104,16 @@ pub fn run(edit frame: Frame, command: Command, is_rehearsal: Bool = false) -> R
       frame.strike_prop(prop)
       reply.ok("{prop.under} is no longer propped for {prop.instead_of}")
     }
+    :jack(name) => {
+      frame.jack(name)
+      pieces = frame.raised.size.with_noun("piece", "pieces")
+      reply.ok("{pieces} raised, on {frame.jacks().size.with_noun("jack", "jacks")}")
+    }
+    :lower => {
+      pieces = frame.raised.size.with_noun("piece", "pieces")
+      frame.lower()
+      reply.ok("{pieces} lowered")
+    }
     :reassemble => {
       frame.begin_reassembly()
       reply.ok("reassembly mode")
@@ -156,6 +166,8 @@ spec fn is_allowed(frame: Frame, command: Command, is_rehearsal: Bool) -> Bool? 
     :unprop(prop) => frame.props.has(prop)
       and not frame.raised.has(prop.under)
       and (frame.out.has(prop.under) or not frame.out.has(prop.instead_of))
+    :jack(name) => can_jack(frame, name)
+    :lower => can_lower(frame)
     :reassemble => frame.mode is not :survey
     :put_back(name, way, orientation) if not fits(frame, name, way, orientation) => false
     :put_back(name, _, _) if has_clear_way_back(frame) => leaves_a_way_back(frame, [], name)
@@ -177,6 +189,12 @@ pub spec fn has_taken_effect(before: Frame, command: Command, after: Frame) -> B
     and every name: Name { after.out.get(name) == removal_after(before, command, name) }
     and every prop: Prop {
       after.props.has(prop) == has_prop_after(before, command, prop)
+    }
+    and every name: Name {
+      after.raised.has(name) == is_raised_after(before, command, name)
+    }
+    and every name: Name {
+      after.out_before_jack.has(name) == waits_after(before, command, name)
     }
     and are_joints_after(before.survey.joints, command, after.survey.joints)
 }
@@ -237,6 +255,23 @@ spec fn has_prop_after(frame: Frame, command: Command, prop: Prop) -> Bool {
     :prop(named) if named == prop => true
     :unprop(named) if named == prop => false
     else => frame.props.has(prop)
+  }
+}
+
+spec fn is_raised_after(frame: Frame, command: Command, name: Name) -> Bool {
+  match command {
+    :jack(jacked) => frame.raised.has(name) or must_rise(frame, jacked, name)
+    :lower => false
+    else => frame.raised.has(name)
+  }
+}
+
+// Whether the piece has to wait for LOWER before it can go back.
+spec fn waits_after(frame: Frame, command: Command, name: Name) -> Bool {
+  match command {
+    :jack(_) if frame.raised.is_empty() => frame.out.has(name)
+    :lower => false
+    else => frame.out_before_jack.has(name)
   }
 }
 

@@ -414,3 +414,62 @@ test "STATUS, SHOW and WHY tell of raised work" {
     == "OK pin can't move\n  any way: pin came out before the work was raised; LOWER that first"
   expect send(edit frame, "WHY left").starts_with("OK left can come out going up\n")
 }
+
+test "JACK takes a piece that's in place, and no more once something has come out under it" {
+  expect_refusals(porch_after([]), [("JACK beam", "mode"), ("LOWER", "mode")])
+  var frame = porch_after(["WORK", "REMOVE pin south to tray"])
+  expect_refusals(frame, [
+    ("JACK pin", "out"),
+    ("JACK roof", "missing"),
+    ("JACK ground", "missing"),
+  ])
+  expect send(edit frame, "JACK beam") == "OK 2 pieces raised, on 2 jacks"
+  expect_refusals(frame, [("JACK strut", "raised"), ("JACK pin", "out")])
+
+  send_all(edit frame, ["REMOVE left up to yard"])
+  expect send(edit frame, "JACK right")
+    == "ERR raised: no more can be raised until these are back\n  left is still out"
+  send_all(edit frame, ["REASSEMBLE", "RETURN left down head up mark south"])
+  expect_refusals(frame, [("JACK right", "mode")])
+  send_all(edit frame, ["WORK"])
+  expect send(edit frame, "JACK right") == "OK 3 pieces raised, on 2 jacks"
+}
+
+test "LOWER waits for what came out under the work, and a repair can then jack again" {
+  var frame = raised_porch(["REMOVE left up to yard", "REPLACE left with new-left at bench"])
+  send_all(edit frame, ["REASSEMBLE"])
+  expect send(edit frame, "LOWER")
+    == "ERR blocked: the raised work can't come down until these are back\n  left is still out"
+  send_all(edit frame, ["RETURN left down head up mark south"])
+  expect send(edit frame, "LOWER") == "OK 2 pieces lowered"
+  expect_refusals(frame, [("LOWER", "missing")])
+
+  send_all(edit frame, ["RETURN pin north head south mark up", "WORK", "JACK strut", "REASSEMBLE"])
+  expect send(edit frame, "LOWER") == "OK 1 piece lowered"
+  send_all(edit frame, ["FINISH"])
+}
+
+test "a pegged post rises with its beam, and a further JACK adds to the totals" {
+  var frame = porch_after(["WORK"])
+  expect send(edit frame, "JACK beam") == "OK 4 pieces raised, on 2 jacks"
+  expect send(edit frame, "STATUS")
+    .ends_with("pin is raised\n  left is jacked for ground\n  beam is jacked for right")
+  expect_refusals(frame, [("PLAN", "raised")])
+  expect send(edit frame, "JACK right") == "OK 5 pieces raised, on 2 jacks"
+  expect send(edit frame, "STATUS")
+    .ends_with("pin is raised\n  left is jacked for ground\n  right is jacked for ground")
+  expect_refusals(frame, [("LOWER", "mode")])
+
+  send_all(edit frame, ["REASSEMBLE"])
+  expect_refusals(frame, [("FINISH", "unfinished")])
+  expect send(edit frame, "GUIDE") == "OK return 0 pieces\n  LOWER\n  FINISH"
+}
+
+test "a prop under a raised timber stays until the work is lowered" {
+  var frame = porch_after(["WORK", "REMOVE pin south to tray", "PROP strut for beam"])
+  expect send(edit frame, "JACK beam") == "OK 2 pieces raised, on 2 jacks"
+  expect_refusals(frame, [("UNPROP strut for beam", "raised")])
+  guide = send(edit frame, "GUIDE")
+  expect guide.contains("\n  LOWER\n  UNPROP strut for beam\n")
+  send_all(edit frame, guide.lines()[1..].filter(line => not line.contains("#")))
+}

@@ -108,10 +108,7 @@ pub const porch_survey: List<Text> = [
 
 // The porch with its pin drawn and its beam raised, and then whatever `lines` do to it.
 pub fn raised_porch(lines: [Str]) -> Frame {
-  var frame = porch_after(["WORK", "REMOVE pin south to tray"])
-  frame.jack("beam")
-  send_all(edit frame, lines)
-  frame
+  porch_after(["WORK", "REMOVE pin south to tray", "JACK beam"] + lines)
 }
 
 pub fn porch_after(lines: [Str]) -> Frame {

@@ -4,7 +4,7 @@ import tasks
 import server/scenarios {
   checkpoint, close, kill, power_loss, send_sigterm, set_disk_fault, start, wait, write_bytes,
 }
-import ./helpers { gate_survey }
+import ./helpers { gate_survey, porch_survey }
 
 with scenarios
 
@@ -28,6 +28,11 @@ fn send_all(connection: Str, lines: [Str]) {
 fn survey_gate(connection: Str) {
   send_all(connection, ["NEW gate"])
   for line in gate_survey { send_all(connection, [line]) }
+}
+
+fn survey_porch(connection: Str) {
+  send_all(connection, ["NEW porch"])
+  for line in porch_survey { send_all(connection, [line]) }
 }
 
 test "frames are shared, and survive a power failure" {
@@ -359,6 +364,70 @@ test "one new timber can't be fitted in two places, even after a restart" {
     send_all("bo", ["OPEN gate"])
     expect send("bo", "REPLACE left with n1 at bench").starts_with("ERR exists:")
     send_all("bo", ["REPLACE left with left at bench"])
+  })
+}
+
+test "raised work survives a restart" {
+  with_server(() => {
+    survey_porch("ann")
+    send_all("ann", ["WORK", "REMOVE pin south to tray", "JACK beam", "REMOVE left up to yard"])
+    power_loss()
+    start([])
+    send_all("bo", ["OPEN porch"])
+    expect send("bo", "STATUS") == """
+      OK work mode, 2 of 5 out, 0 props
+        left is the damaged piece
+        pin is out, at tray
+        left is out, at yard
+        beam is raised
+        strut is raised
+        beam is jacked for left
+        beam is jacked for right
+      """
+
+    send_all("bo", ["REASSEMBLE"])
+    expect send("bo", "RETURN pin north head south mark up").starts_with("ERR raised:")
+    send_all("bo", [
+      "RETURN left down {lie}",
+      "LOWER",
+      "RETURN pin north head south mark up",
+      "FINISH",
+    ])
+  })
+}
+
+test "jacking can be rehearsed, and can't lift a post that the ground holds" {
+  with_server(() => {
+    survey_porch("ann")
+    send_all("ann", ["UNJOINT left ground", "JOINT left ground east", "REHEARSE"])
+    expect send("ann", "JACK beam")
+      == "ERR blocked: beam can't move\n  left would have to rise, and the ground holds it"
+    expect not send("ann", "STATUS").contains("raised")
+    expect send("ann", "JACK strut") == "OK (rehearsal) 1 piece raised, on 1 jack"
+    send_all("ann", ["END"])
+    expect not send("ann", "STATUS").contains("raised")
+  })
+}
+
+test "more work can't be raised while someone else takes that piece out from under it" {
+  with_server(() => {
+    survey_porch("ann")
+    send_all("bo", ["OPEN porch", "WORK", "REMOVE pin south to tray", "JACK beam"])
+    expect_one_winner("JACK right", "REMOVE right up to yard")
+  })
+}
+
+test "whatever fails, a JACK is recorded whole or not at all, and a confirmed one is kept" {
+  with_server(() => {
+    send_all("ann", ["NEW gate", "TIMBER post {lie} on ground", "TIMBER sill {lie} on ground"])
+    send_all("ann", ["WORK", "REMOVE sill up to yard"])
+    reply = simulate(() => send("ann", "JACK post"))
+
+    send_all("bo", ["OPEN gate", "REASSEMBLE"])
+    is_raised = send("bo", "SHOW post").starts_with("OK post is raised")
+    expect not reply.starts_with(if is_raised { "ERR down" } else { "OK" })
+    expect send("bo", "RETURN sill down {lie}")
+      .starts_with(if is_raised { "ERR raised:" } else { "OK" })
   })
 }
 

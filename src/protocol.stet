@@ -34,6 +34,8 @@ pub type Command =
   | replace(name: Name, replacement: Replacement?)
   | prop(Prop)
   | unprop(Prop)
+  | jack(Name)
+  | lower
   | reassemble
   | put_back(name: Name, direction: Direction, orientation: Orientation)
   | finish
@@ -63,11 +65,13 @@ pub const manual: List<(Text, Text)> = [
   ("STORE piece at place...", "record that a stored piece has moved"),
   ("PROP timber for support", "set a prop under a timber, in place of one support"),
   ("UNPROP timber for support", "strike that prop"),
+  ("JACK piece", "raise a piece on jacks, with all that has to go up with it"),
   ("REPLACE piece with label at place...", "record the new wood that will go back instead"),
   ("KEEP piece", "drop that replacement, so that the piece that came out goes back"),
   ("REASSEMBLE", "start putting the pieces back"),
   ("GUIDE", "propose the steps that make the frame whole"),
   ("RETURN piece DIR head DIR mark DIR", "slide a piece in, lying as it was surveyed"),
+  ("LOWER", "set all the raised work down, and strike its jacks"),
   ("FINISH", "end the repair, once every piece is back and every prop is struck"),
   ("REPAIRS", "list the fitted replacements, and where the old pieces are"),
   ("HELP", "show this list"),
@@ -121,6 +125,8 @@ pub fn parse(line: [u8]) -> Request {
     ("STORE", [piece, "at", _, ..]) => :command(:store(parse_name(piece), parse_place(words[3..])))
     ("PROP", [timber, "for", support]) => :command(:prop(parse_prop(timber, support)))
     ("UNPROP", [timber, "for", support]) => :command(:unprop(parse_prop(timber, support)))
+    ("JACK", [piece]) => :command(:jack(parse_name(piece)))
+    ("LOWER", []) => :command(:lower)
     ("REPLACE", [piece, "with", label, "at", _, ..]) => {
       replacement = Replacement { label: parse_name(label), place: parse_place(words[5..]) }
       :command(:replace(parse_name(piece), replacement))
