@@ -33,6 +33,8 @@ type Model {
   out: Set<Int> = Set(),
   props: Set<(Int, Int)> = Set(),
   paths: List<(Int, Int)> = [],  // Each piece that's out and the way that it went, oldest first.
+  raised: Set<Int> = Set(),
+  earlier: Set<Int> = Set(),  // What was already out at the first JACK.
 }
 
 // In a frame that `is_upright`, many joints only slide up and down.
@@ -82,6 +84,33 @@ fn random_frame(edit rng: random.Rng, is_upright: Bool = false) -> (Frame, Model
   (frame, model)
 }
 
+// Each piece stands on earlier ones, and mostly lifts off them, so jacks are often of use.
+fn random_hall(edit rng: random.Rng) -> (Frame, Model) {
+  var frame = Frame(), model = Model {}
+  for piece in 0..piece_count {
+    head = rng.below(6)
+    model.orientations.push("head {ways[head]} mark {ways[(head + 2) % 6]}")
+    if piece > 1 and rng.below(4) == 0 { model.peg_heads[piece] = head }
+
+    var supports = List.filled_by(piece, other => other).filter(_ => rng.below(2) == 0)
+    if supports.is_empty() { supports.push(earth) }
+    for support in supports { model.bearings.add((piece, support)) }
+    (kind, link) = if model.peg_heads.has(piece) { ("PEG", "through") } else { ("TIMBER", "on") }
+    names = supports.map(support => label(support)).join(" ")
+    send_all(edit frame, ["{kind} {label(piece)} {model.orientations[piece]} {link} {names}"])
+
+    for other in List.filled_by(piece, other => other) + [earth] {
+      if kind == "TIMBER" and supports.has(other) and rng.below(6) != 0 {
+        add_joint(edit frame, edit model, piece, other, 1 | (1 << rng.below(6)))
+      } else if rng.below(5) == 0 {
+        add_joint(edit frame, edit model, piece, other, 1 + rng.below(63))
+      }
+    }
+  }
+
+  (frame, model)
+}
+
 fn add_joint(edit frame: Frame, edit model: Model, piece: Int, other: Int, way_bits: Int) {
   named = [0, 1, 2, 3, 4, 5].filter(way => ((way_bits >> way) & 1) == 1)
   open = named.filter(way => not model.forbidden.has((piece, way, other)))
@@ -102,21 +131,29 @@ fn add_joint(edit frame: Frame, edit model: Model, piece: Int, other: Int, way_b
   }
 }
 
+// Whether `other` is out of the piece's way, once those in `out` have come out. A piece that came
+// out before the first JACK goes back only when all that moved since is in place again.
+fn Model.is_gone(self, out: Set<Int>, piece: Int, other: Int) -> Bool {
+  if @earlier.has(piece) { return out.has(other) and @earlier.has(other) }
+  out.has(other) or @raised.has(other) or @earlier.has(other)
+}
+
 // Whether the piece would go through what it rests on or carries.
 fn Model.collides(self, out: Set<Int>, piece: Int, way: Int) -> Bool {
   @bearings.any(((upper, lower)) => {
     not @peg_heads.has(upper)
       and not @jointed.has((upper, lower))
-      and ((piece == upper and ways[way] == "down" and not out.has(lower))
-        or (piece == lower and ways[way] == "up" and not out.has(upper)))
+      and ((piece == upper and ways[way] == "down" and not @is_gone(out, piece, lower))
+        or (piece == lower and ways[way] == "up" and not @is_gone(out, piece, upper)))
   })
 }
 
 fn Model.slides(self, out: Set<Int>, piece: Int, way: Int) -> Bool {
+  if @raised.has(piece) { return false }
   if not @excused.has(piece) and @collides(out, piece, way) { return false }
   if @peg_heads.get(piece) is some(head) and way != head { return false }
   for other in 0..=earth {
-    if out.has(other) { continue }
+    if @is_gone(out, piece, other) { continue }
     if @forbidden.has((piece, way, other)) { return false }
     if @peg_heads.has(other) and @bearings.has((other, piece)) { return false }
   }
@@ -125,7 +162,36 @@ fn Model.slides(self, out: Set<Int>, piece: Int, way: Int) -> Bool {
 }
 
 fn Model.stands(self) -> Bool {
-  @bearings.all(it => @out.has(it.0) or not @out.has(it.1) or @props.has(it))
+  @bearings.all(it => {
+    is_missing = @out.has(it.1) or @raised.has(it.1) != @raised.has(it.0)
+    @out.has(it.0) or not is_missing or @props.has(it) or @jacks().has(it)
+  })
+}
+
+// Each raised timber, and a support of it that isn't raised.
+fn Model.jacks(self) -> List<(Int, Int)> {
+  @bearings.keys()
+    .filter(it => @raised.has(it.0) and not @peg_heads.has(it.0) and not @raised.has(it.1))
+}
+
+// Returns none if the piece can't be jacked.
+fn Model.jacked(self, piece: Int) -> Model? {
+  if @out.has(piece) or @raised.has(piece) { return none }
+  if not @raised.is_empty() and @out != @earlier { return none }
+  var raised = (copy @raised).union(Set.of([piece]))
+  for _ in 0..piece_count {
+    for other in 0..=earth {
+      is_lifted = raised.any(rising => {
+        @bearings.has((other, rising))
+          or (@peg_heads.has(rising) and @bearings.has((rising, other)))
+          or @forbidden.has((rising, 0, other))
+      })
+
+      if is_lifted and not @out.has(other) { raised.add(other) }
+    }
+  }
+
+  if raised.has(earth) { none } else { Model { ..self, raised, earlier: @out } }
 }
 
 // Whether some order of removals, of pieces in `allowed`, leads to a set that `is_goal` accepts.
@@ -176,7 +242,11 @@ fn Model.allows_in_some_order(self, out: Set<Int>, paths: [(Int, Int)]) -> Bool 
   })
 }
 
-fn Model.random_step(self, edit rng: random.Rng) -> Text {
+fn Model.random_step(self, edit rng: random.Rng, has_jacks: Bool = false) -> Text {
+  if has_jacks and rng.below(10) == 0 {
+    return if rng.below(2) == 0 { "LOWER" } else { "JACK {label(rng.below(piece_count))}" }
+  }
+
   (piece, way) = (rng.below(piece_count), rng.below(6))
   bearing = @bearings.key_at(rng.below(@bearings.size))
   prop = "{label(bearing.0)} for {label(bearing.1)}"
@@ -190,8 +260,15 @@ fn Model.random_step(self, edit rng: random.Rng) -> Text {
 
 // Returns none if the step isn't allowed.
 fn Model.after(self, step: Str) -> Model? {
+  if step.strip_prefix("JACK ") is some(jacked) { return @jacked(piece_named(jacked)) }
+  if step == "LOWER" {
+    if @raised.is_empty() or @out != @earlier { return none }
+    return Model { ..self, raised: Set(), earlier: Set() }
+  }
+
   [verb, name, word, ..] = step.words().list() else panic("{step} is a step")
   piece = piece_named(name)
+  if @raised.has(piece) or (verb == "RETURN" and @earlier.has(piece)) { return none }
   var after = copy self
   is_possible = match verb {
     "REMOVE" => {
@@ -217,13 +294,13 @@ fn prop_in(step: Str) -> (Int, Int) {
 // Sends the step in the mode that it needs.
 fn is_accepted(edit frame: Frame, step: Str) -> Bool {
   send_all(edit frame, ["WORK"])
-  if step.starts_with("RETURN") { send_all(edit frame, ["REASSEMBLE"]) }
+  if step.starts_with("RETURN") or step == "LOWER" { send_all(edit frame, ["REASSEMBLE"]) }
   send(edit frame, step).starts_with("OK")
 }
 
 // Takes a random step in both, which have to agree on whether it's allowed.
-fn try_step(edit frame: Frame, edit model: Model, edit rng: random.Rng) {
-  step = model.random_step(edit rng)
+fn try_step(edit frame: Frame, edit model: Model, edit rng: random.Rng, has_jacks: Bool = false) {
+  step = model.random_step(edit rng, has_jacks)
   after = model.after(step)
   expect is_accepted(edit frame, step) == (after is not none)
   if after is some(next) { model = next }
@@ -231,19 +308,26 @@ fn try_step(edit frame: Frame, edit model: Model, edit rng: random.Rng) {
 
 // WHY has to name just the ways that a piece can really go, out or back in.
 fn check_why(take frame: Frame, model: Model, piece: Int) {
+  answer = send(edit frame, "WHY {label(piece)}")
+  is_set_aside = model.raised.has(piece) or model.earlier.has(piece)
+  expect answer.contains("raised") == is_set_aside
+
   var after = copy model
   is_out = after.out.swap_remove(piece)
   if not is_out { after.out.add(piece) }
   open = [0, 1, 2, 3, 4, 5]
     .filter(way => model.slides(model.out, piece, if is_out { way ^ 1 } else { way }))
     .map(way => ways[way])
-  verdict: Text = if open.is_empty() or not after.stands() or not after.can_be_rebuilt() {
+  verdict: Text = if is_set_aside
+      or open.is_empty()
+      or not after.stands()
+      or not after.can_be_rebuilt() {
     "can't move"
   } else {
     "can {if is_out { "return" } else { "come out" }} going {open.join(" or ")}"
   }
 
-  expect send(edit frame, "WHY {label(piece)}").starts_with("OK {label(piece)} {verdict}\n")
+  expect answer.starts_with("OK {label(piece)} {verdict}\n")
 }
 
 fn steps_in(answer: Str) -> List<Text> {
@@ -256,7 +340,7 @@ fn check_plan(take frame: Frame, model: Model, target: Int) -> Bool {
   answer = send(edit frame, "PLAN")
   everything = List.filled_by(piece_count, piece => piece)
   if not model.can_reach(model.out, everything, out => out.has(target)) {
-    expect answer.starts_with("ERR locked")
+    expect answer.starts_with(if model.raised.has(target) { "ERR raised" } else { "ERR locked" })
     return false
   }
 
@@ -351,6 +435,38 @@ test "steps, explanations, plans and guides agree with the model" {
   expect plan_count > 300 and locked_count > 100 and removal_count > 1_000
 }
 
+// ## Raised work
+
+fn check_raised_status(take frame: Frame, model: Model) {
+  raised = model.raised.keys().sorted().map(piece => "  {label(piece)} is raised")
+  jacks = model.jacks().map(it => "  {label(it.0)} is jacked for {label(it.1)}")
+  status = send(edit frame, "STATUS")
+  lines = status.lines().filter(line => line.contains(" raised") or line.contains(" jacked "))
+  expect lines.join("\n") == (raised + jacks).join("\n")
+}
+
+test "with jacks too, steps, explanations, plans and guides agree with the model" {
+  set_time_limit(120s)
+  var raised_count = 0, between_count = 0
+  for seed in 0..600 {
+    var rng = random.new(u64(seed))
+    var (frame, model) = if seed % 3 == 0 { random_frame(edit rng) } else { random_hall(edit rng) }
+    for _ in 0..5 {
+      for _ in 0..40 { try_step(edit frame, edit model, edit rng, has_jacks: true) }
+      target = rng.below(piece_count)
+      if not model.out.has(target) { _ = check_plan(frame, model, target) }
+      for piece in 0..piece_count { check_why(frame, model, piece) }
+      check_raised_status(frame, model)
+      check_guide(frame, model)
+      if not model.raised.is_empty() { raised_count += 1 }
+      if 0 < model.earlier.size < model.out.size { between_count += 1 }
+    }
+  }
+
+  // Work has to be raised often, and with pieces that came out both before and after.
+  expect raised_count > 500 and between_count > 100
+}
+
 // ## Repairs that an older version left under way
 
 // That version let any piece go through what it rests on or carries.
@@ -382,8 +498,7 @@ fn Model.least_excuses(self) -> List<Set<Int>> {
 }
 
 // Returns whether the step was accepted, and went through what its piece rests on or carries.
-fn try_older_step(edit frame: Frame, edit model: Model, edit rng: random.Rng) -> Bool {
-  step = model.random_step(edit rng)
+fn try_older_step(edit frame: Frame, edit model: Model, step: Str) -> Bool {
   strict = Model { ..model, excused: Set() }
   ["RETURN", name, word, ..] = step.words().list() else {
     goes_through = step.words().list() is ["REMOVE", name, word, ..]
@@ -416,6 +531,7 @@ fn try_older_step(edit frame: Frame, edit model: Model, edit rng: random.Rng) ->
 
 test "an older repair can always be finished, and uses a closed way only if it has to" {
   set_time_limit(120s)
+  has_jacks = each(false, true)
   var forced_count = 0, choice_count = 0
   for seed in 0..1_000 {
     var rng = random.new(u64(seed))
@@ -424,7 +540,8 @@ test "an older repair can always be finished, and uses a closed way only if it h
     for _ in 0..3 {
       check_guide(frame, model)
       for _ in 0..30 {
-        if try_older_step(edit frame, edit model, edit rng) { forced_count += 1 }
+        step = model.random_step(edit rng, has_jacks)
+        if try_older_step(edit frame, edit model, step) { forced_count += 1 }
       }
     }
   }
