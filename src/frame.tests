@@ -454,7 +454,7 @@ test "a pegged post rises with its beam, and a further JACK adds to the totals" 
   expect send(edit frame, "JACK beam") == "OK 4 pieces raised, on 2 jacks"
   expect send(edit frame, "STATUS")
     .ends_with("pin is raised\n  left is jacked for ground\n  beam is jacked for right")
-  expect_refusals(frame, [("PLAN", "raised")])
+  expect_refusals(frame, [("PLAN", "raised"), ("PLAN JACK", "raised")])
   expect send(edit frame, "JACK right") == "OK 5 pieces raised, on 2 jacks"
   expect send(edit frame, "STATUS")
     .ends_with("pin is raised\n  left is jacked for ground\n  right is jacked for ground")

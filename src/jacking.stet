@@ -123,7 +123,7 @@ fn Search.raise_less(self, edit split: Split) {
   for piece in split.raised.list() {
     if not split.raised.has(piece) { continue }
     fewer = without(split.raised, reached(@lifted_by, [piece], split.raised))
-    if @take_from_under(sweep, fewer, split.after).has(@target) { split.raised = fewer }
+    if @take_from_under(copy sweep, fewer, split.after).has(@target) { split.raised = fewer }
   }
 }
 
@@ -177,7 +177,8 @@ fn union(take a: BitSet, b: BitSet) -> BitSet {
   a
 }
 
-fn without(take a: BitSet, b: BitSet) -> BitSet {
-  a.remove_all(b)
-  a
+fn without(a: BitSet, b: BitSet) -> BitSet {
+  var left = copy a
+  left.remove_all(b)
+  left
 }

@@ -7,6 +7,7 @@ import ./frame {
   others_due, Prop,
 }
 import ./interlock { Id, Interlock, open_is_free, Sweep }
+import ./jacking
 import ./names { Name }
 import ./refusal { Refusal }
 
@@ -17,33 +18,55 @@ pub type Step =
   | unprop(Prop)
   | remove(name: Name, direction: Direction)
   | put_back(name: Name, direction: Direction, orientation: Orientation)
+  | jack(Name)
   | lower
   | finish
 
 // Where a piece has a choice, lifting it is safest and dropping it is the last resort.
 const preferred_directions: List<Direction> = [:up, :north, :south, :east, :west, :down]
 
-// The steps that take the damaged piece out, from the frame as it stands.
-pub fn dismantling(frame: Frame) -> List<Step> {
+// Some steps, and the frame as they'd leave it.
+pub data Plan { steps: List<Step>, outcome: Frame }
+
+// The steps that take the damaged piece out, from the frame as it stands. Even if it `may_jack`, it
+// adds nothing to work that's raised already.
+pub fn dismantling(frame: Frame, may_jack: Bool) -> Plan {
   damaged = frame.damaged else fail Refusal.nothing_damaged
   if frame.out.has(damaged) { fail Refusal.already_out(damaged) }
   frame.check_not_set_aside(damaged)
-  interlock = Interlock(frame.survey, gone: frame.out.keys() + frame.raised.keys())
+  interlock = as_it_stands(frame)
   target = interlock.id(damaged)
   needed = interlock.needed_for(target)
-    else fail Refusal.locked_in(damaged, interlock.lasting_blockers(target))
 
   var trial = Trial { frame }
   if frame.mode is not :work { trial.add(:work) }
-  for (name, direction) in removal_order(frame, interlock, needed.list()) {
-    for obstacle in trial.frame.dependent_obstacles(name) {
-      if obstacle is :carries(timber) { trial.add(:prop(Prop { under: timber, instead_of: name })) }
-    }
-
-    trial.add(:remove(name, direction))
+  if may_jack
+      and frame.raised.is_empty()
+      and jacking.stages(frame, interlock, target, needed) is some(stages) {
+    trial.remove_all(interlock, stages.before)
+    for piece in stages.jacked { trial.add(:jack(interlock.names[piece])) }
+    trial.remove_all(as_it_stands(trial.frame), stages.after)
+  } else {
+    pieces = needed else fail Refusal.locked_in(damaged, interlock.lasting_blockers(target))
+    trial.remove_all(interlock, pieces.list())
   }
 
-  trial.steps
+  Plan { steps: trial.steps, outcome: trial.frame }
+}
+
+fn as_it_stands(frame: Frame) -> Interlock {
+  Interlock(frame.survey, gone: frame.out.keys() + frame.raised.keys())
+}
+
+// Takes out pieces that are known to be able to come out together, with the props that they need.
+fn Trial.remove_all(edit self, interlock: Interlock, pieces: [Id]) {
+  for (name, direction) in removal_order(@frame, interlock, pieces) {
+    for obstacle in @frame.dependent_obstacles(name) {
+      if obstacle is :carries(timber) { @add(:prop(Prop { under: timber, instead_of: name })) }
+    }
+
+    @add(:remove(name, direction))
+  }
 }
 
 // The steps that make the frame whole again, from the frame as it stands.
@@ -246,6 +269,7 @@ fn apply(edit frame: Frame, step: Step) {
     :unprop(prop) => frame.strike_prop(prop)
     :remove(name, direction) => frame.remove(name, direction, "planned")
     :put_back(name, direction, orientation) => frame.put_back_in_turn(name, direction, orientation)
+    :jack(name) => frame.jack(name)
     :lower => frame.lower()
     :finish => frame.finish()
   }
@@ -261,6 +285,7 @@ pub fn Step.command(self) -> Text {
     :remove(name, direction) => "REMOVE {name} {direction.name}"
     :put_back(name, direction, orientation) =>
       "RETURN {name} {direction.name} {orientation.describe()}"
+    :jack(name) => "JACK {name}"
     :lower => "LOWER"
     :finish => "FINISH"
   }

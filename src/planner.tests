@@ -276,10 +276,11 @@ test "the guide retraces the dismantling after an idle prop has been struck" {
 
 test "a plan goes on from raised work, unless the damaged piece is part of that" {
   var frame = raised_porch([])
-  expect send(edit frame, "PLAN")
+  plan = each("PLAN", "PLAN JACK")
+  expect send(edit frame, plan)
     == "OK remove 1 timber and 0 pegs, and set 0 props\n  REMOVE left up"
   send_all(edit frame, ["DAMAGED strut"])
-  expect send(edit frame, "PLAN") == "ERR raised: strut is raised"
+  expect send(edit frame, plan) == "ERR raised: strut is raised"
 }
 
 test "the guide lowers the work between what came out after the jack and what came out before" {
@@ -301,4 +302,50 @@ test "the guide strikes the props under raised work only once that's down" {
   frame.jack("beam")
   send_all(edit frame, ["REMOVE left up to yard"])
   expect send(edit frame, "GUIDE").contains("mark south\n  LOWER\n  UNPROP beam for left\n")
+}
+
+const porch_steps = """
+  WORK
+  REMOVE pin south
+  # jack beam for left
+  # jack beam for right
+  JACK beam
+  REMOVE left up
+  """.replace("\n", "\n  ")
+
+test "PLAN JACK raises the beam that PLAN would take apart" {
+  var frame = porch_after([])
+  expect send(edit frame, "PLAN").starts_with("OK remove 3 timbers and 1 peg, and set 0 props\n")
+  expect send(edit frame, "PLAN JACK")
+    == "OK remove 1 timber and 1 peg, set 0 props, and raise 2 pieces on 2 jacks\n  {porch_steps}"
+  expect send(edit frame, "PLAN jack") == "ERR usage: PLAN"
+}
+
+test "PLAN JACK gets past a peg that can never be drawn" {
+  var frame = porch_after(["PEG key head south mark up through strut beam", "JOINT key strut up"])
+  expect send(edit frame, "PLAN").starts_with("ERR locked:")
+  expect send(edit frame, "PLAN JACK")
+    == "OK remove 1 timber and 1 peg, set 0 props, and raise 3 pieces on 2 jacks\n  {porch_steps}"
+}
+
+test "PLAN JACK takes out a tie that can't rise, and is just PLAN if it needs no jack" {
+  var frame = porch_after([
+    "TIMBER tie head east mark up on left right",
+    "JOINT tie left east west",
+    "JOINT tie right east west",
+  ])
+  expect send(edit frame, "PLAN JACK") == """
+    OK remove 2 timbers and 1 peg, set 0 props, and raise 2 pieces on 2 jacks
+      WORK
+      REMOVE pin south
+      REMOVE tie east
+      # jack beam for left
+      # jack beam for right
+      JACK beam
+      REMOVE left up
+    """
+
+  send_all(edit frame, ["DAMAGED strut"])
+  expect send(edit frame, "PLAN JACK")
+    == "OK remove 1 timber and 0 pegs, and set 0 props\n  WORK\n  REMOVE strut up"
 }

@@ -18,7 +18,7 @@ pub type Request =
   | command(Command)
 
 // Reads the open frame.
-pub type Query = pieces | show(Name) | status | why(Name) | plan | guide | repairs
+pub type Query = pieces | show(Name) | status | why(Name) | plan(may_jack: Bool) | guide | repairs
 
 // Changes the open frame.
 pub type Command =
@@ -57,6 +57,7 @@ pub const manual: List<(Text, Text)> = [
   ("STATUS", "show the mode, where each piece is stored, and the props"),
   ("DAMAGED piece", "name the piece that has to come out"),
   ("PLAN", "propose the removals and props that reach it"),
+  ("PLAN JACK", "the same, but jack up the work above where that spares a removal"),
   ("WHY piece", "explain what blocks a piece in each direction"),
   ("REHEARSE", "try steps on a copy of the frame that only you see"),
   ("END", "throw that copy away"),
@@ -113,7 +114,8 @@ pub fn parse(line: [u8]) -> Request {
     ("SHOW", [piece]) => :query(:show(parse_name(piece)))
     ("STATUS", []) => :query(:status)
     ("DAMAGED", [piece]) => :command(:damaged(parse_name(piece)))
-    ("PLAN", []) => :query(:plan)
+    ("PLAN", []) => :query(:plan(may_jack: false))
+    ("PLAN", ["JACK"]) => :query(:plan(may_jack: true))
     ("WHY", [piece]) => :query(:why(parse_name(piece)))
     ("REHEARSE", []) => :rehearse
     ("END", []) => :end_rehearsal

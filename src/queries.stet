@@ -2,7 +2,7 @@
 import ./direction { Direction }
 import ./frame { Frame }
 import ./names { Name }
-import ./planner
+import ./planner { Plan }
 import ./protocol { Query }
 import ./refusal { Obstacle, Refusal }
 import ./reply { Reply }
@@ -17,7 +17,7 @@ pub fn run(frame: Frame, query: Query) -> Reply {
     :show(name) => show(frame, name)
     :status => status(frame)
     :why(name) => why(frame, name)
-    :plan => plan(frame)
+    :plan(may_jack) => plan(frame, may_jack)
     :guide => guide(frame)
     :repairs => {
       lines = frame.repairs.map(
@@ -67,8 +67,8 @@ fn show(frame: Frame, name: Name) -> Reply {
   reply.ok(whereabouts(frame, name), lines)
 }
 
-fn plan(frame: Frame) -> Reply {
-  steps = planner.dismantling(frame)
+fn plan(frame: Frame, may_jack: Bool) -> Reply {
+  Plan { steps, outcome } = planner.dismantling(frame, may_jack)
   prop_count = steps.count(step => step is :prop(_))
   removal_count = steps.count(step => step is :remove(_, _))
   peg_count =
@@ -76,7 +76,17 @@ fn plan(frame: Frame) -> Reply {
   timbers = (removal_count - peg_count).with_noun("timber", "timbers")
   pegs = peg_count.with_noun("peg", "pegs")
   props = prop_count.with_noun("prop", "props")
-  reply.ok("remove {timbers} and {pegs}, and set {props}", steps.map(step => step.command()))
+  lines = steps.map(step => step.command())
+  first_jack = steps.find_where(step => step is :jack(_))
+    else return reply.ok("remove {timbers} and {pegs}, and set {props}", lines)
+
+  comments: List<Text> = outcome.jacks().map(jack => "# jack {jack.under} for {jack.instead_of}")
+  raised = outcome.raised.size.with_noun("piece", "pieces")
+  jacks = comments.size.with_noun("jack", "jacks")
+  reply.ok(
+    "remove {timbers} and {pegs}, set {props}, and raise {raised} on {jacks}",
+    lines[..first_jack] + comments + lines[first_jack..],
+  )
 }
 
 fn guide(frame: Frame) -> Reply {
