@@ -467,6 +467,98 @@ test "with jacks too, steps, explanations, plans and guides agree with the model
   expect raised_count > 500 and between_count > 100
 }
 
+// Whether removals, then JACKs of some of `jackable`, then more removals can take the target out,
+// if just the `allowed` pieces may come out. It tries every such plan.
+fn Model.can_free(self, target: Int, allowed: [Int], jackable: [Int]) -> Bool {
+  @can_reach(@out, allowed, before => {
+    var raisings: List<Model> = [Model { ..self, out: before }]
+    for piece in jackable { raisings.append(raisings.filter_map(it => it.jacked(piece))) }
+    raisings.any(it => it.can_reach(before, allowed, out => out.has(target)))
+  })
+}
+
+// The pieces that these steps name after the verb.
+fn pieces_in(steps: [Text], verb: Str) -> List<Int> {
+  steps.filter(step => step.starts_with(verb)).map(step => piece_named(step.words().list()[1]))
+}
+
+// Follows PLAN JACK from whatever mode the frame is in. Returns how many JACKs it had.
+fn check_jack_plan(take frame: Frame, model: Model, target: Int) -> Int {
+  send_all(edit frame, ["DAMAGED {label(target)}"])
+  (plain, answer) = (send(edit frame, "PLAN"), send(edit frame, "PLAN JACK"))
+  (steps, everything) = (steps_in(answer), List.filled_by(piece_count, piece => piece))
+  (removed, jacked) = (pieces_in(steps, "REMOVE"), pieces_in(steps, "JACK"))
+  expect (answer == plain) == jacked.is_empty()
+  if not model.raised.is_empty() {
+    expect answer == plain
+    return 0
+  }
+
+  expect answer.starts_with(
+    if model.can_free(target, everything, everything) { "OK" } else { "ERR locked:" }
+  )
+  for spared in removed {
+    expect not model.can_free(target, removed.filter(it => it != spared), everything)
+  }
+
+  for spared in jacked {
+    expect not model.can_free(target, removed, jacked.filter(it => it != spared))
+  }
+
+  if jacked.is_empty() { return 0 }
+  timber_count = removed.count(piece => not model.peg_heads.has(piece))
+  expect plain.starts_with("ERR")
+    or timber_count <= pieces_in(steps_in(plain), "REMOVE").count(it => not model.peg_heads.has(it))
+
+  var after = copy model
+  for step in steps {
+    line = if step.starts_with("REMOVE") { step + " to yard" } else { step }
+    send_all(edit frame, [line])
+    if line != "WORK" {
+      after = after.after(line) else panic("the model allows {line}")
+    }
+  }
+
+  expect removed.last() == target
+  summary: List<Text> = [
+    "OK remove {timber_count.with_noun("timber", "timbers")} and",
+    "{(removed.size - timber_count).with_noun("peg", "pegs")},",
+    "set {pieces_in(steps, "PROP").size.with_noun("prop", "props")}, and",
+    "raise {after.raised.size.with_noun("piece", "pieces")}",
+    "on {after.jacks().size.with_noun("jack", "jacks")}",
+  ]
+  expect answer.lines()[0] == summary.join(" ")
+
+  // The comments come just before the JACKs, which are all together.
+  comments = after.jacks().map(it => "\n  # jack {label(it.0)} for {label(it.1)}")
+  expect answer.contains((comments + jacked.map(piece => "\n  JACK {label(piece)}")).join(""))
+  expect answer.count("#") == comments.size
+
+  check_guide(frame, after)
+  jacked.size
+}
+
+test "PLAN JACK finds a plan whenever the model does, with no removal or JACK to spare" {
+  set_time_limit(120s)
+  var jacked_count = 0, several_count = 0
+  for seed in 0..1_000 {
+    var rng = random.new(u64(seed))
+    var (frame, model) = if seed % 3 == 0 { random_frame(edit rng) } else { random_hall(edit rng) }
+    for _ in 0..2 {
+      for target in 0..piece_count {
+        if model.out.has(target) { continue }
+        jack_count = check_jack_plan(frame, model, target)
+        if jack_count > 0 { jacked_count += 1 }
+        if jack_count > 1 { several_count += 1 }
+      }
+
+      for _ in 0..15 { try_step(edit frame, edit model, edit rng, has_jacks: true) }
+    }
+  }
+
+  expect jacked_count > 500 and several_count > 50
+}
+
 // ## Repairs that an older version left under way
 
 // That version let any piece go through what it rests on or carries.
