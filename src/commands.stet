@@ -4,6 +4,7 @@ import ./frame {
   can_be_put_back, can_come_out, can_finish, can_jack, can_lower, fits, Frame, has_clear_way_back,
   leaves_a_way_back, may_use_label, Mode, must_rise, Prop, Removal, Repair,
 }
+import ./lifting
 import ./names { Name, Place }
 import ./protocol { Command }
 import ./refusal { Refusal }
@@ -105,7 +106,7 @@ pub fn run(edit frame: Frame, command: Command, is_rehearsal: Bool = false) -> R
       reply.ok("{prop.under} is no longer propped for {prop.instead_of}")
     }
     :jack(name) => {
-      frame.jack(name)
+      frame.jack(name, lifting.index_of(frame.survey))
       pieces = frame.raised.size.with_noun("piece", "pieces")
       reply.ok("{pieces} raised, on {frame.jacks().size.with_noun("jack", "jacks")}")
     }

@@ -9,7 +9,7 @@ import ./blocking {
 import ./direction { Direction, opposite, Orientation }
 import ./excuses
 import ./interlock
-import ./lifting { lifts, lifts_no_more }
+import ./lifting { is_index_of, lifts, lifts_no_more }
 import ./names { Name, Place }
 import ./refusal { Obstacle, Refusal }
 import ./survey { ground, Survey }
@@ -514,7 +514,9 @@ pub fn Frame.put_back_in_turn(
 
 // ## Jacking
 
-pub fn Frame.jack(edit self, name: Name) {
+pub fn Frame.jack(edit self, name: Name, index: lifting.Index) {
+  proved require is_index_of(index, @survey)
+
   // **Raising.** Just what has to rise does, and it's refused if that takes in the ground.
   claim succeeds == can_jack(old self, name)
   claim if succeeds {
@@ -532,7 +534,7 @@ pub fn Frame.jack(edit self, name: Name) {
   @check_not_set_aside(name)
   due = @due_back()
   if not @raised.is_empty() and not due.is_empty() { fail Refusal.too_late_to_jack(due) }
-  rising = @rising_with(name)
+  rising = @rising_with(name, index)
   @raised.add_all(rising)
   @out_before_jack.extend(due)
 }
@@ -569,7 +571,8 @@ pub fn Frame.jacks(self) -> List<Jack> {
 }
 
 // The piece, and all that would go up with it. It's refused if that would take in the ground.
-pub fn Frame.rising_with(self, name: Name) -> Set<Name> {
+pub fn Frame.rising_with(self, name: Name, index: lifting.Index) -> Set<Name> {
+  proved require is_index_of(index, @survey)
   claim if succeeds { result.has(name) and is_self_contained(self, result) }
   claim if succeeds {
     every other: Name { result.has(other) == must_rise(self, name, other) }
@@ -577,10 +580,9 @@ pub fn Frame.rising_with(self, name: Name) -> Set<Name> {
 
   claim if name != ground { fails == must_rise(self, name, ground) }
 
-  lifted_by = lifting.lifted_by_each(@survey)
   var rising = Set.of([name]), to_visit: List<Name> = [name]
   while to_visit.pop() is some(piece) {
-    lifted = lifted_by.get(piece) else continue
+    lifted = index.get(piece) else continue
     if lifted.has(ground) { fail Refusal.blocked(name, [:grounded(piece)]) }
     for other in lifted {
       if not @out.has(other) and rising.add(other) { to_visit.push(other) }

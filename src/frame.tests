@@ -372,8 +372,12 @@ test "raised pieces block nothing and need no prop, but can't be worked on" {
 
 test "under raised work too, a piece can't go back if that would shut another out" {
   var frame = porch_after(["JOINT right left except down", "WORK", "REMOVE pin south to tray"])
-  frame.jack("beam")
-  send_all(edit frame, ["REMOVE right up to yard", "REMOVE left up to yard", "REASSEMBLE"])
+  send_all(edit frame, [
+    "JACK beam",
+    "REMOVE right up to yard",
+    "REMOVE left up to yard",
+    "REASSEMBLE",
+  ])
   expect send(edit frame, "RETURN right down head up mark south")
     == "ERR blocked: right can't move\n  left couldn't get back in after it"
   send_all(edit frame, [

@@ -72,13 +72,19 @@ pub fn is_complete(survey: Survey, raised: Set<Name>, out: Set<Name>) -> Bool {
       .all(((name, other)) => not raised.has(name) or raised.has(other) or out.has(other))
 }
 
-// The same links, by the thing that rises.
-pub fn lifted_by_each(survey: Survey) -> Map<Name, List<Name>> {
-  claim every rising: Name {
+// The same links, by the thing that rises. It's slow to make, so a row of JACKs shares one.
+pub type Index = Map<Name, List<Name>>
+
+pub spec fn is_index_of(index: Index, survey: Survey) -> Bool {
+  every rising: Name {
     every other: Name {
-      (result.get(rising) is some(lifted) and lifted.has(other)) == lifts(survey, rising, other)
+      (index.get(rising) is some(lifted) and lifted.has(other)) == lifts(survey, rising, other)
     }
   }
+}
+
+pub fn index_of(survey: Survey) -> Index {
+  claim is_index_of(result, survey)
 
   pairs = links(survey)
   var index = Map<Name, List<Name>>()

@@ -2,7 +2,9 @@ import ./frame { Frame }
 import ./helpers { loose_timbers, pair_after, porch_after }
 import ./refusal { Refusal }
 
-fn rising(frame: Frame, name: Name) -> List<Name> { frame.rising_with(name).keys().sorted() }
+fn rising(frame: Frame, name: Name) -> List<Name> {
+  frame.rising_with(name, index_of(frame.survey)).keys().sorted()
+}
 
 test "what rests on a rising piece rises too, even if it's propped, but not if it's out" {
   lines: List<Str> = ["WORK", "REMOVE pin south to tray", "PROP strut for beam"]
@@ -29,10 +31,10 @@ test "a joint lifts its other piece unless it lets the rising one go up, whichev
   expect rising(frame, "a") == ["a"] and rising(frame, "b") == ["a", "b"]
 }
 
-test "the ground can't rise, whether it's held by a joint or by a peg" {
-  expect pair_after(["JOINT beam ground east"]).rising_with("post") fails Refusal.blocked("post", [
-    :grounded("beam"),
-  ])
-  expect pair_after(["PEG stake head up mark south through post ground"])
-    .rising_with("post") fails Refusal.blocked("post", [:grounded("stake")])
+test "the ground can't rise, whether it holds a joint or a peg" {
+  (line, held) = each(
+    ("JOINT beam ground east", "beam"),
+    ("PEG stake head up mark south through post ground", "stake"),
+  )
+  expect rising(pair_after([line]), "post") fails Refusal.blocked("post", [:grounded(held)])
 }

@@ -8,6 +8,7 @@ import ./frame {
 }
 import ./interlock { Id, Interlock, open_is_free, Sweep }
 import ./jacking
+import ./lifting
 import ./names { Name }
 import ./refusal { Refusal }
 
@@ -18,7 +19,7 @@ pub type Step =
   | unprop(Prop)
   | remove(name: Name, direction: Direction)
   | put_back(name: Name, direction: Direction, orientation: Orientation)
-  | jack(Name)
+  | jack(List<Name>)  // One JACK for each, in turn.
   | lower
   | finish
 
@@ -44,7 +45,7 @@ pub fn dismantling(frame: Frame, may_jack: Bool) -> Plan {
       and frame.raised.is_empty()
       and jacking.stages(frame, interlock, target, needed) is some(stages) {
     trial.remove_all(interlock, stages.before)
-    for piece in stages.jacked { trial.add(:jack(interlock.names[piece])) }
+    trial.add(:jack(stages.jacked.map(id => interlock.names[id])))
     trial.remove_all(as_it_stands(trial.frame), stages.after)
   } else {
     pieces = needed else fail Refusal.locked_in(damaged, interlock.lasting_blockers(target))
@@ -269,24 +270,28 @@ fn apply(edit frame: Frame, step: Step) {
     :unprop(prop) => frame.strike_prop(prop)
     :remove(name, direction) => frame.remove(name, direction, "planned")
     :put_back(name, direction, orientation) => frame.put_back_in_turn(name, direction, orientation)
-    :jack(name) => frame.jack(name)
+    :jack(names) => {
+      index = lifting.index_of(frame.survey)
+      for name in names { frame.jack(name, index) }
+    }
     :lower => frame.lower()
     :finish => frame.finish()
   }
 }
 
-// The command that takes the step. A real REMOVE also has to say where the piece goes.
-pub fn Step.command(self) -> Text {
+// The commands that take the step. A real REMOVE also has to say where the piece goes.
+pub fn Step.commands(self) -> List<Text> {
   match self {
-    :work => "WORK"
-    :reassemble => "REASSEMBLE"
-    :prop(prop) => "PROP {prop.under} for {prop.instead_of}"
-    :unprop(prop) => "UNPROP {prop.under} for {prop.instead_of}"
-    :remove(name, direction) => "REMOVE {name} {direction.name}"
-    :put_back(name, direction, orientation) =>
-      "RETURN {name} {direction.name} {orientation.describe()}"
-    :jack(name) => "JACK {name}"
-    :lower => "LOWER"
-    :finish => "FINISH"
+    :work => ["WORK"]
+    :reassemble => ["REASSEMBLE"]
+    :prop(prop) => ["PROP {prop.under} for {prop.instead_of}"]
+    :unprop(prop) => ["UNPROP {prop.under} for {prop.instead_of}"]
+    :remove(name, direction) => ["REMOVE {name} {direction.name}"]
+    :put_back(name, direction, orientation) => [
+      "RETURN {name} {direction.name} {orientation.describe()}",
+    ]
+    :jack(names) => names.map(name => "JACK {name}")
+    :lower => ["LOWER"]
+    :finish => ["FINISH"]
   }
 }

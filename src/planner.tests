@@ -299,8 +299,7 @@ test "the guide lowers the work between what came out after the jack and what ca
 
 test "the guide strikes the props under raised work only once that's down" {
   var frame = porch_after(["WORK", "REMOVE pin south to tray", "PROP beam for left"])
-  frame.jack("beam")
-  send_all(edit frame, ["REMOVE left up to yard"])
+  send_all(edit frame, ["JACK beam", "REMOVE left up to yard"])
   expect send(edit frame, "GUIDE").contains("mark south\n  LOWER\n  UNPROP beam for left\n")
 }
 

@@ -76,17 +76,23 @@ fn plan(frame: Frame, may_jack: Bool) -> Reply {
   timbers = (removal_count - peg_count).with_noun("timber", "timbers")
   pegs = peg_count.with_noun("peg", "pegs")
   props = prop_count.with_noun("prop", "props")
-  lines = steps.map(step => step.command())
-  first_jack = steps.find_where(step => step is :jack(_))
-    else return reply.ok("remove {timbers} and {pegs}, and set {props}", lines)
+  if not steps.any(step => step is :jack(_)) {
+    return reply.ok(
+      "remove {timbers} and {pegs}, and set {props}",
+      steps.flat_map(step => step.commands()),
+    )
+  }
 
   comments: List<Text> = outcome.jacks().map(jack => "# jack {jack.under} for {jack.instead_of}")
+  lines = steps.flat_map(step => if step is :jack(_) {
+    comments + step.commands()
+  } else {
+    step.commands()
+  })
+
   raised = outcome.raised.size.with_noun("piece", "pieces")
   jacks = comments.size.with_noun("jack", "jacks")
-  reply.ok(
-    "remove {timbers} and {pegs}, set {props}, and raise {raised} on {jacks}",
-    lines[..first_jack] + comments + lines[first_jack..],
-  )
+  reply.ok("remove {timbers} and {pegs}, set {props}, and raise {raised} on {jacks}", lines)
 }
 
 fn guide(frame: Frame) -> Reply {
@@ -100,7 +106,7 @@ fn guide(frame: Frame) -> Reply {
       })
     }
 
-    lines.push(step.command())
+    lines.append(step.commands())
   }
 
   reply.ok("return {frame.out.size.with_noun("piece", "pieces")}", lines)

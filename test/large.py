@@ -96,6 +96,43 @@ def dismantle():
     timed("work", lambda: carpenter.send_all([f"{step} to {'x' * 200}" for step in plan]))
 
 
+def jack_up():
+    """Raises all of the stack but its lowest timber, and leaves that one out."""
+    carpenter = Client()
+    carpenter.send_all(["OPEN pagoda", f"DAMAGED {name(0)}"])
+    summary, *plan = timed("plan with a jack", lambda: carpenter.ask("PLAN JACK"))
+    assert summary.endswith(f"0 pegs, set 0 props, and raise 1,999 pieces on {SUPPORTS} jacks")
+    assert plan[-2:] == [f"JACK {name(1)}", f"REMOVE {name(0)} up"]
+    timed("jacking", lambda: carpenter.send_all(plan[:-1] + [f"{plan[-1]} to yard"]))
+
+
+def lower():
+    carpenter = Client()
+    carpenter.ask("OPEN pagoda")
+    assert sum(line.endswith(" is raised") for line in carpenter.ask("STATUS")) == PIECES - 1
+    guide = carpenter.ask("GUIDE")[1:]
+    assert guide[-2:] == ["LOWER", "FINISH"]
+    timed("lowering", lambda: carpenter.send_all(guide))
+
+
+def jack_up_a_deck():
+    """Every joist rests on every sill, and needs a JACK of its own."""
+    sills, joists = range(SUPPORTS), range(SUPPORTS, PIECES)
+    below = " ".join(name(sill) for sill in sills)
+    lines = [f"TIMBER {name(sill)} head east mark up on ground" for sill in sills]
+    lines += [f"TIMBER {name(joist)} head north mark up on {below}" for joist in joists]
+    joints = [f"JOINT {name(0)} ground up"]
+    joints += [f"JOINT {name(joist)} {name(sill)} up" for sill in sills for joist in joists]
+
+    carpenter = Client()
+    carpenter.send_all(["NEW deck"] + lines + joints[:JOINTS] + [f"DAMAGED {name(0)}"])
+    plan = timed("plan with many jacks", lambda: carpenter.ask("PLAN JACK"))[1:]
+    assert sum(step.startswith("# jack ") for step in plan) == len(joists) * SUPPORTS
+    assert [step for step in plan if step.startswith("JACK")] == [f"JACK {name(n)}" for n in joists]
+    timed("many jacks", lambda: carpenter.send_all(plan[:-1] + [f"{plan[-1]} to yard"]))
+    carpenter.send_all(carpenter.ask("GUIDE")[1:])
+
+
 def reassemble():
     carpenter = Client()
     carpenter.send_all(["OPEN pagoda", "REASSEMBLE"])
@@ -112,6 +149,12 @@ try:
     server.wait()
     server = start_server()
     reassemble()
+    jack_up()
+    server.kill()
+    server.wait()
+    server = start_server()
+    lower()
+    jack_up_a_deck()
     server.terminate()
     assert server.wait(timeout=30) == 0
 finally:
