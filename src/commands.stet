@@ -107,6 +107,7 @@ pub fn run(edit frame: Frame, command: Command, is_rehearsal: Bool = false) -> R
     }
     :jack(name) => {
       frame.jack(name, lifting.index_of(frame.survey))
+      prove has_taken_effect(old frame, command, frame)
       pieces = frame.raised.size.with_noun("piece", "pieces")
       reply.ok("{pieces} raised, on {frame.jacks().size.with_noun("jack", "jacks")}")
     }

@@ -61,6 +61,13 @@ pub type Frame {
   claim every name in @raised { @survey.pieces.has(name) and not @out.has(name) }
   claim every name in @out_before_jack { @out.has(name) and not @raised.is_empty() }
 
+  // No peg that's due back has to wait for what it goes through, since LOWER waits for the peg.
+  claim every name, piece in @survey.pieces {
+    piece.kind is :timber
+      or @out_before_jack.has(name)
+      or every support in piece.supports { not @out_before_jack.has(support) }
+  }
+
   // Only recorded pieces are damaged or come out, and only timbers are propped.
   claim if @damaged is some(name) { @survey.pieces.has(name) }
   claim every name, _ in @out { @survey.pieces.has(name) }
@@ -139,7 +146,14 @@ pub fn Frame.restore(
     })
   })
 
+  can_pegs_return = survey.pieces.all((name, piece) => {
+    piece.kind is :timber
+      or out_before_jack.has(name)
+      or piece.supports.all(support => not out_before_jack.has(support))
+  })
+
   if not stands
+      or not can_pegs_return
       or (damaged is some(name) and not survey.pieces.has(name))
       or not out.all((name, _) => survey.pieces.has(name))
       or not props.all(prop => survey.pieces.get(prop.under)?.kind == :timber)
@@ -526,6 +540,7 @@ pub fn Frame.jack(edit self, name: Name, index: lifting.Index) {
     }
   }
 
+  claim identical(self, Frame { ..old self, raised: @raised, out_before_jack: @out_before_jack })
   claim if fails { identical(self, old self) }
 
   @check_mode(:work)
@@ -537,6 +552,8 @@ pub fn Frame.jack(edit self, name: Name, index: lifting.Index) {
   rising = @rising_with(name, index)
   @raised.add_all(rising)
   @out_before_jack.extend(due)
+  prove every other: Name { @out_before_jack.has(other) == @out.has(other) }
+  proof jacking_keeps_a_way_back(old self, self)
 }
 
 pub fn Frame.lower(edit self) {
@@ -549,6 +566,7 @@ pub fn Frame.lower(edit self) {
   if not due.is_empty() { fail Refusal.too_soon_to_lower(due) }
   @raised.clear()
   @out_before_jack.clear()
+  proof lowering_keeps_a_way_back(old self, self)
 }
 
 // As they were surveyed.
@@ -562,6 +580,10 @@ pub fn Frame.jacks(self) -> List<Jack> {
 
   var jacks = List<Jack>()
   for under, piece in @survey.pieces {
+    invariant every jack: Jack {
+      jacks.has(jack) == (not _rest.has(jack.under) and has_jack(self, jack))
+    }
+
     if piece.kind is not :timber or not @raised.has(under) { continue }
     left_behind = piece.supports.filter(support => not @raised.has(support))
     jacks.append(left_behind.map(instead_of => Jack { under, instead_of }))
@@ -575,6 +597,10 @@ pub fn Frame.rising_with(self, name: Name, index: lifting.Index) -> Set<Name> {
   proved require is_index_of(index, @survey)
   claim if succeeds { result.has(name) and is_self_contained(self, result) }
   claim if succeeds {
+    every other in result { other == name or is_standing(self, other) }
+  }
+
+  claim if succeeds {
     every other: Name { result.has(other) == must_rise(self, name, other) }
   }
 
@@ -582,9 +608,27 @@ pub fn Frame.rising_with(self, name: Name, index: lifting.Index) -> Set<Name> {
 
   var rising = Set.of([name]), to_visit: List<Name> = [name]
   while to_visit.pop() is some(piece) {
+    invariant rising.has(name) and every other in to_visit { rising.has(other) }
+    invariant every other in rising { other == name or is_standing(self, other) }
+    invariant every other in rising { must_rise(self, name, other) }
+    invariant every other in rising { to_visit.has(other) or leaves_none(self, rising, other) }
+
     lifted = index.get(piece) else continue
+    prove every other in lifted { @out.has(other) or must_rise(self, name, other) } by {
+      lifted_must_rise(self, name, piece, other)
+    }
+
     if lifted.has(ground) { fail Refusal.blocked(name, [:grounded(piece)]) }
-    for other in lifted {
+    for at, other in lifted {
+      invariant rising.has(name) and rising.has(piece)
+      invariant every it in to_visit { rising.has(it) }
+      invariant every it in rising { it == name or is_standing(self, it) }
+      invariant every it in rising { must_rise(self, name, it) }
+      invariant every it in lifted[..at] { rising.has(it) or @out.has(it) }
+      invariant every it in rising {
+        it == piece or to_visit.has(it) or leaves_none(self, rising, it)
+      }
+
       if not @out.has(other) and rising.add(other) { to_visit.push(other) }
     }
   }
@@ -732,12 +776,18 @@ spec fn has_jack(frame: Frame, jack: Jack) -> Bool {
 }
 
 // Whatever one of these pieces lifts is among them, or is out.
-spec fn is_self_contained(frame: Frame, group: Set<Name>) -> Bool {
-  every name in group {
-    every other: Name {
-      not lifts(frame.survey, name, other) or group.has(other) or frame.out.has(other)
-    }
+pub spec fn is_self_contained(frame: Frame, group: Set<Name>) -> Bool {
+  every name in group { leaves_none(frame, group, name) }
+}
+
+spec fn leaves_none(frame: Frame, group: Set<Name>, name: Name) -> Bool {
+  every other: Name {
+    not lifts(frame.survey, name, other) or group.has(other) or frame.out.has(other)
   }
+}
+
+spec fn is_standing(frame: Frame, name: Name) -> Bool {
+  frame.survey.pieces.has(name) and not frame.out.has(name)
 }
 
 // Whether there's no raising the one piece without the other.
@@ -780,18 +830,32 @@ pub spec fn leaves_a_way_back(frame: Frame, excused: [Name], name: Name) -> Bool
 }
 
 pub spec fn others_due(frame: Frame, name: Name) -> List<Name> {
+  claim every other: Name {
+    result.has(other) == (other != name and is_due(frame, other))
+  }
+
   names_due(frame).filter(other => other != name)
 }
 
 pub spec fn names_due(frame: Frame) -> List<Name> {
+  claim every name: Name { result.has(name) == is_due(frame, name) }
+
   frame.out.entry_list().map(it => it.key).filter(name => not frame.out_before_jack.has(name))
 }
 
 pub spec fn names_aside(frame: Frame) -> List<Name> {
+  claim every name: Name {
+    result.has(name) == (frame.raised.has(name) or frame.out_before_jack.has(name))
+  }
+
   names_in(frame.raised) + names_in(frame.out_before_jack)
 }
 
-pub spec fn names_in(set: Set<Name>) -> List<Name> { set.items().map(it => it.key) }
+pub spec fn names_in(set: Set<Name>) -> List<Name> {
+  claim every name: Name { result.has(name) == set.has(name) }
+
+  set.items().map(it => it.key)
+}
 
 // What the pieces that are due back have to get past.
 pub spec fn rules_for(frame: Frame, excused: [Name]) -> Rules {

@@ -89,6 +89,8 @@ pub fn reassembly(frame: Frame) -> List<Step> {
 
 // Does all that can be done without lowering anything.
 fn Trial.put_back_all_due(edit self) {
+  claim succeeds
+
   frame = copy @frame
   excused = frame.excused()
   @excused = proof_only(excused)
@@ -111,6 +113,8 @@ fn Trial.put_back_all_due(edit self) {
     invariant has_same_setting(@frame, frame) and @excused == excused
 
     prove names[at] == name and not names[..at].has(name)
+    prove is_due(frame, name)
+    prove frame.survey.pieces.has(name)
 
     proof order_leaves_a_way_back(@frame, excused, name, names[..at])
     @put_back(name, opposite(direction))
@@ -121,6 +125,7 @@ fn Trial.put_back_all_due(edit self) {
 // except under raised work.
 fn Trial.put_back(edit self, name: Name, direction: Direction) {
   proved require leaves_a_way_back(@frame, @excused, name)
+  claim succeeds == (old @frame).survey.pieces.has(name)
   claim has_same_setting(@frame, old @frame) and @excused == old @excused
   claim every other: Name {
     @frame.out.has(other) == (other != name and (old @frame).out.has(other))

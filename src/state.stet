@@ -6,7 +6,11 @@ import server/saved_state
 import server/store
 import ./blocking
 import ./commands
-import ./frame { can_be_put_back, Frame, Mode, Prop, Removal, Repair }
+import ./frame {
+  can_be_put_back, Frame, is_self_contained, Mode, must_rise, names_aside, names_due, names_in,
+  Prop, Removal, Repair,
+}
+import ./lifting { lifts, lifts_no_more }
 import ./names { Name }
 import ./pages { Pages }
 import ./protocol { Command }
@@ -93,15 +97,24 @@ fn State.load(self, name: Name, heading: Heading) -> Frame? {
     }
   }
 
+  survey = try Survey.restore(map_of(pages.load(@pieces, name)), pages.load(@joints, name))
+  raised = set_of(pages.load(@raised, name))
+  out_before_jack = set_of(pages.load(@out_before_jack, name))
+  prove every saved: Frame {
+    if @holds(name, saved) { lifts_no_more(survey, raised, out_before_jack) }
+  } by {
+    stays_complete(saved, survey, raised, out_before_jack)
+  }
+
   Frame.restore(
-    try Survey.restore(map_of(pages.load(@pieces, name)), pages.load(@joints, name)),
+    survey,
     heading.mode,
     heading.damaged,
     map_of(pages.load(@out, name)),
     set_of(pages.load(@props, name)),
     pages.load(@repairs, name),
-    set_of(pages.load(@raised, name)),
-    set_of(pages.load(@out_before_jack, name)),
+    raised,
+    out_before_jack,
   )
 }
 
@@ -132,6 +145,7 @@ pub fn State.carry_out(edit self, name: Name, command: Command) -> Reply {
     }
   } by {
     same_way_back(loaded, before)
+    same_lifts(loaded, before)
   }
 
   @save(name, frame)

@@ -16,7 +16,9 @@ proof fn removal_keeps_a_way_back(
   direction: Direction,
   after: Frame,
 ) {
-  require not before.out.has(name), can_slide(before, name, direction), is_relieved(before, name)
+  require not is_away(before, name), rules.gone == names_aside(before)
+  require identical(after.out_before_jack, before.out_before_jack)
+  require can_slide(before, name, direction), is_relieved(before, name)
   require is_clear(before, name, direction), identical(rules.survey, before.survey)
   require every other: Name {
     after.out.has(other) == (other == name or before.out.has(other))
@@ -27,10 +29,49 @@ proof fn removal_keeps_a_way_back(
   prove every order: Order {
     if is_order_for(rules, order, names_due(before)) { can_come_apart(rules, names_due(after)) }
   } by {
-    prove every other: Name { order.names.has(other) == before.out.has(other) }
+    prove every other: Name { order.names.has(other) == is_due(before, other) }
     blocking.one_more(rules, order.names, name, direction)
     prove is_order_for(rules, Order { names: order.names + [name] }, names_due(after))
   }
+}
+
+proof fn lifted_must_rise(frame: Frame, jacked: Name, rising: Name, other: Name) {
+  require must_rise(frame, jacked, rising), lifts(frame.survey, rising, other)
+  claim frame.out.has(other) or must_rise(frame, jacked, other)
+}
+
+// Nothing is due back after a JACK, and what was out keeps the order that it had.
+proof fn jacking_keeps_a_way_back(before: Frame, after: Frame) {
+  require identical(after.survey, before.survey), identical(after.out, before.out)
+  require before.raised.is_empty() or is_none_due(before), is_none_due(after)
+  claim not can_be_put_back(before) or can_be_put_back(after)
+  claim not has_clear_way_back(before) or has_clear_way_back(after)
+
+  blocking.nothing_to_take_out()
+  prove names_due(after).is_empty()
+  earlier = if before.raised.is_empty() {
+    names_due(before)
+  } else {
+    names_in(before.out_before_jack)
+  }
+
+  prove if before.raised.is_empty() { names_aside(before) == [] }
+  blocking.same_pieces(all_excused(before.survey, []), earlier, names_in(after.out_before_jack))
+  blocking.same_pieces(none_excused(before.survey, []), earlier, names_in(after.out_before_jack))
+}
+
+// What was out before the first JACK is due back now.
+proof fn lowering_keeps_a_way_back(before: Frame, after: Frame) {
+  require identical(after.survey, before.survey), identical(after.out, before.out)
+  require is_none_due(before), after.raised.is_empty(), after.out_before_jack.is_empty()
+  claim not can_be_put_back(before) or can_be_put_back(after)
+  claim not has_clear_way_back(before) or has_clear_way_back(after)
+
+  blocking.nothing_to_take_out()
+  prove names_aside(after) == []
+  earlier = names_in(before.out_before_jack)
+  blocking.same_pieces(all_excused(before.survey, []), earlier, names_due(after))
+  blocking.same_pieces(none_excused(before.survey, []), earlier, names_due(after))
 }
 
 pub proof fn order_leaves_a_way_back(frame: Frame, excused: [Name], name: Name, others: [Name]) {
@@ -61,14 +102,14 @@ pub proof fn excuses_keep_a_way_back(frame: Frame, excused: [Name], name: Name) 
 // A path that was free with only some of the pieces out is still free with all of them out.
 proof fn free_is_open(frame: Frame, rules: Rules, gone: [Name], name: Name, direction: Direction) {
   require identical(rules.survey, frame.survey), is_free(rules, gone, name, direction)
-  require every other in rules.gone + gone { frame.out.has(other) }
-  require not rules.gone.has(name)
+  require rules.gone == names_aside(frame), is_due(frame, name)
+  require every other in gone { frame.out.has(other) }
   claim can_slide(frame, name, direction)
   claim rules.excused.has(name) or is_clear(frame, name, direction)
 }
 
 proof fn has_a_clear_path(frame: Frame, name: Name) {
-  require frame.out.has(name)
+  require is_due(frame, name)
   claim if has_clear_way_back(frame) { not is_cornered(frame, name) }
 
   rules = none_excused(frame.survey, names_aside(frame))
@@ -85,7 +126,7 @@ proof fn has_a_clear_path(frame: Frame, name: Name) {
 }
 
 proof fn last_out_can_return(frame: Frame, excused: [Name], order: Order) {
-  require is_order_for(rules_for(frame, excused), order, names_due(frame)), not frame.out.is_empty()
+  require is_order_for(rules_for(frame, excused), order, names_due(frame)), not is_none_due(frame)
   claim order.names.last() is some(name)
     and frame.out.has(name)
     and can_go_next(frame, excused, name)
@@ -95,7 +136,7 @@ proof fn last_out_can_return(frame: Frame, excused: [Name], order: Order) {
   earlier = order.names[..order.names.size - 1]
   blocking.one_fewer(rules, order.names)
   prove every other: Name {
-    earlier.has(other) == (other != name and frame.out.has(other))
+    earlier.has(other) == (other != name and is_due(frame, other))
   }
 
   order_leaves_a_way_back(frame, excused, name, earlier)

@@ -30,12 +30,51 @@ proof fn same_way_back(a: Frame, b: Frame) {
   require is_same(a, b)
   claim can_be_put_back(a) == can_be_put_back(b)
 
-  (first, second) = (blocking.all_excused(a.survey, []), blocking.all_excused(b.survey, []))
+  prove names_aside(a) == names_aside(b) and names_due(a) == names_due(b)
+
+  same_orders(a, b, names_aside(a), names_due(a))
+  same_orders(a, b, [], names_in(a.out_before_jack))
+}
+
+proof fn same_orders(a: Frame, b: Frame, gone: [Name], pieces: [Name]) {
+  require is_same(a, b)
+  claim blocking.can_come_apart(blocking.all_excused(a.survey, gone), pieces)
+    == blocking.can_come_apart(blocking.all_excused(b.survey, gone), pieces)
+
+  (first, second) = (blocking.all_excused(a.survey, gone), blocking.all_excused(b.survey, gone))
   prove every block: blocking.Block {
     blocking.has_block(first, block) == blocking.has_block(second, block)
   }
 
   prove every order: blocking.Order {
     blocking.is_dismantling(first, order.names) == blocking.is_dismantling(second, order.names)
+  }
+}
+
+proof fn same_lifts(a: Frame, b: Frame) {
+  require is_same(a, b)
+  claim every jacked: Name {
+    every other: Name { must_rise(a, jacked, other) == must_rise(b, jacked, other) }
+  }
+
+  prove every rising: Name {
+    every other: Name {
+      lifts(a.survey, rising, other) == lifts(b.survey, rising, other)
+    }
+  }
+
+  prove every group: Set<Name> { is_self_contained(a, group) == is_self_contained(b, group) }
+}
+
+proof fn stays_complete(saved: Frame, survey: Survey, raised: Set<Name>, out: Set<Name>) {
+  require identical(survey.pieces.entry_list(), saved.survey.pieces.entry_list())
+  require survey.joints == saved.survey.joints, identical(raised.items(), saved.raised.items())
+  require identical(out.items(), saved.out_before_jack.items())
+  claim lifts_no_more(survey, raised, out)
+
+  prove every rising: Name {
+    every other: Name {
+      lifts(survey, rising, other) == lifts(saved.survey, rising, other)
+    }
   }
 }
