@@ -123,7 +123,6 @@ pub Frame is Equal
 pub fn Frame.new() -> Frame {
   claim can_be_put_back(result) and has_clear_way_back(result)
 
-  proof whole_frame_is_back(Frame {})
   Frame {}
 }
 
@@ -338,11 +337,7 @@ fn Frame.has_clear_path(self, name: Name) -> Bool {
   claim succeeds == @survey.pieces.has(name)
   claim if succeeds { result == not is_cornered(self, name) }
 
-  for at, way in Direction.all {
-    invariant every done: Direction {
-      Int(done) >= at or not (can_slide(self, name, done) and is_clear(self, name, done))
-    }
-
+  for way in Direction.all {
     if @slide_obstacles(name, way).is_empty() { return true }
   }
 

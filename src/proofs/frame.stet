@@ -1,13 +1,6 @@
 // Lemmas for the proof that a frame can always be put back.
 part of frame
 
-proof fn whole_frame_is_back(frame: Frame) {
-  require frame.out.is_empty()
-  claim can_be_put_back(frame) and has_clear_way_back(frame)
-
-  blocking.nothing_to_take_out()
-}
-
 // The piece goes on the end of whatever order the others had.
 proof fn removal_keeps_a_way_back(
   rules: Rules,
@@ -57,6 +50,8 @@ proof fn jacking_keeps_a_way_back(before: Frame, after: Frame) {
 
   prove if before.raised.is_empty() { names_aside(before) == [] }
   blocking.same_pieces(all_excused(before.survey, []), earlier, names_in(after.out_before_jack))
+
+  // The same goes for a clear way back.
   blocking.same_pieces(none_excused(before.survey, []), earlier, names_in(after.out_before_jack))
 }
 
@@ -68,9 +63,10 @@ proof fn lowering_keeps_a_way_back(before: Frame, after: Frame) {
   claim not has_clear_way_back(before) or has_clear_way_back(after)
 
   blocking.nothing_to_take_out()
-  prove names_aside(after) == []
   earlier = names_in(before.out_before_jack)
   blocking.same_pieces(all_excused(before.survey, []), earlier, names_due(after))
+
+  // The same goes for a clear way back.
   blocking.same_pieces(none_excused(before.survey, []), earlier, names_due(after))
 }
 
@@ -81,8 +77,6 @@ pub proof fn order_leaves_a_way_back(frame: Frame, excused: [Name], name: Name, 
   }
 
   claim leaves_a_way_back(frame, excused, name)
-
-  prove is_order_for(rules_for(frame, excused), Order { names: others }, others_due(frame, name))
 }
 
 pub proof fn excuses_keep_a_way_back(frame: Frame, excused: [Name], name: Name) {

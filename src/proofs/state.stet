@@ -33,6 +33,8 @@ proof fn same_way_back(a: Frame, b: Frame) {
   prove names_aside(a) == names_aside(b) and names_due(a) == names_due(b)
 
   same_orders(a, b, names_aside(a), names_due(a))
+
+  // The rest go back once the work is lowered.
   same_orders(a, b, [], names_in(a.out_before_jack))
 }
 
@@ -57,12 +59,6 @@ proof fn same_lifts(a: Frame, b: Frame) {
     every other: Name { must_rise(a, jacked, other) == must_rise(b, jacked, other) }
   }
 
-  prove every rising: Name {
-    every other: Name {
-      lifts(a.survey, rising, other) == lifts(b.survey, rising, other)
-    }
-  }
-
   prove every group: Set<Name> { is_self_contained(a, group) == is_self_contained(b, group) }
 }
 
@@ -71,10 +67,4 @@ proof fn stays_complete(saved: Frame, survey: Survey, raised: Set<Name>, out: Se
   require survey.joints == saved.survey.joints, identical(raised.items(), saved.raised.items())
   require identical(out.items(), saved.out_before_jack.items())
   claim lifts_no_more(survey, raised, out)
-
-  prove every rising: Name {
-    every other: Name {
-      lifts(survey, rising, other) == lifts(saved.survey, rising, other)
-    }
-  }
 }
