@@ -90,6 +90,59 @@ ERR unfinished: the frame isn't whole yet
 OK the repair is finished, and the frame is whole
 ```
 
+## Jacking up the work above
+To reach the left post of this porch, `PLAN` takes out the strut and the beam. `PLAN JACK` raises
+them instead.
+```text
+> NEW porch
+> TIMBER left head up mark south on ground
+> TIMBER right head up mark south on ground
+> TIMBER beam head east mark up on left right
+> TIMBER strut head up mark south on beam
+> PEG pin head south mark up through beam left
+> JOINT left ground up
+> JOINT right ground up
+> JOINT beam left up
+> JOINT beam right up
+> JOINT strut beam up
+> DAMAGED left
+> PLAN JACK
+OK remove 1 timber and 1 peg, set 0 props, and raise 2 pieces on 2 jacks
+  WORK
+  REMOVE pin south
+  # jack beam for left
+  # jack beam for right
+  JACK beam
+  REMOVE left up
+> WORK
+> REMOVE pin south to tray
+> JACK beam
+OK 2 pieces raised, on 2 jacks
+> REMOVE left up to yard
+> GUIDE
+OK return 2 pieces
+  REASSEMBLE
+  # fetch left from yard
+  RETURN left down head up mark south
+  LOWER
+  # fetch pin from tray
+  RETURN pin north head south mark up
+  FINISH
+```
+**The carpenter judges the height and the weight.** For moving any other piece, the program counts
+raised pieces as gone. It doesn't know how high they have to go, or what the jacks have to bear.
+
+- These rise with a piece, and so on from each: a timber that rests on it, even if it's propped; a
+  peg through it, and whatever that peg goes through; and a piece whose `JOINT` doesn't let it go
+  up. `JACK` is refused if the ground would have to rise.
+- A raised timber has one jack for each support that isn't raised. `STATUS` lists them.
+- A raised piece can't be removed, jacked, propped or unpropped, and a piece that was out at the
+  first `JACK` can't go back, until after `LOWER`.
+- A further `JACK`, and `LOWER`, wait until whatever came out since the first `JACK` is back.
+- `PLAN` goes on from raised work, but never proposes a `JACK`. `PLAN JACK` proposes removals, then
+  `JACK`s, then more removals, and never more timbers than `PLAN`. If it needs no jack, or work is
+  raised already, it replies as `PLAN` does.
+
 ## Commands
 `HELP` says what each one does.
 
@@ -97,9 +150,9 @@ OK the repair is finished, and the frame is whole
 |-|-|
 | Frames | `FRAMES`, `NEW frame`, `OPEN frame`, `DELETE frame` |
 | Survey mode | `TIMBER name head DIR mark DIR on support...`, `PEG name head DIR mark DIR through piece...`, `JOINT piece other [except] DIR...`, `AMEND TIMBER ...`, `AMEND PEG ...`, `UNJOINT piece other`, `ERASE piece` |
-| Planning | `DAMAGED piece`, `PLAN`, `WHY piece`, `REHEARSE`, `END` |
-| Work mode | `WORK`, `REMOVE piece DIR to place...` |
-| Reassembly mode | `REASSEMBLE`, `GUIDE`, `RETURN piece DIR head DIR mark DIR`, `FINISH` |
+| Planning | `DAMAGED piece`, `PLAN`, `PLAN JACK`, `WHY piece`, `REHEARSE`, `END` |
+| Work mode | `WORK`, `REMOVE piece DIR to place...`, `JACK piece` |
+| Reassembly mode | `REASSEMBLE`, `GUIDE`, `RETURN piece DIR head DIR mark DIR`, `LOWER`, `FINISH` |
 | Either of those two | `PROP timber for support`, `UNPROP timber for support`, `STORE piece at place...`, `REPLACE piece with label at place...`, `KEEP piece` |
 | Any time | `STATUS`, `PIECES`, `SHOW piece`, `REPAIRS`, `HELP`, `QUIT` |
 
@@ -137,28 +190,33 @@ of a pasted survey can't land in the wrong one. A last line with no newline isn'
 **Proved,** of the frame's rules in src/frame.stet, which real, rehearsed and planned steps all use:
 - In work mode, a piece that's in place comes out exactly when all its remaining joints allow the
   direction, it wouldn't go through what it rests on or carries, no peg locks it, and whatever rests
-  on it is out or propped. A peg must also go toward its head.
-- A piece that's in place always has each of its supports, or a prop in that support's place.
+  on it is out or propped. A peg must also go toward its head. Here and for a return, raised pieces
+  count as gone, and can't be moved themselves.
+- A piece that's in place always has each of its supports, or a prop in that support's place. A
+  raised one has each support raised with it, or a jack in its place.
+- `JACK` raises just what has to rise with its piece, and nothing that stays below would have kept a
+  raised piece from going up. It and `LOWER` are accepted exactly when the rules above allow them.
 - In reassembly mode, a piece that's out goes back exactly when it lies as surveyed, its joints
   allow the direction, it wouldn't go through what it rests on or carries, it would be supported,
   and all the other pieces could still follow it. A peg must also go in away from its head. If the
-  piece has a replacement, that goes on record with where the old piece is.
+  piece has a replacement, that goes on record with where the old piece is. One that was out at the
+  first `JACK` has to wait for `LOWER`.
 - The one exception is a repair that an older version left with no clear way back. No step leaves
   one like that any more. In it, a piece that has no clear way in may use a closed one, and some of
   those that follow it may be excused too. That none of those excuses could be spared is only
   tested.
-- A frame that's apart can always be put back. No step takes away the last order in which its pieces
-  could return, and while there's such an order, some piece can go back next. It may first need
-  props, which aren't refused.
-- Reassembly finishes exactly when nothing is out and no prop stands. Only a return takes a piece
-  off the list of those that are out, and the survey can't change during a repair.
+- A frame that's apart or raised can always be made whole. No step takes away the last order in
+  which its pieces could return, and while there's such an order, some piece can go back next or the
+  raised work can be lowered. A piece may first need props, which aren't refused.
+- Reassembly finishes exactly when nothing is out or raised and no prop stands. Only a return takes
+  a piece off the list of those that are out, and the survey can't change during a repair.
 - A direction that a joint has closed stays closed until `UNJOINT` or `ERASE`.
 - No step gives a piece a label that's waiting or was fitted for another, except its own name.
 
 **Proved,** of each command once it's been read (src/commands.stet and src/session.stet):
-- An accepted command changes just what it names, and a refused one changes no frame. So a recorded
-  replacement stays until it's fitted or overwritten, or `KEEP` drops it. The record of a fitted one
-  lasts as long as its frame.
+- An accepted command changes just what it names, and what rises or is lowered with that. A refused
+  one changes no frame. So a recorded replacement stays until it's fitted or overwritten, or `KEEP`
+  drops it. The record of a fitted one lasts as long as its frame.
 - A real piece comes out only with a place, and the place that's recorded is the one that was given.
 - A frame accepts the steps of a repair exactly when the rules allow them. That every step reaches
   its frame, which changes to the survey are accepted, and that a replacement with a free label is
@@ -188,15 +246,18 @@ of a pasted survey can't land in the wrong one. A last line with no newline isn'
 They take the store's word for its rows and its disk. Most say nothing of a call that panics, which
 ends that connection.
 
-**Checked at run time:** each step of a `PLAN` or a `GUIDE` is tried by the frame's rules before
-it's shown. A frame is checked for its supports whenever it's loaded, and the store refuses to
-delete one that's under repair. The excuses that are picked for an older repair are checked to be
-enough, and if they weren't, every piece would get one.
+**Checked at run time:** each step of a plan or a guide is tried by the frame's rules before it's
+shown. A frame is checked for its supports and its raised work whenever it's loaded, and the store
+refuses to delete one that's under repair. The excuses that are picked for an older repair are
+checked to be enough, and if they weren't, every piece would get one.
 
 **Only tested:**
 - Against a slow model, on small random frames: a plan is found whenever one exists, it has no
   needless removal, a guide is always found and finishes, it retraces the dismantling if the rules
-  allow that, and `WHY` names just the ways that a piece can go.
+  allow that, and `WHY` names just the ways that a piece can go. All that holds with work raised too.
+- Against that model, which tries every plan of its shape: `PLAN JACK` finds one whenever there is
+  one, no removal or `JACK` could be spared, it takes out no more timbers than `PLAN`, and it lists
+  the jacks that will stand.
 - Against that model, older repairs can be finished, and use a closed way only if they have to. One
   is opened from the older version's own files.
 - That a plan tries to spare timbers, then pegs, then props. It doesn't always find the fewest.
@@ -204,15 +265,18 @@ enough, and if they weren't, every piece would get one.
 - Reading commands and wording replies. `STATUS` and `REPAIRS` are compared with a plain ledger,
   through random repairs, rehearsals and restarts.
 - Confirmed steps survive crashes and disk faults, and carpenters can work at the same time.
-- The example above, and a repair of 2,000 pieces, on the built server (test/ and slow/).
+- The examples above, and repairs of 2,000 pieces with and without jacks, on the built server (test/
+  and slow/).
 
 The advice is only as good as the survey. The program knows nothing of weights or clearances.
 
 ## The code
 - **main**, **talk** and **session** start the server, handle a connection and route its requests.
 - **protocol** parses a line, **commands** and **queries** carry it out, and **reply** words it.
-- **survey** and **frame** hold the rules, using **direction**, **names** and **refusal**.
+- **survey** and **frame** hold the rules, using **lifting**, **direction**, **names** and
+  **refusal**.
 - **interlock** searches for what must come out, and **planner** turns that into steps.
+- **jacking** searches for what to take out and what to raise, for `PLAN JACK`.
 - **excuses** picks the pieces of an older repair that have to go back by a closed way.
 - **state** and **pages** store the frames.
 - **blocking** defines, for the claims, when pieces can come apart. src/proofs/ has the lemmas.

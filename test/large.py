@@ -1,5 +1,6 @@
 #!/usr/bin/env python3
 """Repairs a frame of 2,000 pieces on the built server, with other clients connected meanwhile.
+Then it does so with jacks.
 
 With --full, the frame is at every limit of the survey: 64-byte names, 16 supports for each piece
 and 10,000 joints. That takes a few minutes, so slow/largest.sh runs it.
