@@ -58,8 +58,9 @@ SPEC.md and the tickets are silent on these. Each has the answer that the progra
 - A plan tries to disturb few timbers, then few pegs, and then orders them to need few props. It
   lifts a piece if it can, and lowers it only if no other way is open. It has no removal that could
   be left out, but it needn't be the shortest, or have the fewest props.
-- `PLAN JACK` spares timbers and then pegs in the same way, and raises no more than it has to for
-  the removals that it chose. If it's locked, it lists the same pieces as `PLAN`.
+- `PLAN JACK` spares timbers and then pegs in the same way, and raises no piece that could stay
+  down. It may lift a post by its peg, if that spares drawing the peg. If it's locked, it lists the
+  same pieces as `PLAN`.
 - Both kinds of plan answer in any mode, and `GUIDE` in either mode of a repair. A plan's `REMOVE`
   still needs a place.
 - A rehearsal copies the frame as it stands, and puts the copy in work mode if it was in survey

@@ -256,8 +256,8 @@ checked to be enough, and if they weren't, every piece would get one.
   needless removal, a guide is always found and finishes, it retraces the dismantling if the rules
   allow that, and `WHY` names just the ways that a piece can go. All that holds with work raised too.
 - Against that model, which tries every plan of its shape: `PLAN JACK` finds one whenever there is
-  one, no removal or `JACK` could be spared, it takes out no more timbers than `PLAN`, and it lists
-  the jacks that will stand.
+  one, no removal, `JACK` or raised piece could be spared, it takes out no more timbers than `PLAN`,
+  and it lists the jacks that will stand.
 - Against that model, older repairs can be finished, and use a closed way only if they have to. One
   is opened from the older version's own files.
 - That a plan tries to spare timbers, then pegs, then props. It doesn't always find the fewest.
@@ -265,8 +265,8 @@ checked to be enough, and if they weren't, every piece would get one.
 - Reading commands and wording replies. `STATUS` and `REPAIRS` are compared with a plain ledger,
   through random repairs, rehearsals and restarts.
 - Confirmed steps survive crashes and disk faults, and carpenters can work at the same time.
-- The examples above, and repairs of 2,000 pieces with and without jacks, on the built server (test/
-  and slow/).
+- The examples above, and repairs of 2,000 pieces with and without jacks, on the built server
+  (test/ and slow/).
 
 The advice is only as good as the survey. The program knows nothing of weights or clearances.
 

@@ -519,6 +519,14 @@ fn check_jack_plan(take frame: Frame, model: Model, target: Int) -> Int {
     }
   }
 
+  // Nor could a raised piece stay down, if only pieces that don't lift it were jacked.
+  unraised = Model { ..model, out: after.earlier }
+  for spared in after.raised {
+    others = after.raised.keys()
+      .filter(it => unraised.jacked(it) is some(up) and not up.raised.has(spared))
+    expect not model.can_free(target, removed, others)
+  }
+
   expect removed.last() == target
   summary: List<Text> = [
     "OK remove {timber_count.with_noun("timber", "timbers")} and",
