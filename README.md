@@ -254,7 +254,8 @@ checked to be enough, and if they weren't, every piece would get one.
 **Only tested:**
 - Against a slow model, on small random frames: a plan is found whenever one exists, it has no
   needless removal, a guide is always found and finishes, it retraces the dismantling if the rules
-  allow that, and `WHY` names just the ways that a piece can go. All that holds with work raised too.
+  allow that, and `WHY` names just the ways that a piece can go. All that holds with work raised
+  too.
 - Against that model, which tries every plan of its shape: `PLAN JACK` finds one whenever there is
   one, no removal, `JACK` or raised piece could be spared, it takes out no more timbers than `PLAN`,
   and it lists the jacks that will stand.
