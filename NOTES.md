@@ -2,11 +2,14 @@
 
 ## Open questions
 SPEC.md and the tickets are silent on these. Each has the answer that the program gives today.
-- **Is `PLAN jack` a command?** No, it gets `ERR usage`, since only a command's first word may be in
-  either case. `plan JACK` is accepted.
-- **Which error wins, where two fit?** `JACK` of a piece that's out gets `ERR out`, even while a
-  further `JACK` is forbidden. `RETURN`, `STORE`, `REPLACE` and `KEEP` of a raised piece get
-  `ERR in`. `PROP` and `UNPROP` of a raised piece get `ERR raised`, whatever support they name.
+- **What if a corrected joint leaves a piece that's out no way back?** The ticket gives `JOINT` and
+  `UNJOINT` only the errors of survey mode, but rules 7 and 11 outrank it. So the correction gets
+  `ERR blocked` unless all the pieces could still go back, without taking more apart and without
+  going through what they rest on or carry. An older repair keeps the pieces that already had to go
+  through, and a correction is refused if it would add another.
+- **What if a corrected joint wouldn't have let a raised piece go up?** Rule 12 would have the other
+  side raised too, and rule 13 moves nothing. So that `JOINT` gets `ERR raised` until after `LOWER`,
+  unless the other side is raised, or was out at the first `JACK`.
 
 ## Rules that must always hold
 1. A piece comes out only in a direction that all its remaining joints allow, and never while a peg
@@ -27,9 +30,16 @@ SPEC.md and the tickets are silent on these. Each has the answer that the progra
     it or an older repair needs it to finish.
 12. Jacking never tears a joint or a peg: whatever would keep a raised piece from going up is raised
     with it.
+13. Correcting a joint moves nothing. The mode stays, what's out or raised stays so, and every
+    place, replacement, prop and jack is as it was.
+14. During a repair, nothing in the survey changes but the joint that a command names.
 
 ## Other rules
-- A command's first word may be in either case. Every other word is matched byte for byte.
+- A command's first word may be in either case. Every other word is matched byte for byte. So
+  `plan JACK` is accepted. `PLAN jack`, like any malformed `PLAN`, gets `ERR usage: PLAN [JACK]`.
+- `JACK` of a piece that's out gets `ERR out`, even while a further `JACK` is forbidden. `RETURN`,
+  `STORE`, `REPLACE` and `KEEP` of a raised piece get `ERR in`. `PROP` and `UNPROP` of a raised
+  piece get `ERR raised`, whatever support they name.
 - Empty lines, and lines that begin with `#`, get no reply.
 - A pasted file goes on after an error. A line counts as a malformed `NEW` or `OPEN` if that's its
   first word, even if the rest isn't UTF-8 or a wide space follows it.
@@ -48,8 +58,10 @@ SPEC.md and the tickets are silent on these. Each has the answer that the progra
 - A timber needs all of its supports. A prop stands in for one support of one timber. It can be set
   under any timber that isn't raised, and never stands in a piece's way. One that was set before its
   timber was raised stays until after `LOWER`, and the timber has a jack as well.
-- The survey is fixed from `WORK` until `FINISH`, so a joint that's found during the work can only
-  be recorded afterward.
+- `JOINT` and `UNJOINT` work in every mode, on pieces that are in place, out or raised, and every
+  later step, plan, guide and explanation goes by the corrected joints. A correction is part of the
+  survey, so it outlasts `FINISH`. The errors of survey mode come first, then `ERR raised`, then
+  `ERR blocked`.
 - A piece can't be erased while another rests on it or is a peg through it.
 - A frame can be deleted only in survey mode. Connections follow a frame's name, so anyone else who
   had it open then works on the next frame of that name.
