@@ -317,7 +317,7 @@ test "PLAN JACK raises the beam that PLAN would take apart" {
   expect send(edit frame, "PLAN").starts_with("OK remove 3 timbers and 1 peg, and set 0 props\n")
   expect send(edit frame, "PLAN JACK")
     == "OK remove 1 timber and 1 peg, set 0 props, and raise 2 pieces on 2 jacks\n  {porch_steps}"
-  expect send(edit frame, "PLAN jack") == "ERR usage: PLAN"
+  expect send(edit frame, each("PLAN jack", "PLAN JACK left")) == "ERR usage: PLAN [JACK]"
 }
 
 test "PLAN JACK gets past a peg that can never be drawn" {

@@ -146,6 +146,7 @@ pub fn parse(line: [u8]) -> Request {
 }
 
 fn misuse_of(verb: Str) -> Refusal {
+  if verb == "PLAN" { return :usage("PLAN [JACK]") }  // The manual has a line for each form.
   for (form, _) in manual {
     if form.cut(' ').0 == verb { return :usage(form) }
   }

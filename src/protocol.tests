@@ -6,7 +6,7 @@ test "no line can make the parser panic" (line: List<u8>, at: Size, words: List<
 }
 
 test "a command that's misused shows its form" {
-  forms = manual.map(entry => entry.0).filter(form => form != "PLAN JACK")  // It shows PLAN's.
+  forms = manual.map(entry => if entry.0.starts_with("PLAN") { "PLAN [JACK]" } else { entry.0 })
   form = forms[each(0..forms.size)]
   expect parse(
     "{form.cut(' ').0.lower_ascii()} a b except up down north south east west"
