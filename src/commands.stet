@@ -1,5 +1,5 @@
 // Carries out the commands that change a frame.
-import ./direction { Direction }
+import ./direction
 import ./frame {
   can_be_put_back, can_come_out, can_finish, can_jack, can_lower, fits, Frame, has_clear_way_back,
   leaves_a_way_back, may_use_label, Mode, must_rise, Prop, Removal, Repair,
@@ -63,12 +63,11 @@ pub fn run(edit frame: Frame, command: Command, is_rehearsal: Bool = false) -> R
       reply.ok("erased {name}")
     }
     :join(joint) => {
-      var slides = List<Direction>()
-      frame.edit_survey(survey => { slides = survey.join(joint) })
+      slides = frame.join(joint)
       reply.ok("{joint.first} slides free of {joint.second} going {direction.either(slides)}")
     }
     :unjoin(a, b) => {
-      frame.edit_survey(survey => survey.unjoin(a, b))
+      frame.unjoin(a, b)
       reply.ok("{a} and {b} have no joint now")
     }
     :damaged(name) => {
@@ -139,16 +138,13 @@ pub fn run(edit frame: Frame, command: Command, is_rehearsal: Bool = false) -> R
 
 // ## When a command is accepted, as the claims state it
 
-// This is none where the answer is only tested: for a change to the survey in survey mode, and for
-// a replacement, which there may be no room for. It's none too for a return that fits in an older
-// repair, which `run` has a claim of its own about.
+// This is none where the answer is only tested: for a change to the survey in a mode that takes it,
+// and for a replacement, which there may be no room for. It's none too for a return that fits in an
+// older repair, which `run` has a claim of its own about.
 spec fn is_allowed(frame: Frame, command: Command, is_rehearsal: Bool) -> Bool? {
   match command {
-    :add(_, _) | :amend(_, _) | :erase(_) | :join(_) | :unjoin(_, _) => if frame.mode is :survey {
-      none
-    } else {
-      false
-    }
+    :add(_, _) | :amend(_, _) | :erase(_) => if frame.mode is :survey { none } else { false }
+    :join(_) | :unjoin(_, _) => none
     :damaged(name) => frame.survey.pieces.has(name)
     :work => true
     :remove(name, way, place) =>

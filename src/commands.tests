@@ -1,6 +1,7 @@
 // Compares the console with a slow model on small random frames. The model is written from the
 // rules in NOTES.md, talks only in lines of text, and searches by trying every order.
 import random
+import ./direction { Direction }
 import ./frame { Prop, Removal }
 import ./helpers { send, send_all }
 

@@ -22,6 +22,12 @@ pub fn needed(survey: Survey, gone: [Name], out: [Name]) -> List<Name> {
   if stuck_among(survey, gone, out, excused).is_empty() { excused } else { survey.pieces.keys() }
 }
 
+// The pieces that couldn't go back if the survey were `corrected`, or would newly need an excuse.
+pub fn stranded(survey: Survey, corrected: Survey, gone: [Name], out: [Name]) -> List<Name> {
+  if out.is_empty() or stuck_among(corrected, gone, out, excused: []).is_empty() { return [] }
+  stuck_among(corrected, gone, out, needed(survey, gone, out))
+}
+
 // No piece could be left out of the result. Of all such sets, it's the one that keeps to the pieces
 // that left earliest. So a return that it allows changes it by just that piece, and a guide that's
 // made from it holds to the end.

@@ -63,3 +63,18 @@ test "of two pieces that can't both go in clear, the one that was sunk is excuse
   expect return_post(edit frame, "b", "south").starts_with("OK")
   expect return_post(edit frame, "a", "up").starts_with("OK")
 }
+
+test "an older repair takes corrections, unless another piece would have to go in by a closed way" {
+  whole = loose_timbers(
+    ["post", "wall", "sill"],
+    ["TIMBER beam head east mark up on post", "JOINT post wall up down"],
+  )
+  var frame = older_repair(whole, [("post", :down), ("sill", :north)])
+  send_all(edit frame, ["JOINT post wall down", "JOINT sill wall down south"])
+  expect frame.excused() == ["post"]
+  expect send(edit frame, "JOINT sill wall down").ends_with("way\n  sill couldn't get back in")
+  expect send(edit frame, "JOINT post beam north").ends_with("way\n  post couldn't get back in")
+
+  send_all(edit frame, ["UNJOINT post wall"])
+  expect frame.excused() == []
+}

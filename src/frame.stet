@@ -12,7 +12,7 @@ import ./interlock
 import ./lifting { is_index_of, lifts, lifts_no_more }
 import ./names { Name, Place }
 import ./refusal { Obstacle, Refusal }
-import ./survey { ground, Survey }
+import ./survey { ground, Joint, Survey }
 
 const max_repairs = 5_000
 
@@ -76,8 +76,13 @@ pub type Frame {
   // **Completeness.** Unless a repair is under way, the frame is whole and stands by itself.
   claim if @mode is :survey { @out.is_empty() and @props.is_empty() and @raised.is_empty() }
 
-  // The survey is fixed while a repair is under way.
-  claim every method { old @mode is :survey or identical(@survey, old @survey) }
+  // While a repair is under way, the survey is fixed but for corrections to its joints.
+  claim every method {
+    old @mode is :survey or identical(@survey.pieces, old @survey.pieces)
+  }
+  claim every method except [join, unjoin, adopt] {
+    old @mode is :survey or identical(@survey, old @survey)
+  }
 
   // Only `remove` takes a piece out, and only a return puts one back.
   claim every method except [remove] {
@@ -156,7 +161,7 @@ pub fn Frame.restore(
       or (damaged is some(name) and not survey.pieces.has(name))
       or not out.all((name, _) => survey.pieces.has(name))
       or not props.all(prop => survey.pieces.get(prop.under)?.kind == :timber)
-      or not lifting.is_complete(survey, raised, out_before_jack)
+      or lifting.torn_link(survey, raised, out_before_jack) is not none
       or not raised.all(name => survey.pieces.has(name) and not out.has(name))
       or not out_before_jack.all(name => out.has(name) and not raised.is_empty())
       or (mode is :survey and not (out.is_empty() and props.is_empty() and raised.is_empty())) {
@@ -202,6 +207,39 @@ pub fn Frame.finish(edit self) {
 
   @mode = :survey
   @damaged = none
+}
+
+// ## Joints, which can be corrected in any mode
+
+// Returns the ways that the joint's first piece can now slide.
+pub fn Frame.join(edit self, joint: Joint) -> List<Direction> {
+  if @mode is :survey { return @survey.join(joint) }
+  var corrected = copy @survey
+  slides = corrected.join(joint)
+  @adopt(corrected)
+  slides
+}
+
+pub fn Frame.unjoin(edit self, a: Name, b: Name) {
+  if @mode is :survey { return @survey.unjoin(a, b) }
+  var corrected = copy @survey
+  corrected.unjoin(a, b)
+  @adopt(corrected)
+}
+
+// Goes on with the repair by other joints. They needn't allow the ways that pieces came out, but
+// they have to allow the raising, and leave a way back both before LOWER and after it.
+fn Frame.adopt(edit self, take corrected: Survey) {
+  proved require identical(corrected.pieces, @survey.pieces)
+
+  if lifting.torn_link(corrected, @raised, @out_before_jack) is some((name, holder)) {
+    fail Refusal.would_tear(name, holder)
+  }
+
+  stranded = excuses.stranded(@survey, corrected, @set_aside(), @due_back())
+    + excuses.stranded(@survey, corrected, gone: [], out: @out_before_jack.keys())
+  if not stranded.is_empty() { fail Refusal.would_strand(stranded) }
+  @survey = corrected
 }
 
 // ## What stands in a move's way

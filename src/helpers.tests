@@ -114,3 +114,24 @@ pub fn raised_porch(lines: [Str]) -> Frame {
 pub fn porch_after(lines: [Str]) -> Frame {
   frame_after(porch_survey.map(line => line[..]) + lines)
 }
+
+// A damaged tie slides through two posts. A beam lifts off them, and a cap stands on the right one.
+pub const bay_survey: List<Text> = [
+  "TIMBER left head up mark south on ground",
+  "TIMBER right head up mark south on ground",
+  "TIMBER tie head east mark up on left right",
+  "TIMBER beam head east mark up on left right",
+  "TIMBER cap head up mark east on right",
+  "JOINT left ground up",
+  "JOINT right ground up",
+  "JOINT tie left east west",
+  "JOINT tie right east west",
+  "JOINT beam left up",
+  "JOINT beam right up",
+  "DAMAGED tie",
+]
+
+// The bay in work mode, and then whatever `lines` do to it.
+pub fn bay_after(lines: [Str]) -> Frame {
+  frame_after(bay_survey.map(line => line[..]) + ["WORK"] + lines)
+}

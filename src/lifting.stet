@@ -64,12 +64,16 @@ pub spec fn lifts_no_more(survey: Survey, raised: Set<Name>, out: Set<Name>) -> 
   }
 }
 
-pub fn is_complete(survey: Survey, raised: Set<Name>, out: Set<Name>) -> Bool {
-  claim result == lifts_no_more(survey, raised, out)
+// A raised piece, and something that should have gone up with it but didn't.
+pub fn torn_link(survey: Survey, raised: Set<Name>, out: Set<Name>) -> (Name, Name)? {
+  claim (result is none) == lifts_no_more(survey, raised, out)
 
-  raised.is_empty()
-    or links(survey)
-      .all(((name, other)) => not raised.has(name) or raised.has(other) or out.has(other))
+  if raised.is_empty() { return none }
+  for (name, other) in links(survey) {
+    if raised.has(name) and not raised.has(other) and not out.has(other) { return (name, other) }
+  }
+
+  none
 }
 
 // The same links, by the thing that rises. It's slow to make, so a row of JACKs shares one.

@@ -39,6 +39,8 @@ pub type Refusal =
   | too_late_to_jack(out: List<Name>)
   | too_soon_to_lower(out: List<Name>)
   | nothing_raised
+  | would_tear(raised: Name, holder: Name)
+  | would_strand(out: List<Name>)
   | busy
   | blocked(piece: Name, obstacles: List<Obstacle>)
 

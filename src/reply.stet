@@ -74,6 +74,12 @@ pub fn refused(refusal: Refusal) -> Reply {
     :too_soon_to_lower(out) =>
       error("blocked", "the raised work can't come down until these are back", still_out(out))
     :nothing_raised => error("missing", "nothing is raised")
+    :would_tear(name, holder) =>
+      error("raised", "{name} couldn't have gone up with that joint to {holder}; LOWER it first")
+    :would_strand(out) => {
+      lines = out.map(name => "{name} couldn't get back in")
+      error("blocked", "that leaves no way back; return these first, or clear their way", lines)
+    }
     :busy => error("busy", "the server couldn't work that out just now; try again")
     :blocked(name, obstacles) =>
       error("blocked", "{name} can't move", obstacles.map(obstacle => explain(name, obstacle)))
