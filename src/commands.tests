@@ -113,23 +113,48 @@ fn random_hall(edit rng: random.Rng) -> (Frame, Model) {
 }
 
 fn add_joint(edit frame: Frame, edit model: Model, piece: Int, other: Int, way_bits: Int) {
+  (line, answer, after) = model.joining(piece, other, way_bits)
+  expect is_answer(send(edit frame, line), answer)
+  model = after
+}
+
+// Of an error, just the code has to match.
+fn is_answer(sent: Str, expected: Str) -> Bool {
+  if expected.starts_with("ERR") { sent.starts_with(expected) } else { sent == expected }
+}
+
+// A JOINT line, with the answer that it gets in survey mode and the model that it leaves.
+fn Model.joining(self, piece: Int, other: Int, way_bits: Int) -> (Text, Text, Model) {
   named = [0, 1, 2, 3, 4, 5].filter(way => ((way_bits >> way) & 1) == 1)
-  open = named.filter(way => not model.forbidden.has((piece, way, other)))
+  open = named.filter(way => not @forbidden.has((piece, way, other)))
   line = "JOINT {label(piece)} {label(other)} {named.map(way => ways[way]).join(" ")}"
-  answer = send(edit frame, line)
-  if open.is_empty() {
-    expect answer.starts_with("ERR exists:")
-    return
+  if piece == other { return (line, "ERR bad:", self) }
+  if open.is_empty() { return (line, "ERR exists:", self) }
+
+  var after = copy self
+  after.jointed.extend([(piece, other), (other, piece)])
+  for way in 0..6 {
+    if named.has(way) { continue }
+    after.forbidden.add((piece, way, other))
+    after.forbidden.add((other, way ^ 1, piece))
   }
 
   going = open.map(way => ways[way]).join(" or ")
-  expect answer == "OK {label(piece)} slides free of {label(other)} going {going}"
-  model.jointed.extend([(piece, other), (other, piece)])
-  for way in 0..6 {
-    if named.has(way) { continue }
-    model.forbidden.add((piece, way, other))
-    model.forbidden.add((other, way ^ 1, piece))
+  (line, "OK {label(piece)} slides free of {label(other)} going {going}", after)
+}
+
+// The same for UNJOINT.
+fn Model.unjoining(self, piece: Int, other: Int) -> (Text, Text, Model) {
+  line = "UNJOINT {label(piece)} {label(other)}"
+  if not @jointed.has((piece, other)) { return (line, "ERR missing:", self) }
+  pair = [(piece, other), (other, piece)]
+  after = Model {
+    ..self,
+    jointed: @jointed.filter(it => not pair.has(it)),
+    forbidden: @forbidden.filter(it => not pair.has((it.0, it.2))),
   }
+
+  (line, "OK {label(piece)} and {label(other)} have no joint now", after)
 }
 
 // Whether `other` is out of the piece's way, once those in `out` have come out. A piece that came
@@ -649,4 +674,117 @@ test "an older repair can always be finished, and uses a closed way only if it h
 
   // Enough of the repairs have to need an excuse, and some to have a choice of whose.
   expect forced_count > 30 and choice_count > 10
+}
+
+// ## Joints that are corrected during a repair
+
+fn Model.random_correction(self, edit rng: random.Rng) -> (Text, Text, Model) {
+  (piece, other) = (rng.below(earth + 1), rng.below(earth + 1))
+  match rng.below(4) {
+    0 | 1 => @unjoining(piece, other)
+    2 => @joining(piece, other, 1 + rng.below(63))
+    else => @joining(piece, other, 1 + rng.below(7))
+  }
+}
+
+// Whether a joint ties raised work to something that was in place when that went up.
+fn Model.is_torn(self) -> Bool {
+  @forbidden.any(((piece, way, other)) => {
+    @raised.has(piece) and ways[way] == "up" and not @raised.has(other) and not @earlier.has(other)
+  })
+}
+
+// Tries a random correction in both, with just these pieces `excused`. Returns OK or the error.
+fn try_correction(
+  edit frame: Frame,
+  edit model: Model,
+  edit rng: random.Rng,
+  excused: Set<Int> = Set(),
+) -> Text {
+  (line, in_survey, after) = model.random_correction(edit rng)
+  expected: Text = if after.is_torn() {
+    "ERR raised:"
+  } else if not Model { ..after, excused }.can_be_rebuilt() {
+    "ERR blocked:"
+  } else {
+    in_survey
+  }
+
+  send_all(edit frame, [if rng.below(2) == 0 { "WORK" } else { "REASSEMBLE" }])
+  before = copy frame
+  expect is_answer(send(edit frame, line), expected)
+  if expected.starts_with("ERR") {
+    expect frame == before
+    return expected
+  }
+
+  var unmoved = copy before
+  for question in ["STATUS", "PIECES"] {
+    expect send(edit frame, question) == send(edit unmoved, question)
+  }
+
+  model = after
+  "OK"
+}
+
+test "with joints corrected as the work goes on, everything still agrees with the model" {
+  set_time_limit(120s)
+  var counts = Map<Text, Int>(), between_count = 0
+  for seed in 0..400 {
+    var rng = random.new(u64(seed))
+    var (frame, model) = if seed % 3 == 0 { random_frame(edit rng) } else { random_hall(edit rng) }
+    for _ in 0..5 {
+      for _ in 0..10 {
+        for _ in 0..4 { try_step(edit frame, edit model, edit rng, has_jacks: true) }
+        counts.increment(try_correction(edit frame, edit model, edit rng))
+      }
+
+      target = rng.below(piece_count)
+      if not model.out.has(target) {
+        _ = check_plan(frame, model, target)
+        _ = check_jack_plan(frame, model, target)
+      }
+
+      for piece in 0..piece_count { check_why(frame, model, piece) }
+      check_raised_status(frame, model)
+      check_guide(frame, model)
+      if 0 < model.earlier.size < model.out.size { between_count += 1 }
+    }
+  }
+
+  expect counts["OK"] > 5_000 and counts["ERR raised:"] > 200 and counts["ERR blocked:"] > 200
+  expect between_count > 50
+}
+
+test "an older repair can be finished after corrections, which never add to its excuses" {
+  set_time_limit(120s)
+  var counts = Map<Text, Int>()
+  for seed in 0..1_000 {
+    var rng = random.new(u64(seed))
+    var (frame, model) = older_repair(edit rng)
+
+    // Which of the least sets is used is the program's choice. It stays while work is raised.
+    for _ in 0..6 {
+      excused = Set.of(frame.excused().map(name => piece_named(name)))
+      if excused.is_empty() { break }
+      expect model.needs_just(excused)
+
+      var raised_frame = copy frame, raised_model = copy model
+      _ = try_older_step(
+        edit raised_frame,
+        edit raised_model,
+        "JACK {label(rng.below(piece_count))}",
+      )
+      _ = try_correction(edit raised_frame, edit raised_model, edit rng, excused)
+      check_guide(raised_frame, raised_model)
+
+      counts.increment(try_correction(edit frame, edit model, edit rng, excused))
+      check_guide(frame, model)
+      for _ in 0..3 {
+        _ = try_older_step(edit frame, edit model, model.random_step(edit rng))
+      }
+    }
+  }
+
+  expect counts["OK"] > 200 and counts["ERR blocked:"] > 30
 }
