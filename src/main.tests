@@ -4,7 +4,7 @@ import tasks
 import server/scenarios {
   checkpoint, close, kill, power_loss, send_sigterm, set_disk_fault, start, wait, write_bytes,
 }
-import ./helpers { gate_survey, porch_survey }
+import ./helpers { bay_survey, gate_survey, porch_survey }
 
 with scenarios
 
@@ -33,6 +33,12 @@ fn survey_gate(connection: Str) {
 fn survey_porch(connection: Str) {
   send_all(connection, ["NEW porch"])
   for line in porch_survey { send_all(connection, [line]) }
+}
+
+fn begin_bay_repair(connection: Str) {
+  send_all(connection, ["NEW bay"])
+  for line in bay_survey { send_all(connection, [line]) }
+  send_all(connection, ["WORK"])
 }
 
 test "frames are shared, and survive a power failure" {
@@ -428,6 +434,64 @@ test "whatever fails, a JACK is recorded whole or not at all, and a confirmed on
     expect not reply.starts_with(if is_raised { "ERR down" } else { "OK" })
     expect send("bo", "RETURN sill down {lie}")
       .starts_with(if is_raised { "ERR raised:" } else { "OK" })
+  })
+}
+
+test "corrected joints survive a restart" {
+  with_server(() => {
+    begin_bay_repair("ann")
+    send_all("ann", ["JOINT tie left west", "JOINT tie cap except west"])
+    power_loss()
+    start([])
+    send_all("bo", ["OPEN bay"])
+    expect send("bo", "PLAN")
+      == "OK remove 2 timbers and 0 pegs, and set 0 props\n  REMOVE cap up\n  REMOVE tie west"
+    expect send("bo", "STATUS").starts_with("OK work mode, 0 of 5 out, 0 props\n")
+  })
+}
+
+test "a joint that's corrected in a rehearsal is discarded with it" {
+  with_server(() => {
+    begin_bay_repair("ann")
+    send_all("ann", ["REHEARSE"])
+    expect send("ann", "JOINT tie left west") == "OK (rehearsal) tie slides free of left going west"
+    expect send("ann", "PLAN").lines()[1..] == ["  REMOVE tie west"]
+    send_all("ann", ["END"])
+    expect send("ann", "PLAN").lines()[1..] == ["  REMOVE tie east"]
+    expect send("ann", "SHOW tie").lines().has("  JOINT tie left east west")
+  })
+}
+
+test "a joint can't be corrected while someone else makes the move that it rules out" {
+  (correction, move) = each(
+    ("JOINT tie cap north", "REMOVE tie east to yard"),
+    ("JOINT beam ground east", "JACK beam"),
+  )
+  with_server(() => {
+    begin_bay_repair("ann")
+    send_all("bo", ["OPEN bay"])
+    expect_one_winner(correction, move)
+  })
+}
+
+test "two carpenters can't each close one of a piece's last two ways back" {
+  with_server(() => {
+    begin_bay_repair("ann")
+    send_all("bo", ["OPEN bay", "REMOVE tie east to yard"])
+    expect_one_winner("JOINT tie left east", "JOINT tie right west")
+  })
+}
+
+test "whatever fails, a confirmed correction is kept, and the repair is as it was" {
+  with_server(() => {
+    send_all("ann", ["NEW gate", "TIMBER post {lie} on ground", "WORK", "REMOVE post up to yard"])
+    reply = simulate(() => send("ann", "JOINT post ground east"))
+
+    send_all("bo", ["OPEN gate"])
+    is_saved = send("bo", "SHOW post").ends_with("JOINT post ground east")
+    expect not reply.starts_with(if is_saved { "ERR down" } else { "OK" })
+    expect send("bo", "STATUS") == "OK work mode, 1 of 1 out, 0 props\n  post is out, at yard"
+    expect send("bo", "GUIDE").contains("RETURN post {if is_saved { "west" } else { "down" }} ")
   })
 }
 

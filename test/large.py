@@ -1,6 +1,6 @@
 #!/usr/bin/env python3
 """Repairs a frame of 2,000 pieces on the built server, with other clients connected meanwhile.
-Then it does so with jacks.
+Then it does so with jacks. Each time, a joint is corrected in the middle.
 
 With --full, the frame is at every limit of the survey: 64-byte names, 16 supports for each piece
 and 10,000 joints. That takes a few minutes, so slow/largest.sh runs it.
@@ -22,18 +22,18 @@ class Client:
     def __init__(self):
         self.socket = socket.create_connection(("127.0.0.1", PORT), timeout=120)
         self.replies = self.socket.makefile(encoding="utf-8")
-        self.read_ok("the greeting")
+        self.read_reply("the greeting")
 
-    def read_ok(self, request):
+    def read_reply(self, request, status="OK"):
         lines = []
         while line := self.replies.readline().strip():
             lines.append(line)
-        assert lines and lines[0].startswith("OK"), (request, lines[:3])
+        assert lines and lines[0].startswith(status), (request, lines[:3])
         return lines
 
-    def ask(self, line):
+    def ask(self, line, status="OK"):
         self.socket.sendall(f"{line}\n".encode())
-        return self.read_ok(line)
+        return self.read_reply(line, status)
 
     def send_all(self, lines):
         """Sends the lines without waiting for replies, as a pasted file would."""
@@ -42,7 +42,7 @@ class Client:
         writer.start()
         for line in lines:
             if not line.startswith("#"):
-                self.read_ok(line)
+                self.read_reply(line)
         writer.join()
 
 
@@ -75,6 +75,14 @@ def start_server():
     server = subprocess.Popen(command, stdout=subprocess.PIPE)
     assert server.stdout.readline().startswith(b"listening on")
     return server
+
+
+def correct_top_joint(carpenter, refusal):
+    """Forgets a joint and records it again, after one that ties the top timber to the ground."""
+    top, below = name(PIECES - 1), name(PIECES - 2)
+    timed("UNJOINT", lambda: carpenter.ask(f"UNJOINT {top} {below}"))
+    timed("refused JOINT", lambda: carpenter.ask(f"JOINT {top} ground down", refusal))
+    timed("JOINT", lambda: carpenter.ask(f"JOINT {top} {below} up"))
 
 
 def dismantle():
@@ -111,6 +119,7 @@ def lower():
     carpenter = Client()
     carpenter.ask("OPEN pagoda")
     assert sum(line.endswith(" is raised") for line in carpenter.ask("STATUS")) == PIECES - 1
+    correct_top_joint(carpenter, "ERR raised:")
     guide = carpenter.ask("GUIDE")[1:]
     assert guide[-2:] == ["LOWER", "FINISH"]
     timed("lowering", lambda: carpenter.send_all(guide))
@@ -138,6 +147,7 @@ def reassemble():
     carpenter = Client()
     carpenter.send_all(["OPEN pagoda", "REASSEMBLE"])
     assert carpenter.ask("STATUS")[0] == "OK reassembly mode, 2000 of 2000 out, 0 props"
+    correct_top_joint(carpenter, "ERR blocked:")
     guide = timed("guide", lambda: carpenter.ask("GUIDE"))[1:]
     timed("reassembly", lambda: carpenter.send_all(guide))
     assert carpenter.ask("STATUS") == ["OK survey mode, 0 of 2000 out, 0 props"]
