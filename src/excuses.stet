@@ -24,6 +24,18 @@ pub fn needed(survey: Survey, gone: [Name], out: [Name]) -> List<Name> {
 
 // The pieces that couldn't go back if the survey were `corrected`, or would newly need an excuse.
 pub fn stranded(survey: Survey, corrected: Survey, gone: [Name], out: [Name]) -> List<Name> {
+  claim result.is_empty()
+    == can_come_apart(Rules { survey: corrected, gone, excused: needed(survey, gone, out) }, out)
+  claim if can_come_apart(none_excused(survey, gone), out) {
+    result.is_empty() == can_come_apart(none_excused(corrected, gone), out)
+  }
+
+  claim if result.is_empty() { can_come_apart(all_excused(corrected, gone), out) }
+
+  proof blocking.nothing_to_take_out()
+  spec excused = Rules { survey: corrected, gone, excused: needed(survey, gone, out) }
+  proof blocking.more_excuses(none_excused(corrected, gone), excused, out)
+  proof blocking.more_excuses(excused, all_excused(corrected, gone), out)
   if out.is_empty() or stuck_among(corrected, gone, out, excused: []).is_empty() { return [] }
   stuck_among(corrected, gone, out, needed(survey, gone, out))
 }

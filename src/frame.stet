@@ -12,7 +12,7 @@ import ./interlock
 import ./lifting { is_index_of, lifts, lifts_no_more }
 import ./names { Name, Place }
 import ./refusal { Obstacle, Refusal }
-import ./survey { ground, Joint, Survey }
+import ./survey { ground, has_joined, Joint, Survey }
 
 const max_repairs = 5_000
 
@@ -213,6 +213,10 @@ pub fn Frame.finish(edit self) {
 
 // Returns the ways that the joint's first piece can now slide.
 pub fn Frame.join(edit self, joint: Joint) -> List<Direction> {
+  claim if succeeds { has_joined(old @survey.joints, joint, @survey.joints) }
+  claim if succeeds { has_moved_nothing(old self, self) } else { identical(self, old self) }
+
+  proof blocking.nothing_to_take_out()
   if @mode is :survey { return @survey.join(joint) }
   var corrected = copy @survey
   slides = corrected.join(joint)
@@ -221,6 +225,9 @@ pub fn Frame.join(edit self, joint: Joint) -> List<Direction> {
 }
 
 pub fn Frame.unjoin(edit self, a: Name, b: Name) {
+  claim if succeeds { has_moved_nothing(old self, self) } else { identical(self, old self) }
+
+  proof blocking.nothing_to_take_out()
   if @mode is :survey { return @survey.unjoin(a, b) }
   var corrected = copy @survey
   corrected.unjoin(a, b)
@@ -231,6 +238,14 @@ pub fn Frame.unjoin(edit self, a: Name, b: Name) {
 // they have to allow the raising, and leave a way back both before LOWER and after it.
 fn Frame.adopt(edit self, take corrected: Survey) {
   proved require identical(corrected.pieces, @survey.pieces)
+
+  // **Correction.** It's refused only if it would tear raised work, or leave no clear way back.
+  claim if has_clear_way_back(old self) { succeeds == suits_repair(old self, old corrected) }
+  claim if succeeds {
+    identical(@survey, old corrected) and has_moved_nothing(old self, self)
+  }
+
+  claim if fails { identical(self, old self) }
 
   if lifting.torn_link(corrected, @raised, @out_before_jack) is some((name, holder)) {
     fail Refusal.would_tear(name, holder)
@@ -793,6 +808,24 @@ pub spec fn can_jack(frame: Frame, name: Name) -> Bool {
 
 pub spec fn can_lower(frame: Frame) -> Bool {
   frame.mode is :reassembly and not frame.raised.is_empty() and is_none_due(frame)
+}
+
+// Whether this survey would have let the raised work go up, and has a clear way back for all that's
+// out.
+spec fn suits_repair(frame: Frame, survey: Survey) -> Bool {
+  lifts_no_more(survey, frame.raised, frame.out_before_jack)
+    and can_come_apart(none_excused(survey, names_aside(frame)), names_due(frame))
+    and can_come_apart(none_excused(survey, []), names_in(frame.out_before_jack))
+}
+
+// Whether the two differ in nothing but their joints.
+spec fn has_moved_nothing(before: Frame, after: Frame) -> Bool {
+  identical(after.survey.pieces, before.survey.pieces)
+    and (after.mode, after.damaged, after.repairs) == (before.mode, before.damaged, before.repairs)
+    and identical(after.out, before.out)
+    and identical(after.props, before.props)
+    and identical(after.raised, before.raised)
+    and identical(after.out_before_jack, before.out_before_jack)
 }
 
 // Whatever came out since the first JACK is back.
