@@ -34,7 +34,6 @@ pub fn stranded(survey: Survey, corrected: Survey, gone: [Name], out: [Name]) ->
 
   proof blocking.nothing_to_take_out()
   spec excused = Rules { survey: corrected, gone, excused: needed(survey, gone, out) }
-  proof blocking.more_excuses(none_excused(corrected, gone), excused, out)
   proof blocking.more_excuses(excused, all_excused(corrected, gone), out)
   if out.is_empty() or stuck_among(corrected, gone, out, excused: []).is_empty() { return [] }
   stuck_among(corrected, gone, out, needed(survey, gone, out))

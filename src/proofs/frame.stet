@@ -49,6 +49,8 @@ proof fn jacking_keeps_a_way_back(before: Frame, after: Frame) {
   }
 
   prove if before.raised.is_empty() { names_aside(before) == [] }
+
+  // These are the same pieces as before, so the order that they had still serves.
   blocking.same_pieces(all_excused(before.survey, []), earlier, names_in(after.out_before_jack))
 
   // The same goes for a clear way back.
@@ -64,6 +66,8 @@ proof fn lowering_keeps_a_way_back(before: Frame, after: Frame) {
 
   blocking.nothing_to_take_out()
   earlier = names_in(before.out_before_jack)
+
+  // These are the same pieces as before, so the order that they had still serves.
   blocking.same_pieces(all_excused(before.survey, []), earlier, names_due(after))
 
   // The same goes for a clear way back.
