@@ -83,7 +83,8 @@ SPEC.md and the tickets are silent on these. Each has the answer that the progra
   out, ready for its return. `FINISH` needs every prop struck.
 - Pieces may go back in any order, and by any open direction, that doesn't shut another piece out.
   The guide retraces the dismantling where it can, in order and in direction, even if that means
-  setting a struck prop again.
+  setting a struck prop again. If it can't do both, as after a correction, directions come first. So
+  a piece whose own path is closed may go back out of turn, onto a prop.
 - A replacement takes over the name, joints, supports and orientation of its piece. It can be
   recorded only while that's out, and a second `REPLACE` overwrites the first. `STORE` moves the
   wood that came out. Once the replacement is fitted, the old piece's place is history and can't be

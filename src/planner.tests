@@ -348,3 +348,19 @@ test "PLAN JACK takes out a tie that can't rise, and is just PLAN if it needs no
   expect send(edit frame, "PLAN JACK")
     == "OK remove 1 timber and 0 pegs, and set 0 props\n  WORK\n  REMOVE strut up"
 }
+
+test "after a correction, the guide keeps the paths that it can, even if that changes the order" {
+  (joint, way) = each(("JOINT beam post up west", "south"), ("JOINT beam ground up", "down"))
+  var frame = pair_after(["WORK", "REMOVE beam north to yard", "REMOVE post east to yard", joint])
+  expect send(edit frame, "GUIDE") == """
+    OK return 2 pieces
+      REASSEMBLE
+      PROP beam for post
+      # fetch beam from yard
+      RETURN beam {way} head east mark up
+      # fetch post from yard
+      RETURN post west head up mark south
+      UNPROP beam for post
+      FINISH
+    """
+}
