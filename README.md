@@ -143,13 +143,48 @@ raised pieces as gone. It doesn't know how high they have to go, or what the jac
   `JACK`s, then more removals, and never more timbers than `PLAN`. If it needs no jack, or work is
   raised already, it replies as `PLAN` does.
 
+## Correcting a joint during a repair
+`JOINT` and `UNJOINT` work in every mode, on pieces that are in place, out or raised. This tie was
+surveyed as sliding either way, but a hidden dovetail keeps it from going east.
+```text
+> NEW bay
+> TIMBER left head up mark south on ground
+> TIMBER right head up mark south on ground
+> TIMBER tie head east mark up on left right
+> JOINT tie left east west
+> JOINT tie right east west
+> DAMAGED tie
+> WORK
+> PLAN
+OK remove 1 timber and 0 pegs, and set 0 props
+  REMOVE tie east
+> JOINT tie left west
+OK tie slides free of left going west
+> PLAN
+OK remove 1 timber and 0 pegs, and set 0 props
+  REMOVE tie west
+> REMOVE tie west to yard
+> JOINT tie right east
+ERR blocked: that leaves no way back; return these first, or clear their way
+  tie couldn't get back in
+> UNJOINT tie right
+OK tie and right have no joint now
+```
+A correction moves nothing, and stays in the survey after `FINISH`. In a rehearsal it changes only
+the copy. Besides the errors of survey mode, there are two that keep the repair safe:
+
+- `ERR blocked`, if a piece that's out could no longer go back, or only through what it rests on or
+  carries. Return that piece, or take out what would be in its way, and then correct the joint.
+- `ERR raised`, if the joint wouldn't have let a raised piece go up. Record it after `LOWER`.
+
 ## Commands
 `HELP` says what each one does.
 
 | For | Commands |
 |-|-|
 | Frames | `FRAMES`, `NEW frame`, `OPEN frame`, `DELETE frame` |
-| Survey mode | `TIMBER name head DIR mark DIR on support...`, `PEG name head DIR mark DIR through piece...`, `JOINT piece other [except] DIR...`, `AMEND TIMBER ...`, `AMEND PEG ...`, `UNJOINT piece other`, `ERASE piece` |
+| Survey mode | `TIMBER name head DIR mark DIR on support...`, `PEG name head DIR mark DIR through piece...`, `AMEND TIMBER ...`, `AMEND PEG ...`, `ERASE piece` |
+| Joints, in any mode | `JOINT piece other [except] DIR...`, `UNJOINT piece other` |
 | Planning | `DAMAGED piece`, `PLAN`, `PLAN JACK`, `WHY piece`, `REHEARSE`, `END` |
 | Work mode | `WORK`, `REMOVE piece DIR to place...`, `JACK piece` |
 | Reassembly mode | `REASSEMBLE`, `GUIDE`, `RETURN piece DIR head DIR mark DIR`, `LOWER`, `FINISH` |
@@ -209,7 +244,11 @@ of a pasted survey can't land in the wrong one. A last line with no newline isn'
   which its pieces could return, and while there's such an order, some piece can go back next or the
   raised work can be lowered. A piece may first need props, which aren't refused.
 - Reassembly finishes exactly when nothing is out or raised and no prop stands. Only a return takes
-  a piece off the list of those that are out, and the survey can't change during a repair.
+  a piece off the list of those that are out.
+- During a repair, nothing in the survey changes but joints, and correcting one moves nothing. Once
+  the survey's own checks have passed a correction, the repair takes it exactly when the raised work
+  could still have gone up, and all that's out still has a clear way back. Those checks are only
+  tested, and so is which corrections an older repair takes.
 - A direction that a joint has closed stays closed until `UNJOINT` or `ERASE`.
 - No step gives a piece a label that's waiting or was fitted for another, except its own name.
 
@@ -255,12 +294,13 @@ checked to be enough, and if they weren't, every piece would get one.
 - Against a slow model, on small random frames: a plan is found whenever one exists, it has no
   needless removal, a guide is always found and finishes, it retraces the dismantling if the rules
   allow that, and `WHY` names just the ways that a piece can go. All that holds with work raised
-  too.
+  too, and with joints corrected along the way.
 - Against that model, which tries every plan of its shape: `PLAN JACK` finds one whenever there is
   one, no removal, `JACK` or raised piece could be spared, it takes out no more timbers than `PLAN`,
   and it lists the jacks that will stand.
-- Against that model, older repairs can be finished, and use a closed way only if they have to. One
-  is opened from the older version's own files.
+- Against that model, older repairs can be finished, and use a closed way only if they have to. A
+  correction never adds to the pieces that have to. One such repair is opened from the older
+  version's own files.
 - That a plan tries to spare timbers, then pegs, then props. It doesn't always find the fewest.
 - That a plan or a guide begins with the mode that it needs, and that a cut line gets `ERR cut`.
 - Reading commands and wording replies. `STATUS` and `REPAIRS` are compared with a plain ledger,
@@ -278,6 +318,7 @@ The advice is only as good as the survey. The program knows nothing of weights o
   **refusal**.
 - **interlock** searches for what must come out, and **planner** turns that into steps.
 - **jacking** searches for what to take out and what to raise, for `PLAN JACK`.
-- **excuses** picks the pieces of an older repair that have to go back by a closed way.
+- **excuses** picks the pieces of an older repair that have to go back by a closed way, and
+  finds those that a corrected joint would leave with no way back.
 - **state** and **pages** store the frames.
 - **blocking** defines, for the claims, when pieces can come apart. src/proofs/ has the lemmas.
