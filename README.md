@@ -222,34 +222,36 @@ of a pasted survey can't land in the wrong one. A last line with no newline isn'
 `ERR cut` as the connection closes, unless it's blank or a comment.
 
 ## How sure it is
+A piece's way is *clear* unless it goes through what the piece rests on or carries, with no recorded
+`JOINT` to allow that. An *older repair* is one that an older version left with no clear way back.
+
 **Proved,** of the frame's rules in src/frame.stet, which real, rehearsed and planned steps all use:
 - In work mode, a piece that's in place comes out exactly when all its remaining joints allow the
-  direction, it wouldn't go through what it rests on or carries, no peg locks it, and whatever rests
-  on it is out or propped. A peg must also go toward its head. Here and for a return, raised pieces
-  count as gone, and can't be moved themselves.
+  direction, the way is clear, no peg locks it, and whatever rests on it is out or propped. A peg
+  must also go toward its head. Here and for a return, raised pieces count as gone, and can't be
+  moved themselves.
 - A piece that's in place always has each of its supports, or a prop in that support's place. A
   raised one has each support raised with it, or a jack in its place.
 - `JACK` raises just what has to rise with its piece, and nothing that stays below would have kept a
   raised piece from going up. It and `LOWER` are accepted exactly when the rules above allow them.
 - In reassembly mode, a piece that's out goes back exactly when it lies as surveyed, its joints
-  allow the direction, it wouldn't go through what it rests on or carries, it would be supported,
-  and all the other pieces could still follow it. A peg must also go in away from its head. If the
-  piece has a replacement, that goes on record with where the old piece is. One that was out at the
-  first `JACK` has to wait for `LOWER`.
-- The one exception is a repair that an older version left with no clear way back. No step leaves
-  one like that any more. In it, a piece that has no clear way in may use a closed one, and some of
-  those that follow it may be excused too. That none of those excuses could be spared is only
-  tested.
+  allow the direction, the way is clear, it would be supported, and all the other pieces could still
+  follow it. A peg must also go in away from its head. A piece that was out at the first `JACK` has
+  to wait for `LOWER`.
+- When a replacement is fitted, that goes on record with where the old piece is.
+- Only in an older repair may a piece go back by a way that isn't clear, and then only if it has no
+  clear one. Every other repair always keeps a clear way back. It's only tested that none of those
+  pieces could have been spared by another order.
 - A frame that's apart or raised can always be made whole. No step takes away the last order in
   which its pieces could return, and while there's such an order, some piece can go back next or the
   raised work can be lowered. A piece may first need props, which aren't refused.
 - Reassembly finishes exactly when nothing is out or raised and no prop stands. Only a return takes
   a piece off the list of those that are out.
-- During a repair, nothing in the survey changes but joints, and correcting one moves nothing. Once
-  the survey's own checks have passed a correction, the repair takes it exactly when the raised work
-  could still have gone up, and all that's out still has a clear way back. Those checks are only
-  tested, and so is which corrections an older repair takes.
-- A direction that a joint has closed stays closed until `UNJOINT` or `ERASE`.
+- During a repair, nothing in the survey changes but joints, and correcting one moves nothing.
+- A correction is refused if the raised work couldn't have gone up with it, or if it would take away
+  the last clear way back. That other valid corrections are accepted is only tested, and so is which
+  ones an older repair takes.
+- A direction that a recorded `JOINT` has closed stays closed until `UNJOINT` or `ERASE`.
 - No step gives a piece a label that's waiting or was fitted for another, except its own name.
 
 **Proved,** of each command once it's been read (src/commands.stet and src/session.stet):
@@ -257,25 +259,26 @@ of a pasted survey can't land in the wrong one. A last line with no newline isn'
   one changes no frame. So a recorded replacement stays until it's fitted or overwritten, or `KEEP`
   drops it. The record of a fitted one lasts as long as its frame.
 - A real piece comes out only with a place, and the place that's recorded is the one that was given.
-- A frame accepts the steps of a repair exactly when the rules allow them. That every step reaches
-  its frame, which changes to the survey are accepted, and that a replacement with a free label is
-  accepted up to the limit, are only tested.
+- A frame accepts the steps of a repair exactly when the rules allow them. Three things are only
+  tested: that every step reaches its frame, which changes to the survey are accepted, and that a
+  replacement with a free label is accepted up to the limit.
 - A real command is run on the frame that the connection has open, and `NEW` and `DELETE` on the one
   that they name. Each gets `OK` only after the store has reported it saved.
 - Outside a rehearsal, `NEW` and `OPEN` leave open the frame that they name, or none if they're
-  refused. That a malformed one does so too is only tested.
+  refused. That a malformed one does so too is only tested. A line that isn't recognized as either,
+  such as one that begins with a file's byte order mark, leaves the old frame open.
 - A rehearsal lasts from an accepted `REHEARSE` until `END`, and nothing that's sent during it is
   saved. It starts as a copy of the frame as it stands, in work mode if that was in survey mode.
 
 **Proved,** of saving (src/state.stet and src/pages.stet):
 - A frame loads just as it was saved, with its lists in the same order. A step saves just its
   command's effect, and touches no other frame.
-- After any change, every saved frame still loads and can be put back, if that was so before. It is
-  so on a new server, but nothing searches a frame that an older version saved.
+- Every saved frame loads and can be put back, whatever changes are made. For data from an older
+  version, this assumes that it was so when that version stopped.
 
 **Proved,** of advice (src/planner.stet):
-- No return in a `GUIDE` shuts another piece out. In an older repair, that's given the excuses that
-  the guide began with, and that each of its returns is then accepted is only tested.
+- No return in a `GUIDE` shuts another piece out. In an older repair, the others may still need a
+  way that isn't clear, and it's only tested that each of the guide's returns is accepted.
 - Of the directions that the search finds open, a plan lifts a piece if it can, and lowers it only
   if there's no other.
 - Both are about how a step is chosen. That the reply lists just the chosen steps, and that a plan's
@@ -287,8 +290,9 @@ ends that connection.
 
 **Checked at run time:** each step of a plan or a guide is tried by the frame's rules before it's
 shown. A frame is checked for its supports and its raised work whenever it's loaded, and the store
-refuses to delete one that's under repair. The excuses that are picked for an older repair are
-checked to be enough, and if they weren't, every piece would get one.
+refuses to delete one that's under repair. In an older repair, the program picks the pieces that
+may go back by a way that isn't clear, and checks that they're enough. If they weren't, it would let
+any piece that has no clear way do so.
 
 **Only tested:**
 - Against a slow model, on small random frames: a plan is found whenever one exists, it has no
@@ -298,9 +302,9 @@ checked to be enough, and if they weren't, every piece would get one.
 - Against that model, which tries every plan of its shape: `PLAN JACK` finds one whenever there is
   one, no removal, `JACK` or raised piece could be spared, it takes out no more timbers than `PLAN`,
   and it lists the jacks that will stand.
-- Against that model, older repairs can be finished, and use a closed way only if they have to. A
-  correction never adds to the pieces that have to. One such repair is opened from the older
-  version's own files.
+- Against that model, older repairs can be finished, and use a way that isn't clear only if they
+  have to. A correction never adds to the pieces that have to. One such repair is opened from the
+  older version's own files.
 - That a plan tries to spare timbers, then pegs, then props. It doesn't always find the fewest.
 - That a plan or a guide begins with the mode that it needs, and that a cut line gets `ERR cut`.
 - Reading commands and wording replies. `STATUS` and `REPAIRS` are compared with a plain ledger,
