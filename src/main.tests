@@ -35,6 +35,15 @@ fn survey_porch(connection: Str) {
   for line in porch_survey { send_all(connection, [line]) }
 }
 
+// A beam on a post, in a new frame.
+fn survey_pair(connection: Str, frame: Str) {
+  send_all(connection, [
+    "NEW {frame}",
+    "TIMBER post head up mark south on ground",
+    "TIMBER beam head east mark up on post",
+  ])
+}
+
 fn begin_bay_repair(connection: Str) {
   send_all(connection, ["NEW bay"])
   for line in bay_survey { send_all(connection, [line]) }
@@ -447,6 +456,23 @@ test "corrected joints survive a restart" {
     expect send("bo", "PLAN")
       == "OK remove 2 timbers and 0 pegs, and set 0 props\n  REMOVE cap up\n  REMOVE tie west"
     expect send("bo", "STATUS").starts_with("OK work mode, 0 of 5 out, 0 props\n")
+  })
+}
+
+test "ruling out one direction doesn't open the way through a propped beam" {
+  with_server(() => {
+    survey_pair("ann", "gate")
+    send_all("ann", ["DAMAGED post", "WORK", "PROP beam for post"])
+    expect send("ann", "JOINT post beam except north")
+      == "OK post slides free of beam going down or south or east or west"
+    expect send("ann", "PLAN").lines()[1..] == ["  REMOVE post south"]
+    expect send("ann", "REMOVE post up to yard")
+      .starts_with("ERR blocked: post can't move\n  its joint with beam only lets it go ")
+
+    kill()
+    start([])
+    send_all("bo", ["OPEN gate"])
+    expect send("bo", "SHOW post").lines().has("  JOINT post beam down south east west")
   })
 }
 

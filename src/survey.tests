@@ -100,6 +100,42 @@ test "a further joint leaves just the directions that both allow, and is refused
   send_all(edit frame, ["UNJOINT beam post", "JOINT beam post north"])
 }
 
+test "a first JOINT with except keeps the unwritten one, and is refused if nothing is left" {
+  var frame = pair_after([])
+  expect send(edit frame, "JOINT beam post except east")
+    == "OK beam slides free of post going up or north or south or west"
+  expect send(edit frame, "JOINT post ground except up north south east west")
+    .starts_with("ERR bad:")
+  expect send(edit frame, "UNJOINT post ground").starts_with("ERR missing:")
+
+  send_all(edit frame, ["JOINT post ground down north"])
+  expect send(edit frame, "JOINT post ground except north")
+    == "OK post slides free of ground going down"
+}
+
+test "except rules out just what it names, for a peg or for timbers that don't rest on each other" {
+  var frame = pair_after([
+    "TIMBER sill head east mark up on ground",
+    "PEG pin head south mark up through post beam",
+  ])
+  name = each("sill", "pin")
+  expect send(edit frame, "JOINT {name} post except east")
+    == "OK {name} slides free of post going up or down or north or south or west"
+}
+
+test "a joint that's already recorded stays as it is, even if it goes through a support" {
+  // This is what an older version saved for JOINT post beam except north.
+  saved = Joint { first: "post", second: "beam", slides: [:up, :down, :south, :east, :west] }
+  var frame = pair_after(["TIMBER cap head east mark up on ground"])
+  frame.edit_survey(survey => { survey.joints = [saved] })
+  send_all(edit frame, [
+    "JOINT cap post except north",
+    "AMEND TIMBER cap head east mark up on post",
+  ])
+  expect send(edit frame, "SHOW post")
+    .contains("JOINT post beam up down south east west\n  JOINT post cap up down north east west\n")
+}
+
 test "an amended piece keeps its joints, and an erased one loses them" {
   var frame = gate()
   send_all(edit frame, ["amend timber cap head west mark up on east"])
