@@ -61,6 +61,13 @@ pub spec fn rests_loose(survey: Survey, timber: Name, support: Name) -> Bool {
     and not any joint in survey.joints { is_between(joint, timber, support) }
 }
 
+// Whether all that stood in a piece's way by one survey still does by the other.
+pub spec fn opens_nothing(before: Survey, after: Survey) -> Bool {
+  every block: Block {
+    not has_block(none_excused(before, []), block) or has_block(none_excused(after, []), block)
+  }
+}
+
 // Whether the piece can slide out in this direction, once those in `gone` have come out too.
 pub spec fn is_free(rules: Rules, gone: [Name], piece: Name, direction: Direction) -> Bool {
   rules.survey.pieces.has(piece) and not gone.has(piece) and every blocker: Name {

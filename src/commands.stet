@@ -1,4 +1,5 @@
 // Carries out the commands that change a frame.
+import ./blocking { opens_nothing }
 import ./direction
 import ./frame {
   can_be_put_back, can_come_out, can_finish, can_jack, can_lower, fits, Frame, has_clear_way_back,
@@ -46,6 +47,9 @@ pub fn run(edit frame: Frame, command: Command, is_rehearsal: Bool = false) -> R
     }
   }
 
+  // **Ruling out.** A JOINT with `except` never lets a piece go where it couldn't before.
+  claim if command is :join(_, true) { opens_nothing((old frame).survey, frame.survey) }
+
   // **A way back.** No command leaves a frame that can't be put back.
   claim not can_be_put_back(old frame) or can_be_put_back(frame)
 
@@ -62,7 +66,7 @@ pub fn run(edit frame: Frame, command: Command, is_rehearsal: Bool = false) -> R
       frame.edit_survey(survey => survey.erase(name))
       reply.ok("erased {name}")
     }
-    :join(joint) => {
+    :join(joint, _) => {
       slides = frame.join(joint)
       reply.ok("{joint.first} slides free of {joint.second} going {direction.either(slides)}")
     }
@@ -144,7 +148,7 @@ pub fn run(edit frame: Frame, command: Command, is_rehearsal: Bool = false) -> R
 spec fn is_allowed(frame: Frame, command: Command, is_rehearsal: Bool) -> Bool? {
   match command {
     :add(_, _) | :amend(_, _) | :erase(_) => if frame.mode is :survey { none } else { false }
-    :join(_) | :unjoin(_, _) => none
+    :join(_, _) | :unjoin(_, _) => none
     :damaged(name) => frame.survey.pieces.has(name)
     :work => true
     :remove(name, way, place) =>
@@ -275,7 +279,7 @@ spec fn waits_after(frame: Frame, command: Command, name: Name) -> Bool {
 
 spec fn are_joints_after(before: [Joint], command: Command, after: [Joint]) -> Bool {
   match command {
-    :join(joint) => has_joined(before, joint, after)
+    :join(joint, _) => has_joined(before, joint, after)
     :unjoin(a, b) => any at, was in before { is_between(was, a, b) and after == before.without(at) }
     :erase(name) => after == before.filter(joint => joint.first != name and joint.second != name)
     else => after == before

@@ -124,23 +124,46 @@ fn is_answer(sent: Str, expected: Str) -> Bool {
 }
 
 // A JOINT line, with the answer that it gets in survey mode and the model that it leaves.
-fn Model.joining(self, piece: Int, other: Int, way_bits: Int) -> (Text, Text, Model) {
+fn Model.joining(
+  self,
+  piece: Int,
+  other: Int,
+  way_bits: Int,
+  is_except: Bool = false,
+) -> (Text, Text, Model) {
   named = [0, 1, 2, 3, 4, 5].filter(way => ((way_bits >> way) & 1) == 1)
-  open = named.filter(way => not @forbidden.has((piece, way, other)))
-  line = "JOINT {label(piece)} {label(other)} {named.map(way => ways[way]).join(" ")}"
+  open = [0, 1, 2, 3, 4, 5].filter(way => {
+    named.has(way) != is_except
+      and not @forbidden.has((piece, way, other))
+      and not (is_except and @goes_through(piece, way, other))
+  })
+
+  words = named.map(way => ways[way]).join(" ")
+  line = "JOINT {label(piece)} {label(other)} {if is_except { "except " } else { "" }}{words}"
   if piece == other { return (line, "ERR bad:", self) }
-  if open.is_empty() { return (line, "ERR exists:", self) }
+  if open.is_empty() {
+    return (line, if @jointed.has((piece, other)) { "ERR exists:" } else { "ERR bad:" }, self)
+  }
 
   var after = copy self
   after.jointed.extend([(piece, other), (other, piece)])
   for way in 0..6 {
-    if named.has(way) { continue }
+    if open.has(way) { continue }
     after.forbidden.add((piece, way, other))
     after.forbidden.add((other, way ^ 1, piece))
   }
 
   going = open.map(way => ways[way]).join(" or ")
   (line, "OK {label(piece)} slides free of {label(other)} going {going}", after)
+}
+
+// Whether the unwritten joint of a timber and its support closes this way between the two.
+fn Model.goes_through(self, piece: Int, way: Int, other: Int) -> Bool {
+  (upper, lower) = if ways[way] == "down" { (piece, other) } else { (other, piece) }
+  ways[way] is "up" | "down"
+    and @bearings.has((upper, lower))
+    and not @peg_heads.has(upper)
+    and not @jointed.has((upper, lower))
 }
 
 // The same for UNJOINT.
@@ -461,6 +484,26 @@ test "steps, explanations, plans and guides agree with the model" {
   expect plan_count > 300 and locked_count > 100 and removal_count > 1_000
 }
 
+test "every JOINT with except agrees with the model, whichever way the two things meet" {
+  var bad_count = 0
+  for seed in 0..8 {
+    var rng = random.new(u64(seed))
+    (frame, model) = random_frame(edit rng, is_upright: true)
+    for piece in 0..=earth {
+      for other in 0..=earth {
+        for way_bits in 1..63 {
+          (line, answer, _) = model.joining(piece, other, way_bits, is_except: true)
+          var joined = copy frame
+          expect is_answer(send(edit joined, line), answer)
+          if piece != other and answer == "ERR bad:" { bad_count += 1 }
+        }
+      }
+    }
+  }
+
+  expect bad_count > 50
+}
+
 // ## Raised work
 
 fn check_raised_status(take frame: Frame, model: Model) {
@@ -680,9 +723,10 @@ test "an older repair can always be finished, and uses a closed way only if it h
 
 fn Model.random_correction(self, edit rng: random.Rng) -> (Text, Text, Model) {
   (piece, other) = (rng.below(earth + 1), rng.below(earth + 1))
-  match rng.below(4) {
+  match rng.below(5) {
     0 | 1 => @unjoining(piece, other)
     2 => @joining(piece, other, 1 + rng.below(63))
+    3 => @joining(piece, other, 1 + rng.below(62), is_except: true)
     else => @joining(piece, other, 1 + rng.below(7))
   }
 }

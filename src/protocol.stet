@@ -25,7 +25,7 @@ pub type Command =
   | add(name: Name, piece: Piece)
   | amend(name: Name, piece: Piece)
   | erase(Name)
-  | join(Joint)
+  | join(joint: Joint, is_except: Bool)
   | unjoin(Name, Name)
   | damaged(Name)
   | work
@@ -108,7 +108,7 @@ pub fn parse(line: [u8]) -> Request {
     ("AMEND", [kind, name, ..]) if kind.upper_ascii() is "TIMBER" | "PEG" =>
       :command(:amend(parse_name(name), parse_piece(kind.upper_ascii(), words[3..])))
     ("ERASE", [piece]) => :command(:erase(parse_name(piece)))
-    ("JOINT", [first, second, _, ..]) => :command(:join(parse_joint(first, second, words[3..])))
+    ("JOINT", [first, second, _, ..]) => :command(parse_joint(first, second, words[3..]))
     ("UNJOINT", [a, b]) => :command(:unjoin(parse_name(a), parse_name(b)))
     ("PIECES", []) => :query(:pieces)
     ("SHOW", [piece]) => :query(:show(parse_name(piece)))
@@ -167,12 +167,12 @@ fn parse_piece(verb: Str, words: [Str]) -> Piece {
   Piece { kind, orientation, supports: words[5..].map(word => parse_name(word)) }
 }
 
-fn parse_joint(first: Str, second: Str, directions: [Str]) -> Joint {
+fn parse_joint(first: Str, second: Str, directions: [Str]) -> Command {
   is_except = directions is ["except", _, ..]
   named = directions[if is_except { 1 } else { 0 }..].map(word => parse_direction(word))
   slides = Direction.all.filter(direction => named.has(direction) != is_except)
   if slides.is_empty() { fail misuse_of("JOINT") }
-  Joint { first: parse_name(first), second: parse_name(second), slides }
+  :join(Joint { first: parse_name(first), second: parse_name(second), slides }, is_except)
 }
 
 fn parse_orientation(head_word: Str, mark_word: Str) -> Orientation {
