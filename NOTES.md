@@ -33,6 +33,7 @@ SPEC.md and the tickets are silent on these. Each has the answer that the progra
 13. Correcting a joint moves nothing. The mode stays, what's out or raised stays so, and every
     place, replacement, prop and jack is as it was.
 14. During a repair, nothing in the survey changes but the joint that a command names.
+15. A `JOINT` with `except` never opens a direction between the two things that it names.
 
 ## Other rules
 - A command's first word may be in either case. Every other word is matched byte for byte. So
@@ -62,6 +63,7 @@ SPEC.md and the tickets are silent on these. Each has the answer that the progra
   later step, plan, guide and explanation goes by the corrected joints. A correction is part of the
   survey, so it outlasts `FINISH`. The errors of survey mode come first, then `ERR raised`, then
   `ERR blocked`.
+- A `JOINT` that excepts all six directions is malformed, so it gets `ERR usage` for any pair.
 - A piece can't be erased while another rests on it or is a peg through it.
 - A frame can be deleted only in survey mode. Connections follow a frame's name, so anyone else who
   had it open then works on the next frame of that name.

@@ -197,9 +197,12 @@ the copy. Besides the errors of survey mode, there are two that keep the repair 
 - `JOINT a b up` says that a slides free of b only going up, and so b of a only going down. Use one
   for anything that's in a piece's way.
 - A timber and its support act as if they had `JOINT timber support except down`, so the timber
-  can't go down nor the support up while the other is in place, even with a prop. A recorded `JOINT`
-  between them takes the place of that, as `JOINT post ground down` does for a post over a pit. It
-  doesn't apply to what a peg goes through.
+  can't go down nor the support up while the other is in place, even with a prop. That doesn't apply
+  to what a peg goes through.
+- A `JOINT` that lists its directions takes the place of that unwritten one, as
+  `JOINT post ground down` does for a post over a pit. A first `JOINT` with `except` keeps it as
+  well, and records what's left, or gets `ERR bad` if nothing is. `AMEND` never alters a recorded
+  joint, and one that an older version saved stays as it was, so check those with `SHOW`.
 - If an older version let a piece out by a way that's now closed, it goes back by an open one. It
   may use a closed one only if it has no other.
 - A further `JOINT` between two things leaves just the directions that both allow, and they still

@@ -10,7 +10,7 @@ import ./names { Name, Place }
 import ./protocol { Command }
 import ./refusal { Refusal }
 import ./reply { Reply }
-import ./survey { has_joined, is_between, Joint, Piece }
+import ./survey { has_joined, is_between, Joint, Piece, Survey }
 
 const rehearsal_place: Place = "the rehearsal yard"
 
@@ -66,8 +66,8 @@ pub fn run(edit frame: Frame, command: Command, is_rehearsal: Bool = false) -> R
       frame.edit_survey(survey => survey.erase(name))
       reply.ok("erased {name}")
     }
-    :join(joint, _) => {
-      slides = frame.join(joint)
+    :join(joint, is_except) => {
+      slides = frame.join(joint, is_except)
       reply.ok("{joint.first} slides free of {joint.second} going {direction.either(slides)}")
     }
     :unjoin(a, b) => {
@@ -198,7 +198,7 @@ pub spec fn has_taken_effect(before: Frame, command: Command, after: Frame) -> B
     and every name: Name {
       after.out_before_jack.has(name) == waits_after(before, command, name)
     }
-    and are_joints_after(before.survey.joints, command, after.survey.joints)
+    and are_joints_after(before.survey, command, after.survey.joints)
 }
 
 spec fn mode_after(frame: Frame, command: Command) -> Mode {
@@ -277,9 +277,10 @@ spec fn waits_after(frame: Frame, command: Command, name: Name) -> Bool {
   }
 }
 
-spec fn are_joints_after(before: [Joint], command: Command, after: [Joint]) -> Bool {
+spec fn are_joints_after(survey: Survey, command: Command, after: [Joint]) -> Bool {
+  before = survey.joints
   match command {
-    :join(joint, _) => has_joined(before, joint, after)
+    :join(joint, is_except) => has_joined(survey, joint, is_except, after)
     :unjoin(a, b) => any at, was in before { is_between(was, a, b) and after == before.without(at) }
     :erase(name) => after == before.filter(joint => joint.first != name and joint.second != name)
     else => after == before

@@ -212,14 +212,14 @@ pub fn Frame.finish(edit self) {
 // ## Joints, which can be corrected in any mode
 
 // Returns the ways that the joint's first piece can now slide.
-pub fn Frame.join(edit self, joint: Joint) -> List<Direction> {
-  claim if succeeds { has_joined(old @survey.joints, joint, @survey.joints) }
+pub fn Frame.join(edit self, joint: Joint, is_except: Bool) -> List<Direction> {
+  claim if succeeds { has_joined(old @survey, joint, is_except, @survey.joints) }
   claim if succeeds { has_moved_nothing(old self, self) } else { identical(self, old self) }
 
   proof blocking.nothing_to_take_out()
-  if @mode is :survey { return @survey.join(joint) }
+  if @mode is :survey { return @survey.join(joint, is_except) }
   var corrected = copy @survey
-  slides = corrected.join(joint)
+  slides = corrected.join(joint, is_except)
   @adopt(corrected)
   slides
 }

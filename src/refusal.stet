@@ -19,6 +19,7 @@ pub type Refusal =
   | name_in_use(Name)
   | label_in_use(label: Name, piece: Name)
   | no_common_way(first: Name, second: Name, recorded: List<Direction>)
+  | no_way_left(first: Name, second: Name)
   | needed_by(Name)
   | full(things: Text, limit: Int)
   | wrong_mode(current: Mode, needed: Mode)

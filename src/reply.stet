@@ -43,6 +43,8 @@ pub fn refused(refusal: Refusal) -> Reply {
       ways = direction.either(recorded)
       error("exists", "{a} slides free of {b} only going {ways}; UNJOINT {a} {b} to start again")
     }
+    :no_way_left(a, b) =>
+      error("bad", "that leaves {a} no way to slide free of {b}, since one rests on the other")
     :full(things, limit) => error("full", "there's only room for {limit} {things}")
     :wrong_mode(current, needed) =>
       error("mode", "that needs {needed.name} mode, and the frame is in {current.name} mode")

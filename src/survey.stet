@@ -1,5 +1,5 @@
 // What a carpenter records about a frame while it's whole.
-import ./blocking { Block, joints_make, rests_loose }
+import ./blocking { Block, joints_make, opens_nothing, resting_makes, rests_loose }
 import ./direction { Direction, opposite, Orientation }
 import ./names { Name }
 import ./refusal { Refusal }
@@ -242,10 +242,12 @@ pub fn Survey.erase(edit self, name: Name) {
 }
 
 // Two pieces have one joint at most, so a further one narrows it to the directions that both allow.
+// One that was worded with `except` narrows the unwritten joint of a timber and its support too.
 // Returns the ways that its first piece can now slide.
-pub fn Survey.join(edit self, joint: Joint) -> List<Direction> {
+pub fn Survey.join(edit self, joint: Joint, is_except: Bool = false) -> List<Direction> {
   claim identical(@pieces, old @pieces)
-  claim if succeeds { has_joined(old @joints, joint, @joints) }
+  claim if succeeds { has_joined(old self, joint, is_except, @joints) }
+  claim if is_except { opens_nothing(old self, self) }
   claim if fails { identical(self, old self) }
 
   @check_known(joint.first)
@@ -262,9 +264,20 @@ pub fn Survey.join(edit self, joint: Joint) -> List<Direction> {
     return slides
   }
 
+  var slides = copy joint.slides
+  if is_except {
+    if @rests_on(joint.first, joint.second) { slides.retain(way => way is not :down) }
+    if @rests_on(joint.second, joint.first) { slides.retain(way => way is not :up) }
+    if slides.is_empty() { fail Refusal.no_way_left(joint.first, joint.second) }
+  }
+
   if @joints.size >= max_joints { fail Refusal.full("joints in a frame", max_joints) }
-  @joints.push(joint)
-  joint.slides
+  @joints.push(Joint { ..joint, slides })
+  slides
+}
+
+fn Survey.rests_on(self, timber: Name, support: Name) -> Bool {
+  @pieces.get(timber) is some(piece) and piece.kind is :timber and piece.supports.has(support)
 }
 
 pub fn Survey.unjoin(edit self, a: Name, b: Name) {
@@ -276,16 +289,30 @@ pub fn Survey.unjoin(edit self, a: Name, b: Name) {
 
 // ## What a JOINT does, as the claims state it
 
-pub spec fn has_joined(before: [Joint], joint: Joint, after: [Joint]) -> Bool {
+pub spec fn has_joined(survey: Survey, joint: Joint, is_except: Bool, after: [Joint]) -> Bool {
+  before = survey.joints
   if before.any(was => is_between(was, joint.first, joint.second)) {
     any at, was in before {
       after.get(at) is some(now)
         and is_narrowed(was, joint, now)
         and after == before.with_item_at(at, now)
     }
+  } else if is_except {
+    after.last() is some(now) and keeps_unwritten(survey, joint, now) and after == before + [now]
   } else {
     after == before + [joint]
   }
+}
+
+// Whether `now` allows just what `given` does, short of going through what's rested on or carried.
+spec fn keeps_unwritten(survey: Survey, given: Joint, now: Joint) -> Bool {
+  (now.first, now.second) == (given.first, given.second)
+    and not now.slides.is_empty()
+    and every direction: Direction {
+      now.slides.has(direction)
+        == (given.slides.has(direction)
+          and not resting_makes(survey, Block { piece: now.first, direction, blocker: now.second }))
+    }
 }
 
 // Whether all three are between the same pieces, and `now` allows just what both the others do.
