@@ -194,6 +194,33 @@ test "however a NEW or OPEN is malformed, it closes the frame, unless that's bei
   })
 }
 
+test "the trial steps after a mistyped REHEARSE aren't real" {
+  with_server(() => {
+    survey_pair("ann", "gate")
+    send_all("ann", ["OPEN gate", "WORK"])
+    expect send("ann", "REHEARSE gate").starts_with("ERR usage:")
+    expect send("ann", "JACK beam").starts_with("ERR closed:")
+    send_all("ann", ["OPEN gate"])
+    expect send("ann", "STATUS") == "OK work mode, 0 of 2 out, 0 props"
+
+    send_all("ann", ["REHEARSE"])
+    expect send("ann", "REHEARSE").starts_with("ERR mode:")
+    expect send("ann", "REHEARSE gate").starts_with("ERR usage:")
+    expect send("ann", "END") == "OK the rehearsal is over, and steps are real again"
+    expect send("ann", "STATUS") == "OK work mode, 0 of 2 out, 0 props"
+  })
+}
+
+test "if REHEARSE finds its frame deleted, the trial steps don't land in the next of that name" {
+  with_server(() => {
+    survey_pair("ann", "gate")
+    send_all("bo", ["DELETE gate"])
+    expect send("ann", "REHEARSE").starts_with("ERR missing:")
+    survey_pair("bo", "gate")
+    expect send("ann", "WORK").starts_with("ERR closed:")
+  })
+}
+
 test "a rehearsal follows the real rules, and nobody else sees it" {
   with_server(() => {
     survey_gate("ann")
