@@ -176,14 +176,16 @@ test "a survey that's pasted after a refused NEW or OPEN doesn't land in the fra
 }
 
 // A line that can't be parsed never reaches the session's claims.
-test "however a NEW or OPEN is malformed, it closes the frame, unless that's being rehearsed" {
+test "however a NEW, OPEN or REHEARSE is malformed, it closes a frame that isn't being rehearsed" {
   is_rehearsing = each(false, true)
   endings: List<List<u8>> = [[], [0x20, 0x96, 0xe5], [0x20, 0x1b]]
     + [" a b", "\ta\tb\r", "\u{3000}門", " {"a".repeat(65)}"].map(text => copy text.bytes)
   with_server(() => {
     send_all("ann", ["NEW gate"])
-    for verb in ["NEW", "OPEN", "new", " \tOpen"] {
+    for verb in ["NEW", "OPEN", "new", " \tOpen", "REHEARSE", " rehearse"] {
+      is_rehearse = verb.upper_ascii().contains("REHEARSE")
       for ending in endings {
+        if is_rehearse and ending.is_empty() { continue }  // That one is well formed.
         send_all("ann", ["OPEN gate"])
         if is_rehearsing { send_all("ann", ["REHEARSE"]) }
         expect write_bytes("ann", concat([verb, ending, "\n"]), 10s).bytes().starts_with("ERR")
