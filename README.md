@@ -220,9 +220,12 @@ A reply is a line that begins with `OK` or `ERR code:`, any details indented bel
 line. The server sends one as a greeting. A refused command changes no frame. After `ERR unsure` or
 no reply, check `STATUS` before you send a step again.
 
-Outside a rehearsal, a refused `NEW` or `OPEN` leaves the connection with no frame open, so the rest
-of a pasted survey can't land in the wrong one. A last line with no newline isn't run, and gets
-`ERR cut` as the connection closes, unless it's blank or a comment.
+Outside a rehearsal, a refused `NEW`, `OPEN` or `REHEARSE` leaves the connection with no frame open,
+even if it was malformed. So the rest of a pasted file can't land in the wrong frame, and its trial
+steps can't be real.
+
+A last line with no newline isn't run, and gets `ERR cut` as the connection closes, unless it's
+blank or a comment.
 
 ## How sure it is
 A piece's way is *clear* unless it goes through what the piece rests on or carries, with no recorded

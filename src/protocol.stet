@@ -82,15 +82,15 @@ pub const manual: List<(Text, Text)> = [
 // Empty lines and comments get no reply, so a survey or a guide can be sent just as it's written.
 pub fn is_ignored(line: [u8]) -> Bool { line.trim().is_empty() or line.trim().starts_with("#") }
 
-// Whether that's the line's first word. The rest needn't be UTF-8, and any kind of space ends a
-// word.
-pub fn is_new_or_open(line: [u8]) -> Bool {
+// The command that a malformed line was meant as: its first word, in upper case. The rest needn't
+// be UTF-8, and any kind of space ends a word.
+pub fn intended_verb(line: [u8]) -> Text {
   var verb = ""
   for c in line.utf8_lossy().chars {
     if not c.is_space() { verb.push_char(c) } else if not verb.is_empty() { break }
   }
 
-  verb.upper_ascii() is "NEW" | "OPEN"
+  verb.upper_ascii()
 }
 
 pub fn parse(line: [u8]) -> Request {

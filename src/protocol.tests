@@ -13,4 +13,6 @@ test "a command that's misused shows its form" {
   ) fails Refusal.usage(form)
 }
 
-expect not is_new_or_open(each("", "NEWEL post", "NE W", "SHOW new", "DELETE a b"))
+expect intended_verb(
+  each("", "NEWEL post", "NE W", "SHOW new", "DELETE a b", "REHEARSAL")
+) is not "NEW" | "OPEN" | "REHEARSE"

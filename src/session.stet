@@ -94,7 +94,10 @@ pub fn Session.respond(edit self, request: Request) -> Reply {
       if @frame_name == name { @frame_name = none }
       reply.ok("deleted {name}")
     }
-    :rehearse => @begin_rehearsal()
+    :rehearse => @begin_rehearsal() catch refusal {
+      @leave_frame()
+      fail refusal
+    }
     :end_rehearsal => {
       if @rehearsal.take() is none { fail Refusal.not_rehearsing }
       reply.ok("the rehearsal is over, and steps are real again")
@@ -114,9 +117,14 @@ pub fn Session.respond(edit self, request: Request) -> Reply {
   }
 }
 
-// Any NEW or OPEN does this, so that if it's refused, the lines that were pasted after it can't
-// land in the frame that was open before. A rehearsal keeps its frame.
-pub fn Session.leave_frame(edit self) {
+// A line that couldn't be parsed counts as a refusal of the command that it was meant as.
+pub fn Session.note_malformed(edit self, verb: Str) {
+  if verb is "NEW" | "OPEN" | "REHEARSE" { @leave_frame() }
+}
+
+// A refused NEW, OPEN or REHEARSE does this, so that the lines that were pasted after it can't land
+// in the frame that was open before. A rehearsal keeps its frame.
+fn Session.leave_frame(edit self) {
   if @rehearsal is none { @frame_name = none }
 }
 

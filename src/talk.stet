@@ -33,7 +33,7 @@ pub fn handle_connection(edit connection: listener.Connection) {
     if protocol.is_ignored(line) { continue }
 
     request = protocol.parse(line) catch refusal {
-      if protocol.is_new_or_open(line) { session.leave_frame() }
+      session.note_malformed(protocol.intended_verb(line))
       connection.send(reply.refused(refusal).encode())
 
       // A client that doesn't begin with a command may be speaking another protocol, so its later
