@@ -223,6 +223,25 @@ test "if REHEARSE finds its frame deleted, the trial steps don't land in the nex
   })
 }
 
+test "a file that's pasted into an open rehearsal doesn't go on to work on that frame" {
+  (line, code) = each(("OPEN hall", "mode"), ("NEW main hall", "usage"))
+  with_server(() => {
+    for frame in ["gate", "hall"] { survey_pair("ann", frame) }
+    send_all("ann", ["OPEN gate", "REHEARSE"])
+    expect send("ann", line).starts_with("ERR {code}:")
+    expect send("ann", "REHEARSE").starts_with("ERR mode:")
+    expect send("ann", "REMOVE beam up").starts_with("OK (rehearsal)")
+    expect send("ann", "END") == "OK the rehearsal is over, and no frame is open"
+    expect send("ann", "WORK").starts_with("ERR closed:")
+    expect send("ann", "REMOVE beam up to loft").starts_with("ERR closed:")
+    expect send("ann", "FRAMES") == "OK 2 frames\n  gate survey\n  hall survey"
+
+    send_all("ann", ["OPEN gate", "REHEARSE"])
+    expect send("ann", "END") == "OK the rehearsal is over, and steps are real again"
+    expect send("ann", "STATUS") == "OK survey mode, 0 of 2 out, 0 props"
+  })
+}
+
 test "a rehearsal follows the real rules, and nobody else sees it" {
   with_server(() => {
     survey_gate("ann")
