@@ -176,7 +176,7 @@ test "a survey that's pasted after a refused NEW or OPEN doesn't land in the fra
 }
 
 // A line that can't be parsed never reaches the session's claims.
-test "however a NEW, OPEN or REHEARSE is malformed, it closes a frame that isn't being rehearsed" {
+test "however a NEW, OPEN or REHEARSE is malformed, no real step goes to the old frame" {
   is_rehearsing = each(false, true)
   endings: List<List<u8>> = [[], [0x20, 0x96, 0xe5], [0x20, 0x1b]]
     + [" a b", "\ta\tb\r", "\u{3000}門", " {"a".repeat(65)}"].map(text => copy text.bytes)
@@ -190,7 +190,8 @@ test "however a NEW, OPEN or REHEARSE is malformed, it closes a frame that isn't
         if is_rehearsing { send_all("ann", ["REHEARSE"]) }
         expect write_bytes("ann", concat([verb, ending, "\n"]), 10s).bytes().starts_with("ERR")
         if is_rehearsing { send_all("ann", ["STATUS", "END"]) }
-        expect send("ann", "PIECES").starts_with(if is_rehearsing { "OK" } else { "ERR closed:" })
+        stays_open = is_rehearsing and is_rehearse
+        expect send("ann", "PIECES").starts_with(if stays_open { "OK" } else { "ERR closed:" })
       }
     }
   })
@@ -256,7 +257,7 @@ test "a rehearsal follows the real rules, and nobody else sees it" {
 
     send_all("bo", ["OPEN gate"])
     expect send("bo", "STATUS") == "OK survey mode, 0 of 6 out, 0 props"
-    send_all("ann", ["END"])
+    send_all("ann", ["END", "OPEN gate"])
     expect send("ann", "STATUS") == "OK survey mode, 0 of 6 out, 0 props"
   })
 }
@@ -662,7 +663,8 @@ fn random_command(edit rng: random.Rng, turn: Int) -> Text {
   }
 }
 
-type Seat { hall: Size = 0, rehearsal: Ledger? = none }
+// `hall` is where the carpenter's real steps go.
+type Seat { hall: Size? = 0, rehearsal: Ledger? = none }
 
 type Site { ledgers: List<Ledger>, seats: List<Seat> }
 
@@ -670,29 +672,39 @@ type Site { ledgers: List<Ledger>, seats: List<Seat> }
 fn Site.take_turn(edit self, edit rng: random.Rng, turn: Int) {
   who = rng.below(carpenters.size)
   edit seat = @seats[who]
-  (line, is_accepted) = match rng.below(40) {
+
+  // One who has no frame soon opens one, so that most turns are of use.
+  has_no_frame = seat.hall is none and seat.rehearsal is none
+  choice = if has_no_frame and rng.below(2) == 0 { 1 } else { rng.below(40) }
+  (line, is_accepted) = match choice {
     0 => return @restart(is_power_lost: rng.below(2) == 0)
     1 => {
       hall = Size(rng.below(halls.size))
-      if seat.rehearsal is none { seat.hall = hall }
+      seat.hall = if seat.rehearsal is none { hall } else { none }
       ("OPEN {halls[hall]}", seat.rehearsal is none)
     }
     2 | 3 => {
-      is_real = seat.rehearsal is none
-      real = @ledgers[seat.hall]
-      if is_real {
+      is_begun = seat.rehearsal is none and seat.hall is not none
+      if is_begun and seat.hall is some(hall) {
+        real = @ledgers[hall]
         seat.rehearsal = if real.mode == "survey" { Ledger { ..real, mode: "work" } } else { real }
       }
 
-      (Text("REHEARSE"), is_real)
+      (Text("REHEARSE"), is_begun)
     }
     4..=7 => (Text("END"), seat.rehearsal.take() is not none)
+    8 => {
+      mistakes = ["OPEN nowhere", "OPEN", "NEW east-hall", "NEW main hall", "REHEARSE east-hall"]
+      mistake = mistakes[rng.below(mistakes.size)]
+      if seat.rehearsal is none or not mistake.starts_with("REHEARSE") { seat.hall = none }
+      (Text(mistake), false)
+    }
     else => {
       command = random_command(edit rng, turn)
       is_allowed = if edit seat.rehearsal is some(ledger) {
         ledger.record(command, is_rehearsal: true)
       } else {
-        @ledgers[seat.hall].record(command, is_rehearsal: false)
+        seat.hall is some(hall) and @ledgers[hall].record(command, is_rehearsal: false)
       }
 
       (command, is_allowed)
@@ -707,14 +719,19 @@ fn Site.restart(edit self, is_power_lost: Bool) {
   start([])
   for who, name in carpenters {
     close(name)
-    send_all(name, ["OPEN {halls[@seats[who].hall]}"])
-    @seats[who].rehearsal = none
+    hall = @seats[who].hall else 0
+    send_all(name, ["OPEN {halls[hall]}"])
+    @seats[who] = Seat { hall }
   }
 }
 
 fn Site.expect_agreement(self) {
   for who, seat in @seats {
-    ledger = seat.rehearsal else @ledgers[seat.hall]
+    ledger = (seat.rehearsal else seat.hall.map(hall => @ledgers[hall])) else {
+      expect send(carpenters[who], "STATUS").starts_with("ERR closed:")
+      continue
+    }
+
     status = if seat.rehearsal is none { "OK" } else { "OK (rehearsal)" }
     expect send(carpenters[who], "STATUS") == "{status} {ledger.status()}"
     expect send(carpenters[who], "REPAIRS") == "{status} {ledger.history()}"

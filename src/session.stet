@@ -63,11 +63,11 @@ pub fn Session.respond(edit self, request: Request) -> Reply {
     State.delete_frame returned _ and saved_state.Database.change returned _
   }
 
-  // After a real NEW or OPEN, the frame that's open is the one that it named, or none. A REHEARSE
-  // that doesn't leave the connection rehearsing leaves none, so no trial step can be real.
+  // After any NEW or OPEN, real steps go to the frame that it named, or to none. A REHEARSE that
+  // doesn't leave the connection rehearsing leaves none, so no trial step can be real.
   claim @frame_name == match request {
     :new_frame(name) | :open_frame(name) if succeeds => name
-    :new_frame(_) | :open_frame(_) if old @rehearsal is none => none
+    :new_frame(_) | :open_frame(_) => none
     :rehearse if @rehearsal is none => none
     :delete_frame(name) if succeeds and old @frame_name == name => none
     else => old @frame_name
