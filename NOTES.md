@@ -34,6 +34,8 @@ SPEC.md and the tickets are silent on these. Each has the answer that the progra
     place, replacement, prop and jack is as it was.
 14. During a repair, nothing in the survey changes but the joint that a command names.
 15. A `JOINT` with `except` never opens a direction between the two things that it names.
+16. After a refused `NEW` or `OPEN`, or a refused `REHEARSE` outside a rehearsal, that connection's
+    steps change no real frame until it opens one.
 
 ## Other rules
 - A command's first word may be in either case. Every other word is matched byte for byte. So
@@ -66,7 +68,8 @@ SPEC.md and the tickets are silent on these. Each has the answer that the progra
 - A `JOINT` that excepts all six directions is malformed, so it gets `ERR usage` for any pair.
 - A piece can't be erased while another rests on it or is a peg through it.
 - A frame can be deleted only in survey mode. Connections follow a frame's name, so anyone else who
-  had it open then works on the next frame of that name.
+  had it open then works on the next frame of that name. `DELETE` names its frame and isn't a step,
+  so it works with no frame open.
 - One piece at a time is `DAMAGED`. It can be changed in any mode, and `FINISH` clears it. It
   needn't be replaced, and any other piece may come out too.
 - A plan tries to disturb few timbers, then few pegs, and then orders them to need few props. It

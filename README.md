@@ -222,7 +222,8 @@ no reply, check `STATUS` before you send a step again.
 
 Outside a rehearsal, a refused `NEW`, `OPEN` or `REHEARSE` leaves the connection with no frame open,
 even if it was malformed. So the rest of a pasted file can't land in the wrong frame, and its trial
-steps can't be real.
+steps can't be real. If a `NEW` or `OPEN` is refused during a rehearsal, the rehearsal goes on, but
+its `END` leaves no frame open, and says so.
 
 A last line with no newline isn't run, and gets `ERR cut` as the connection closes, unless it's
 blank or a comment.

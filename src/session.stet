@@ -13,7 +13,7 @@ import ./reply { Reply }
 import ./state { database, State }
 
 pub type Session {
-  frame_name: Name? = none,
+  frame_name: Name? = none,  // Where real steps go.
   rehearsal: Frame? = none,  // A private copy, which takes the open frame's commands until END.
 }
 
@@ -78,14 +78,14 @@ pub fn Session.respond(edit self, request: Request) -> Reply {
     :quit => reply.ok("goodbye")
     :list_frames => list_frames()
     :new_frame(name) => {
-      @check_not_rehearsing()
       @leave_frame()
+      @check_not_rehearsing()
       save(state => state.add_frame(name))
       @open(name)
     }
     :open_frame(name) => {
-      @check_not_rehearsing()
       @leave_frame()
+      @check_not_rehearsing()
       @open(name)
     }
     :delete_frame(name) => {
@@ -95,11 +95,15 @@ pub fn Session.respond(edit self, request: Request) -> Reply {
       reply.ok("deleted {name}")
     }
     :rehearse => @begin_rehearsal() catch refusal {
-      @leave_frame()
+      if @rehearsal is none { @leave_frame() }
       fail refusal
     }
     :end_rehearsal => {
       if @rehearsal.take() is none { fail Refusal.not_rehearsing }
+      if @frame_name is none {
+        return reply.ok("the rehearsal is over, and no frame is open")
+      }
+
       reply.ok("the rehearsal is over, and steps are real again")
     }
     :query(query) => {
@@ -119,14 +123,12 @@ pub fn Session.respond(edit self, request: Request) -> Reply {
 
 // A line that couldn't be parsed counts as a refusal of the command that it was meant as.
 pub fn Session.note_malformed(edit self, verb: Str) {
-  if verb is "NEW" | "OPEN" | "REHEARSE" { @leave_frame() }
+  if verb is "NEW" | "OPEN" or (verb == "REHEARSE" and @rehearsal is none) { @leave_frame() }
 }
 
 // A refused NEW, OPEN or REHEARSE does this, so that the lines that were pasted after it can't land
-// in the frame that was open before. A rehearsal keeps its frame.
-fn Session.leave_frame(edit self) {
-  if @rehearsal is none { @frame_name = none }
-}
+// in the frame that was open before. A rehearsal goes on with its copy.
+fn Session.leave_frame(edit self) { @frame_name = none }
 
 fn Session.open(edit self, name: Name) -> Reply {
   mode = database.state().mode_of(name)
