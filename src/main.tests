@@ -10,6 +10,8 @@ with scenarios
 
 const greeting = "OK timber frame dismantling guide; HELP lists the commands\n\n"
 
+const byte_order_mark = "\u{feff}"
+
 fn with_server(scenario: fn()) {
   scenarios.run(main, settings: ["--listen", "127.0.0.1:8090"], scenario)
 }
@@ -240,6 +242,39 @@ test "a file that's pasted into an open rehearsal doesn't go on to work on that 
     send_all("ann", ["OPEN gate", "REHEARSE"])
     expect send("ann", "END") == "OK the rehearsal is over, and steps are real again"
     expect send("ann", "STATUS") == "OK survey mode, 0 of 2 out, 0 props"
+  })
+}
+
+test "a survey that begins with a byte order mark goes into its own frame" {
+  with_server(() => {
+    for frame in ["gate", "hall"] { survey_pair("ann", frame) }
+    send_all("ann", ["OPEN gate"])
+    expect send("ann", "{byte_order_mark}NEW shed") == "OK shed is open, in survey mode"
+    send_all("ann", ["TIMBER sill head east mark up on ground"])
+    for (frame, summary) in [("shed", "OK 1 piece\n"), ("gate", "OK 2 pieces\n")] {
+      send_all("ann", ["OPEN {frame}"])
+      expect send("ann", "PIECES").starts_with(summary)
+    }
+
+    expect send("bo", "{byte_order_mark}# hall survey") == ""
+    expect send("bo", byte_order_mark) == ""
+    expect send("bo", "{byte_order_mark}OPEN hall") == "OK hall is open, in survey mode"
+  })
+}
+
+test "a full-width NEW, OPEN or REHEARSE closes the frame, and another misspelling doesn't" {
+  line = each("ＮＥＷ shed", "ｏpen hall", "ｒｅｈｅａｒｓｅ")
+  with_server(() => {
+    for frame in ["gate", "hall"] { survey_pair("ann", frame) }
+    send_all("ann", ["OPEN gate", "WORK"])
+    expect send("ann", line).starts_with("ERR unknown:")
+    expect send("ann", "TIMBER sill head east mark up on ground").starts_with("ERR closed:")
+    expect send("ann", "JACK beam").starts_with("ERR closed:")
+
+    send_all("ann", ["OPEN gate"])
+    expect send("ann", "HLEP").starts_with("ERR unknown:")
+    expect send("ann", "PIECES").starts_with("OK 2 pieces\n")
+    expect send("ann", "STATUS") == "OK work mode, 0 of 2 out, 0 props"
   })
 }
 
