@@ -4,6 +4,7 @@ import tasks
 import server/scenarios {
   checkpoint, close, kill, power_loss, send_sigterm, set_disk_fault, start, wait, write_bytes,
 }
+import ./protocol
 import ./helpers { bay_survey, gate_survey, porch_survey }
 
 with scenarios
@@ -100,9 +101,9 @@ test "a line that's cut off by a dropped connection isn't run" {
 test "a command that's left without its newline gets ERR cut, whenever the server gives up on it" {
   (line, is_command) =
     each(("NEW ga", true), ("QUIT\r", true), (" # NEW ga", false), (" \r", false))
-  is_shutdown = each(false, true)
+  (mark, is_shutdown) = (each("", byte_order_mark), each(false, true))
   with_server(() => {
-    _ = write_bytes("ann", "FRAMES\n{line}", 1s)
+    _ = write_bytes("ann", "FRAMES\n{mark}{line}", 1s)
     if is_shutdown { send_sigterm() } else { wait(6m) }
     reply = write_bytes("ann", "", 1s)
     expect if is_command { reply.bytes().starts_with("ERR cut:") } else { reply.bytes().is_empty() }
@@ -275,6 +276,50 @@ test "a full-width NEW, OPEN or REHEARSE closes the frame, and another misspelli
     expect send("ann", "HLEP").starts_with("ERR unknown:")
     expect send("ann", "PIECES").starts_with("OK 2 pieces\n")
     expect send("ann", "STATUS") == "OK work mode, 0 of 2 out, 0 props"
+  })
+}
+
+test "a byte order mark makes no difference to any kind of line" {
+  marks = byte_order_mark.repeat(each(1, 2))  // An empty file may be joined on before another.
+  others: List<Text> = ["", " \r", "# a comment", "NEW gate", " STATUS", "HLEP", "ＮＥＷ shed"]
+  forms = protocol.manual.map(entry => entry.0).filter(form => form != "QUIT")
+  lines = others + forms.flat_map(form => [Text("OPEN gate"), form]) + ["DELETE gate"]
+  with_server(() => {
+    plain = lines.map(line => send("ann", line))
+    expect send("ann", "FRAMES") == "OK 0 frames"
+    expect lines.map(line => send("bo", marks + line)) == plain
+  })
+}
+
+// Each letter is in either case, and of either width.
+fn random_spelling(edit rng: random.Rng, word: Str) -> Text {
+  var spelling = ""
+  for letter in word.bytes {
+    alphabet = ["A", "a", "Ａ", "ａ"][rng.below(4)].char_list()[0]
+    spelling.push_char(Char.of(u32(Int(alphabet) + letter - 'A')) else panic("it's a letter"))
+  }
+
+  spelling
+}
+
+test "in any mix of widths and cases, NEW, OPEN and REHEARSE count as malformed ones" {
+  (verb, is_rehearsing) = (each("NEW", "OPEN", "REHEARSE"), each(false, true))
+  var rng = random.new(0)
+  with_server(() => {
+    send_all("ann", ["NEW gate"])
+    for _ in 0..40 {
+      word = random_spelling(edit rng, verb)
+      if word.is_ascii() { continue }
+      lead = ["", " ", byte_order_mark][rng.below(3)]
+      ending = ["", " gate", "\u{3000}門"][rng.below(3)]
+
+      send_all("ann", ["OPEN gate"])
+      if is_rehearsing { send_all("ann", ["REHEARSE"]) }
+      expect send("ann", "{lead}{word}{ending}").starts_with("ERR unknown:")
+      if is_rehearsing { send_all("ann", ["STATUS", "END"]) }
+      stays_open = is_rehearsing and verb == "REHEARSE"
+      expect send("ann", "PIECES").starts_with(if stays_open { "OK" } else { "ERR closed:" })
+    }
   })
 }
 
