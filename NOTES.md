@@ -46,6 +46,7 @@ SPEC.md and the tickets are silent on these. Each has the answer that the progra
 - Empty lines, and lines that begin with `#`, get no reply.
 - A pasted file goes on after an error. A line counts as a malformed `NEW`, `OPEN` or `REHEARSE` if
   that's its first word, even if the rest isn't UTF-8 or a wide space follows it.
+- Several byte order marks in a row are ignored like one. They count toward a line's 4,096 bytes.
 - The connection is closed if its first line isn't a command, since the client may be speaking
   another protocol. Later typing mistakes only get `ERR`. It's also closed after a line of over
   4,096 bytes, a change that couldn't be saved, four hours of silence, or five minutes of it in the

@@ -225,6 +225,10 @@ even if it was malformed. So the rest of a pasted file can't land in the wrong f
 steps can't be real. If a `NEW` or `OPEN` is refused during a rehearsal, the rehearsal goes on, but
 its `END` leaves no frame open, and says so.
 
+A byte order mark at the start of a line is ignored. One of those three words with any full-width
+letters, such as `ＮＥＷ`, gets `ERR unknown` but counts as a malformed one. **Any other misspelling,
+such as `NWE` or `REHERSE`, leaves the frame open,** and the lines after it are run there.
+
 A last line with no newline isn't run, and gets `ERR cut` as the connection closes, unless it's
 blank or a comment.
 

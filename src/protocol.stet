@@ -79,18 +79,29 @@ pub const manual: List<(Text, Text)> = [
   ("QUIT", "close the connection"),
 ]
 
+// Some editors begin a file with that invisible mark, and a file may be pasted after any line.
+pub fn without_byte_order_mark(line: [u8]) -> [u8] {
+  var rest = line
+  while rest.strip_prefix("\u{feff}") is some(after) { rest = after }
+  rest
+}
+
 // Empty lines and comments get no reply, so a survey or a guide can be sent just as it's written.
 pub fn is_ignored(line: [u8]) -> Bool { line.trim().is_empty() or line.trim().starts_with("#") }
 
-// The command that a malformed line was meant as: its first word, in upper case. The rest needn't
-// be UTF-8, and any kind of space ends a word.
+// The command that a malformed line was meant as: its first word, in upper case and with any
+// full-width letters made plain. The rest needn't be UTF-8, and any kind of space ends a word.
 pub fn intended_verb(line: [u8]) -> Text {
   var verb = ""
   for c in line.utf8_lossy().chars {
-    if not c.is_space() { verb.push_char(c) } else if not verb.is_empty() { break }
+    if not c.is_space() { verb.push_char(plain_letter(c)) } else if not verb.is_empty() { break }
   }
 
   verb.upper_ascii()
+}
+
+fn plain_letter(c: Char) -> Char {
+  if c is 'Ａ'..='Ｚ' | 'ａ'..='ｚ' { Char(u8(Int(c) - Int('Ａ') + Int('A'))) } else { c }
 }
 
 pub fn parse(line: [u8]) -> Request {

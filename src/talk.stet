@@ -21,7 +21,7 @@ pub fn handle_connection(edit connection: listener.Connection) {
   var session = Session(), has_sent_command = false
   loop {
     connection.mark_idle()
-    line = connection.read_line(max_line_bytes) catch reason {
+    received = connection.read_line(max_line_bytes) catch reason {
       if reason is :closed | :idle | :draining and is_cut_command(connection.buffered()) {
         connection.send(reply.error("cut", "the last line had no newline, and wasn't run").encode())
         connection.mark_idle()
@@ -30,6 +30,7 @@ pub fn handle_connection(edit connection: listener.Connection) {
       fail reason
     }
 
+    line = protocol.without_byte_order_mark(received)
     if protocol.is_ignored(line) { continue }
 
     request = protocol.parse(line) catch refusal {
@@ -56,7 +57,9 @@ pub fn handle_connection(edit connection: listener.Connection) {
 }
 
 // Whole lines are left unread only if the listener has turned away another protocol.
-fn is_cut_command(unread: [u8]) -> Bool { not unread.has('\n') and not protocol.is_ignored(unread) }
+fn is_cut_command(unread: [u8]) -> Bool {
+  not unread.has('\n') and not protocol.is_ignored(protocol.without_byte_order_mark(unread))
+}
 
 pub fn send_goodbye(socket: net.Conn, reason: listener.EndReason) {
   goodbye = match reason {
