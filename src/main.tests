@@ -84,6 +84,19 @@ test "a carpenter's typing mistakes leave the connection open, and QUIT closes i
   })
 }
 
+test "a typing mistake after a malformed first command leaves the connection open" {
+  first = each("OPEN", "NEW main hall")
+  with_server(() => {
+    // The lines go together, since a later `send` would open a new connection if it had to.
+    replies = send("ann", "{first}\nHLEP\nFRAMES").split_text("\n\n").map(it => Text(it.cut(':').0))
+    expect replies == ["ERR usage", "ERR unknown", "OK 0 frames"]
+
+    expect write_bytes("bo", "# a comment\nHLEP\n", 1s).is_closed()
+    expect write_bytes("cy", "DELETE /x HTTP/1.1\nHost: x\n\nNEW evil\n", 1s).is_closed()
+    expect send("ann", "FRAMES") == "OK 0 frames"
+  })
+}
+
 test "a line that's too long ends the connection" {
   with_server(() => {
     expect send("ann", "NEW {"a".repeat(5_000)}") == "ERR long: a line can't be over 4096 bytes"
