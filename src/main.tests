@@ -97,6 +97,47 @@ test "a typing mistake after a malformed first command leaves the connection ope
   })
 }
 
+test "whatever the lines, ERR unknown closes a connection only on the first that gets a reply" {
+  kinds = [
+    ("", ""),
+    ("# a comment", ""),
+    ("FRAMES", "OK"),
+    ("STATUS", "ERR closed:"),
+    ("OPEN", "ERR usage:"),
+    ("REMOVE post sideways", "ERR bad:"),
+    ("OPEN HTTP/1.1", "ERR missing:"),
+    ("HLEP", "ERR unknown:"),
+    ("ＮＥＷ gate", "ERR unknown:"),
+  ]
+  opening = [kinds[each(0..kinds.size)], kinds[each(0..kinds.size)], ("HLEP", "ERR unknown:")]
+  with_server(() => {
+    var has_had_reply = false
+    for (line, code) in opening {
+      reply = write_bytes("ann", "{line}\n", 1s)
+      expect reply.bytes().utf8_lossy().trim_prefix(greeting).starts_with(code)
+      expect reply.is_closed() == (code == "ERR unknown:" and not has_had_reply)
+      if reply.is_closed() { break }
+      if code != "" { has_had_reply = true }
+    }
+  })
+}
+
+// The listener turns most of these away itself, but not one that has anything before its method.
+test "an HTTP request runs none of its lines, even if its method is a command" {
+  lead = each("", "\r\n", byte_order_mark)
+  target = each("/x", "http://x/", "/a b")
+  methods = protocol.manual.map(entry => entry.0.cut(' ').0) + ["GET", "POST", "delete"]
+  with_server(() => {
+    for at, method in methods {
+      request = "{lead}{method} {target} HTTP/1.1\r\nHost: x\r\n\r\nNEW evil\n"
+      expect write_bytes("browser-{at}", request, 1s).is_closed()
+      close("browser-{at}")
+    }
+
+    expect send("ann", "FRAMES") == "OK 0 frames"
+  })
+}
+
 test "a line that's too long ends the connection" {
   with_server(() => {
     expect send("ann", "NEW {"a".repeat(5_000)}") == "ERR long: a line can't be over 4096 bytes"
