@@ -47,11 +47,13 @@ SPEC.md and the tickets are silent on these. Each has the answer that the progra
 - A pasted file goes on after an error. A line counts as a malformed `NEW`, `OPEN` or `REHEARSE` if
   that's its first word, even if the rest isn't UTF-8 or a wide space follows it.
 - Several byte order marks in a row are ignored like one. They count toward a line's 4,096 bytes.
-- The connection is closed if its first line isn't a command, since the client may be speaking
-  another protocol. Later typing mistakes only get `ERR`. It's also closed after a line of over
-  4,096 bytes, a change that couldn't be saved, four hours of silence, or five minutes of it in the
-  middle of a line. A command that's left without its newline by that silence, or by a shutdown,
-  gets `ERR cut` too.
+- `ERR unknown` closes a connection only on its first line that isn't blank or a comment, since the
+  client may be speaking another protocol. That goes for a full-width `NEW` too. An HTTP request
+  runs none of its lines: a first line of three or more words, whose last begins with `HTTP/`, gets
+  `ERR unknown` or no reply, and closes the connection.
+- A connection is also closed after a line of over 4,096 bytes, a change that couldn't be saved,
+  four hours of silence, or five minutes of it in the middle of a line. A command that's left
+  without its newline by that silence, or by a shutdown, gets `ERR cut` too.
 - A name is one printable word of up to 64 bytes, in any script, and a place has up to 200 bytes.
 - There's room for 1,000 frames. Each can have 2,000 pieces, 10,000 joints and 5,000 replacements,
   and a piece can have 16 supports.

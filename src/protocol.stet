@@ -89,6 +89,11 @@ pub fn without_byte_order_mark(line: [u8]) -> [u8] {
 // Empty lines and comments get no reply, so a survey or a guide can be sent just as it's written.
 pub fn is_ignored(line: [u8]) -> Bool { line.trim().is_empty() or line.trim().starts_with("#") }
 
+// Whether it's like `DELETE /x HTTP/1.1`, whose first word may well be a command.
+pub fn is_http_request(line: [u8]) -> Bool {
+  line.words().list() is [_, _, .., version] and version.upper_ascii().starts_with("HTTP/")
+}
+
 // The command that a malformed line was meant as: its first word, in upper case and with any
 // full-width letters made plain. The rest needn't be UTF-8, and any kind of space ends a word.
 pub fn intended_verb(line: [u8]) -> Text {

@@ -2,7 +2,7 @@
 import error
 import net
 import server/listener
-import ./protocol
+import ./protocol { Request }
 import ./refusal { Refusal }
 import ./reply { Reply }
 import ./session { Session }
@@ -18,7 +18,7 @@ pub const options: listener.Options = listener.Options {
 
 pub fn handle_connection(edit connection: listener.Connection) {
   connection.send(reply.ok("timber frame dismantling guide; HELP lists the commands").encode())
-  var session = Session(), has_sent_command = false
+  var session = Session(), has_had_line = false
   loop {
     connection.mark_idle()
     received = connection.read_line(max_line_bytes) catch reason {
@@ -33,17 +33,18 @@ pub fn handle_connection(edit connection: listener.Connection) {
     line = protocol.without_byte_order_mark(received)
     if protocol.is_ignored(line) { continue }
 
-    request = protocol.parse(line) catch refusal {
+    is_first = not has_had_line
+    has_had_line = true
+    request = parse_line(line, is_first) catch refusal {
       session.note_malformed(protocol.intended_verb(line))
       connection.send(reply.refused(refusal).encode())
 
       // A client that doesn't begin with a command may be speaking another protocol, so its later
       // lines mustn't run. After that, it's a carpenter's typing mistake.
-      if refusal is :not_a_command and not has_sent_command { return }
+      if refusal is :not_a_command and is_first { return }
       continue
     }
 
-    has_sent_command = true
     answer = session.respond(request) catch e {
       match e {
         Refusal(refusal) => reply.refused(refusal)
@@ -54,6 +55,12 @@ pub fn handle_connection(edit connection: listener.Connection) {
     connection.send(answer.encode())
     if request is :quit { return }
   }
+}
+
+// The listener turns away most HTTP requests, but not one that follows an empty line.
+fn parse_line(line: [u8], is_first: Bool) -> Request {
+  if is_first and protocol.is_http_request(line) { fail Refusal.not_a_command }
+  protocol.parse(line)
 }
 
 // Whole lines are left unread only if the listener has turned away another protocol.
