@@ -2,14 +2,11 @@
 
 ## Open questions
 SPEC.md and the tickets are silent on these. Each has the answer that the program gives today.
-- **What if a corrected joint leaves a piece that's out no way back?** The ticket gives `JOINT` and
-  `UNJOINT` only the errors of survey mode, but rules 7 and 11 outrank it. So the correction gets
-  `ERR blocked` unless all the pieces could still go back, without taking more apart and without
-  going through what they rest on or carry. An older repair keeps the pieces that already had to go
-  through, and a correction is refused if it would add another.
-- **What if a corrected joint wouldn't have let a raised piece go up?** Rule 12 would have the other
-  side raised too, and rule 13 moves nothing. So that `JOINT` gets `ERR raised` until after `LOWER`,
-  unless the other side is raised, or was out at the first `JACK`.
+- **Is `DELETE` one of the steps that rule 16 stops?** It names its own frame, so it works with no
+  frame open. So a pasted `DELETE` that a rehearsal would have refused is real if the `REHEARSE` was
+  mistyped.
+- **Should a `JOINT` that excepts all six directions get `ERR bad` too?** It's malformed whatever
+  the frame holds, so it gets `ERR usage`, even for a timber and its support.
 
 ## Rules that must always hold
 1. A piece comes out only in a direction that all its remaining joints allow, and never while a peg
@@ -38,8 +35,9 @@ SPEC.md and the tickets are silent on these. Each has the answer that the progra
     steps change no real frame until it opens one.
 
 ## Other rules
-- A command's first word may be in either case. Every other word is matched byte for byte. So
-  `plan JACK` is accepted. `PLAN jack`, like any malformed `PLAN`, gets `ERR usage: PLAN [JACK]`.
+- A command's first word may be in either case, and so may `AMEND`'s second. Every other word is
+  matched byte for byte. So `plan JACK` and `AMEND timber ...` are accepted. `PLAN jack`, like any
+  malformed `PLAN`, gets `ERR usage: PLAN [JACK]`.
 - `JACK` of a piece that's out gets `ERR out`, even while a further `JACK` is forbidden. `RETURN`,
   `STORE`, `REPLACE` and `KEEP` of a raised piece get `ERR in`. `PROP` and `UNPROP` of a raised
   piece get `ERR raised`, whatever support they name.
@@ -68,11 +66,14 @@ SPEC.md and the tickets are silent on these. Each has the answer that the progra
   later step, plan, guide and explanation goes by the corrected joints. A correction is part of the
   survey, so it outlasts `FINISH`. The errors of survey mode come first, then `ERR raised`, then
   `ERR blocked`.
-- A `JOINT` that excepts all six directions is malformed, so it gets `ERR usage` for any pair.
+- A correction gets `ERR blocked` unless all the pieces could still go back, without taking more
+  apart and without going through what they rest on or carry. An older repair keeps the pieces that
+  already had to go through, and a correction is refused if it would add another.
+- A `JOINT` that wouldn't have let a raised piece go up gets `ERR raised` until after `LOWER`,
+  unless the other side is raised, or was out at the first `JACK`.
 - A piece can't be erased while another rests on it or is a peg through it.
 - A frame can be deleted only in survey mode. Connections follow a frame's name, so anyone else who
-  had it open then works on the next frame of that name. `DELETE` names its frame and isn't a step,
-  so it works with no frame open.
+  had it open then works on the next frame of that name.
 - One piece at a time is `DAMAGED`. It can be changed in any mode, and `FINISH` clears it. It
   needn't be replaced, and any other piece may come out too.
 - A plan tries to disturb few timbers, then few pegs, and then orders them to need few props. It

@@ -177,6 +177,9 @@ the copy. Besides the errors of survey mode, there are two that keep the repair 
   carries. Return that piece, or take out what would be in its way, and then correct the joint.
 - `ERR raised`, if the joint wouldn't have let a raised piece go up. Record it after `LOWER`.
 
+**A `JOINT` may be refused after its `UNJOINT` was accepted.** The two pieces then have no joint on
+record, and advice goes by that until you record one. So rehearse both lines first.
+
 ## Commands
 `HELP` says what each one does.
 
@@ -207,6 +210,10 @@ the copy. Besides the errors of survey mode, there are two that keep the repair 
   may use a closed one only if it has no other.
 - A further `JOINT` between two things leaves just the directions that both allow, and they still
   count as one joint. It's refused if none would be left. To widen a joint, `UNJOINT` it first.
+- **A plan can be far from the shortest.** None of its removals could be left out, but another way
+  in may disturb far fewer timbers. Try one that you can see in a rehearsal.
+- **`RETURN` fits whichever replacement is recorded when it's sent,** and that can't be undone. If
+  someone may have sent a `REPLACE` or a `KEEP` since you got your guide, check `STATUS` first.
 - `PLAN` begins with `WORK`, and `GUIDE` with `REASSEMBLE`, unless the frame is in that mode
   already.
 - A peg locks the pieces that it goes through, and is drawn toward its head.
