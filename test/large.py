@@ -81,6 +81,9 @@ def correct_top_joint(carpenter, refusal):
     """Forgets a joint and records it again, after one that ties the top timber to the ground."""
     top, below = name(PIECES - 1), name(PIECES - 2)
     timed("UNJOINT", lambda: carpenter.ask(f"UNJOINT {top} {below}"))
+    reply = timed("JOINT with except", lambda: carpenter.ask(f"JOINT {top} {below} except north"))
+    assert reply[0].endswith(" going up or south or east or west"), reply
+    carpenter.ask(f"UNJOINT {top} {below}")
     timed("refused JOINT", lambda: carpenter.ask(f"JOINT {top} ground down", refusal))
     timed("JOINT", lambda: carpenter.ask(f"JOINT {top} {below} up"))
 
