@@ -282,9 +282,11 @@ A piece's way is *clear* unless it goes through what the piece rests on or carri
   replacement with a free label is accepted up to the limit.
 - A real command is run on the frame that the connection has open, and `NEW` and `DELETE` on the one
   that they name. Each gets `OK` only after the store has reported it saved.
-- Outside a rehearsal, `NEW` and `OPEN` leave open the frame that they name, or none if they're
-  refused. That a malformed one does so too is only tested. A line that isn't recognized as either,
-  such as one that begins with a file's byte order mark, leaves the old frame open.
+- A `JOINT` with `except` never opens a direction, in any mode. As a pair's first joint, it records
+  just the directions that it allows and that don't go through what a piece rests on or carries.
+- `NEW` and `OPEN` leave open the frame that they name. After a refused one, or a refused `REHEARSE`
+  outside a rehearsal, the connection's steps change no real frame until it opens one. That a
+  malformed or full-width one counts as refused is only tested.
 - A rehearsal lasts from an accepted `REHEARSE` until `END`, and nothing that's sent during it is
   saved. It starts as a copy of the frame as it stands, in work mode if that was in survey mode.
 
@@ -326,7 +328,9 @@ any piece that has no clear way do so.
 - That a plan tries to spare timbers, then pegs, then props. It doesn't always find the fewest.
 - That a plan or a guide begins with the mode that it needs, and that a cut line gets `ERR cut`.
 - Reading commands and wording replies. `STATUS` and `REPAIRS` are compared with a plain ledger,
-  through random repairs, rehearsals and restarts.
+  through random repairs, rehearsals, mistakes and restarts.
+- That a byte order mark is ignored, that `ERR unknown` closes a connection only on its first line,
+  and that an HTTP request runs none of its lines.
 - Confirmed steps survive crashes and disk faults, and carpenters can work at the same time.
 - The examples above, and repairs of 2,000 pieces with and without jacks, on the built server
   (test/ and slow/).
