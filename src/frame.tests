@@ -285,6 +285,13 @@ test "only a piece that's out can be replaced, and KEEP takes that back" {
   expect frame == opened_gate()
 }
 
+test "a later piece may be named after a fitted label, and then use that name as its own label" {
+  var frame = pair_after(["WORK", "REMOVE beam up to yard", "REPLACE beam with oak at bench"])
+  send_all(edit frame, ["REASSEMBLE", "RETURN beam down head east mark up", "FINISH"])
+  send_all(edit frame, ["TIMBER oak head up mark south on ground", "WORK", "REMOVE oak up to loft"])
+  expect send(edit frame, "REPLACE oak with oak at bench") == "OK oak will go back instead of oak"
+}
+
 test "a label that an older version let two pieces share stays valid for those two" {
   var frame = opened_gate()
   frame.repairs = [Repair { piece: "strut", label: "beam", old_piece_at: "loft" }]
@@ -367,6 +374,18 @@ test "raised pieces block nothing and need no prop, but can't be worked on" {
   send_all(edit frame, ["REMOVE left up to yard", "REASSEMBLE"])
   expect_refusals(frame, [("RETURN pin north head south mark up", "raised")])
   send_all(edit frame, ["RETURN left down head up mark south"])
+}
+
+test "a raised piece counts as in place, and a piece that's out can't be jacked" {
+  var frame = pair_after(["WORK", "JACK beam", "REMOVE post up to yard"])
+  expect send(edit frame, "JACK post") == "ERR out: post is already out"
+  for line in ["STORE beam at loft", "REPLACE beam with oak at bench", "KEEP beam"] {
+    expect send(edit frame, line) == "ERR in: beam is in place"
+  }
+
+  expect send(edit frame, "PROP beam for ground") == "ERR raised: beam is raised"
+  send_all(edit frame, ["REASSEMBLE"])
+  expect_refusals(frame, [("RETURN beam down head east mark up", "in")])
 }
 
 test "under raised work too, a piece can't go back if that would shut another out" {

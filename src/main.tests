@@ -144,6 +144,14 @@ test "a line that's too long ends the connection" {
   })
 }
 
+test "a line may have 4,096 bytes, counting any byte order mark" {
+  (mark, room) = each(("", 4_096), (byte_order_mark, 4_093))
+  with_server(() => {
+    expect send("ann", mark + "FRAMES".pad_end(room)) == "OK 0 frames"
+    expect send("ann", mark + "FRAMES".pad_end(room + 1)).starts_with("ERR long:")
+  })
+}
+
 test "a line that's cut off by a dropped connection isn't run" {
   with_server(() => {
     _ = write_bytes("ann", "NEW ga", 1s)
@@ -469,6 +477,28 @@ test "a DELETE of another frame leaves the open one alone" {
     expect send("ann", "DELETE shed") == "OK deleted shed"
     send_all("ann", ["WORK", "REASSEMBLE"])
     expect send("ann", "FRAMES") == "OK 2 frames\n  gate reassembly\n  hall work"
+  })
+}
+
+test "DELETE needs no open frame, so it's real even after a mistyped REHEARSE" {
+  with_server(() => {
+    send_all("ann", ["NEW shed", "NEW gate"])
+    expect send("ann", "REHEARSE gate") == "ERR usage: REHEARSE"
+    expect send("ann", "STATUS").starts_with("ERR closed:")
+    expect send("ann", "DELETE shed") == "OK deleted shed"
+    expect send("ann", "FRAMES") == "OK 1 frame\n  gate survey"
+  })
+}
+
+test "a connection whose frame is deleted goes on with the next frame of that name" {
+  with_server(() => {
+    post = "TIMBER post head up mark south on ground"
+    send_all("ann", ["NEW gate"])
+    send_all("bo", ["DELETE gate"])
+    expect send("ann", "STATUS").starts_with("ERR missing:")
+    send_all("bo", ["NEW gate"])
+    send_all("ann", [post])
+    expect send("bo", "PIECES") == "OK 1 piece\n  {post}"
   })
 }
 

@@ -183,6 +183,24 @@ test "a peg that's locked in is told only what holds it toward its head" {
   expect send(edit frame, "PLAN").ends_with("these can never come out\n  down: ground")
 }
 
+test "a peg can't be drawn up through the timber that hangs on it, unless a joint allows that" {
+  var frame = pair_after([
+    "PEG pin head up mark south through post beam",
+    "AMEND TIMBER beam head east mark up on pin",
+    "DAMAGED pin",
+  ])
+  expect send(edit frame, "PLAN")
+    == "ERR locked: no order of removals frees pin; these can never come out\n  up: beam"
+
+  send_all(edit frame, ["JOINT pin beam up"])
+  expect send(edit frame, "PLAN") == """
+    OK remove 0 timbers and 1 peg, and set 1 prop
+      WORK
+      PROP beam for pin
+      REMOVE pin up
+    """
+}
+
 test "erasing the damaged piece leaves none named" {
   var frame = gate_after(["DAMAGED cap", "ERASE cap"])
   expect send(edit frame, "PLAN") == "ERR missing: no piece has been named as DAMAGED"

@@ -113,6 +113,19 @@ test "a first JOINT with except keeps the unwritten one, and is refused if nothi
     == "OK post slides free of ground going down"
 }
 
+test "a JOINT that excepts all six directions is malformed, even for a timber and its support" {
+  var frame = pair_after([])
+  expect send(edit frame, "JOINT beam post except up down north south east west")
+    == "ERR usage: JOINT piece other [except] DIR..."
+}
+
+test "timbers that rest on each other keep both unwritten joints" {
+  var frame = pair_after(["AMEND TIMBER post head up mark south on ground beam"])
+  expect send(edit frame, "JOINT post beam except north")
+    == "OK post slides free of beam going south or east or west"
+  expect send(edit frame, "JOINT post beam except south east west").starts_with("ERR exists:")
+}
+
 test "except rules out just what it names, for a peg or for timbers that don't rest on each other" {
   var frame = pair_after([
     "TIMBER sill head east mark up on ground",
