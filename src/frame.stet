@@ -1,5 +1,6 @@
 // One frame, and how far its repair has come. Other modules can't write its fields, so every step
 // goes through the checks here, whether it's real, rehearsed or planned.
+part frame/obstacles, frame/removals, frame/props
 part frame/terms, proofs/frame
 
 import ./blocking {
@@ -257,10 +258,6 @@ fn Frame.adopt(edit self, take corrected: Survey) {
   @survey = corrected
 }
 
-// ## What stands in a move's way
-
-fn Frame.is_gone(self, name: Name) -> Bool { @out.has(name) or @raised.has(name) }
-
 // The pieces that are out of the way until LOWER.
 pub fn Frame.set_aside(self) -> List<Name> {
   claim result == names_aside(self)
@@ -279,90 +276,6 @@ pub fn Frame.due_back(self) -> List<Name> {
 pub fn Frame.check_not_set_aside(self, name: Name) {
   if @raised.has(name) { fail Refusal.raised(name) }
   if @out_before_jack.has(name) { fail Refusal.out_before_jack(name) }
-}
-
-// What keeps a piece from sliding out in this direction, or in from it.
-pub fn Frame.joint_obstacles(self, name: Name, direction: Direction) -> List<Obstacle> {
-  claim result.is_empty() == joints_allow(self, name, direction)
-
-  @survey.joints.filter_map(joint => {
-    partner = try joint.partner_of(name)
-    if @is_gone(partner) or joint.lets_slide(name, direction) { return none }
-    Obstacle.joint(partner, joint.ways_for(name))
-  })
-}
-
-// The pegs that lock a piece, and the timbers that would fall without it.
-pub fn Frame.dependent_obstacles(self, name: Name) -> List<Obstacle> {
-  claim result.is_empty() == is_relieved(self, name)
-
-  var found = List<Obstacle>()
-  for other, piece in @survey.pieces {
-    if not piece.supports.has(name) or @is_gone(other) { continue }
-    if piece.kind is :peg {
-      found.push(:pegged_by(other))
-    } else if not @props.has(Prop { under: other, instead_of: name }) {
-      found.push(:carries(other))
-    }
-  }
-
-  found
-}
-
-// What the piece rests on or carries, and would go through.
-fn Frame.resting_obstacles(self, name: Name, direction: Direction) -> List<Obstacle> {
-  claim succeeds == @survey.pieces.has(name)
-  claim if succeeds { result.is_empty() == is_clear(self, name, direction) }
-
-  piece = @survey.piece(name)
-  touching: List<Name> = match direction {
-    :down if piece.kind is :timber => piece.supports
-    :up => @survey.dependents(name).filter(other => @survey.pieces[other].kind is :timber)
-    else => []
-  }
-
-  others = @survey.unjoined(name, touching.filter(other => not @is_gone(other)))
-  prove every blocker: Name {
-    others.has(blocker)
-      == (not is_away(self, blocker)
-        and resting_makes(@survey, Block { piece: name, direction, blocker }))
-  }
-
-  others.map(other => if direction is :down {
-    Obstacle.below(other)
-  } else {
-    Obstacle.above(other)
-  })
-}
-
-// What the piece's joints forbid, and its head if it's a peg.
-fn Frame.fit_obstacles(self, name: Name, direction: Direction) -> List<Obstacle> {
-  claim succeeds == @survey.pieces.has(name)
-  claim if succeeds { result.is_empty() == can_slide(self, name, direction) }
-
-  piece = @survey.piece(name)
-  var found = @joint_obstacles(name, direction)
-  if piece.kind is :peg and direction != piece.orientation.head {
-    found.push(:draws_only(piece.orientation.head))
-  }
-
-  found
-}
-
-pub fn Frame.slide_obstacles(self, name: Name, direction: Direction) -> List<Obstacle> {
-  @fit_obstacles(name, direction) + @resting_obstacles(name, direction)
-}
-
-// The supports that a piece would be without if it went back now.
-pub fn Frame.support_obstacles(self, name: Name) -> List<Obstacle> {
-  piece = @survey.piece(name)
-  piece.supports.filter_map(support => {
-    if not @out.has(support) or @props.has(Prop { under: name, instead_of: support }) {
-      return none
-    }
-
-    if piece.kind is :peg { Obstacle.goes_through(support) } else { Obstacle.rests_on(support) }
-  })
 }
 
 // A piece can slide in along any path that it could slide out by.
@@ -423,43 +336,6 @@ pub fn Frame.shut_out_by(self, name: Name) -> List<Obstacle> {
   }
 
   stuck.map(other => Obstacle.shuts_out(other))
-}
-
-// ## Dismantling
-
-pub fn Frame.remove(edit self, name: Name, direction: Direction, place: Place) {
-  // **Removal.** A piece comes out exactly when nothing holds it or depends on it.
-  claim succeeds == can_come_out(old self, name, direction)
-  claim if succeeds { @out.get(name) == Removal { direction, place } }
-  claim every other: Name { other == name or @out.get(other) == (old @out).get(other) }
-  claim if fails { identical(self, old self) }
-
-  @check_mode(:work)
-  if @out.has(name) { fail Refusal.already_out(name) }
-  @check_not_set_aside(name)
-  obstacles = @slide_obstacles(name, direction) + @dependent_obstacles(name)
-  if not obstacles.is_empty() { fail Refusal.blocked(name, obstacles) }
-  @out[name] = Removal { direction, place }
-  proof removal_keeps_a_way_back(
-    all_excused(@survey, names_aside(self)),
-    old self,
-    name,
-    direction,
-    self,
-  )
-  proof removal_keeps_a_way_back(
-    none_excused(@survey, names_aside(self)),
-    old self,
-    name,
-    direction,
-    self,
-  )
-}
-
-pub fn Frame.move_in_storage(edit self, name: Name, place: Place) {
-  _ = @survey.piece(name)
-  edit removal = @out.get(name) else fail Refusal.in_place(name)
-  removal.place = place
 }
 
 // With none, it's the wood that came out that will go back.
@@ -684,31 +560,6 @@ pub fn Frame.rising_with(self, name: Name, index: lifting.Index) -> Set<Name> {
   rising
 }
 
-// ## Props
-
-pub fn Frame.set_prop(edit self, prop: Prop) {
-  if @mode is :survey { fail Refusal.wrong_mode(@mode, :work) }
-  piece = @survey.piece(prop.under)
-  if @raised.has(prop.under) { fail Refusal.raised(prop.under) }
-  if piece.kind is not :timber or not piece.supports.has(prop.instead_of) {
-    fail Refusal.does_not_rest_on(prop.under, prop.instead_of)
-  }
-
-  if not @props.add(prop) { fail Refusal.already_propped(prop.under, prop.instead_of) }
-}
-
-// Whether the prop's timber would fall without it.
-pub fn Frame.relies_on(self, prop: Prop) -> Bool {
-  @out.has(prop.instead_of) and not @out.has(prop.under)
-}
-
-pub fn Frame.strike_prop(edit self, prop: Prop) {
-  if @raised.has(prop.under) { fail Refusal.raised(prop.under) }
-  if not @props.has(prop) { fail Refusal.no_such_prop(prop.under, prop.instead_of) }
-  if @relies_on(prop) { fail Refusal.prop_in_use(prop.under) }
-  @props.swap_remove(prop)
-}
-
 // **No dead end.** While anything is due back, `put_back` accepts some piece. If that's a timber,
 // it may first need props, which `set_prop` always accepts. Once nothing is, `lower` is accepted.
 // `excused` is what `Frame.excused` returns, which is claimed to be enough.
@@ -731,16 +582,4 @@ pub proof fn some_piece_can_return(frame: Frame, excused: [Name]) {
 pub proof fn nothing_holds_raised_work_down(frame: Frame, piece: Name, blocker: Name) {
   require frame.raised.has(piece), not is_away(frame, blocker)
   claim not has_block(none_excused(frame.survey, []), Block { piece, direction: :up, blocker })
-}
-
-// **Nothing hangs in the air.** A support is in place and as high as its piece, or a prop stands in
-// for it, or a jack does if the piece is raised.
-pub proof fn every_piece_is_carried(frame: Frame, under: Name, instead_of: Name) {
-  require frame.survey.pieces.get(under) is some(piece) and piece.supports.has(instead_of)
-  require not frame.out.has(under)
-  claim if frame.raised.has(under) {
-    frame.raised.has(instead_of) or has_jack(frame, Jack { under, instead_of })
-  } else {
-    not is_away(frame, instead_of) or frame.props.has(Prop { under, instead_of })
-  }
 }

@@ -27,6 +27,15 @@ pub fn send_all(edit frame: Frame, lines: [Str]) {
   }
 }
 
+// Each line has to be refused with its code, and change nothing.
+pub fn expect_refusals(before: Frame, cases: [(Str, Str)]) {
+  for (line, code) in cases {
+    var frame = copy before
+    expect send(edit frame, line).starts_with("ERR {code}:")
+    expect frame == before
+  }
+}
+
 pub fn frame_after(lines: [Str]) -> Frame {
   var frame = Frame()
   send_all(edit frame, lines)

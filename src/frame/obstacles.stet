@@ -1,0 +1,88 @@
+// What stands in a piece's way. A removal, a return and WHY all ask the same questions.
+part of frame
+
+fn Frame.is_gone(self, name: Name) -> Bool { @out.has(name) or @raised.has(name) }
+
+pub fn Frame.slide_obstacles(self, name: Name, direction: Direction) -> List<Obstacle> {
+  @fit_obstacles(name, direction) + @resting_obstacles(name, direction)
+}
+
+// What the piece's joints forbid, and its head if it's a peg.
+fn Frame.fit_obstacles(self, name: Name, direction: Direction) -> List<Obstacle> {
+  claim succeeds == @survey.pieces.has(name)
+  claim if succeeds { result.is_empty() == can_slide(self, name, direction) }
+
+  piece = @survey.piece(name)
+  var found = @joint_obstacles(name, direction)
+  if piece.kind is :peg and direction != piece.orientation.head {
+    found.push(:draws_only(piece.orientation.head))
+  }
+
+  found
+}
+
+// What keeps a piece from sliding out in this direction, or in from it.
+pub fn Frame.joint_obstacles(self, name: Name, direction: Direction) -> List<Obstacle> {
+  claim result.is_empty() == joints_allow(self, name, direction)
+
+  @survey.joints.filter_map(joint => {
+    partner = try joint.partner_of(name)
+    if @is_gone(partner) or joint.lets_slide(name, direction) { return none }
+    Obstacle.joint(partner, joint.ways_for(name))
+  })
+}
+
+// What the piece rests on or carries, and would go through.
+fn Frame.resting_obstacles(self, name: Name, direction: Direction) -> List<Obstacle> {
+  claim succeeds == @survey.pieces.has(name)
+  claim if succeeds { result.is_empty() == is_clear(self, name, direction) }
+
+  piece = @survey.piece(name)
+  touching: List<Name> = match direction {
+    :down if piece.kind is :timber => piece.supports
+    :up => @survey.dependents(name).filter(other => @survey.pieces[other].kind is :timber)
+    else => []
+  }
+
+  others = @survey.unjoined(name, touching.filter(other => not @is_gone(other)))
+  prove every blocker: Name {
+    others.has(blocker)
+      == (not is_away(self, blocker)
+        and resting_makes(@survey, Block { piece: name, direction, blocker }))
+  }
+
+  others.map(other => if direction is :down {
+    Obstacle.below(other)
+  } else {
+    Obstacle.above(other)
+  })
+}
+
+// The pegs that lock a piece, and the timbers that would fall without it.
+pub fn Frame.dependent_obstacles(self, name: Name) -> List<Obstacle> {
+  claim result.is_empty() == is_relieved(self, name)
+
+  var found = List<Obstacle>()
+  for other, piece in @survey.pieces {
+    if not piece.supports.has(name) or @is_gone(other) { continue }
+    if piece.kind is :peg {
+      found.push(:pegged_by(other))
+    } else if not @props.has(Prop { under: other, instead_of: name }) {
+      found.push(:carries(other))
+    }
+  }
+
+  found
+}
+
+// The supports that a piece would be without if it went back now.
+pub fn Frame.support_obstacles(self, name: Name) -> List<Obstacle> {
+  piece = @survey.piece(name)
+  piece.supports.filter_map(support => {
+    if not @out.has(support) or @props.has(Prop { under: name, instead_of: support }) {
+      return none
+    }
+
+    if piece.kind is :peg { Obstacle.goes_through(support) } else { Obstacle.rests_on(support) }
+  })
+}
