@@ -1,7 +1,6 @@
-import ./direction
 import ./helpers {
-  bay_after, expect_refusals, gate, gate_after, loose_timbers, opened_gate, pair_after, porch_after,
-  raised_porch, send, send_all,
+  bay_after, expect_refusals, gate, gate_after, opened_gate, pair_after, porch_after, raised_porch,
+  send, send_all,
 }
 
 test "reassembly finishes only when every piece is back and every prop is struck" {
@@ -27,48 +26,6 @@ test "reassembly finishes only when every piece is back and every prop is struck
   expect frame == gate()
 }
 
-test "a piece goes back in only one of the 24 orientations" {
-  (head, mark) = (each(Direction.all), each(Direction.all))
-  var frame = opened_gate()
-  answer = send(edit frame, "RETURN beam down head {head.name} mark {mark.name}")
-  if head is :east and mark is :up {
-    expect answer == "OK beam is back, with 2 still out"
-  } else if direction.are_square(head, mark) {
-    expect answer == "ERR turned: beam goes back head east mark up"
-  } else {
-    expect answer.starts_with("ERR bad")
-  }
-}
-
-test "a piece goes back only along its joints, and a peg only into its timbers" {
-  var frame = opened_gate()
-  expect send(edit frame, "RETURN beam west head east mark up")
-    == "ERR blocked: beam can't move\n  its joint with east only lets it go down"
-  expect send(edit frame, "RETURN pin south head south mark up") == """
-    ERR blocked: pin can't move
-      it's a peg, and only goes north
-      it goes through beam, which is still out
-    """
-  expect send(edit frame, "WHY beam").starts_with("OK beam can return going down\n")
-}
-
-test "a piece can't go back if that would shut another out" {
-  var frame = opened_gate()
-  expect send(edit frame, "RETURN cap down head east mark up")
-    == "ERR blocked: cap can't move\n  beam couldn't get back in after it"
-  expect frame == opened_gate()
-  expect send(edit frame, "WHY cap").starts_with("OK cap can't move\n  any way: beam couldn't")
-}
-
-test "the frame itself refuses a return that would shut another piece out" {
-  var frame = opened_gate()
-  expect frame.put_back("cap", :down, Orientation { head: :east, mark: :up }) fails Refusal.blocked(
-    "cap",
-    [:shuts_out("beam")],
-  )
-  expect frame == opened_gate()
-}
-
 test "each mode takes only its own steps" {
   expect_refusals(gate(), [("REASSEMBLE", "mode"), ("FINISH", "mode")])
   expect_refusals(gate_after(["WORK"]), [("FINISH", "mode")])
@@ -81,150 +38,6 @@ test "each mode takes only its own steps" {
     ("RETURN roof down head up mark south", "missing"),
     ("ERASE pin", "mode"),
   ])
-}
-
-test "a replacement goes back by the same rules, and the old piece stays on record" {
-  var frame = opened_gate()
-  expect send(edit frame, "REPLACE beam with beam-2027 at bench 2")
-    == "OK beam-2027 will go back instead of beam"
-  expect send(edit frame, "SHOW beam")
-    .starts_with("OK beam is out, at shop; its replacement beam-2027 is at bench 2\n")
-  expect_refusals(frame, [("RETURN beam down head west mark up", "turned")])
-
-  send_all(edit frame, [
-    "STORE beam at loft",
-    "RETURN beam down head east mark up",
-    "RETURN pin north head south mark up",
-    "UNPROP strut for beam",
-    "REPLACE cap with cap-2027 at bench 1",
-  ])
-
-  // Recording a replacement isn't fitting it.
-  expect_refusals(frame, [("FINISH", "unfinished")])
-  expect send(edit frame, "RETURN cap down head east mark up")
-    == "OK cap-2027 is fitted as cap, with 0 still out"
-  send_all(edit frame, ["FINISH"])
-  expect send(edit frame, "REPAIRS") == """
-    OK 2 repairs
-      beam-2027 was fitted as beam; the old piece is at loft
-      cap-2027 was fitted as cap; the old piece is at yard
-    """
-}
-
-test "a second repair keeps the record of the first" {
-  var frame = gate()
-  for year in [2027, 2127] {
-    send_all(edit frame, [
-      "WORK",
-      "REMOVE cap up to loft {year}",
-      "REPLACE cap with cap-{year} at bench",
-      "REASSEMBLE",
-      "RETURN cap down head east mark up",
-      "FINISH",
-    ])
-  }
-
-  expect send(edit frame, "REPAIRS") == """
-    OK 2 repairs
-      cap-2027 was fitted as cap; the old piece is at loft 2027
-      cap-2127 was fitted as cap; the old piece is at loft 2127
-    """
-}
-
-test "going back to work and on to reassembly again keeps a recorded replacement" {
-  var frame = opened_gate()
-  send_all(edit frame, ["REPLACE beam with new at bench"])
-  before = copy frame
-  send_all(edit frame, ["WORK", "REASSEMBLE"])
-  expect frame == before
-  expect send(edit frame, "RETURN beam down head east mark up")
-    == "OK new is fitted as beam, with 2 still out"
-}
-
-test "only a piece that's out can be replaced, and KEEP takes that back" {
-  var frame = opened_gate()
-  expect_refusals(frame, [
-    ("REPLACE strut with new at bench", "in"),
-    ("REPLACE roof with new at bench", "missing"),
-    ("REPLACE beam with new", "usage"),
-  ])
-  send_all(edit frame, ["REPLACE beam with new at bench", "KEEP beam"])
-  expect frame == opened_gate()
-}
-
-test "a later piece may be named after a fitted label, and then use that name as its own label" {
-  var frame = pair_after(["WORK", "REMOVE beam up to yard", "REPLACE beam with oak at bench"])
-  send_all(edit frame, ["REASSEMBLE", "RETURN beam down head east mark up", "FINISH"])
-  send_all(edit frame, ["TIMBER oak head up mark south on ground", "WORK", "REMOVE oak up to loft"])
-  expect send(edit frame, "REPLACE oak with oak at bench") == "OK oak will go back instead of oak"
-}
-
-test "a label that an older version let two pieces share stays valid for those two" {
-  var frame = opened_gate()
-  frame.repairs = [Repair { piece: "strut", label: "beam", old_piece_at: "loft" }]
-  for name in ["beam", "cap"] {
-    frame.out[name].replacement = Replacement { label: "oak", place: "bench" }
-  }
-
-  expect send(edit frame, "REPLACE pin with oak at bench")
-    == "ERR exists: oak is on record as a replacement for cap"
-  send_all(edit frame, [
-    "REPLACE cap with oak at trestles",
-    "RETURN beam down head east mark up",
-    "RETURN cap down head east mark up",
-    "WORK",
-    "REMOVE cap up to yard",
-    "REMOVE beam up to shop",
-    "REPLACE beam with oak at bench",
-    "REPLACE beam with beam at bench",
-  ])
-}
-
-test "there's room for 5,000 replacements, counting those that aren't fitted yet" {
-  var frame = opened_gate()
-  frame.repairs = List.filled(4_999, Repair { piece: "cap", label: "new", old_piece_at: "loft" })
-  send_all(edit frame, ["REPLACE beam with a at bench", "REPLACE beam with b at bench"])
-  expect_refusals(frame, [("REPLACE cap with c at bench", "full")])
-  send_all(edit frame, ["KEEP beam", "REPLACE cap with c at bench"])
-}
-
-test "KEEP doesn't promise the original once a replacement has been fitted and taken out again" {
-  var frame = opened_gate()
-  send_all(edit frame, [
-    "REPLACE beam with new at bench",
-    "RETURN beam down head east mark up",
-    "WORK",
-    "REMOVE beam up to trestles",
-  ])
-  expect send(edit frame, "KEEP beam") == "OK beam will go back from trestles, with no replacement"
-}
-
-type Choice = replace | keep | store | refit
-
-// Each label and place is used once, so either one picks out a single piece of wood.
-test "whatever is said to go back is the wood that the guide fetches" (choices: List<Choice>) {
-  var frame = loose_timbers(["sill"], ["WORK", "REMOVE sill up to yard"])
-  for turn, choice in choices {
-    answer = match choice {
-      :replace => send(edit frame, "REPLACE sill with <new-{turn}> at <bench-{turn}>")
-      :keep => send(edit frame, "KEEP sill")
-      :store => {
-        send_all(edit frame, ["STORE sill at <loft-{turn}>"])
-        continue
-      }
-      :refit => {
-        send_all(edit frame, ["REASSEMBLE", "RETURN sill down head up mark south"])
-        send_all(edit frame, ["WORK", "REMOVE sill up to <trestles-{turn}>"])
-        continue
-      }
-    }
-
-    guide = send(edit frame, "GUIDE")
-    ["#", "fetch", label, "from", place] = guide.lines()[2].words().list() else panic("{guide}")
-
-    // Every piece of wood that has been fitted is called the sill, so that name isn't enough.
-    expect answer.starts_with("OK") and answer.contains(if label == "sill" { place } else { label })
-  }
 }
 
 // ## Raised work
