@@ -1,8 +1,6 @@
 // What stands in a piece's way. A removal, a return and WHY all ask the same questions.
 part of frame
 
-fn Frame.is_gone(self, name: Name) -> Bool { @out.has(name) or @raised.has(name) }
-
 pub fn Frame.slide_obstacles(self, name: Name, direction: Direction) -> List<Obstacle> {
   @fit_obstacles(name, direction) + @resting_obstacles(name, direction)
 }
