@@ -7,21 +7,21 @@ import ./survey { is_between, Joint, Piece, Survey }
 // `piece` can't go in `direction` while `blocker` is in place.
 pub data Block { piece: Name, direction: Direction, blocker: Name }
 
-// A survey, the pieces that are gone from the start and so block nothing, and those that may go
+// A survey, the pieces that are absent from the start and so block nothing, and those that may go
 // through what they rest on or carry (see excuses.stet).
-pub spec data Rules { survey: Survey, gone: List<Name>, excused: List<Name> }
+pub spec data Rules { survey: Survey, absent: List<Name>, excused: List<Name> }
 
-pub spec fn none_excused(survey: Survey, gone: [Name]) -> Rules {
-  Rules { survey, gone, excused: [] }
+pub spec fn none_excused(survey: Survey, absent: [Name]) -> Rules {
+  Rules { survey, absent, excused: [] }
 }
 
 // These were the rules of older versions.
-pub spec fn all_excused(survey: Survey, gone: [Name]) -> Rules {
-  Rules { survey, gone, excused: survey.pieces.entry_list().map(it => it.key) }
+pub spec fn all_excused(survey: Survey, absent: [Name]) -> Rules {
+  Rules { survey, absent, excused: survey.pieces.entry_list().map(it => it.key) }
 }
 
 pub spec fn has_block(rules: Rules, block: Block) -> Bool {
-  not rules.gone.has(block.blocker)
+  not rules.absent.has(block.blocker)
     and (joints_make(rules.survey.joints, block)
       or (rules.survey.pieces.get(block.blocker) is some(blocker) and peg_makes(blocker, block))
       or (resting_makes(rules.survey, block) and not rules.excused.has(block.piece)))
@@ -68,10 +68,10 @@ pub spec fn opens_nothing(before: Survey, after: Survey) -> Bool {
   }
 }
 
-// Whether the piece can slide out in this direction, once those in `gone` have come out too.
-pub spec fn is_free(rules: Rules, gone: [Name], piece: Name, direction: Direction) -> Bool {
-  rules.survey.pieces.has(piece) and not gone.has(piece) and every blocker: Name {
-    gone.has(blocker) or not has_block(rules, Block { piece, direction, blocker })
+// Whether the piece can slide out in this direction, once those in `taken_out` have.
+pub spec fn is_free(rules: Rules, taken_out: [Name], piece: Name, direction: Direction) -> Bool {
+  rules.survey.pieces.has(piece) and not taken_out.has(piece) and every blocker: Name {
+    taken_out.has(blocker) or not has_block(rules, Block { piece, direction, blocker })
   }
 }
 
@@ -122,7 +122,7 @@ pub proof fn same_pieces(rules: Rules, a: [Name], b: [Name]) {
 
 // An excuse never closes a way.
 pub proof fn more_excuses(fewer: Rules, more: Rules, pieces: [Name]) {
-  require identical(fewer.survey, more.survey), fewer.gone == more.gone
+  require identical(fewer.survey, more.survey), fewer.absent == more.absent
   require every name in fewer.excused { more.excused.has(name) or not more.survey.pieces.has(name) }
   claim if can_come_apart(fewer, pieces) { can_come_apart(more, pieces) }
 

@@ -182,7 +182,7 @@ fn Model.unjoining(self, piece: Int, other: Int) -> (Text, Text, Model) {
 
 // Whether `other` is out of the piece's way, once those in `out` have come out. A piece that came
 // out before the first JACK goes back only when all that moved since is in place again.
-fn Model.is_gone(self, out: Set<Int>, piece: Int, other: Int) -> Bool {
+fn Model.is_out_of_way(self, out: Set<Int>, piece: Int, other: Int) -> Bool {
   if @earlier.has(piece) { return out.has(other) and @earlier.has(other) }
   out.has(other) or @raised.has(other) or @earlier.has(other)
 }
@@ -192,8 +192,8 @@ fn Model.collides(self, out: Set<Int>, piece: Int, way: Int) -> Bool {
   @bearings.any(((upper, lower)) => {
     not @peg_heads.has(upper)
       and not @jointed.has((upper, lower))
-      and ((piece == upper and ways[way] == "down" and not @is_gone(out, piece, lower))
-        or (piece == lower and ways[way] == "up" and not @is_gone(out, piece, upper)))
+      and ((piece == upper and ways[way] == "down" and not @is_out_of_way(out, piece, lower))
+        or (piece == lower and ways[way] == "up" and not @is_out_of_way(out, piece, upper)))
   })
 }
 
@@ -202,7 +202,7 @@ fn Model.slides(self, out: Set<Int>, piece: Int, way: Int) -> Bool {
   if not @excused.has(piece) and @collides(out, piece, way) { return false }
   if @peg_heads.get(piece) is some(head) and way != head { return false }
   for other in 0..=earth {
-    if @is_gone(out, piece, other) { continue }
+    if @is_out_of_way(out, piece, other) { continue }
     if @forbidden.has((piece, way, other)) { return false }
     if @peg_heads.has(other) and @bearings.has((other, piece)) { return false }
   }

@@ -8,43 +8,45 @@ import ./names { Name }
 import ./survey { Survey }
 
 // Enough excuses for the pieces that are out to go back. `out` has them in the order that they
-// left, and those that are `gone` stay out of their way.
-pub fn needed(survey: Survey, gone: [Name], out: [Name]) -> List<Name> {
-  claim if can_come_apart(none_excused(survey, gone), out) { result.is_empty() }
-  claim if can_come_apart(all_excused(survey, gone), out) {
-    can_come_apart(Rules { survey, gone, excused: result }, out)
+// left, and those that are `absent` stay out of their way.
+pub fn needed(survey: Survey, absent: [Name], out: [Name]) -> List<Name> {
+  claim if can_come_apart(none_excused(survey, absent), out) { result.is_empty() }
+  claim if can_come_apart(all_excused(survey, absent), out) {
+    can_come_apart(Rules { survey, absent, excused: result }, out)
   }
 
-  if stuck_among(survey, gone, out, excused: []).is_empty() { return [] }
+  if stuck_among(survey, absent, out, excused: []).is_empty() { return [] }
 
   // The search isn't proved, so its answer is checked.
-  excused = fewest(survey, gone, out)
-  if stuck_among(survey, gone, out, excused).is_empty() { excused } else { survey.pieces.keys() }
+  excused = fewest(survey, absent, out)
+  if stuck_among(survey, absent, out, excused).is_empty() { excused } else { survey.pieces.keys() }
 }
 
 // The pieces that couldn't go back if the survey were `corrected`, or would newly need an excuse.
-pub fn stranded(survey: Survey, corrected: Survey, gone: [Name], out: [Name]) -> List<Name> {
-  claim result.is_empty()
-    == can_come_apart(Rules { survey: corrected, gone, excused: needed(survey, gone, out) }, out)
-  claim if can_come_apart(none_excused(survey, gone), out) {
-    result.is_empty() == can_come_apart(none_excused(corrected, gone), out)
+pub fn stranded(survey: Survey, corrected: Survey, absent: [Name], out: [Name]) -> List<Name> {
+  claim result.is_empty() == can_come_apart(
+    Rules { survey: corrected, absent, excused: needed(survey, absent, out) },
+    out,
+  )
+  claim if can_come_apart(none_excused(survey, absent), out) {
+    result.is_empty() == can_come_apart(none_excused(corrected, absent), out)
   }
 
-  claim if result.is_empty() { can_come_apart(all_excused(corrected, gone), out) }
+  claim if result.is_empty() { can_come_apart(all_excused(corrected, absent), out) }
 
   proof blocking.nothing_to_take_out()
-  spec excused = Rules { survey: corrected, gone, excused: needed(survey, gone, out) }
-  proof blocking.more_excuses(excused, all_excused(corrected, gone), out)
-  if out.is_empty() or stuck_among(corrected, gone, out, excused: []).is_empty() { return [] }
-  stuck_among(corrected, gone, out, needed(survey, gone, out))
+  spec excused = Rules { survey: corrected, absent, excused: needed(survey, absent, out) }
+  proof blocking.more_excuses(excused, all_excused(corrected, absent), out)
+  if out.is_empty() or stuck_among(corrected, absent, out, excused: []).is_empty() { return [] }
+  stuck_among(corrected, absent, out, needed(survey, absent, out))
 }
 
 // No piece could be left out of the result. Of all such sets, it's the one that keeps to the pieces
 // that left earliest. So a return that it allows changes it by just that piece, and a guide that's
 // made from it holds to the end.
-fn fewest(survey: Survey, gone: [Name], out: [Name]) -> List<Name> {
-  strict = Interlock(survey, gone)
-  lax = Interlock(survey, gone, excused: out)
+fn fewest(survey: Survey, absent: [Name], out: [Name]) -> List<Name> {
+  strict = Interlock(survey, absent)
+  lax = Interlock(survey, absent, excused: out)
   pieces = out.map(name => strict.id(name))
   var excused = cornered(strict, pieces)
   while last_excuse(strict, lax, pieces, excused) is some(piece) { excused.add(piece) }

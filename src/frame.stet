@@ -1,5 +1,13 @@
 // One frame, and how far its repair has come. Other modules can't write its fields, so every step
-// goes through the checks here, whether it's real, rehearsed or planned.
+// goes through this module's checks, whether it's real, rehearsed or planned. Each kind of step has
+// a part in frame/.
+//
+// These words say where a piece is, in the code and in the claims alike:
+// - *out*: it has been removed.
+// - *raised*: it's up on jacks.
+// - *away*: it's out or raised, and so in no other piece's way.
+// - *set aside*: it's raised, or was out at the first JACK, so it can't move until LOWER.
+// - *due*: it's out and isn't set aside, so it may go back now.
 part frame/obstacles, frame/removals, frame/props, frame/returns, frame/replacements
 part frame/raising, frame/corrections, frame/terms, proofs/frame
 
@@ -172,23 +180,25 @@ pub fn Frame.restore(
 
 // ## Where a piece is
 
-fn Frame.is_gone(self, name: Name) -> Bool { @out.has(name) or @raised.has(name) }
+fn Frame.is_away(self, name: Name) -> Bool {
+  claim result == is_away(self, name)
 
-// The pieces that are out of the way until LOWER.
+  @out.has(name) or @raised.has(name)
+}
+
 pub fn Frame.set_aside(self) -> List<Name> {
-  claim result == names_aside(self)
+  claim result == names_set_aside(self)
 
   @raised.keys() + @out_before_jack.keys()
 }
 
-// The pieces that are out and needn't wait for LOWER, in the order that they came out.
+// They're in the order that they came out.
 pub fn Frame.due_back(self) -> List<Name> {
   claim result == names_due(self)
 
   @out.keys().filter(name => not @out_before_jack.has(name))
 }
 
-// Refuses a piece that can't move at all until LOWER.
 pub fn Frame.check_not_set_aside(self, name: Name) {
   if @raised.has(name) { fail Refusal.raised(name) }
   if @out_before_jack.has(name) { fail Refusal.out_before_jack(name) }

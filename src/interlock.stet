@@ -27,7 +27,7 @@ pub type Interlock {
   pub readonly names: List<Name>,
   ids: Map<Name, Id>,
   pegs: BitSet,
-  blockers: List<List<Id>>,       // For each way, what has to be gone first.
+  blockers: List<List<Id>>,       // For each way, what has to come out first.
   blocked_ways: List<List<Way>>,  // The same links, from each blocker.
 }
   // The names and ids agree.
@@ -44,10 +44,10 @@ pub type Interlock {
     every id, ways in @blocked_ways { ids.count_of(id) == ways.count_of(way) }
   }
 
-// The pieces that are `gone` block nothing, and mustn't be asked about. Those that are `excused`
+// The pieces that are `absent` block nothing, and mustn't be asked about. Those that are `excused`
 // may go through what they rest on or carry.
-pub fn Interlock.new(survey: Survey, gone: [Name], excused: [Name] = []) -> Interlock {
-  claim result.describes(Rules { survey, gone, excused })
+pub fn Interlock.new(survey: Survey, absent: [Name], excused: [Name] = []) -> Interlock {
+  claim result.describes(Rules { survey, absent, excused })
 
   names = survey.pieces.keys() + [ground]
   var interlock = Interlock {
@@ -58,22 +58,22 @@ pub fn Interlock.new(survey: Survey, gone: [Name], excused: [Name] = []) -> Inte
     blocked_ways: List.filled(names.size, List<Way>()),
   }
 
-  absent = Set.of(gone)
+  absent_set = Set.of(absent)
   spec empty = interlock
   for at, joint in survey.joints {
     invariant interlock.names == empty.names
     invariant every block: Block {
       interlock.has(block)
         == (block.piece != ground
-          and not absent.has(block.blocker)
+          and not absent_set.has(block.blocker)
           and any done in survey.joints[..at] { joint_makes(done, block) })
     }
 
-    if not absent.has(joint.second) {
+    if not absent_set.has(joint.second) {
       interlock.block(joint.first, joint.second, way => not joint.lets_slide(joint.first, way))
     }
 
-    if not absent.has(joint.first) {
+    if not absent_set.has(joint.first) {
       interlock.block(joint.second, joint.first, way => not joint.lets_slide(joint.second, way))
     }
   }
@@ -85,13 +85,13 @@ pub fn Interlock.new(survey: Survey, gone: [Name], excused: [Name] = []) -> Inte
       interlock.has(block)
         == (joined.has(block)
           or (block.piece != ground
-            and not absent.has(block.blocker)
+            and not absent_set.has(block.blocker)
             and not _rest.has(block.blocker)
             and survey.pieces.get(block.blocker) is some(peg)
             and peg_makes(peg, block)))
     }
 
-    if piece.kind is not :peg or absent.has(name) { continue }
+    if piece.kind is not :peg or absent_set.has(name) { continue }
     interlock.add_peg(name, piece)
   }
 
@@ -104,17 +104,17 @@ pub fn Interlock.new(survey: Survey, gone: [Name], excused: [Name] = []) -> Inte
       interlock.has(block)
         == (pegged.has(block)
           or (block.piece != ground
-            and not absent.has(block.blocker)
+            and not absent_set.has(block.blocker)
             and not let_through.has(block.piece)
             and ((block.direction is :down and rests[..at].has((block.piece, block.blocker)))
               or (block.direction is :up and rests[..at].has((block.blocker, block.piece))))))
     }
 
-    if not absent.has(support) and not let_through.has(timber) {
+    if not absent_set.has(support) and not let_through.has(timber) {
       interlock.block(timber, support, way => way is :down)
     }
 
-    if not absent.has(timber) and not let_through.has(support) {
+    if not absent_set.has(timber) and not let_through.has(support) {
       interlock.block(support, timber, way => way is :up)
     }
   }
@@ -203,18 +203,18 @@ pub fn Interlock.id(self, name: Name) -> Id {
 pub type Sweep {
   waiting: List<Int>,  // How many blockers each way has left.
   opened: List<Way>,  // The ways that have none left, until a search takes them off.
-  pub readonly gone: ProofOnly<List<Name>> = proof_only([]),  // In the order that they came out.
+  pub readonly taken_out: ProofOnly<List<Name>> = proof_only([]),  // In order.
 }
 
-// Whether the counts are right for the pieces that are gone.
+// Whether the counts are right for the pieces that have been taken out.
 pub spec fn Sweep.follows(self, interlock: Interlock) -> Bool {
   @waiting.size == interlock.blockers.size and every way, ids in interlock.blockers {
-    @waiting[way] == count_left(ids, interlock.names, @gone)
+    @waiting[way] == count_left(ids, interlock.names, @taken_out)
   }
 }
 
 pub fn Interlock.sweep(self) -> Sweep {
-  claim result.follows(self) and result.gone.is_empty()
+  claim result.follows(self) and result.taken_out.is_empty()
   claim every way: Way { result.opened.has(way) == (result.waiting.get(way) == 0) }
 
   waiting = @blockers.map(ids => Int(ids.size))
@@ -246,8 +246,8 @@ fn open_ways(waiting: [Int]) -> List<Way> {
 }
 
 pub fn Sweep.take_out(edit self, interlock: Interlock, piece: Id) {
-  claim piece < interlock.names.size and @gone == old @gone + [interlock.names[piece]]
-  claim if (old self).follows(interlock) and not (old @gone).has(interlock.names[piece]) {
+  claim piece < interlock.names.size and @taken_out == old @taken_out + [interlock.names[piece]]
+  claim if (old self).follows(interlock) and not (old @taken_out).has(interlock.names[piece]) {
     @follows(interlock) and every way: Way {
       @opened.has(way)
           == ((old @opened).has(way) or (@waiting.get(way) == 0 and (old @waiting).get(way) != 0))
@@ -258,11 +258,11 @@ pub fn Sweep.take_out(edit self, interlock: Interlock, piece: Id) {
   ways = interlock.blocked_ways[piece]
 
   // Each count falls by as many links as it had to this piece.
-  spec is_sound = @follows(interlock) and not @gone.has(interlock.names[piece])
+  spec is_sound = @follows(interlock) and not @taken_out.has(interlock.names[piece])
   prove every ids in interlock.blockers {
     if is_sound {
-      count_left(ids, interlock.names, @gone + [interlock.names[piece]])
-        == count_left(ids, interlock.names, @gone) - ids.count_of(piece)
+      count_left(ids, interlock.names, @taken_out + [interlock.names[piece]])
+        == count_left(ids, interlock.names, @taken_out) - ids.count_of(piece)
     }
   }
 
@@ -275,7 +275,7 @@ pub fn Sweep.take_out(edit self, interlock: Interlock, piece: Id) {
     if @waiting[way] == 0 { @opened.push(way) }
   }
 
-  @gone = proof_only(@gone + [interlock.names[piece]])
+  @taken_out = proof_only(@taken_out + [interlock.names[piece]])
 }
 
 // The pieces that can come out if only those in `allowed` may be moved.
@@ -298,9 +298,9 @@ pub fn Interlock.removable(self, allowed: BitSet) -> BitSet {
   while sweep.opened.pop() is some(way) {
     invariant sweep.follows(self)
     invariant every id: Id { allowed.has(id) or not removed.has(id) }
-    invariant every id, name in @names { sweep.gone.has(name) == removed.has(id) }
+    invariant every id, name in @names { sweep.taken_out.has(name) == removed.has(id) }
     invariant every rules: Rules {
-      if @describes(rules) { is_dismantling(rules, sweep.gone) }
+      if @describes(rules) { is_dismantling(rules, sweep.taken_out) }
     }
 
     invariant every other in sweep.opened { sweep.waiting.get(other) == 0 }
@@ -313,27 +313,27 @@ pub fn Interlock.removable(self, allowed: BitSet) -> BitSet {
       spec direction = Direction.all[way % 6]
       prove piece * 6 + Int(direction) == way
       prove every rules: Rules {
-        if @describes(rules) { is_dismantling(rules, sweep.gone + [@names[piece]]) }
+        if @describes(rules) { is_dismantling(rules, sweep.taken_out + [@names[piece]]) }
       } by {
         open_is_free(sweep, self, rules, piece, direction)
-        blocking.one_more(rules, sweep.gone, @names[piece], direction)
+        blocking.one_more(rules, sweep.taken_out, @names[piece], direction)
       }
 
       sweep.take_out(self, piece)
     }
   }
 
-  spec order = Order { names: sweep.gone }
+  spec order = Order { names: sweep.taken_out }
   prove every id, name in @names { order.names.has(name) == removed.has(id) }
   removed
 }
 
-// Those of the pieces that can't come out, if no others may be moved but those that are `gone`.
-pub fn stuck_among(survey: Survey, gone: [Name], pieces: [Name], excused: [Name]) -> List<Name> {
-  claim result.is_empty() == can_come_apart(Rules { survey, gone, excused }, pieces)
+// Those of the pieces that can't come out, if all the others stay but those that are `absent`.
+pub fn stuck_among(survey: Survey, absent: [Name], pieces: [Name], excused: [Name]) -> List<Name> {
+  claim result.is_empty() == can_come_apart(Rules { survey, absent, excused }, pieces)
 
-  interlock = Interlock(survey, gone, excused)
-  spec rules = Rules { survey, gone, excused }
+  interlock = Interlock(survey, absent, excused)
+  spec rules = Rules { survey, absent, excused }
   ids = pieces.map(name => interlock.id(name))
   allowed = BitSet.of(ids)
   removable = interlock.removable(allowed)

@@ -1,21 +1,21 @@
 import ./helpers { gate, loose_timbers }
 import ./frame { Frame }
 
-fn needed(frame: Frame, target: Name, gone: [Name] = []) -> List<Name>? {
-  interlock = Interlock(frame.survey, gone)
+fn needed(frame: Frame, target: Name, absent: [Name] = []) -> List<Name>? {
+  interlock = Interlock(frame.survey, absent)
   (try interlock.needed_for(interlock.id(target))).list().map(id => interlock.names[id])
 }
 
-test "a beam needs its peg and its cap out, unless they're gone already" {
+test "a beam needs its peg and its cap out, unless they're away already" {
   expect needed(gate(), "beam") == ["beam", "cap", "pin"]
-  expect needed(gate(), "beam", gone: ["pin"]) == ["beam", "cap"]
+  expect needed(gate(), "beam", absent: ["pin"]) == ["beam", "cap"]
   expect needed(gate(), "strut") == ["strut"]
 }
 
-test "a piece is stuck only behind those that are neither gone nor coming out with it" {
+test "a piece is stuck only behind those that are neither absent nor coming out with it" {
   survey = gate().survey
-  expect stuck_among(survey, gone: [], pieces: ["beam", "pin"], excused: []) == ["beam"]
-  expect stuck_among(survey, gone: ["cap"], pieces: ["beam", "pin"], excused: []).is_empty()
+  expect stuck_among(survey, absent: [], pieces: ["beam", "pin"], excused: []) == ["beam"]
+  expect stuck_among(survey, absent: ["cap"], pieces: ["beam", "pin"], excused: []).is_empty()
 }
 
 test "two pegs are drawn sooner than one timber is disturbed" {

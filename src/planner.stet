@@ -3,8 +3,8 @@
 import ./blocking { all_excused, can_come_apart, is_dismantling, Rules }
 import ./direction { Direction, opposite, Orientation }
 import ./frame {
-  excuses_keep_a_way_back, Frame, is_due, leaves_a_way_back, names_aside, order_leaves_a_way_back,
-  others_due, Prop,
+  excuses_keep_a_way_back, Frame, is_due, leaves_a_way_back, names_set_aside,
+  order_leaves_a_way_back, others_due, Prop,
 }
 import ./interlock { Id, Interlock, open_is_free, Sweep }
 import ./jacking
@@ -55,8 +55,9 @@ pub fn dismantling(frame: Frame, may_jack: Bool) -> Plan {
   Plan { steps: trial.steps, outcome: trial.frame }
 }
 
+// The pieces that are away block nothing.
 fn as_it_stands(frame: Frame) -> Interlock {
-  Interlock(frame.survey, gone: frame.out.keys() + frame.raised.keys())
+  Interlock(frame.survey, absent: frame.out.keys() + frame.raised.keys())
 }
 
 // Takes out pieces that are known to be able to come out together, with the props that they need.
@@ -102,7 +103,7 @@ fn Trial.put_back_all_due(edit self) {
     }
   }
 
-  interlock = Interlock(frame.survey, gone: frame.set_aside(), excused)
+  interlock = Interlock(frame.survey, absent: frame.set_aside(), excused)
   pieces = frame.due_back().map(name => interlock.id(name))
   order = removal_order(frame, interlock, pieces)
   spec names = order.map(move => move.0)
@@ -162,15 +163,15 @@ fn removal_order(frame: Frame, interlock: Interlock, pieces: [Id]) -> List<(Name
 
   var sweep = interlock.sweep(), left = copy pieces, order = List<(Name, Direction)>()
   while not left.is_empty() {
-    invariant sweep.follows(interlock) and sweep.gone == order.map(move => move.0)
+    invariant sweep.follows(interlock) and sweep.taken_out == order.map(move => move.0)
     invariant every id in left { pieces.has(id) }
     invariant every id, name in interlock.names {
-      sweep.gone.has(name) == (pieces.has(id) and not left.has(id))
+      sweep.taken_out.has(name) == (pieces.has(id) and not left.has(id))
     }
 
-    invariant every name in sweep.gone { interlock.names.has(name) }
+    invariant every name in sweep.taken_out { interlock.names.has(name) }
     invariant every rules: Rules {
-      if interlock.describes(rules) { is_dismantling(rules, sweep.gone) }
+      if interlock.describes(rules) { is_dismantling(rules, sweep.taken_out) }
     }
 
     free = left.filter(id => sweep.has_open_way(id))
@@ -180,10 +181,10 @@ fn removal_order(frame: Frame, interlock: Interlock, pieces: [Id]) -> List<(Name
     name = interlock.names[piece]
     direction = choose_direction(sweep, piece, frame.out.get(name)?.direction)
     prove every rules: Rules {
-      if interlock.describes(rules) { is_dismantling(rules, sweep.gone + [name]) }
+      if interlock.describes(rules) { is_dismantling(rules, sweep.taken_out + [name]) }
     } by {
       open_is_free(sweep, interlock, rules, piece, direction)
-      blocking.one_more(rules, sweep.gone, name, direction)
+      blocking.one_more(rules, sweep.taken_out, name, direction)
     }
 
     order.push((name, direction))
@@ -244,7 +245,7 @@ fn Trial.add(edit self, take step: Step) {
   }
 
   prove if step is :put_back(name, _, _) {
-    can_come_apart(all_excused(@frame.survey, names_aside(@frame)), others_due(@frame, name))
+    can_come_apart(all_excused(@frame.survey, names_set_aside(@frame)), others_due(@frame, name))
   } by {
     if step is :put_back(name, _, _) { excuses_keep_a_way_back(@frame, @excused, name) }
   }
@@ -265,7 +266,7 @@ spec fn has_same_setting(a: Frame, b: Frame) -> Bool {
 
 fn apply(edit frame: Frame, step: Step) {
   proved require if step is :put_back(name, _, _) {
-    can_come_apart(all_excused(frame.survey, names_aside(frame)), others_due(frame, name))
+    can_come_apart(all_excused(frame.survey, names_set_aside(frame)), others_due(frame, name))
   }
 
   match step {

@@ -7,7 +7,7 @@ import server/store
 import ./blocking
 import ./commands
 import ./frame {
-  can_be_put_back, Frame, is_self_contained, Mode, must_rise, names_aside, names_due, names_in,
+  can_be_put_back, Frame, is_self_contained, Mode, must_rise, names_set_aside, names_due, names_in,
   Prop, Removal, Repair,
 }
 import ./lifting { lifts, lifts_no_more }

@@ -42,7 +42,7 @@ fn Frame.adopt(edit self, take corrected: Survey) {
   }
 
   stranded = excuses.stranded(@survey, corrected, @set_aside(), @due_back())
-    + excuses.stranded(@survey, corrected, gone: [], out: @out_before_jack.keys())
+    + excuses.stranded(@survey, corrected, absent: [], out: @out_before_jack.keys())
   if not stranded.is_empty() { fail Refusal.would_strand(stranded) }
   @survey = corrected
 }

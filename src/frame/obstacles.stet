@@ -25,7 +25,7 @@ pub fn Frame.joint_obstacles(self, name: Name, direction: Direction) -> List<Obs
 
   @survey.joints.filter_map(joint => {
     partner = try joint.partner_of(name)
-    if @is_gone(partner) or joint.lets_slide(name, direction) { return none }
+    if @is_away(partner) or joint.lets_slide(name, direction) { return none }
     Obstacle.joint(partner, joint.ways_for(name))
   })
 }
@@ -42,7 +42,7 @@ fn Frame.resting_obstacles(self, name: Name, direction: Direction) -> List<Obsta
     else => []
   }
 
-  others = @survey.unjoined(name, touching.filter(other => not @is_gone(other)))
+  others = @survey.unjoined(name, touching.filter(other => not @is_away(other)))
   prove every blocker: Name {
     others.has(blocker)
       == (not is_away(self, blocker)
@@ -62,7 +62,7 @@ pub fn Frame.dependent_obstacles(self, name: Name) -> List<Obstacle> {
 
   var found = List<Obstacle>()
   for other, piece in @survey.pieces {
-    if not piece.supports.has(name) or @is_gone(other) { continue }
+    if not piece.supports.has(name) or @is_away(other) { continue }
     if piece.kind is :peg {
       found.push(:pegged_by(other))
     } else if not @props.has(Prop { under: other, instead_of: name }) {

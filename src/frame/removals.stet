@@ -15,14 +15,14 @@ pub fn Frame.remove(edit self, name: Name, direction: Direction, place: Place) {
   if not obstacles.is_empty() { fail Refusal.blocked(name, obstacles) }
   @out[name] = Removal { direction, place }
   proof removal_keeps_a_way_back(
-    all_excused(@survey, names_aside(self)),
+    all_excused(@survey, names_set_aside(self)),
     old self,
     name,
     direction,
     self,
   )
   proof removal_keeps_a_way_back(
-    none_excused(@survey, names_aside(self)),
+    none_excused(@survey, names_set_aside(self)),
     old self,
     name,
     direction,

@@ -19,7 +19,7 @@ pub fn Frame.put_back(edit self, name: Name, direction: Direction, orientation: 
   if not shut_out.is_empty() { fail Refusal.blocked(name, shut_out) }
   @put_back_in_turn(name, direction, orientation)
   proof blocking.same_pieces(
-    none_excused(@survey, names_aside(self)),
+    none_excused(@survey, names_set_aside(self)),
     others_due(old self, name),
     names_due(self),
   )
@@ -33,7 +33,7 @@ pub fn Frame.put_back_in_turn(
   orientation: Orientation,
 ) {
   proved require not can_be_put_back(self)
-    or can_come_apart(all_excused(@survey, names_aside(self)), others_due(self, name))
+    or can_come_apart(all_excused(@survey, names_set_aside(self)), others_due(self, name))
   claim succeeds == fits(old self, name, direction, orientation)
   claim if succeeds { not @out.has(name) }
   claim if succeeds and has_clear_way_back(old self) {
@@ -62,7 +62,7 @@ pub fn Frame.put_back_in_turn(
 
   @out.retain((other, _) => other != name)
   proof blocking.same_pieces(
-    all_excused(@survey, names_aside(self)),
+    all_excused(@survey, names_set_aside(self)),
     others_due(old self, name),
     names_due(self),
   )
@@ -118,13 +118,13 @@ pub fn Frame.shut_out_by(self, name: Name) -> List<Obstacle> {
 
   claim if has_clear_way_back(self) { result.is_empty() == leaves_a_way_back(self, [], name) }
   claim if result.is_empty() {
-    can_come_apart(all_excused(@survey, names_aside(self)), others_due(self, name))
+    can_come_apart(all_excused(@survey, names_set_aside(self)), others_due(self, name))
   }
 
-  (gone, others) = (@set_aside(), @due_back().filter(other => other != name))
-  var stuck = interlock.stuck_among(@survey, gone, others, excused: [])
+  (set_aside, others) = (@set_aside(), @due_back().filter(other => other != name))
+  var stuck = interlock.stuck_among(@survey, set_aside, others, excused: [])
   if not stuck.is_empty() {
-    stuck = interlock.stuck_among(@survey, gone, others, @excused())
+    stuck = interlock.stuck_among(@survey, set_aside, others, @excused())
   }
 
   stuck.map(other => Obstacle.shuts_out(other))

@@ -2,12 +2,10 @@
 // that it checks, so that one slip can't change both.
 part of frame
 
-// ## Where a piece is
+// ## Where a piece is, in the words that frame.stet explains
 
-// For moving any other piece, one that's raised counts as gone.
 spec fn is_away(frame: Frame, name: Name) -> Bool { frame.out.has(name) or frame.raised.has(name) }
 
-// The piece is out, and needn't wait for LOWER.
 pub spec fn is_due(frame: Frame, name: Name) -> Bool {
   frame.out.has(name) and not frame.out_before_jack.has(name)
 }
@@ -35,7 +33,7 @@ pub spec fn others_due(frame: Frame, name: Name) -> List<Name> {
   names_due(frame).filter(other => other != name)
 }
 
-pub spec fn names_aside(frame: Frame) -> List<Name> {
+pub spec fn names_set_aside(frame: Frame) -> List<Name> {
   claim every name: Name {
     result.has(name) == (frame.raised.has(name) or frame.out_before_jack.has(name))
   }
@@ -191,13 +189,13 @@ pub spec fn can_finish(frame: Frame) -> Bool {
 // There's an order in which all the pieces that are out can slide back in, if need be with excuses.
 // Those that are due go back under any raised work, and the rest once that's been lowered.
 pub spec fn can_be_put_back(frame: Frame) -> Bool {
-  can_come_apart(all_excused(frame.survey, names_aside(frame)), names_due(frame))
+  can_come_apart(all_excused(frame.survey, names_set_aside(frame)), names_due(frame))
     and can_come_apart(all_excused(frame.survey, []), names_in(frame.out_before_jack))
 }
 
 // There's one in which none goes through what it rests on or carries.
 pub spec fn has_clear_way_back(frame: Frame) -> Bool {
-  can_come_apart(none_excused(frame.survey, names_aside(frame)), names_due(frame))
+  can_come_apart(none_excused(frame.survey, names_set_aside(frame)), names_due(frame))
     and can_come_apart(none_excused(frame.survey, []), names_in(frame.out_before_jack))
 }
 
@@ -208,7 +206,7 @@ pub spec fn leaves_a_way_back(frame: Frame, excused: [Name], name: Name) -> Bool
 
 // What the pieces that are due back have to get past.
 pub spec fn rules_for(frame: Frame, excused: [Name]) -> Rules {
-  Rules { survey: frame.survey, gone: names_aside(frame), excused }
+  Rules { survey: frame.survey, absent: names_set_aside(frame), excused }
 }
 
 spec fn can_go_next(frame: Frame, excused: [Name], name: Name) -> Bool {
@@ -224,7 +222,7 @@ spec fn can_go_next(frame: Frame, excused: [Name], name: Name) -> Bool {
 // out.
 spec fn suits_repair(frame: Frame, survey: Survey) -> Bool {
   lifts_no_more(survey, frame.raised, frame.out_before_jack)
-    and can_come_apart(none_excused(survey, names_aside(frame)), names_due(frame))
+    and can_come_apart(none_excused(survey, names_set_aside(frame)), names_due(frame))
     and can_come_apart(none_excused(survey, []), names_in(frame.out_before_jack))
 }
 

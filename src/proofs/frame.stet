@@ -9,7 +9,7 @@ proof fn removal_keeps_a_way_back(
   direction: Direction,
   after: Frame,
 ) {
-  require not is_away(before, name), rules.gone == names_aside(before)
+  require not is_away(before, name), rules.absent == names_set_aside(before)
   require identical(after.out_before_jack, before.out_before_jack)
   require can_slide(before, name, direction), is_relieved(before, name)
   require is_clear(before, name, direction), identical(rules.survey, before.survey)
@@ -48,7 +48,7 @@ proof fn jacking_keeps_a_way_back(before: Frame, after: Frame) {
     names_in(before.out_before_jack)
   }
 
-  prove if before.raised.is_empty() { names_aside(before) == [] }
+  prove if before.raised.is_empty() { names_set_aside(before) == [] }
 
   // These are the same pieces as before, so the order that they had still serves.
   blocking.same_pieces(all_excused(before.survey, []), earlier, names_in(after.out_before_jack))
@@ -86,22 +86,28 @@ pub proof fn order_leaves_a_way_back(frame: Frame, excused: [Name], name: Name, 
 pub proof fn excuses_keep_a_way_back(frame: Frame, excused: [Name], name: Name) {
   claim if leaves_a_way_back(frame, [], name) { leaves_a_way_back(frame, excused, name) }
   claim if leaves_a_way_back(frame, excused, name) {
-    can_come_apart(all_excused(frame.survey, names_aside(frame)), others_due(frame, name))
+    can_come_apart(all_excused(frame.survey, names_set_aside(frame)), others_due(frame, name))
   }
 
   rules = rules_for(frame, excused)
   blocking.more_excuses(
     rules,
-    all_excused(frame.survey, names_aside(frame)),
+    all_excused(frame.survey, names_set_aside(frame)),
     others_due(frame, name),
   )
 }
 
 // A path that was free with only some of the pieces out is still free with all of them out.
-proof fn free_is_open(frame: Frame, rules: Rules, gone: [Name], name: Name, direction: Direction) {
-  require identical(rules.survey, frame.survey), is_free(rules, gone, name, direction)
-  require rules.gone == names_aside(frame), is_due(frame, name)
-  require every other in gone { frame.out.has(other) }
+proof fn free_is_open(
+  frame: Frame,
+  rules: Rules,
+  taken_out: [Name],
+  name: Name,
+  direction: Direction,
+) {
+  require identical(rules.survey, frame.survey), is_free(rules, taken_out, name, direction)
+  require rules.absent == names_set_aside(frame), is_due(frame, name)
+  require every other in taken_out { frame.out.has(other) }
   claim can_slide(frame, name, direction)
   claim rules.excused.has(name) or is_clear(frame, name, direction)
 }
@@ -110,7 +116,7 @@ proof fn has_a_clear_path(frame: Frame, name: Name) {
   require is_due(frame, name)
   claim if has_clear_way_back(frame) { not is_cornered(frame, name) }
 
-  rules = none_excused(frame.survey, names_aside(frame))
+  rules = none_excused(frame.survey, names_set_aside(frame))
   prove every order: Order {
     if is_order_for(rules, order, names_due(frame)) { not is_cornered(frame, name) }
   } by {

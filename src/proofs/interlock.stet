@@ -10,8 +10,8 @@ spec fn Interlock.has(self, block: Block) -> Bool {
 }
 
 // How many of these blockers are still in place.
-spec fn count_left(ids: [Id], names: [Name], gone: [Name]) -> Int {
-  ids.count(id => not (names.get(id) is some(name) and gone.has(name)))
+spec fn count_left(ids: [Id], names: [Name], taken_out: [Name]) -> Int {
+  ids.count(id => not (names.get(id) is some(name) and taken_out.has(name)))
 }
 
 // A count of 0 means just what the survey means by free.
@@ -23,13 +23,13 @@ pub proof fn open_is_free(
   direction: Direction,
 ) {
   require sweep.follows(interlock), interlock.describes(rules)
-  require piece < interlock.names.size - 1, not sweep.gone.has(interlock.names[piece])
+  require piece < interlock.names.size - 1, not sweep.taken_out.has(interlock.names[piece])
   claim sweep.is_open(piece, direction)
-    == is_free(rules, sweep.gone, interlock.names[piece], direction)
+    == is_free(rules, sweep.taken_out, interlock.names[piece], direction)
 
   spec ids = interlock.blockers[piece * 6 + Int(direction)]
-  prove (count_left(ids, interlock.names, sweep.gone) == 0)
-    == every id in ids { sweep.gone.has(interlock.names[id]) }
+  prove (count_left(ids, interlock.names, sweep.taken_out) == 0)
+    == every id in ids { sweep.taken_out.has(interlock.names[id]) }
 }
 
 // Whether each allowed piece that's left has a blocker left in every direction.

@@ -30,20 +30,20 @@ proof fn same_way_back(a: Frame, b: Frame) {
   require is_same(a, b)
   claim can_be_put_back(a) == can_be_put_back(b)
 
-  prove names_aside(a) == names_aside(b) and names_due(a) == names_due(b)
+  prove names_set_aside(a) == names_set_aside(b) and names_due(a) == names_due(b)
 
-  same_orders(a, b, names_aside(a), names_due(a))
+  same_orders(a, b, names_set_aside(a), names_due(a))
 
   // The rest go back once the work is lowered.
   same_orders(a, b, [], names_in(a.out_before_jack))
 }
 
-proof fn same_orders(a: Frame, b: Frame, gone: [Name], pieces: [Name]) {
+proof fn same_orders(a: Frame, b: Frame, absent: [Name], pieces: [Name]) {
   require is_same(a, b)
-  claim blocking.can_come_apart(blocking.all_excused(a.survey, gone), pieces)
-    == blocking.can_come_apart(blocking.all_excused(b.survey, gone), pieces)
+  claim blocking.can_come_apart(blocking.all_excused(a.survey, absent), pieces)
+    == blocking.can_come_apart(blocking.all_excused(b.survey, absent), pieces)
 
-  (first, second) = (blocking.all_excused(a.survey, gone), blocking.all_excused(b.survey, gone))
+  (first, second) = (blocking.all_excused(a.survey, absent), blocking.all_excused(b.survey, absent))
   prove every block: blocking.Block {
     blocking.has_block(first, block) == blocking.has_block(second, block)
   }
