@@ -18,8 +18,8 @@ import ./blocking {
 import ./direction { Direction, opposite, Orientation }
 import ./excuses
 import ./interlock
-import ./lifting { is_index_of, lifts, lifts_no_more }
-import ./names { Name, Place }
+import ./lifting { is_index_of, leaves_none_behind, lifts, lifts_no_more }
+import ./names { Name, names_in, Place }
 import ./refusal { Obstacle, Refusal }
 import ./survey { ground, has_joined, Joint, Survey }
 
@@ -64,7 +64,7 @@ pub type Frame {
   }
 
   // **Jacking.** Whatever a raised piece lifts is raised too, unless it was out by then.
-  claim lifts_no_more(@survey, @raised, @out_before_jack)
+  claim lifts_no_more(@survey, @raised, names_in(@out_before_jack))
   claim every name in @raised { @survey.pieces.has(name) and not @out.has(name) }
   claim every name in @out_before_jack { @out.has(name) and not @raised.is_empty() }
 

@@ -58,22 +58,22 @@ pub fn Interlock.new(survey: Survey, absent: [Name], excused: [Name] = []) -> In
     blocked_ways: List.filled(names.size, List<Way>()),
   }
 
-  absent_set = Set.of(absent)
+  ignored = Set.of(absent)
   spec empty = interlock
   for at, joint in survey.joints {
     invariant interlock.names == empty.names
     invariant every block: Block {
       interlock.has(block)
         == (block.piece != ground
-          and not absent_set.has(block.blocker)
+          and not ignored.has(block.blocker)
           and any done in survey.joints[..at] { joint_makes(done, block) })
     }
 
-    if not absent_set.has(joint.second) {
+    if not ignored.has(joint.second) {
       interlock.block(joint.first, joint.second, way => not joint.lets_slide(joint.first, way))
     }
 
-    if not absent_set.has(joint.first) {
+    if not ignored.has(joint.first) {
       interlock.block(joint.second, joint.first, way => not joint.lets_slide(joint.second, way))
     }
   }
@@ -85,13 +85,13 @@ pub fn Interlock.new(survey: Survey, absent: [Name], excused: [Name] = []) -> In
       interlock.has(block)
         == (joined.has(block)
           or (block.piece != ground
-            and not absent_set.has(block.blocker)
+            and not ignored.has(block.blocker)
             and not _rest.has(block.blocker)
             and survey.pieces.get(block.blocker) is some(peg)
             and peg_makes(peg, block)))
     }
 
-    if piece.kind is not :peg or absent_set.has(name) { continue }
+    if piece.kind is not :peg or ignored.has(name) { continue }
     interlock.add_peg(name, piece)
   }
 
@@ -104,17 +104,17 @@ pub fn Interlock.new(survey: Survey, absent: [Name], excused: [Name] = []) -> In
       interlock.has(block)
         == (pegged.has(block)
           or (block.piece != ground
-            and not absent_set.has(block.blocker)
+            and not ignored.has(block.blocker)
             and not let_through.has(block.piece)
             and ((block.direction is :down and rests[..at].has((block.piece, block.blocker)))
               or (block.direction is :up and rests[..at].has((block.blocker, block.piece))))))
     }
 
-    if not absent_set.has(support) and not let_through.has(timber) {
+    if not ignored.has(support) and not let_through.has(timber) {
       interlock.block(timber, support, way => way is :down)
     }
 
-    if not absent_set.has(timber) and not let_through.has(support) {
+    if not ignored.has(timber) and not let_through.has(support) {
       interlock.block(support, timber, way => way is :up)
     }
   }

@@ -1,6 +1,6 @@
 // What goes up with a piece that's jacked.
 import ./blocking { Block, joint_makes, joints_make }
-import ./names { Name }
+import ./names { Name, names_in }
 import ./survey { Survey }
 
 // Whether `other`, if it's in place, has to go up when `rising` does. It may be the ground.
@@ -55,18 +55,21 @@ pub fn links(survey: Survey) -> List<(Name, Name)> {
   found
 }
 
-// Whatever one of the `raised` pieces lifts is raised too, or is among those that are `out`.
-pub spec fn lifts_no_more(survey: Survey, raised: Set<Name>, out: Set<Name>) -> Bool {
-  every name in raised {
-    every other: Name {
-      not lifts(survey, name, other) or raised.has(other) or out.has(other)
-    }
+// Whatever one of the `group` lifts is in it too, or is `out`.
+pub spec fn lifts_no_more(survey: Survey, group: Set<Name>, out: [Name]) -> Bool {
+  every name in group { leaves_none_behind(survey, group, out, name) }
+}
+
+// The same of one piece.
+pub spec fn leaves_none_behind(survey: Survey, group: Set<Name>, out: [Name], name: Name) -> Bool {
+  every other: Name {
+    not lifts(survey, name, other) or group.has(other) or out.has(other)
   }
 }
 
 // A raised piece, and something that should have gone up with it but didn't.
 pub fn torn_link(survey: Survey, raised: Set<Name>, out: Set<Name>) -> (Name, Name)? {
-  claim (result is none) == lifts_no_more(survey, raised, out)
+  claim (result is none) == lifts_no_more(survey, raised, names_in(out))
 
   if raised.is_empty() { return none }
   for (name, other) in links(survey) {

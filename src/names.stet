@@ -22,6 +22,12 @@ fn is_place(text: Str) -> Bool {
     and chars.all(c => not c.is_unsafe_to_print())
 }
 
+pub spec fn names_in(set: Set<Name>) -> List<Name> {
+  claim every name: Name { result.has(name) == set.has(name) }
+
+  set.items().map(it => it.key)
+}
+
 expect is_name("post-3") and is_name("虹梁") and is_name("a".repeat(64))
 expect not is_name(each("", "a b", "い\u{3000}一", "a\u{1b}[2J", "a\u{202e}"))
 expect not is_name("a".repeat(65))

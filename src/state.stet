@@ -7,11 +7,11 @@ import server/store
 import ./blocking
 import ./commands
 import ./frame {
-  can_be_put_back, Frame, is_self_contained, Mode, must_rise, names_set_aside, names_due, names_in,
-  Prop, Removal, Repair,
+  can_be_put_back, Frame, Mode, must_rise, names_set_aside, names_due, names_out, Prop, Removal,
+  Repair,
 }
 import ./lifting { lifts, lifts_no_more }
-import ./names { Name }
+import ./names { Name, names_in }
 import ./pages { Pages }
 import ./protocol { Command }
 import ./refusal { Refusal }
@@ -101,7 +101,7 @@ fn State.load(self, name: Name, heading: Heading) -> Frame? {
   raised = set_of(pages.load(@raised, name))
   out_before_jack = set_of(pages.load(@out_before_jack, name))
   prove every saved: Frame {
-    if @holds(name, saved) { lifts_no_more(survey, raised, out_before_jack) }
+    if @holds(name, saved) { lifts_no_more(survey, raised, names_in(out_before_jack)) }
   } by {
     stays_complete(saved, survey, raised, out_before_jack)
   }

@@ -68,7 +68,10 @@ pub fn Frame.jacks(self) -> List<Jack> {
 // The piece, and all that would go up with it. It's refused if that would take in the ground.
 pub fn Frame.rising_with(self, name: Name, index: lifting.Index) -> Set<Name> {
   proved require is_index_of(index, @survey)
-  claim if succeeds { result.has(name) and is_self_contained(self, result) }
+  claim if succeeds {
+    result.has(name) and lifts_no_more(@survey, result, names_out(self))
+  }
+
   claim if succeeds {
     every other in result { other == name or is_standing(self, other) }
   }
@@ -79,12 +82,15 @@ pub fn Frame.rising_with(self, name: Name, index: lifting.Index) -> Set<Name> {
 
   claim if name != ground { fails == must_rise(self, name, ground) }
 
+  spec out = names_out(self)
   var rising = Set.of([name]), to_visit: List<Name> = [name]
   while to_visit.pop() is some(piece) {
     invariant rising.has(name) and every other in to_visit { rising.has(other) }
     invariant every other in rising { other == name or is_standing(self, other) }
     invariant every other in rising { must_rise(self, name, other) }
-    invariant every other in rising { to_visit.has(other) or leaves_none(self, rising, other) }
+    invariant every other in rising {
+      to_visit.has(other) or leaves_none_behind(@survey, rising, out, other)
+    }
 
     lifted = index.get(piece) else continue
     prove every other in lifted { @out.has(other) or must_rise(self, name, other) } by {
@@ -99,7 +105,7 @@ pub fn Frame.rising_with(self, name: Name, index: lifting.Index) -> Set<Name> {
       invariant every it in rising { must_rise(self, name, it) }
       invariant every it in lifted[..at] { rising.has(it) or @out.has(it) }
       invariant every it in rising {
-        it == piece or to_visit.has(it) or leaves_none(self, rising, it)
+        it == piece or to_visit.has(it) or leaves_none_behind(@survey, rising, out, it)
       }
 
       if not @out.has(other) and rising.add(other) { to_visit.push(other) }

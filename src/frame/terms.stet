@@ -19,10 +19,16 @@ spec fn is_none_due(frame: Frame) -> Bool {
   every name, _ in frame.out { frame.out_before_jack.has(name) }
 }
 
+pub spec fn names_out(frame: Frame) -> List<Name> {
+  claim every name: Name { result.has(name) == frame.out.has(name) }
+
+  frame.out.entry_list().map(it => it.key)
+}
+
 pub spec fn names_due(frame: Frame) -> List<Name> {
   claim every name: Name { result.has(name) == is_due(frame, name) }
 
-  frame.out.entry_list().map(it => it.key).filter(name => not frame.out_before_jack.has(name))
+  names_out(frame).filter(name => not frame.out_before_jack.has(name))
 }
 
 pub spec fn others_due(frame: Frame, name: Name) -> List<Name> {
@@ -39,12 +45,6 @@ pub spec fn names_set_aside(frame: Frame) -> List<Name> {
   }
 
   names_in(frame.raised) + names_in(frame.out_before_jack)
-}
-
-pub spec fn names_in(set: Set<Name>) -> List<Name> {
-  claim every name: Name { result.has(name) == set.has(name) }
-
-  set.items().map(it => it.key)
 }
 
 // ## Moving one piece
@@ -146,18 +146,8 @@ spec fn has_jack(frame: Frame, jack: Jack) -> Bool {
 // Whether there's no raising the one piece without the other.
 pub spec fn must_rise(frame: Frame, jacked: Name, other: Name) -> Bool {
   every group: Set<Name> {
-    not (group.has(jacked) and is_self_contained(frame, group)) or group.has(other)
-  }
-}
-
-// Whatever one of these pieces lifts is among them, or is out.
-pub spec fn is_self_contained(frame: Frame, group: Set<Name>) -> Bool {
-  every name in group { leaves_none(frame, group, name) }
-}
-
-spec fn leaves_none(frame: Frame, group: Set<Name>, name: Name) -> Bool {
-  every other: Name {
-    not lifts(frame.survey, name, other) or group.has(other) or frame.out.has(other)
+    not (group.has(jacked) and lifts_no_more(frame.survey, group, names_out(frame)))
+      or group.has(other)
   }
 }
 
@@ -221,7 +211,7 @@ spec fn can_go_next(frame: Frame, excused: [Name], name: Name) -> Bool {
 // Whether this survey would have let the raised work go up, and has a clear way back for all that's
 // out.
 spec fn suits_repair(frame: Frame, survey: Survey) -> Bool {
-  lifts_no_more(survey, frame.raised, frame.out_before_jack)
+  lifts_no_more(survey, frame.raised, names_in(frame.out_before_jack))
     and can_come_apart(none_excused(survey, names_set_aside(frame)), names_due(frame))
     and can_come_apart(none_excused(survey, []), names_in(frame.out_before_jack))
 }

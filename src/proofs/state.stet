@@ -59,12 +59,14 @@ proof fn same_lifts(a: Frame, b: Frame) {
     every other: Name { must_rise(a, jacked, other) == must_rise(b, jacked, other) }
   }
 
-  prove every group: Set<Name> { is_self_contained(a, group) == is_self_contained(b, group) }
+  prove every group: Set<Name> {
+    lifts_no_more(a.survey, group, names_out(a)) == lifts_no_more(b.survey, group, names_out(b))
+  }
 }
 
 proof fn stays_complete(saved: Frame, survey: Survey, raised: Set<Name>, out: Set<Name>) {
   require identical(survey.pieces.entry_list(), saved.survey.pieces.entry_list())
   require survey.joints == saved.survey.joints, identical(raised.items(), saved.raised.items())
   require identical(out.items(), saved.out_before_jack.items())
-  claim lifts_no_more(survey, raised, out)
+  claim lifts_no_more(survey, raised, names_in(out))
 }
