@@ -64,7 +64,9 @@ fn as_it_stands(frame: Frame) -> Interlock {
 fn Trial.remove_all(edit self, interlock: Interlock, pieces: [Id]) {
   for (name, direction) in removal_order(@frame, interlock, pieces) {
     for obstacle in @frame.dependent_obstacles(name) {
-      if obstacle is :carries(timber) { @add(:prop(Prop { under: timber, instead_of: name })) }
+      if obstacle is :unpropped_load(timber) {
+        @add(:prop(Prop { under: timber, instead_of: name }))
+      }
     }
 
     @add(:remove(name, direction))
@@ -135,7 +137,9 @@ fn Trial.put_back(edit self, name: Name, direction: Direction) {
   for obstacle in @frame.support_obstacles(name) {
     invariant @has_same_pieces_out(old @frame)
 
-    if obstacle is :rests_on(support) { @add(:prop(Prop { under: name, instead_of: support })) }
+    if obstacle is :missing_support(support) {
+      @add(:prop(Prop { under: name, instead_of: support }))
+    }
   }
 
   @add(:put_back(name, direction, @frame.survey.pieces[name].orientation))

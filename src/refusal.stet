@@ -47,23 +47,30 @@ pub type Refusal =
 
 // One reason why a piece can't move.
 pub type Obstacle =
+  // These close one direction.
   | joint(partner: Name, slides: List<Direction>)
-  | draws_only(Direction)
-  | above(Name)
-  | below(Name)
+  | draws_only(Direction)  // It's a peg, and that's its head.
+  | through_support(Name)  // It would pass through what it rests on.
+  | through_load(Name)     // It would pass through a timber that rests on it.
+
+  // These keep it from coming out at all.
   | pegged_by(Name)
-  | carries(Name)
-  | rests_on(Name)
-  | goes_through(Name)
+  | unpropped_load(Name)  // That timber would fall.
+
+  // These keep it from going back at all.
+  | missing_support(Name)  // It's a timber, and has no prop for that support, which is out.
+  | nothing_to_peg(Name)   // It's a peg, and goes through that piece, which is out.
   | shuts_out(Name)
-  | grounded(Name)
+
+  // This keeps it from being jacked.
+  | grounded(Name)  // That piece would have to rise, and the ground holds it.
 
 // The same obstacle, as it's met by a piece that's going in.
 pub fn Obstacle.reversed(self) -> Obstacle {
   match self {
     :joint(partner, slides) => :joint(partner, slides.map(way => opposite(way)))
     :draws_only(way) => :draws_only(opposite(way))
-    :above(_) | :below(_) | :grounded(_) => self
-    :pegged_by(_) | :carries(_) | :rests_on(_) | :goes_through(_) | :shuts_out(_) => self
+    :through_support(_) | :through_load(_) | :pegged_by(_) | :unpropped_load(_) => self
+    :missing_support(_) | :nothing_to_peg(_) | :shuts_out(_) | :grounded(_) => self
   }
 }

@@ -95,12 +95,12 @@ pub fn explain(name: Name, obstacle: Obstacle) -> Text {
   match obstacle {
     :joint(partner, slides) => "its joint with {partner} only lets it go {direction.either(slides)}"
     :draws_only(head) => "it's a peg, and only goes {head.name}"
-    :above(timber) => "it would pass through {timber}, which rests on it"
-    :below(support) => "it would pass through {support}, which it rests on"
+    :through_load(timber) => "it would pass through {timber}, which rests on it"
+    :through_support(support) => "it would pass through {support}, which it rests on"
     :pegged_by(peg) => "peg {peg} locks it"
-    :carries(timber) => "{timber} rests on it; remove that, or PROP {timber} for {name}"
-    :rests_on(support) => "it rests on {support}; return that, or PROP {name} for {support}"
-    :goes_through(piece) => "it goes through {piece}, which is still out"
+    :unpropped_load(timber) => "{timber} rests on it; remove that, or PROP {timber} for {name}"
+    :missing_support(support) => "it rests on {support}; return that, or PROP {name} for {support}"
+    :nothing_to_peg(piece) => "it goes through {piece}, which is still out"
     :shuts_out(piece) => "{piece} couldn't get back in after it"
     :grounded(piece) => "{piece} would have to rise, and the ground holds it"
   }

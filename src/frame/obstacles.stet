@@ -50,9 +50,9 @@ fn Frame.resting_obstacles(self, name: Name, direction: Direction) -> List<Obsta
   }
 
   others.map(other => if direction is :down {
-    Obstacle.below(other)
+    Obstacle.through_support(other)
   } else {
-    Obstacle.above(other)
+    Obstacle.through_load(other)
   })
 }
 
@@ -66,7 +66,7 @@ pub fn Frame.dependent_obstacles(self, name: Name) -> List<Obstacle> {
     if piece.kind is :peg {
       found.push(:pegged_by(other))
     } else if not @props.has(Prop { under: other, instead_of: name }) {
-      found.push(:carries(other))
+      found.push(:unpropped_load(other))
     }
   }
 
@@ -81,6 +81,10 @@ pub fn Frame.support_obstacles(self, name: Name) -> List<Obstacle> {
       return none
     }
 
-    if piece.kind is :peg { Obstacle.goes_through(support) } else { Obstacle.rests_on(support) }
+    if piece.kind is :peg {
+      Obstacle.nothing_to_peg(support)
+    } else {
+      Obstacle.missing_support(support)
+    }
   })
 }
