@@ -15,9 +15,18 @@ pub spec fn none_excused(survey: Survey, absent: [Name]) -> Rules {
   Rules { survey, absent, excused: [] }
 }
 
-// These were the rules of older versions.
 pub spec fn all_excused(survey: Survey, absent: [Name]) -> Rules {
   Rules { survey, absent, excused: survey.pieces.entry_list().map(it => it.key) }
+}
+
+// Older versions let any piece go through what it rests on or carries.
+pub type Edition = current | older
+
+pub spec fn rules_of(edition: Edition, survey: Survey, absent: [Name]) -> Rules {
+  match edition {
+    :current => none_excused(survey, absent)
+    :older => all_excused(survey, absent)
+  }
 }
 
 pub spec fn has_block(rules: Rules, block: Block) -> Bool {
@@ -115,9 +124,9 @@ pub proof fn nothing_to_take_out() {
   prove every rules: Rules { is_order_for(rules, Order { names: [] }, []) }
 }
 
-pub proof fn same_pieces(rules: Rules, a: [Name], b: [Name]) {
+pub proof fn same_pieces(a: [Name], b: [Name]) {
   require every name: Name { a.has(name) == b.has(name) }
-  claim can_come_apart(rules, a) == can_come_apart(rules, b)
+  claim every rules: Rules { can_come_apart(rules, a) == can_come_apart(rules, b) }
 }
 
 // An excuse never closes a way.

@@ -2,8 +2,8 @@
 import ./blocking { opens_nothing }
 import ./direction
 import ./frame {
-  can_be_put_back, can_come_out, can_finish, can_jack, can_lower, fits, Frame, has_clear_way_back,
-  leaves_a_way_back, may_use_label, Mode, must_rise, Prop, Removal, Repair,
+  has_way_back_by_older_rules, can_come_out, can_finish, can_jack, can_lower, fits, Frame,
+  has_clear_way_back, leaves_a_way_back, may_use_label, Mode, must_rise, Prop, Removal, Repair,
 }
 import ./lifting
 import ./names { Name, Place }
@@ -51,7 +51,7 @@ pub fn run(edit frame: Frame, command: Command, is_rehearsal: Bool = false) -> R
   claim if command is :join(_, true) { opens_nothing((old frame).survey, frame.survey) }
 
   // **A way back.** No command leaves a frame that can't be put back.
-  claim not can_be_put_back(old frame) or can_be_put_back(frame)
+  claim not has_way_back_by_older_rules(old frame) or has_way_back_by_older_rules(frame)
 
   match command {
     :add(name, piece) => {

@@ -12,8 +12,8 @@ part frame/obstacles, frame/removals, frame/props, frame/returns, frame/replacem
 part frame/raising, frame/corrections, frame/terms, proofs/frame
 
 import ./blocking {
-  all_excused, Block, can_come_apart, has_block, is_free, is_order_for, none_excused, Order,
-  resting_makes, Rules,
+  all_excused, Block, can_come_apart, Edition, has_block, is_free, is_order_for, none_excused,
+  Order, resting_makes, Rules, rules_of,
 }
 import ./direction { Direction, opposite, Orientation }
 import ./excuses
@@ -120,9 +120,12 @@ pub type Frame {
     }
   }
 
-  // **A way back.** No step leaves a frame that can't be put back. That's claimed of each step, and
-  // not of each value, so that loading a frame doesn't take a search.
-  claim every method { not can_be_put_back(old self) or can_be_put_back(self) }
+  // **A way back.** No step leaves a frame that can't be put back, whichever version began its
+  // repair. That's claimed of each step, and not of each value, so that loading a frame doesn't
+  // take a search.
+  claim every method {
+    not has_way_back_by_older_rules(old self) or has_way_back_by_older_rules(self)
+  }
 
   // Nor does a step leave one that needs an excuse, if it didn't before. A guide's returns are held
   // to that by `Trial.add`.
@@ -133,7 +136,7 @@ pub type Frame {
 pub Frame is Equal
 
 pub fn Frame.new() -> Frame {
-  claim can_be_put_back(result) and has_clear_way_back(result)
+  claim has_way_back_by_older_rules(result) and has_clear_way_back(result)
 
   Frame {}
 }

@@ -7,8 +7,8 @@ import server/store
 import ./blocking
 import ./commands
 import ./frame {
-  can_be_put_back, Frame, Mode, must_rise, names_set_aside, names_due, names_out, Prop, Removal,
-  Repair,
+  has_way_back_by_older_rules, Frame, Mode, must_rise, names_set_aside, names_due, names_out, Prop,
+  Removal, Repair,
 }
 import ./lifting { lifts, lifts_no_more }
 import ./names { Name, names_in }
@@ -127,7 +127,7 @@ pub fn State.carry_out(edit self, name: Name, command: Command) -> Reply {
       any after: Frame {
         @holds(name, after)
           and commands.has_taken_effect(before, command, after)
-          and (not can_be_put_back(before) or can_be_put_back(after))
+          and (not has_way_back_by_older_rules(before) or has_way_back_by_older_rules(after))
       }
     }
   }
@@ -141,7 +141,7 @@ pub fn State.carry_out(edit self, name: Name, command: Command) -> Reply {
   prove every before: Frame {
     if is_same(loaded, before) {
       commands.has_taken_effect(before, command, frame)
-        and can_be_put_back(before) == can_be_put_back(loaded)
+        and has_way_back_by_older_rules(before) == has_way_back_by_older_rules(loaded)
     }
   } by {
     same_way_back(loaded, before)
@@ -216,7 +216,8 @@ spec fn State.is_sound(self) -> Bool {
 }
 
 spec fn State.has_sound_frame(self, name: Name) -> Bool {
-  @frames.row(name) is none or any frame: Frame { @holds(name, frame) and can_be_put_back(frame) }
+  @frames.row(name) is none
+    or any frame: Frame { @holds(name, frame) and has_way_back_by_older_rules(frame) }
 }
 
 pub proof fn new_state_is_sound() { claim State {}.is_sound() }

@@ -26,7 +26,7 @@ pub fn Frame.jack(edit self, name: Name, index: lifting.Index) {
   @raised.add_all(rising)
   @out_before_jack.extend(due)
   prove every other: Name { @out_before_jack.has(other) == @out.has(other) }
-  proof jacking_keeps_a_way_back(old self, self)
+  proof jacking_keeps_ways_back(old self, self)
 }
 
 pub fn Frame.lower(edit self) {
@@ -39,7 +39,7 @@ pub fn Frame.lower(edit self) {
   if not due.is_empty() { fail Refusal.too_soon_to_lower(due) }
   @raised.clear()
   @out_before_jack.clear()
-  proof lowering_keeps_a_way_back(old self, self)
+  proof lowering_keeps_ways_back(old self, self)
 }
 
 // As they were surveyed.

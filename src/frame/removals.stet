@@ -14,20 +14,7 @@ pub fn Frame.remove(edit self, name: Name, direction: Direction, place: Place) {
   obstacles = @slide_obstacles(name, direction) + @dependent_obstacles(name)
   if not obstacles.is_empty() { fail Refusal.blocked(name, obstacles) }
   @out[name] = Removal { direction, place }
-  proof removal_keeps_a_way_back(
-    all_excused(@survey, names_set_aside(self)),
-    old self,
-    name,
-    direction,
-    self,
-  )
-  proof removal_keeps_a_way_back(
-    none_excused(@survey, names_set_aside(self)),
-    old self,
-    name,
-    direction,
-    self,
-  )
+  proof removal_keeps_ways_back(old self, name, direction, self)
 }
 
 pub fn Frame.move_in_storage(edit self, name: Name, place: Place) {

@@ -18,11 +18,7 @@ pub fn Frame.put_back(edit self, name: Name, direction: Direction, orientation: 
   shut_out = @shut_out_by(name)
   if not shut_out.is_empty() { fail Refusal.blocked(name, shut_out) }
   @put_back_in_turn(name, direction, orientation)
-  proof blocking.same_pieces(
-    none_excused(@survey, names_set_aside(self)),
-    others_due(old self, name),
-    names_due(self),
-  )
+  proof blocking.same_pieces(others_due(old self, name), names_due(self))
 }
 
 // The same without the search, for a caller that already has an order for all the pieces.
@@ -32,7 +28,7 @@ pub fn Frame.put_back_in_turn(
   direction: Direction,
   orientation: Orientation,
 ) {
-  proved require not can_be_put_back(self)
+  proved require not has_way_back_by_older_rules(self)
     or can_come_apart(all_excused(@survey, names_set_aside(self)), others_due(self, name))
   claim succeeds == fits(old self, name, direction, orientation)
   claim if succeeds { not @out.has(name) }
@@ -61,11 +57,7 @@ pub fn Frame.put_back_in_turn(
   }
 
   @out.retain((other, _) => other != name)
-  proof blocking.same_pieces(
-    all_excused(@survey, names_set_aside(self)),
-    others_due(old self, name),
-    names_due(self),
-  )
+  proof blocking.same_pieces(others_due(old self, name), names_due(self))
 }
 
 fn Frame.check_return(self, name: Name, direction: Direction, orientation: Orientation) {
@@ -133,7 +125,9 @@ pub fn Frame.shut_out_by(self, name: Name) -> List<Obstacle> {
 // The pieces that will have to go back through what they rest on or carry.
 pub fn Frame.excused(self) -> List<Name> {
   claim if has_clear_way_back(self) { result.is_empty() }
-  claim if can_be_put_back(self) { can_come_apart(rules_for(self, result), names_due(self)) }
+  claim if has_way_back_by_older_rules(self) {
+    can_come_apart(rules_for(self, result), names_due(self))
+  }
 
   excuses.needed(@survey, @set_aside(), @due_back())
 }

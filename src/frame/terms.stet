@@ -176,20 +176,29 @@ pub spec fn can_finish(frame: Frame) -> Bool {
     and frame.props.is_empty()
 }
 
-// There's an order in which all the pieces that are out can slide back in, if need be with excuses.
-// Those that are due go back under any raised work, and the rest once that's been lowered.
-pub spec fn can_be_put_back(frame: Frame) -> Bool {
-  can_come_apart(all_excused(frame.survey, names_set_aside(frame)), names_due(frame))
-    and can_come_apart(all_excused(frame.survey, []), names_in(frame.out_before_jack))
+// There's an order in which all the pieces that are out can slide back in, if they meet as `survey`
+// says. Those that are due go back under any raised work, and the rest once that's been lowered.
+pub spec fn has_way_back(frame: Frame, survey: Survey, edition: Edition) -> Bool {
+  can_come_apart(rules_of(edition, survey, names_set_aside(frame)), names_due(frame))
+    and can_come_apart(rules_of(edition, survey, []), names_in(frame.out_before_jack))
 }
 
-// There's one in which none goes through what it rests on or carries.
-pub spec fn has_clear_way_back(frame: Frame) -> Bool {
-  can_come_apart(none_excused(frame.survey, names_set_aside(frame)), names_due(frame))
-    and can_come_apart(none_excused(frame.survey, []), names_in(frame.out_before_jack))
+// There's one in which no piece goes through what it rests on or carries.
+pub spec fn has_clear_way_back(frame: Frame) -> Bool { has_way_back(frame, frame.survey, :current) }
+
+// There's one if they may. That's all that can be said of a repair that an older version began.
+pub spec fn has_way_back_by_older_rules(frame: Frame) -> Bool {
+  has_way_back(frame, frame.survey, :older)
 }
 
-// There would still be one with this piece back, that needs no more than these excuses.
+// Whatever way back there was, by either edition of the rules, there still is one.
+spec fn keeps_ways_back(before: Frame, after: Frame) -> Bool {
+  every edition: Edition {
+    not has_way_back(before, before.survey, edition) or has_way_back(after, after.survey, edition)
+  }
+}
+
+// There would still be a way back with this piece back, that needs no more than these excuses.
 pub spec fn leaves_a_way_back(frame: Frame, excused: [Name], name: Name) -> Bool {
   can_come_apart(rules_for(frame, excused), others_due(frame, name))
 }
@@ -212,8 +221,7 @@ spec fn can_go_next(frame: Frame, excused: [Name], name: Name) -> Bool {
 // out.
 spec fn suits_repair(frame: Frame, survey: Survey) -> Bool {
   lifts_no_more(survey, frame.raised, names_in(frame.out_before_jack))
-    and can_come_apart(none_excused(survey, names_set_aside(frame)), names_due(frame))
-    and can_come_apart(none_excused(survey, []), names_in(frame.out_before_jack))
+    and has_way_back(frame, survey, :current)
 }
 
 // Whether the two differ in nothing but their joints.

@@ -2,29 +2,26 @@
 part of frame
 
 // The piece goes on the end of whatever order the others had.
-proof fn removal_keeps_a_way_back(
-  rules: Rules,
-  before: Frame,
-  name: Name,
-  direction: Direction,
-  after: Frame,
-) {
-  require not is_away(before, name), rules.absent == names_set_aside(before)
-  require identical(after.out_before_jack, before.out_before_jack)
-  require can_slide(before, name, direction), is_relieved(before, name)
-  require is_clear(before, name, direction), identical(rules.survey, before.survey)
+proof fn removal_keeps_ways_back(before: Frame, name: Name, direction: Direction, after: Frame) {
+  require can_come_out(before, name, direction)
+  require identical(after, Frame { ..before, out: after.out })
   require every other: Name {
     after.out.has(other) == (other == name or before.out.has(other))
   }
 
-  claim not can_come_apart(rules, names_due(before)) or can_come_apart(rules, names_due(after))
+  claim keeps_ways_back(before, after)
 
-  prove every order: Order {
-    if is_order_for(rules, order, names_due(before)) { can_come_apart(rules, names_due(after)) }
+  prove every edition: Edition {
+    if has_way_back(before, before.survey, edition) { has_way_back(after, after.survey, edition) }
   } by {
-    prove every other: Name { order.names.has(other) == is_due(before, other) }
-    blocking.one_more(rules, order.names, name, direction)
-    prove is_order_for(rules, Order { names: order.names + [name] }, names_due(after))
+    rules = rules_of(edition, before.survey, names_set_aside(before))
+    prove every order: Order {
+      if is_order_for(rules, order, names_due(before)) { can_come_apart(rules, names_due(after)) }
+    } by {
+      prove every other: Name { order.names.has(other) == is_due(before, other) }
+      blocking.one_more(rules, order.names, name, direction)
+      prove is_order_for(rules, Order { names: order.names + [name] }, names_due(after))
+    }
   }
 }
 
@@ -34,11 +31,10 @@ proof fn lifted_must_rise(frame: Frame, jacked: Name, rising: Name, other: Name)
 }
 
 // Nothing is due back after a JACK, and what was out keeps the order that it had.
-proof fn jacking_keeps_a_way_back(before: Frame, after: Frame) {
+proof fn jacking_keeps_ways_back(before: Frame, after: Frame) {
   require identical(after.survey, before.survey), identical(after.out, before.out)
   require before.raised.is_empty() or is_none_due(before), is_none_due(after)
-  claim not can_be_put_back(before) or can_be_put_back(after)
-  claim not has_clear_way_back(before) or has_clear_way_back(after)
+  claim keeps_ways_back(before, after)
 
   blocking.nothing_to_take_out()
   prove names_due(after).is_empty()
@@ -51,27 +47,19 @@ proof fn jacking_keeps_a_way_back(before: Frame, after: Frame) {
   prove if before.raised.is_empty() { names_set_aside(before) == [] }
 
   // These are the same pieces as before, so the order that they had still serves.
-  blocking.same_pieces(all_excused(before.survey, []), earlier, names_in(after.out_before_jack))
-
-  // The same goes for a clear way back.
-  blocking.same_pieces(none_excused(before.survey, []), earlier, names_in(after.out_before_jack))
+  blocking.same_pieces(earlier, names_in(after.out_before_jack))
 }
 
 // What was out before the first JACK is due back now.
-proof fn lowering_keeps_a_way_back(before: Frame, after: Frame) {
+proof fn lowering_keeps_ways_back(before: Frame, after: Frame) {
   require identical(after.survey, before.survey), identical(after.out, before.out)
   require is_none_due(before), after.raised.is_empty(), after.out_before_jack.is_empty()
-  claim not can_be_put_back(before) or can_be_put_back(after)
-  claim not has_clear_way_back(before) or has_clear_way_back(after)
+  claim keeps_ways_back(before, after)
 
   blocking.nothing_to_take_out()
-  earlier = names_in(before.out_before_jack)
 
   // These are the same pieces as before, so the order that they had still serves.
-  blocking.same_pieces(all_excused(before.survey, []), earlier, names_due(after))
-
-  // The same goes for a clear way back.
-  blocking.same_pieces(none_excused(before.survey, []), earlier, names_due(after))
+  blocking.same_pieces(names_in(before.out_before_jack), names_due(after))
 }
 
 pub proof fn order_leaves_a_way_back(frame: Frame, excused: [Name], name: Name, others: [Name]) {

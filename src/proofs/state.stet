@@ -28,7 +28,7 @@ proof fn stays_sound(before: State, after: State, changed: Name) {
 
 proof fn same_way_back(a: Frame, b: Frame) {
   require is_same(a, b)
-  claim can_be_put_back(a) == can_be_put_back(b)
+  claim has_way_back_by_older_rules(a) == has_way_back_by_older_rules(b)
 
   prove names_set_aside(a) == names_set_aside(b) and names_due(a) == names_due(b)
 
