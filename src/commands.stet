@@ -2,8 +2,9 @@
 import ./blocking { opens_nothing }
 import ./direction
 import ./frame {
-  has_way_back_by_older_rules, can_come_out, can_finish, can_jack, can_lower, fits, Frame,
-  has_clear_way_back, leaves_a_way_back, may_use_label, Mode, must_rise, Prop, Removal, Repair,
+  has_way_back_by_older_rules, can_come_out, can_finish, can_jack, can_lower, can_go_back,
+  can_go_back_excused, Frame, has_clear_way_back, may_use_label, Mode, must_rise, Prop, Removal,
+  Repair,
 }
 import ./lifting
 import ./names { Name, Place }
@@ -23,9 +24,9 @@ pub fn run(edit frame: Frame, command: Command, is_rehearsal: Bool = false) -> R
   // **Acceptance.** A step of a repair is accepted exactly when the rules allow it.
   claim if is_allowed(old frame, command, is_rehearsal) is some(allowed) { succeeds == allowed }
 
-  claim if command is :put_back(name, way, orientation)
-      and fits(old frame, name, way, orientation) {
-    succeeds == leaves_a_way_back(old frame, (old frame).excused(), name)
+  // So is a return in an older repair, by its own rule.
+  claim if command is :put_back(name, way, orientation) {
+    succeeds == can_go_back_excused(old frame, name, way, orientation, (old frame).excused())
   }
 
   // **Storage.** No real piece comes out unless the carpenter has said where it goes.
@@ -143,8 +144,8 @@ pub fn run(edit frame: Frame, command: Command, is_rehearsal: Bool = false) -> R
 // ## When a command is accepted, as the claims state it
 
 // This is none where the answer is only tested: for a change to the survey in a mode that takes it,
-// and for a replacement, which there may be no room for. It's none too for a return that fits in an
-// older repair, which `run` has a claim of its own about.
+// and for a replacement, which there may be no room for. It's none too for a return in an older
+// repair, which `run` has a claim of its own about.
 spec fn is_allowed(frame: Frame, command: Command, is_rehearsal: Bool) -> Bool? {
   match command {
     :add(_, _) | :amend(_, _) | :erase(_) => if frame.mode is :survey { none } else { false }
@@ -171,8 +172,8 @@ spec fn is_allowed(frame: Frame, command: Command, is_rehearsal: Bool) -> Bool? 
     :jack(name) => can_jack(frame, name)
     :lower => can_lower(frame)
     :reassemble => frame.mode is not :survey
-    :put_back(name, way, orientation) if not fits(frame, name, way, orientation) => false
-    :put_back(name, _, _) if has_clear_way_back(frame) => leaves_a_way_back(frame, [], name)
+    :put_back(name, way, orientation) if has_clear_way_back(frame) =>
+      can_go_back(frame, name, way, orientation)
     :put_back(_, _, _) => none
     :finish => can_finish(frame)
   }

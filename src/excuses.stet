@@ -1,6 +1,5 @@
-// An older version let a piece come out through what it rests on or carries, so a repair that it
-// left under way may have no clear way back. This picks the pieces that are excused from that rule.
-// Nothing is saved about them, and a repair that this version began never has any.
+// Picks the pieces of an older repair that are excused: they may go back through what they rest on
+// or carry (see frame/older.stet). Nothing is saved about them.
 import bitset { BitSet }
 import ./blocking { all_excused, can_come_apart, none_excused, Rules }
 import ./interlock { Id, Interlock, stuck_among }
@@ -15,7 +14,7 @@ pub fn needed(survey: Survey, absent: [Name], out: [Name]) -> List<Name> {
     can_come_apart(Rules { survey, absent, excused: result }, out)
   }
 
-  if stuck_among(survey, absent, out, excused: []).is_empty() { return [] }
+  if stuck_among(survey, absent, out).is_empty() { return [] }
 
   // The search isn't proved, so its answer is checked.
   excused = fewest(survey, absent, out)
@@ -37,7 +36,7 @@ pub fn stranded(survey: Survey, corrected: Survey, absent: [Name], out: [Name]) 
   proof blocking.nothing_to_take_out()
   spec excused = Rules { survey: corrected, absent, excused: needed(survey, absent, out) }
   proof blocking.more_excuses(excused, all_excused(corrected, absent), out)
-  if out.is_empty() or stuck_among(corrected, absent, out, excused: []).is_empty() { return [] }
+  if out.is_empty() or stuck_among(corrected, absent, out).is_empty() { return [] }
   stuck_among(corrected, absent, out, needed(survey, absent, out))
 }
 

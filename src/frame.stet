@@ -9,7 +9,7 @@
 // - *set aside*: it's raised, or was out at the first JACK, so it can't move until LOWER.
 // - *due*: it's out and isn't set aside, so it may go back now.
 part frame/obstacles, frame/removals, frame/props, frame/returns, frame/replacements
-part frame/raising, frame/corrections, frame/terms, proofs/frame
+part frame/raising, frame/corrections, frame/older, frame/terms, proofs/frame
 
 import ./blocking {
   all_excused, Block, can_come_apart, Edition, has_block, is_free, is_order_for, none_excused,

@@ -329,7 +329,12 @@ pub fn Interlock.removable(self, allowed: BitSet) -> BitSet {
 }
 
 // Those of the pieces that can't come out, if all the others stay but those that are `absent`.
-pub fn stuck_among(survey: Survey, absent: [Name], pieces: [Name], excused: [Name]) -> List<Name> {
+pub fn stuck_among(
+  survey: Survey,
+  absent: [Name],
+  pieces: [Name],
+  excused: [Name] = [],
+) -> List<Name> {
   claim result.is_empty() == can_come_apart(Rules { survey, absent, excused }, pieces)
 
   interlock = Interlock(survey, absent, excused)

@@ -14,8 +14,8 @@ test "a beam needs its peg and its cap out, unless they're away already" {
 
 test "a piece is stuck only behind those that are neither absent nor coming out with it" {
   survey = gate().survey
-  expect stuck_among(survey, absent: [], pieces: ["beam", "pin"], excused: []) == ["beam"]
-  expect stuck_among(survey, absent: ["cap"], pieces: ["beam", "pin"], excused: []).is_empty()
+  expect stuck_among(survey, absent: [], pieces: ["beam", "pin"]) == ["beam"]
+  expect stuck_among(survey, absent: ["cap"], pieces: ["beam", "pin"]).is_empty()
 }
 
 test "two pegs are drawn sooner than one timber is disturbed" {

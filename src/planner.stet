@@ -3,8 +3,8 @@
 import ./blocking { all_excused, can_come_apart, is_dismantling, Rules }
 import ./direction { Direction, opposite, Orientation }
 import ./frame {
-  excuses_keep_a_way_back, Frame, is_due, leaves_a_way_back, names_set_aside,
-  order_leaves_a_way_back, others_due, Prop,
+  excuses_keep_a_way_back, Frame, is_due, leaves_way_with_excuses, names_set_aside,
+  order_leaves_a_way_back, leaves_some_way_back, Prop,
 }
 import ./interlock { Id, Interlock, open_is_free, Sweep }
 import ./jacking
@@ -127,7 +127,7 @@ fn Trial.put_back_all_due(edit self) {
 // Sets the props that the piece needs, returns it, and strikes the props that stood in for it,
 // except under raised work.
 fn Trial.put_back(edit self, name: Name, direction: Direction) {
-  proved require leaves_a_way_back(@frame, @excused, name)
+  proved require leaves_way_with_excuses(@frame, name, @excused)
   claim succeeds == (old @frame).survey.pieces.has(name)
   claim has_same_setting(@frame, old @frame) and @excused == old @excused
   claim every other: Name {
@@ -239,7 +239,10 @@ fn unpropped_supports(frame: Frame, interlock: Interlock, piece: Id) -> List<Id>
 type Trial { frame: Frame, excused: ProofOnly<List<Name>> = proof_only([]), steps: List<Step> = [] }
 
 fn Trial.add(edit self, take step: Step) {
-  proved require if step is :put_back(name, _, _) { leaves_a_way_back(@frame, @excused, name) }
+  proved require if step is :put_back(name, _, _) {
+    leaves_way_with_excuses(@frame, name, @excused)
+  }
+
   claim @excused == old @excused
   claim if old step is :reassemble | :prop(_) | :unprop(_) { @has_same_pieces_out(old @frame) }
   claim if old step is :put_back(name, _, _) {
@@ -248,9 +251,7 @@ fn Trial.add(edit self, take step: Step) {
     }
   }
 
-  prove if step is :put_back(name, _, _) {
-    can_come_apart(all_excused(@frame.survey, names_set_aside(@frame)), others_due(@frame, name))
-  } by {
+  prove if step is :put_back(name, _, _) { leaves_some_way_back(@frame, name) } by {
     if step is :put_back(name, _, _) { excuses_keep_a_way_back(@frame, @excused, name) }
   }
 
@@ -269,9 +270,7 @@ spec fn has_same_setting(a: Frame, b: Frame) -> Bool {
 }
 
 fn apply(edit frame: Frame, step: Step) {
-  proved require if step is :put_back(name, _, _) {
-    can_come_apart(all_excused(frame.survey, names_set_aside(frame)), others_due(frame, name))
-  }
+  proved require if step is :put_back(name, _, _) { leaves_some_way_back(frame, name) }
 
   match step {
     :work => frame.begin_work()

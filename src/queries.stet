@@ -120,7 +120,7 @@ fn why(frame: Frame, name: Name) -> Reply {
 
   is_out = frame.out.has(name)
   every_way = if is_out {
-    frame.support_obstacles(name) + frame.shut_out_by(name)
+    frame.support_obstacles(name) + frame.unexcused_shut_out(name, frame.shut_out_by(name))
   } else {
     frame.dependent_obstacles(name)
   }
@@ -128,7 +128,7 @@ fn why(frame: Frame, name: Name) -> Reply {
   var lines = explain_each("any way", name, every_way), free_ways = List<Direction>()
   for way in Direction.all {
     obstacles = if is_out {
-      frame.entry_obstacles(name, way)
+      frame.unexcused_entry(name, way, frame.entry_obstacles(name, way))
     } else {
       frame.slide_obstacles(name, way)
     }

@@ -75,6 +75,9 @@ pub fn Frame.dependent_obstacles(self, name: Name) -> List<Obstacle> {
 
 // The supports that a piece would be without if it went back now.
 pub fn Frame.support_obstacles(self, name: Name) -> List<Obstacle> {
+  claim succeeds == @survey.pieces.has(name)
+  claim if succeeds { result.is_empty() == is_supported(self, name) }
+
   piece = @survey.piece(name)
   piece.supports.filter_map(support => {
     if not @out.has(support) or @props.has(Prop { under: name, instead_of: support }) {

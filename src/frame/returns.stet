@@ -1,22 +1,22 @@
-// Putting a piece back.
+// Putting a piece back. This is the whole rule for any repair that this version began: the two
+// `unexcused_` calls are proved to hand back its obstacles unchanged. They're in older.stet.
 part of frame
 
 // `direction` is the way that the piece travels as it goes in.
 pub fn Frame.put_back(edit self, name: Name, direction: Direction, orientation: Orientation) {
   // **Return.** A piece goes back exactly when it fits, and all the others could still follow it.
   claim if has_clear_way_back(old self) {
-    succeeds
-      == (fits(old self, name, direction, orientation) and leaves_a_way_back(old self, [], name))
+    succeeds == can_go_back(old self, name, direction, orientation)
   }
 
-  // In an older repair, they may still use the excuses that they had.
+  // An older repair has a laxer rule.
   claim succeeds
-    == (fits(old self, name, direction, orientation)
-      and leaves_a_way_back(old self, (old self).excused(), name))
+    == can_go_back_excused(old self, name, direction, orientation, (old self).excused())
 
   @check_return(name, direction, orientation)
-  shut_out = @shut_out_by(name)
+  shut_out = @unexcused_shut_out(name, @shut_out_by(name))
   if not shut_out.is_empty() { fail Refusal.blocked(name, shut_out) }
+  proof has_a_clear_path(self, name)
   @put_back_in_turn(name, direction, orientation)
   proof blocking.same_pieces(others_due(old self, name), names_due(self))
 }
@@ -28,9 +28,10 @@ pub fn Frame.put_back_in_turn(
   direction: Direction,
   orientation: Orientation,
 ) {
-  proved require not has_way_back_by_older_rules(self)
-    or can_come_apart(all_excused(@survey, names_set_aside(self)), others_due(self, name))
-  claim succeeds == fits(old self, name, direction, orientation)
+  proved require not has_way_back_by_older_rules(self) or leaves_some_way_back(self, name)
+  claim succeeds
+    == (is_ready(old self, name, orientation)
+      and can_enter_excused(old self, name, opposite(direction)))
   claim if succeeds { not @out.has(name) }
   claim if succeeds and has_clear_way_back(old self) {
     is_clear(old self, name, opposite(direction))
@@ -66,7 +67,8 @@ fn Frame.check_return(self, name: Name, direction: Direction, orientation: Orien
   if not @out.has(name) { fail Refusal.in_place(name) }
   @check_not_set_aside(name)
   if orientation != surveyed { fail Refusal.wrong_way_round(name, surveyed) }
-  obstacles = @entry_obstacles(name, direction) + @support_obstacles(name)
+  on_the_way = @unexcused_entry(name, direction, @entry_obstacles(name, direction))
+  obstacles = on_the_way + @support_obstacles(name)
   if not obstacles.is_empty() { fail Refusal.blocked(name, obstacles) }
 }
 
@@ -74,63 +76,21 @@ fn Frame.check_return(self, name: Name, direction: Direction, orientation: Orien
 pub fn Frame.entry_obstacles(self, name: Name, direction: Direction) -> List<Obstacle> {
   claim succeeds == @survey.pieces.has(name)
   claim if succeeds {
-    result.is_empty() == can_enter_along(self, name, opposite(direction))
+    result.is_empty() == can_enter(self, name, opposite(direction))
   }
 
-  path = opposite(direction)
-  var found = @slide_obstacles(name, path)
-  if not found.is_empty() and @is_forced_along(name, path) { found = @fit_obstacles(name, path) }
-  found.map(obstacle => obstacle.reversed())
+  @slide_obstacles(name, opposite(direction)).map(obstacle => obstacle.reversed())
 }
 
-// An older version may have left a piece with no clear path. It then goes back by the one that it
-// came out by, or if a joint has closed that since, by another.
-fn Frame.is_forced_along(self, name: Name, path: Direction) -> Bool {
-  removal = @out.get(name) else return false
-  not @has_clear_path(name)
-    and (path == removal.direction or not @fit_obstacles(name, removal.direction).is_empty())
-}
-
-fn Frame.has_clear_path(self, name: Name) -> Bool {
-  claim succeeds == @survey.pieces.has(name)
-  claim if succeeds { result == not is_cornered(self, name) }
-
-  for way in Direction.all {
-    if @slide_obstacles(name, way).is_empty() { return true }
-  }
-
-  false
-}
-
-// The pieces that could never go back if this one did, or would newly need an excuse.
+// The pieces that could never go back if this one did.
 pub fn Frame.shut_out_by(self, name: Name) -> List<Obstacle> {
-  claim result.is_empty() == leaves_a_way_back(self, @excused(), name) by {
-    excuses_keep_a_way_back(self, @excused(), name)
-  }
+  claim result.is_empty() == leaves_a_way_back(self, name)
 
-  claim if has_clear_way_back(self) { result.is_empty() == leaves_a_way_back(self, [], name) }
-  claim if result.is_empty() {
-    can_come_apart(all_excused(@survey, names_set_aside(self)), others_due(self, name))
-  }
-
-  (set_aside, others) = (@set_aside(), @due_back().filter(other => other != name))
-  var stuck = interlock.stuck_among(@survey, set_aside, others, excused: [])
-  if not stuck.is_empty() {
-    stuck = interlock.stuck_among(@survey, set_aside, others, @excused())
-  }
-
+  stuck = interlock.stuck_among(@survey, @set_aside(), @due_besides(name))
   stuck.map(other => Obstacle.shuts_out(other))
 }
 
-// The pieces that will have to go back through what they rest on or carry.
-pub fn Frame.excused(self) -> List<Name> {
-  claim if has_clear_way_back(self) { result.is_empty() }
-  claim if has_way_back_by_older_rules(self) {
-    can_come_apart(rules_for(self, result), names_due(self))
-  }
-
-  excuses.needed(@survey, @set_aside(), @due_back())
-}
+fn Frame.due_besides(self, name: Name) -> List<Name> { @due_back().filter(other => other != name) }
 
 // **No dead end.** While anything is due back, `put_back` accepts some piece. If that's a timber,
 // it may first need props, which `set_prop` always accepts. Once nothing is, `lower` is accepted.

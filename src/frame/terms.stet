@@ -57,12 +57,27 @@ pub spec fn can_come_out(frame: Frame, name: Name, direction: Direction) -> Bool
     and is_relieved(frame, name)
 }
 
-// The piece is out and lies as it was surveyed, and it can slide in and would be supported.
-pub spec fn fits(frame: Frame, name: Name, direction: Direction, orientation: Orientation) -> Bool {
+// The piece can slide in, and all the others could still follow it.
+pub spec fn can_go_back(
+  frame: Frame,
+  name: Name,
+  direction: Direction,
+  orientation: Orientation,
+) -> Bool {
+  is_ready(frame, name, orientation)
+    and can_enter(frame, name, opposite(direction))
+    and leaves_a_way_back(frame, name)
+}
+
+spec fn can_enter(frame: Frame, name: Name, path: Direction) -> Bool {
+  can_slide(frame, name, path) and is_clear(frame, name, path)
+}
+
+// The piece is due back, lies as it was surveyed, and would be supported.
+spec fn is_ready(frame: Frame, name: Name, orientation: Orientation) -> Bool {
   frame.mode is :reassembly
     and is_due(frame, name)
     and frame.survey.pieces.get(name)?.orientation == orientation
-    and can_enter_along(frame, name, opposite(direction))
     and is_supported(frame, name)
 }
 
@@ -88,22 +103,6 @@ spec fn can_slide(frame: Frame, name: Name, direction: Direction) -> Bool {
   frame.survey.pieces.get(name) is some(piece)
     and (piece.kind is :timber or direction == piece.orientation.head)
     and joints_allow(frame, name, direction)
-}
-
-// The path has to be clear, unless none is. Then it's the piece's own, if its joints still allow
-// that.
-spec fn can_enter_along(frame: Frame, name: Name, path: Direction) -> Bool {
-  can_slide(frame, name, path)
-    and (is_clear(frame, name, path)
-      or (is_cornered(frame, name)
-        and frame.out.get(name) is some(removal)
-        and (path == removal.direction or not can_slide(frame, name, removal.direction))))
-}
-
-spec fn is_cornered(frame: Frame, name: Name) -> Bool {
-  every way: Direction {
-    not (can_slide(frame, name, way) and is_clear(frame, name, way))
-  }
 }
 
 // No peg goes through the piece, and every timber that rests on it has a prop instead.
@@ -198,21 +197,14 @@ spec fn keeps_ways_back(before: Frame, after: Frame) -> Bool {
   }
 }
 
-// There would still be a way back with this piece back, that needs no more than these excuses.
-pub spec fn leaves_a_way_back(frame: Frame, excused: [Name], name: Name) -> Bool {
-  can_come_apart(rules_for(frame, excused), others_due(frame, name))
+// With this piece back, the others that are due would still have a clear way in.
+pub spec fn leaves_a_way_back(frame: Frame, name: Name) -> Bool {
+  can_come_apart(none_excused(frame.survey, names_set_aside(frame)), others_due(frame, name))
 }
 
-// What the pieces that are due back have to get past.
-pub spec fn rules_for(frame: Frame, excused: [Name]) -> Rules {
-  Rules { survey: frame.survey, absent: names_set_aside(frame), excused }
-}
-
-spec fn can_go_next(frame: Frame, excused: [Name], name: Name) -> Bool {
-  is_due(frame, name)
-    and (any path: Direction { can_enter_along(frame, name, path) })
-    and (frame.survey.pieces.get(name)?.kind == :timber or is_supported(frame, name))
-    and leaves_a_way_back(frame, excused, name)
+// They'd have a way by the older rules at least.
+pub spec fn leaves_some_way_back(frame: Frame, name: Name) -> Bool {
+  can_come_apart(all_excused(frame.survey, names_set_aside(frame)), others_due(frame, name))
 }
 
 // ## Corrections
@@ -232,4 +224,52 @@ spec fn has_moved_nothing(before: Frame, after: Frame) -> Bool {
     and identical(after.props, before.props)
     and identical(after.raised, before.raised)
     and identical(after.out_before_jack, before.out_before_jack)
+}
+
+// ## Returns in an older repair
+
+// Like `can_go_back`, but the piece may be forced along a path that isn't clear, and the others may
+// use these excuses.
+pub spec fn can_go_back_excused(
+  frame: Frame,
+  name: Name,
+  direction: Direction,
+  orientation: Orientation,
+  excused: [Name],
+) -> Bool {
+  is_ready(frame, name, orientation)
+    and can_enter_excused(frame, name, opposite(direction))
+    and leaves_way_with_excuses(frame, name, excused)
+}
+
+spec fn can_enter_excused(frame: Frame, name: Name, path: Direction) -> Bool {
+  can_slide(frame, name, path)
+    and (is_clear(frame, name, path) or is_forced_along(frame, name, path))
+}
+
+// No path is clear, and this is the piece's own, or its joints no longer allow that.
+spec fn is_forced_along(frame: Frame, name: Name, path: Direction) -> Bool {
+  is_cornered(frame, name)
+    and frame.out.get(name) is some(removal)
+    and (path == removal.direction or not can_slide(frame, name, removal.direction))
+}
+
+spec fn is_cornered(frame: Frame, name: Name) -> Bool {
+  every path: Direction { not can_enter(frame, name, path) }
+}
+
+pub spec fn leaves_way_with_excuses(frame: Frame, name: Name, excused: [Name]) -> Bool {
+  can_come_apart(rules_for(frame, excused), others_due(frame, name))
+}
+
+// What the pieces that are due back have to get past.
+pub spec fn rules_for(frame: Frame, excused: [Name]) -> Rules {
+  Rules { survey: frame.survey, absent: names_set_aside(frame), excused }
+}
+
+spec fn can_go_next(frame: Frame, excused: [Name], name: Name) -> Bool {
+  is_due(frame, name)
+    and (any path: Direction { can_enter_excused(frame, name, path) })
+    and (frame.survey.pieces.get(name)?.kind == :timber or is_supported(frame, name))
+    and leaves_way_with_excuses(frame, name, excused)
 }

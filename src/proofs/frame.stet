@@ -68,14 +68,12 @@ pub proof fn order_leaves_a_way_back(frame: Frame, excused: [Name], name: Name, 
     others.has(other) == (other != name and is_due(frame, other))
   }
 
-  claim leaves_a_way_back(frame, excused, name)
+  claim leaves_way_with_excuses(frame, name, excused)
 }
 
 pub proof fn excuses_keep_a_way_back(frame: Frame, excused: [Name], name: Name) {
-  claim if leaves_a_way_back(frame, [], name) { leaves_a_way_back(frame, excused, name) }
-  claim if leaves_a_way_back(frame, excused, name) {
-    can_come_apart(all_excused(frame.survey, names_set_aside(frame)), others_due(frame, name))
-  }
+  claim if leaves_a_way_back(frame, name) { leaves_way_with_excuses(frame, name, excused) }
+  claim if leaves_way_with_excuses(frame, name, excused) { leaves_some_way_back(frame, name) }
 
   rules = rules_for(frame, excused)
   blocking.more_excuses(

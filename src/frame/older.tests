@@ -1,6 +1,4 @@
-import ./direction { Direction }
-import ./frame { Frame, Prop, Removal }
-import ./helpers { loose_timbers, pair_after, send, send_all }
+import /src/helpers { loose_timbers, pair_after, send, send_all }
 
 // The frame as an older version left it, with these pieces out and everything on them propped.
 fn older_repair(whole: Frame, paths: [(Name, Direction)]) -> Frame {
