@@ -128,7 +128,7 @@ pub type Frame {
   }
 
   // Nor does a step leave one that needs an excuse, if it didn't before. A guide's returns are held
-  // to that by `Trial.add`.
+  // to that by a claim in planner.stet.
   claim every method except [put_back_in_turn] {
     not has_clear_way_back(old self) or has_clear_way_back(self)
   }

@@ -94,17 +94,21 @@ pub fn reassembly(frame: Frame) -> List<Step> {
 fn Trial.put_back_all_due(edit self) {
   claim succeeds
 
+  // No return shuts another piece out.
+  claim before Frame.put_back_in_turn(so_far, name, _, _) {
+    leaves_way_with_excuses(so_far, name, (old @frame).excused())
+  }
+
   frame = copy @frame
-  excused = frame.excused()
-  @excused = proof_only(excused)
   for prop in frame.props {
-    invariant @has_same_pieces_out(frame) and @excused == excused
+    invariant @has_same_pieces_out(frame)
 
     if not frame.out.has(prop.instead_of) and not frame.raised.has(prop.under) {
       @add(:unprop(prop))
     }
   }
 
+  excused = frame.excused()  // There are none, unless it's an older repair.
   interlock = Interlock(frame.survey, absent: frame.set_aside(), excused)
   pieces = frame.due_back().map(name => interlock.id(name))
   order = removal_order(frame, interlock, pieces)
@@ -113,13 +117,14 @@ fn Trial.put_back_all_due(edit self) {
   for at, (name, direction) in reverse order {
     // The pieces that are still due are the start of the order, so they can always follow.
     invariant every other: Name { is_due(@frame, other) == names[..at].has(other) }
-    invariant has_same_setting(@frame, frame) and @excused == excused
+    invariant has_same_setting(@frame, frame)
 
     prove names[at] == name and not names[..at].has(name)
     prove is_due(frame, name)
     prove frame.survey.pieces.has(name)
 
     proof order_leaves_a_way_back(@frame, excused, name, names[..at])
+    proof excuses_keep_a_way_back(@frame, excused, name)
     @put_back(name, opposite(direction))
   }
 }
@@ -127,9 +132,9 @@ fn Trial.put_back_all_due(edit self) {
 // Sets the props that the piece needs, returns it, and strikes the props that stood in for it,
 // except under raised work.
 fn Trial.put_back(edit self, name: Name, direction: Direction) {
-  proved require leaves_way_with_excuses(@frame, name, @excused)
+  proved require leaves_some_way_back(@frame, name)
   claim succeeds == (old @frame).survey.pieces.has(name)
-  claim has_same_setting(@frame, old @frame) and @excused == old @excused
+  claim has_same_setting(@frame, old @frame)
   claim every other: Name {
     @frame.out.has(other) == (other != name and (old @frame).out.has(other))
   }
@@ -234,25 +239,16 @@ fn unpropped_supports(frame: Frame, interlock: Interlock, piece: Id) -> List<Id>
     .map(support => interlock.id(support))
 }
 
-// The steps so far, and the frame as they'd leave it. No return may add to the pieces that are
-// `excused`.
-type Trial { frame: Frame, excused: ProofOnly<List<Name>> = proof_only([]), steps: List<Step> = [] }
+// The steps so far, and the frame as they'd leave it.
+type Trial { frame: Frame, steps: List<Step> = [] }
 
 fn Trial.add(edit self, take step: Step) {
-  proved require if step is :put_back(name, _, _) {
-    leaves_way_with_excuses(@frame, name, @excused)
-  }
-
-  claim @excused == old @excused
+  proved require if step is :put_back(name, _, _) { leaves_some_way_back(@frame, name) }
   claim if old step is :reassemble | :prop(_) | :unprop(_) { @has_same_pieces_out(old @frame) }
   claim if old step is :put_back(name, _, _) {
     has_same_setting(@frame, old @frame) and every other: Name {
       @frame.out.has(other) == (other != name and (old @frame).out.has(other))
     }
-  }
-
-  prove if step is :put_back(name, _, _) { leaves_some_way_back(@frame, name) } by {
-    if step is :put_back(name, _, _) { excuses_keep_a_way_back(@frame, @excused, name) }
   }
 
   apply(edit @frame, step) catch _ { panic("the rules refused a planned step") }
