@@ -1,4 +1,4 @@
-// Lets a test type at a frame, with no server and no disk.
+// Lets a test type at a frame, with no server and no disk, and has the frames that tests share.
 import ./commands
 import ./frame { Frame }
 import ./protocol
@@ -36,11 +36,29 @@ pub fn expect_refusals(before: Frame, cases: [(Str, Str)]) {
   }
 }
 
-pub fn frame_after(lines: [Str]) -> Frame {
+// ## Frames
+// Each `_after` function makes a new frame in survey mode, and then sends it `lines`.
+
+pub fn frame_after(lines: [Str]) -> Frame { surveyed([], lines) }
+
+fn surveyed(survey: [Text], lines: [Str]) -> Frame {
   var frame = Frame()
-  send_all(edit frame, lines)
+  send_all(edit frame, survey.map(line => line[..]) + lines)
   frame
 }
+
+// Timbers that stand on the ground, and whatever `lines` add to them.
+pub fn loose_timbers(names: [Str], lines: [Str]) -> Frame {
+  surveyed(names.map(name => "TIMBER {name} head up mark south on ground"), lines)
+}
+
+// A beam on a post.
+pub const pair_survey: List<Text> = [
+  "TIMBER post head up mark south on ground",
+  "TIMBER beam head east mark up on post",
+]
+
+pub fn pair_after(lines: [Str]) -> Frame { surveyed(pair_survey, lines) }
 
 // A tie beam is pegged into one post and dropped into the other. A cap lies over it and rests on
 // both posts, and a strut leans on the beam's side, where it's in nobody's way.
@@ -61,13 +79,9 @@ pub const gate_survey: List<Text> = [
   "JOINT strut beam up down north south east west",
 ]
 
-pub fn gate() -> Frame { frame_after(gate_survey.map(line => line[..])) }
+pub fn gate_after(lines: [Str]) -> Frame { surveyed(gate_survey, lines) }
 
-pub fn gate_after(lines: [Str]) -> Frame {
-  var frame = gate()
-  send_all(edit frame, lines)
-  frame
-}
+pub fn gate() -> Frame { gate_after([]) }
 
 // The gate with its beam out, ready to be put together again.
 pub fn opened_gate() -> Frame {
@@ -80,24 +94,6 @@ pub fn opened_gate() -> Frame {
     "REMOVE beam up to shop",
     "REASSEMBLE",
   ])
-}
-
-// Timbers that stand on the ground, and whatever `lines` add to them.
-pub fn loose_timbers(names: [Str], lines: [Str]) -> Frame {
-  var frame = Frame()
-  for name in names {
-    send_all(edit frame, ["TIMBER {name} head up mark south on ground"])
-  }
-
-  send_all(edit frame, lines)
-  frame
-}
-
-// A beam on a post, and whatever `lines` add to them.
-pub fn pair_after(lines: [Str]) -> Frame {
-  var frame = loose_timbers(["post"], ["TIMBER beam head east mark up on post"])
-  send_all(edit frame, lines)
-  frame
 }
 
 // A beam on two posts is pegged to the left one, which is damaged. A strut stands on the beam.
@@ -115,13 +111,11 @@ pub const porch_survey: List<Text> = [
   "DAMAGED left",
 ]
 
+pub fn porch_after(lines: [Str]) -> Frame { surveyed(porch_survey, lines) }
+
 // The porch with its pin drawn and its beam raised, and then whatever `lines` do to it.
 pub fn raised_porch(lines: [Str]) -> Frame {
   porch_after(["WORK", "REMOVE pin south to tray", "JACK beam"] + lines)
-}
-
-pub fn porch_after(lines: [Str]) -> Frame {
-  frame_after(porch_survey.map(line => line[..]) + lines)
 }
 
 // A damaged tie slides through two posts. A beam lifts off them, and a cap stands on the right one.
@@ -140,7 +134,4 @@ pub const bay_survey: List<Text> = [
   "DAMAGED tie",
 ]
 
-// The bay in work mode, and then whatever `lines` do to it.
-pub fn bay_after(lines: [Str]) -> Frame {
-  frame_after(bay_survey.map(line => line[..]) + ["WORK"] + lines)
-}
+pub fn bay_after(lines: [Str]) -> Frame { surveyed(bay_survey, lines) }

@@ -5,7 +5,7 @@ import server/scenarios {
   checkpoint, close, kill, power_loss, send_sigterm, set_disk_fault, start, wait, write_bytes,
 }
 import ./protocol
-import ./helpers { bay_survey, gate_survey, porch_survey }
+import ./helpers { bay_survey, gate_survey, pair_survey, porch_survey }
 
 with scenarios
 
@@ -28,29 +28,10 @@ fn send_all(connection: Str, lines: [Str]) {
   for line in lines { expect send(connection, line).starts_with("OK") }
 }
 
-fn survey_gate(connection: Str) {
-  send_all(connection, ["NEW gate"])
-  for line in gate_survey { send_all(connection, [line]) }
-}
-
-fn survey_porch(connection: Str) {
-  send_all(connection, ["NEW porch"])
-  for line in porch_survey { send_all(connection, [line]) }
-}
-
-// A beam on a post, in a new frame.
-fn survey_pair(connection: Str, frame: Str) {
-  send_all(connection, [
-    "NEW {frame}",
-    "TIMBER post head up mark south on ground",
-    "TIMBER beam head east mark up on post",
-  ])
-}
-
-fn begin_bay_repair(connection: Str) {
-  send_all(connection, ["NEW bay"])
-  for line in bay_survey { send_all(connection, [line]) }
-  send_all(connection, ["WORK"])
+// Leaves the new frame open, in survey mode.
+fn new_frame(connection: Str, name: Str, survey: [Text]) {
+  send_all(connection, ["NEW {name}"])
+  send_all(connection, survey.map(line => line[..]))
 }
 
 test "frames are shared, and survive a power failure" {
@@ -264,7 +245,7 @@ test "however a NEW, OPEN or REHEARSE is malformed, no real step goes to the old
 
 test "the trial steps after a mistyped REHEARSE aren't real" {
   with_server(() => {
-    survey_pair("ann", "gate")
+    new_frame("ann", "gate", pair_survey)
     send_all("ann", ["OPEN gate", "WORK"])
     expect send("ann", "REHEARSE gate").starts_with("ERR usage:")
     expect send("ann", "JACK beam").starts_with("ERR closed:")
@@ -281,10 +262,10 @@ test "the trial steps after a mistyped REHEARSE aren't real" {
 
 test "if REHEARSE finds its frame deleted, the trial steps don't land in the next of that name" {
   with_server(() => {
-    survey_pair("ann", "gate")
+    new_frame("ann", "gate", pair_survey)
     send_all("bo", ["DELETE gate"])
     expect send("ann", "REHEARSE").starts_with("ERR missing:")
-    survey_pair("bo", "gate")
+    new_frame("bo", "gate", pair_survey)
     expect send("ann", "WORK").starts_with("ERR closed:")
   })
 }
@@ -292,7 +273,7 @@ test "if REHEARSE finds its frame deleted, the trial steps don't land in the nex
 test "a file that's pasted into an open rehearsal doesn't go on to work on that frame" {
   (line, code) = each(("OPEN hall", "mode"), ("NEW main hall", "usage"))
   with_server(() => {
-    for frame in ["gate", "hall"] { survey_pair("ann", frame) }
+    for frame in ["gate", "hall"] { new_frame("ann", frame, pair_survey) }
     send_all("ann", ["OPEN gate", "REHEARSE"])
     expect send("ann", line).starts_with("ERR {code}:")
     expect send("ann", "REHEARSE").starts_with("ERR mode:")
@@ -310,7 +291,7 @@ test "a file that's pasted into an open rehearsal doesn't go on to work on that 
 
 test "a survey that begins with a byte order mark goes into its own frame" {
   with_server(() => {
-    for frame in ["gate", "hall"] { survey_pair("ann", frame) }
+    for frame in ["gate", "hall"] { new_frame("ann", frame, pair_survey) }
     send_all("ann", ["OPEN gate"])
     expect send("ann", "{byte_order_mark}NEW shed") == "OK shed is open, in survey mode"
     send_all("ann", ["TIMBER sill head east mark up on ground"])
@@ -328,7 +309,7 @@ test "a survey that begins with a byte order mark goes into its own frame" {
 test "a full-width NEW, OPEN or REHEARSE closes the frame, and another misspelling doesn't" {
   line = each("ＮＥＷ shed", "ｏpen hall", "ｒｅｈｅａｒｓｅ")
   with_server(() => {
-    for frame in ["gate", "hall"] { survey_pair("ann", frame) }
+    for frame in ["gate", "hall"] { new_frame("ann", frame, pair_survey) }
     send_all("ann", ["OPEN gate", "WORK"])
     expect send("ann", line).starts_with("ERR unknown:")
     expect send("ann", "TIMBER sill head east mark up on ground").starts_with("ERR closed:")
@@ -387,7 +368,7 @@ test "in any mix of widths and cases, NEW, OPEN and REHEARSE count as malformed 
 
 test "a rehearsal follows the real rules, and nobody else sees it" {
   with_server(() => {
-    survey_gate("ann")
+    new_frame("ann", "gate", gate_survey)
     expect send("ann", "END") == "ERR mode: there's no rehearsal to end"
     expect send("ann", "REHEARSE") == "OK (rehearsal) no step is real until END"
     expect send("ann", "REMOVE cap north").starts_with("ERR blocked: cap can't move\n  its joint")
@@ -406,7 +387,7 @@ test "a rehearsal follows the real rules, and nobody else sees it" {
 
 test "a rehearsal starts from the work so far, and doesn't undo what others do meanwhile" {
   with_server(() => {
-    survey_gate("ann")
+    new_frame("ann", "gate", gate_survey)
     send_all("ann", ["WORK", "REMOVE cap up to yard", "REHEARSE"])
     send_all("bo", ["OPEN gate", "REMOVE pin south to tray"])
     expect send("ann", "STATUS")
@@ -419,7 +400,7 @@ test "a rehearsal starts from the work so far, and doesn't undo what others do m
 test "a real removal has to say where the piece goes, before a rehearsal and after it" {
   with_server(() => {
     refusal = "ERR usage: say where it's stored: REMOVE piece DIR to place..."
-    survey_gate("ann")
+    new_frame("ann", "gate", gate_survey)
     send_all("ann", ["WORK"])
     expect send("ann", "REMOVE cap up") == refusal
     send_all("ann", ["REHEARSE", "REMOVE cap up", "END"])
@@ -430,7 +411,7 @@ test "a real removal has to say where the piece goes, before a rehearsal and aft
 
 test "a rehearsal that's begun during reassembly is of the frame as it stands" {
   with_server(() => {
-    survey_gate("ann")
+    new_frame("ann", "gate", gate_survey)
     send_all("ann", ["DAMAGED cap", "WORK", "REMOVE cap up to yard", "PROP strut for beam"])
     send_all("ann", ["REPLACE cap with new at bench", "REASSEMBLE"])
     real_status = send("ann", "STATUS")
@@ -504,7 +485,7 @@ test "a connection whose frame is deleted goes on with the next frame of that na
 
 test "when two carpenters remove the same piece at once, only one place is recorded" {
   with_server(() => {
-    survey_gate("ann")
+    new_frame("ann", "gate", gate_survey)
     send_all("bo", ["OPEN gate", "WORK"])
     replies =
       simulate(only: [], () => tasks.map(["ann", "bo"], who => send(who, "REMOVE cap up to {who}")))
@@ -523,7 +504,7 @@ fn expect_one_winner(ann_line: Str, bo_line: Str) {
 
 test "a prop can't be struck while someone else removes the support that it stands in for" {
   with_server(() => {
-    survey_gate("ann")
+    new_frame("ann", "gate", gate_survey)
     send_all("bo", ["OPEN gate", "WORK", "REMOVE cap up to yard", "REMOVE pin south to tray"])
     send_all("bo", ["PROP strut for beam"])
     expect_one_winner("REMOVE beam up to shop", "UNPROP strut for beam")
@@ -554,7 +535,7 @@ test "whatever fails, a removal is recorded whole or not at all, and a confirmed
 
 test "a repair carries on where it was after a power failure" {
   with_server(() => {
-    survey_gate("ann")
+    new_frame("ann", "gate", gate_survey)
     send_all("ann", [
       "DAMAGED beam",
       "WORK",
@@ -597,7 +578,7 @@ test "one new timber can't be fitted in two places, even after a restart" {
 
 test "raised work survives a restart" {
   with_server(() => {
-    survey_porch("ann")
+    new_frame("ann", "porch", porch_survey)
     send_all("ann", ["WORK", "REMOVE pin south to tray", "JACK beam", "REMOVE left up to yard"])
     power_loss()
     start([])
@@ -626,7 +607,7 @@ test "raised work survives a restart" {
 
 test "jacking can be rehearsed, and can't lift a post that the ground holds" {
   with_server(() => {
-    survey_porch("ann")
+    new_frame("ann", "porch", porch_survey)
     send_all("ann", ["UNJOINT left ground", "JOINT left ground east", "REHEARSE"])
     expect send("ann", "JACK beam")
       == "ERR blocked: beam can't move\n  left would have to rise, and the ground holds it"
@@ -639,7 +620,7 @@ test "jacking can be rehearsed, and can't lift a post that the ground holds" {
 
 test "more work can't be raised while someone else takes that piece out from under it" {
   with_server(() => {
-    survey_porch("ann")
+    new_frame("ann", "porch", porch_survey)
     send_all("bo", ["OPEN porch", "WORK", "REMOVE pin south to tray", "JACK beam"])
     expect_one_winner("JACK right", "REMOVE right up to yard")
   })
@@ -661,8 +642,8 @@ test "whatever fails, a JACK is recorded whole or not at all, and a confirmed on
 
 test "corrected joints survive a restart" {
   with_server(() => {
-    begin_bay_repair("ann")
-    send_all("ann", ["JOINT tie left west", "JOINT tie cap except west"])
+    new_frame("ann", "bay", bay_survey)
+    send_all("ann", ["WORK", "JOINT tie left west", "JOINT tie cap except west"])
     power_loss()
     start([])
     send_all("bo", ["OPEN bay"])
@@ -674,7 +655,7 @@ test "corrected joints survive a restart" {
 
 test "ruling out one direction doesn't open the way through a propped beam" {
   with_server(() => {
-    survey_pair("ann", "gate")
+    new_frame("ann", "gate", pair_survey)
     send_all("ann", ["DAMAGED post", "WORK", "PROP beam for post"])
     expect send("ann", "JOINT post beam except north")
       == "OK post slides free of beam going down or south or east or west"
@@ -691,8 +672,8 @@ test "ruling out one direction doesn't open the way through a propped beam" {
 
 test "a joint that's corrected in a rehearsal is discarded with it" {
   with_server(() => {
-    begin_bay_repair("ann")
-    send_all("ann", ["REHEARSE"])
+    new_frame("ann", "bay", bay_survey)
+    send_all("ann", ["WORK", "REHEARSE"])
     expect send("ann", "JOINT tie left west") == "OK (rehearsal) tie slides free of left going west"
     expect send("ann", "PLAN").lines()[1..] == ["  REMOVE tie west"]
     send_all("ann", ["END"])
@@ -707,7 +688,8 @@ test "a joint can't be corrected while someone else makes the move that it rules
     ("JOINT beam ground east", "JACK beam"),
   )
   with_server(() => {
-    begin_bay_repair("ann")
+    new_frame("ann", "bay", bay_survey)
+    send_all("ann", ["WORK"])
     send_all("bo", ["OPEN bay"])
     expect_one_winner(correction, move)
   })
@@ -715,7 +697,8 @@ test "a joint can't be corrected while someone else makes the move that it rules
 
 test "two carpenters can't each close one of a piece's last two ways back" {
   with_server(() => {
-    begin_bay_repair("ann")
+    new_frame("ann", "bay", bay_survey)
+    send_all("ann", ["WORK"])
     send_all("bo", ["OPEN bay", "REMOVE tie east to yard"])
     expect_one_winner("JOINT tie left east", "JOINT tie right west")
   })

@@ -1,4 +1,4 @@
-import ./helpers { frame_after, gate, pair_after, send, send_all }
+import ./helpers { expect_refusals, frame_after, gate, pair_after, send, send_all }
 
 const post = "TIMBER post head up mark south on ground"
 
@@ -16,8 +16,7 @@ test "timbers and pegs are listed as they were recorded" {
 }
 
 test "a record that makes no sense is refused, and changes nothing" {
-  var frame = frame_after([post])
-  for (line, code) in [
+  expect_refusals(frame_after([post]), [
     (post, "exists"),
     ("TIMBER ground head up mark south on post", "exists"),
     ("TIMBER beam head east mark up on pots", "missing"),
@@ -28,10 +27,7 @@ test "a record that makes no sense is refused, and changes nothing" {
     ("TIMBER beam head left mark up on post", "bad"),
     ("TIMBER beam head east mark up on", "usage"),
     ("PEG pin head east mark up on post", "usage"),
-  ] {
-    expect send(edit frame, line).starts_with("ERR {code}:")
-    expect frame == frame_after([post])
-  }
+  ])
 }
 
 test "there's room for 2,000 pieces, with 16 supports each" {
@@ -159,8 +155,7 @@ test "an amended piece keeps its joints, and an erased one loses them" {
 }
 
 test "a joint or a correction that makes no sense is refused, and changes nothing" {
-  var frame = gate()
-  for (line, code) in [
+  expect_refusals(gate(), [
     ("JOINT beam beam up", "bad"),
     ("JOINT beam roof up", "missing"),
     ("JOINT roof beam up", "missing"),
@@ -174,8 +169,5 @@ test "a joint or a correction that makes no sense is refused, and changes nothin
     ("AMEND JOINT beam cap up", "usage"),
     ("ERASE beam", "needed"),
     ("ERASE ground", "missing"),
-  ] {
-    expect send(edit frame, line).starts_with("ERR {code}:")
-    expect frame == gate()
-  }
+  ])
 }

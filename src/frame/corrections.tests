@@ -3,7 +3,7 @@ import /src/helpers { bay_after, expect_refusals, pair_after, send, send_all }
 const plan_of_one = "OK remove 1 timber and 0 pegs, and set 0 props"
 
 test "a joint that's narrowed during the work changes the plan, and blocks the old move" {
-  var frame = bay_after([])
+  var frame = bay_after(["WORK"])
   expect send(edit frame, "PLAN") == "{plan_of_one}\n  REMOVE tie east"
   expect send(edit frame, "JOINT tie left west") == "OK tie slides free of left going west"
   expect send(edit frame, "PLAN") == "{plan_of_one}\n  REMOVE tie west"
@@ -13,7 +13,7 @@ test "a joint that's narrowed during the work changes the plan, and blocks the o
 }
 
 test "a support whose joint is forgotten during the work blocks just the way down" {
-  var frame = bay_after([])
+  var frame = bay_after(["WORK"])
   expect_refusals(frame, [("REMOVE tie north to yard", "blocked")])
   expect send(edit frame, "UNJOINT tie left") == "OK tie and left have no joint now"
   send_all(edit frame, ["UNJOINT tie right"])
@@ -22,8 +22,12 @@ test "a support whose joint is forgotten during the work blocks just the way dow
 }
 
 test "a piece goes back by its corrected joint, even if that has closed its own path" {
-  var frame =
-    bay_after(["REMOVE tie east to yard", "REPLACE tie with new-tie at bench", "REASSEMBLE"])
+  var frame = bay_after([
+    "WORK",
+    "REMOVE tie east to yard",
+    "REPLACE tie with new-tie at bench",
+    "REASSEMBLE",
+  ])
   (way_out, way_in) = each(("east", "west"), ("west", "east"))
   status = send(edit frame, "STATUS")
   send_all(edit frame, ["JOINT tie left {way_out}"])
@@ -42,7 +46,7 @@ test "a piece goes back by its corrected joint, even if that has closed its own 
 }
 
 test "a piece stays raised when the joint that lifted it is forgotten" {
-  var frame = bay_after(["JOINT beam cap east"])
+  var frame = bay_after(["WORK", "JOINT beam cap east"])
   expect send(edit frame, "JACK beam") == "OK 2 pieces raised, on 3 jacks"
   status = send(edit frame, "STATUS")
   expect status.contains("cap is raised") and status.contains("cap is jacked for right")
@@ -52,7 +56,7 @@ test "a piece stays raised when the joint that lifted it is forgotten" {
 }
 
 test "a repair refuses the joints that a survey does, and any other change to the survey" {
-  expect_refusals(bay_after([each("WORK", "REASSEMBLE")]), [
+  expect_refusals(bay_after(["WORK", each("WORK", "REASSEMBLE")]), [
     ("JOINT tie nope up", "missing"),
     ("JOINT tie tie up", "bad"),
     ("UNJOINT tie cap", "missing"),
@@ -66,13 +70,13 @@ test "a repair refuses the joints that a survey does, and any other change to th
 }
 
 test "a joint that would shut a piece out waits until that's back, or has a way in" {
-  var frame = bay_after(["REMOVE tie east to yard"])
+  var frame = bay_after(["WORK", "REMOVE tie east to yard"])
   line = "JOINT tie cap except east west"
   expect send(edit frame, line) == """
     ERR blocked: that leaves no way back; return these first, or clear their way
       tie couldn't get back in
     """
-  expect frame == bay_after(["REMOVE tie east to yard"])
+  expect frame == bay_after(["WORK", "REMOVE tie east to yard"])
 
   var returned = copy frame
   send_all(edit returned, ["REASSEMBLE", "RETURN tie west head east mark up", line])
@@ -100,7 +104,7 @@ test "a correction can't leave a post only the way through the ground or its bea
 }
 
 test "a joint that would have held raised work down waits until that's lowered" {
-  var frame = bay_after(["JACK beam", "REMOVE tie east to yard"])
+  var frame = bay_after(["WORK", "JACK beam", "REMOVE tie east to yard"])
   expect send(edit frame, "JOINT cap beam east")
     == "ERR raised: beam couldn't have gone up with that joint to cap; LOWER it first"
   expect_refusals(frame, [
@@ -114,7 +118,7 @@ test "a joint that would have held raised work down waits until that's lowered" 
 }
 
 test "a piece that was out at the first JACK has to be able to get past the lowered work" {
-  var frame = bay_after(["REMOVE tie east to yard", "JACK beam"])
+  var frame = bay_after(["WORK", "REMOVE tie east to yard", "JACK beam"])
   expect_refusals(frame, [("JOINT tie beam north", "blocked")])
   send_all(edit frame, ["JOINT tie beam west"])
   expect send(edit frame, "GUIDE").contains("LOWER\n  # fetch tie from yard\n  RETURN tie east ")
