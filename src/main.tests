@@ -13,15 +13,53 @@ const greeting = "OK timber frame dismantling guide; HELP lists the commands\n\n
 
 const byte_order_mark = "\u{feff}"
 
+// The way round that a timber lies, where that doesn't matter.
+const upright = "head up mark south"
+
+const carpenters: List<Text> = ["ann", "bo"]
+
+// Starts the server and connects the carpenters.
 fn with_server(scenario: fn()) {
-  scenarios.run(main, settings: ["--listen", "127.0.0.1:8090"], scenario)
+  scenarios.run(main, settings: ["--listen", "127.0.0.1:8090"], () => {
+    for name in carpenters { connect(name) }
+    scenario()
+  })
 }
 
-// Sends a line on the named connection, which stays open. Returns the reply, without the greeting
-// or the empty line at its end.
+// Starts it again once it has stopped, and gives the carpenters new connections.
+fn restart() {
+  start([])
+  for name in carpenters { reconnect(name) }
+}
+
+fn connect(connection: Str) { expect write_bytes(connection, "", 10s).bytes() == greeting }
+
+fn reconnect(connection: Str) {
+  close(connection)
+  connect(connection)
+}
+
+// Returns the reply, without the empty line at its end. The connection has to be open already, and
+// to stay so. A write to a closed one would open another, but that one's greeting gives it away.
 fn send(connection: Str, line: Str) -> Text {
-  received = write_bytes(connection, "{line}\n", 10s).bytes().utf8_lossy()
-  received.trim_prefix(greeting).trim_suffix("\n\n")
+  reply = write_bytes(connection, "{line}\n", 10s)
+  expect not reply.bytes().starts_with(greeting) and not reply.is_closed()
+  reply.bytes().utf8_lossy().trim_suffix("\n\n")
+}
+
+// The same, but the server has to close the connection after its reply.
+fn send_last(connection: Str, line: Str) -> Text {
+  reply = write_bytes(connection, "{line}\n", 10s)
+  expect not reply.bytes().starts_with(greeting) and reply.is_closed()
+  reply.bytes().utf8_lossy().trim_suffix("\n\n")
+}
+
+// Has Ann send a line while something fails: the test runs many times, with a crash, a power loss
+// or a disk fault at each write in turn. Returns any reply, and gives Bo a new connection.
+fn send_through_faults(line: Str) -> Text {
+  reply = simulate(() => write_bytes("ann", "{line}\n", 10s).bytes())
+  reconnect("bo")
+  reply.utf8_lossy().trim_prefix(greeting)
 }
 
 fn send_all(connection: Str, lines: [Str]) {
@@ -39,8 +77,8 @@ test "frames are shared, and survive a power failure" {
     expect send("ann", "NEW gate") == "OK gate is open, in survey mode"
     expect send("bo", "new gate") == "ERR exists: the name gate is in use"
     power_loss()
-    start([])
-    expect send("cy", "FRAMES") == "OK 1 frame\n  gate survey"
+    restart()
+    expect send("bo", "FRAMES") == "OK 1 frame\n  gate survey"
   })
 }
 
@@ -59,18 +97,16 @@ test "a carpenter's typing mistakes leave the connection open, and QUIT closes i
     expect send("ann", "HELP\r").starts_with("OK commands\n  FRAMES ")
     expect send("ann", "FRAMSE").starts_with("ERR unknown")
     expect send("ann", "NEW a\u{1b}b").starts_with("ERR bad")
-
-    reply = write_bytes("ann", "QUIT\nNEW gate\n", 1s)
-    expect reply.bytes() == "OK goodbye\n\n" and reply.is_closed()
+    expect send_last("ann", "QUIT\nNEW gate") == "OK goodbye"
   })
 }
 
 test "a typing mistake after a malformed first command leaves the connection open" {
   first = each("OPEN", "NEW main hall")
   with_server(() => {
-    // The lines go together, since a later `send` would open a new connection if it had to.
-    replies = send("ann", "{first}\nHLEP\nFRAMES").split_text("\n\n").map(it => Text(it.cut(':').0))
-    expect replies == ["ERR usage", "ERR unknown", "OK 0 frames"]
+    expect send("ann", first).starts_with("ERR usage:")
+    expect send("ann", "HLEP").starts_with("ERR unknown:")
+    expect send("ann", "FRAMES") == "OK 0 frames"
 
     expect write_bytes("bo", "# a comment\nHLEP\n", 1s).is_closed()
     expect write_bytes("cy", "DELETE /x HTTP/1.1\nHost: x\n\nNEW evil\n", 1s).is_closed()
@@ -95,7 +131,7 @@ test "whatever the lines, ERR unknown closes a connection only on the first that
     var has_had_reply = false
     for (line, code) in opening {
       reply = write_bytes("ann", "{line}\n", 1s)
-      expect reply.bytes().utf8_lossy().trim_prefix(greeting).starts_with(code)
+      expect reply.bytes().starts_with(code)
       expect reply.is_closed() == (code == "ERR unknown:" and not has_had_reply)
       if reply.is_closed() { break }
       if code != "" { has_had_reply = true }
@@ -121,7 +157,8 @@ test "an HTTP request runs none of its lines, even if its method is a command" {
 
 test "a line that's too long ends the connection" {
   with_server(() => {
-    expect send("ann", "NEW {"a".repeat(5_000)}") == "ERR long: a line can't be over 4096 bytes"
+    expect send_last("ann", "NEW {"a".repeat(5_000)}")
+      == "ERR long: a line can't be over 4096 bytes"
   })
 }
 
@@ -129,7 +166,7 @@ test "a line may have 4,096 bytes, counting any byte order mark" {
   (mark, room) = each(("", 4_096), (byte_order_mark, 4_093))
   with_server(() => {
     expect send("ann", mark + "FRAMES".pad_end(room)) == "OK 0 frames"
-    expect send("ann", mark + "FRAMES".pad_end(room + 1)).starts_with("ERR long:")
+    expect send_last("ann", mark + "FRAMES".pad_end(room + 1)).starts_with("ERR long:")
   })
 }
 
@@ -152,7 +189,7 @@ test "a command that's left without its newline gets ERR cut, whenever the serve
     expect if is_command { reply.bytes().starts_with("ERR cut:") } else { reply.bytes().is_empty() }
     expect reply.is_closed()
 
-    if is_shutdown { start([]) }
+    if is_shutdown { restart() }
     expect send("bo", "FRAMES") == "OK 0 frames"
   })
 }
@@ -160,7 +197,7 @@ test "a command that's left without its newline gets ERR cut, whenever the serve
 test "a change that can't be saved isn't confirmed or shown" {
   with_server(() => {
     set_disk_fault(:full)
-    expect send("ann", "NEW gate") == "ERR down: that wasn't saved; try again later"
+    expect send_last("ann", "NEW gate") == "ERR down: that wasn't saved; try again later"
     expect send("bo", "FRAMES") == "OK 0 frames"
   })
 }
@@ -168,10 +205,8 @@ test "a change that can't be saved isn't confirmed or shown" {
 test "a change that may have been saved isn't called lost, and the lines after it aren't run" {
   with_server(() => {
     set_disk_fault(:error)
-    reply = write_bytes("ann", "NEW gate\nFRAMES\n", 10s)
-    expect reply.bytes()
-      == "{greeting}ERR unsure: that may not have been saved; check before you go on\n\n"
-    expect reply.is_closed()
+    expect send_last("ann", "NEW gate\nFRAMES")
+      == "ERR unsure: that may not have been saved; check before you go on"
   })
 }
 
@@ -428,7 +463,7 @@ test "a rehearsal that's begun during reassembly is of the frame as it stands" {
 
 test "a rehearsal's plan and guide go by its own copy's mode" {
   with_server(() => {
-    send_all("ann", ["NEW gate", "TIMBER post {lie} on ground", "DAMAGED post", "REHEARSE"])
+    send_all("ann", ["NEW gate", "TIMBER post {upright} on ground", "DAMAGED post", "REHEARSE"])
     expect send("ann", "PLAN").ends_with("0 props\n  REMOVE post up")
     send_all("ann", ["REASSEMBLE"])
     expect send("ann", "GUIDE").ends_with("0 pieces\n  FINISH")
@@ -518,11 +553,10 @@ test "a frame can't be deleted while someone else starts work on it" {
   })
 }
 
-// This runs many times, with a crash, a power loss or a disk fault at each write in turn.
 test "whatever fails, a removal is recorded whole or not at all, and a confirmed one is kept" {
   with_server(() => {
     send_all("ann", ["NEW gate", "TIMBER post head up mark south on ground", "WORK"])
-    reply = simulate(() => send("ann", "REMOVE post up to yard"))
+    reply = send_through_faults("REMOVE post up to yard")
 
     send_all("bo", ["OPEN gate"])
     status = send("bo", "STATUS")
@@ -549,7 +583,7 @@ test "a repair carries on where it was after a power failure" {
     answers = questions.map(line => send("ann", line))
 
     power_loss()
-    start([])
+    restart()
     expect send("bo", "OPEN gate") == "OK gate is open, in work mode"
     expect questions.map(line => send("bo", line)) == answers
   })
@@ -557,7 +591,11 @@ test "a repair carries on where it was after a power failure" {
 
 test "one new timber can't be fitted in two places, even after a restart" {
   with_server(() => {
-    send_all("ann", ["NEW gate", "TIMBER left {lie} on ground", "TIMBER right {lie} on ground"])
+    send_all("ann", [
+      "NEW gate",
+      "TIMBER left {upright} on ground",
+      "TIMBER right {upright} on ground",
+    ])
     send_all("ann", ["WORK", "REMOVE left up to yard", "REMOVE right up to yard"])
     send_all("ann", ["REPLACE left with n1 at bench", "REPLACE left with n1 at bench"])
     for label in ["n1", "left", "ground"] {
@@ -565,11 +603,11 @@ test "one new timber can't be fitted in two places, even after a restart" {
     }
 
     send_all("ann", ["KEEP left", "REPLACE right with n1 at bench"])
-    send_all("ann", ["REASSEMBLE", "RETURN right down {lie}"])
+    send_all("ann", ["REASSEMBLE", "RETURN right down {upright}"])
     expect send("ann", "REPLACE left with n1 at bench").starts_with("ERR exists:")
 
     kill()
-    start([])
+    restart()
     send_all("bo", ["OPEN gate"])
     expect send("bo", "REPLACE left with n1 at bench").starts_with("ERR exists:")
     send_all("bo", ["REPLACE left with left at bench"])
@@ -581,7 +619,7 @@ test "raised work survives a restart" {
     new_frame("ann", "porch", porch_survey)
     send_all("ann", ["WORK", "REMOVE pin south to tray", "JACK beam", "REMOVE left up to yard"])
     power_loss()
-    start([])
+    restart()
     send_all("bo", ["OPEN porch"])
     expect send("bo", "STATUS") == """
       OK work mode, 2 of 5 out, 0 props
@@ -597,7 +635,7 @@ test "raised work survives a restart" {
     send_all("bo", ["REASSEMBLE"])
     expect send("bo", "RETURN pin north head south mark up").starts_with("ERR raised:")
     send_all("bo", [
-      "RETURN left down {lie}",
+      "RETURN left down {upright}",
       "LOWER",
       "RETURN pin north head south mark up",
       "FINISH",
@@ -628,14 +666,18 @@ test "more work can't be raised while someone else takes that piece out from und
 
 test "whatever fails, a JACK is recorded whole or not at all, and a confirmed one is kept" {
   with_server(() => {
-    send_all("ann", ["NEW gate", "TIMBER post {lie} on ground", "TIMBER sill {lie} on ground"])
+    send_all("ann", [
+      "NEW gate",
+      "TIMBER post {upright} on ground",
+      "TIMBER sill {upright} on ground",
+    ])
     send_all("ann", ["WORK", "REMOVE sill up to yard"])
-    reply = simulate(() => send("ann", "JACK post"))
+    reply = send_through_faults("JACK post")
 
     send_all("bo", ["OPEN gate", "REASSEMBLE"])
     is_raised = send("bo", "SHOW post").starts_with("OK post is raised")
     expect not reply.starts_with(if is_raised { "ERR down" } else { "OK" })
-    expect send("bo", "RETURN sill down {lie}")
+    expect send("bo", "RETURN sill down {upright}")
       .starts_with(if is_raised { "ERR raised:" } else { "OK" })
   })
 }
@@ -645,7 +687,7 @@ test "corrected joints survive a restart" {
     new_frame("ann", "bay", bay_survey)
     send_all("ann", ["WORK", "JOINT tie left west", "JOINT tie cap except west"])
     power_loss()
-    start([])
+    restart()
     send_all("bo", ["OPEN bay"])
     expect send("bo", "PLAN")
       == "OK remove 2 timbers and 0 pegs, and set 0 props\n  REMOVE cap up\n  REMOVE tie west"
@@ -664,7 +706,7 @@ test "ruling out one direction doesn't open the way through a propped beam" {
       .starts_with("ERR blocked: post can't move\n  its joint with beam only lets it go ")
 
     kill()
-    start([])
+    restart()
     send_all("bo", ["OPEN gate"])
     expect send("bo", "SHOW post").lines().has("  JOINT post beam down south east west")
   })
@@ -706,8 +748,13 @@ test "two carpenters can't each close one of a piece's last two ways back" {
 
 test "whatever fails, a confirmed correction is kept, and the repair is as it was" {
   with_server(() => {
-    send_all("ann", ["NEW gate", "TIMBER post {lie} on ground", "WORK", "REMOVE post up to yard"])
-    reply = simulate(() => send("ann", "JOINT post ground east"))
+    send_all("ann", [
+      "NEW gate",
+      "TIMBER post {upright} on ground",
+      "WORK",
+      "REMOVE post up to yard",
+    ])
+    reply = send_through_faults("JOINT post ground east")
 
     send_all("bo", ["OPEN gate"])
     is_saved = send("bo", "SHOW post").ends_with("JOINT post ground east")
@@ -720,10 +767,8 @@ test "whatever fails, a confirmed correction is kept, and the repair is as it wa
 // ## The records, against a plain ledger
 // The frames here are loose timbers, so nothing blocks a step. src/commands.tests models what does.
 
-const carpenters: List<Text> = ["ann", "bo"]
 const halls: List<Text> = ["east-hall", "west-hall"]
 const timbers: List<Text> = ["sill", "post"]
-const lie = "head up mark south"
 
 type Entry { piece: Text, place: Text, new_wood: (Text, Text)? = none }
 
@@ -806,7 +851,7 @@ fn random_command(edit rng: random.Rng, turn: Int) -> Text {
       "REPLACE {piece} with {labels[rng.below(labels.size)]} at bench-{turn}"
     }
     15 => "KEEP {piece}"
-    else => "RETURN {piece} down {lie}"
+    else => "RETURN {piece} down {upright}"
   }
 }
 
@@ -863,9 +908,8 @@ fn Site.take_turn(edit self, edit rng: random.Rng, turn: Int) {
 
 fn Site.restart(edit self, is_power_lost: Bool) {
   if is_power_lost { power_loss() } else { kill() }
-  start([])
+  restart()
   for who, name in carpenters {
-    close(name)
     hall = @seats[who].hall else 0
     send_all(name, ["OPEN {halls[hall]}"])
     @seats[who] = Seat { hall }
@@ -891,7 +935,7 @@ test "through many repairs, rehearsals and restarts, each carpenter sees what a 
   with_server(() => {
     for hall in halls {
       send_all("ann", ["NEW {hall}"])
-      for timber in timbers { send_all("ann", ["TIMBER {timber} {lie} on ground"]) }
+      for timber in timbers { send_all("ann", ["TIMBER {timber} {upright} on ground"]) }
     }
 
     for name in carpenters { send_all(name, ["OPEN {halls[0]}"]) }
