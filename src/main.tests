@@ -1,25 +1,22 @@
 // These tests run the real main on a simulated network, disk and clock.
 import random
 import tasks
-import server/scenarios {
-  checkpoint, close, kill, power_loss, send_sigterm, set_disk_fault, start, wait, write_bytes,
-}
-import ./protocol
+import server/scenarios { close, kill, power_loss, set_disk_fault, start, write_bytes }
 import ./helpers { bay_survey, gate_survey, pair_survey, porch_survey }
 
 with scenarios
 
-const greeting = "OK timber frame dismantling guide; HELP lists the commands\n\n"
+pub const greeting = "OK timber frame dismantling guide; HELP lists the commands\n\n"
 
-const byte_order_mark = "\u{feff}"
+pub const byte_order_mark = "\u{feff}"
 
 // The way round that a timber lies, where that doesn't matter.
-const upright = "head up mark south"
+pub const upright = "head up mark south"
 
-const carpenters: List<Text> = ["ann", "bo"]
+pub const carpenters: List<Text> = ["ann", "bo"]
 
 // Starts the server and connects the carpenters.
-fn with_server(scenario: fn()) {
+pub fn with_server(scenario: fn()) {
   scenarios.run(main, settings: ["--listen", "127.0.0.1:8090"], () => {
     for name in carpenters { connect(name) }
     scenario()
@@ -27,7 +24,7 @@ fn with_server(scenario: fn()) {
 }
 
 // Starts it again once it has stopped, and gives the carpenters new connections.
-fn restart() {
+pub fn restart() {
   start([])
   for name in carpenters { reconnect(name) }
 }
@@ -41,14 +38,14 @@ fn reconnect(connection: Str) {
 
 // Returns the reply, without the empty line at its end. The connection has to be open already, and
 // to stay so. A write to a closed one would open another, but that one's greeting gives it away.
-fn send(connection: Str, line: Str) -> Text {
+pub fn send(connection: Str, line: Str) -> Text {
   reply = write_bytes(connection, "{line}\n", 10s)
   expect not reply.bytes().starts_with(greeting) and not reply.is_closed()
   reply.bytes().utf8_lossy().trim_suffix("\n\n")
 }
 
 // The same, but the server has to close the connection after its reply.
-fn send_last(connection: Str, line: Str) -> Text {
+pub fn send_last(connection: Str, line: Str) -> Text {
   reply = write_bytes(connection, "{line}\n", 10s)
   expect not reply.bytes().starts_with(greeting) and reply.is_closed()
   reply.bytes().utf8_lossy().trim_suffix("\n\n")
@@ -62,12 +59,12 @@ fn send_through_faults(line: Str) -> Text {
   reply.utf8_lossy().trim_prefix(greeting)
 }
 
-fn send_all(connection: Str, lines: [Str]) {
+pub fn send_all(connection: Str, lines: [Str]) {
   for line in lines { expect send(connection, line).starts_with("OK") }
 }
 
 // Leaves the new frame open, in survey mode.
-fn new_frame(connection: Str, name: Str, survey: [Text]) {
+pub fn new_frame(connection: Str, name: Str, survey: [Text]) {
   send_all(connection, ["NEW {name}"])
   send_all(connection, survey.map(line => line[..]))
 }
@@ -79,118 +76,6 @@ test "frames are shared, and survive a power failure" {
     power_loss()
     restart()
     expect send("bo", "FRAMES") == "OK 1 frame\n  gate survey"
-  })
-}
-
-test "a client that doesn't begin with a command is cut off, and its later lines aren't run" {
-  with_server(() => {
-    reply = write_bytes("stranger", "EHLO example\nNEW gate\n", 1s)
-    expect reply.bytes() == "{greeting}ERR unknown: that isn't a command; HELP lists them\n\n"
-    expect reply.is_closed()
-    expect send("ann", "FRAMES") == "OK 0 frames"
-  })
-}
-
-test "a carpenter's typing mistakes leave the connection open, and QUIT closes it" {
-  with_server(() => {
-    expect send("ann", "\r\n  # a comment\nNEW") == "ERR usage: NEW frame"
-    expect send("ann", "HELP\r").starts_with("OK commands\n  FRAMES ")
-    expect send("ann", "FRAMSE").starts_with("ERR unknown")
-    expect send("ann", "NEW a\u{1b}b").starts_with("ERR bad")
-    expect send_last("ann", "QUIT\nNEW gate") == "OK goodbye"
-  })
-}
-
-test "a typing mistake after a malformed first command leaves the connection open" {
-  first = each("OPEN", "NEW main hall")
-  with_server(() => {
-    expect send("ann", first).starts_with("ERR usage:")
-    expect send("ann", "HLEP").starts_with("ERR unknown:")
-    expect send("ann", "FRAMES") == "OK 0 frames"
-
-    expect write_bytes("bo", "# a comment\nHLEP\n", 1s).is_closed()
-    expect write_bytes("cy", "DELETE /x HTTP/1.1\nHost: x\n\nNEW evil\n", 1s).is_closed()
-    expect send("ann", "FRAMES") == "OK 0 frames"
-  })
-}
-
-test "whatever the lines, ERR unknown closes a connection only on the first that gets a reply" {
-  kinds = [
-    ("", ""),
-    ("# a comment", ""),
-    ("FRAMES", "OK"),
-    ("STATUS", "ERR closed:"),
-    ("OPEN", "ERR usage:"),
-    ("REMOVE post sideways", "ERR bad:"),
-    ("OPEN HTTP/1.1", "ERR missing:"),
-    ("HLEP", "ERR unknown:"),
-    ("ＮＥＷ gate", "ERR unknown:"),
-  ]
-  opening = [kinds[each(0..kinds.size)], kinds[each(0..kinds.size)], ("HLEP", "ERR unknown:")]
-  with_server(() => {
-    var has_had_reply = false
-    for (line, code) in opening {
-      reply = write_bytes("ann", "{line}\n", 1s)
-      expect reply.bytes().starts_with(code)
-      expect reply.is_closed() == (code == "ERR unknown:" and not has_had_reply)
-      if reply.is_closed() { break }
-      if code != "" { has_had_reply = true }
-    }
-  })
-}
-
-// The listener turns most of these away itself, but not one that has anything before its method.
-test "an HTTP request runs none of its lines, even if its method is a command" {
-  lead = each("", "\r\n", byte_order_mark)
-  target = each("/x", "http://x/", "/a b")
-  methods = protocol.manual.map(entry => entry.0.cut(' ').0) + ["GET", "POST", "delete"]
-  with_server(() => {
-    for at, method in methods {
-      request = "{lead}{method} {target} HTTP/1.1\r\nHost: x\r\n\r\nNEW evil\n"
-      expect write_bytes("browser-{at}", request, 1s).is_closed()
-      close("browser-{at}")
-    }
-
-    expect send("ann", "FRAMES") == "OK 0 frames"
-  })
-}
-
-test "a line that's too long ends the connection" {
-  with_server(() => {
-    expect send_last("ann", "NEW {"a".repeat(5_000)}")
-      == "ERR long: a line can't be over 4096 bytes"
-  })
-}
-
-test "a line may have 4,096 bytes, counting any byte order mark" {
-  (mark, room) = each(("", 4_096), (byte_order_mark, 4_093))
-  with_server(() => {
-    expect send("ann", mark + "FRAMES".pad_end(room)) == "OK 0 frames"
-    expect send_last("ann", mark + "FRAMES".pad_end(room + 1)).starts_with("ERR long:")
-  })
-}
-
-test "a line that's cut off by a dropped connection isn't run" {
-  with_server(() => {
-    _ = write_bytes("ann", "NEW ga", 1s)
-    close("ann")
-    expect send("bo", "FRAMES") == "OK 0 frames"
-  })
-}
-
-test "a command that's left without its newline gets ERR cut, whenever the server gives up on it" {
-  (line, is_command) =
-    each(("NEW ga", true), ("QUIT\r", true), (" # NEW ga", false), (" \r", false))
-  (mark, is_shutdown) = (each("", byte_order_mark), each(false, true))
-  with_server(() => {
-    _ = write_bytes("ann", "FRAMES\n{mark}{line}", 1s)
-    if is_shutdown { send_sigterm() } else { wait(6m) }
-    reply = write_bytes("ann", "", 1s)
-    expect if is_command { reply.bytes().starts_with("ERR cut:") } else { reply.bytes().is_empty() }
-    expect reply.is_closed()
-
-    if is_shutdown { restart() }
-    expect send("bo", "FRAMES") == "OK 0 frames"
   })
 }
 
@@ -207,197 +92,6 @@ test "a change that may have been saved isn't called lost, and the lines after i
     set_disk_fault(:error)
     expect send_last("ann", "NEW gate\nFRAMES")
       == "ERR unsure: that may not have been saved; check before you go on"
-  })
-}
-
-test "a rehearsal outlasts a long silence, but not one of four hours" {
-  with_server(() => {
-    send_all("ann", ["NEW gate", "REHEARSE"])
-    wait(3h + 55m)
-    expect send("ann", "STATUS") == "OK (rehearsal) work mode, 0 of 0 out, 0 props"
-    wait(4h + 5m)
-    expect write_bytes("ann", "", 1s).is_closed()
-  })
-}
-
-test "a shutdown doesn't wait for an idle client" {
-  with_server(() => {
-    expect send("ann", "FRAMES") == "OK 0 frames"
-    since = checkpoint()
-    send_sigterm()
-    expect since.exit_codes() == [0]
-    expect checkpoint().at - since.at < 1000
-  })
-}
-
-test "each connection works on the frame that it opened" {
-  with_server(() => {
-    post = "TIMBER post head up mark south on ground"
-    expect send("ann", post) == "ERR closed: no frame is open; use OPEN or NEW"
-    expect send("ann", "OPEN gate") == "ERR missing: there's no frame called gate"
-    expect send("ann", "NEW gate").starts_with("OK")
-    expect send("bo", "NEW hall").starts_with("OK")
-    expect send("ann", post) == "OK recorded timber post"
-    expect send("bo", "PIECES") == "OK 0 pieces"
-    expect send("bo", "OPEN gate") == "OK gate is open, in survey mode"
-    expect send("bo", "PIECES") == "OK 1 piece\n  {post}"
-  })
-}
-
-test "a survey that's pasted after a refused NEW or OPEN doesn't land in the frame that was open" {
-  (line, code) =
-    each(("NEW main hall", "usage"), ("NEW gate", "exists"), ("OPEN nowhere", "missing"))
-  with_server(() => {
-    send_all("ann", ["NEW gate"])
-    expect send("ann", line).starts_with("ERR {code}:")
-    expect send("ann", "TIMBER sill head east mark up on ground").starts_with("ERR closed:")
-    send_all("ann", ["OPEN gate"])
-    expect send("ann", "PIECES") == "OK 0 pieces"
-  })
-}
-
-// A line that can't be parsed never reaches the session's claims.
-test "however a NEW, OPEN or REHEARSE is malformed, no real step goes to the old frame" {
-  is_rehearsing = each(false, true)
-  endings: List<List<u8>> = [[], [0x20, 0x96, 0xe5], [0x20, 0x1b]]
-    + [" a b", "\ta\tb\r", "\u{3000}門", " {"a".repeat(65)}"].map(text => copy text.bytes)
-  with_server(() => {
-    send_all("ann", ["NEW gate"])
-    for verb in ["NEW", "OPEN", "new", " \tOpen", "REHEARSE", " rehearse"] {
-      is_rehearse = verb.upper_ascii().contains("REHEARSE")
-      for ending in endings {
-        if is_rehearse and ending.is_empty() { continue }  // That one is well formed.
-        send_all("ann", ["OPEN gate"])
-        if is_rehearsing { send_all("ann", ["REHEARSE"]) }
-        expect write_bytes("ann", concat([verb, ending, "\n"]), 10s).bytes().starts_with("ERR")
-        if is_rehearsing { send_all("ann", ["STATUS", "END"]) }
-        stays_open = is_rehearsing and is_rehearse
-        expect send("ann", "PIECES").starts_with(if stays_open { "OK" } else { "ERR closed:" })
-      }
-    }
-  })
-}
-
-test "the trial steps after a mistyped REHEARSE aren't real" {
-  with_server(() => {
-    new_frame("ann", "gate", pair_survey)
-    send_all("ann", ["OPEN gate", "WORK"])
-    expect send("ann", "REHEARSE gate").starts_with("ERR usage:")
-    expect send("ann", "JACK beam").starts_with("ERR closed:")
-    send_all("ann", ["OPEN gate"])
-    expect send("ann", "STATUS") == "OK work mode, 0 of 2 out, 0 props"
-
-    send_all("ann", ["REHEARSE"])
-    expect send("ann", "REHEARSE").starts_with("ERR mode:")
-    expect send("ann", "REHEARSE gate").starts_with("ERR usage:")
-    expect send("ann", "END") == "OK the rehearsal is over, and steps are real again"
-    expect send("ann", "STATUS") == "OK work mode, 0 of 2 out, 0 props"
-  })
-}
-
-test "if REHEARSE finds its frame deleted, the trial steps don't land in the next of that name" {
-  with_server(() => {
-    new_frame("ann", "gate", pair_survey)
-    send_all("bo", ["DELETE gate"])
-    expect send("ann", "REHEARSE").starts_with("ERR missing:")
-    new_frame("bo", "gate", pair_survey)
-    expect send("ann", "WORK").starts_with("ERR closed:")
-  })
-}
-
-test "a file that's pasted into an open rehearsal doesn't go on to work on that frame" {
-  (line, code) = each(("OPEN hall", "mode"), ("NEW main hall", "usage"))
-  with_server(() => {
-    for frame in ["gate", "hall"] { new_frame("ann", frame, pair_survey) }
-    send_all("ann", ["OPEN gate", "REHEARSE"])
-    expect send("ann", line).starts_with("ERR {code}:")
-    expect send("ann", "REHEARSE").starts_with("ERR mode:")
-    expect send("ann", "REMOVE beam up").starts_with("OK (rehearsal)")
-    expect send("ann", "END") == "OK the rehearsal is over, and no frame is open"
-    expect send("ann", "WORK").starts_with("ERR closed:")
-    expect send("ann", "REMOVE beam up to loft").starts_with("ERR closed:")
-    expect send("ann", "FRAMES") == "OK 2 frames\n  gate survey\n  hall survey"
-
-    send_all("ann", ["OPEN gate", "REHEARSE"])
-    expect send("ann", "END") == "OK the rehearsal is over, and steps are real again"
-    expect send("ann", "STATUS") == "OK survey mode, 0 of 2 out, 0 props"
-  })
-}
-
-test "a survey that begins with a byte order mark goes into its own frame" {
-  with_server(() => {
-    for frame in ["gate", "hall"] { new_frame("ann", frame, pair_survey) }
-    send_all("ann", ["OPEN gate"])
-    expect send("ann", "{byte_order_mark}NEW shed") == "OK shed is open, in survey mode"
-    send_all("ann", ["TIMBER sill head east mark up on ground"])
-    for (frame, summary) in [("shed", "OK 1 piece\n"), ("gate", "OK 2 pieces\n")] {
-      send_all("ann", ["OPEN {frame}"])
-      expect send("ann", "PIECES").starts_with(summary)
-    }
-
-    expect send("bo", "{byte_order_mark}# hall survey") == ""
-    expect send("bo", byte_order_mark) == ""
-    expect send("bo", "{byte_order_mark}OPEN hall") == "OK hall is open, in survey mode"
-  })
-}
-
-test "a full-width NEW, OPEN or REHEARSE closes the frame, and another misspelling doesn't" {
-  line = each("ＮＥＷ shed", "ｏpen hall", "ｒｅｈｅａｒｓｅ")
-  with_server(() => {
-    for frame in ["gate", "hall"] { new_frame("ann", frame, pair_survey) }
-    send_all("ann", ["OPEN gate", "WORK"])
-    expect send("ann", line).starts_with("ERR unknown:")
-    expect send("ann", "TIMBER sill head east mark up on ground").starts_with("ERR closed:")
-    expect send("ann", "JACK beam").starts_with("ERR closed:")
-
-    send_all("ann", ["OPEN gate"])
-    expect send("ann", "HLEP").starts_with("ERR unknown:")
-    expect send("ann", "PIECES").starts_with("OK 2 pieces\n")
-    expect send("ann", "STATUS") == "OK work mode, 0 of 2 out, 0 props"
-  })
-}
-
-test "a byte order mark makes no difference to any kind of line" {
-  marks = byte_order_mark.repeat(each(1, 2))  // An empty file may be joined on before another.
-  others: List<Text> = ["", " \r", "# a comment", "NEW gate", " STATUS", "HLEP", "ＮＥＷ shed"]
-  forms = protocol.manual.map(entry => entry.0).filter(form => form != "QUIT")
-  lines = others + forms.flat_map(form => [Text("OPEN gate"), form]) + ["DELETE gate"]
-  with_server(() => {
-    plain = lines.map(line => send("ann", line))
-    expect send("ann", "FRAMES") == "OK 0 frames"
-    expect lines.map(line => send("bo", marks + line)) == plain
-  })
-}
-
-// Each letter is in either case, and of either width.
-fn random_spelling(edit rng: random.Rng, word: Str) -> Text {
-  var spelling = ""
-  for letter in word.bytes {
-    alphabet = ["A", "a", "Ａ", "ａ"][rng.below(4)].char_list()[0]
-    spelling.push_char(Char.of(u32(Int(alphabet) + letter - 'A')) else panic("it's a letter"))
-  }
-
-  spelling
-}
-
-test "in any mix of widths and cases, NEW, OPEN and REHEARSE count as malformed ones" {
-  (verb, is_rehearsing) = (each("NEW", "OPEN", "REHEARSE"), each(false, true))
-  var rng = random.new(0)
-  with_server(() => {
-    send_all("ann", ["NEW gate"])
-    for _ in 0..40 {
-      word = random_spelling(edit rng, verb)
-      if word.is_ascii() { continue }
-      lead = ["", " ", byte_order_mark][rng.below(3)]
-      ending = ["", " gate", "\u{3000}門"][rng.below(3)]
-
-      send_all("ann", ["OPEN gate"])
-      if is_rehearsing { send_all("ann", ["REHEARSE"]) }
-      expect send("ann", "{lead}{word}{ending}").starts_with("ERR unknown:")
-      if is_rehearsing { send_all("ann", ["STATUS", "END"]) }
-      stays_open = is_rehearsing and verb == "REHEARSE"
-      expect send("ann", "PIECES").starts_with(if stays_open { "OK" } else { "ERR closed:" })
-    }
   })
 }
 
@@ -468,53 +162,6 @@ test "a rehearsal's plan and guide go by its own copy's mode" {
     send_all("ann", ["REASSEMBLE"])
     expect send("ann", "GUIDE").ends_with("0 pieces\n  FINISH")
     expect send("ann", "PLAN").ends_with("0 props\n  WORK\n  REMOVE post up")
-  })
-}
-
-test "a frame can be deleted, but not while it's under repair" {
-  with_server(() => {
-    send_all("ann", ["NEW gate", "WORK"])
-    send_all("bo", ["OPEN gate"])
-    expect send("ann", "DELETE gate").starts_with("ERR mode")
-    send_all("ann", ["REASSEMBLE", "FINISH", "DELETE gate"])
-    expect send("ann", "STATUS").starts_with("ERR closed")
-    expect send("bo", "WORK") == "ERR missing: there's no frame called gate"
-    expect send("bo", "FRAMES") == "OK 0 frames"
-  })
-}
-
-test "a DELETE of another frame leaves the open one alone" {
-  with_server(() => {
-    send_all("ann", ["NEW shed", "NEW hall", "WORK", "NEW gate"])
-    for line in ["DELETE barn", "DELETE hall", "DELETE main hall"] {
-      expect send("ann", line).starts_with("ERR")
-    }
-
-    expect send("ann", "DELETE shed") == "OK deleted shed"
-    send_all("ann", ["WORK", "REASSEMBLE"])
-    expect send("ann", "FRAMES") == "OK 2 frames\n  gate reassembly\n  hall work"
-  })
-}
-
-test "DELETE needs no open frame, so it's real even after a mistyped REHEARSE" {
-  with_server(() => {
-    send_all("ann", ["NEW shed", "NEW gate"])
-    expect send("ann", "REHEARSE gate") == "ERR usage: REHEARSE"
-    expect send("ann", "STATUS").starts_with("ERR closed:")
-    expect send("ann", "DELETE shed") == "OK deleted shed"
-    expect send("ann", "FRAMES") == "OK 1 frame\n  gate survey"
-  })
-}
-
-test "a connection whose frame is deleted goes on with the next frame of that name" {
-  with_server(() => {
-    post = "TIMBER post head up mark south on ground"
-    send_all("ann", ["NEW gate"])
-    send_all("bo", ["DELETE gate"])
-    expect send("ann", "STATUS").starts_with("ERR missing:")
-    send_all("bo", ["NEW gate"])
-    send_all("ann", [post])
-    expect send("bo", "PIECES") == "OK 1 piece\n  {post}"
   })
 }
 
