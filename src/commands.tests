@@ -1,109 +1,9 @@
 // Compares the console with the slow model in model/, on small random frames.
 import random
-import ./frame { Prop, Removal }
-import ./direction { Direction }
 import ./helpers { send, send_all }
 import ./model/model { earth, label, Model, piece_count, piece_named, way_named, ways }
-
-// In a frame that `is_upright`, many joints only slide up and down.
-fn random_frame(edit rng: random.Rng, is_upright: Bool = false) -> (Frame, Model) {
-  var frame = Frame(), model = Model {}
-  for piece in 0..piece_count {
-    head = rng.below(6)
-    orientation = "head {ways[head]} mark {ways[(head + 2) % 6]}"
-    model.orientations.push(orientation)
-    send_all(edit frame, ["TIMBER {label(piece)} {orientation} on ground"])
-    if rng.below(5) == 0 { model.peg_heads[piece] = head }
-  }
-
-  for piece in 0..piece_count {
-    var supports = List<Int>()
-    for other in 0..piece_count {
-      if other != piece and rng.below(4) == 0 { supports.push(other) }
-    }
-
-    if supports.is_empty() { supports.push(earth) }
-    for support in supports { model.bearings.add((piece, support)) }
-    (kind, link) = if model.peg_heads.has(piece) { ("PEG", "through") } else { ("TIMBER", "on") }
-    names = supports.map(support => label(support)).join(" ")
-    send_all(edit frame, ["AMEND {kind} {label(piece)} {model.orientations[piece]} {link} {names}"])
-
-    for other in piece + 1..=earth {
-      if is_upright {
-        if not model.bearings.has((piece, other)) and rng.below(3) == 0 {
-          add_joint(edit frame, edit model, piece, other, 1 + rng.below(7))
-        }
-
-        continue
-      }
-
-      if rng.below(5) < 3 {
-        add_joint(edit frame, edit model, piece, other, 1 + rng.below(63))
-      }
-
-      // Two pieces may meet in a second place, and either may be named first.
-      if rng.below(8) == 0 {
-        (first, second) = if rng.below(2) == 0 { (piece, other) } else { (other, piece) }
-        add_joint(edit frame, edit model, first, second, 1 + rng.below(63))
-      }
-    }
-  }
-
-  (frame, model)
-}
-
-// Each piece stands on earlier ones, and mostly lifts off them, so jacks are often of use.
-fn random_hall(edit rng: random.Rng) -> (Frame, Model) {
-  var frame = Frame(), model = Model {}
-  for piece in 0..piece_count {
-    head = rng.below(6)
-    model.orientations.push("head {ways[head]} mark {ways[(head + 2) % 6]}")
-    if piece > 1 and rng.below(4) == 0 { model.peg_heads[piece] = head }
-
-    var supports = List.filled_by(piece, other => other).filter(_ => rng.below(2) == 0)
-    if supports.is_empty() { supports.push(earth) }
-    for support in supports { model.bearings.add((piece, support)) }
-    (kind, link) = if model.peg_heads.has(piece) { ("PEG", "through") } else { ("TIMBER", "on") }
-    names = supports.map(support => label(support)).join(" ")
-    send_all(edit frame, ["{kind} {label(piece)} {model.orientations[piece]} {link} {names}"])
-
-    for other in List.filled_by(piece, other => other) + [earth] {
-      if kind == "TIMBER" and supports.has(other) and rng.below(6) != 0 {
-        add_joint(edit frame, edit model, piece, other, 1 | (1 << rng.below(6)))
-      } else if rng.below(5) == 0 {
-        add_joint(edit frame, edit model, piece, other, 1 + rng.below(63))
-      }
-    }
-  }
-
-  (frame, model)
-}
-
-fn add_joint(edit frame: Frame, edit model: Model, piece: Int, other: Int, way_bits: Int) {
-  (line, answer, after) = model.joining(piece, other, way_bits)
-  expect is_answer(send(edit frame, line), answer)
-  model = after
-}
-
-// Of an error, just the code has to match.
-fn is_answer(sent: Str, expected: Str) -> Bool {
-  if expected.starts_with("ERR") { sent.starts_with(expected) } else { sent == expected }
-}
-
-fn Model.random_step(self, edit rng: random.Rng, has_jacks: Bool = false) -> Text {
-  if has_jacks and rng.below(10) == 0 {
-    return if rng.below(2) == 0 { "LOWER" } else { "JACK {label(rng.below(piece_count))}" }
-  }
-
-  (piece, way) = (rng.below(piece_count), rng.below(6))
-  bearing = @bearings.key_at(rng.below(@bearings.size))
-  prop = "{label(bearing.0)} for {label(bearing.1)}"
-  match rng.below(10) {
-    0..=4 => "REMOVE {label(piece)} {ways[way]} to yard"
-    5 | 6 => "RETURN {label(piece)} {ways[way ^ 1]} {@orientations[piece]}"
-    7 | 8 => "PROP {prop}"
-    else => "UNPROP {prop}"
-  }
+import ./model/generators {
+  is_answer, older_repair, random_correction, random_frame, random_frame_or_hall, random_step,
 }
 
 // Sends the step in the mode that it needs.
@@ -115,7 +15,7 @@ fn is_accepted(edit frame: Frame, step: Str) -> Bool {
 
 // Takes a random step in both, which have to agree on whether it's allowed.
 fn try_step(edit frame: Frame, edit model: Model, edit rng: random.Rng, has_jacks: Bool = false) {
-  step = model.random_step(edit rng, has_jacks)
+  step = random_step(model, edit rng, has_jacks)
   after = model.after(step)
   expect is_accepted(edit frame, step) == (after is not none)
   if after is some(next) { model = next }
@@ -285,7 +185,7 @@ test "with jacks too, steps, explanations, plans and guides agree with the model
   var raised_count = 0, between_count = 0
   for seed in 0..600 {
     var rng = random.new(u64(seed))
-    var (frame, model) = if seed % 3 == 0 { random_frame(edit rng) } else { random_hall(edit rng) }
+    var (frame, model) = random_frame_or_hall(edit rng, seed)
     for _ in 0..5 {
       for _ in 0..40 { try_step(edit frame, edit model, edit rng, has_jacks: true) }
       target = rng.below(piece_count)
@@ -376,7 +276,7 @@ test "PLAN JACK finds a plan whenever the model does, with no removal or JACK to
   var jacked_count = 0, several_count = 0
   for seed in 0..1_000 {
     var rng = random.new(u64(seed))
-    var (frame, model) = if seed % 3 == 0 { random_frame(edit rng) } else { random_hall(edit rng) }
+    var (frame, model) = random_frame_or_hall(edit rng, seed)
     for _ in 0..2 {
       for target in 0..piece_count {
         if model.out.has(target) { continue }
@@ -393,24 +293,6 @@ test "PLAN JACK finds a plan whenever the model does, with no removal or JACK to
 }
 
 // ## Repairs that an older version left under way
-
-// That version let any piece go through what it rests on or carries.
-fn older_repair(edit rng: random.Rng) -> (Frame, Model) {
-  var (whole, model) = random_frame(edit rng, is_upright: rng.below(4) != 0)
-  model.excused = Set.of(List.filled_by(piece_count, piece => piece))
-  for _ in 0..150 {
-    if model.after(model.random_step(edit rng)) is some(next) { model = next }
-  }
-
-  var out = Map<Name, Removal>()
-  for (piece, way) in model.paths {
-    out[label(piece)] = Removal { direction: Direction.all[way], place: "yard" }
-  }
-
-  props = Set.of(model.props.map(it => Prop { under: label(it.0), instead_of: label(it.1) }))
-  frame = Frame.restore(whole.survey, :work, none, out, props, []) else panic("it stands")
-  (frame, model)
-}
 
 // Returns whether the step was accepted, and went through what its piece rests on or carries.
 fn try_older_step(edit frame: Frame, edit model: Model, step: Str) -> Bool {
@@ -455,7 +337,7 @@ test "an older repair can always be finished, and uses a closed way only if it h
     for _ in 0..3 {
       check_guide(frame, model)
       for _ in 0..30 {
-        step = model.random_step(edit rng, has_jacks)
+        step = random_step(model, edit rng, has_jacks)
         if try_older_step(edit frame, edit model, step) { forced_count += 1 }
       }
     }
@@ -467,16 +349,6 @@ test "an older repair can always be finished, and uses a closed way only if it h
 
 // ## Joints that are corrected during a repair
 
-fn Model.random_correction(self, edit rng: random.Rng) -> (Text, Text, Model) {
-  (piece, other) = (rng.below(earth + 1), rng.below(earth + 1))
-  match rng.below(5) {
-    0 | 1 => @unjoining(piece, other)
-    2 => @joining(piece, other, 1 + rng.below(63))
-    3 => @joining(piece, other, 1 + rng.below(62), is_except: true)
-    else => @joining(piece, other, 1 + rng.below(7))
-  }
-}
-
 // Tries a random correction in both, with just these pieces `excused`. Returns OK or the error.
 fn try_correction(
   edit frame: Frame,
@@ -484,7 +356,7 @@ fn try_correction(
   edit rng: random.Rng,
   excused: Set<Int> = Set(),
 ) -> Text {
-  (line, in_survey, after) = model.random_correction(edit rng)
+  (line, in_survey, after) = random_correction(model, edit rng)
   expected: Text = if after.is_torn() {
     "ERR raised:"
   } else if not Model { ..after, excused }.can_be_rebuilt() {
@@ -515,7 +387,7 @@ test "with joints corrected as the work goes on, everything still agrees with th
   var counts = Map<Text, Int>(), between_count = 0
   for seed in 0..400 {
     var rng = random.new(u64(seed))
-    var (frame, model) = if seed % 3 == 0 { random_frame(edit rng) } else { random_hall(edit rng) }
+    var (frame, model) = random_frame_or_hall(edit rng, seed)
     for _ in 0..5 {
       for _ in 0..10 {
         for _ in 0..4 { try_step(edit frame, edit model, edit rng, has_jacks: true) }
@@ -564,7 +436,7 @@ test "an older repair can be finished after corrections, which never add to its 
       counts.increment(try_correction(edit frame, edit model, edit rng, excused))
       check_guide(frame, model)
       for _ in 0..3 {
-        _ = try_older_step(edit frame, edit model, model.random_step(edit rng))
+        _ = try_older_step(edit frame, edit model, random_step(model, edit rng))
       }
     }
   }
