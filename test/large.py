@@ -5,45 +5,14 @@ Then it does so with jacks. Each time, a joint is corrected in the middle.
 With --full, the frame is at every limit of the survey: 64-byte names, 16 supports for each piece
 and 10,000 joints. That takes a few minutes, so slow/largest.sh runs it.
 """
-import os
-import socket
-import subprocess
 import sys
-import threading
 import time
+
+from console import Client, details, running_server
 
 IS_FULL = "--full" in sys.argv
 PIECES = 2000
 NAME_SIZE, SUPPORTS, JOINTS = (64, 16, 10_000) if IS_FULL else (4, 2, PIECES)
-PORT = int(os.environ["PORT"])
-
-
-class Client:
-    def __init__(self):
-        self.socket = socket.create_connection(("127.0.0.1", PORT), timeout=120)
-        self.replies = self.socket.makefile(encoding="utf-8")
-        self.read_reply("the greeting")
-
-    def read_reply(self, request, status="OK"):
-        lines = []
-        while line := self.replies.readline().strip():
-            lines.append(line)
-        assert lines and lines[0].startswith(status), (request, lines[:3])
-        return lines
-
-    def ask(self, line, status="OK"):
-        self.socket.sendall(f"{line}\n".encode())
-        return self.read_reply(line, status)
-
-    def send_all(self, lines):
-        """Sends the lines without waiting for replies, as a pasted file would."""
-        text = "".join(f"{line}\n" for line in lines).encode()
-        writer = threading.Thread(target=self.socket.sendall, args=(text,), daemon=True)
-        writer.start()
-        for line in lines:
-            if not line.startswith("#"):
-                self.read_reply(line)
-        writer.join()
 
 
 def name(number):
@@ -70,13 +39,6 @@ def timed(what, action):
     return result
 
 
-def start_server():
-    command = [os.environ["PROGRAM"], "--listen", f"127.0.0.1:{PORT}", "--data", "data"]
-    server = subprocess.Popen(command, stdout=subprocess.PIPE)
-    assert server.stdout.readline().startswith(b"listening on")
-    return server
-
-
 def correct_top_joint(carpenter, refusal):
     """Forgets a joint and records it again, after one that ties the top timber to the ground."""
     top, below = name(PIECES - 1), name(PIECES - 2)
@@ -93,13 +55,13 @@ def dismantle():
     carpenter.ask("NEW pagoda")
     timed("survey", lambda: carpenter.send_all(survey_of_a_stack()))
     carpenter.ask(f"DAMAGED {name(0)}")
-    _, first_step, *plan = timed("plan", lambda: carpenter.ask("PLAN"))
+    first_step, *plan = details(timed("plan", lambda: carpenter.ask("PLAN")))
     assert first_step == "WORK"
     assert plan == [f"REMOVE {name(number)} up" for number in reversed(range(PIECES))]
 
     carpenter.ask("REHEARSE")
     timed("rehearsed removals", lambda: carpenter.send_all(plan))
-    guide = carpenter.ask("GUIDE")[1:]
+    guide = details(carpenter.ask("GUIDE"))
     timed("rehearsed returns", lambda: carpenter.send_all(guide))
     for onlooker in onlookers:
         assert onlooker.ask("OPEN pagoda") == ["OK pagoda is open, in survey mode"]
@@ -112,7 +74,8 @@ def jack_up():
     """Raises all of the stack but its lowest timber, and leaves that one out."""
     carpenter = Client()
     carpenter.send_all(["OPEN pagoda", f"DAMAGED {name(0)}"])
-    summary, *plan = timed("plan with a jack", lambda: carpenter.ask("PLAN JACK"))
+    reply = timed("plan with a jack", lambda: carpenter.ask("PLAN JACK"))
+    summary, plan = reply[0], details(reply)
     assert summary.endswith(f"0 pegs, set 0 props, and raise 1,999 pieces on {SUPPORTS} jacks")
     assert plan[-2:] == [f"JACK {name(1)}", f"REMOVE {name(0)} up"]
     timed("jacking", lambda: carpenter.send_all(plan[:-1] + [f"{plan[-1]} to yard"]))
@@ -123,7 +86,7 @@ def lower():
     carpenter.ask("OPEN pagoda")
     assert sum(line.endswith(" is raised") for line in carpenter.ask("STATUS")) == PIECES - 1
     correct_top_joint(carpenter, "ERR raised:")
-    guide = carpenter.ask("GUIDE")[1:]
+    guide = details(carpenter.ask("GUIDE"))
     assert guide[-2:] == ["LOWER", "FINISH"]
     timed("lowering", lambda: carpenter.send_all(guide))
 
@@ -139,11 +102,11 @@ def jack_up_a_deck():
 
     carpenter = Client()
     carpenter.send_all(["NEW deck"] + lines + joints[:JOINTS] + [f"DAMAGED {name(0)}"])
-    plan = timed("plan with many jacks", lambda: carpenter.ask("PLAN JACK"))[1:]
+    plan = details(timed("plan with many jacks", lambda: carpenter.ask("PLAN JACK")))
     assert sum(step.startswith("# jack ") for step in plan) == len(joists) * SUPPORTS
     assert [step for step in plan if step.startswith("JACK")] == [f"JACK {name(n)}" for n in joists]
     timed("many jacks", lambda: carpenter.send_all(plan[:-1] + [f"{plan[-1]} to yard"]))
-    carpenter.send_all(carpenter.ask("GUIDE")[1:])
+    carpenter.send_all(details(carpenter.ask("GUIDE")))
 
 
 def reassemble():
@@ -151,25 +114,19 @@ def reassemble():
     carpenter.send_all(["OPEN pagoda", "REASSEMBLE"])
     assert carpenter.ask("STATUS")[0] == "OK reassembly mode, 2000 of 2000 out, 0 props"
     correct_top_joint(carpenter, "ERR blocked:")
-    guide = timed("guide", lambda: carpenter.ask("GUIDE"))[1:]
+    guide = details(timed("guide", lambda: carpenter.ask("GUIDE")))
     timed("reassembly", lambda: carpenter.send_all(guide))
     assert carpenter.ask("STATUS") == ["OK survey mode, 0 of 2000 out, 0 props"]
 
 
-server = start_server()
-try:
+# The server is killed after each part, so the next goes on from what was saved.
+with running_server():
     dismantle()
-    server.kill()
-    server.wait()
-    server = start_server()
+with running_server():
     reassemble()
     jack_up()
-    server.kill()
-    server.wait()
-    server = start_server()
+with running_server() as server:
     lower()
     jack_up_a_deck()
     server.terminate()
     assert server.wait(timeout=30) == 0
-finally:
-    server.kill()
