@@ -17,6 +17,19 @@ pub type Request =
   | query(Query)
   | command(Command)
 
+// Whether a line is meant to send the steps after it somewhere else. That's known even of a line
+// that's refused.
+pub type Intent = switch_frame | rehearse | other
+
+pub fn Request.intent(self) -> Intent {
+  match self {
+    :new_frame(_) | :open_frame(_) => :switch_frame
+    :rehearse => :rehearse
+    :help | :quit | :list_frames | :delete_frame(_) | :end_rehearsal => :other
+    :query(_) | :command(_) => :other
+  }
+}
+
 // Reads the open frame.
 pub type Query = pieces | show(Name) | status | why(Name) | plan(may_jack: Bool) | guide | repairs
 
@@ -94,15 +107,24 @@ pub fn is_http_request(line: [u8]) -> Bool {
   line.words().list() is [_, _, .., version] and version.upper_ascii().starts_with("HTTP/")
 }
 
-// The command that a malformed line was meant as: its first word, in upper case and with any
-// full-width letters made plain. The rest needn't be UTF-8, and any kind of space ends a word.
-pub fn intended_verb(line: [u8]) -> Text {
-  var verb = ""
+// What a line that couldn't be parsed was meant to do, going by its first word.
+pub fn intent_of(line: [u8]) -> Intent {
+  match first_word(line)[..] {
+    "NEW" | "OPEN" => :switch_frame
+    "REHEARSE" => :rehearse
+    else => :other
+  }
+}
+
+// It's in upper case, with any full-width letters made plain. The rest of the line needn't be
+// UTF-8, and any kind of space ends a word.
+fn first_word(line: [u8]) -> Text {
+  var word = ""
   for c in line.utf8_lossy().chars {
-    if not c.is_space() { verb.push_char(plain_letter(c)) } else if not verb.is_empty() { break }
+    if not c.is_space() { word.push_char(plain_letter(c)) } else if not word.is_empty() { break }
   }
 
-  verb.upper_ascii()
+  word.upper_ascii()
 }
 
 fn plain_letter(c: Char) -> Char {

@@ -13,6 +13,4 @@ test "a command that's misused shows its form" {
   ) fails Refusal.usage(form)
 }
 
-expect intended_verb(
-  each("", "NEWEL post", "NE W", "SHOW new", "DELETE a b", "REHEARSAL")
-) is not "NEW" | "OPEN" | "REHEARSE"
+expect intent_of(each("", "NEWEL post", "NE W", "SHOW new", "DELETE a b", "REHEARSAL")) is :other

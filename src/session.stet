@@ -6,7 +6,7 @@ import server/saved_state
 import ./commands
 import ./frame { Frame }
 import ./names { Name }
-import ./protocol { Query, Request }
+import ./protocol { Intent, Query, Request }
 import ./queries
 import ./refusal { Refusal }
 import ./reply { Reply }
@@ -73,18 +73,35 @@ pub fn Session.respond(edit self, request: Request) -> Reply {
     else => old @frame_name
   }
 
+  @route(request) catch failure {
+    @note_refusal(request.intent())
+    fail failure
+  }
+}
+
+// The lines that were pasted after a refused one mustn't land in the frame that was open before. A
+// rehearsal goes on with its copy. This is called for a line that couldn't be parsed, too.
+pub fn Session.note_refusal(edit self, intent: Intent) {
+  closes_frame = match intent {
+    :switch_frame => true
+    :rehearse => @rehearsal is none
+    :other => false
+  }
+
+  if closes_frame { @frame_name = none }
+}
+
+fn Session.route(edit self, request: Request) -> Reply {
   match request {
     :help => help()
     :quit => reply.ok("goodbye")
     :list_frames => list_frames()
     :new_frame(name) => {
-      @leave_frame()
       @check_not_rehearsing()
       save(state => state.add_frame(name))
       @open(name)
     }
     :open_frame(name) => {
-      @leave_frame()
       @check_not_rehearsing()
       @open(name)
     }
@@ -94,10 +111,7 @@ pub fn Session.respond(edit self, request: Request) -> Reply {
       if @frame_name == name { @frame_name = none }
       reply.ok("deleted {name}")
     }
-    :rehearse => @begin_rehearsal() catch refusal {
-      if @rehearsal is none { @leave_frame() }
-      fail refusal
-    }
+    :rehearse => @begin_rehearsal()
     :end_rehearsal => {
       if @rehearsal.take() is none { fail Refusal.not_rehearsing }
       if @frame_name is none {
@@ -120,15 +134,6 @@ pub fn Session.respond(edit self, request: Request) -> Reply {
     }
   }
 }
-
-// A line that couldn't be parsed counts as a refusal of the command that it was meant as.
-pub fn Session.note_malformed(edit self, verb: Str) {
-  if verb is "NEW" | "OPEN" or (verb == "REHEARSE" and @rehearsal is none) { @leave_frame() }
-}
-
-// A refused NEW, OPEN or REHEARSE does this, so that the lines that were pasted after it can't land
-// in the frame that was open before. A rehearsal goes on with its copy.
-fn Session.leave_frame(edit self) { @frame_name = none }
 
 fn Session.open(edit self, name: Name) -> Reply {
   mode = database.state().mode_of(name)

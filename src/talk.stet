@@ -36,7 +36,7 @@ pub fn handle_connection(edit connection: listener.Connection) {
     is_first = not has_had_line
     has_had_line = true
     request = parse_line(line, is_first) catch refusal {
-      session.note_malformed(protocol.intended_verb(line))
+      session.note_refusal(protocol.intent_of(line))
       connection.send(reply.refused(refusal).encode())
 
       // A client that doesn't begin with a command may be speaking another protocol, so its later
