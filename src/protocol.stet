@@ -102,8 +102,16 @@ pub fn without_byte_order_mark(line: [u8]) -> [u8] {
 // Empty lines and comments get no reply, so a survey or a guide can be sent just as it's written.
 pub fn is_ignored(line: [u8]) -> Bool { line.trim().is_empty() or line.trim().starts_with("#") }
 
+// Whether a connection's first line looks like some other protocol's. The listener turns away most
+// HTTP requests itself, but not one that follows an empty line.
+pub fn is_foreign(line: [u8]) -> Bool {
+  if is_http_request(line) { return true }
+  _ = parse(line) catch refusal { return refusal is :not_a_command }
+  false
+}
+
 // Whether it's like `DELETE /x HTTP/1.1`, whose first word may well be a command.
-pub fn is_http_request(line: [u8]) -> Bool {
+fn is_http_request(line: [u8]) -> Bool {
   line.words().list() is [_, _, .., version] and version.upper_ascii().starts_with("HTTP/")
 }
 

@@ -2,7 +2,7 @@
 import error
 import net
 import server/listener
-import ./protocol { Request }
+import ./protocol
 import ./refusal { Refusal }
 import ./reply { Reply }
 import ./session { Session }
@@ -18,7 +18,42 @@ pub const options: listener.Options = listener.Options {
 
 pub fn handle_connection(edit connection: listener.Connection) {
   connection.send(reply.ok("timber frame dismantling guide; HELP lists the commands").encode())
-  var session = Session(), has_had_line = false
+  var session = Session(), line = next_line(edit connection)
+
+  // A client that doesn't begin with a command may be speaking another protocol, so its later lines
+  // mustn't run. After that, a line that isn't a command is a carpenter's typing mistake.
+  if protocol.is_foreign(line) {
+    return connection.send(reply.refused(:not_a_command).encode())
+  }
+
+  loop {
+    (answer, next) = answer_line(edit session, line)
+    connection.send(answer.encode())
+    if next is :hang_up { return }
+    line = next_line(edit connection)
+  }
+}
+
+type Next = read_on | hang_up
+
+fn answer_line(edit session: Session, line: [u8]) -> (Reply, Next) {
+  request = protocol.parse(line) catch refusal {
+    session.note_refusal(protocol.intent_of(line))
+    return (reply.refused(refusal), :read_on)
+  }
+
+  answer = session.respond(request) catch e {
+    match e {
+      Refusal(refusal) => reply.refused(refusal)
+      error.Error(failure) => return (report_unsaved(failure), :hang_up)
+    }
+  }
+
+  (answer, if request is :quit { :hang_up } else { :read_on })
+}
+
+// The next line that needs a reply, without any byte order mark.
+fn next_line(edit connection: listener.Connection) -> List<u8> {
   loop {
     connection.mark_idle()
     received = connection.read_line(max_line_bytes) catch reason {
@@ -31,36 +66,8 @@ pub fn handle_connection(edit connection: listener.Connection) {
     }
 
     line = protocol.without_byte_order_mark(received)
-    if protocol.is_ignored(line) { continue }
-
-    is_first = not has_had_line
-    has_had_line = true
-    request = parse_line(line, is_first) catch refusal {
-      session.note_refusal(protocol.intent_of(line))
-      connection.send(reply.refused(refusal).encode())
-
-      // A client that doesn't begin with a command may be speaking another protocol, so its later
-      // lines mustn't run. After that, it's a carpenter's typing mistake.
-      if refusal is :not_a_command and is_first { return }
-      continue
-    }
-
-    answer = session.respond(request) catch e {
-      match e {
-        Refusal(refusal) => reply.refused(refusal)
-        error.Error(failure) => return connection.send(report_unsaved(failure).encode())
-      }
-    }
-
-    connection.send(answer.encode())
-    if request is :quit { return }
+    if not protocol.is_ignored(line) { return line }
   }
-}
-
-// The listener turns away most HTTP requests, but not one that follows an empty line.
-fn parse_line(line: [u8], is_first: Bool) -> Request {
-  if is_first and protocol.is_http_request(line) { fail Refusal.not_a_command }
-  protocol.parse(line)
 }
 
 // Whole lines are left unread only if the listener has turned away another protocol.
