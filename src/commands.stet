@@ -49,7 +49,7 @@ pub fn run(edit frame: Frame, command: Command, is_rehearsal: Bool = false) -> R
   }
 
   // **Ruling out.** A JOINT with `except` never lets a piece go where it couldn't before.
-  claim if command is :join(_, true) { opens_nothing((old frame).survey, frame.survey) }
+  claim if command is :join(_, :excepted) { opens_nothing((old frame).survey, frame.survey) }
 
   // **A way back.** No command leaves a frame that can't be put back.
   claim not has_way_back_by_older_rules(old frame) or has_way_back_by_older_rules(frame)
@@ -67,8 +67,8 @@ pub fn run(edit frame: Frame, command: Command, is_rehearsal: Bool = false) -> R
       frame.edit_survey(survey => survey.erase(name))
       reply.ok("erased {name}")
     }
-    :join(joint, is_except) => {
-      slides = frame.join(joint, is_except)
+    :join(joint, wording) => {
+      slides = frame.join(joint, wording)
       reply.ok("{joint.first} slides free of {joint.second} going {direction.either(slides)}")
     }
     :unjoin(a, b) => {
@@ -281,7 +281,7 @@ spec fn waits_after(frame: Frame, command: Command, name: Name) -> Bool {
 spec fn are_joints_after(survey: Survey, command: Command, after: [Joint]) -> Bool {
   before = survey.joints
   match command {
-    :join(joint, is_except) => has_joined(survey, joint, is_except, after)
+    :join(joint, wording) => has_joined(survey, joint, wording, after)
     :unjoin(a, b) => any at, was in before { is_between(was, a, b) and after == before.without(at) }
     :erase(name) => after == before.filter(joint => joint.first != name and joint.second != name)
     else => after == before

@@ -3,7 +3,7 @@ import ./direction { are_square, Direction, Orientation }
 import ./frame { Prop, Replacement }
 import ./names { Name, Place }
 import ./refusal { Refusal }
-import ./survey { Joint, Kind, Piece }
+import ./survey { Joint, Kind, Piece, Wording }
 
 pub type Request =
   | help
@@ -38,7 +38,7 @@ pub type Command =
   | add(name: Name, piece: Piece)
   | amend(name: Name, piece: Piece)
   | erase(Name)
-  | join(joint: Joint, is_except: Bool)
+  | join(joint: Joint, wording: Wording)
   | unjoin(Name, Name)
   | damaged(Name)
   | work
@@ -213,12 +213,21 @@ fn parse_piece(verb: Str, words: [Str]) -> Piece {
   Piece { kind, orientation, supports: words[5..].map(word => parse_name(word)) }
 }
 
-fn parse_joint(first: Str, second: Str, directions: [Str]) -> Command {
-  is_except = directions is ["except", _, ..]
-  named = directions[if is_except { 1 } else { 0 }..].map(word => parse_direction(word))
-  slides = Direction.all.filter(direction => named.has(direction) != is_except)
+fn parse_joint(first: Str, second: Str, words: [Str]) -> Command {
+  wording: Wording = if words is ["except", _, ..] { :excepted } else { :listed }
+  slides = match wording {
+    :listed => {
+      open = words.map(word => parse_direction(word))
+      Direction.all.filter(direction => open.has(direction))
+    }
+    :excepted => {
+      closed = words[1..].map(word => parse_direction(word))
+      Direction.all.filter(direction => not closed.has(direction))
+    }
+  }
+
   if slides.is_empty() { fail misuse_of("JOINT") }
-  :join(Joint { first: parse_name(first), second: parse_name(second), slides }, is_except)
+  :join(Joint { first: parse_name(first), second: parse_name(second), slides }, wording)
 }
 
 fn parse_orientation(head_word: Str, mark_word: Str) -> Orientation {

@@ -22,6 +22,9 @@ pub data Piece { kind: Kind, orientation: Orientation, supports: List<Name> }
 // `first` can slide free of `second` in any of `slides`, so `second` can in their opposites.
 pub data Joint { first: Name, second: Name, slides: List<Direction> }
 
+// How a JOINT gave its directions: as those that are open, or after `except` as those that aren't.
+pub type Wording = listed | excepted
+
 // The piece on the other side, or none if the joint isn't one of this piece's.
 pub fn Joint.partner_of(self, name: Name) -> read Name? {
   if name == @first { @second } else if name == @second { @first } else { none }
@@ -244,10 +247,10 @@ pub fn Survey.erase(edit self, name: Name) {
 // Two pieces have one joint at most, so a further one narrows it to the directions that both allow.
 // One that was worded with `except` narrows the unwritten joint of a timber and its support too.
 // Returns the ways that its first piece can now slide.
-pub fn Survey.join(edit self, joint: Joint, is_except: Bool = false) -> List<Direction> {
+pub fn Survey.join(edit self, joint: Joint, wording: Wording) -> List<Direction> {
   claim identical(@pieces, old @pieces)
-  claim if succeeds { has_joined(old self, joint, is_except, @joints) }
-  claim if is_except { opens_nothing(old self, self) }
+  claim if succeeds { has_joined(old self, joint, wording, @joints) }
+  claim if wording is :excepted { opens_nothing(old self, self) }
   claim if fails { identical(self, old self) }
 
   @check_known(joint.first)
@@ -265,7 +268,7 @@ pub fn Survey.join(edit self, joint: Joint, is_except: Bool = false) -> List<Dir
   }
 
   var slides = copy joint.slides
-  if is_except {
+  if wording is :excepted {
     if @rests_on(joint.first, joint.second) { slides.retain(way => way is not :down) }
     if @rests_on(joint.second, joint.first) { slides.retain(way => way is not :up) }
     if slides.is_empty() { fail Refusal.no_way_left(joint.first, joint.second) }
@@ -289,7 +292,7 @@ pub fn Survey.unjoin(edit self, a: Name, b: Name) {
 
 // ## What a JOINT does, as the claims state it
 
-pub spec fn has_joined(survey: Survey, joint: Joint, is_except: Bool, after: [Joint]) -> Bool {
+pub spec fn has_joined(survey: Survey, joint: Joint, wording: Wording, after: [Joint]) -> Bool {
   before = survey.joints
   if before.any(was => is_between(was, joint.first, joint.second)) {
     any at, was in before {
@@ -297,7 +300,7 @@ pub spec fn has_joined(survey: Survey, joint: Joint, is_except: Bool, after: [Jo
         and is_narrowed(was, joint, now)
         and after == before.with_item_at(at, now)
     }
-  } else if is_except {
+  } else if wording is :excepted {
     after.last() is some(now) and keeps_unwritten(survey, joint, now) and after == before + [now]
   } else {
     after == before + [joint]

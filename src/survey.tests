@@ -46,12 +46,12 @@ test "there's room for 2,000 pieces, with 16 supports each" {
 test "there's room for 10,000 joints, and a full survey's joints can still be narrowed" {
   var survey = gate().survey
   survey.joints = List.filled(9_999, Joint { first: "west", second: ground, slides: [:up] })
-  _ = survey.join(Joint { first: "cap", second: "beam", slides: [:up, :west] })
-  expect survey.join(Joint { first: "beam", second: "cap", slides: [:east] }) == [:east]
-  expect survey.join(Joint { first: "cap", second: "west", slides: [:up] }) fails Refusal.full(
-    "joints in a frame",
-    10_000,
-  )
+  _ = survey.join(Joint { first: "cap", second: "beam", slides: [:up, :west] }, :listed)
+  expect survey.join(Joint { first: "beam", second: "cap", slides: [:east] }, :listed) == [:east]
+  expect survey.join(
+    Joint { first: "cap", second: "west", slides: [:up] },
+    :listed,
+  ) fails Refusal.full("joints in a frame", 10_000)
 }
 
 test "each piece sees a joint from its own side" {

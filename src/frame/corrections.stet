@@ -2,14 +2,14 @@
 part of frame
 
 // Returns the ways that the joint's first piece can now slide.
-pub fn Frame.join(edit self, joint: Joint, is_except: Bool) -> List<Direction> {
-  claim if succeeds { has_joined(old @survey, joint, is_except, @survey.joints) }
+pub fn Frame.join(edit self, joint: Joint, wording: Wording) -> List<Direction> {
+  claim if succeeds { has_joined(old @survey, joint, wording, @survey.joints) }
   claim if succeeds { has_moved_nothing(old self, self) } else { identical(self, old self) }
 
   proof blocking.nothing_to_take_out()
-  if @mode is :survey { return @survey.join(joint, is_except) }
+  if @mode is :survey { return @survey.join(joint, wording) }
   var corrected = copy @survey
-  slides = corrected.join(joint, is_except)
+  slides = corrected.join(joint, wording)
   @adopt(corrected)
   slides
 }
