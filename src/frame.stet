@@ -22,6 +22,7 @@ import ./lifting { is_index_of, leaves_none_behind, lifts, lifts_no_more }
 import ./names { Name, names_in, Place }
 import ./refusal { Obstacle, Refusal }
 import ./survey { ground, has_joined, Joint, Survey, Wording }
+import ./unwritten
 
 // A repair goes from survey to work to reassembly, and finishing it leads back to survey.
 pub type Mode = survey | work | reassembly

@@ -10,9 +10,10 @@ import ./blocking {
   Block, can_come_apart, has_block, is_dismantling, is_free, is_order_for, joint_makes, Order,
   peg_makes, Rules,
 }
-import ./direction { Direction }
+import ./direction { Direction, opposite }
 import ./names { Name }
 import ./survey { ground, Piece, Survey }
+import ./unwritten
 
 // A piece's position in the survey. The ground comes after the last piece.
 pub type Id = Size
@@ -96,7 +97,7 @@ pub fn Interlock.new(survey: Survey, absent: [Name], excused: [Name] = []) -> In
   }
 
   let_through = Set.of(excused)
-  rests = survey.loose_rests()
+  rests = unwritten.pairs(survey)
   spec pegged = interlock
   for at, (timber, support) in rests {
     invariant interlock.names == empty.names
@@ -111,11 +112,11 @@ pub fn Interlock.new(survey: Survey, absent: [Name], excused: [Name] = []) -> In
     }
 
     if not ignored.has(support) and not let_through.has(timber) {
-      interlock.block(timber, support, way => way is :down)
+      interlock.block(timber, support, way => way == unwritten.closed_way)
     }
 
     if not ignored.has(timber) and not let_through.has(support) {
-      interlock.block(support, timber, way => way is :up)
+      interlock.block(support, timber, way => way == opposite(unwritten.closed_way))
     }
   }
 

@@ -1,8 +1,10 @@
-// What a carpenter records about a frame while it's whole.
-import ./blocking { Block, joints_make, opens_nothing, resting_makes, rests_loose }
+// What a carpenter records about a frame: its pieces, and the joints between them. The pieces are
+// fixed once a repair begins, but a joint can be corrected at any time.
+import ./blocking { Block, joints_make, opens_nothing, resting_makes }
 import ./direction { Direction, opposite, Orientation }
 import ./names { Name }
 import ./refusal { Refusal }
+import ./unwritten
 
 pub const max_pieces = 2_000
 pub const max_joints = 10_000
@@ -104,72 +106,6 @@ pub fn Survey.dependents(self, name: Name) -> List<Name> {
   @pieces.filter_map((other, piece) => if piece.supports.has(name) { other } else { none })
 }
 
-// Each timber and a support of it that it has no joint with.
-pub fn Survey.loose_rests(self) -> List<(Name, Name)> {
-  claim every timber: Name {
-    every support: Name {
-      result.has((timber, support)) == rests_loose(self, timber, support)
-    }
-  }
-
-  joined = @joined_pairs()
-  var rests = List<(Name, Name)>()
-  for name, piece in @pieces {
-    invariant every timber: Name {
-      every support: Name {
-        rests.has((timber, support))
-          == (not _rest.has(timber) and rests_loose(self, timber, support))
-      }
-    }
-
-    if piece.kind is not :timber { continue }
-    rests.append(
-      piece.supports.map(support => (name, support)).filter(pair => not joined.has(pair))
-    )
-  }
-
-  rests
-}
-
-// The two sides of each joint, both ways round.
-fn Survey.joined_pairs(self) -> Set<(Name, Name)> {
-  claim every a: Name {
-    every b: Name {
-      result.has((a, b)) == any joint in @joints { is_between(joint, a, b) }
-    }
-  }
-
-  var pairs = Set<(Name, Name)>()
-  for at, joint in @joints {
-    invariant every a: Name {
-      every b: Name {
-        pairs.has((a, b)) == any done in @joints[..at] { is_between(done, a, b) }
-      }
-    }
-
-    pairs.add((joint.first, joint.second))
-    pairs.add((joint.second, joint.first))
-  }
-
-  pairs
-}
-
-// Those of `others` that have no joint with the piece.
-pub fn Survey.unjoined(self, name: Name, others: [Name]) -> List<Name> {
-  claim every other: Name {
-    result.has(other)
-      == (others.has(other) and not any joint in @joints { is_between(joint, name, other) })
-  }
-
-  var left = copy others
-  for joint in @joints {
-    if left.is_empty() { break }
-    if joint.partner_of(name) is some(partner) { left.retain(other => other != partner) }
-  }
-
-  left
-}
-
 fn Survey.check_known(self, name: Name) {
   if not is_known(@pieces, name) { fail Refusal.no_such_piece(name) }
 }
@@ -269,18 +205,13 @@ pub fn Survey.join(edit self, joint: Joint, wording: Wording) -> List<Direction>
 
   var slides = copy joint.slides
   if wording is :excepted {
-    if @rests_on(joint.first, joint.second) { slides.retain(way => way is not :down) }
-    if @rests_on(joint.second, joint.first) { slides.retain(way => way is not :up) }
+    slides = unwritten.ways_left(self, joint)
     if slides.is_empty() { fail Refusal.no_way_left(joint.first, joint.second) }
   }
 
   if @joints.size >= max_joints { fail Refusal.full("joints in a frame", max_joints) }
   @joints.push(Joint { ..joint, slides })
   slides
-}
-
-fn Survey.rests_on(self, timber: Name, support: Name) -> Bool {
-  @pieces.get(timber) is some(piece) and piece.kind is :timber and piece.supports.has(support)
 }
 
 pub fn Survey.unjoin(edit self, a: Name, b: Name) {

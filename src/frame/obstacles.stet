@@ -32,24 +32,10 @@ pub fn Frame.joint_obstacles(self, name: Name, direction: Direction) -> List<Obs
 
 // What the piece rests on or carries, and would go through.
 fn Frame.resting_obstacles(self, name: Name, direction: Direction) -> List<Obstacle> {
-  claim succeeds == @survey.pieces.has(name)
-  claim if succeeds { result.is_empty() == is_clear(self, name, direction) }
+  claim result.is_empty() == is_clear(self, name, direction)
 
-  piece = @survey.piece(name)
-  touching: List<Name> = match direction {
-    :down if piece.kind is :timber => piece.supports
-    :up => @survey.dependents(name).filter(other => @survey.pieces[other].kind is :timber)
-    else => []
-  }
-
-  others = @survey.unjoined(name, touching.filter(other => not @is_away(other)))
-  prove every blocker: Name {
-    others.has(blocker)
-      == (not is_away(self, blocker)
-        and resting_makes(@survey, Block { piece: name, direction, blocker }))
-  }
-
-  others.map(other => if direction is :down {
+  others = unwritten.blockers(@survey, name, direction, other => not @is_away(other))
+  others.map(other => if direction == unwritten.closed_way {
     Obstacle.through_support(other)
   } else {
     Obstacle.through_load(other)
