@@ -21,8 +21,10 @@ pub type Id = Size
 // One piece going in one direction, numbered by `way_of`.
 type Way = Size
 
-fn way_of(piece: Id, direction: Direction) -> Way { piece * Direction.all.size + Int(direction) }
-fn piece_of(way: Way) -> Id { way / Direction.all.size }
+const ways_per_piece = Direction.all.size
+
+fn way_of(piece: Id, direction: Direction) -> Way { piece * ways_per_piece + Int(direction) }
+fn piece_of(way: Way) -> Id { way / ways_per_piece }
 
 pub type Interlock {
   pub readonly names: List<Name>,
@@ -37,7 +39,7 @@ pub type Interlock {
   claim @names.last() == ground
 
   // Each link is listed as often from one end as from the other.
-  claim @blockers.size == (@names.size - 1) * 6 and @blocked_ways.size == @names.size
+  claim @blockers.size == (@names.size - 1) * ways_per_piece and @blocked_ways.size == @names.size
   claim every ids in @blockers {
     every id in ids { id < @names.size }
   }
@@ -55,7 +57,7 @@ pub fn Interlock.new(survey: Survey, absent: [Name], excused: [Name] = []) -> In
     names,
     ids: Map.of_pairs(List.filled_by(names.size, id => (names[id], Id(id)))),
     pegs: BitSet(),
-    blockers: List.filled(survey.pieces.size * Direction.all.size, List<Id>()),
+    blockers: List.filled(survey.pieces.size * ways_per_piece, List<Id>()),
     blocked_ways: List.filled(names.size, List<Way>()),
   }
 
@@ -306,13 +308,16 @@ pub fn Interlock.removable(self, allowed: BitSet) -> BitSet {
 
     invariant every other in sweep.opened { sweep.waiting.get(other) == 0 }
     invariant every other, count in sweep.waiting {
-      count != 0 or sweep.opened.has(other) or removed.has(other / 6) or not allowed.has(other / 6)
+      count != 0
+        or sweep.opened.has(other)
+        or removed.has(piece_of(other))
+        or not allowed.has(piece_of(other))
     }
 
     piece = piece_of(way)
     if allowed.has(piece) and removed.add(piece) {
-      spec direction = Direction.all[way % 6]
-      prove piece * 6 + Int(direction) == way
+      spec direction = Direction.all[way % ways_per_piece]
+      prove way_of(piece, direction) == way
       prove every rules: Rules {
         if @describes(rules) { is_dismantling(rules, sweep.taken_out + [@names[piece]]) }
       } by {

@@ -5,7 +5,7 @@ part of interlock
 spec fn Interlock.has(self, block: Block) -> Bool {
   @ids.get(block.piece) is some(piece)
     and @ids.get(block.blocker) is some(blocker)
-    and @blockers.get(piece * 6 + Int(block.direction)) is some(ids)
+    and @blockers.get(way_of(piece, block.direction)) is some(ids)
     and ids.has(blocker)
 }
 
@@ -27,7 +27,7 @@ pub proof fn open_is_free(
   claim sweep.is_open(piece, direction)
     == is_free(rules, sweep.taken_out, interlock.names[piece], direction)
 
-  spec ids = interlock.blockers[piece * 6 + Int(direction)]
+  spec ids = interlock.blockers[way_of(piece, direction)]
   prove (count_left(ids, interlock.names, sweep.taken_out) == 0)
     == every id in ids { sweep.taken_out.has(interlock.names[id]) }
 }
@@ -35,7 +35,9 @@ pub proof fn open_is_free(
 // Whether each allowed piece that's left has a blocker left in every direction.
 spec fn Interlock.leaves_none_free(self, allowed: BitSet, removed: BitSet) -> Bool {
   every way, ids in @blockers {
-    removed.has(way / 6) or not allowed.has(way / 6) or any id in ids { not removed.has(id) }
+    removed.has(piece_of(way))
+      or not allowed.has(piece_of(way))
+      or any id in ids { not removed.has(id) }
   }
 }
 
@@ -59,7 +61,7 @@ proof fn takes_all_of(
     prove every direction: Direction {
       if is_free(rules, earlier, last, direction) { removed.has(piece) }
     } by {
-      ids = interlock.blockers[piece * 6 + Int(direction)]
+      ids = interlock.blockers[way_of(piece, direction)]
       prove every id in ids {
         interlock.has(Block { piece: last, direction, blocker: interlock.names[id] })
       }
