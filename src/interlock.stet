@@ -29,7 +29,7 @@ fn piece_of(way: Way) -> Id { way / ways_per_piece }
 pub type Interlock {
   pub readonly names: List<Name>,
   ids: Map<Name, Id>,
-  pegs: BitSet,
+  pub readonly pegs: BitSet,      // Those that aren't absent.
   blockers: List<List<Id>>,       // For each way, what has to come out first.
   blocked_ways: List<List<Way>>,  // The same links, from each blocker.
 }
@@ -216,9 +216,15 @@ pub spec fn Sweep.follows(self, interlock: Interlock) -> Bool {
   }
 }
 
+// Whether nothing has been taken out yet, nor any way taken off.
+pub spec fn Sweep.is_new(self, interlock: Interlock) -> Bool {
+  @follows(interlock)
+    and @taken_out.is_empty()
+    and every way: Way { @opened.has(way) == (@waiting.get(way) == 0) }
+}
+
 pub fn Interlock.sweep(self) -> Sweep {
-  claim result.follows(self) and result.taken_out.is_empty()
-  claim every way: Way { result.opened.has(way) == (result.waiting.get(way) == 0) }
+  claim result.is_new(self)
 
   waiting = @blockers.map(ids => Int(ids.size))
   Sweep { opened: open_ways(waiting), waiting }
@@ -281,6 +287,51 @@ pub fn Sweep.take_out(edit self, interlock: Interlock, piece: Id) {
   @taken_out = proof_only(@taken_out + [interlock.names[piece]])
 }
 
+// Takes out each `allowed` piece as it comes free, and returns those that did.
+pub fn Sweep.take_all(edit self, interlock: Interlock, allowed: BitSet) -> BitSet {
+  claim every id: Id { allowed.has(id) or not result.has(id) }
+  claim if (old self).is_new(interlock) {
+    @has_dismantled(interlock, result) and interlock.leaves_none_free(allowed, result)
+  }
+
+  spec was_new = @is_new(interlock)
+  var removed = BitSet()
+  while @opened.pop() is some(way) {
+    invariant every id: Id { allowed.has(id) or not removed.has(id) }
+    invariant if was_new { @follows(interlock) and @has_dismantled(interlock, removed) }
+    invariant if was_new {
+      every other in @opened { @waiting.get(other) == 0 }
+    }
+
+    invariant if was_new {
+      every other, count in @waiting {
+        count != 0
+          or @opened.has(other)
+          or removed.has(piece_of(other))
+          or not allowed.has(piece_of(other))
+      }
+    }
+
+    piece = piece_of(way)
+    if allowed.has(piece) and removed.add(piece) {
+      spec direction = Direction.all[way % ways_per_piece]
+      prove way_of(piece, direction) == way
+      prove every rules: Rules {
+        if was_new and interlock.describes(rules) {
+          is_dismantling(rules, @taken_out + [interlock.names[piece]])
+        }
+      } by {
+        open_is_free(self, interlock, rules, piece, direction)
+        blocking.one_more(rules, @taken_out, interlock.names[piece], direction)
+      }
+
+      @take_out(interlock, piece)
+    }
+  }
+
+  removed
+}
+
 // The pieces that can come out if only those in `allowed` may be moved.
 pub fn Interlock.removable(self, allowed: BitSet) -> BitSet {
   claim every id: Id { allowed.has(id) or not result.has(id) }
@@ -297,38 +348,8 @@ pub fn Interlock.removable(self, allowed: BitSet) -> BitSet {
 
   claim @leaves_none_free(allowed, result)
 
-  var sweep = @sweep(), removed = BitSet()
-  while sweep.opened.pop() is some(way) {
-    invariant sweep.follows(self)
-    invariant every id: Id { allowed.has(id) or not removed.has(id) }
-    invariant every id, name in @names { sweep.taken_out.has(name) == removed.has(id) }
-    invariant every rules: Rules {
-      if @describes(rules) { is_dismantling(rules, sweep.taken_out) }
-    }
-
-    invariant every other in sweep.opened { sweep.waiting.get(other) == 0 }
-    invariant every other, count in sweep.waiting {
-      count != 0
-        or sweep.opened.has(other)
-        or removed.has(piece_of(other))
-        or not allowed.has(piece_of(other))
-    }
-
-    piece = piece_of(way)
-    if allowed.has(piece) and removed.add(piece) {
-      spec direction = Direction.all[way % ways_per_piece]
-      prove way_of(piece, direction) == way
-      prove every rules: Rules {
-        if @describes(rules) { is_dismantling(rules, sweep.taken_out + [@names[piece]]) }
-      } by {
-        open_is_free(sweep, self, rules, piece, direction)
-        blocking.one_more(rules, sweep.taken_out, @names[piece], direction)
-      }
-
-      sweep.take_out(self, piece)
-    }
-  }
-
+  var sweep = @sweep()
+  removed = sweep.take_all(self, allowed)
   spec order = Order { names: sweep.taken_out }
   prove every id, name in @names { order.names.has(name) == removed.has(id) }
   removed

@@ -33,17 +33,14 @@ type Search {
   interlock: read Interlock,
   target: Id,
   in_place: BitSet,
-  pegs: BitSet,
   lifts: Graph,      // From each thing that's in place, to those that have to rise with it.
   lifted_by: Graph,  // The same links, the other way.
 }
 
 fn Search.new(frame: Frame, interlock: Interlock, target: Id) -> Search {
-  var in_place = BitSet(), pegs = BitSet()
-  for name, piece in frame.survey.pieces {
-    if frame.out.has(name) { continue }
-    in_place.add(interlock.id(name))
-    if piece.kind is :peg { pegs.add(interlock.id(name)) }
+  var in_place = BitSet()
+  for name, _ in frame.survey.pieces {
+    if not frame.out.has(name) { in_place.add(interlock.id(name)) }
   }
 
   var lifted = List.filled(interlock.names.size, List<Int>())
@@ -53,7 +50,7 @@ fn Search.new(frame: Frame, interlock: Interlock, target: Id) -> Search {
   }
 
   lifts = Graph.of_lists(lifted)
-  Search { frame, interlock, target, in_place, pegs, lifted_by: lifts.reversed(), lifts }
+  Search { frame, interlock, target, in_place, lifted_by: lifts.reversed(), lifts }
 }
 
 // What happens to each piece that's disturbed.
@@ -66,7 +63,7 @@ fn Search.fewest_removals(self, plain: BitSet?) -> Split? {
 
   // Drawing other pegs may let a timber rise, where it would otherwise have to come out. If they
   // spare one with no jack, that isn't PLAN's answer, so PLAN's own pieces are tried instead.
-  split = try @spare_removals(union(known, @pegs), known)
+  split = try @spare_removals(union(known, @interlock.pegs), known)
   if split.raised.is_empty() and not known.has_all(split.before) {
     return @spare_removals(known, known)
   }
@@ -79,7 +76,7 @@ fn Search.fewest_removals(self, plain: BitSet?) -> Split? {
 // pegs, it keeps to those that are `known` to be enough.
 fn Search.spare_removals(self, allowed: BitSet, known: BitSet) -> Split? {
   var split = try @attempt(allowed), kept = copy allowed
-  for piece in allowed.list().sorted_by(id => (@pegs.has(id), known.has(id), -id)) {
+  for piece in allowed.list().sorted_by(id => (@interlock.pegs.has(id), known.has(id), -id)) {
     kept.remove(piece)
     if not split.removed().has(piece) { continue }
     if @attempt(kept) is some(smaller) { split = smaller } else { kept.add(piece) }
@@ -91,7 +88,7 @@ fn Search.spare_removals(self, allowed: BitSet, known: BitSet) -> Split? {
 // Takes out all that it may, and raises all that it can. Returns none if the target stays in.
 fn Search.attempt(self, allowed: BitSet) -> Split? {
   var sweep = @interlock.sweep()
-  before = @take_all(edit sweep, allowed)
+  before = sweep.take_all(@interlock, allowed)
   if before.has(@target) { return Split { before } }
 
   standing = without(@in_place, before)
@@ -102,18 +99,7 @@ fn Search.attempt(self, allowed: BitSet) -> Split? {
 
 fn Search.take_from_under(self, take sweep: Sweep, raised: BitSet, allowed: BitSet) -> BitSet {
   for piece in raised.list() { sweep.take_out(@interlock, piece) }
-  @take_all(edit sweep, allowed)
-}
-
-fn Search.take_all(self, edit sweep: Sweep, allowed: BitSet) -> BitSet {
-  var taken = BitSet()
-  loop {
-    free = sweep.take_opened()
-    if free.is_empty() { return taken }
-    for piece in free {
-      if allowed.has(piece) and taken.add(piece) { sweep.take_out(@interlock, piece) }
-    }
-  }
+  sweep.take_all(@interlock, allowed)
 }
 
 // Leaves down each piece that needn't rise, and so whatever would have lifted it.
@@ -150,7 +136,8 @@ fn Search.put_off_supports(self, edit split: Split) {
 // unless only a peg will do.
 fn Search.roots(self, raised: BitSet) -> List<Id> {
   // A piece that's kept isn't lifted by an earlier one, and the second pass sees to the later ones.
-  candidates = @not_lifted_by_earlier(raised.list().sorted_by(id => @pegs.has(id)), raised)
+  candidates =
+    @not_lifted_by_earlier(raised.list().sorted_by(id => @interlock.pegs.has(id)), raised)
   @not_lifted_by_earlier(candidates.reversed(), raised).sorted()
 }
 

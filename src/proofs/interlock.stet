@@ -32,6 +32,14 @@ pub proof fn open_is_free(
     == every id in ids { sweep.taken_out.has(interlock.names[id]) }
 }
 
+// Whether it has taken out just these pieces, each when it was free.
+spec fn Sweep.has_dismantled(self, interlock: Interlock, pieces: BitSet) -> Bool {
+  every id, name in interlock.names { @taken_out.has(name) == pieces.has(id) }
+    and every rules: Rules {
+      not interlock.describes(rules) or is_dismantling(rules, @taken_out)
+    }
+}
+
 // Whether each allowed piece that's left has a blocker left in every direction.
 spec fn Interlock.leaves_none_free(self, allowed: BitSet, removed: BitSet) -> Bool {
   every way, ids in @blockers {
