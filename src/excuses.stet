@@ -17,7 +17,7 @@ pub fn needed(survey: Survey, absent: [Name], out: [Name]) -> List<Name> {
   if stuck_among(survey, absent, out).is_empty() { return [] }
 
   // The search isn't proved, so its answer is checked.
-  excused = fewest(survey, absent, out)
+  excused = choose(survey, absent, out)
   if stuck_among(survey, absent, out, excused).is_empty() { excused } else { survey.pieces.keys() }
 }
 
@@ -40,10 +40,10 @@ pub fn stranded(survey: Survey, corrected: Survey, absent: [Name], out: [Name]) 
   stuck_among(corrected, absent, out, needed(survey, absent, out))
 }
 
-// No piece could be left out of the result. Of all such sets, it's the one that keeps to the pieces
-// that left earliest. So a return that it allows changes it by just that piece, and a guide that's
-// made from it holds to the end.
-fn fewest(survey: Survey, absent: [Name], out: [Name]) -> List<Name> {
+// No piece could be left out of the result, though another set may be smaller. Of all such sets,
+// it's the one that keeps to the pieces that left earliest. So a return that it allows changes it
+// by just that piece, and a guide that's made from it holds to the end.
+fn choose(survey: Survey, absent: [Name], out: [Name]) -> List<Name> {
   strict = Interlock(survey, absent)
   lax = Interlock(survey, absent, excused: out)
   pieces = out.map(name => strict.id(name))

@@ -17,7 +17,7 @@ pub data Stages { before: List<Id>, jacked: List<Id>, after: List<Id> }
 // and no removal or JACK that could be spared. It's none if jacks don't help.
 pub fn stages(frame: Frame, interlock: Interlock, target: Id, plain: BitSet?) -> Stages? {
   search = Search(frame, interlock, target)
-  var split = try search.fewest_removals(plain)
+  var split = try search.choose_removals(plain)
   if split.raised.is_empty() { return none }
   search.raise_less(edit split)
   search.put_off_supports(edit split)
@@ -58,7 +58,8 @@ type Split { before: BitSet, raised: BitSet = BitSet(), after: BitSet = BitSet()
 
 fn Split.removed(self) -> BitSet { union(@before, @after) }
 
-fn Search.fewest_removals(self, plain: BitSet?) -> Split? {
+// None of them could be spared, but another choice may have fewer.
+fn Search.choose_removals(self, plain: BitSet?) -> Split? {
   known = plain else return @spare_removals(@in_place, known: BitSet())
 
   // Drawing other pegs may let a timber rise, where it would otherwise have to come out. If they
