@@ -155,9 +155,15 @@ fn Search.not_lifted_by_earlier(self, pieces: [Id], raised: BitSet) -> List<Id> 
 
 // The starts, and all that they lead to by way of the pieces in `within`.
 fn reached(links: Graph, starts: [Id], within: BitSet) -> BitSet {
-  var is_marked = List.filled(links.node_count, false)
-  found = links.mark_reached(edit is_marked, starts.map(id => Int(id)), (_, to) => within.has(to))
-  BitSet.of(found.map(id => Id(id)))
+  var is_marked = List.filled(links.node_count, false), found = BitSet()
+  for start in starts {
+    if start >= links.node_count { panic("every id is in the graph") }
+    for id in links.mark_reached(edit is_marked, [start], (_, to) => within.has(to)) {
+      found.add(id)
+    }
+  }
+
+  found
 }
 
 fn union(take a: BitSet, b: BitSet) -> BitSet {
