@@ -57,22 +57,27 @@ pub fn run(edit frame: Frame, command: Command, is_rehearsal: Bool = false) -> R
   match command {
     :add(name, piece) => {
       frame.edit_survey(survey => survey.add(name, piece))
+      prove has_taken_effect(old frame, command, frame)
       reply.ok("recorded {piece.kind.name} {name}")
     }
     :amend(name, piece) => {
       frame.edit_survey(survey => survey.amend(name, piece))
+      prove has_taken_effect(old frame, command, frame)
       reply.ok("amended {name}")
     }
     :erase(name) => {
       frame.edit_survey(survey => survey.erase(name))
+      prove has_taken_effect(old frame, command, frame)
       reply.ok("erased {name}")
     }
     :join(joint, wording) => {
       slides = frame.join(joint, wording)
+      prove has_taken_effect(old frame, command, frame)
       reply.ok("{joint.first} slides free of {joint.second} going {direction.either(slides)}")
     }
     :unjoin(a, b) => {
       frame.unjoin(a, b)
+      prove has_taken_effect(old frame, command, frame)
       reply.ok("{a} and {b} have no joint now")
     }
     :damaged(name) => {
@@ -87,6 +92,7 @@ pub fn run(edit frame: Frame, command: Command, is_rehearsal: Bool = false) -> R
       if given_place is none and not is_rehearsal { fail Refusal.place_needed }
       place = given_place else rehearsal_place
       frame.remove(name, way, place)
+      prove has_taken_effect(old frame, command, frame)
       reply.ok("{name} is out, at {place}")
     }
     :store(name, place) => {
@@ -95,6 +101,7 @@ pub fn run(edit frame: Frame, command: Command, is_rehearsal: Bool = false) -> R
     }
     :replace(name, replacement) => {
       frame.set_replacement(name, replacement)
+      prove has_taken_effect(old frame, command, frame)
       match replacement {
         some(new) => reply.ok("{new.label} will go back instead of {name}")
         // What came out may itself be a replacement, so this says where it is.
@@ -132,6 +139,7 @@ pub fn run(edit frame: Frame, command: Command, is_rehearsal: Bool = false) -> R
       }
 
       frame.put_back(name, way, orientation)
+      prove has_taken_effect(old frame, command, frame)
       reply.ok("{outcome}, with {frame.out.size} still out")
     }
     :finish => {

@@ -82,6 +82,14 @@ pub fn Session.respond(edit self, request: Request) -> Reply {
 // The lines that were pasted after a refused one mustn't land in the frame that was open before. A
 // rehearsal goes on with its copy. This is called for a line that couldn't be parsed, too.
 pub fn Session.note_refusal(edit self, intent: Intent) {
+  claim identical(@rehearsal, old @rehearsal)
+  claim @frame_name
+    == if intent is :switch_frame or (intent is :rehearse and @rehearsal is none) {
+      none
+    } else {
+      old @frame_name
+    }
+
   closes_frame = match intent {
     :switch_frame => true
     :rehearse => @rehearsal is none

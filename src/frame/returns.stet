@@ -62,6 +62,9 @@ pub fn Frame.put_back_in_turn(
 }
 
 fn Frame.check_return(self, name: Name, direction: Direction, orientation: Orientation) {
+  claim succeeds
+    == (is_ready(self, name, orientation) and can_enter_excused(self, name, opposite(direction)))
+
   @check_mode(:reassembly)
   surveyed = @survey.piece(name).orientation
   if not @out.has(name) { fail Refusal.in_place(name) }
