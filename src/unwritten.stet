@@ -14,6 +14,10 @@ fn rested_on(piece: Piece) -> [Name] {
   if piece.kind is :timber { piece.supports } else { [] }
 }
 
+fn rests_on(survey: Survey, timber: Name, support: Name) -> Bool {
+  survey.pieces.get(timber) is some(piece) and rested_on(piece).has(support)
+}
+
 // What a piece would pass through if it went this way, whatever joints are recorded.
 fn in_the_way(survey: Survey, name: Name, direction: Direction) -> List<Name> {
   if direction == closed_way and survey.pieces.get(name) is some(piece) { return rested_on(piece) }
@@ -38,7 +42,10 @@ pub fn blockers(
 
 // Those of a joint's directions that the unwritten joint of its two sides would leave open.
 pub fn ways_left(survey: Survey, joint: Joint) -> List<Direction> {
-  joint.slides.filter(way => not in_the_way(survey, joint.first, way).has(joint.second))
+  var ways = copy joint.slides
+  if rests_on(survey, joint.first, joint.second) { ways.retain(way => way != closed_way) }
+  if rests_on(survey, joint.second, joint.first) { ways.retain(way => way != opposite(closed_way)) }
+  ways
 }
 
 // Each timber and a support of it that have an unwritten joint.
