@@ -30,15 +30,17 @@
   matched byte for byte. A malformed `PLAN`, such as `PLAN jack`, gets `ERR usage: PLAN [JACK]`.
 - Empty lines, and lines that begin with `#`, get no reply.
 - A pasted file goes on after an error. A line counts as a malformed `NEW`, `OPEN` or `REHEARSE` if
-  that's its first word, even if the rest isn't UTF-8 or a wide space follows it.
-- Several byte order marks in a row are ignored like one. They count toward a line's 4,096 bytes.
+  that's its first word, even if the rest isn't UTF-8 or a wide space follows it. So does one of
+  those words with any full-width letters, such as `ＮＥＷ`, though it gets `ERR unknown`.
+- Any byte order marks at the start of a line are ignored. They count toward its 4,096 bytes.
 - `ERR unknown` closes a connection only on its first line that isn't blank or a comment, since the
   client may be speaking another protocol. That goes for a full-width `NEW` too. An HTTP request
   runs none of its lines: a first line of three or more words, whose last begins with `HTTP/`, gets
   `ERR unknown` or no reply, and closes the connection.
 - A connection is also closed after a line of over 4,096 bytes, a change that couldn't be saved,
-  four hours of silence, or five minutes of it in the middle of a line. A command that's left
-  without its newline by that silence, or by a shutdown, gets `ERR cut` too.
+  four hours of silence, or five minutes of it in the middle of a line.
+- A last line with no newline isn't run. Unless it's blank or a comment, it gets `ERR cut` as the
+  connection closes, whether the client, that silence or a shutdown closes it.
 
 ### Frames and rehearsals
 - A name is one printable word of up to 64 bytes, in any script, and a place has up to 200 bytes.
@@ -47,8 +49,10 @@
 - A frame can be deleted only in survey mode. `DELETE` names its own frame, so it works with no
   frame open, even after a refused `REHEARSE`. Connections follow a frame's name, so anyone else who
   had it open then works on the next frame of that name.
-- A rehearsal doesn't see what others do after it begins, and it's lost if the connection closes.
-  `NEW`, `OPEN` and `DELETE` are refused until it ends.
+- A rehearsal copies the frame as it stands, and puts the copy in work mode if it was in survey
+  mode. It doesn't see what others do afterward, and it's lost if the connection closes.
+- `NEW`, `OPEN` and `DELETE` are refused during a rehearsal, which goes on. After such a `NEW` or
+  `OPEN`, its `END` leaves no frame open, and says so.
 
 ### The survey
 - A support has to be recorded before what rests on it. With `AMEND`, timbers can rest on each other
@@ -56,20 +60,28 @@
 - A peg stands in the way of a timber that hangs on it, even if it also goes through that timber. So
   if its head is up, it can't be drawn without a `JOINT`.
 - A piece can't be erased while another rests on it or is a peg through it.
-- A `JOINT` that excepts all six directions gets `ERR usage`, whatever it names.
-- A correction gets the errors of survey mode first, then `ERR raised`, then `ERR blocked`. It doesn't
-  get `ERR raised` if the joint's other side is raised too, or was out at the first `JACK`.
+- A timber and its support act as if they had `JOINT timber support except down`, but a peg and what
+  it goes through don't. A first `JOINT` with `except` records what's left of that unwritten one, or
+  gets `ERR bad` if nothing is. One that excepts all six directions always gets `ERR usage`.
+- Two things count as having one joint, however often it's narrowed. A further `JOINT` that would
+  leave no direction gets `ERR exists`.
+- A correction gets the errors of survey mode first, then `ERR raised`, then `ERR blocked`. It never
+  gets `ERR raised` if the joint's other side is raised too, or was out at the first `JACK`.
 
 ### Plans and guides
 - One piece at a time is `DAMAGED`. It can be changed in any mode, and `FINISH` clears it. It
   needn't be replaced, and any other piece may come out too.
-- Both kinds of plan answer in any mode, and `GUIDE` in either mode of a repair.
+- Both kinds of plan answer in any mode, and `GUIDE` in either mode of a repair. A plan begins with
+  `WORK`, and a guide with `REASSEMBLE`, unless the frame is in that mode already.
 - A plan tries to disturb few timbers, then few pegs, and then orders them to need few props.
-  `PLAN JACK` may lift a post by its peg, if that spares drawing the peg. If it's locked, it lists
-  the same pieces as `PLAN`.
-- The guide retraces the dismantling where it can, in order and in direction, even if that means
-  setting a struck prop again. If it can't do both, as after a correction, directions come first. So
-  a piece whose own path is closed may go back out of turn, onto a prop.
+- `PLAN` goes on from raised work, but never proposes a `JACK`. `PLAN JACK` proposes removals, then
+  `JACK`s, then more removals. It raises no piece that could stay down, but may lift a post by its
+  peg to spare drawing that. If it needs no jack, is locked or finds work raised already, it replies
+  as `PLAN` does.
+- Pieces needn't go back as the guide says. It retraces the dismantling where it can, in order and
+  in direction, even if that means setting a struck prop again. If it can't do both, as after a
+  correction, directions come first. So a piece whose own path is closed may go back out of turn,
+  onto a prop.
 
 ### Props, jacks and replacements
 - `WORK` and `REASSEMBLE` switch back and forth freely, which is how a mistaken step is undone.
@@ -84,11 +96,11 @@
   recorded only while that's out, and a second `REPLACE` overwrites the first. `STORE` moves the
   wood that came out.
 - Once a replacement is fitted, the old piece's place can't be changed, and the name means the new
-  wood. That can come out again, but `REPAIRS` still lists it as fitted, and the old piece can return
-  only as another replacement.
-- `REPLACE` accepts a label that's the piece's own, even if it's also another's. That can happen
-  with labels that an older version saved, or if a later piece is given a label as its name, which
-  `TIMBER` and `PEG` don't refuse.
+  wood. That can come out again, but `REPAIRS` still lists it as fitted, and the old piece can
+  return only as another replacement.
+- A replacement's label can't be `ground` or another piece's name. But a piece may always use its
+  own name and its own labels, even if they're also another's. That can happen with labels that an
+  older version saved, or if a later piece is named after a label, which `TIMBER` and `PEG` allow.
 
 ### Older repairs
 - An older repair needs a closed way when its pieces can't all go back without one, and without

@@ -1,20 +1,46 @@
 # Timber Frame Dismantling Guide
 
-A TCP console that works out which pegs and timbers must come out to reach a decayed temple beam,
-and where temporary props are needed. It records where each piece is stored, and guides it back the
-way round that it came out.
+This program helps temple carpenters take an interlocking timber frame apart to reach a decayed
+piece, and put it together again. You record how the frame is built and name the damaged piece. It
+then works out which pegs and timbers have to come out, and where props are needed. As you work, it
+records where each piece is stored, and it guides each one back the way round that it came out.
 
-    stet build
-    tmp/main --listen 127.0.0.1:7070 --data data
+It's a server that you type at over TCP, so several carpenters can share one frame.
 
-Connect with any line-based TCP client, such as `nc` or `telnet`. There's no sign-in, so listen only
-where you trust everyone who can connect.
+## How a frame is described
+- A **direction** is `up`, `down`, `north`, `south`, `east` or `west`.
+- A **piece** is a timber or a peg. Its `head` is the direction in which one chosen end points, and
+  its `mark` is the direction in which its marked side faces. It has to go back lying the same way.
+- A **timber** rests on one or more supports, which are other pieces or the `ground`. A **prop**
+  carries a timber while one of its supports is out.
+- A **peg** locks the pieces that it goes through, and is drawn out toward its head.
+- A **joint** says how two pieces can slide apart. `JOINT a b up` means that a slides free of b only
+  going up, and so b of a only going down. `JOINT a b except up` means that a can go any way but up.
+  Record a joint for anything that's in a piece's way, including the `ground`.
+- A timber can't go down through its support, nor the support up through the timber, even with a
+  prop. You needn't record that. A joint that lists its directions overrides it, as
+  `JOINT post ground down` does for a post over a pit.
 
-## A repair
-A tie beam runs through two posts. It's pegged to one, a cap covers its end, and a strut stands on
-it. The lines after `>` are what the carpenter types, and a reply is shown where it's of interest.
+A frame begins in survey mode. A repair takes it through work mode and reassembly mode, and back.
 
-First survey the frame, and name the damaged piece.
+## Running a repair
+Build the server and start it. It keeps its frames in the folder `data`, and also logs a few notes
+about that folder and about backups.
+```console
+$ stet build
+$ tmp/main --listen 127.0.0.1:7070 --data data
+listening on 127.0.0.1:7070
+```
+In another terminal, connect with `nc`, `telnet` or any other client that sends lines over TCP.
+```console
+$ nc 127.0.0.1 7070
+OK timber frame dismantling guide; HELP lists the commands
+```
+Type what follows each `>` below. Every command gets a reply, and those that aren't shown begin with
+`OK`.
+
+In this gate, a tie beam runs through two posts. It's pegged to one, a cap covers its end, and a
+strut stands on it. First survey the frame, name the damaged piece, and ask for a plan.
 ```text
 > NEW gate
 > TIMBER west-post head up mark south on ground
@@ -39,7 +65,7 @@ OK remove 2 timbers and 1 peg, and set 1 prop
   PROP strut for tie
   REMOVE tie east
 ```
-Try other moves in a rehearsal, which works on a copy that only you see.
+You can try other moves in a rehearsal, which works on a copy that only you see.
 ```text
 > REHEARSE
 > REMOVE pin south
@@ -50,7 +76,7 @@ ERR blocked: tie can't move
   strut rests on it; remove that, or PROP strut for tie
 > END
 ```
-Do the work, saying where each piece goes.
+Now do the work. Say which way each piece travels, and where you store it.
 ```text
 > WORK
 > REMOVE end-cap up to rack 1
@@ -59,7 +85,8 @@ Do the work, saying where each piece goes.
 > REMOVE tie east to the loft
 > REPLACE tie with tie-2027 at bench 2
 ```
-Put it back.
+Ask for a guide, and put the frame back together. A step that's out of turn is refused, and so is a
+piece that's the wrong way round.
 ```text
 > GUIDE
 OK return 3 pieces
@@ -92,7 +119,7 @@ OK the repair is finished, and the frame is whole
 
 ## Jacking up the work above
 To reach the left post of this porch, `PLAN` takes out the strut and the beam. `PLAN JACK` raises
-them instead.
+them instead. A raised piece is in no other piece's way.
 ```text
 > NEW porch
 > TIMBER left head up mark south on ground
@@ -129,23 +156,19 @@ OK return 2 pieces
   RETURN pin north head south mark up
   FINISH
 ```
-**The carpenter judges the height and the weight.** For moving any other piece, the program counts
-raised pieces as gone. It doesn't know how high they have to go, or what the jacks have to bear.
-
-- These rise with a piece, and so on from each: a timber that rests on it, even if it's propped; a
-  peg through it, and whatever that peg goes through; and a piece whose `JOINT` doesn't let it go
-  up. `JACK` is refused if the ground would have to rise.
+- Some pieces rise with the one that you jack, and others with those in turn. They are any timber
+  that rests on it, even with a prop; any peg through it, with whatever that peg goes through; and
+  any piece whose joint doesn't let it go up. `JACK` is refused if the ground would have to rise.
 - A raised timber has one jack for each support that isn't raised. `STATUS` lists them.
-- A raised piece can't be removed, jacked, propped or unpropped, and a piece that was out at the
-  first `JACK` can't go back, until after `LOWER`.
-- A further `JACK`, and `LOWER`, wait until whatever came out since the first `JACK` is back.
-- `PLAN` goes on from raised work, but never proposes a `JACK`. `PLAN JACK` proposes removals, then
-  `JACK`s, then more removals, and never more timbers than `PLAN`. If it needs no jack, or work is
-  raised already, it replies as `PLAN` does.
+- Until `LOWER`, a raised piece can't be removed, jacked, propped or unpropped, and a piece that was
+  out at the first `JACK` can't go back.
+- `LOWER`, and any further `JACK`, have to wait until whatever came out since the first is back.
 
 ## Correcting a joint during a repair
-`JOINT` and `UNJOINT` work in every mode, on pieces that are in place, out or raised. This tie was
-surveyed as sliding either way, but a hidden dovetail keeps it from going east.
+`JOINT` and `UNJOINT` work in every mode, on pieces that are in place, out or raised. A further
+`JOINT` between two pieces leaves just the directions that both allow, so to widen a joint you have
+to `UNJOINT` it first. This tie was surveyed as sliding either way, but a hidden dovetail keeps it
+from going east.
 ```text
 > NEW bay
 > TIMBER left head up mark south on ground
@@ -170,181 +193,143 @@ ERR blocked: that leaves no way back; return these first, or clear their way
 > UNJOINT tie right
 OK tie and right have no joint now
 ```
-A correction moves nothing, and stays in the survey after `FINISH`. In a rehearsal it changes only
-the copy. Besides the errors of survey mode, there are two that keep the repair safe:
+A correction moves nothing, and stays in the survey after the repair. It can be refused for two
+reasons that keep the repair safe.
 
-- `ERR blocked`, if a piece that's out could no longer go back, or only through what it rests on or
-  carries. Return that piece, or take out what would be in its way, and then correct the joint.
-- `ERR raised`, if the joint wouldn't have let a raised piece go up. Record it after `LOWER`.
-
-**A `JOINT` may be refused after its `UNJOINT` was accepted.** The two pieces then have no joint on
-record, and advice goes by that until you record one. So rehearse both lines first.
+- It gets `ERR blocked` if a piece that's out could no longer go back, or only through what it rests
+  on or carries. Return that piece, or take out what would be in its way, and try again.
+- It gets `ERR raised` if it wouldn't have let a raised piece go up. Record it after `LOWER`.
 
 ## Commands
-`HELP` says what each one does.
+They're listed in the order that a repair uses them, and `HELP` says what each one does. `DIR` is a
+direction. In `REMOVE` and `RETURN`, the first one is the way that the piece travels.
 
-| For | Commands |
+| To | Send |
 |-|-|
-| Frames | `FRAMES`, `NEW frame`, `OPEN frame`, `DELETE frame` |
-| Survey mode | `TIMBER name head DIR mark DIR on support...`, `PEG name head DIR mark DIR through piece...`, `AMEND TIMBER ...`, `AMEND PEG ...`, `ERASE piece` |
-| Joints, in any mode | `JOINT piece other [except] DIR...`, `UNJOINT piece other` |
-| Planning | `DAMAGED piece`, `PLAN`, `PLAN JACK`, `WHY piece`, `REHEARSE`, `END` |
-| Work mode | `WORK`, `REMOVE piece DIR to place...`, `JACK piece` |
-| Reassembly mode | `REASSEMBLE`, `GUIDE`, `RETURN piece DIR head DIR mark DIR`, `LOWER`, `FINISH` |
-| Either of those two | `PROP timber for support`, `UNPROP timber for support`, `STORE piece at place...`, `REPLACE piece with label at place...`, `KEEP piece` |
-| Any time | `STATUS`, `PIECES`, `SHOW piece`, `REPAIRS`, `HELP`, `QUIT` |
-
-- A `DIR` is `up`, `down`, `north`, `south`, `east` or `west`. In `REMOVE` and `RETURN`, the first
-  one is the way that the piece travels.
-- `head` is where one chosen end of a piece points, and `mark` is where its marked side faces.
-- `JOINT a b up` says that a slides free of b only going up, and so b of a only going down. Use one
-  for anything that's in a piece's way.
-- A timber and its support act as if they had `JOINT timber support except down`, so the timber
-  can't go down nor the support up while the other is in place, even with a prop. That doesn't apply
-  to what a peg goes through.
-- A `JOINT` that lists its directions takes the place of that unwritten one, as
-  `JOINT post ground down` does for a post over a pit. A first `JOINT` with `except` keeps it as
-  well, and records what's left, or gets `ERR bad` if nothing is. `AMEND` never alters a recorded
-  joint, and one that an older version saved stays as it was, so check those with `SHOW`.
-- If an older version let a piece out by a way that's now closed, it goes back by an open one. It
-  may use a closed one only if it has no other.
-- A further `JOINT` between two things leaves just the directions that both allow, and they still
-  count as one joint. It's refused if none would be left. To widen a joint, `UNJOINT` it first.
-- **A plan can be far from the shortest.** None of its removals could be left out, but another way
-  in may disturb far fewer timbers. Try one that you can see in a rehearsal.
-- **`RETURN` fits whichever replacement is recorded when it's sent,** and that can't be undone. If
-  someone may have sent a `REPLACE` or a `KEEP` since you got your guide, check `STATUS` first.
-- `PLAN` begins with `WORK`, and `GUIDE` with `REASSEMBLE`, unless the frame is in that mode
-  already.
-- A peg locks the pieces that it goes through, and is drawn toward its head.
-- `ground` can be a support or one side of a joint.
-- A replacement's label can't be `ground`, another piece's name, or a label that's waiting or was
-  ever fitted for another piece of the frame. A piece may use its own name and its own labels.
-- **`DELETE` also forgets a frame's repairs,** and so where its old pieces are kept. Copy down
-  `REPAIRS` first.
+| Choose a frame | `FRAMES`, `NEW frame`, `OPEN frame`, `DELETE frame` |
+| Record pieces, in survey mode | `TIMBER name head DIR mark DIR on support...`, `PEG name head DIR mark DIR through piece...`, `AMEND TIMBER ...`, `AMEND PEG ...`, `ERASE piece` |
+| Record joints, in any mode | `JOINT piece other [except] DIR...`, `UNJOINT piece other` |
+| Plan | `DAMAGED piece`, `PLAN`, `PLAN JACK`, `WHY piece`, `REHEARSE`, `END` |
+| Dismantle, in work mode | `WORK`, `REMOVE piece DIR to place...`, `JACK piece` |
+| Prop, store and replace, during a repair | `PROP timber for support`, `UNPROP timber for support`, `STORE piece at place...`, `REPLACE piece with label at place...`, `KEEP piece` |
+| Put back, in reassembly mode | `GUIDE`, `REASSEMBLE`, `RETURN piece DIR head DIR mark DIR`, `LOWER`, `FINISH` |
+| Look around or leave, at any time | `STATUS`, `PIECES`, `SHOW piece`, `REPAIRS`, `HELP`, `QUIT` |
 
 A reply is a line that begins with `OK` or `ERR code:`, any details indented below it, and an empty
-line. The server sends one as a greeting. A refused command changes no frame. After `ERR unsure` or
-no reply, check `STATUS` before you send a step again.
+line. A refused command changes no frame.
 
-Outside a rehearsal, a refused `NEW`, `OPEN` or `REHEARSE` leaves the connection with no frame open,
-even if it was malformed. So the rest of a pasted file can't land in the wrong frame, and its trial
-steps can't be real. If a `NEW` or `OPEN` is refused during a rehearsal, the rehearsal goes on, but
-its `END` leaves no frame open, and says so.
+You can paste a whole survey or guide. If a `NEW`, an `OPEN` or a `REHEARSE` in it is refused, the
+frame that you had open is closed, so that the lines after it can't land there. NOTES.md has the
+details of that, the limits, and the other finer rules.
 
-A byte order mark at the start of a line is ignored. One of those three words with any full-width
-letters, such as `ＮＥＷ`, gets `ERR unknown` but counts as a malformed one. **Any other misspelling,
-such as `NWE` or `REHERSE`, leaves the frame open,** and the lines after it are run there.
+## Warnings
+- **There's no sign-in,** so listen only where you trust everyone who can connect.
+- **The advice is only as good as the survey.** The program knows nothing of weights or clearances.
+  The carpenter judges how high raised work has to go, and what the jacks have to bear.
+- **A plan can be far from the shortest.** None of its removals could be left out, but another way
+  in may disturb far fewer timbers. Try one that you can see in a rehearsal.
+- **A `JOINT` may be refused after its `UNJOINT` was accepted.** The two pieces then have no joint
+  on record, and advice goes by that until you record one. So rehearse both lines first.
+- **`AMEND` never alters a recorded joint,** so check a piece's joints with `SHOW` after you change
+  what it rests on.
+- **`RETURN` fits whichever replacement is recorded when it's sent,** and that can't be undone. If
+  someone may have sent a `REPLACE` or a `KEEP` since you got your guide, check `STATUS` first.
+- **`DELETE` also forgets a frame's repairs,** and so where its old pieces are kept. Copy down
+  `REPAIRS` first.
+- **A misspelling such as `NWE` or `REHERSE` leaves the frame open,** and the lines after it are run
+  there.
+- **After `ERR unsure` or no reply, a step may have been saved.** Check `STATUS` before you send it
+  again.
 
-A last line with no newline isn't run, and gets `ERR cut` as the connection closes, unless it's
-blank or a comment.
+## What's proved
+The compiler proves these for every frame that this version made. A piece's way is *clear* unless it
+goes through what the piece rests on or carries, with no recorded joint to allow that.
 
-## How sure it is
-A piece's way is *clear* unless it goes through what the piece rests on or carries, with no recorded
-`JOINT` to allow that. An *older repair* is one that an older version left with no clear way back.
+**Moving pieces.** Real, rehearsed and planned steps all follow these rules.
+- In work mode, a piece that isn't out or raised comes out exactly when its remaining joints allow
+  the direction, the way is clear, no peg locks it, and whatever rests on it is out, raised or
+  propped. A peg must also go toward its head.
+- A piece that isn't out always has each of its supports, or a prop or a jack in its place.
+- `JACK` raises just what has to rise, and nothing that stays below would have held that down. It
+  and `LOWER` are accepted exactly when the rules above allow them.
+- In reassembly mode, a piece that's out goes back exactly when it needn't wait for `LOWER`, it lies
+  as surveyed, its joints allow the direction, the way is clear, it would be supported, and the
+  other pieces could still follow it. A peg must also go in away from its head.
+- A frame can always be made whole: some piece can go back next, perhaps onto props, or the raised
+  work can be lowered. Reassembly finishes exactly when nothing is out or raised and no prop stands.
+- During a repair only joints can change in the survey, and correcting one moves nothing. That's
+  refused if it would have held raised work down, or would take away the last clear way back.
+- A direction that a recorded joint has closed stays closed until `UNJOINT` or `ERASE`, and a
+  `JOINT` with `except` never opens one.
+- Each return in a guide leaves the other pieces a way back. Of the directions that its search finds
+  open, a plan lifts a piece if it can, and lowers it only if there's no other.
 
-**Proved,** of the frame's rules in src/frame.stet, which real, rehearsed and planned steps all use:
-- In work mode, a piece that's in place comes out exactly when all its remaining joints allow the
-  direction, the way is clear, no peg locks it, and whatever rests on it is out or propped. A peg
-  must also go toward its head. Here and for a return, raised pieces count as gone, and can't be
-  moved themselves.
-- A piece that's in place always has each of its supports, or a prop in that support's place. A
-  raised one has each support raised with it, or a jack in its place.
-- `JACK` raises just what has to rise with its piece, and nothing that stays below would have kept a
-  raised piece from going up. It and `LOWER` are accepted exactly when the rules above allow them.
-- In reassembly mode, a piece that's out goes back exactly when it lies as surveyed, its joints
-  allow the direction, the way is clear, it would be supported, and all the other pieces could still
-  follow it. A peg must also go in away from its head. A piece that was out at the first `JACK` has
-  to wait for `LOWER`.
-- When a replacement is fitted, that goes on record with where the old piece is.
-- Only in an older repair may a piece go back by a way that isn't clear, and then only if it has no
-  clear one. Every other repair always keeps a clear way back. It's only tested that none of those
-  pieces could have been spared by another order.
-- A frame that's apart or raised can always be made whole. No step takes away the last order in
-  which its pieces could return, and while there's such an order, some piece can go back next or the
-  raised work can be lowered. A piece may first need props, which aren't refused.
-- Reassembly finishes exactly when nothing is out or raised and no prop stands. Only a return takes
-  a piece off the list of those that are out.
-- During a repair, nothing in the survey changes but joints, and correcting one moves nothing.
-- A correction is refused if the raised work couldn't have gone up with it, or if it would take away
-  the last clear way back. That other valid corrections are accepted is only tested, and so is which
-  ones an older repair takes.
-- A direction that a recorded `JOINT` has closed stays closed until `UNJOINT` or `ERASE`.
-- No step gives a piece a label that's waiting or was fitted for another, except its own name.
-
-**Proved,** of each command once it's been read (src/commands.stet and src/session.stet):
+**Keeping records.**
 - An accepted command changes just what it names, and what rises or is lowered with that. A refused
-  one changes no frame. So a recorded replacement stays until it's fitted or overwritten, or `KEEP`
-  drops it. The record of a fitted one lasts as long as its frame.
+  one changes no frame.
 - A real piece comes out only with a place, and the place that's recorded is the one that was given.
-- A frame accepts the steps of a repair exactly when the rules allow them. Three things are only
-  tested: that every step reaches its frame, which changes to the survey are accepted, and that a
-  replacement with a free label is accepted up to the limit.
-- A real command is run on the frame that the connection has open, and `NEW` and `DELETE` on the one
-  that they name. Each gets `OK` only after the store has reported it saved.
-- A `JOINT` with `except` never opens a direction, in any mode. As a pair's first joint, it records
-  just the directions that it allows and that don't go through what a piece rests on or carries.
-- `NEW` and `OPEN` leave open the frame that they name. After a refused one, or a refused `REHEARSE`
-  outside a rehearsal, the connection's steps change no real frame until it opens one. That a
-  malformed or full-width one counts as refused is only tested.
-- A rehearsal lasts from an accepted `REHEARSE` until `END`, and nothing that's sent during it is
-  saved. It starts as a copy of the frame as it stands, in work mode if that was in survey mode.
+- A fitted replacement goes on record with where the old piece is, for as long as its frame lasts.
+  No piece gets a label that's waiting or was fitted for another, except its own name.
+- A real command is run on the frame that the connection has open, and gets `OK` only once the store
+  has reported it saved. After a refused `NEW` or `OPEN`, or a refused `REHEARSE` outside a
+  rehearsal, no step is real until a frame is opened.
+- Nothing that's sent during a rehearsal is saved, and only `END` ends one.
+- A frame loads just as it was saved, and saving one touches no other.
 
-**Proved,** of saving (src/state.stet and src/pages.stet):
-- A frame loads just as it was saved, with its lists in the same order. A step saves just its
-  command's effect, and touches no other frame.
-- Every saved frame loads and can be put back, whatever changes are made. For data from an older
-  version, this assumes that it was so when that version stopped.
+The proofs begin after a line is parsed, and end before its reply is worded. They take the store's
+word for its disk. Most say nothing of a call that panics, which ends that connection.
 
-**Proved,** of advice (src/planner.stet):
-- No return in a `GUIDE` shuts another piece out. In an older repair, the others may still need a
-  way that isn't clear, and it's only tested that each of the guide's returns is accepted.
-- Of the directions that the search finds open, a plan lifts a piece if it can, and lowers it only
-  if there's no other.
-- Both are about how a step is chosen. That the reply lists just the chosen steps, and that a plan's
-  search finds every open direction, are only tested.
+Three things are checked as the program runs. Each step of a plan or a guide is tried by the frame's
+rules before it's shown. A frame's supports and raised work are checked whenever it's loaded. The
+store refuses to delete a frame that's under repair.
 
-**Where the proofs stop.** They begin after a line is parsed, and end before its reply is worded.
-They take the store's word for its rows and its disk. Most say nothing of a call that panics, which
-ends that connection.
-
-**Checked at run time:** each step of a plan or a guide is tried by the frame's rules before it's
-shown. A frame is checked for its supports and its raised work whenever it's loaded, and the store
-refuses to delete one that's under repair. In an older repair, the program picks the pieces that
-may go back by a way that isn't clear, and checks that they're enough. If they weren't, it would let
-any piece that has no clear way do so.
-
-**Only tested:**
-- Against a slow model, on small random frames: a plan is found whenever one exists, it has no
-  needless removal, a guide is always found and finishes, it retraces the dismantling if the rules
-  allow that, and `WHY` names just the ways that a piece can go. All that holds with work raised
-  too, and with joints corrected along the way.
-- Against that model, which tries every plan of its shape: `PLAN JACK` finds one whenever there is
-  one, no removal, `JACK` or raised piece could be spared, it takes out no more timbers than `PLAN`,
-  and it lists the jacks that will stand.
-- Against that model, older repairs can be finished, and use a way that isn't clear only if they
-  have to. A correction never adds to the pieces that have to. One such repair is opened from the
-  older version's own files.
-- That a plan tries to spare timbers, then pegs, then props. It doesn't always find the fewest.
-- That a plan or a guide begins with the mode that it needs, and that a cut line gets `ERR cut`.
-- Reading commands and wording replies. `STATUS` and `REPAIRS` are compared with a plain ledger,
-  through random repairs, rehearsals, mistakes and restarts.
-- That a byte order mark is ignored, that `ERR unknown` closes a connection only on its first line,
-  and that an HTTP request runs none of its lines.
+## What's only tested
+- Plans, guides and `WHY` are compared with a slow model, on small random frames. A plan is found
+  whenever there is one, and has no removal or `JACK` to spare. A guide always finishes, and
+  retraces the dismantling if it can. `WHY` names just the ways that a piece can go.
+- A plan tries to spare timbers, then pegs, then props, and `PLAN JACK` takes out no more timbers
+  than `PLAN`. Its search finds every open direction, and the reply to a plan or a guide lists just
+  the steps that were chosen.
+- Every valid step reaches its frame, and valid changes to the survey, corrections and replacements
+  are accepted.
+- Lines are read and replies are worded as described. That includes cut lines, byte order marks,
+  HTTP, when a connection closes, and that a malformed `NEW`, `OPEN` or `REHEARSE` counts as
+  refused.
+- `STATUS` and `REPAIRS` agree with a plain ledger, through random repairs, rehearsals and restarts.
 - Confirmed steps survive crashes and disk faults, and carpenters can work at the same time.
-- The examples above, and repairs of 2,000 pieces with and without jacks, on the built server
-  (test/ and slow/).
+- The examples above, and repairs of 2,000 pieces, run on the built server.
 
-The advice is only as good as the survey. The program knows nothing of weights or clearances.
+## If you have data from an older version
+You can skip this section otherwise. Frames that an older version saved still open.
+
+**Check their joints with `SHOW`.** One that was recorded with `except` stays as it was saved, and
+may allow the way through a support or a load.
+
+An older version also let a piece come out by a way that wasn't clear, so it may have left an *older
+repair*, which has no clear way back. It's proved that such a repair can be finished, assuming that
+it could when that version stopped, and that a piece goes back by a way that isn't clear only if it
+has no clear one. The program picks the pieces that may do so, and checks on every call that they're
+enough. If they weren't, it would allow any piece that has no clear way. It's only tested that none
+of them could have been spared, that the guide's returns are all accepted, and which corrections an
+older repair takes.
 
 ## The code
-- **main**, **talk** and **session** start the server, handle a connection and route its requests.
-- **protocol** parses a line, **commands** and **queries** carry it out, and **reply** words it.
-- **survey** and **frame** hold the rules, using **lifting**, **direction**, **names** and
-  **refusal**.
-- **interlock** searches for what must come out, and **planner** turns that into steps.
-- **jacking** searches for what to take out and what to raise, for `PLAN JACK`.
-- **excuses** picks the pieces of an older repair that have to go back by a closed way, and
-  finds those that a corrected joint would leave with no way back.
-- **state** and **pages** store the frames.
-- **blocking** defines, for the claims, when pieces can come apart. src/proofs/ has the lemmas.
+These are in src/. Run `stet test --scripts` to test them, and `stet prove` to prove them.
+
+| Files | What they do |
+|-|-|
+| main, talk, session | They start the server, handle a connection and route its requests. |
+| protocol, commands, queries, reply | They parse a line, carry it out and word the reply. |
+| survey, unwritten | They hold the pieces and joints, and keep a timber from passing through its support. |
+| frame, frame/ | They hold a repair, with a part for each kind of step. Start at frame.stet. |
+| lifting | It works out what rises with a piece. |
+| interlock, jacking, planner | They search for what has to come out or rise, and turn that into steps. |
+| frame/older, excuses | They hold the exceptions for an older repair. |
+| state, pages | They store the frames. |
+| direction, names, refusal | They define the small types that the others share. |
+| frame/terms, blocking, proofs/ | They hold the terms of the claims, and the lemmas. None of it runs. |
+
+A module's tests lie beside it, and helpers.tests has the frames that they share. The tests in
+scenes/ run the whole server in a simulation, and commands.tests compares it with the slow model in
+model/. Outside src/, the scripts in test/ run the built server, and slow/largest.sh takes a few
+minutes to repair a frame that's at every limit.

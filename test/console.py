@@ -9,11 +9,15 @@ import threading
 PORT = int(os.environ["PORT"])
 
 
+def arguments(address):
+    return ["--listen", address, "--data", "data"]
+
+
 @contextlib.contextmanager
 def running_server():
     """Runs the server on the folder `data`, and kills it afterward."""
     address = f"127.0.0.1:{PORT}"
-    command = [os.environ["PROGRAM"], "--listen", address, "--data", "data"]
+    command = [os.environ["PROGRAM"], *arguments(address)]
     with subprocess.Popen(command, stdout=subprocess.PIPE, text=True) as server:
         try:
             assert server.stdout.readline() == f"listening on {address}\n"
