@@ -8,7 +8,7 @@ import ./survey { is_between, Joint, Piece, Survey }
 pub data Block { piece: Name, direction: Direction, blocker: Name }
 
 // A survey, the pieces that are absent from the start and so block nothing, and those that may go
-// through what they rest on or carry (see excuses.stet).
+// through what they rest on or carry (see frame/older.stet).
 pub spec data Rules { survey: Survey, absent: List<Name>, excused: List<Name> }
 
 pub spec fn none_excused(survey: Survey, absent: [Name]) -> Rules {

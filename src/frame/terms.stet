@@ -10,6 +10,7 @@ pub spec fn is_due(frame: Frame, name: Name) -> Bool {
   frame.out.has(name) and not frame.out_before_jack.has(name)
 }
 
+// It's in place or raised.
 spec fn is_standing(frame: Frame, name: Name) -> Bool {
   frame.survey.pieces.has(name) and not frame.out.has(name)
 }
