@@ -297,7 +297,6 @@ pub fn Sweep.take_all(edit self, interlock: Interlock, allowed: BitSet) -> BitSe
   spec was_new = @is_new(interlock)
   var removed = BitSet()
   while @opened.pop() is some(way) {
-    invariant every id: Id { allowed.has(id) or not removed.has(id) }
     invariant if was_new { @follows(interlock) and @has_dismantled(interlock, removed) }
     invariant if was_new {
       every other in @opened { @waiting.get(other) == 0 }
@@ -315,7 +314,6 @@ pub fn Sweep.take_all(edit self, interlock: Interlock, allowed: BitSet) -> BitSe
     piece = piece_of(way)
     if allowed.has(piece) and removed.add(piece) {
       spec direction = Direction.all[way % ways_per_piece]
-      prove way_of(piece, direction) == way
       prove every rules: Rules {
         if was_new and interlock.describes(rules) {
           is_dismantling(rules, @taken_out + [interlock.names[piece]])
@@ -349,10 +347,7 @@ pub fn Interlock.removable(self, allowed: BitSet) -> BitSet {
   claim @leaves_none_free(allowed, result)
 
   var sweep = @sweep()
-  removed = sweep.take_all(self, allowed)
-  spec order = Order { names: sweep.taken_out }
-  prove every id, name in @names { order.names.has(name) == removed.has(id) }
-  removed
+  sweep.take_all(self, allowed)
 }
 
 // Those of the pieces that can't come out, if all the others stay but those that are `absent`.

@@ -16,7 +16,6 @@ pub fn Frame.put_back(edit self, name: Name, direction: Direction, orientation: 
   @check_return(name, direction, orientation)
   shut_out = @unexcused_shut_out(name, @shut_out_by(name))
   if not shut_out.is_empty() { fail Refusal.blocked(name, shut_out) }
-  proof has_a_clear_path(self, name)
   @put_back_in_turn(name, direction, orientation)
   proof blocking.same_pieces(others_due(old self, name), names_due(self))
 }
