@@ -20,7 +20,7 @@ pub spec fn all_excused(survey: Survey, absent: [Name]) -> Rules {
 }
 
 // Older versions let any piece go through what it rests on or carries.
-pub type Edition = current | older
+pub spec type Edition = current | older
 
 pub spec fn rules_of(edition: Edition, survey: Survey, absent: [Name]) -> Rules {
   match edition {
